@@ -1,0 +1,171 @@
+// Reads the file in which developers describe their screens, and refuses one that makes no sense.
+import json { Json }
+import web
+import ./field { Field }
+import ./link { Link }
+import ./screen { Input, Piece, Read, Screen }
+
+pub data Description { link: Link, headers: List<(Text, Text)>, screens: List<Screen> }
+pub data Mistake { message: Text }
+
+type Name = Text where not it.is_blank(), "can't be blank"
+
+data DescriptionJson is Json {
+  link: Link = Link {},
+  headers: Map<Text, Text> = Map(),
+  screens: List<ScreenJson>,
+}
+
+data ScreenJson is Json {
+  name: Name,
+  budget_ms: u32,
+  repeat_budget_ms: u32?,
+  reads: List<ReadJson>,
+}
+
+// A read that doesn't say what it shows, such as a picture, is taken to show all of its response.
+data ReadJson is Json {
+  name: Name,
+  path: Text,
+  for_each: Text?,
+  shows: List<Text> = [""],
+  optional: Bool = false,
+}
+
+// In a path, this stands for the value that `for_each` has reached.
+const item_name = "item"
+
+fn mistake(take message: Text) -> Mistake { Mistake { message } }
+
+pub fn parse(source: [u8]) -> Description fails Mistake {
+  given = json.decode_strict<DescriptionJson>(source) catch e { fail mistake("{e}") }
+  if given.screens.is_empty() { fail mistake("there are no screens") }
+
+  var screens = List<Screen>()
+  for described in given.screens {
+    if screens.any(other => other.name == described.name) {
+      fail mistake("two screens are named {described.name}")
+    }
+
+    screens.push(parse_screen(described) catch e {
+      fail mistake("screen {described.name}: {e.message}")
+    })
+  }
+
+  for name, value in given.headers { check_header(name, value) }
+  Description {
+    link: given.link,
+    headers: given.headers.map((name, value) => (name, value)),
+    screens,
+  }
+}
+
+fn check_header(name: Str, value: Str) {
+  lower = name.lower_ascii()
+  if lower.starts_with("if-") or lower == "range" or lower == "accept-encoding" {
+    fail mistake("header {name}: it would change what's measured")
+  }
+
+  web.Request { headers: [(name, value)] }.check() catch reason {
+    fail mistake("header {name}: {reason}")
+  }
+}
+
+fn parse_screen(given: ScreenJson) -> Screen {
+  if given.reads.all(described => described.optional) { fail mistake("it has no required read") }
+
+  var reads = List<Read>()
+  for described in given.reads {
+    reads.push(parse_read(described, reads) catch e {
+      fail mistake("read {described.name}: {e.message}")
+    })
+  }
+
+  Screen {
+    name: given.name,
+    budget: Duration.from_ms(given.budget_ms),
+    repeat_budget: Duration.from_ms(given.repeat_budget_ms else given.budget_ms),
+    reads,
+  }
+}
+
+fn parse_read(given: ReadJson, earlier: [Read]) -> Read {
+  if given.name == item_name { fail mistake("that name is kept for the items of for_each") }
+  if earlier.any(other => other.name == given.name) { fail mistake("that name is taken") }
+
+  parsed = Read {
+    name: given.name,
+    path: parse_path(given.path, earlier),
+    for_each: given.for_each.map(text => parse_input(text, earlier)),
+    shows: given.shows.map(text => parse_field(text)),
+    is_required: not given.optional,
+  }
+
+  if parsed.path.any(piece => piece is :of_item(_)) != (parsed.for_each is not none) {
+    fail mistake("for_each and an \{item} in the path go together")
+  }
+
+  for input in parsed.inputs() {
+    source = earlier[input.source]
+    if parsed.is_required and not source.is_required {
+      fail mistake("it's required, so it can't need the optional read {source.name}")
+    }
+  }
+
+  parsed
+}
+
+fn parse_field(text: Str) -> Field {
+  field.parse(text) else fail mistake("{text} isn't a field, such as accounts[].balance")
+}
+
+// Splits a reference such as `me.card.id` into the name that it starts with, and the field.
+fn parse_reference(text: Str) -> (Text, Field) {
+  steps = parse_field(text).steps
+  [:member(name), ..] = steps else fail mistake("\{{text}} doesn't start with a read's name")
+  (name, Field { steps: steps[1..] })
+}
+
+// Only earlier reads can be named, so reads can't need each other in a circle.
+fn parse_input(text: Str, earlier: [Read]) -> Input {
+  (name, wanted) = parse_reference(text)
+  source = earlier.find_where(other => other.name == name)
+    else fail mistake("no read above it is named {name}")
+  Input { source, field: wanted }
+}
+
+fn parse_placeholder(text: Str, earlier: [Read]) -> Piece {
+  (name, wanted) = parse_reference(text)
+  several = mistake("\{{text}} stands for several values, so go through them with for_each")
+  if wanted.names_many() { fail several }
+  if name == item_name { return :of_item(wanted) }
+
+  input = parse_input(text, earlier)
+  if earlier[input.source].for_each is not none { fail several }
+  :value(input)
+}
+
+const path_characters = ascii_set_where(c => c > ' ' and c < 127 and not "\"#<>\\}".has(c))
+
+fn parse_path(path: Str, earlier: [Read]) -> List<Piece> {
+  var pieces = List<Piece>(), rest = path, sample = ""
+  loop {
+    (text, after) = rest.cut('{')
+    if not text.bytes.all(byte => path_characters.has(byte)) {
+      fail mistake("its path has a character that has to be percent-encoded")
+    }
+
+    pieces.push(:text(text))
+    sample.add(text)
+    (inside, some(next)) = (after else break).cut('}') else fail mistake("its path lacks a }")
+    pieces.push(parse_placeholder(inside, earlier))
+    sample.add("x")
+    rest = next
+  }
+
+  if Url.inside("/", sample) is none {
+    fail mistake("its path has to start with one /, and can't have . or .. as a part")
+  }
+
+  pieces
+}

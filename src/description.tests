@@ -1,0 +1,74 @@
+fn with_reads(reads: Str) -> Text {
+  `{"screens": [{"name": "home", "budget_ms": 900, "reads": [` + reads + "]}]}"
+}
+
+fn complaint(source: Str) -> Text {
+  _ = parse(source) catch e { return e.message }
+  "accepted"
+}
+
+const me = `{"name": "me", "path": "/me", "shows": ["name"]}`
+const cards = `{"name": "cards", "for_each": "me.cards[]", "path": "/c/{item.id}?in={me.region}"}`
+
+test "a description becomes reads that name their inputs" {
+  parsed = parse(with_reads("{me}, {cards}"))
+  expect parsed.link == Link { kbps: 400, round_trip_ms: 400, max_parallel: 6 }
+  [home] = parsed.screens else panic("there's one screen")
+  expect home.budget == 900ms and home.repeat_budget == 900ms
+  expect home.reads.map(one => one.shows) == [[parse_field("name")], [Field {}]]
+  expect home.reads[1].inputs().map(input => "{input.source} {input.field.text()}")
+    == ["0 cards[].id", "0 region"]
+}
+
+table Flaw       | members: Str                           | complaint: Str {
+  unknown_read   | `"path": "/{you.id}"`                  | "no read above it is named you"
+  itself         | `"path": "/{x.id}"`                    | "no read above it is named x"
+  no_name        | `"path": "/{}"`                        | `{} doesn't start with a read's name`
+  list           | `"path": "/{me.ids[]}"`                | `{me.ids[]} stands for several values`
+  many_responses | `"path": "/{cards.id}"`                | `{cards.id} stands for several values`
+  no_list        | `"path": "/{item}"`                    | "for_each and an"
+  no_item        | `"path": "/a", "for_each": "me.ids[]"` | "for_each and an"
+  needs_optional | `"path": "/{ads.id}"`                  | "it's required, so it can't need the optional read ads"
+  unclosed       | `"path": "/{me.id"`                    | "its path lacks a }"
+  space          | `"path": "/a b"`                       | "its path has a character"
+  fragment       | `"path": "/a#b"`                       | "its path has a character"
+  other_host     | `"path": "//evil.example/a"`           | "its path has to start with one /"
+  whole_url      | `"path": "http://evil.example/"`       | "its path has to start with one /"
+  value_first    | `"path": "{me.link}"`                  | "its path has to start with one /"
+  climbs         | `"path": "/a/../b"`                    | "its path has to start with one /"
+  bad_field      | `"path": "/a", "shows": ["a..b"]`      | "a..b isn't a field"
+}
+
+test "a read that makes no sense is refused, by name" {
+  flaw = each(Flaw.all)
+  ads = `{"name": "ads", "path": "/ads", "optional": true}`
+  expect complaint(with_reads("{me}, {cards}, {ads}, \{\"name\": \"x\", {flaw.members}}"))
+    .starts_with("screen home: read x: {flaw.complaint}")
+}
+
+test "names are distinct, and there's something to wait for" {
+  expect complaint(with_reads("{me}, {me}")) == "screen home: read me: that name is taken"
+  expect complaint(with_reads(`{"name": "item", "path": "/"}`)).contains("kept for the items")
+  expect complaint(with_reads("")) == "screen home: it has no required read"
+  expect complaint(`{"screens": []}`) == "there are no screens"
+  home = `{"name": "home", "budget_ms": 1, "reads": [` + me + "]}"
+  expect complaint("\{\"screens\": [{home}, {home}]}") == "two screens are named home"
+}
+
+test "a misspelled key or an impossible link is refused" {
+  expect complaint(with_reads(`{"name": "a", "path": "/", "show": []}`)).contains("show")
+  expect complaint(`{"link": {"kbps": 0}, "screens": []}`).contains("must be at least 1")
+}
+
+test "headers can't carry credentials or change what's measured" {
+  name = each("Authorization", "If-None-Match", "range", "Accept-Encoding", "host", "a b")
+  source = "\{\"headers\": \{\"{name}\": \"x\"}, {with_reads(me)[1..]}"
+  expect complaint(source).starts_with("header {name}: ")
+}
+
+test "a damaged description is refused or read, without a panic" (position: u16, new_byte: u8) {
+  var source = copy with_reads("{me}, {cards}").bytes
+  source[Int(position) % source.size] = new_byte
+  parsed = parse(source) catch _ { return }
+  expect parsed.screens.size == 1
+}

@@ -1,0 +1,34 @@
+// A screen's reads, and how the values of one feed the paths of others.
+import ./field { Field }
+
+// A field of the response to the read at position `source` in the same screen.
+pub data Input { source: Size, field: Field }
+
+// A part of a path: text that's sent as it is, a value from an earlier read, or a field of the item
+// that the read is being made for.
+pub type Piece = text(Text) | value(Input) | of_item(Field)
+
+// With `for_each`, the read is one request for each value that it names.
+pub data Read {
+  name: Text,
+  path: List<Piece>,
+  for_each: Input? = none,
+  shows: List<Field> = [],
+  is_required: Bool = true,
+}
+
+pub data Screen { name: Text, budget: Duration, repeat_budget: Duration, reads: List<Read> }
+
+// Returns the field of an earlier response that goes into this piece of the path, if any does.
+pub fn Read.input_of(self, piece: Piece) -> Input? {
+  match piece {
+    :text(_) => none
+    :value(input) => input
+    :of_item(inner) => {
+      list = try @for_each
+      Input { source: list.source, field: Field { steps: list.field.steps + inner.steps } }
+    }
+  }
+}
+
+pub fn Read.inputs(self) -> List<Input> { @path.filter_map(piece => @input_of(piece)) }
