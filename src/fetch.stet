@@ -1,0 +1,100 @@
+// Makes one read against the test server, and measures what came over the wire.
+import gzip
+import json
+import web
+
+// What the app has after a successful read. `wire_bytes` is the body's size as it was sent, and
+// `conditions` has the headers that ask whether it has changed.
+pub data Content {
+  wire_bytes: Size,
+  is_gzipped: Bool = false,
+  document: json.Doc? = none,  // none if it isn't JSON
+  conditions: List<(Text, Text)> = [],
+}
+
+pub type Outcome = downloaded(Frozen<Content>) | not_modified(Frozen<Content>) | failed(Text)
+
+// A response that's an error has sizes too, since it takes up the link like any other.
+pub data Reply { head_bytes: Size = 0, body_bytes: Size = 0, outcome: Outcome }
+
+pub fn Reply.content(self) -> Frozen<Content>? {
+  match @outcome {
+    :downloaded(content) | :not_modified(content) => content
+    :failed(_) => none
+  }
+}
+
+fn failure(take reason: Text) -> Reply { Reply { outcome: :failed(reason) } }
+
+// The read is conditional if there's a `cached` response that can be checked.
+pub fn get(server: web.Client, path: Str, cached: Frozen<Content>?) -> Reply {
+  url = Url.inside("/", path) else return failure("a value would lead outside the described path")
+
+  // The client isn't asked to decompress, since the size on the wire would be lost.
+  var headers: List<(Str, Str)> = [("accept-encoding", "gzip")]
+  if cached is some(content) {
+    for (name, value) in content.conditions { headers.push((name, value)) }
+  }
+
+  match server.send(url, web.Request { headers }) {
+    :response(response) => Reply {
+      head_bytes: response.headers.head.size,
+      body_bytes: response.body.size,
+      outcome: interpret(response, cached),
+    }
+    :too_large(_, _) => failure("the response is too large")
+    other => failure(other.describe())
+  }
+}
+
+fn interpret(response: web.Response, cached: Frozen<Content>?) -> Outcome {
+  if response.status == 304 and cached is some(content) and not content.conditions.is_empty() {
+    return :not_modified(content)
+  }
+
+  if not (200 <= response.status <= 299) { return :failed("status {response.status}") }
+
+  encoding = (response.header("content-encoding") else "identity").lower_ascii()
+  is_gzipped = encoding == "gzip"
+  if not is_gzipped and encoding != "identity" {
+    return :failed("the response is encoded with {encoding}, which wasn't asked for")
+  }
+
+  document = if response.status == 204 {
+    parse_json("null")
+  } else if is_gzipped {
+    parse_json(gzip.decompress(response.body, max_output: web.Request {}.max_body) catch e {
+      return :failed("the response can't be decompressed: {e}")
+    })
+  } else {
+    parse_json(response.body)
+  }
+
+  conditions = conditions_for(response)
+  :downloaded(Frozen.of(Content {
+    wire_bytes: response.body.size,
+    is_gzipped,
+    document,
+    conditions,
+  }))
+}
+
+// Accepts what an app's parser would, such as a repeated name.
+pub fn parse_json(body: [u8]) -> json.Doc? {
+  json.parse_with(body, json.Options { allow_duplicates: true, keep_deeper_raw: true }) catch _ {
+    none
+  }
+}
+
+fn conditions_for(response: web.Response) -> List<(Text, Text)> {
+  may_keep = response.headers.all("cache-control").all(line => {
+    line.split(',').all(directive => not directive.trim().equals_no_case_ascii("no-store"))
+  })
+
+  if not may_keep { return [] }
+
+  var conditions = List<(Text, Text)>()
+  if response.header("etag") is some(tag) { conditions.push(("if-none-match", tag)) }
+  if response.header("last-modified") is some(date) { conditions.push(("if-modified-since", date)) }
+  conditions
+}

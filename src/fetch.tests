@@ -1,0 +1,70 @@
+with web.Http = web.FakeHttp {}
+
+fn get_answered(take answer: web.SendResult, cached: Frozen<Content>? = none) -> Reply {
+  web.Http.replies.push(answer)
+  get(web.Client { site: web.site("https://api.example/v1") }, "/me?x=1", cached)
+}
+
+fn answer_gzipped(take body: List<u8>) -> web.SendResult {
+  :response(web.Response {
+    status: 200,
+    headers: web.Headers.of([("content-encoding", "gzip")]),
+    body,
+  })
+}
+
+test "a read is a GET below the server's address" {
+  reply = get_answered(web.reply(200, `{"id": 7}`))
+  expect reply.body_bytes == 9 and reply.content()?.document?.json() == `{"id":7}`
+  expect web.Http.sent.map(sent => "{sent.method} {sent.url}")
+    == ["GET https://api.example/v1/me?x=1"]
+}
+
+test "a compressed response is measured as it was sent, and read as it was meant" {
+  text = "[{"1,".repeat(500)}1]"
+  packed = gzip.compress(text)
+  reply = get_answered(answer_gzipped(packed))
+  expect reply.body_bytes == packed.size and reply.content()?.document?.json() == text
+  expect get_answered(answer_gzipped(copy packed[..packed.size - 3])).outcome is :failed(_)
+}
+
+test "a picture has no document, and a 204 is a null" {
+  expect get_answered(web.reply(200, "GIF89a")).content() is some(picture)
+    and picture.document is none
+  expect get_answered(web.reply(204)).content()?.document?.json() == "null"
+}
+
+test "a repeat sends both validators, and a 304 keeps the content" {
+  date = "Sat, 09 Jan 2027 08:00:00 GMT"
+  first = get_answered(web.reply(200, "[1]", [("ETag", `W/"a"`), ("Last-Modified", date)]))
+  repeat = get_answered(web.reply(304), first.content())
+  expect repeat.outcome is :not_modified(content) and content.wire_bytes == 3
+  expect repeat.body_bytes == 0
+  expect web.Http.sent.map(sent => sent.header("if-none-match")) == [none, `W/"a"`]
+  expect web.Http.sent[1].header("if-modified-since") == date
+}
+
+test "what may not be stored, or has no validator, is asked for in full" {
+  headers: List<(Str, Str)> = each([], [("etag", "a"), ("cache-control", "private, No-Store")])
+  first = get_answered(web.reply(200, "[1]", headers))
+  expect get_answered(web.reply(304), first.content()).outcome is :failed("status 304")
+  expect web.Http.sent[1].header("if-none-match") is none
+}
+
+test "an error, a redirect or silence is a failure" {
+  answer = each(
+    web.reply(500),
+    web.reply(404),
+    web.reply(302, "", [("location", "/elsewhere")]),
+    web.reply(304),
+    web.reply(200, "x", [("content-encoding", "br")]),
+    web.SendResult.timed_out,
+  )
+  expect get_answered(answer).outcome is :failed(_)
+}
+
+test "a path that climbs isn't sent" {
+  server = web.Client { site: web.site("https://api.example/v1") }
+  expect get(server, each("/a/../b", "/a/..%2Fb", "//b"), none).outcome is :failed(_)
+  expect web.Http.sent.is_empty()
+}
