@@ -32,3 +32,9 @@ pub fn Read.input_of(self, piece: Piece) -> Input? {
 }
 
 pub fn Read.inputs(self) -> List<Input> { @path.filter_map(piece => @input_of(piece)) }
+
+// Whether the response to the read at this position has to be JSON, because fields of it are named.
+pub fn Screen.looks_inside(self, position: Size) -> Bool {
+  @reads[position].shows.any(shown => not shown.steps.is_empty())
+    or @reads.any(later => later.inputs().any(input => input.source == position))
+}

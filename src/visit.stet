@@ -1,0 +1,145 @@
+// One opening of a screen: follows its chains of reads, putting values into the paths that need
+// them.
+import json
+import tasks
+import web
+import ./fetch { Content, Reply }
+import ./field { Field }
+import ./screen { Input, Read, Screen }
+
+// `read` is a position in the screen's reads. `needs` has the positions, in the visit, of the
+// requests whose values went into `path`.
+pub data Request { read: Size, path: Text, needs: List<Size>, reply: Reply }
+
+pub data Problem { read: Size, reason: Text }
+
+// The requests are in the order of their reads. `unmade` says why any others couldn't be made.
+pub data Visit { requests: List<Request> = [], unmade: List<Problem> = [] }
+
+data Planned { path: Text, needs: List<Size> }
+data NoValue { reason: Text }
+
+// This only decides how long the tool takes. The model has its own limit.
+const max_real_requests = 4
+
+// Opens the screen with an empty cache, and then again with what the first visit kept.
+pub fn first_and_repeat(server: web.Client, screen: Screen) -> (Visit, Visit) {
+  first = perform(screen, path => fetch.get(server, path, none))
+
+  var cache = Map<Text, Frozen<Content>>()
+  for request in first.requests {
+    if request.reply.content() is some(content) { cache[request.path] = content }
+  }
+
+  (first, perform(screen, path => fetch.get(server, path, cache.get(path))))
+}
+
+pub fn perform(screen: Screen, get: fn(Str) -> Reply) -> Visit {
+  var visit = Visit {}
+  for position in 0..screen.reads.size {
+    planned = visit.plan(screen, position)
+    replies = tasks.map(planned, max_tasks: max_real_requests, one => get(one.path))
+    for index, Planned { path, needs } in planned {
+      var reply = replies[index]
+      if screen.looks_inside(position)
+          and reply.content() is some(content)
+          and content.document is none {
+        reply.outcome = :failed("the response isn't JSON")
+      }
+
+      visit.requests.push(Request { read: position, path, needs, reply })
+    }
+  }
+
+  visit
+}
+
+// Returns all that went wrong with the read at this position.
+pub fn Visit.problems(self, position: Size) -> List<Text> {
+  var reasons = @unmade.filter(problem => problem.read == position).map(problem => problem.reason)
+  for request in @requests {
+    if request.read == position and request.reply.outcome is :failed(reason) {
+      reasons.push("GET {request.path}: {reason}")
+    }
+  }
+
+  reasons
+}
+
+// Returns the requests that a read can make, and records why it can't make any others.
+fn Visit.plan(edit self, screen: Screen, position: Size) -> List<Planned> {
+  described = screen.reads[position]
+  var planned = List<Planned>(), reasons = Set<Text>()
+  if described.for_each is some(list) {
+    if not @problems(list.source).is_empty() { reasons.add(source_failed(screen, list).reason) }
+    for index, request in @requests {
+      if request.read != list.source { continue }
+      content = request.reply.content() else continue
+      items = list.field.find(root_of(content)) else {
+        reasons.add("{request.path} has no {list.field.text()}")
+        continue
+      }
+
+      for item in items {
+        planned.push(@fill_path(screen, described, (index, item)) catch e {
+          reasons.add(e.reason)
+          continue
+        })
+      }
+    }
+  } else {
+    planned.push(@fill_path(screen, described, none)) catch e { reasons.add(e.reason) }
+  }
+
+  for reason in reasons { @unmade.push(Problem { read: position, reason }) }
+  planned
+}
+
+fn source_failed(screen: Screen, input: Input) -> NoValue {
+  NoValue { reason: "it needs {screen.reads[input.source].name}, which failed" }
+}
+
+fn root_of(content: Content) -> json.Node {
+  (content.document else panic("a response that feeds others has failed unless it's JSON")).root()
+}
+
+// `item` is where `for_each` has got to, with the position of the request that it came from.
+fn Visit.fill_path(self, screen: Screen, described: Read, item: (Size, json.Node)?) -> Planned {
+  var path = "", needs = List<Size>()
+  for piece in described.path {
+    match piece {
+      :text(text) => path.add(text)
+      :of_item(wanted) => {
+        (index, node) = item else panic("a description can't name an item without for_each")
+        add_value(edit path, wanted, node, "an item from {@requests[index].path}")
+        needs.push_unique(index)
+      }
+      :value(input) => {
+        index = @requests.find_where(request => request.read == input.source)
+          else fail source_failed(screen, input)
+        content = @requests[index].reply.content() else fail source_failed(screen, input)
+        add_value(edit path, input.field, root_of(content), @requests[index].path)
+        needs.push_unique(index)
+      }
+    }
+  }
+
+  Planned { path, needs }
+}
+
+fn add_value(edit path: Text, wanted: Field, root: json.Node, origin: Str) {
+  name = if wanted.steps.is_empty() { "value" } else { wanted.text() }
+  node = wanted.find(root)?.first() else fail NoValue { reason: "{origin} has no {name}" }
+  value: Text = match node.value() {
+    :text(text) | :number(text) => text
+    :bool(flag) => "{flag}"
+    else => fail NoValue { reason: "the {name} of {origin} isn't a string, a number or a boolean" }
+  }
+
+  // With an empty id, /accounts/{id} would name the whole collection.
+  if value.is_empty() and not path.has('?') {
+    fail NoValue { reason: "the {name} of {origin} is empty" }
+  }
+
+  path.add(value.percent_encode())
+}

@@ -1,0 +1,94 @@
+import ./samples { screen_of, visit_of }
+
+const me = `{"name": "me", "path": "/me"}`
+const cards = `{"name": "cards", "for_each": "me.cards[]", "path": "/c/{item.id}?in={me.region}"}`
+const banks = `{"name": "banks", "for_each": "cards.bank", "path": "/b/{item}"}`
+
+fn outline(visit: Visit) -> List<Text> {
+  visit.requests.map(request => "{request.path} {request.needs}")
+}
+
+test "values feed later requests, which need the responses that they came from" {
+  visit = visit_of(screen_of([me, cards, banks]), [
+    ("/me", `{"region": "", "cards": [{"id": 12345678901234567890}, {"id": "a/b é&"}]}`),
+    ("/c/12345678901234567890?in=", `{"bank": null}`),
+    ("/c/a%2Fb%20%C3%A9%26?in=", `{"bank": true}`),
+    ("/b/true", "a picture"),
+  ])
+  expect outline(visit)
+    == ["/me []", "/c/12345678901234567890?in= [0]", "/c/a%2Fb%20%C3%A9%26?in= [0]", "/b/true [2]"]
+  for position in 0..3 { expect visit.problems(position) == [] }
+}
+
+test "a request can need several reads" {
+  both = `{"name": "both", "path": "/{rates[1]}/{me.id}"}`
+  visit = visit_of(screen_of([me, `{"name": "rates", "path": "/rates"}`, both]), [
+    ("/me", `{"id": 1}`),
+    ("/rates", `["KES", "UGX"]`),
+  ])
+  expect outline(visit) == ["/me []", "/rates []", "/UGX/1 [1, 0]"]
+}
+
+test "an empty list makes no requests, and isn't a failure" {
+  visit = visit_of(screen_of([me, cards, banks]), [("/me", `{"cards": []}`)])
+  expect outline(visit) == ["/me []"] and visit.unmade == []
+}
+
+table Broken  | body: Str                                | reason: Str {
+  no_list     | `{"region": 1}`                          | "/me has no cards[]"
+  no_id       | `{"region": 1, "cards": [{}]}`           | "an item from /me has no id"
+  null_region | `{"region": null, "cards": [{"id": 1}]}` | "/me has no region"
+  empty_id    | `{"region": 1, "cards": [{"id": ""}]}`   | "the id of an item from /me is empty"
+  list        | `{"region": [], "cards": [{"id": 1}]}`   | "the region of /me isn't a string, a number or a boolean"
+  html        | "<html>"                                 | "it needs me, which failed"
+}
+
+test "a request isn't made without its values, nor are those that follow it" {
+  broken = each(Broken.all)
+  visit = visit_of(screen_of([me, cards, banks]), [("/me", broken.body)])
+  expect outline(visit) == ["/me []"]
+  expect visit.problems(1) == [broken.reason]
+  expect visit.problems(2) == ["it needs cards, which failed"]
+}
+
+test "when one item fails, the others' chains go on, and the reads have failed" {
+  visit = visit_of(screen_of([me, cards, banks]), [
+    ("/me", `{"region": 1, "cards": [{"id": 1}, {"id": 2}]}`),
+    ("/c/2?in=1", `{"bank": 5}`),
+    ("/b/5", ""),
+  ])
+  expect outline(visit) == ["/me []", "/c/1?in=1 [0]", "/c/2?in=1 [0]", "/b/5 [2]"]
+  expect visit.problems(1) == ["GET /c/1?in=1: status 404"]
+  expect visit.problems(2) == ["it needs cards, which failed"]
+}
+
+test "a response whose fields are shown has to be JSON" {
+  visit = visit_of(screen_of([`{"name": "me", "path": "/me", "shows": ["a"]}`]), [("/me", "<p>")])
+  expect visit.problems(0) == ["GET /me: the response isn't JSON"]
+}
+
+test "a repeat visit follows the values that it gets, and only checks what it has seen" {
+  var http = web.FakeHttp {
+    replies: [
+      web.reply(200, `{"id": 1}`, [("etag", "me-1")]),
+      web.reply(200, `{"id": 1}`, [("etag", "card-1")]),
+      web.reply(200, "", [("etag", "bank-1")]),
+      web.reply(304),
+      web.reply(200, `{"id": 2}`, [("etag", "card-2")]),
+      web.reply(200, ""),
+    ],
+  }
+
+  home = screen_of([
+    me,
+    `{"name": "card", "path": "/c/{me.id}"}`,
+    `{"name": "bank", "path": "/b/{card.id}"}`,
+  ])
+  with web.Http = edit http {
+    (_, repeat) = first_and_repeat(web.Client { site: web.site("https://api.example") }, home)
+    expect outline(repeat) == ["/me []", "/c/1 [0]", "/b/2 [1]"]
+  }
+
+  expect http.sent.map(sent => sent.header("if-none-match"))
+    == [none, none, none, "me-1", "card-1", none]
+}
