@@ -19,8 +19,9 @@ pub data Link {
 
 pub Link is Json
 
-// `needs` has the positions of the transfers whose values go into this one's request.
-pub data Transfer { needs: List<Size>, bytes: Size }
+// `needs` has the positions of the transfers whose values go into this one's request. One that
+// isn't required takes its share of the link, but the screen doesn't wait for it.
+pub data Transfer { needs: List<Size>, bytes: Size, is_required: Bool = true }
 
 pub data Timing { sent: Micros, first_byte: Micros, arrived: Micros, bytes: Size }
 

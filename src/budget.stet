@@ -1,0 +1,38 @@
+// Decides whether a screen passes its time budgets.
+import ./link { Link, Transfer }
+import ./loading { Loading }
+import ./screen { Screen }
+import ./visit { Visit }
+
+pub data Times { first: Loading, repeat: Loading }
+
+// A screen whose required read failed has no times, since it never loaded.
+pub type Verdict = passed(Times) | over_budget(Times) | read_failed
+
+pub fn judge(link: Link, screen: Screen, first: Visit, repeat: Visit) -> Verdict {
+  if has_failed(screen, first) or has_failed(screen, repeat) { return :read_failed }
+
+  times = Times {
+    first: loading.of(link, transfers_of(screen, first)),
+    repeat: loading.of(link, transfers_of(screen, repeat)),
+  }
+
+  is_in_time = times.first.time <= screen.budget.micros()
+    and times.repeat.time <= screen.repeat_budget.micros()
+  if is_in_time { :passed(times) } else { :over_budget(times) }
+}
+
+fn has_failed(screen: Screen, visit: Visit) -> Bool {
+  visit.unmade.any(problem => screen.reads[problem.read].is_required)
+    or visit.requests.any(request => {
+      screen.reads[request.read].is_required and request.reply.outcome is :failed(_)
+    })
+}
+
+pub fn transfers_of(screen: Screen, visit: Visit) -> List<Transfer> {
+  visit.requests.map(request => Transfer {
+    needs: request.needs,
+    bytes: request.reply.head_bytes + request.reply.body_bytes,
+    is_required: screen.reads[request.read].is_required,
+  })
+}
