@@ -9,6 +9,13 @@ pub data Times { first: Loading, repeat: Loading }
 // A screen whose required read failed has no times, since it never loaded.
 pub type Verdict = passed(Times) | over_budget(Times) | read_failed
 
+pub fn Verdict.times(self) -> read Times? {
+  match self {
+    :passed(times) | :over_budget(times) => times
+    :read_failed => none
+  }
+}
+
 pub fn judge(link: Link, screen: Screen, first: Visit, repeat: Visit) -> Verdict {
   if has_failed(screen, first) or has_failed(screen, repeat) { return :read_failed }
 

@@ -1,0 +1,113 @@
+// Words the results. Names and paths may come from the server, so every line is made safe to print.
+import printf
+import unicode
+import ./budget { Verdict }
+import ./link { Link, Micros }
+import ./loading { Loading }
+import ./screen { Screen }
+import ./visit { Visit }
+
+// Rounding up keeps a time that's over its budget from looking equal to it.
+fn whole_ms(time: Micros) -> Int { time.ceil_div(1000) }
+
+// Both ends are rounded, and not the difference, so that a chain's parts add up to its total.
+fn span(start: Micros, end: Micros) -> Text {
+  "{(whole_ms(end) - whole_ms(start)).with_commas()} ms"
+}
+
+fn line(text: Str) -> Text { "{printf.replace_control_chars(text)}\n" }
+
+fn indented_table(rows: [List<Text>], alignments: [unicode.Align]) -> Text {
+  unicode.format_table(rows, alignments).lines().map(row => "    {row}\n").join("")
+}
+
+table label(verdict: Verdict) -> Str {
+  :passed(_)      => "pass"
+  :over_budget(_) => "FAIL, over budget"
+  :read_failed    => "FAIL, a required read failed"
+}
+
+pub fn heading(link: Link) -> Text {
+  slots = link.max_parallel.with_noun("request", "requests")
+  line(
+    "Link: {link.kbps.with_commas()} kbit/s, {link.round_trip_ms} ms round trip, {slots} at once"
+  )
+}
+
+pub fn of_screen(screen: Screen, first: Visit, repeat: Visit, verdict: Verdict) -> Text {
+  var text = "\n" + line("{screen.name}: {label(verdict)}")
+  text.add(problems(screen, first, repeat))
+  if verdict.times() is some(times) {
+    text.add(of_visit("First", screen, first, times.first, screen.budget))
+    text.add(of_visit("Repeat", screen, repeat, times.repeat, screen.repeat_budget))
+  }
+
+  text
+}
+
+fn problems(screen: Screen, first: Visit, repeat: Visit) -> Text {
+  var text = ""
+  for position, described in screen.reads {
+    kind = if described.is_required { "Required" } else { "Optional" }
+    var reasons = first.problems(position), when = ""
+    if reasons.is_empty() {
+      reasons = repeat.problems(position)
+      when = " on the repeat visit"
+    }
+
+    reason = reasons.first() else continue
+    more = if reasons.size > 1 { " (and {reasons.size - 1} more)" } else { "" }
+    text.add(line("  {kind} read {described.name} failed{when}: {reason}{more}"))
+  }
+
+  text
+}
+
+fn of_visit(title: Str, screen: Screen, visit: Visit, loading: Loading, allowed: Duration) -> Text {
+  bytes = visit.requests.sum(request => request.reply.head_bytes + request.reply.body_bytes)
+  unchanged = visit.requests.count(request => request.reply.outcome is :not_modified(_))
+  var traffic = visit.requests.size.with_noun("request", "requests")
+  if unchanged > 0 { traffic.add(" ({unchanged.with_commas()} not modified)") }
+
+  var rows: List<List<Text>> = [["chain", "request", "bytes", "queued", "round trip", "transfer"]]
+  for leg in loading.chain {
+    request = visit.requests[leg.request]
+    rows.push([
+      screen.reads[request.read].name,
+      request.path,
+      leg.timing.bytes.with_commas(),
+      span(leg.ready, leg.timing.sent),
+      span(leg.timing.sent, leg.timing.first_byte),
+      span(leg.timing.first_byte, leg.timing.arrived),
+    ])
+  }
+
+  time = "{span(0, loading.time)} (budget {allowed.ms().with_commas()} ms)"
+  line("  {title} visit: {time}, {traffic}, {bytes.with_commas()} bytes")
+    + indented_table(rows, [:left, :left, :right, :right, :right, :right])
+}
+
+// Lists the screens that never loaded, and then the others from the slowest.
+pub fn summary(screens: [Screen], verdicts: [Verdict]) -> Text {
+  require screens.size == verdicts.size
+
+  var rows: List<List<Text>> = [["screen", "first", "repeat", "result"]]
+  order = List
+    .filled_by(screens.size, index => index)
+    .sorted_by(
+      index => verdicts[index].times().map(times => -times.first.time) else Int.min_value()
+    )
+  for index in order {
+    times = verdicts[index].times()
+    rows.push([
+      screens[index].name,
+      times.map(both => span(0, both.first.time)) else "-",
+      times.map(both => span(0, both.repeat.time)) else "-",
+      label(verdicts[index]),
+    ])
+  }
+
+  passed = verdicts.count(verdict => verdict is :passed(_))
+  "\n{passed} of {screens.size.with_noun("screen", "screens")} passed\n"
+    + indented_table(rows, [:left, :right, :right, :left])
+}
