@@ -58,7 +58,23 @@ pub fn Field.text(self) -> Text {
   text
 }
 
+pub fn Field.then(self, take step: Step) -> Field { Field { steps: @steps + [step] } }
+
 pub fn Field.names_many(self) -> Bool { @steps.has(:items) }
+
+// Whether one of these fields is the other, or holds it. A list's items aren't told apart, since a
+// server sends the same fields for them all.
+pub fn Field.overlaps(self, other: Field) -> Bool {
+  for depth in 0..min(@steps.size, other.steps.size) {
+    if @steps[depth].name() != other.steps[depth].name() { return false }
+  }
+
+  true
+}
+
+fn Step.name(self) -> Str? {
+  if self is :member(name) { name } else { none }
+}
 
 // Returns the values that this field names, in order, or none if the response has no such field.
 //

@@ -38,3 +38,24 @@ pub fn Screen.looks_inside(self, position: Size) -> Bool {
   @reads[position].shows.any(shown => not shown.steps.is_empty())
     or @reads.any(later => later.inputs().any(input => input.source == position))
 }
+
+// Whether the two reads may be answered by the same code on the server, whatever their queries.
+pub fn Read.shares_endpoint(self, other: Read) -> Bool {
+  mine = @segments()
+  theirs = other.segments()
+  if mine.size != theirs.size { return false }
+  for index, segment in mine {
+    if segment is some(a) and theirs[index] is some(b) and a != b { return false }
+  }
+
+  true
+}
+
+// A segment that has a value in it is none.
+fn Read.segments(self) -> List<Text?> {
+  pattern = @path.map(piece => if piece is :text(text) { text[..] } else { "\{" }).join("")
+  pattern.cut('?').0
+    .split('/')
+    .filter(segment => not segment.is_empty())
+    .map(segment => if segment.has('{') { none } else { Text(segment) })
+}

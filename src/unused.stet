@@ -1,0 +1,96 @@
+// Finds the fields that no screen uses, and what a response would weigh without them.
+import gzip
+import json
+import ./fetch { Content }
+import ./field { Field }
+import ./screen { Read, Screen }
+
+// Returns the fields of a read's responses that the app has no use for, with how many bytes of JSON
+// each takes. A field that's trimmed from an endpoint is gone for all of its callers, so every
+// screen has a say.
+pub fn find(screens: [Screen], target: Read, contents: [Frozen<Content>]) -> Map<Field, Int> {
+  used = used_fields(screens, target)
+  var unused = Map<Field, Int>()
+  for content in contents {
+    if content.document is some(document) { collect(document.root(), Field {}, used, edit unused) }
+  }
+
+  unused
+}
+
+fn used_fields(screens: [Screen], target: Read) -> List<Field> {
+  var used = List<Field>()
+  for screen in screens {
+    for described in screen.reads {
+      if described.shares_endpoint(target) { used.extend(described.shows) }
+      for input in described.inputs() {
+        if screen.reads[input.source].shares_endpoint(target) { used.push(input.field) }
+      }
+    }
+  }
+
+  used
+}
+
+// An unused object is named once, and not by its parts.
+fn collect(node: json.Node, here: Field, used: [Field], edit unused: Map<Field, Int>) {
+  if node.as_list() is some(items) {
+    inside = here.then(:items)
+    for item in items { collect(item, inside, used, edit unused) }
+  } else if node.as_object() is some(members) {
+    for member in members {
+      inside = here.then(:member(member.name))
+      if used.any(wanted => wanted.overlaps(inside)) {
+        collect(member.value, inside, used, edit unused)
+      } else {
+        unused.get_or_insert(inside, 0) += "{json.quote(member.name)}:,".size
+          + member.value.json().size
+      }
+    }
+  }
+}
+
+// Estimates the body's size on the wire without these fields. The server's spacing and compressor
+// aren't ours, so the measured size is scaled by how much our own encoding shrinks.
+pub fn size_without(content: Content, dropped: Set<Field>) -> Size {
+  document = content.document else return content.wire_bytes
+  if dropped.is_empty() { return content.wire_bytes }
+
+  whole = encoded_size(document, Set(), content.is_gzipped)
+  trimmed = encoded_size(document, dropped, content.is_gzipped)
+
+  // Less text can compress a little worse, and a server would then leave the field in.
+  if trimmed >= whole { content.wire_bytes } else { (content.wire_bytes * trimmed).ceil_div(whole) }
+}
+
+fn encoded_size(document: json.Doc, dropped: Set<Field>, is_gzipped: Bool) -> Size {
+  var text = ""
+  write_without(document.root(), Field {}, dropped, edit text)
+  if is_gzipped { gzip.compress(text).size } else { text.size }
+}
+
+fn write_without(node: json.Node, here: Field, dropped: Set<Field>, edit out: Text) {
+  var separator: Str = ""
+  if node.as_list() is some(items) {
+    inside = here.then(:items)
+    out.push('[')
+    for item in items {
+      out.add(replace(edit separator, ","))
+      write_without(item, inside, dropped, edit out)
+    }
+
+    out.push(']')
+  } else if node.as_object() is some(members) {
+    out.push('{')
+    for member in members {
+      inside = here.then(:member(member.name))
+      if dropped.has(inside) { continue }
+      out.add("{replace(edit separator, ",")}{json.quote(member.name)}:")
+      write_without(member.value, inside, dropped, edit out)
+    }
+
+    out.push('}')
+  } else {
+    node.write_json(edit out)
+  }
+}

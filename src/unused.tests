@@ -1,0 +1,111 @@
+import ./fetch
+import ./samples { screen_of }
+
+fn content_of(body: Str) -> Content {
+  Content { wire_bytes: body.size, document: fetch.parse_json(body) }
+}
+
+// Returns what's unused in the response to the first screen's first read.
+fn unused_in(screens: [Screen], body: Str) -> Map<Field, Int> {
+  find(screens, screens[0].reads[0], [Frozen.of(content_of(body))])
+}
+
+fn names(unused: Map<Field, Int>) -> Text { unused.map((name, _) => name.text()).join(" ") }
+
+const profile =
+  `{"id":1,"name":{"first":"A","last":"B"},"cards":[{"id":2,"pan":"x"},{"id":3,"pan":"yy"}]}`
+
+const me = `{"name": "me", "path": "/users/me", "shows": ["name.first"]}`
+
+test "what's neither shown nor fed is unused, and an object is named whole" {
+  unused = unused_in([screen_of([me])], profile)
+  expect names(unused) == "id name.last cards"
+  expect unused.values() == [7, 11, 49]
+}
+
+test "showing an object uses all of it, and saying nothing uses everything" {
+  expect names(unused_in([screen_of([me.replace(".first", "")])], profile)) == "id cards"
+  expect unused_in([screen_of([`{"name": "me", "path": "/me"}`])], profile).is_empty()
+}
+
+test "a field that feeds a request is used, even by an optional read, or from one item" {
+  fed = each(
+    `{"name": "c", "for_each": "me.cards[]", "path": "/c/{item.id}?for={me.id}"}`,
+    `{"name": "c", "for_each": "me.cards[].id", "path": "/c/{me.id}/{item}", "optional": true}`,
+    `{"name": "c", "path": "/c/{me.id}/{me.cards[0].id}"}`,
+  )
+  expect names(unused_in([screen_of([me, fed])], profile)) == "name.last cards[].pan"
+}
+
+test "another screen's use of the same endpoint counts" {
+  other = screen_of([
+    `{"name": "session", "path": "/session"}`,
+    `{"name": "user", "path": "/users/{session.user}/?full=1", "shows": ["name.last"]}`,
+    `{"name": "inbox", "path": "/inbox/{user.id}"}`,
+    `{"name": "team", "path": "/teams/me", "shows": ["cards"]}`,
+  ])
+  expect names(unused_in([screen_of([me]), other], profile)) == "cards"
+}
+
+test "a trimmed size leaves out those fields alone, and keeps the server's spacing" {
+  dropped = Set.of(unused_in([screen_of([me])], profile).keys())
+  trimmed = `{"name":{"first":"A"}}`.size
+  expect size_without(content_of(profile), dropped) == trimmed
+  expect size_without(content_of(profile + " ".repeat(profile.size)), dropped) == 2 * trimmed
+  expect size_without(content_of("a picture"), dropped) == 9
+}
+
+test "text that compresses well saves little" {
+  body = `{"name":{"first":"A"},"padding":"` + "x".repeat(10_000) + `"}`
+  packed = Content { ..content_of(body), wire_bytes: gzip.compress(body).size, is_gzipped: true }
+  dropped = Set.of(unused_in([screen_of([me])], body).keys())
+  expect size_without(packed, dropped) == gzip.compress(`{"name":{"first":"A"}}`).size
+}
+
+test "JSON that's very deep, or repeats a name, is measured" {
+  body = `{"id":1,"id":2,"name":` + "[".repeat(500) + "]".repeat(500) + "}"
+  unused = unused_in([screen_of([me])], body)
+  expect unused.values() == [14]
+  expect size_without(content_of(body), Set.of(unused.keys())) == body.size - 14
+}
+
+// With so few names, generated fields often meet the generated JSON.
+type Name = a | b
+type Shape = number(u8) | list(List<Shape>) | object(a: Shape?, b: Shape?)
+type Move = member(Name) | items | first
+
+fn Shape.json(self) -> Text {
+  match self {
+    :number(n) => "{n}"
+    :list(items) => "[{items.map(item => item.json()).join(",")}]"
+    :object(a, b) => {
+      members = [a.map(value => `"a":` + value.json()), b.map(value => `"b":` + value.json())]
+      "\{{members.filter_map(member => member).join(",")}}"
+    }
+  }
+}
+
+fn values_at(wanted: Field, body: Str) -> List<Text>? {
+  document = fetch.parse_json(body) else panic("it's JSON")
+  (try wanted.find(document.root())).map(node => node.json())
+}
+
+test "trimming never changes a value that feeds a request" (shape: Shape, moves: List<Move>) {
+  path = moves.first_items(3)
+    .map(move => match move {
+      :member(name) => ".{name.name}"
+      :items => "[]"
+      :first => "[0]"
+    })
+    .join("")
+  home = screen_of([
+    `{"name": "me", "path": "/me", "shows": []}`,
+    `{"name": "next", "path": "/next/{item}", "for_each": "me` + path + `"}`,
+  ])
+  body = shape.json()
+  document = fetch.parse_json(body) else panic("it's JSON")
+  var trimmed = ""
+  write_without(document.root(), Field {}, Set.of(unused_in([home], body).keys()), edit trimmed)
+  wanted = home.reads[1].inputs()[0].field
+  expect values_at(wanted, trimmed) == values_at(wanted, body)
+}
