@@ -33,6 +33,11 @@ pub fn Read.input_of(self, piece: Piece) -> Input? {
 
 pub fn Read.inputs(self) -> List<Input> { @path.filter_map(piece => @input_of(piece)) }
 
+// Returns the positions of the reads that this one needs, in order.
+pub fn Read.sources(self) -> List<Size> {
+  Set.of(@inputs().map(input => input.source)).keys().sorted()
+}
+
 // Whether the response to the read at this position has to be JSON, because fields of it are named.
 pub fn Screen.looks_inside(self, position: Size) -> Bool {
   @reads[position].shows.any(shown => not shown.steps.is_empty())

@@ -54,6 +54,15 @@ pub fn perform(screen: Screen, get: fn(Str) -> Reply) -> Visit {
   visit
 }
 
+// Returns what the read at this position got.
+pub fn Visit.contents(self, position: Size) -> List<Frozen<Content>> {
+  @requests.filter_map(request => if request.read == position {
+    request.reply.content()
+  } else {
+    none
+  })
+}
+
 // Returns all that went wrong with the read at this position.
 pub fn Visit.problems(self, position: Size) -> List<Text> {
   var reasons = @unmade.filter(problem => problem.read == position).map(problem => problem.reason)

@@ -1,0 +1,141 @@
+// Works out what trimming and batching would save, by replaying the visits with each change made.
+import ./budget { Times }
+import ./field { Field }
+import ./joining { Call, Joining }
+import ./link { Link }
+import ./loading
+import ./screen { Screen }
+import ./unused
+import ./visit { Visit }
+
+// Reads are given by their positions. `embed` puts a read's response inside that of `host`.
+pub type Change =
+  | trim(read: Size)
+  | batch(reads: List<Size>)
+  | embed(read: Size, host: Size)
+  | trim_all
+  | one_response
+
+// In microseconds. It's negative if the change would make a visit slower.
+pub data Saving { first: Int, repeat: Int }
+
+pub data Suggestion { change: Change, saving: Saving }
+pub data UnusedField { read: Size, field: Field, json_bytes: Int, saving: Saving }
+
+// Both lists start with what saves most. `unlisted` counts the smaller fields that weren't timed.
+pub data Savings { fields: List<UnusedField>, unlisted: Size, suggestions: List<Suggestion> }
+
+// What was measured of a screen that loaded.
+pub data Study {
+  link: Link,
+  screen: read Screen,
+  first: read Visit,
+  repeat: read Visit,
+  times: read Times,
+}
+
+// What's changed about one read.
+data Remedy { dropped: Set<Field> = Set(), joining: Joining = :alone }
+
+// Times up to `max_fields` of each read's unused fields. `screens` is all of the app's.
+pub fn Study.savings(self, screens: [Screen], max_fields: Size) -> Savings {
+  var fields = List<UnusedField>(), unlisted: Size = 0, droppable = List<Set<Field>>()
+  for position, described in @screen.reads {
+    var found = unused.find(screens, described, @first.contents(position))
+    for name, bytes in unused.find(screens, described, @repeat.contents(position)) {
+      if not found.has(name) { found[name] = bytes }
+    }
+
+    largest = found.entry_list().sorted_by(entry => -entry.value)
+    for entry in largest.first_items(max_fields) {
+      var remedies = List.filled(@screen.reads.size, Remedy {})
+      remedies[position].dropped.add(entry.key)
+      fields.push(UnusedField {
+        read: position,
+        field: entry.key,
+        json_bytes: entry.value,
+        saving: @saving(remedies),
+      })
+    }
+
+    unlisted += max(found.size - max_fields, 0)
+    droppable.push(Set.of(found.keys()))
+  }
+
+  var suggestions = @changes(droppable)
+    .map(change => Suggestion { change, saving: @saving(@remedies(change, droppable)) })
+  suggestions.retain(one => one.saving.first > 0 or one.saving.repeat > 0)
+  suggestions.sort_by(one => (-one.saving.first, -one.saving.repeat))
+  fields.sort_by(one => (-one.saving.first, -one.saving.repeat))
+  Savings { fields, unlisted, suggestions }
+}
+
+// Returns the changes that are worth trying, leaving out any that another would repeat.
+fn Study.changes(self, droppable: [Set<Field>]) -> List<Change> {
+  var changes = List<Change>(), by_sources = Map<List<Size>, List<Size>>()
+  for position, described in @screen.reads {
+    if not droppable[position].is_empty() { changes.push(:trim(position)) }
+    if @first.contents(position).size > 1 or @repeat.contents(position).size > 1 {
+      changes.push(:batch([position]))
+    }
+
+    if described.is_required {
+      sources = described.sources()
+      if sources.last() is some(host) { changes.push(:embed(position, host)) }
+      by_sources.get_or_insert(sources, []).push(position)
+    }
+  }
+
+  // Reads that wait for the same responses can be asked for together.
+  for _, siblings in by_sources {
+    if siblings.size > 1 { changes.push(:batch(siblings)) }
+  }
+
+  if droppable.count(fields => not fields.is_empty()) > 1 { changes.push(:trim_all) }
+  if @screen.reads.count(described => described.is_required) > 1 { changes.push(:one_response) }
+  changes
+}
+
+fn Study.remedies(self, change: Change, droppable: [Set<Field>]) -> List<Remedy> {
+  var remedies = List.filled(@screen.reads.size, Remedy {})
+  match change {
+    :trim(position) => remedies[position].dropped = droppable[position]
+    :batch(positions) => for position in positions { remedies[position].joining = :batched(0) }
+    :embed(position, _) => remedies[position].joining = :embedded
+    :trim_all => for position, fields in droppable { remedies[position].dropped = fields }
+    :one_response => for position, described in @screen.reads {
+      if not described.is_required { continue }
+      remedies[position] = Remedy {
+        dropped: droppable[position],
+        joining: if described.sources().is_empty() { :batched(0) } else { :embedded },
+      }
+    }
+  }
+
+  remedies
+}
+
+fn Study.saving(self, remedies: [Remedy]) -> Saving {
+  Saving {
+    first: @times.first.time - @time_with(@first, remedies),
+    repeat: @times.repeat.time - @time_with(@repeat, remedies),
+  }
+}
+
+fn Study.time_with(self, visit: Visit, remedies: [Remedy]) -> Int {
+  calls = visit.requests.map(request => {
+    remedy = remedies[request.read]
+    Call {
+      needs: request.needs,
+      head_bytes: request.reply.head_bytes,
+      body_bytes: request.reply.content()
+          .map(content => unused.size_without(content, remedy.dropped))
+        else request.reply.body_bytes,
+      is_modified: request.reply.outcome is not :not_modified(_),
+      is_required: @screen.reads[request.read].is_required,
+      joining: remedy.joining,
+    }
+  })
+
+  loading.of(@link, joining.transfers(calls)).time
+}
