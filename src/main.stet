@@ -11,18 +11,22 @@ import web
 import ./budget
 import ./description
 import ./report
+import ./savings { Study }
 import ./visit
 
 // Finds the round trips and unused fields that keep an app's screens waiting on a slow link.
 data Options {
   file: cli.File,
-  server: cli.Setting,     // the test server's address
-  timeout: Timeout = 10s,  // a read that takes the server longer than this has failed
+  server: cli.Setting,      // the test server's address
+  timeout: Timeout = 10s,   // a read that takes the server longer than this has failed
+  fields: FieldCount = 10,  // list this many of each read's unused fields, from the largest
 }
 
 Options is cli.Cli { file as "FILE", server as "--server URL" }
 
 type Timeout = Duration where it > 0s, "must be more than 0s"
+
+type FieldCount = Size where it >= 1, "must be at least 1"
 
 type Failure = cannot_start(Text) | output_lost(Text)
 
@@ -64,6 +68,11 @@ fn run(options: Options) -> Bool {
       (first, repeat) = visit.first_and_repeat(server, screen)
       verdict = budget.judge(app.link, screen, first, repeat)
       print(report.of_screen(screen, first, repeat, verdict))
+      if verdict.times() is some(times) {
+        study = Study { link: app.link, screen, first, repeat, times }
+        print(report.of_savings(screen, study.savings(app.screens, options.fields)))
+      }
+
       verdicts.push(verdict)
     }
   }

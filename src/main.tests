@@ -61,6 +61,18 @@ test "the whole report" {
   })
 }
 
+test "a shown field that no response has is pointed out, and --fields shortens the list" {
+  with_tool(arguments => {
+    write_file("app.json", app.replace(`["name"]`, `["nmae"]`))
+    run = run_command("{arguments} --fields 1")
+    expect run.exit_code == 0
+    expect run.stdout.contains("  Warning: me shows nmae, but no response has it\n")
+    expect run.stdout.contains(
+      "    and 1 smaller unused field, which a larger --fields would list\n"
+    )
+  })
+}
+
 test "a screen that's over its budget exits with 1" {
   with_tool(arguments => {
     write_file("app.json", app.replace(each("5000", "1000"), "300"))

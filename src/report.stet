@@ -4,6 +4,7 @@ import unicode
 import ./budget { Verdict }
 import ./link { Link, Micros }
 import ./loading { Loading }
+import ./savings { Change, Savings }
 import ./screen { Screen }
 import ./visit { Visit }
 
@@ -37,6 +38,7 @@ pub fn heading(link: Link) -> Text {
 pub fn of_screen(screen: Screen, first: Visit, repeat: Visit, verdict: Verdict) -> Text {
   var text = "\n" + line("{screen.name}: {label(verdict)}")
   text.add(problems(screen, first, repeat))
+  text.add(warnings(screen, first))
   if verdict.times() is some(times) {
     text.add(of_visit("First", screen, first, times.first, screen.budget))
     text.add(of_visit("Repeat", screen, repeat, times.repeat, screen.repeat_budget))
@@ -58,6 +60,18 @@ fn problems(screen: Screen, first: Visit, repeat: Visit) -> Text {
     reason = reasons.first() else continue
     more = if reasons.size > 1 { " (and {reasons.size - 1} more)" } else { "" }
     text.add(line("  {kind} read {described.name} failed{when}: {reason}{more}"))
+  }
+
+  text
+}
+
+// A misspelled field makes the real one look unused, so it's pointed out.
+fn warnings(screen: Screen, first: Visit) -> Text {
+  var text = ""
+  for position, described in screen.reads {
+    for shown in described.shows.filter(wanted => first.lacks(position, wanted)) {
+      text.add(line("  Warning: {described.name} shows {shown.text()}, but no response has it"))
+    }
   }
 
   text
@@ -85,6 +99,57 @@ fn of_visit(title: Str, screen: Screen, visit: Visit, loading: Loading, allowed:
   time = "{span(0, loading.time)} (budget {allowed.ms().with_commas()} ms)"
   line("  {title} visit: {time}, {traffic}, {bytes.with_commas()} bytes")
     + indented_table(rows, [:left, :left, :right, :right, :right, :right])
+}
+
+pub fn of_savings(screen: Screen, savings: Savings) -> Text {
+  var text = ""
+  if not savings.fields.is_empty() {
+    var rows: List<List<Text>> = [["read", "field", "JSON bytes", "first", "repeat"]]
+    for unused in savings.fields {
+      name = screen.reads[unused.read].name
+      rows.push([
+        name,
+        unused.field.text(),
+        unused.json_bytes.with_commas(),
+        ms(unused.saving.first),
+        ms(unused.saving.repeat),
+      ])
+    }
+
+    text.add(line("  Unused fields, and what dropping each would save:"))
+    text.add(indented_table(rows, [:left, :left, :right, :right, :right]))
+  }
+
+  if savings.unlisted > 0 {
+    more = savings.unlisted.with_noun("smaller unused field", "smaller unused fields")
+    text.add(line("    and {more}, which a larger --fields would list"))
+  }
+
+  if not savings.suggestions.is_empty() {
+    var rows: List<List<Text>> = [["change", "first", "repeat"]]
+    for one in savings.suggestions {
+      rows.push([describe(screen, one.change), ms(one.saving.first), ms(one.saving.repeat)])
+    }
+
+    text.add(line("  Changes, and what each would save by itself:"))
+    text.add(indented_table(rows, [:left, :right, :right]))
+  }
+
+  text
+}
+
+// A saving is rounded down, so that it's never overstated.
+fn ms(saving: Int) -> Text { "{saving.floor_div(1000).with_commas()} ms" }
+
+fn describe(screen: Screen, change: Change) -> Text {
+  match change {
+    :trim(position) => "trim the unused fields of {screen.reads[position].name}"
+    :batch(positions) =>
+      "batch {positions.map(at => screen.reads[at].name).join(", ")} into one request"
+    :embed(position, host) => "embed {screen.reads[position].name} in {screen.reads[host].name}"
+    :trim_all => "trim every unused field"
+    :one_response => "send all that's required as one trimmed response"
+  }
 }
 
 // Lists the screens that never loaded, and then the others from the slowest.

@@ -63,6 +63,13 @@ pub fn Visit.contents(self, position: Size) -> List<Frozen<Content>> {
   })
 }
 
+// Whether the read at this position got responses, and none of them has this field.
+pub fn Visit.lacks(self, position: Size, wanted: Field) -> Bool {
+  contents = @contents(position)
+  not contents.is_empty()
+    and contents.all(content => content.document is some(body) and wanted.find(body.root()) is none)
+}
+
 // Returns all that went wrong with the read at this position.
 pub fn Visit.problems(self, position: Size) -> List<Text> {
   var reasons = @unmade.filter(problem => problem.read == position).map(problem => problem.reason)
