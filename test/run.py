@@ -1,0 +1,86 @@
+#!/usr/bin/env python3
+# Runs the built tool over a real socket: on the demo, and on very large screens.
+import json
+import os
+import pathlib
+import re
+import subprocess
+import sys
+import threading
+import time
+from http.server import ThreadingHTTPServer
+
+demo = pathlib.Path(__file__).resolve().parent.parent / "demo"
+sys.dont_write_bytecode = True
+sys.path.insert(0, str(demo))
+from server import RESOURCES, Api, noise
+
+sent = []
+
+
+class CountingApi(Api):
+    def send(self, response):
+        sent.append((self.path, len(response)))
+        super().send(response)
+
+
+server = ThreadingHTTPServer(("127.0.0.1", int(os.environ["PORT"])), CountingApi)
+threading.Thread(target=server.serve_forever, daemon=True).start()
+
+
+def run(description, exit_code):
+    sent.clear()
+    pathlib.Path("screens.json").write_text(json.dumps(description))
+    command = [os.environ["PROGRAM"], "screens.json", "--server", f"http://127.0.0.1:{server.server_port}"]
+    started = time.monotonic()
+    done = subprocess.run(command, capture_output=True, text=True, timeout=120)
+    print(f"{len(sent)} requests in {time.monotonic() - started:.1f} s")
+    assert (done.returncode, done.stderr) == (exit_code, ""), done
+    return done.stdout
+
+
+def numbers(pattern, report):
+    return [int(found.replace(",", "")) for found in re.findall(pattern, report)]
+
+
+def one_screen(*reads):
+    return {"screens": [{"name": "big", "budget_ms": 3000, "reads": reads}]}
+
+
+# The sizes in the report are the bytes that the server wrote, heads included.
+app = json.loads((demo / "screens.json").read_text())
+report = run(app, 1)
+sizes = [size for _, size in sent]
+assert numbers(r"([\d,]+) bytes\n", report) == [sum(sizes[:13]), sum(sizes[13:26]), sizes[26], sizes[27]], report
+assert "home: FAIL, over budget" in report and "profile: pass" in report, report
+assert re.findall(r"^    \w+ +(\S+) +[\d,]+ +[\d,]+ ms +0 ms$", report.split("profile:")[0], re.M)[:3] == [
+    "id_photo",
+    "items[].receipt",
+    "terms",
+], report
+
+# A promised saving comes true, to within 2%, when the server really drops the field.
+before = numbers(r"First visit: ([\d,]+)", report)[1]
+promised = numbers(r"id_photo +[\d,]+ +([\d,]+) ms", report)[1]
+del RESOURCES["/me"]["id_photo"]
+after = numbers(r"First visit: ([\d,]+)", run(app, 1))[1]
+assert abs(before - after - promised) <= promised * 0.02, (before, after, promised)
+
+# A request for each of 10,000 items.
+RESOURCES["/many"] = [{"id": n, "note": noise(n, 8)} for n in range(10_000)]
+RESOURCES.update({f"/many/{n}": {"name": n, "extra": noise(n, 20)} for n in range(10_000)})
+report = run(
+    one_screen(
+        {"name": "list", "path": "/many", "shows": []},
+        {"name": "rows", "for_each": "list[]", "path": "/many/{item.id}", "shows": ["name"]},
+    ),
+    1,
+)
+assert "10,001 requests (10,001 not modified)" in report and "batch rows" in report, report
+
+# A response just under the client's limit of 16 MiB, and one that unpacks to more.
+RESOURCES["/large"] = [{"id": n, **{f"f{k}": noise(n + k, 40) for k in range(12)}} for n in range(14_800)]
+report = run(one_screen({"name": "large", "path": "/large", "shows": ["[].id"]}), 1)
+assert "over budget" in report and "and 2 smaller unused fields" in report, report
+RESOURCES["/large"] = "x" * (17 << 20)
+assert "a required read failed" in run(one_screen({"name": "large", "path": "/large"}), 1)
