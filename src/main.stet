@@ -10,6 +10,7 @@ import system
 import web
 import ./budget
 import ./description
+import ./link { Positive }
 import ./report
 import ./savings { Study }
 import ./visit
@@ -17,33 +18,31 @@ import ./visit
 // Finds the round trips and unused fields that keep an app's screens waiting on a slow link.
 data Options {
   file: cli.File,
-  server: cli.Setting,      // the test server's address
-  timeout: Timeout = 10s,   // a read that takes the server longer than this has failed
-  fields: FieldCount = 10,  // list this many of each read's unused fields, from the largest
+  server: cli.Setting,     // the test server's address
+  timeout: Timeout = 10s,  // a read that takes the server longer than this has failed
+  fields: Positive = 10,   // list this many of each read's unused fields, from the largest
 }
 
 Options is cli.Cli { file as "FILE", server as "--server URL" }
 
 type Timeout = Duration where it > 0s, "must be more than 0s"
 
-type FieldCount = Size where it >= 1, "must be at least 1"
-
 type Failure = cannot_start(Text) | output_lost(Text)
 
 fn connect(options: Options, take headers: List<(Text, Text)>) -> web.Client {
   url = settings.parse_url(options.server.setting())
     else fail Failure.cannot_start("--server has to be an http:// or https:// address")
-  {
-    auth = if settings.has("SCREENS_TOKEN") {
-      web.bearer_from_env("SCREENS_TOKEN", url)
-    } else {
-      none
+  site = web.site(url) catch e { fail Failure.cannot_start(e.operator_message()) }
+  var server = web.Client { site, timeout: options.timeout, headers }
+  if settings.has("SCREENS_TOKEN") {
+    server.auth = web.bearer_from_env("SCREENS_TOKEN", url) catch _ {
+      fail Failure.cannot_start(
+        "SCREENS_TOKEN has to hold just a token, and is only sent by https or to this machine"
+      )
     }
-
-    web.Client { site: web.site(url), auth, timeout: options.timeout, headers }
-  } catch e {
-    fail Failure.cannot_start(e.operator_message())
   }
+
+  server
 }
 
 fn print(text: Str) {

@@ -64,6 +64,7 @@ test "the whole report" {
 test "a shown field that no response has is pointed out, and --fields shortens the list" {
   with_tool(arguments => {
     write_file("app.json", app.replace(`["name"]`, `["nmae"]`))
+    expect run_command("{arguments} --fields {Int.max_value()}").stdout.contains("JSON bytes")
     run = run_command("{arguments} --fields 1")
     expect run.exit_code == 0
     expect run.stdout.contains("  Warning: me shows nmae, but no response has it\n")
@@ -142,6 +143,9 @@ test "a bad description or option exits with 2, before anything is sent" {
     expect run_command("app.json --server ftp://x").stderr
       == "screens: --server has to be an http:// or https:// address\n"
     expect run_command("{arguments} --timeout 0s").exit_code == 2
+    expect run_command("{arguments} --fields 0").exit_code == 2
+    expect run_command("SCREENS_TOKEN=placeholder app.json --server http://10.0.0.1").stderr
+      .contains("is only sent by https or to this machine")
     expect run_command(arguments.replace("app.json", "nothing.json")).exit_code == 2
 
     write_file("app.json", app.replace("me.id", "you.id"))

@@ -2,7 +2,7 @@
 import ./budget { Times }
 import ./field { Field }
 import ./joining { Call, Joining }
-import ./link { Link }
+import ./link { Link, Positive }
 import ./loading
 import ./screen { Screen }
 import ./unused
@@ -38,7 +38,7 @@ pub data Study {
 data Remedy { dropped: Set<Field> = Set(), joining: Joining = :alone }
 
 // Times up to `max_fields` of each read's unused fields. `screens` is all of the app's.
-pub fn Study.savings(self, screens: [Screen], max_fields: Size) -> Savings {
+pub fn Study.savings(self, screens: [Screen], max_fields: Positive) -> Savings {
   var fields = List<UnusedField>(), unlisted: Size = 0, droppable = List<Set<Field>>()
   for position, described in @screen.reads {
     var found = unused.find(screens, described, @first.contents(position))

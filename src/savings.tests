@@ -15,7 +15,7 @@ fn unchanged(take visit: Visit) -> Visit {
   visit
 }
 
-fn savings_of(home: Screen, bodies: [(Str, Str)], max_fields: Size = 10) -> Savings {
+fn savings_of(home: Screen, bodies: [(Str, Str)], max_fields: Positive = 10) -> Savings {
   first = visit_of(home, bodies)
   repeat = unchanged(first)
   verdict = budget.judge(slow, home, first, repeat)
@@ -99,7 +99,7 @@ test "whatever a screen's shape, one response takes one round trip" (sketches: L
   study = Study { link: slow, screen: home, first, repeat: first, times }
   droppable = List.filled(reads.size, Set<Field>())
   expect study.saving(List.filled(reads.size, Remedy {})) == Saving { first: 0, repeat: 0 }
-  for suggestion in study.savings([home], 0).suggestions {
+  for suggestion in study.savings([home], 1).suggestions {
     expect suggestion.saving.first < times.first.time
   }
 
