@@ -16,7 +16,31 @@ pub fn Verdict.times(self) -> read Times? {
   }
 }
 
+// Every request of every required read was made, and got its content.
+spec fn has_loaded(screen: Screen, visit: Visit) -> Bool {
+  (every problem in visit.unmade { not is_required(screen, problem.read) })
+    and every request in visit.requests {
+      if is_required(screen, request.read) {
+        request.reply.outcome is :downloaded(_) | :not_modified(_)
+      }
+    }
+}
+
+spec fn is_required(screen: Screen, position: Size) -> Bool {
+  position >= screen.reads.size or screen.reads[position].is_required
+}
+
 pub fn judge(link: Link, screen: Screen, first: Visit, repeat: Visit) -> Verdict {
+  // A screen with a failed required read never passes, and no other screen is said to have one.
+  claim (result is :read_failed) == not (has_loaded(screen, first) and has_loaded(screen, repeat))
+
+  // A screen that loaded passes just when both of its times are within their budgets.
+  claim if result.times() is some(times) {
+    (result is :passed(_))
+      == (times.first.time <= screen.budget.micros()
+        and times.repeat.time <= screen.repeat_budget.micros())
+  }
+
   if has_failed(screen, first) or has_failed(screen, repeat) { return :read_failed }
 
   times = Times {

@@ -62,9 +62,20 @@ pub fn Field.then(self, take step: Step) -> Field { Field { steps: @steps + [ste
 
 pub fn Field.names_many(self) -> Bool { @steps.has(:items) }
 
+pub spec fn are_nested(a: Field, b: Field) -> Bool {
+  every depth in 0..min(a.steps.size, b.steps.size) {
+    match a.steps[depth] {
+      :member(name) => b.steps[depth] == :member(name)
+      :items | :item(_) => b.steps[depth] is :items | :item(_)
+    }
+  }
+}
+
 // Whether one of these fields is the other, or holds it. A list's items aren't told apart, since a
 // server sends the same fields for them all.
 pub fn Field.overlaps(self, other: Field) -> Bool {
+  claim result == are_nested(self, other)
+
   for depth in 0..min(@steps.size, other.steps.size) {
     if @steps[depth].name() != other.steps[depth].name() { return false }
   }

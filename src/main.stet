@@ -15,6 +15,10 @@ import ./report
 import ./savings { Study }
 import ./visit
 
+// The tool only reads.
+claim before web.Client.send(_, _, request) { request.method == "GET" and request.body is :empty }
+claim never uses web.Http except [web.Client.send]
+
 // Finds the round trips and unused fields that keep an app's screens waiting on a slow link.
 data Options {
   file: cli.File,

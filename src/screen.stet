@@ -46,6 +46,8 @@ pub fn Screen.looks_inside(self, position: Size) -> Bool {
 
 // Whether the two reads may be answered by the same code on the server, whatever their queries.
 pub fn Read.shares_endpoint(self, other: Read) -> Bool {
+  claim if @path == other.path { result }
+
   mine = @segments()
   theirs = other.segments()
   if mine.size != theirs.size { return false }

@@ -2,14 +2,29 @@
 import gzip
 import json
 import ./fetch { Content }
-import ./field { Field }
+import ./field { Field, are_nested }
 import ./screen { Read, Screen }
 
 // Returns the fields of a read's responses that the app has no use for, with how many bytes of JSON
 // each takes. A field that's trimmed from an endpoint is gone for all of its callers, so every
 // screen has a say.
 pub fn find(screens: [Screen], target: Read, contents: [Frozen<Content>]) -> Map<Field, Int> {
-  used = used_fields(screens, target)
+  // A field that feeds a request or is shown isn't called unused, nor is any that holds it or is in
+  // it.
+  claim every name, _ in result {
+    every screen in screens {
+      every described in screen.reads {
+        every wanted: Field {
+          if uses_field(screen, described, target, wanted) { not are_nested(wanted, name) }
+        }
+      }
+    }
+  }
+
+  used = screens.flat_map(screen => {
+    screen.reads.flat_map(described => fields_used_by(screen, described, target))
+  })
+
   var unused = Map<Field, Int>()
   for content in contents {
     if content.document is some(document) { collect(document.root(), Field {}, used, edit unused) }
@@ -18,22 +33,34 @@ pub fn find(screens: [Screen], target: Read, contents: [Frozen<Content>]) -> Map
   unused
 }
 
-fn used_fields(screens: [Screen], target: Read) -> List<Field> {
-  var used = List<Field>()
-  for screen in screens {
-    for described in screen.reads {
-      if described.shares_endpoint(target) { used.extend(described.shows) }
-      for input in described.inputs() {
-        if screen.reads[input.source].shares_endpoint(target) { used.push(input.field) }
-      }
+// Whether `described` shows this field of the target's endpoint, or puts it in its own path.
+spec fn uses_field(screen: Screen, described: Read, target: Read, wanted: Field) -> Bool {
+  (described.shares_endpoint(target) and described.shows.has(wanted))
+    or any piece in described.path {
+      described.input_of(piece) is some(input)
+        and input.field == wanted
+        and screen.reads.get(input.source) is some(source)
+        and source.shares_endpoint(target)
     }
+}
+
+fn fields_used_by(screen: Screen, described: Read, target: Read) -> List<Field> {
+  claim every wanted: Field {
+    if uses_field(screen, described, target, wanted) { result.has(wanted) }
   }
 
-  used
+  fed = described.inputs()
+    .filter(input => screen.reads[input.source].shares_endpoint(target))
+    .map(input => input.field)
+  if described.shares_endpoint(target) { fed + described.shows } else { fed }
 }
 
 // An unused object is named once, and not by its parts.
 fn collect(node: json.Node, here: Field, used: [Field], edit unused: Map<Field, Int>) {
+  claim every name, _ in unused {
+    (old unused).has(name) or every wanted in used { not are_nested(wanted, name) }
+  }
+
   if node.as_list() is some(items) {
     inside = here.then(:items)
     for item in items { collect(item, inside, used, edit unused) }
