@@ -26,13 +26,27 @@ pub data Transfer { needs: List<Size>, bytes: Size, is_required: Bool = true }
 pub data Timing { sent: Micros, first_byte: Micros, arrived: Micros, bytes: Size }
 
 // Returns how long these bytes take when they have the link to themselves.
-fn Link.time_alone(self, bytes: Size) -> Micros { (bytes * 8000).ceil_div(@kbps) }
+fn Link.time_alone(self, bytes: Size) -> Micros {
+  claim (result - 1) * @kbps < bytes * 8000 <= result * @kbps
+
+  (bytes * 8000).ceil_div(@kbps)
+}
 
 // A request that has been sent. `left` is how long the rest of its response would take alone.
 data Flight { index: Size, bytes: Size, sent: Micros, first_byte: Micros, left: Micros }
 
 // Shares the link until a response ends or another begins, and returns that time.
 fn share_link(edit flights: List<Flight>, now: Micros) -> Micros {
+  claim result >= now and flights.size == (old flights).size
+  claim every at, flight in flights { flight == Flight { ..(old flights)[at], left: flight.left } }
+
+  // The responses that are arriving get equal shares of the time that passes.
+  claim every at, flight in flights {
+    arriving = (old flights).count(other => other.first_byte <= now)
+    share = (old flights)[at].left - flight.left
+    if flight.first_byte <= now { share * arriving == result - now } else { share == 0 }
+  }
+
   arriving = flights.filter(flight => flight.first_byte <= now)
   next_start = flights.map(flight => flight.first_byte).filter(time => time > now).min()
   least_left = arriving.map(flight => flight.left).min() else return next_start else now
@@ -51,13 +65,91 @@ fn share_link(edit flights: List<Flight>, now: Micros) -> Micros {
 fn find_dependents(transfers: [Transfer]) -> List<List<Size>> {
   var dependents = List.filled(transfers.size, List<Size>())
   for index, transfer in transfers {
-    for need in transfer.needs {
-      if dependents[need].last() != index { dependents[need].push(index) }
-    }
+    for need in transfer.needs { dependents[need].push(index) }
   }
 
   dependents
 }
+
+// A request is `released` from when its needs have arrived, while it's queued or in flight.
+type Stage = waiting | released | arrived(Timing)
+
+spec fn needs_met(transfer: Transfer, stages: [Stage], time: Int) -> Bool {
+  every need in transfer.needs {
+    stages.get(need) is some(:arrived(timing)) and timing.arrived <= time
+  }
+}
+
+// A replay that's under way. `queue` has the requests that are ready and have no slot yet.
+type Replay {
+  link: Link,
+  transfers: [Transfer],
+  stages: List<Stage>,
+  queue: Deque<Size> = Deque(),
+  flights: List<Flight> = [],
+  now: Micros = 0,
+}
+  claim @stages.size == @transfers.size
+  claim every index in @queue {
+    index < @stages.size
+      and @stages[index] is :released
+      and needs_met(@transfers[index], @stages, @now)
+  }
+  claim every flight in @flights {
+    flight.index < @stages.size
+      and @stages[flight.index] is :released
+      and flight.bytes == @transfers[flight.index].bytes
+      and flight.first_byte == flight.sent + @link.round_trip_ms * 1000
+      and needs_met(@transfers[flight.index], @stages, flight.sent)
+  }
+  claim every index, stage in @stages {
+    if stage is :arrived(timing) {
+      timing.first_byte <= timing.arrived <= @now
+        and timing.bytes == @transfers[index].bytes
+        and timing.first_byte == timing.sent + @link.round_trip_ms * 1000
+        and needs_met(@transfers[index], @stages, timing.sent)
+    }
+  }
+
+  // No request is made twice.
+  claim every i in 0..@queue.size {
+    every j in 0..i { @queue[i] != @queue[j] }
+  }
+  claim every i in 0..@flights.size {
+    every j in 0..i { @flights[i].index != @flights[j].index }
+  }
+  claim every flight in @flights {
+    every index in @queue { flight.index != index }
+  }
+
+fn Replay.release_if_ready(edit self, index: Size) {
+  if @stages[index] is :waiting
+      and @transfers[index].needs.all(need => @stages[need] is :arrived(_)) {
+    @stages[index] = :released
+    @queue.push_back(index)
+  }
+}
+
+// Sends the request that has been queued longest, if a slot is free, and returns whether it did.
+fn Replay.send(edit self) -> Bool {
+  if @flights.size >= @link.max_parallel { return false }
+  index = @queue.pop_front() else return false
+  prove every i in 0..@queue.size { @queue[i] == (old @queue)[i + 1] }
+  bytes = @transfers[index].bytes
+  first_byte = @now + Int(@link.round_trip_ms) * 1000
+  @flights.push(Flight { index, bytes, sent: @now, first_byte, left: @link.time_alone(bytes) })
+  true
+}
+
+// Ends a flight whose response is complete, if there is one, and returns its transfer's position.
+fn Replay.land(edit self) -> Size? {
+  at = try @flights.find_where(flight => flight.first_byte <= @now and flight.left == 0)
+  Flight { index, bytes, sent, first_byte, .. } = @flights.remove(at)
+  @stages[index] = :arrived(Timing { sent, first_byte, arrived: @now, bytes })
+  index
+}
+
+fn Replay.advance(edit self) { @now = share_link(edit @flights, @now) }
 
 // Returns each transfer's timing. A transfer may only need earlier ones.
 pub fn Link.replay(self, transfers: [Transfer]) -> List<Timing> {
@@ -65,29 +157,37 @@ pub fn Link.replay(self, transfers: [Transfer]) -> List<Timing> {
     every need in transfer.needs { need < index }
   }
 
-  dependents = find_dependents(transfers)
-  var timings = List<Timing?>.filled(transfers.size, none)
-  var ready = Deque<Size>(), flights = List<Flight>(), now: Micros = 0
-  for index, transfer in transfers {
-    if transfer.needs.is_empty() { ready.push_back(index) }
+  claim result.size == transfers.size
+
+  // No request starts before the values that it needs have arrived.
+  claim every index, transfer in transfers {
+    every need in transfer.needs { result[need].arrived <= result[index].sent }
   }
 
-  while not (ready.is_empty() and flights.is_empty()) {
-    if flights.size < @max_parallel and ready.pop_front() is some(index) {
-      bytes = transfers[index].bytes
-      first_byte = now + Int(@round_trip_ms) * 1000
-      flights.push(Flight { index, bytes, sent: now, first_byte, left: @time_alone(bytes) })
-    } else if flights.find_where(flight => flight.first_byte <= now and flight.left == 0)
-        is some(at) {
-      Flight { index, bytes, sent, first_byte, .. } = flights.remove(at)
-      timings[index] = Timing { sent, first_byte, arrived: now, bytes }
-      for next in dependents[index] {
-        if transfers[next].needs.all(need => timings[need] is not none) { ready.push_back(next) }
-      }
+  // Every request pays for a round trip before its response begins.
+  claim every index, timing in result {
+    timing.bytes == transfers[index].bytes
+      and timing.sent + @round_trip_ms * 1000 == timing.first_byte <= timing.arrived
+  }
+
+  dependents = find_dependents(transfers)
+  var replay = Replay { link: self, transfers, stages: List.filled(transfers.size, Stage.waiting) }
+  for index in 0..transfers.size { replay.release_if_ready(index) }
+  loop {
+    if replay.send() { continue }
+    if replay.flights.is_empty() { break }
+    if replay.land() is some(index) {
+      for next in dependents[index] { replay.release_if_ready(next) }
     } else {
-      now = share_link(edit flights, now)
+      replay.advance()
     }
   }
 
-  timings.map(timing => timing else panic("transfers only need earlier ones, so all arrive"))
+  replay.stages.map(stage => {
+    if stage is :arrived(timing) {
+      timing
+    } else {
+      panic("transfers only need earlier ones, so all arrive")
+    }
+  })
 }
