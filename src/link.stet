@@ -25,37 +25,95 @@ pub data Transfer { needs: List<Size>, bytes: Size, is_required: Bool = true }
 
 pub data Timing { sent: Micros, first_byte: Micros, arrived: Micros, bytes: Size }
 
-// Returns how long these bytes take when they have the link to themselves.
+// How long these bytes take when they have the link to themselves.
+spec fn link_time(link: Link, bytes: Int) -> Int {
+  opaque
+
+  claim (result - 1) * link.kbps < bytes * 8000 <= result * link.kbps
+
+  (bytes * 8000).ceil_div(link.kbps)
+}
+
+// The link's time that a response takes up, if it lies wholly within this period.
+spec fn time_within(link: Link, timing: Timing, start: Int, end: Int) -> Int {
+  if start <= timing.first_byte and timing.arrived <= end {
+    link_time(link, timing.bytes)
+  } else {
+    0
+  }
+}
+
 fn Link.time_alone(self, bytes: Size) -> Micros {
-  claim (result - 1) * @kbps < bytes * 8000 <= result * @kbps
+  claim result == link_time(self, bytes)
 
   (bytes * 8000).ceil_div(@kbps)
 }
 
-// A request that has been sent. `left` is how long the rest of its response would take alone.
-data Flight { index: Size, bytes: Size, sent: Micros, first_byte: Micros, left: Micros }
+// A request that has been sent. Its response takes `needed` of the link's time, and has `had` some.
+data Flight {
+  index: Size,
+  bytes: Size,
+  sent: Micros,
+  first_byte: Micros,
+  needed: Micros,
+  had: Micros = 0,
+} where had <= needed
+
+spec fn had_since(flights: [Flight], start: Int) -> Int {
+  flights.sum(flight => if start <= flight.first_byte { flight.had } else { 0 })
+}
+
+// Giving a share to each arriving response adds no more than all of the shares to `had_since`.
+proof fn shares_add_up(before: [Flight], after: [Flight], now: Int, share: Int, start: Int) {
+  require share >= 0, before.size == after.size
+  require every at, flight in after {
+    flight.first_byte == before[at].first_byte
+      and flight.had == before[at].had + if flight.first_byte <= now { share } else { 0 }
+  }
+
+  claim had_since(after, start)
+    <= had_since(before, start)
+      + if start <= now { share * before.count(flight => flight.first_byte <= now) } else { 0 }
+
+  if before.size > 0 {
+    shares_add_up(before[..before.size - 1], after[..after.size - 1], now, share, start)
+  }
+}
 
 // Shares the link until a response ends or another begins, and returns that time.
 fn share_link(edit flights: List<Flight>, now: Micros) -> Micros {
   claim result >= now and flights.size == (old flights).size
-  claim every at, flight in flights { flight == Flight { ..(old flights)[at], left: flight.left } }
+  claim every at, flight in flights { flight == Flight { ..(old flights)[at], had: flight.had } }
 
   // The responses that are arriving get equal shares of the time that passes.
   claim every at, flight in flights {
     arriving = (old flights).count(other => other.first_byte <= now)
-    share = (old flights)[at].left - flight.left
+    share = flight.had - (old flights)[at].had
     if flight.first_byte <= now { share * arriving == result - now } else { share == 0 }
+  }
+
+  claim every start: Int {
+    had_since(flights, start)
+      <= had_since(old flights, start) + if start <= now { result - now } else { 0 }
   }
 
   arriving = flights.filter(flight => flight.first_byte <= now)
   next_start = flights.map(flight => flight.first_byte).filter(time => time > now).min()
-  least_left = arriving.map(flight => flight.left).min() else return next_start else now
+  least_left =
+    arriving.map(flight => flight.needed - flight.had).min() else return next_start else now
 
   // Shares are whole microseconds, so a response may join less than one for each sharer late.
   var share = least_left
   if next_start is some(start) { share = min(share, (start - now).ceil_div(arriving.size)) }
   for edit flight in flights {
-    if flight.first_byte <= now { flight.left -= share }
+    if flight.first_byte <= now { flight.had += share }
+  }
+
+  prove every start: Int {
+    had_since(flights, start)
+      <= had_since(old flights, start) + if start <= now { share * arriving.size } else { 0 }
+  } by {
+    shares_add_up(old flights, flights, now, share, start)
   }
 
   now + share * arriving.size
@@ -80,6 +138,14 @@ spec fn needs_met(transfer: Transfer, stages: [Stage], time: Int) -> Bool {
   }
 }
 
+spec fn arrived_within(link: Link, stages: [Stage], start: Int, end: Int) -> Int {
+  stages.sum(stage => if stage is :arrived(timing) {
+    time_within(link, timing, start, end)
+  } else {
+    0
+  })
+}
+
 // A replay that's under way. `queue` has the requests that are ready and have no slot yet.
 type Replay {
   link: Link,
@@ -99,6 +165,7 @@ type Replay {
     flight.index < @stages.size
       and @stages[flight.index] is :released
       and flight.bytes == @transfers[flight.index].bytes
+      and flight.needed == link_time(@link, flight.bytes)
       and flight.first_byte == flight.sent + @link.round_trip_ms * 1000
       and needs_met(@transfers[flight.index], @stages, flight.sent)
   }
@@ -109,6 +176,13 @@ type Replay {
         and timing.first_byte == timing.sent + @link.round_trip_ms * 1000
         and needs_met(@transfers[index], @stages, timing.sent)
     }
+  }
+
+  // The link's time is never given out twice.
+  claim every start: Int, end: Int {
+    arrived_within(@link, @stages, start, end)
+        + (if end >= @now { had_since(@flights, start) } else { 0 })
+      <= max(min(end, @now) - start, 0)
   }
 
   // No request is made twice.
@@ -137,13 +211,13 @@ fn Replay.send(edit self) -> Bool {
   prove every i in 0..@queue.size { @queue[i] == (old @queue)[i + 1] }
   bytes = @transfers[index].bytes
   first_byte = @now + Int(@link.round_trip_ms) * 1000
-  @flights.push(Flight { index, bytes, sent: @now, first_byte, left: @link.time_alone(bytes) })
+  @flights.push(Flight { index, bytes, sent: @now, first_byte, needed: @link.time_alone(bytes) })
   true
 }
 
 // Ends a flight whose response is complete, if there is one, and returns its transfer's position.
 fn Replay.land(edit self) -> Size? {
-  at = try @flights.find_where(flight => flight.first_byte <= @now and flight.left == 0)
+  at = try @flights.find_where(flight => flight.first_byte <= @now and flight.had == flight.needed)
   Flight { index, bytes, sent, first_byte, .. } = @flights.remove(at)
   @stages[index] = :arrived(Timing { sent, first_byte, arrived: @now, bytes })
   index
@@ -168,6 +242,13 @@ pub fn Link.replay(self, transfers: [Transfer]) -> List<Timing> {
   claim every index, timing in result {
     timing.bytes == transfers[index].bytes
       and timing.sent + @round_trip_ms * 1000 == timing.first_byte <= timing.arrived
+  }
+
+  // In no period does the link carry more than it has time for.
+  claim every start: Int, end: Int {
+    if start <= end {
+      result.sum(timing => time_within(self, timing, start, end)) <= end - start
+    }
   }
 
   dependents = find_dependents(transfers)
