@@ -34,6 +34,11 @@ pub fn judge(link: Link, screen: Screen, first: Visit, repeat: Visit) -> Verdict
   // A screen with a failed required read never passes, and no other screen is said to have one.
   claim (result is :read_failed) == not (has_loaded(screen, first) and has_loaded(screen, repeat))
 
+  claim if result.times() is some(times) {
+    times.first == loading.of(link, transfers_of(screen, first))
+      and times.repeat == loading.of(link, transfers_of(screen, repeat))
+  }
+
   // A screen that loaded passes just when both of its times are within their budgets.
   claim if result.times() is some(times) {
     (result is :passed(_))
