@@ -18,3 +18,31 @@
 4. A screen with a failed required read never passes its budget.
 5. The chain that's blamed is a real one, and its steps add up to the loading time.
 6. The tool only reads: it sends nothing but GETs, and only to the server that I named.
+
+## Other rules
+- Each screen's first visit starts with an empty cache. A path that's asked for twice in one visit
+  is downloaded twice.
+- A repeat sends `If-None-Match` and `If-Modified-Since` from the first response, unless that said
+  `no-store`. It follows the values that it gets, so a path that's new is asked for in full.
+- A read is tried once. It fails on anything but a 2xx or a 304 that was asked for, and that includes
+  a redirect, which isn't followed. It also fails if its body is over the HTTP client's limit of
+  16 MiB, packed or unpacked, or isn't JSON when fields of it are named. A 204 counts as `null`.
+- A screen whose required read failed, on either visit, gets no times or savings.
+- A failed optional read still takes its bytes of the link. If it got no whole response, it takes
+  just a slot for a round trip.
+- A required read can't need an optional one, and every screen needs a required read.
+- A value in a path has to be a string, a number or a boolean, and is percent-encoded, so a link in
+  a response can't be followed. A read fails if its value is missing or null, or would leave the
+  described path, as `..` or an empty value before the `?` would.
+- `for_each` skips nulls, and items that lack a member which others in that response have. An empty
+  list makes no requests. A response that lacks the field altogether fails the read.
+- A shown field that no response has gets a warning, and doesn't fail the screen.
+- Two reads share an endpoint if their paths match, leaving out the query, where a segment with a
+  value in it matches any other. A field that's used in one item of a list is used in all of them.
+- A trimmed size is an estimate: the measured size, scaled by how much the JSON shrinks, after gzip
+  if the server used it.
+- A batched or embedded response has one head, and is sent whole on a repeat if any part changed. So
+  a saving can be negative. A change that helps neither visit isn't listed.
+- Times are printed rounded up to a millisecond, and savings rounded down. A time that equals its
+  budget passes.
+- `headers` can't hold credentials, conditions, `range` or `accept-encoding`.
