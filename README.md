@@ -79,7 +79,8 @@ Proved:
   responses that begin and end within any period never hold more than the link can carry in it.
 - A field that a described read puts in its path or shows is never called unused, nor is one that
   holds it or is inside it. Recognizing that two different paths are the same endpoint is only
-  tested, and so are parsing the description and naming the fields of a response.
+  tested, and so are parsing the description, joining `for_each` with `{item.id}` into one field,
+  and naming the fields of a response.
 - A screen never passes if, on either visit, a required read has a request that failed or couldn't
   be made. Otherwise it passes just when both modeled times are within their budgets. A request
   only succeeds with a 2xx, or a 304 for something cached. Noticing a missing value or a response
