@@ -93,18 +93,14 @@ fn parse_read(given: ReadJson, earlier: [Read]) -> Read {
   if given.name == item_name { fail mistake("that name is kept for the items of for_each") }
   if earlier.any(other => other.name == given.name) { fail mistake("that name is taken") }
 
-  parsed = Read {
-    name: given.name,
-    path: parse_path(given.path, earlier),
-    for_each: given.for_each.map(text => parse_input(text, earlier)),
-    shows: given.shows.map(text => parse_field(text)),
-    is_required: not given.optional,
-  }
-
-  if parsed.path.any(piece => piece is :of_item(_)) != (parsed.for_each is not none) {
+  path = parse_path(given.path, earlier)
+  for_each = given.for_each.map(text => parse_input(text, earlier))
+  shows = given.shows.map(text => parse_field(text))
+  if path.any(piece => piece is :of_item(_)) != (for_each is not none) {
     fail mistake("for_each and an \{item} in the path go together")
   }
 
+  parsed = Read { name: given.name, path, for_each, shows, is_required: not given.optional }
   for input in parsed.inputs() {
     source = earlier[input.source]
     if parsed.is_required and not source.is_required {

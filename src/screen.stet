@@ -15,9 +15,43 @@ pub data Read {
   for_each: Input? = none,
   shows: List<Field> = [],
   is_required: Bool = true,
-}
+} where (for_each is not none) == path.any(piece => piece is :of_item(_))
 
 pub data Screen { name: Text, budget: Duration, repeat_budget: Duration, reads: List<Read> }
+
+// The spec functions here say what the claims mean, so they mustn't call the code that they check.
+//
+// Whether this field of the response to the read at `source` goes into the reader's path.
+pub spec fn feeds(source: Size, wanted: Field, reader: Read) -> Bool {
+  any piece in reader.path {
+    match piece {
+      :text(_) => false
+      :value(input) => input.source == source and input.field == wanted
+      :of_item(inner) => reader.for_each is some(list)
+        and list.source == source
+        and wanted.steps == list.field.steps + inner.steps
+    }
+  }
+}
+
+// The path with a { for each value.
+spec fn pattern_of(path: [Piece]) -> [u8] {
+  path.flat_map(piece => if piece is :text(text) { text.bytes } else { ['{'] })
+}
+
+// What's between a path's slashes, before its query.
+spec fn path_parts(described: Read) -> [[u8]] {
+  pattern_of(described.path).cut('?').0.parts('/').filter(part => part.size > 0)
+}
+
+pub spec fn are_one_endpoint(a: Read, b: Read) -> Bool {
+  opaque
+
+  path_parts(a).size == path_parts(b).size and every index, mine in path_parts(a) {
+    theirs = path_parts(b)[index]
+    mine.has('{') or theirs.has('{') or mine == theirs
+  }
+}
 
 // Returns the field of an earlier response that goes into this piece of the path, if any does.
 pub fn Read.input_of(self, piece: Piece) -> Input? {
@@ -46,6 +80,7 @@ pub fn Screen.looks_inside(self, position: Size) -> Bool {
 
 // Whether the two reads may be answered by the same code on the server, whatever their queries.
 pub fn Read.shares_endpoint(self, other: Read) -> Bool {
+  claim result == are_one_endpoint(self, other)
   claim if @path == other.path { result }
 
   mine = @segments()
@@ -60,7 +95,22 @@ pub fn Read.shares_endpoint(self, other: Read) -> Bool {
 
 // A segment that has a value in it is none.
 fn Read.segments(self) -> List<Text?> {
-  pattern = @path.map(piece => if piece is :text(text) { text[..] } else { "\{" }).join("")
+  claim result.size == path_parts(self).size
+  claim every index, part in path_parts(self) {
+    if result[index] is some(text) {
+      not part.has('{') and text.bytes == part
+    } else {
+      part.has('{')
+    }
+  }
+
+  var pattern = ""
+  for at, piece in @path {
+    invariant pattern.bytes == pattern_of(@path[..at])
+
+    pattern.add(if piece is :text(text) { text[..] } else { "\{" })
+  }
+
   pattern.cut('?').0
     .split('/')
     .filter(segment => not segment.is_empty())

@@ -3,23 +3,13 @@ import gzip
 import json
 import ./fetch { Content }
 import ./field { Field, are_nested }
-import ./screen { Read, Screen }
+import ./screen { Read, Screen, are_one_endpoint, feeds }
 
 // Returns the fields of a read's responses that the app has no use for, with how many bytes of JSON
 // each takes. A field that's trimmed from an endpoint is gone for all of its callers, so every
 // screen has a say.
 pub fn find(screens: [Screen], target: Read, contents: [Frozen<Content>]) -> Map<Field, Int> {
-  // A field that feeds a request or is shown isn't called unused, nor is any that holds it or is in
-  // it.
-  claim every name, _ in result {
-    every screen in screens {
-      every described in screen.reads {
-        every wanted: Field {
-          if uses_field(screen, described, target, wanted) { not are_nested(wanted, name) }
-        }
-      }
-    }
-  }
+  claim every name, _ in result { is_unused(screens, target, name) }
 
   used = screens.flat_map(screen => {
     screen.reads.flat_map(described => fields_used_by(screen, described, target))
@@ -33,14 +23,22 @@ pub fn find(screens: [Screen], target: Read, contents: [Frozen<Content>]) -> Map
   unused
 }
 
+// A field that feeds a request or is shown isn't unused, nor is any that holds it or is in it.
+pub spec fn is_unused(screens: [Screen], target: Read, name: Field) -> Bool {
+  every screen in screens {
+    every described in screen.reads {
+      every wanted: Field {
+        if uses_field(screen, described, target, wanted) { not are_nested(wanted, name) }
+      }
+    }
+  }
+}
+
 // Whether `described` shows this field of the target's endpoint, or puts it in its own path.
 spec fn uses_field(screen: Screen, described: Read, target: Read, wanted: Field) -> Bool {
-  (described.shares_endpoint(target) and described.shows.has(wanted))
-    or any piece in described.path {
-      described.input_of(piece) is some(input)
-        and input.field == wanted
-        and screen.reads.get(input.source) is some(source)
-        and source.shares_endpoint(target)
+  (are_one_endpoint(described, target) and described.shows.has(wanted))
+    or any position, source in screen.reads {
+      are_one_endpoint(source, target) and feeds(position, wanted, described)
     }
 }
 
