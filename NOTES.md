@@ -37,8 +37,9 @@
 - `for_each` skips nulls, and items that lack a member which others in that response have. An empty
   list makes no requests. A response that lacks the field altogether fails the read.
 - A shown field that no response has gets a warning, and doesn't fail the screen.
-- Two reads share an endpoint if their paths match, leaving out the query, where a segment with a
-  value in it matches any other. A field that's used in one item of a list is used in all of them.
+- Two reads share an endpoint if their paths match, leaving out the query and percent-encoding, where
+  a segment with a value in it matches any other. A field that's used in one item of a list is used
+  in all of them.
 - A trimmed size is an estimate: the measured size, scaled by how much the JSON shrinks, after gzip
   if the server used it.
 - A batched or embedded response has one head, and is sent whole on a repeat if any part changed. So

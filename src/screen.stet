@@ -44,12 +44,14 @@ spec fn path_parts(described: Read) -> [[u8]] {
   pattern_of(described.path).cut('?').0.parts('/').filter(part => part.size > 0)
 }
 
+spec fn decoded(part: [u8]) -> [u8] { part.percent_decoded(false) else part }
+
 pub spec fn are_one_endpoint(a: Read, b: Read) -> Bool {
   opaque
 
   path_parts(a).size == path_parts(b).size and every index, mine in path_parts(a) {
     theirs = path_parts(b)[index]
-    mine.has('{') or theirs.has('{') or mine == theirs
+    mine.has('{') or theirs.has('{') or decoded(mine) == decoded(theirs)
   }
 }
 
@@ -93,12 +95,13 @@ pub fn Read.shares_endpoint(self, other: Read) -> Bool {
   true
 }
 
-// A segment that has a value in it is none.
-fn Read.segments(self) -> List<Text?> {
+// A segment that has a value in it is none. The others are decoded, since a server takes a%40b and
+// a@b for the same.
+fn Read.segments(self) -> List<List<u8>?> {
   claim result.size == path_parts(self).size
   claim every index, part in path_parts(self) {
-    if result[index] is some(text) {
-      not part.has('{') and text.bytes == part
+    if result[index] is some(bytes) {
+      not part.has('{') and bytes == decoded(part)
     } else {
       part.has('{')
     }
@@ -114,5 +117,9 @@ fn Read.segments(self) -> List<Text?> {
   pattern.cut('?').0
     .split('/')
     .filter(segment => not segment.is_empty())
-    .map(segment => if segment.has('{') { none } else { Text(segment) })
+    .map(segment => if segment.has('{') {
+      none
+    } else {
+      segment.bytes.percent_decode() else copy segment.bytes
+    })
 }

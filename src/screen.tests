@@ -21,6 +21,9 @@ test is_shared {
   "/users/me", `/users/{me.id}`     => true
   `/v{me.id}/cards`, "/v2/cards"    => true
   `/cards?for={me.id}/x`, "/cards"  => true
+  "/100%", "/100%25"                => true
+  "/a%2Fb", "/a/b"                  => false
+  "/%7Bid", "/me"                   => false
   "/users/me", "/teams/me"          => false
   `/users/{me.id}`, "/users"        => false
   `/users/{me.id}`, "/users/me/pin" => false

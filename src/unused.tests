@@ -47,6 +47,16 @@ test "another screen's use of the same endpoint counts" {
   expect names(unused_in([screen_of([me]), other], profile)) == "cards"
 }
 
+test "a field is used however the other screen spells the path" {
+  (mine, theirs) = each(("/users/a@b", "/users/a%40b"), ("/caf%C3%A9", "/caf%c3%a9"))
+  home = screen_of([me.replace("/users/me", mine)])
+  other = screen_of([
+    "\{\"name\": \"user\", \"path\": \"{theirs}\", \"shows\": []}",
+    `{"name": "inbox", "path": "/inbox/{user.id}"}`,
+  ])
+  expect names(unused_in([home, other], profile)) == "name.last cards"
+}
+
 test "a trimmed size leaves out those fields alone, and keeps the server's spacing" {
   dropped = Set.of(unused_in([screen_of([me])], profile).keys())
   trimmed = `{"name":{"first":"A"}}`.size
