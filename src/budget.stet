@@ -1,8 +1,8 @@
 // Decides whether a screen passes its time budgets.
-import ./link { Link, Transfer }
+import ./link { Link, Timing, Transfer }
 import ./loading { Loading }
-import ./screen { Screen }
-import ./visit { Visit }
+import ./screen { Screen, takes_from }
+import ./visit { Visit, is_visit_of }
 
 pub data Times { first: Loading, repeat: Loading }
 
@@ -31,6 +31,8 @@ spec fn is_required(screen: Screen, position: Size) -> Bool {
 }
 
 pub fn judge(link: Link, screen: Screen, first: Visit, repeat: Visit) -> Verdict {
+  proved require is_visit_of(screen, first) and is_visit_of(screen, repeat)
+
   // A screen with a failed required read never passes, and no other screen is said to have one.
   claim (result is :read_failed) == not (has_loaded(screen, first) and has_loaded(screen, repeat))
 
@@ -66,9 +68,42 @@ fn has_failed(screen: Screen, visit: Visit) -> Bool {
 }
 
 pub fn transfers_of(screen: Screen, visit: Visit) -> List<Transfer> {
+  // Each request is modeled, with all of its needs and all of its bytes.
+  claim result.size == visit.requests.size
+  claim every index, request in visit.requests {
+    result[index].needs == request.needs
+      and result[index].bytes == request.reply.head_bytes + request.reply.body_bytes
+      and result[index].is_required == is_required(screen, request.read)
+  }
+
   visit.requests.map(request => Transfer {
     needs: request.needs,
     bytes: request.reply.head_bytes + request.reply.body_bytes,
     is_required: screen.reads[request.read].is_required,
   })
+}
+
+// In the model, no request starts before the values that it needs have arrived.
+pub proof fn values_arrive_first(link: Link, screen: Screen, visit: Visit) {
+  require is_visit_of(screen, visit)
+
+  claim if transfers_of(screen, visit) returns transfers {
+    if link.replay(transfers) returns timings {
+      every index in 0..visit.requests.size { waited_for_values(screen, visit, timings, index) }
+    }
+  }
+}
+
+// The request waited for each response that its path was made from. Going by the description alone,
+// it also waited for a response from each read that it takes values from.
+spec fn waited_for_values(screen: Screen, visit: Visit, timings: [Timing], index: Size) -> Bool {
+  request = visit.requests[index]
+  (every need in request.needs { timings[need].arrived <= timings[index].sent })
+    and every source: Size {
+      if takes_from(screen.reads[request.read], source) {
+        any at, other in visit.requests {
+          other.read == source and timings[at].arrived <= timings[index].sent
+        }
+      }
+    }
 }

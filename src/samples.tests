@@ -15,7 +15,11 @@ pub fn visit_of(screen: Screen, bodies: [(Str, Str)]) -> Visit {
   visit.perform(screen, path => {
     (_, body) = bodies.first_where(entry => entry.0 == path)
       else return Reply { head_bytes: 10, outcome: :failed("status 404") }
-    content = Content { wire_bytes: body.size, document: fetch.parse_json(body) }
-    Reply { head_bytes: 10, body_bytes: body.size, outcome: :downloaded(Frozen.of(content)) }
+    reply_of(body)
   })
+}
+
+pub fn reply_of(body: Str) -> Reply {
+  content = Content { wire_bytes: body.size, document: fetch.parse_json(body) }
+  Reply { head_bytes: 10, body_bytes: body.size, outcome: :downloaded(Frozen.of(content)) }
 }

@@ -34,6 +34,12 @@ pub spec fn feeds(source: Size, wanted: Field, reader: Read) -> Bool {
   }
 }
 
+// Whether the reader takes any value from the read at `source`.
+pub spec fn takes_from(reader: Read, source: Int) -> Bool {
+  (reader.for_each is some(list) and list.source == source)
+    or any piece in reader.path { piece is :value(input) and input.source == source }
+}
+
 // The path with a { for each value.
 spec fn pattern_of(path: [Piece]) -> [u8] {
   path.flat_map(piece => if piece is :text(text) { text.bytes } else { ['{'] })

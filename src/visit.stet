@@ -1,11 +1,13 @@
 // One opening of a screen: follows its chains of reads, putting values into the paths that need
 // them.
+part visit_rules
+
 import json
 import tasks
 import web
 import ./fetch { Content, Reply }
 import ./field { Field }
-import ./screen { Input, Read, Screen }
+import ./screen { Input, Piece, Read, Screen, takes_from }
 
 // `read` is a position in the screen's reads. `needs` has the positions, in the visit, of the
 // requests whose values went into `path`.
@@ -24,6 +26,8 @@ const max_real_requests = 4
 
 // Opens the screen with an empty cache, and then again with what the first visit kept.
 pub fn first_and_repeat(server: web.Client, screen: Screen) -> (Visit, Visit) {
+  claim is_visit_of(screen, result.0) and is_visit_of(screen, result.1)
+
   first = perform(screen, path => fetch.get(server, path, none))
 
   var cache = Map<Text, Frozen<Content>>()
@@ -35,11 +39,27 @@ pub fn first_and_repeat(server: web.Client, screen: Screen) -> (Visit, Visit) {
 }
 
 pub fn perform(screen: Screen, get: fn(Str) -> Reply) -> Visit {
+  claim is_visit_of(screen, result)
+
   var visit = Visit {}
   for position in 0..screen.reads.size {
+    invariant every request in visit.requests { request.read < position }
+    invariant has_its_needs(screen, visit.requests)
+    invariant every done in 0..position { was_followed(screen, visit, done) }
+
+    spec before = visit
     planned = visit.plan(screen, position)
     replies = tasks.map(planned, max_tasks: max_real_requests, one => get(one.path))
     for index, Planned { path, needs } in planned {
+      invariant visit.requests.size == before.requests.size + index
+      invariant before.requests.is_prefix_of(visit.requests)
+      invariant every at in 0..index {
+        request = visit.requests[before.requests.size + at]
+        request.read == position
+          and request.path == planned[at].path
+          and request.needs == planned[at].needs
+      }
+
       var reply = replies[index]
       if screen.looks_inside(position)
           and reply.content() is some(content)
@@ -49,6 +69,8 @@ pub fn perform(screen: Screen, get: fn(Str) -> Reply) -> Visit {
 
       visit.requests.push(Request { read: position, path, needs, reply })
     }
+
+    proof one_more_read(screen, position, before, planned, visit)
   }
 
   visit
@@ -84,11 +106,16 @@ pub fn Visit.problems(self, position: Size) -> List<Text> {
 
 // Returns the requests that a read can make, and records why it can't make any others.
 fn Visit.plan(edit self, screen: Screen, position: Size) -> List<Planned> {
+  claim identical(@requests, old @requests)
+  claim every one in result { is_planned(screen.reads[position], @requests, one) }
+
   described = screen.reads[position]
   var planned = List<Planned>(), reasons = Set<Text>()
   if described.for_each is some(list) {
     if not @problems(list.source).is_empty() { reasons.add(source_failed(screen, list).reason) }
     for index, request in @requests {
+      invariant every one in planned { is_planned(described, @requests, one) }
+
       if request.read != list.source { continue }
       content = request.reply.content() else continue
       items = list.field.find(root_of(content)) else {
@@ -96,17 +123,24 @@ fn Visit.plan(edit self, screen: Screen, position: Size) -> List<Planned> {
         continue
       }
 
+      prove identical(values_in(request, list.field), some(items))
       for item in items {
-        planned.push(@fill_path(screen, described, (index, item)) catch e {
+        invariant every one in planned { is_planned(described, @requests, one) }
+
+        one = @fill_path(screen, described, (index, item)) catch e {
           reasons.add(e.reason)
           continue
-        })
+        }
+
+        prove is_planned(described, @requests, one)
+        planned.push(one)
       }
     }
   } else {
     planned.push(@fill_path(screen, described, none)) catch e { reasons.add(e.reason) }
   }
 
+  prove every one in planned { is_planned(described, @requests, one) }
   for reason in reasons { @unmade.push(Problem { read: position, reason }) }
   planned
 }
@@ -121,8 +155,12 @@ fn root_of(content: Content) -> json.Node {
 
 // `item` is where `for_each` has got to, with the position of the request that it came from.
 fn Visit.fill_path(self, screen: Screen, described: Read, item: (Size, json.Node)?) -> Planned {
+  claim if succeeds { is_filled(described.path, @requests, item, result) }
+
   var path = "", needs = List<Size>()
-  for piece in described.path {
+  for at, piece in described.path {
+    invariant is_filled(described.path[..at], @requests, item, Planned { path, needs })
+
     match piece {
       :text(text) => path.add(text)
       :of_item(wanted) => {
@@ -144,6 +182,10 @@ fn Visit.fill_path(self, screen: Screen, described: Read, item: (Size, json.Node
 }
 
 fn add_value(edit path: Text, wanted: Field, root: json.Node, origin: Str) {
+  claim if succeeds {
+    value_at(wanted, root) is some(text) and path.bytes == (old path).bytes + text
+  }
+
   name = if wanted.steps.is_empty() { "value" } else { wanted.text() }
   node = wanted.find(root)?.first() else fail NoValue { reason: "{origin} has no {name}" }
   value: Text = match node.value() {

@@ -1,4 +1,4 @@
-import ./samples { screen_of, visit_of }
+import ./samples { reply_of, screen_of, visit_of }
 
 const me = `{"name": "me", "path": "/me"}`
 const cards = `{"name": "cards", "for_each": "me.cards[]", "path": "/c/{item.id}?in={me.region}"}`
@@ -60,6 +60,25 @@ test "when one item fails, the others' chains go on, and the reads have failed" 
   expect outline(visit) == ["/me []", "/c/1?in=1 [0]", "/c/2?in=1 [0]", "/b/5 [2]"]
   expect visit.problems(1) == ["GET /c/1?in=1: status 404"]
   expect visit.problems(2) == ["it needs cards, which failed"]
+}
+
+test "each request keeps its own reply, in whatever order they come" (delays_ms: [u8; 6]) {
+  home = screen_of([
+    `{"name": "ids", "path": "/ids"}`,
+    `{"name": "cards", "for_each": "ids[]", "path": "/c/{item}"}`,
+    banks,
+  ])
+  visit = perform(home, path => {
+    var body: Text = "[0,1,2,3,4,5]"
+    if path.strip_prefix("/c/")?.to_int() is some(id) {
+      _ = tasks.sleep(Duration.from_ms(delays_ms[id]))
+      body = "\{\"bank\": {10 + id}}"
+    }
+
+    reply_of(body)
+  })
+
+  expect outline(visit)[7..] == List.filled_by(6, id => "/b/{10 + id} [{1 + id}]")
 }
 
 test "a response whose fields are shown has to be JSON" {

@@ -1,0 +1,177 @@
+// What the claims about a visit mean. Of the code, these only call `Field.find`.
+part of visit
+
+// The record of a visit is true to the screen's description.
+pub spec fn is_visit_of(screen: Screen, visit: Visit) -> Bool {
+  has_its_needs(screen, visit.requests)
+    and every position in 0..screen.reads.size { was_followed(screen, visit, position) }
+}
+
+pub spec fn has_its_needs(screen: Screen, requests: [Request]) -> Bool {
+  every index, request in requests {
+    screen.reads.get(request.read) is some(described)
+      and are_needs_of(described, requests[..index], request.needs)
+  }
+}
+
+// A request needs an earlier response from each read that it takes values from, and from no other.
+pub spec fn are_needs_of(described: Read, earlier: [Request], needs: [Size]) -> Bool {
+  (every need in needs {
+    need < earlier.size and takes_from(described, earlier[need].read)
+  })
+    and every source: Size {
+      if takes_from(described, source) {
+        any need in needs { earlier[need].read == source }
+      }
+    }
+}
+
+spec fn was_followed(screen: Screen, visit: Visit, position: Size) -> Bool {
+  earlier = visit.requests.filter(request => request.read < position)
+  screen.reads.get(position) is some(described)
+    and earlier.is_prefix_of(visit.requests)
+    and every one in made_by(visit.requests, position) { is_planned(described, earlier, one) }
+}
+
+spec fn made_by(requests: [Request], position: Size) -> [Planned] {
+  requests
+    .filter(request => request.read == position)
+    .map(request => Planned { path: request.path, needs: request.needs })
+}
+
+// The request is the read's only one, or is for a value that its `for_each` names.
+spec fn is_planned(described: Read, earlier: [Request], planned: Planned) -> Bool {
+  opaque
+
+  list = described.for_each else return is_filled(described.path, earlier, none, planned)
+  any index, source in earlier {
+    source.read == list.source
+      and values_in(source, list.field) is some(items)
+      and any item in items { is_filled(described.path, earlier, (index, item), planned) }
+  }
+}
+
+// The path is the described one with its values put in, and the needs are just the responses that
+// those came from.
+spec fn is_filled(
+  pieces: [Piece],
+  earlier: [Request],
+  item: (Size, json.Node)?,
+  planned: Planned,
+) -> Bool {
+  opaque
+
+  planned.path.bytes == pieces.flat_map(piece => text_of(piece, earlier, item) else [])
+    and (every piece in pieces {
+      text_of(piece, earlier, item) is not none
+        and if origin_of(piece, earlier, item) is some(index) { planned.needs.has(index) }
+    })
+    and every need in planned.needs {
+      any piece in pieces { origin_of(piece, earlier, item) == need }
+    }
+}
+
+// The position of the request whose response has this piece's value.
+spec fn origin_of(piece: Piece, earlier: [Request], item: (Size, json.Node)?) -> Size? {
+  match piece {
+    :text(_) => none
+    :value(input) => earlier.find_where(request => request.read == input.source)
+    :of_item(_) => (try item).0
+  }
+}
+
+spec fn text_of(piece: Piece, earlier: [Request], item: (Size, json.Node)?) -> [u8]? {
+  match piece {
+    :text(text) => text.bytes
+    :value(input) =>
+      value_at(input.field, try body_of(earlier[try origin_of(piece, earlier, item)]))
+    :of_item(wanted) => value_at(wanted, (try item).1)
+  }
+}
+
+spec fn value_at(wanted: Field, root: json.Node) -> [u8]? {
+  match (try wanted.find(root)?.first()).value() {
+    :text(text) | :number(text) => text.bytes.url_coded()
+    :bool(flag) => (if flag { "true" } else { "false" }).bytes.url_coded()
+    else => none
+  }
+}
+
+spec fn values_in(request: Request, wanted: Field) -> List<json.Node>? {
+  wanted.find(try body_of(request))
+}
+
+spec fn body_of(request: Request) -> json.Node? {
+  match request.reply.outcome {
+    :downloaded(content) | :not_modified(content) => (try content.document).root()
+    :failed(_) => none
+  }
+}
+
+// Recording a read's requests changes nothing that the reads before it depend on.
+proof fn one_more_read(
+  screen: Screen,
+  position: Size,
+  before: Visit,
+  planned: [Planned],
+  after: Visit,
+) {
+  require position < screen.reads.size
+  require every request in before.requests { request.read < position }
+  require has_its_needs(screen, before.requests)
+  require every done in 0..position { was_followed(screen, before, done) }
+  require every one in planned { is_planned(screen.reads[position], before.requests, one) }
+  require after.requests.size == before.requests.size + planned.size
+  require before.requests.is_prefix_of(after.requests)
+  require every at, one in planned {
+    request = after.requests[before.requests.size + at]
+    request.read == position and request.path == one.path and request.needs == one.needs
+  }
+
+  claim has_its_needs(screen, after.requests)
+  claim every done in 0..=position { was_followed(screen, after, done) }
+
+  prove every index, request in after.requests {
+    screen.reads.get(request.read) is some(described)
+      and are_needs_of(described, after.requests[..index], request.needs)
+  } by {
+    if index >= before.requests.size {
+      planned_has_its_needs(
+        screen.reads[position],
+        before.requests,
+        planned[index - before.requests.size],
+      )
+    } else {
+      prove identical(after.requests[..index], before.requests[..index])
+      prove identical(request, before.requests[index])
+    }
+  }
+
+  added = after.requests[before.requests.size..]
+  prove identical(after.requests, before.requests + added)
+  prove every request in added { request.read == position }
+  prove every done in 0..position { was_followed(screen, after, done) } by {
+    filter_none(added, request => request.read < done)
+    filter_none(added, request => request.read == done)
+    prove identical(
+      after.requests.filter(request => request.read < done),
+      before.requests.filter(request => request.read < done),
+    )
+    prove identical(
+      after.requests.filter(request => request.read == done),
+      before.requests.filter(request => request.read == done),
+    )
+    prove was_followed(screen, before, done)
+  }
+
+  prove identical(after.requests.filter(request => request.read < position), before.requests)
+  prove identical(after.requests.filter(request => request.read == position), added)
+  prove made_by(after.requests, position) == planned
+  prove was_followed(screen, after, position)
+}
+
+proof fn planned_has_its_needs(described: Read, earlier: [Request], planned: Planned) {
+  require is_planned(described, earlier, planned)
+
+  claim are_needs_of(described, earlier, planned.needs)
+}
