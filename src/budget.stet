@@ -2,7 +2,7 @@
 import ./link { Link, Timing, Transfer }
 import ./loading { Loading }
 import ./screen { Screen, takes_from }
-import ./visit { Visit, is_visit_of }
+import ./visit { Visit, is_visit_of, made_every_request }
 
 pub data Times { first: Loading, repeat: Loading }
 
@@ -18,7 +18,10 @@ pub fn Verdict.times(self) -> read Times? {
 
 // Every request of every required read was made, and got its content.
 spec fn has_loaded(screen: Screen, visit: Visit) -> Bool {
-  (every problem in visit.unmade { not is_required(screen, problem.read) })
+  (every position, described in screen.reads {
+    if described.is_required { made_every_request(screen, visit, position) }
+  })
+    and (every problem in visit.unmade { not is_required(screen, problem.read) })
     and every request in visit.requests {
       if is_required(screen, request.read) {
         request.reply.outcome is :downloaded(_) | :not_modified(_)

@@ -18,6 +18,23 @@ pub data Read {
 } where (for_each is not none) == path.any(piece => piece is :of_item(_))
 
 pub data Screen { name: Text, budget: Duration, repeat_budget: Duration, reads: List<Read> }
+  where are_in_order(reads)
+
+// A read only takes values from those above it, and a required one only from required ones.
+fn are_in_order(reads: [Read]) -> Bool {
+  claim result == every position, described in reads {
+    every source: Size {
+      if takes_from(described, source) {
+        source < position and (reads[source].is_required or not described.is_required)
+      }
+    }
+  }
+
+  every position, described in reads {
+    described.sources()
+      .all(source => source < position and (reads[source].is_required or not described.is_required))
+  }
+}
 
 // The spec functions here say what the claims mean, so they mustn't call the code that they check.
 //
@@ -77,6 +94,8 @@ pub fn Read.inputs(self) -> List<Input> { @path.filter_map(piece => @input_of(pi
 
 // Returns the positions of the reads that this one needs, in order.
 pub fn Read.sources(self) -> List<Size> {
+  claim every source: Size { result.has(source) == takes_from(self, source) }
+
   Set.of(@inputs().map(input => input.source)).keys().sorted()
 }
 

@@ -94,6 +94,11 @@ pub fn Visit.lacks(self, position: Size, wanted: Field) -> Bool {
 
 // Returns all that went wrong with the read at this position.
 pub fn Visit.problems(self, position: Size) -> List<Text> {
+  claim result.is_empty()
+    == (not is_unmade(self, position) and every request in @requests {
+      request.read != position or request.reply.outcome is not :failed(_)
+    })
+
   var reasons = @unmade.filter(problem => problem.read == position).map(problem => problem.reason)
   for request in @requests {
     if request.read == position and request.reply.outcome is :failed(reason) {
@@ -107,14 +112,32 @@ pub fn Visit.problems(self, position: Size) -> List<Text> {
 // Returns the requests that a read can make, and records why it can't make any others.
 fn Visit.plan(edit self, screen: Screen, position: Size) -> List<Planned> {
   claim identical(@requests, old @requests)
+  claim (old @unmade).is_prefix_of(@unmade)
   claim every one in result { is_planned(screen.reads[position], @requests, one) }
+  claim is_unmade(self, position) or is_complete(screen.reads[position], @requests, result)
 
   described = screen.reads[position]
   var planned = List<Planned>(), reasons = Set<Text>()
   if described.for_each is some(list) {
     if not @problems(list.source).is_empty() { reasons.add(source_failed(screen, list).reason) }
     for index, request in @requests {
+      invariant if reasons.is_empty() {
+        every other in @requests {
+          other.read != list.source or other.reply.outcome is not :failed(_)
+        }
+      }
+
       invariant every one in planned { is_planned(described, @requests, one) }
+      invariant if reasons.is_empty() {
+        planned.size == @requests[..index].sum(source => item_count(source, list))
+      }
+
+      invariant every done in 0..index {
+        if reasons.is_empty() and @requests[done].read == list.source {
+          values_in(@requests[done], list.field) is some(found)
+            and covers(described, @requests, done, found, planned)
+        }
+      }
 
       if request.read != list.source { continue }
       content = request.reply.content() else continue
@@ -124,8 +147,16 @@ fn Visit.plan(edit self, screen: Screen, position: Size) -> List<Planned> {
       }
 
       prove identical(values_in(request, list.field), some(items))
-      for item in items {
+      spec so_far = planned
+      spec was_whole = reasons.is_empty()
+      for at, item in items {
         invariant every one in planned { is_planned(described, @requests, one) }
+        invariant so_far.is_prefix_of(planned)
+        invariant if reasons.is_empty() {
+          was_whole
+            and planned.size == so_far.size + at
+            and covers(described, @requests, index, items[..at], planned)
+        }
 
         one = @fill_path(screen, described, (index, item)) catch e {
           reasons.add(e.reason)
@@ -141,6 +172,7 @@ fn Visit.plan(edit self, screen: Screen, position: Size) -> List<Planned> {
   }
 
   prove every one in planned { is_planned(described, @requests, one) }
+  prove if reasons.is_empty() { is_complete(described, @requests, planned) }
   for reason in reasons { @unmade.push(Problem { read: position, reason }) }
   planned
 }

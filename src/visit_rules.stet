@@ -26,11 +26,60 @@ pub spec fn are_needs_of(described: Read, earlier: [Request], needs: [Size]) -> 
     }
 }
 
+// The read's requests are the described ones, and none is left out unless the record says so.
 spec fn was_followed(screen: Screen, visit: Visit, position: Size) -> Bool {
   earlier = visit.requests.filter(request => request.read < position)
   screen.reads.get(position) is some(described)
     and earlier.is_prefix_of(visit.requests)
-    and every one in made_by(visit.requests, position) { is_planned(described, earlier, one) }
+    and (every one in made_by(visit.requests, position) { is_planned(described, earlier, one) })
+    and (is_unmade(visit, position) or made_every_request(screen, visit, position))
+}
+
+pub spec fn is_unmade(visit: Visit, position: Size) -> Bool {
+  any problem in visit.unmade { problem.read == position }
+}
+
+pub spec fn made_every_request(screen: Screen, visit: Visit, position: Size) -> Bool {
+  screen.reads.get(position) is some(described)
+    and is_complete(
+      described,
+      visit.requests.filter(request => request.read < position),
+      made_by(visit.requests, position),
+    )
+}
+
+// A read makes one request, or else one for each value that its `for_each` names, in each response
+// to its source.
+spec fn is_complete(described: Read, earlier: [Request], made: [Planned]) -> Bool {
+  opaque
+
+  list = described.for_each else return made.size == 1
+  made.size == earlier.sum(source => item_count(source, list)) and every index, source in earlier {
+    if source.read == list.source {
+      values_in(source, list.field) is some(items)
+        and covers(described, earlier, index, items, made)
+    }
+  }
+}
+
+spec fn item_count(source: Request, list: Input) -> Int {
+  if source.read == list.source and values_in(source, list.field) is some(items) {
+    items.size
+  } else {
+    0
+  }
+}
+
+spec fn covers(
+  described: Read,
+  earlier: [Request],
+  index: Size,
+  items: [json.Node],
+  made: [Planned],
+) -> Bool {
+  every item in items {
+    any one in made { is_filled(described.path, earlier, (index, item), one) }
+  }
 }
 
 spec fn made_by(requests: [Request], position: Size) -> [Planned] {
@@ -121,6 +170,9 @@ proof fn one_more_read(
   require has_its_needs(screen, before.requests)
   require every done in 0..position { was_followed(screen, before, done) }
   require every one in planned { is_planned(screen.reads[position], before.requests, one) }
+  require before.unmade.is_prefix_of(after.unmade)
+  require is_unmade(after, position)
+    or is_complete(screen.reads[position], before.requests, planned)
   require after.requests.size == before.requests.size + planned.size
   require before.requests.is_prefix_of(after.requests)
   require every at, one in planned {
@@ -162,6 +214,7 @@ proof fn one_more_read(
       before.requests.filter(request => request.read == done),
     )
     prove was_followed(screen, before, done)
+    prove if is_unmade(before, done) { is_unmade(after, done) }
   }
 
   prove identical(after.requests.filter(request => request.read < position), before.requests)
