@@ -3,7 +3,7 @@ fn call(body_bytes: Size, needs: [Size], joining: Joining = :alone) -> Call {
 }
 
 fn outline(calls: [Call]) -> List<Text> {
-  transfers(calls).map(transfer => "{transfer.bytes} {transfer.needs}")
+  join(calls).transfers.map(transfer => "{transfer.bytes} {transfer.needs}")
 }
 
 test "a batch has one head, and waits for all that its calls need" {
@@ -35,6 +35,6 @@ test "one changed part makes a joined response be sent whole" {
 
 test "a joined response is required if any part is" {
   extra = Call { ..call(1, [], :batched(0)), is_required: false }
-  expect transfers([extra, call(1, [], :batched(0))])[0].is_required
-  expect not transfers([extra, extra])[0].is_required
+  expect join([extra, call(1, [], :batched(0))]).transfers[0].is_required
+  expect not join([extra, extra]).transfers[0].is_required
 }

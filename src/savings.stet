@@ -1,12 +1,12 @@
 // Works out what trimming and batching would save, by replaying the visits with each change made.
 import ./budget { Times }
 import ./field { Field }
-import ./joining { Call, Joining }
+import ./joining { Call, Joined, Joining, keeps_needs }
 import ./link { Link, Positive }
 import ./loading
-import ./screen { Screen }
+import ./screen { Screen, takes_from }
 import ./unused
-import ./visit { Visit }
+import ./visit { Visit, is_visit_of }
 
 // Reads are given by their positions. `embed` puts a read's response inside that of `host`.
 pub type Change =
@@ -37,8 +37,37 @@ pub data Study {
 // What's changed about one read.
 data Remedy { dropped: Set<Field> = Set(), joining: Joining = :alone }
 
+spec fn Study.has_true_visits(self) -> Bool {
+  is_visit_of(@screen, @first) and is_visit_of(@screen, @repeat)
+}
+
+// Reads can only be asked for together if all of their values come from above the first of them.
+spec fn can_batch(screen: Screen, one: Int, other: Int) -> Bool {
+  screen.reads.get(one) is some(described) and every source: Size {
+    if takes_from(described, source) { source < other }
+  }
+}
+
+spec fn can_apply(screen: Screen, remedies: [Remedy]) -> Bool {
+  remedies.size == screen.reads.size and every one, remedy in remedies {
+    every other, its_remedy in remedies {
+      if remedy.joining is :batched(_) and its_remedy.joining is :batched(_) {
+        can_batch(screen, one, other)
+      }
+    }
+  }
+}
+
+spec fn is_possible(screen: Screen, change: Change) -> Bool {
+  change is not :batch(positions) or every one in positions {
+    every other in positions { can_batch(screen, one, other) }
+  }
+}
+
 // Times up to `max_fields` of each read's unused fields. `screens` is all of the app's.
 pub fn Study.savings(self, screens: [Screen], max_fields: Positive) -> Savings {
+  proved require @has_true_visits()
+
   var fields = List<UnusedField>(), unlisted: Size = 0, droppable = List<Set<Field>>()
   for position, described in @screen.reads {
     var found = unused.find(screens, described, @first.contents(position))
@@ -72,8 +101,19 @@ pub fn Study.savings(self, screens: [Screen], max_fields: Positive) -> Savings {
 
 // Returns the changes that are worth trying, leaving out any that another would repeat.
 fn Study.changes(self, droppable: [Set<Field>]) -> List<Change> {
+  claim every change in result { is_possible(@screen, change) }
+
   var changes = List<Change>(), by_sources = Map<List<Size>, List<Size>>()
   for position, described in @screen.reads {
+    invariant every change in changes { is_possible(@screen, change) }
+    invariant every sources, siblings in by_sources {
+      every sibling in siblings {
+        sibling < position and every source: Size {
+          sources.has(source) == takes_from(@screen.reads[sibling], source)
+        }
+      }
+    }
+
     if not droppable[position].is_empty() { changes.push(:trim(position)) }
     if @first.contents(position).size > 1 or @repeat.contents(position).size > 1 {
       changes.push(:batch([position]))
@@ -97,10 +137,17 @@ fn Study.changes(self, droppable: [Set<Field>]) -> List<Change> {
 }
 
 fn Study.remedies(self, change: Change, droppable: [Set<Field>]) -> List<Remedy> {
+  claim if is_possible(@screen, change) { can_apply(@screen, result) }
+
   var remedies = List.filled(@screen.reads.size, Remedy {})
   match change {
     :trim(position) => remedies[position].dropped = droppable[position]
-    :batch(positions) => for position in positions { remedies[position].joining = :batched(0) }
+    :batch(positions) => for position in positions {
+      invariant remedies.size == @screen.reads.size
+      invariant every at, remedy in remedies { remedy.joining is :alone or positions.has(at) }
+
+      remedies[position].joining = :batched(0)
+    }
     :embed(position, _) => remedies[position].joining = :embedded
     :trim_all => for position, fields in droppable { remedies[position].dropped = fields }
     :one_response => for position, described in @screen.reads {
@@ -116,6 +163,8 @@ fn Study.remedies(self, change: Change, droppable: [Set<Field>]) -> List<Remedy>
 }
 
 fn Study.saving(self, remedies: [Remedy]) -> Saving {
+  proved require @has_true_visits() and can_apply(@screen, remedies)
+
   Saving {
     first: @times.first.time - @time_with(@first, remedies),
     repeat: @times.repeat.time - @time_with(@repeat, remedies),
@@ -123,6 +172,30 @@ fn Study.saving(self, remedies: [Remedy]) -> Saving {
 }
 
 fn Study.time_with(self, visit: Visit, remedies: [Remedy]) -> Int {
+  proved require is_visit_of(@screen, visit) and can_apply(@screen, remedies)
+
+  loading.of(@link, @joined(visit, remedies).transfers).time
+}
+
+// Returns the visit's transfers as they'd be with these remedies.
+fn Study.joined(self, visit: Visit, remedies: [Remedy]) -> Joined {
+  proved require is_visit_of(@screen, visit) and can_apply(@screen, remedies)
+
+  // Whatever is batched, a request still waits for the values that it needs.
+  claim result.carriers.size == visit.requests.size
+  claim every index, request in visit.requests {
+    carrier = result.carriers[index]
+    result.transfers.get(carrier) is some(transfer)
+      and keeps_needs(
+        request.needs,
+        remedies[request.read].joining,
+        carrier,
+        transfer.needs,
+        result.carriers,
+      )
+      and (transfer.is_required or not @screen.reads[request.read].is_required)
+  }
+
   calls = visit.requests.map(request => {
     remedy = remedies[request.read]
     Call {
@@ -137,5 +210,11 @@ fn Study.time_with(self, visit: Visit, remedies: [Remedy]) -> Int {
     }
   })
 
-  loading.of(@link, joining.transfers(calls)).time
+  prove every index, request in visit.requests {
+    calls[index].needs == request.needs
+      and calls[index].joining == remedies[request.read].joining
+      and calls[index].is_required == @screen.reads[request.read].is_required
+  }
+
+  joining.join(calls)
 }

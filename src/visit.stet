@@ -44,7 +44,7 @@ pub fn perform(screen: Screen, get: fn(Str) -> Reply) -> Visit {
   var visit = Visit {}
   for position in 0..screen.reads.size {
     invariant every request in visit.requests { request.read < position }
-    invariant has_its_needs(screen, visit.requests)
+    invariant is_in_order(visit.requests) and has_its_needs(screen, visit.requests)
     invariant every done in 0..position { was_followed(screen, visit, done) }
 
     spec before = visit

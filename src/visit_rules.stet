@@ -3,8 +3,15 @@ part of visit
 
 // The record of a visit is true to the screen's description.
 pub spec fn is_visit_of(screen: Screen, visit: Visit) -> Bool {
-  has_its_needs(screen, visit.requests)
+  is_in_order(visit.requests)
+    and has_its_needs(screen, visit.requests)
     and every position in 0..screen.reads.size { was_followed(screen, visit, position) }
+}
+
+pub spec fn is_in_order(requests: [Request]) -> Bool {
+  every index, request in requests {
+    every other in 0..index { requests[other].read <= request.read }
+  }
 }
 
 pub spec fn has_its_needs(screen: Screen, requests: [Request]) -> Bool {
@@ -167,7 +174,7 @@ proof fn one_more_read(
 ) {
   require position < screen.reads.size
   require every request in before.requests { request.read < position }
-  require has_its_needs(screen, before.requests)
+  require is_in_order(before.requests) and has_its_needs(screen, before.requests)
   require every done in 0..position { was_followed(screen, before, done) }
   require every one in planned { is_planned(screen.reads[position], before.requests, one) }
   require before.unmade.is_prefix_of(after.unmade)
@@ -180,7 +187,7 @@ proof fn one_more_read(
     request.read == position and request.path == one.path and request.needs == one.needs
   }
 
-  claim has_its_needs(screen, after.requests)
+  claim is_in_order(after.requests) and has_its_needs(screen, after.requests)
   claim every done in 0..=position { was_followed(screen, after, done) }
 
   prove every index, request in after.requests {
