@@ -55,6 +55,11 @@ fn print(text: Str) {
 
 // Returns whether every screen passed.
 fn run(options: Options) -> Bool {
+  // Every described screen has a say in which fields are unused.
+  claim before Study.savings(_, screens, _) {
+    any description.parse(_) returned app { screens == app.screens }
+  }
+
   source = io.read(options.file.path()) catch e { fail Failure.cannot_start("{e}") }
   app = description.parse(source) catch e {
     fail Failure.cannot_start("{options.file.text()}: {e.message}")

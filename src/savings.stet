@@ -5,7 +5,7 @@ import ./joining { Call, Joined, Joining, keeps_needs }
 import ./link { Link, Positive }
 import ./loading
 import ./screen { Screen, takes_from }
-import ./unused
+import ./unused { is_unused }
 import ./visit { Visit, is_visit_of }
 
 // Reads are given by their positions. `embed` puts a read's response inside that of `host`.
@@ -64,19 +64,50 @@ spec fn is_possible(screen: Screen, change: Change) -> Bool {
   }
 }
 
+// Whether no screen uses these fields of the read at this position.
+spec fn are_unused(screens: [Screen], screen: Screen, position: Int, names: Set<Field>) -> Bool {
+  screen.reads.get(position) is some(target)
+    and every name in names { is_unused(screens, target, name) }
+}
+
+spec fn drop_only_unused(screens: [Screen], screen: Screen, remedies: [Remedy]) -> Bool {
+  every position, remedy in remedies { are_unused(screens, screen, position, remedy.dropped) }
+}
+
 // Times up to `max_fields` of each read's unused fields. `screens` is all of the app's.
 pub fn Study.savings(self, screens: [Screen], max_fields: Positive) -> Savings {
-  proved require @has_true_visits()
+  proved require @has_true_visits() and screens.has(@screen)
+
+  // No field that any screen shows or feeds to a request is listed, or trimmed for any saving.
+  claim every one in result.fields {
+    @screen.reads.get(one.read) is some(target) and is_unused(screens, target, one.field)
+  }
+
+  claim before Study.saving(_, remedies) { drop_only_unused(screens, @screen, remedies) }
+
+  claim every one in result.suggestions { one.saving.first > 0 or one.saving.repeat > 0 }
 
   var fields = List<UnusedField>(), unlisted: Size = 0, droppable = List<Set<Field>>()
   for position, described in @screen.reads {
+    invariant droppable.size == position
+    invariant every done, names in droppable { are_unused(screens, @screen, done, names) }
+    invariant every one in fields {
+      @screen.reads.get(one.read) is some(target) and is_unused(screens, target, one.field)
+    }
+
     var found = unused.find(screens, described, @first.contents(position))
     for name, bytes in unused.find(screens, described, @repeat.contents(position)) {
+      invariant every known, _ in found { is_unused(screens, described, known) }
+
       if not found.has(name) { found[name] = bytes }
     }
 
     largest = found.entry_list().sorted_by(entry => -entry.value)
     for entry in largest.first_items(max_fields) {
+      invariant every one in fields {
+        @screen.reads.get(one.read) is some(target) and is_unused(screens, target, one.field)
+      }
+
       var remedies = List.filled(@screen.reads.size, Remedy {})
       remedies[position].dropped.add(entry.key)
       fields.push(UnusedField {
@@ -138,6 +169,10 @@ fn Study.changes(self, droppable: [Set<Field>]) -> List<Change> {
 
 fn Study.remedies(self, change: Change, droppable: [Set<Field>]) -> List<Remedy> {
   claim if is_possible(@screen, change) { can_apply(@screen, result) }
+  claim result.size == @screen.reads.size
+  claim every position, remedy in result {
+    every name in remedy.dropped { droppable.get(position) is some(names) and names.has(name) }
+  }
 
   var remedies = List.filled(@screen.reads.size, Remedy {})
   match change {
@@ -164,6 +199,12 @@ fn Study.remedies(self, change: Change, droppable: [Set<Field>]) -> List<Remedy>
 
 fn Study.saving(self, remedies: [Remedy]) -> Saving {
   proved require @has_true_visits() and can_apply(@screen, remedies)
+
+  // A saving is the measured time, less that of the same visit with the remedies.
+  claim result.first
+    == @times.first.time - loading.of(@link, @joined(@first, remedies).transfers).time
+  claim result.repeat
+    == @times.repeat.time - loading.of(@link, @joined(@repeat, remedies).transfers).time
 
   Saving {
     first: @times.first.time - @time_with(@first, remedies),
@@ -194,6 +235,15 @@ fn Study.joined(self, visit: Visit, remedies: [Remedy]) -> Joined {
         result.carriers,
       )
       and (transfer.is_required or not @screen.reads[request.read].is_required)
+  }
+
+  // A response only loses the fields that are dropped from its own read.
+  claim before unused.size_without(content, dropped) {
+    any request in visit.requests {
+      request.reply.content() is some(own)
+        and identical(own, content)
+        and identical(dropped, remedies[request.read].dropped)
+    }
   }
 
   calls = visit.requests.map(request => {

@@ -61,6 +61,19 @@ test "fields are ranked by the wait that they cause, and not by their size" {
   expect fewer.fields.size == 2 and fewer.unlisted == 1 and fewer.suggestions == savings.suggestions
 }
 
+test "a field that only the repeat visit gets is listed, unless another screen uses it" {
+  home = screen_of([`{"name": "me", "path": "/me", "shows": []}`])
+  other = screen_of([`{"name": "me", "path": "/me", "shows": ["pin"]}`])
+  first = visit_of(home, [("/me", `{"a":1}`)])
+  repeat = visit_of(home, [("/me", `{"a":1,"news":2,"pin":3}`)])
+  verdict = budget.judge(slow, home, first, repeat)
+  times = verdict.times() else panic("the screen loads")
+  savings = Study { link: slow, screen: home, first, repeat, times }.savings([home, other], 10)
+  expect savings.fields.map(one => (one.field.text(), one.saving))
+    == [("a", Saving { first: 5_000, repeat: 6_000 }), ("news", Saving { first: 0, repeat: 9_000 })]
+  expect outline(savings) == ["trim(0) 5 15"]
+}
+
 test "reads that wait for the same thing can be batched" {
   home = screen_of([
     `{"name": "a", "path": "/x"}`,

@@ -78,6 +78,10 @@ fn collect(node: json.Node, here: Field, used: [Field], edit unused: Map<Field, 
 // Estimates the body's size on the wire without these fields. The server's spacing and compressor
 // aren't ours, so the measured size is scaled by how much our own encoding shrinks.
 pub fn size_without(content: Content, dropped: Set<Field>) -> Size {
+  // Trimming never makes a response larger, and trimming nothing saves nothing.
+  claim result <= content.wire_bytes
+  claim if dropped.is_empty() { result == content.wire_bytes }
+
   document = content.document else return content.wire_bytes
   if dropped.is_empty() { return content.wire_bytes }
 
