@@ -1,6 +1,7 @@
 // Screens and visits for the tests of other modules.
 import ./description
 import ./fetch { Content, Reply }
+import ./field { Field }
 import ./screen { Screen }
 import ./visit { Visit }
 
@@ -22,4 +23,36 @@ pub fn visit_of(screen: Screen, bodies: [(Str, Str)]) -> Visit {
 pub fn reply_of(body: Str) -> Reply {
   content = Content { wire_bytes: body.size, document: fetch.parse_json(body) }
   Reply { head_bytes: 10, body_bytes: body.size, outcome: :downloaded(Frozen.of(content)) }
+}
+
+// With so few names, generated fields often meet the generated JSON.
+pub type Name = a | b
+pub type Shape = number(u8) | list(List<Shape>) | object(a: Shape?, b: Shape?)
+pub type Move = member(Name) | items | first
+
+pub fn Shape.json(self) -> Text {
+  match self {
+    :number(n) => "{n}"
+    :list(items) => "[{items.map(item => item.json()).join(",")}]"
+    :object(a, b) => {
+      members = [a.map(value => `"a":` + value.json()), b.map(value => `"b":` + value.json())]
+      "\{{members.filter_map(member => member).join(",")}}"
+    }
+  }
+}
+
+pub fn values_at(wanted: Field, body: Str) -> List<Text>? {
+  document = fetch.parse_json(body) else panic("it's JSON")
+  (try wanted.find(document.root())).map(node => node.json())
+}
+
+// Returns the rest of a field's name, such as `.a[].b`.
+pub fn path_of(moves: [Move]) -> Text {
+  moves.first_items(3)
+    .map(move => match move {
+      :member(name) => ".{name.name}"
+      :items => "[]"
+      :first => "[0]"
+    })
+    .join("")
 }

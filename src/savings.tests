@@ -1,6 +1,8 @@
 import ./budget
-import ./fetch
-import ./samples { screen_of, visit_of }
+import ./fetch { Content, Reply }
+import ./field { Step }
+import ./samples { Move, Shape, path_of, reply_of, screen_of, values_at, visit_of }
+import ./visit
 
 // At 8 kbps, a byte takes a millisecond. The samples' heads take 10.
 const slow = Link { kbps: 8, round_trip_ms: 100, max_parallel: 2 }
@@ -9,7 +11,7 @@ const slow = Link { kbps: 8, round_trip_ms: 100, max_parallel: 2 }
 fn unchanged(take visit: Visit) -> Visit {
   for edit request in visit.requests {
     content = request.reply.content() else continue
-    request.reply = fetch.Reply { ..request.reply, body_bytes: 0, outcome: :not_modified(content) }
+    request.reply = Reply { ..request.reply, body_bytes: 0, outcome: :not_modified(content) }
   }
 
   visit
@@ -119,5 +121,230 @@ test "whatever a screen's shape, one response takes one round trip" (sketches: L
   if required.size == reads.size {
     expect study.time_with(first, study.remedies(:one_response, droppable))
       == (110 + 5 * first.requests.size) * 1000
+  }
+}
+
+// The tests below make each suggested change for real, visit the changed server, and expect the
+// promised saving to the microsecond. They change it without the code that works out the savings.
+
+type Slots = Int where 1 <= it <= 3
+
+fn times_of(link: Link, home: Screen, first: Visit, repeat: Visit) -> Times {
+  verdict = budget.judge(link, home, first, repeat)
+  verdict.times() else panic("the screen loads")
+}
+
+fn difference(before: Times, after: Times) -> Saving {
+  Saving {
+    first: before.first.time - after.first.time,
+    repeat: before.repeat.time - after.repeat.time,
+  }
+}
+
+fn without(shape: Shape, steps: [Step]) -> Shape {
+  match (shape, steps) {
+    (:list(items), [:items, ..]) => :list(items.map(item => without(item, steps[1..])))
+    (:object(_, b), [:member("a")]) => :object(none, b)
+    (:object(a, _), [:member("b")]) => :object(a, none)
+    (:object(some(a), b), [:member("a"), ..]) => :object(without(a, steps[1..]), b)
+    (:object(a, some(b)), [:member("b"), ..]) => :object(a, without(b, steps[1..]))
+    else => shape
+  }
+}
+
+// The shapes answer the screen's reads, in order.
+fn visit_shapes(home: Screen, shapes: [Shape]) -> Visit {
+  visit.perform(home, path => {
+    position = ["/me", "/c/", "/ad/"].find_where(start => path.starts_with(start))
+      else panic("it's described")
+    reply_of(shapes[position].json())
+  })
+}
+
+test "a server that drops the fields saves what was promised, and the app misses nothing" (
+  profile: Shape,
+  card: Shape,
+  shown: List<Move>,
+  fed: List<Move>,
+  slots: Slots,
+) {
+  link = Link { ..slow, max_parallel: slots }
+  home = screen_of([
+    `{"name": "me", "path": "/me", "shows": []}`,
+    `{"name": "cards", "for_each": "me.a[]", "path": "/c/{item}", "shows": ["a`
+      + path_of(shown)
+      + `"]}`,
+    `{"name": "ads", "for_each": "me.b`
+      + path_of(fed)
+      + `", "path": "/ad/{item}", "optional": true}`,
+  ])
+  shapes: List<Shape> = [
+    :object(:list([:number(1), :number(2)]), profile),
+    :object(card, card),
+    card,
+  ]
+  first = visit_shapes(home, shapes)
+  times = times_of(link, home, first, unchanged(first))
+  savings =
+    Study { link, screen: home, first, repeat: unchanged(first), times }.savings([home], 1000)
+
+  var promises = savings.fields.map(one => (copy [one][..], one.saving))
+  for one in savings.suggestions {
+    if one.change is :trim(position) {
+      promises.push((savings.fields.filter(listed => listed.read == position), one.saving))
+    }
+
+    if one.change is :trim_all { promises.push((savings.fields, one.saving)) }
+  }
+
+  expect savings.suggestions.any(one => one.change == :trim(1))
+  for (dropped, saving) in promises {
+    var trimmed = copy shapes
+    for one in dropped {
+      trimmed[one.read] = without(trimmed[one.read], one.field.steps)
+    }
+
+    after = visit_shapes(home, trimmed)
+    expect difference(times, times_of(link, home, after, unchanged(after))) == saving
+    expect after.requests.map(request => request.path)
+      == first.requests.map(request => request.path)
+    wanted = home.reads[1].shows[0]
+    expect values_at(wanted, trimmed[1].json()) == values_at(wanted, shapes[1].json())
+  }
+}
+
+// A read whose response is all shown. `each_of` is the read whose three ids it's made for.
+data Endpoint {
+  needs: List<Size>,
+  each_of: Size?,
+  bytes: Size,
+  has_changed: Bool,
+  is_required: Bool,
+}
+
+// The reads keep their positions as their names, so one that's been merged away is none.
+type App = List<Endpoint?>
+
+data Draft { picks: [u8?; 2], is_list: Bool, bytes: u8, has_changed: Bool, is_optional: Bool }
+
+fn app_of(drafts: [Draft]) -> App {
+  var app: App = [], sources = List<Size>()
+  for position, draft in drafts {
+    needs = draft.picks.filter_map(pick => if sources.is_empty() {
+      none
+    } else {
+      sources[Int(try pick) % sources.size]
+    })
+
+    each_of = if draft.is_list { needs.first() } else { none }
+    is_required = position == 0 or not draft.is_optional
+    app.push(Endpoint {
+      needs,
+      each_of,
+      bytes: draft.bytes,
+      has_changed: draft.has_changed,
+      is_required,
+    })
+
+    if is_required and each_of is none { sources.push(position) }
+  }
+
+  app
+}
+
+fn screen_for(app: App) -> Screen {
+  var reads = List<Text>()
+  for position, slot in app {
+    endpoint = slot else continue
+    var path = "/{position}?" + endpoint.needs.map(need => "\{r{need}.id}").join(""), extra = ""
+    if endpoint.each_of is some(source) {
+      path.add("\{item}")
+      extra = ", \"for_each\": \"r{source}.ids[]\""
+    }
+
+    reads.push(
+      "\{\"name\": \"r{position}\", \"path\": \"{path}\", \"optional\": {not endpoint.is_required}{extra}}"
+    )
+  }
+
+  screen_of(reads.map(text => text[..]))
+}
+
+fn visit_app(app: App, is_repeat: Bool) -> Visit {
+  visit.perform(screen_for(app), path => {
+    endpoint =
+      app[path[1..].cut('?').0.to_int() else panic("it's a position")] else panic("it's there")
+    document = fetch.parse_json(`{"id": 1, "ids": [1, 2, 3]}`)
+    content = Frozen.of(Content { wire_bytes: endpoint.bytes, document })
+    if is_repeat and not endpoint.has_changed {
+      Reply { head_bytes: 7, outcome: :not_modified(content) }
+    } else {
+      Reply { head_bytes: 10, body_bytes: endpoint.bytes, outcome: :downloaded(content) }
+    }
+  })
+}
+
+// Has the endpoint at `host` send, in one response, all that those at `positions` did.
+fn merged(take app: App, host: Size, positions: [Size]) -> App {
+  var whole = Endpoint {
+    needs: [],
+    each_of: none,
+    bytes: 0,
+    has_changed: false,
+    is_required: false,
+  }
+
+  for position in positions {
+    part = app[position].take() else panic("it's there")
+    whole.needs.extend(part.needs.filter(need => not positions.has(need)))
+    whole.bytes += part.bytes * if part.each_of is none { 1 } else { 3 }
+    whole.has_changed = whole.has_changed or part.has_changed
+    whole.is_required = whole.is_required or part.is_required
+  }
+
+  app[host] = whole
+  for edit slot in app {
+    edit endpoint = slot else continue
+    endpoint.needs = endpoint.needs.map(need => if positions.has(need) { host } else { need })
+    if endpoint.each_of is some(source) and positions.has(source) { endpoint.each_of = host }
+  }
+
+  app
+}
+
+type Drafts = List<Draft> where 1 <= it.size <= 7
+
+test "a server that batches or embeds saves what was promised" (drafts: Drafts, slots: Slots) {
+  link = Link { ..slow, max_parallel: slots }
+  app = app_of(drafts)
+  (home, first, repeat) = (screen_for(app), visit_app(app, false), visit_app(app, true))
+  times = times_of(link, home, first, repeat)
+  savings = Study { link, screen: home, first, repeat, times }.savings([home], 1)
+
+  required = List.filled_by(app.size, at => Size(at)).filter(at => home.reads[at].is_required)
+  var changes = savings.suggestions.map(one => one.change)
+  changes.push_unique(:one_response)
+  for position, slot in app {
+    endpoint = slot else continue
+    if endpoint.each_of is not none { changes.push_unique(:batch([position])) }
+    if endpoint.is_required and endpoint.needs.max() is some(host) {
+      changes.push_unique(:embed(position, host))
+    }
+  }
+
+  for change in changes {
+    changed = match change {
+      :batch(positions) => merged(app, positions[0], positions)
+      :embed(position, host) => merged(app, host, [host, position])
+      :one_response => merged(app, 0, required)
+      :trim(_) | :trim_all => panic("every field is shown")
+    }
+
+    real = difference(
+      times,
+      times_of(link, screen_for(changed), visit_app(changed, false), visit_app(changed, true)),
+    )
+    promised = savings.suggestions.first_where(one => one.change == change)?.saving
+    expect promised == if real.first > 0 or real.repeat > 0 { some(real) } else { none }
   }
 }

@@ -1,5 +1,5 @@
 import ./fetch
-import ./samples { screen_of }
+import ./samples { Move, Shape, path_of, screen_of, values_at }
 
 fn content_of(body: Str) -> Content {
   Content { wire_bytes: body.size, document: fetch.parse_json(body) }
@@ -79,35 +79,8 @@ test "JSON that's very deep, or repeats a name, is measured" {
   expect size_without(content_of(body), Set.of(unused.keys())) == body.size - 14
 }
 
-// With so few names, generated fields often meet the generated JSON.
-type Name = a | b
-type Shape = number(u8) | list(List<Shape>) | object(a: Shape?, b: Shape?)
-type Move = member(Name) | items | first
-
-fn Shape.json(self) -> Text {
-  match self {
-    :number(n) => "{n}"
-    :list(items) => "[{items.map(item => item.json()).join(",")}]"
-    :object(a, b) => {
-      members = [a.map(value => `"a":` + value.json()), b.map(value => `"b":` + value.json())]
-      "\{{members.filter_map(member => member).join(",")}}"
-    }
-  }
-}
-
-fn values_at(wanted: Field, body: Str) -> List<Text>? {
-  document = fetch.parse_json(body) else panic("it's JSON")
-  (try wanted.find(document.root())).map(node => node.json())
-}
-
 test "trimming never changes a value that feeds a request" (shape: Shape, moves: List<Move>) {
-  path = moves.first_items(3)
-    .map(move => match move {
-      :member(name) => ".{name.name}"
-      :items => "[]"
-      :first => "[0]"
-    })
-    .join("")
+  path = path_of(moves)
   home = screen_of([
     `{"name": "me", "path": "/me", "shows": []}`,
     `{"name": "next", "path": "/next/{item}", "for_each": "me` + path + `"}`,
