@@ -43,7 +43,9 @@
 - A trimmed size is an estimate: the measured size, scaled by how much the JSON shrinks, after gzip
   if the server used it.
 - A batched or embedded response has one head, and is sent whole on a repeat if any part changed. So
-  a saving can be negative. A change that helps neither visit isn't listed.
+  a saving can be negative. Its body is as large as its parts' were, though they may compress better
+  together. A change that helps neither visit isn't listed.
+- A trim is timed on the read that it names alone, even if others on the screen share its endpoint.
 - Times are printed rounded up to a millisecond, and savings rounded down. A time that equals its
   budget passes.
 - `headers` can't hold credentials, conditions, `range` or `accept-encoding`.

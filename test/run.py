@@ -59,6 +59,30 @@ assert re.findall(r"^    \w+ +(\S+) +[\d,]+ +[\d,]+ ms +0 ms$", report.split("pr
     "terms",
 ], report
 
+
+# A promised batch or embedding comes true when the server really makes it. The first visit may be
+# 3% off, since the parts compress better together, and the repeat only by rounding.
+def check_change(change, reads, exit_code):
+    first, repeat = (int(ms.replace(",", "")) for ms in re.search(change + r" +(\S+) ms +(\S+) ms", report).groups())
+    changed = run({**app, "screens": [{**app["screens"][0], "reads": reads}]}, exit_code)
+    before, after = (numbers(r"visit: ([\d,]+)", text) for text in (report, changed))
+    assert abs(before[0] - after[0] - first) <= first * 0.03, (report, changed)
+    assert abs(before[1] - after[1] - repeat) <= 1, (report, changed)
+
+
+me, payments, payees, banner = app["screens"][0]["reads"]
+all_payees = [RESOURCES[f"/payees/{n}"] for n in range(1, 11)]
+RESOURCES["/payees?from=1"] = all_payees
+batch = {"name": "payees", "path": "/payees?from={payments.items[0].payee_id}"}
+check_change("batch payees into one request", [me, payments, batch, banner], 0)
+
+RESOURCES["/wallets/7/payments?all"] = {**RESOURCES["/wallets/7/payments"], "payees": all_payees}
+check_change("embed payees in payments", [me, {**payments, "path": payments["path"] + "?all"}, banner], 0)
+
+RESOURCES["/me?all"] = {**RESOURCES["/me"], "payments": RESOURCES["/wallets/7/payments"]}
+reads = [{**me, "path": "/me?all"}, {**payees, "for_each": "me.payments.items[]"}, banner]
+check_change("embed payments in me", reads, 1)
+
 # A promised saving comes true, to within 2%, when the server really drops the field.
 before = numbers(r"First visit: ([\d,]+)", report)[1]
 promised = numbers(r"id_photo +[\d,]+ +([\d,]+) ms", report)[1]
