@@ -156,6 +156,7 @@ type Replay {
   now: Micros = 0,
 }
   claim @stages.size == @transfers.size
+  claim @flights.size <= @link.max_parallel
   claim every index in @queue {
     index < @stages.size
       and @stages[index] is :released

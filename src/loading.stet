@@ -6,8 +6,8 @@ pub data Leg { request: Size, ready: Micros, timing: Timing }
 
 pub data Loading { time: Micros, chain: List<Leg> }
 
-// The chain starts when the screen opens, and each later leg when a response that it needs arrives.
-// So the legs' times add up to the last one's arrival.
+// The chain starts when the screen opens, and each later leg when the last response that it needs
+// arrives. So the legs' times add up to the last one's arrival.
 spec fn is_unbroken(chain: [Leg], transfers: [Transfer], timings: [Timing]) -> Bool {
   every at, leg in chain {
     timings.get(leg.request) == leg.timing
@@ -16,6 +16,9 @@ spec fn is_unbroken(chain: [Leg], transfers: [Transfer], timings: [Timing]) -> B
         leg.ready == 0 and transfer.needs.is_empty()
       } else {
         leg.ready == chain[at - 1].timing.arrived and transfer.needs.has(chain[at - 1].request)
+      }
+      and every need in transfer.needs {
+        timings.get(need) is some(timing) and timing.arrived <= leg.ready
       }
   }
 }

@@ -60,6 +60,21 @@ fn run(options: Options) -> Bool {
     any description.parse(_) returned app { screens == app.screens }
   }
 
+  // It's only true if each of the described screens was judged, and passed.
+  claim if succeeds {
+    any description.parse(_) returned app { budget.judge.calls.size == app.screens.size }
+  }
+
+  claim before budget.judge(link, screen, _, _) {
+    any description.parse(_) returned app {
+      link == app.link and app.screens.get(budget.judge.calls.size) == screen
+    }
+  }
+
+  claim if succeeds {
+    result == every budget.judge(_, _, _, _) returned verdict { verdict is :passed(_) }
+  }
+
   source = io.read(options.file.path()) catch e { fail Failure.cannot_start("{e}") }
   app = description.parse(source) catch e {
     fail Failure.cannot_start("{options.file.text()}: {e.message}")
@@ -90,6 +105,9 @@ fn run(options: Options) -> Bool {
 }
 
 fn main() -> u8 {
+  // Once it has started on the screens, it exits with 0 just when they all passed.
+  claim if run called { (result == 0) == (run returned true) }
+
   options = cli.read<Options>("screens") catch e { return cli.report(e) }
   has_passed = run(options) catch failure {
     return match failure {
