@@ -36,6 +36,9 @@ pub fn get(server: web.Client, path: Str, cached: Frozen<Content>?) -> Reply {
     }
   }
 
+  // A read is tried once, and so a redirect isn't followed.
+  claim web.Client.send.calls.size <= 1
+
   url = Url.inside("/", path) else return failure("a value would lead outside the described path")
 
   // The client isn't asked to decompress, since the size on the wire would be lost.

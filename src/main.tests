@@ -19,6 +19,7 @@ Bank is Peers {
         `[{"id": "a", "label": "Savings"}, {"id": "b", "label": "Shop"}]`
       [_, "cards", _] => `{"cents": 1200, "ledger": "` + "y".repeat(500) + `"}`
       [_, "rates"] => return FakeResponse { body: `{"buy": 129}` }
+      [_, "moved"] => return FakeResponse { status: 302, headers: [("location", "/rates")] }
       else => return FakeResponse { status: 404 }
     }
 
@@ -100,6 +101,17 @@ test "a failed required read fails its screen alone, however it fails" {
       "home: FAIL, a required read failed\n  Required read balances failed: GET /cards/b: "
     )
     expect run.stdout.contains("1 of 2 screens passed")
+  })
+}
+
+test "a redirect fails the read, and isn't followed" {
+  with_tool(arguments => {
+    write_file("app.json", app.replace(`"/rates"`, `"/moved"`))
+    run = run_command(arguments)
+    expect run.exit_code == 1
+    expect run.stdout.contains("Required read rates failed: GET /moved: status 302")
+    expect Peers.seen.count(request => request.route[1] == "moved") == 2
+    expect not Peers.seen.any(request => request.route[1] == "rates")
   })
 }
 

@@ -1,0 +1,49 @@
+import ./budget
+import ./samples { screen_of, visit_of }
+
+// The numbers of milliseconds in this line, in order.
+fn times_in(row: Str) -> List<Int> {
+  words = row.replace(",", "").replace(")", "").words().map(word => Text(word))
+  var times = List<Int>()
+  for at in 1..words.size {
+    if words[at] == "ms" {
+      times.push(words[at - 1].to_int() else panic("a number comes first"))
+    }
+  }
+
+  times
+}
+
+type Slots = Int where 1 <= it <= 3
+
+test "the printed chain adds up to the printed time, which is over its budget just when it fails" (
+  kbps: u8,
+  round_trip_ms: u8,
+  slots: Slots,
+  padding: u8,
+) {
+  link = Link { kbps: Int(kbps) + 1, round_trip_ms, max_parallel: slots }
+  home = screen_of([
+    `{"name": "ids", "path": "/ids"}`,
+    `{"name": "ads", "path": "/ads", "optional": true}`,
+    `{"name": "cards", "for_each": "ids[]", "path": "/c/{item}"}`,
+    `{"name": "banks", "for_each": "cards.bank", "path": "/b/{item}"}`,
+  ])
+  bank = "x".repeat(padding)
+  visit = visit_of(home, [("/ids", "[1,1,1]"), ("/c/1", `{"bank":2}`), ("/b/2", bank)])
+  verdict = budget.judge(link, home, visit, visit)
+  times = verdict.times() else panic("the screen loads")
+
+  rows = of_visit("First", home, visit, times.first, home.budget).lines().map(row => times_in(row))
+  [total, allowed] = rows[0] else panic("the first line has the time and the budget")
+  expect rows[2..].map(row => row.size) == [3, 3, 3]
+  expect rows[2..].sum(row => row.sum()) == total
+  expect (total > allowed) == (verdict is :over_budget(_))
+
+  // No budget of fewer whole milliseconds would do.
+  expect (total - 1) * 1000 < times.first.time <= total * 1000
+}
+
+test "a saving is never overstated" {
+  expect [1999, 0, -1].map(saving => ms(saving)) == ["1 ms", "0 ms", "-1 ms"]
+}
