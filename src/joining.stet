@@ -161,8 +161,6 @@ pub fn join(calls: [Call]) -> Joined {
     invariant every done in 0..index { is_joined_as_asked(calls, places, done) }
     invariant every place, one in joined { is_merger(one, carried_by(calls, places, place)) }
 
-    spec earlier = places
-    spec was = joined
     needs = call.needs.map(need => places[need])
     host = match call.joining {
       :alone => none
@@ -178,17 +176,6 @@ pub fn join(calls: [Call]) -> Joined {
       if call.joining is :batched(batch) { batches[batch] = joined.size }
       places.push(joined.size)
       joined.push(Call { ..call, needs })
-    }
-
-    prove places[..index] == earlier
-    prove every place, one in joined { is_merger(one, carried_by(calls, places, place)) } by {
-      parts = carried_by(calls, earlier, place)
-      prove carried_by(calls, places, place)
-        == parts + if places[index] == place { [call] } else { [] }
-      if places[index] == place {
-        prove (parts + [call])[..parts.size] == parts
-        prove largest_head(parts + [call]) == max(largest_head(parts), call.head_bytes)
-      }
     }
   }
 

@@ -43,9 +43,10 @@ pub fn perform(screen: Screen, get: fn(Str) -> Reply) -> Visit {
 
   var visit = Visit {}
   for position in 0..screen.reads.size {
-    invariant every request in visit.requests { request.read < position }
-    invariant is_in_order(visit.requests) and has_its_needs(screen, visit.requests)
+    // The record is true for the reads so far, and has no request of a later one.
     invariant every done in 0..position { was_followed(screen, visit, done) }
+    invariant every request in visit.requests { request.read < position }
+    invariant is_sorted_by_read(visit.requests) and has_its_needs(screen, visit.requests)
 
     spec before = visit
     planned = visit.plan(screen, position)
@@ -53,12 +54,6 @@ pub fn perform(screen: Screen, get: fn(Str) -> Reply) -> Visit {
     for index, Planned { path, needs } in planned {
       invariant visit.requests.size == before.requests.size + index
       invariant before.requests.is_prefix_of(visit.requests)
-      invariant every at in 0..index {
-        request = visit.requests[before.requests.size + at]
-        request.read == position
-          and request.path == planned[at].path
-          and request.needs == planned[at].needs
-      }
 
       var reply = replies[index]
       if screen.looks_inside(position)
@@ -121,6 +116,7 @@ fn Visit.plan(edit self, screen: Screen, position: Size) -> List<Planned> {
   if described.for_each is some(list) {
     if not @problems(list.source).is_empty() { reasons.add(source_failed(screen, list).reason) }
     for index, request in @requests {
+      // Until there's a reason to record, no response has failed and no item has been passed over.
       invariant if reasons.is_empty() {
         every other in @requests {
           other.read != list.source or other.reply.outcome is not :failed(_)
@@ -171,7 +167,6 @@ fn Visit.plan(edit self, screen: Screen, position: Size) -> List<Planned> {
     planned.push(@fill_path(screen, described, none)) catch e { reasons.add(e.reason) }
   }
 
-  prove every one in planned { is_planned(described, @requests, one) }
   prove if reasons.is_empty() { is_complete(described, @requests, planned) }
   for reason in reasons { @unmade.push(Problem { read: position, reason }) }
   planned

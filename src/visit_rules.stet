@@ -3,12 +3,12 @@ part of visit
 
 // The record of a visit is true to the screen's description.
 pub spec fn is_visit_of(screen: Screen, visit: Visit) -> Bool {
-  is_in_order(visit.requests)
+  is_sorted_by_read(visit.requests)
     and has_its_needs(screen, visit.requests)
     and every position in 0..screen.reads.size { was_followed(screen, visit, position) }
 }
 
-pub spec fn is_in_order(requests: [Request]) -> Bool {
+pub spec fn is_sorted_by_read(requests: [Request]) -> Bool {
   every index, request in requests {
     every other in 0..index { requests[other].read <= request.read }
   }
@@ -174,7 +174,7 @@ proof fn one_more_read(
 ) {
   require position < screen.reads.size
   require every request in before.requests { request.read < position }
-  require is_in_order(before.requests) and has_its_needs(screen, before.requests)
+  require is_sorted_by_read(before.requests) and has_its_needs(screen, before.requests)
   require every done in 0..position { was_followed(screen, before, done) }
   require every one in planned { is_planned(screen.reads[position], before.requests, one) }
   require before.unmade.is_prefix_of(after.unmade)
@@ -187,7 +187,7 @@ proof fn one_more_read(
     request.read == position and request.path == one.path and request.needs == one.needs
   }
 
-  claim is_in_order(after.requests) and has_its_needs(screen, after.requests)
+  claim is_sorted_by_read(after.requests) and has_its_needs(screen, after.requests)
   claim every done in 0..=position { was_followed(screen, after, done) }
 
   prove every index, request in after.requests {
