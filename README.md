@@ -73,25 +73,44 @@ that it depends on, which saves its round trip.
 ## What's proved, and what's only tested
 
 Proved:
-- In the model, no request is sent before the responses that it needs have arrived. Working out
-  which responses those are, with and without batching, is only tested.
-- At each step of the model, the responses that are arriving get equal shares of the link. The
-  responses that begin and end within any period never hold more than the link can carry in it.
-- A field that a described read puts in its path or shows is never called unused, nor is one that
-  holds it or is inside it. Recognizing that two different paths are the same endpoint is only
-  tested, and so are parsing the description, joining `for_each` with `{item.id}` into one field,
-  and naming the fields of a response.
-- A screen never passes if, on either visit, a required read has a request that failed or couldn't
-  be made. Otherwise it passes just when both modeled times are within their budgets. A request
-  only succeeds with a 2xx, or a 304 for something cached. Noticing a missing value or a response
-  that isn't JSON is only tested, and so is the exit code.
+- A request's path is the described one with its values put in, and in the model it isn't sent
+  before the responses that those came from have arrived. That still holds when requests are
+  batched or embedded, except that a request doesn't wait for the response that it's embedded in.
+  Looking up a field in a response is only tested.
+- At each step of the model, the responses that are arriving get equal shares of the link, and no
+  more than `max_parallel` requests are open. The responses that begin and end within any period
+  never hold more than the link can carry in it.
+- If a read on any described screen shows a field or puts it in its path, that field of that
+  endpoint is never listed as unused or dropped for a saving, nor is one that holds it or is inside
+  it. Naming the fields of a response is only tested, and so is finding all that are unused.
+- A screen never passes unless, on both visits, each required read made all of its requests (one, or
+  one for each value of its `for_each`), and none failed. If nothing is recorded as wrong with those
+  reads, it passes just when both modeled times are within their budgets. A run on a description
+  exits with 0 only if each of its screens was judged and passed.
+- Fetching a path makes at most one try, which only succeeds with a 2xx, or a 304 for something
+  cached. Recording each reply with its own request is only tested, and so are noticing a response
+  that isn't JSON, and that a sound read isn't recorded as failed.
 - The loading time is when the last required response arrives. Its chain runs from the screen's
-  opening to that moment with no gap, and each of its requests needs the one before.
+  opening to that moment with no gap, and each of its requests follows the one that it waited for
+  longest.
+- A joined response has the largest of its parts' heads, and all of their bodies if any has changed.
+  Trimming never makes a response larger, and a change is only listed if it saves time on a visit.
+  The size of each saving is only tested, as below.
 - Every request is a GET with no body.
 
-Checked at run time: it reads only the description, and connects only to `--server`.
+The proofs start from the description as it was parsed and end before the report is worded, so both
+of those are only tested. They cover the calls that return, and don't rule out a crash.
 
-Only tested: the limit on open requests, that nothing in the model waits without cause (against a
-plain simulation), the measured sizes (against the bytes that a real server wrote), conditional
-repeats, the savings, and the report's text. The largest runs tested are a screen of 10,000 requests
-and a response of nearly 16 MiB, which take a few seconds each.
+Checked at run time: it reads only the description, and connects only to `--server`. A read only
+takes values from reads above it, a required one only from required ones, and one with `for_each`
+has an `{item}` in its path.
+
+Only tested:
+- The savings, against a server that really makes each change. On generated screens without gzip,
+  every trim, batch and embedding comes true to the microsecond. On the demo's real server, with
+  gzip, one trim, one batch and two embeddings come true to within 3%.
+- That nothing in the model waits without cause, against a plain simulation.
+- The measured sizes, against the bytes that a real server wrote, and conditional repeats.
+
+The largest runs tested are a screen of 10,000 requests and a response of nearly 16 MiB, which take
+a few seconds each.
