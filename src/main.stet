@@ -105,7 +105,8 @@ fn run(options: Options) -> Bool {
 }
 
 fn main() -> u8 {
-  // Once it has started on the screens, it exits with 0 just when they all passed.
+  // Unless it stops at its options, as for --help, it exits with 0 just when every screen passed.
+  claim run called or cli.read<Options> failed _
   claim if run called { (result == 0) == (run returned true) }
 
   options = cli.read<Options>("screens") catch e { return cli.report(e) }
