@@ -63,6 +63,11 @@ test "an error, a redirect or silence is a failure" {
   expect get_answered(answer).outcome is :failed(_)
 }
 
+test "a range of a response isn't the response" {
+  answer = web.reply(206, "abc", [("content-range", "bytes 0-2/900000")])
+  expect get_answered(answer).outcome is :failed("status 206")
+}
+
 test "a path that climbs isn't sent" {
   server = web.Client { site: web.site("https://api.example/v1") }
   expect get(server, each("/a/../b", "/a/..%2Fb", "//b"), none).outcome is :failed(_)

@@ -16,9 +16,16 @@ sys.path.insert(0, str(demo))
 from server import RESOURCES, Api, noise
 
 sent = []
+RAW = {}  # For these paths, the server writes these bytes and hangs up.
 
 
 class CountingApi(Api):
+    def do_GET(self):
+        if self.path not in RAW:
+            return super().do_GET()
+        self.close_connection = True
+        self.send(RAW[self.path])
+
     def send(self, response):
         sent.append((self.path, len(response)))
         super().send(response)
@@ -89,6 +96,10 @@ promised = numbers(r"id_photo +[\d,]+ +([\d,]+) ms", report)[1]
 del RESOURCES["/me"]["id_photo"]
 after = numbers(r"First visit: ([\d,]+)", run(app, 1))[1]
 assert abs(before - after - promised) <= promised * 0.02, (before, after, promised)
+
+# A server that gives no length, as Python's does by default, dies partway through a response.
+RAW["/cut"] = b'HTTP/1.0 200 OK\r\nContent-Type: application/json\r\n\r\n{"items": [1, 2,'
+assert "a required read failed" in run(one_screen({"name": "cut", "path": "/cut"}), 1)
 
 # A request for each of 10,000 items.
 RESOURCES["/many"] = [{"id": n, "note": noise(n, 8)} for n in range(10_000)]
