@@ -28,11 +28,13 @@ fn failure(take reason: Text) -> Reply { Reply { outcome: :failed(reason) } }
 
 // The read is conditional if there's a `cached` response that can be checked.
 pub fn get(server: web.Client, path: Str, cached: Frozen<Content>?) -> Reply {
-  // A read only succeeds if the server answers it with a 2xx, or with a 304 for what's cached.
+  // A read only succeeds if the server answers it with a 2xx that isn't for just a range, or with a
+  // 304 for what's cached.
   claim if result.outcome is not :failed(_) {
     any web.Client.send(_, _, _) returned answer {
       answer is :response(response)
         and (200 <= response.status < 300 or (response.status == 304 and cached is not none))
+        and response.status != 206
     }
   }
 

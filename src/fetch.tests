@@ -1,3 +1,5 @@
+import ./samples { Shape }
+
 with web.Http = web.FakeHttp {}
 
 fn get_answered(take answer: web.SendResult, cached: Frozen<Content>? = none) -> Reply {
@@ -66,6 +68,42 @@ test "an error, a redirect or silence is a failure" {
 test "a range of a response isn't the response" {
   answer = web.reply(206, "abc", [("content-range", "bytes 0-2/900000")])
   expect get_answered(answer).outcome is :failed("status 206")
+}
+
+// The server gave no length, and hung up after these bytes.
+fn answer_unmarked(headers: [(Str, Str)], body: [u8]) -> web.SendResult {
+  :response(web.Response {
+    status: 200,
+    headers: web.Headers.of(headers),
+    body: copy body,
+    maybe_truncated: true,
+  })
+}
+
+test "JSON that has no length is read just when all of it has come" (shape: Shape, cut: u16) {
+  text = each("[{shape.json()}]", "\{\"a\": {shape.json()}}")
+  kind: Str? = each(none, "application/json", "Application/vnd.api+JSON ; charset=utf-8")
+  var headers = List<(Str, Str)>(), body = copy text.bytes
+  if kind is some(name) { headers.push(("content-type", name)) }
+  if each(false, true) {
+    headers.push(("content-encoding", "gzip"))
+    body = gzip.compress(text)
+  }
+
+  expect get_answered(answer_unmarked(headers, body)).content()?.document is not none
+
+  // With no bytes and no headers, nothing says that there was to be more.
+  size = max(Int(cut) % body.size, if headers.is_empty() { 1 } else { 0 })
+  expect get_answered(answer_unmarked(headers, body[..size])).outcome is :failed(_)
+}
+
+test "what isn't JSON needs no length" {
+  (headers, body): (List<(Str, Str)>, Str) = each(
+    ([], "GIF89a"),
+    ([("content-type", "text/plain")], "[draft] Terms"),
+    ([("content-type", "application/x-ndjson")], "\{}\n\{}\n"),
+  )
+  expect get_answered(answer_unmarked(headers, body)).outcome is :downloaded(_)
 }
 
 test "a path that climbs isn't sent" {
