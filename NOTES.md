@@ -25,8 +25,11 @@
 - A repeat sends `If-None-Match` and `If-Modified-Since` from the first response, unless that said
   `no-store`. It follows the values that it gets, so a path that's new is asked for in full.
 - A read is tried once. It fails on anything but a 2xx or a 304 that was asked for, and that includes
-  a redirect, which isn't followed. It also fails if its body is over the HTTP client's limit of
-  16 MiB, packed or unpacked, or isn't JSON when fields of it are named. A 204 counts as `null`.
+  a redirect, which isn't followed, and a 206. It also fails if its body is over the HTTP client's
+  limit of 16 MiB, packed or unpacked, or isn't JSON when fields of it are named. A 204 counts as
+  `null`.
+- A body that's sent with no length fails if it's JSON or gzip that stops short. It's meant as JSON if
+  its content type says so, or it has none and opens with a bracket. Any other is taken as whole.
 - A screen whose required read failed, on either visit, gets no times or savings.
 - A failed optional read still takes its bytes of the link. If it got no whole response, it takes
   just a slot for a round trip.

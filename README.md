@@ -87,9 +87,9 @@ Proved:
   one for each value of its `for_each`), and none failed. If nothing is recorded as wrong with those
   reads, it passes just when both modeled times are within their budgets. A run on a description
   exits with 0 only if each of its screens was judged and passed.
-- Fetching a path makes at most one try, which only succeeds with a 2xx, or a 304 for something
-  cached. Recording each reply with its own request is only tested, and so are noticing a response
-  that isn't JSON, and that a sound read isn't recorded as failed.
+- Fetching a path makes at most one try, which only succeeds with a 2xx other than 206, or a 304 for
+  something cached. Recording each reply with its own request is only tested, and so are noticing a
+  response that's cut off or isn't JSON, and that a sound read isn't recorded as failed.
 - The loading time is when the last required response arrives. Its chain runs from the screen's
   opening to that moment with no gap, and each of its requests follows the one that it waited for
   longest.

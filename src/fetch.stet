@@ -65,7 +65,10 @@ fn interpret(response: web.Response, cached: Frozen<Content>?) -> Outcome {
     return :not_modified(content)
   }
 
-  if not (200 <= response.status <= 299) { return :failed("status {response.status}") }
+  // A 206 has only a range of the response, and none was asked for.
+  if not (200 <= response.status <= 299) or response.status == 206 {
+    return :failed("status {response.status}")
+  }
 
   encoding = (response.header("content-encoding") else "identity").lower_ascii()
   is_gzipped = encoding == "gzip"
@@ -83,6 +86,11 @@ fn interpret(response: web.Response, cached: Frozen<Content>?) -> Outcome {
     parse_json(response.body)
   }
 
+  // A body with no length looks whole wherever it ends, unless gzip or JSON shows that it isn't.
+  if response.maybe_truncated and not is_gzipped and document is none and seems_json(response) {
+    return :failed("the response has no length, and isn't whole JSON")
+  }
+
   conditions = conditions_for(response)
   :downloaded(Frozen.of(Content {
     wire_bytes: response.body.size,
@@ -90,6 +98,13 @@ fn interpret(response: web.Response, cached: Frozen<Content>?) -> Outcome {
     document,
     conditions,
   }))
+}
+
+fn seems_json(response: web.Response) -> Bool {
+  content_type = response.header("content-type")
+    else return response.body.trim_start().first() is some('{' | '[')
+  media_type = content_type.cut(';').0.trim().lower_ascii()
+  media_type == "application/json" or media_type.ends_with("+json")
 }
 
 // Accepts what an app's parser would, such as a repeated name.
