@@ -62,6 +62,19 @@ test "when one item fails, the others' chains go on, and the reads have failed" 
   expect visit.problems(2) == ["it needs cards, which failed"]
 }
 
+test "a list that's been replaced by something else fails its read, even among good ones" {
+  home = screen_of([me, `{"name": "cards", "for_each": "me.banks[].cards[]", "path": "/c/{item}"}`])
+  body = `{"banks": [{"cards": [1]}, {"cards": {"error": "down"}}]}`
+  visit = visit_of(home, [("/me", body), ("/c/1", "")])
+  expect visit.problems(1) == ["part of the banks[].cards[] of /me has another shape"]
+}
+
+test "a shown field isn't said to be lacking if any item has it" {
+  visit = visit_of(screen_of([me]), [("/me", `[{"payee": "p1"}, {"payee": {"id": 2}}]`)])
+  expect not visit.lacks(0, Field { steps: [:items, :member("payee"), :member("id")] })
+  expect visit.lacks(0, Field { steps: [:items, :member("payee"), :items] })
+}
+
 test "each request keeps its own reply, in whatever order they come" (delays_ms: [u8; 6]) {
   home = screen_of([
     `{"name": "ids", "path": "/ids"}`,
