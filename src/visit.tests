@@ -1,4 +1,4 @@
-import ./samples { reply_of, screen_of, visit_of }
+import ./samples { Move, Shape, path_of, reply_of, screen_of, visit_of }
 
 const me = `{"name": "me", "path": "/me"}`
 const cards = `{"name": "cards", "for_each": "me.cards[]", "path": "/c/{item.id}?in={me.region}"}`
@@ -67,6 +67,39 @@ test "a list that's been replaced by something else fails its read, even among g
   body = `{"banks": [{"cards": [1]}, {"cards": {"error": "down"}}]}`
   visit = visit_of(home, [("/me", body), ("/c/1", "")])
   expect visit.problems(1) == ["part of the banks[].cards[] of /me has another shape"]
+}
+
+// What an app's own loops would reach, or none if they'd meet a value of the wrong kind.
+fn reached(shape: Shape, moves: [Move]) -> List<Shape>? {
+  move = moves.first() else return [shape]
+  inside: List<Shape> = match (shape, move) {
+    (:list(items), :items) => items
+    (:list(items), :first) => items.first_items(1)
+    (:object(a, b), :member(name)) => [if name is :a { a } else { b }].filter_map(value => value)
+    else => return none
+  }
+
+  var values = List<Shape>()
+  for value in inside { values.append(try reached(value, moves[1..])) }
+  values
+}
+
+test "for_each makes the requests that an app would, or else fails" (
+  shapes: List<Shape>,
+  drawn: [Move; 2],
+) {
+  moves = [Move.items] + drawn[..each(0..=2)]
+  home =
+    screen_of([me, `{"name": "c", "path": "/c/{item}", "for_each": "me` + path_of(moves) + `"}`])
+  body = Shape.list(shapes)
+  visit = perform(home, _ => reply_of(body.json()))
+  expected = reached(body, moves)
+  if visit.problems(1).is_empty() {
+    expect expected.map(values => values.map(value => "/c/{value.json()}"))
+      == visit.requests[1..].map(request => request.path)
+  } else if expected is some(values) {
+    expect values.is_empty() or values.any(value => value is not :number(_))
+  }
 }
 
 test "a shown field isn't said to be lacking if any item has it" {
