@@ -38,7 +38,8 @@
   a response can't be followed. A read fails if its value is missing or null, or would leave the
   described path, as `..` or an empty value before the `?` would.
 - `for_each` skips nulls, and items that lack a member which others in that response have. An empty
-  list makes no requests. A response that lacks the field altogether fails the read.
+  list makes no requests. A response that lacks the field altogether fails the read, and so does one
+  in which any item has another shape, such as an object in place of a list.
 - A shown field that no response has gets a warning, and doesn't fail the screen.
 - Two reads share an endpoint if their paths match, leaving out the query and percent-encoding, where
   a segment with a value in it matches any other. A field that's used in one item of a list is used

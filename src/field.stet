@@ -87,20 +87,35 @@ fn Step.name(self) -> Str? {
   if self is :member(name) { name } else { none }
 }
 
-// Returns the values that this field names, in order, or none if the response has no such field.
+// Returns the values that this field names, in order, or none if the response has no such field, or
+// has another shape anywhere on the way to it.
 //
 // A null or an empty list on the way isn't a mistake, and just gives no values. Nor is a member
 // that only some of a list's items have, since many servers leave out what's null.
 pub fn Field.find(self, root: json.Node) -> List<json.Node>? {
+  @search(root, skips_other_shapes: false)
+}
+
+// Whether no part of the response has this field.
+pub fn Field.is_absent(self, root: json.Node) -> Bool {
+  @search(root, skips_other_shapes: true) is none
+}
+
+fn Field.search(self, root: json.Node, skips_other_shapes: Bool) -> List<json.Node>? {
   var nodes: List<json.Node> = [root]
   for step in @steps {
     parents = nodes.filter(node => node.has_value())
+    if not skips_other_shapes and not parents.all(parent => step.fits(parent)) { return none }
     children = parents.filter_map(parent => step.follow(parent))
     if children.is_empty() and not parents.is_empty() { return none }
     nodes = children.flat_map(found => found)
   }
 
   nodes.filter(node => node.has_value())
+}
+
+fn Step.fits(self, parent: json.Node) -> Bool {
+  if self is :member(_) { parent.as_object() is not none } else { parent.as_list() is not none }
 }
 
 fn Step.follow(self, parent: json.Node) -> List<json.Node>? {

@@ -84,7 +84,7 @@ pub fn Visit.contents(self, position: Size) -> List<Frozen<Content>> {
 pub fn Visit.lacks(self, position: Size, wanted: Field) -> Bool {
   contents = @contents(position)
   not contents.is_empty()
-    and contents.all(content => content.document is some(body) and wanted.find(body.root()) is none)
+    and contents.all(content => content.document is some(body) and wanted.is_absent(body.root()))
 }
 
 // Returns all that went wrong with the read at this position.
@@ -138,7 +138,7 @@ fn Visit.plan(edit self, screen: Screen, position: Size) -> List<Planned> {
       if request.read != list.source { continue }
       content = request.reply.content() else continue
       items = list.field.find(root_of(content)) else {
-        reasons.add("{request.path} has no {list.field.text()}")
+        reasons.add(why_not_found(list.field, root_of(content), request.path))
         continue
       }
 
@@ -174,6 +174,14 @@ fn Visit.plan(edit self, screen: Screen, position: Size) -> List<Planned> {
 
 fn source_failed(screen: Screen, input: Input) -> NoValue {
   NoValue { reason: "it needs {screen.reads[input.source].name}, which failed" }
+}
+
+fn why_not_found(wanted: Field, root: json.Node, origin: Str) -> Text {
+  if wanted.is_absent(root) {
+    "{origin} has no {wanted.text()}"
+  } else {
+    "part of the {wanted.text()} of {origin} has another shape"
+  }
 }
 
 fn root_of(content: Content) -> json.Node {
