@@ -104,6 +104,17 @@ test "a failed required read fails its screen alone, however it fails" {
   })
 }
 
+test "an optional response that's too large to read still slows the others" {
+  with_tool(arguments => {
+    set_peer_behavior("bank", Behavior { path: "/offers", body: "x".repeat((16 << 20) + 1) })
+    run = run_command(arguments)
+    expect run.stdout.contains(
+      "Optional read offers failed: GET /offers: the response is too large"
+    )
+    expect run.exit_code == 1 and run.stdout.contains("home: FAIL, over budget")
+  })
+}
+
 test "a redirect fails the read, and isn't followed" {
   with_tool(arguments => {
     write_file("app.json", app.replace(`"/rates"`, `"/moved"`))
