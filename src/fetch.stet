@@ -38,6 +38,16 @@ pub fn get(server: web.Client, path: Str, cached: Frozen<Content>?) -> Reply {
     }
   }
 
+  // All that's known to have come is counted, even if the read fails.
+  claim every web.Client.send(_, _, request) returned answer {
+    match answer {
+      :response(response) =>
+        result.head_bytes == response.headers.head.size and result.body_bytes == response.body.size
+      :too_large(_, :body) => result.body_bytes >= request.max_body
+      else => true
+    }
+  }
+
   // A read is tried once, and so a redirect isn't followed.
   claim web.Client.send.calls.size <= 1
 
