@@ -31,8 +31,8 @@
 - A body that's sent with no length fails if it's JSON or gzip that stops short. It's meant as JSON if
   its content type says so, or it has none and opens with a bracket. Any other is taken as whole.
 - A screen whose required read failed, on either visit, gets no times or savings.
-- A failed optional read still takes its bytes of the link. If it got no whole response, it takes
-  just a slot for a round trip.
+- A failed optional read still takes its bytes of the link, or 16 MiB if it has more. If its response
+  broke off or never came, it takes just a slot for a round trip.
 - A required read can't need an optional one, and every screen needs a required read.
 - A value in a path has to be a string, a number or a boolean, and is percent-encoded, so a link in
   a response can't be followed. A read fails if its value is missing or null, or would leave the

@@ -90,6 +90,8 @@ Proved:
 - Fetching a path makes at most one try, which only succeeds with a 2xx other than 206, or a 304 for
   something cached. Recording each reply with its own request is only tested, and so are noticing a
   response that's cut off or isn't JSON, and that a sound read isn't recorded as failed.
+- A response that comes whole is measured as its head and its body, even if it's an error. One whose
+  body is over the limit counts as no less than the limit.
 - The loading time is when the last required response arrives. Its chain runs from the screen's
   opening to that moment with no gap, and each of its requests follows the one that it waited for
   longest.

@@ -3,6 +3,9 @@ import gzip
 import json
 import web
 
+// This is the HTTP client's usual limit.
+const max_body_bytes = 16 << 20
+
 // What the app has after a successful read. `wire_bytes` is the body's size as it was sent, and
 // `conditions` has the headers that ask whether it has changed.
 pub data Content {
@@ -59,13 +62,16 @@ pub fn get(server: web.Client, path: Str, cached: Frozen<Content>?) -> Reply {
     for (name, value) in content.conditions { headers.push((name, value)) }
   }
 
-  match server.send(url, web.Request { headers }) {
+  match server.send(url, web.Request { headers, max_body: max_body_bytes }) {
     :response(response) => Reply {
       head_bytes: response.headers.head.size,
       body_bytes: response.body.size,
       outcome: interpret(response, cached),
     }
-    :too_large(_, _) => failure("the response is too large")
+    :too_large(_, :body) => Reply {
+      body_bytes: max_body_bytes,
+      outcome: :failed("the response is too large"),
+    }
     other => failure(other.describe())
   }
 }
@@ -89,7 +95,7 @@ fn interpret(response: web.Response, cached: Frozen<Content>?) -> Outcome {
   document = if response.status == 204 {
     parse_json("null")
   } else if is_gzipped {
-    parse_json(gzip.decompress(response.body, max_output: web.Request {}.max_body) catch e {
+    parse_json(gzip.decompress(response.body, max_output: max_body_bytes) catch e {
       return :failed("the response can't be decompressed: {e}")
     })
   } else {
