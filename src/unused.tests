@@ -65,6 +65,13 @@ test "a trimmed size leaves out those fields alone, and keeps the server's spaci
   expect size_without(content_of("a picture"), dropped) == 9
 }
 
+test "dropping a field doesn't save the spacing or the escapes of those that stay" {
+  kept = each(`"name":{"first":"\u1230\u120b\u121d"}`, `"name": {    "first":    "A"    }`)
+  body = "\{{kept},\"photo\":\"{"x".repeat(100)}\"}"
+  dropped = Set.of(unused_in([screen_of([me])], body).keys())
+  expect size_without(content_of(body), dropped) == "\{{kept}}".size
+}
+
 test "text that compresses well saves little" {
   body = `{"name":{"first":"A"},"padding":"` + "x".repeat(10_000) + `"}`
   packed = Content { ..content_of(body), wire_bytes: gzip.compress(body).size, is_gzipped: true }
