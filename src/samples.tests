@@ -1,7 +1,7 @@
 // Screens and visits for the tests of other modules.
 import ./description
 import ./fetch { Content, Reply }
-import ./field { Field }
+import ./field { Field, Step }
 import ./screen { Screen }
 import ./visit { Visit }
 
@@ -38,6 +38,17 @@ pub fn Shape.json(self) -> Text {
       members = [a.map(value => `"a":` + value.json()), b.map(value => `"b":` + value.json())]
       "\{{members.filter_map(member => member).join(",")}}"
     }
+  }
+}
+
+pub fn without(shape: Shape, steps: [Step]) -> Shape {
+  match (shape, steps) {
+    (:list(items), [:items, ..]) => :list(items.map(item => without(item, steps[1..])))
+    (:object(_, b), [:member("a")]) => :object(none, b)
+    (:object(a, _), [:member("b")]) => :object(a, none)
+    (:object(some(a), b), [:member("a"), ..]) => :object(without(a, steps[1..]), b)
+    (:object(a, some(b)), [:member("b"), ..]) => :object(a, without(b, steps[1..]))
+    else => shape
   }
 }
 

@@ -1,7 +1,6 @@
 import ./budget
 import ./fetch { Content, Reply }
-import ./field { Step }
-import ./samples { Move, Shape, path_of, reply_of, screen_of, values_at, visit_of }
+import ./samples { Move, Shape, path_of, reply_of, screen_of, values_at, visit_of, without }
 import ./visit
 
 // At 8 kbps, a byte takes a millisecond. The samples' heads take 10.
@@ -138,17 +137,6 @@ fn difference(before: Times, after: Times) -> Saving {
   Saving {
     first: before.first.time - after.first.time,
     repeat: before.repeat.time - after.repeat.time,
-  }
-}
-
-fn without(shape: Shape, steps: [Step]) -> Shape {
-  match (shape, steps) {
-    (:list(items), [:items, ..]) => :list(items.map(item => without(item, steps[1..])))
-    (:object(_, b), [:member("a")]) => :object(none, b)
-    (:object(a, _), [:member("b")]) => :object(a, none)
-    (:object(some(a), b), [:member("a"), ..]) => :object(without(a, steps[1..]), b)
-    (:object(a, some(b)), [:member("b"), ..]) => :object(a, without(b, steps[1..]))
-    else => shape
   }
 }
 

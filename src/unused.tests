@@ -1,5 +1,5 @@
 import ./fetch
-import ./samples { Move, Shape, path_of, screen_of, values_at }
+import ./samples { Move, Shape, path_of, screen_of, values_at, without }
 
 fn content_of(body: Str) -> Content {
   Content { wire_bytes: body.size, document: fetch.parse_json(body) }
@@ -98,4 +98,54 @@ test "trimming never changes a value that feeds a request" (shape: Shape, moves:
   write_without(document.root(), Field {}, Set.of(unused_in([home], body).keys()), edit trimmed)
   wanted = home.reads[1].inputs()[0].field
   expect values_at(wanted, trimmed) == values_at(wanted, body)
+}
+
+// The ways that servers write the same values. `indent` is added at each level, after `line_end`.
+table Style | space: Str | comma: Str | line_end: Str | indent: Str {
+  compact   | ""         | ","        | ""            | ""
+  spaced    | " "        | ", "       | ""            | ""
+  indented  | " "        | ","        | "\n"          | "    "
+  tabbed    | " "        | ","        | "\r\n"        | "\t"
+}
+
+// An odd number is written as a string, and the name b with an escape.
+fn written(shape: Shape, style: Style, depth: Size = 0) -> Text {
+  (open, close, parts): (Str, Str, List<Text>) = match shape {
+    :number(n) => return if n % 2 == 0 { "{n}.0e0" } else { `"\u00e9 \"}], \\"` }
+    :list(items) => ("[", "]", items.map(item => written(item, style, depth + 1)))
+    :object(a, b) => (
+      "\{",
+      "}",
+      [(`"a"`, a), (`"\u0062"`, b)].filter_map(((name, value)) => {
+        "{name}:{style.space}{written(try value, style, depth + 1)}"
+      }),
+    )
+  }
+
+  if parts.is_empty() { return "{open}{close}" }
+  margin = style.line_end + style.indent.repeat(depth)
+  "{open}{parts.map(part => margin + style.indent + part).join(style.comma)}{margin}{close}"
+}
+
+fn size_sent(body: Str, is_gzipped: Bool) -> Size {
+  if is_gzipped { gzip.compress(body).size } else { body.size }
+}
+
+test "however a server writes its JSON, a trimmed size is what it would send" (
+  shape: Shape,
+  style: Style,
+  shown: List<Move>,
+  is_gzipped: Bool,
+) {
+  home = screen_of([`{"name": "me", "path": "/me", "shows": ["a` + path_of(shown) + `"]}`])
+  whole = Shape.object(shape, shape)
+  body = written(whole, style)
+  content = Content { ..content_of(body), wire_bytes: size_sent(body, is_gzipped), is_gzipped }
+  found = unused_in([home], body).keys()
+  for dropped in found.map(name => copy [name][..]) + [found] {
+    var trimmed = whole
+    for name in dropped { trimmed = without(trimmed, name.steps) }
+    expect size_without(content, Set.of(dropped))
+      == min(size_sent(written(trimmed, style), is_gzipped), content.wire_bytes)
+  }
 }
