@@ -44,8 +44,9 @@
 - Two reads share an endpoint if their paths match, leaving out the query and percent-encoding, where
   a segment with a value in it matches any other. A field that's used in one item of a list is used
   in all of them.
-- A trimmed size is an estimate: the measured size, scaled by how much the JSON shrinks, after gzip
-  if the server used it.
+- A trimmed response keeps the server's own spacing and escapes. With gzip its size is an estimate:
+  the measured size, scaled by how much that text shrinks when the tool compresses it. A field's
+  "JSON bytes" are counted as compact JSON, so they may be fewer than were sent.
 - A batched or embedded response has one head, and is sent whole on a repeat if any part changed. So
   a saving can be negative. Its body is as large as its parts' were, though they may compress better
   together. A change that helps neither visit isn't listed.

@@ -4,6 +4,7 @@ import json
 import ./fetch { Content }
 import ./field { Field, are_nested }
 import ./screen { Read, Screen, are_one_endpoint, feeds }
+import ./trimming
 
 // Returns the fields of a read's responses that the app has no use for, with how many bytes of JSON
 // each takes. A field that's trimmed from an endpoint is gone for all of its callers, so every
@@ -75,8 +76,8 @@ fn collect(node: json.Node, here: Field, used: [Field], edit unused: Map<Field, 
   }
 }
 
-// Estimates the body's size on the wire without these fields. The server's spacing and compressor
-// aren't ours, so the measured size is scaled by how much our own encoding shrinks.
+// Returns the body's size on the wire without these fields. With gzip it's an estimate: the
+// server's compressor isn't ours, so the measured size is scaled by how much ours shrinks.
 pub fn size_without(content: Content, dropped: Set<Field>) -> Size {
   // Trimming never makes a response larger, and trimming nothing saves nothing.
   claim result <= content.wire_bytes
@@ -85,41 +86,14 @@ pub fn size_without(content: Content, dropped: Set<Field>) -> Size {
   document = content.document else return content.wire_bytes
   if dropped.is_empty() { return content.wire_bytes }
 
-  whole = encoded_size(document, Set(), content.is_gzipped)
-  trimmed = encoded_size(document, dropped, content.is_gzipped)
+  whole = trimming.as_sent(document.root())
+  trimmed = trimming.text_without(document.root(), dropped)
+  if trimmed.size >= whole.text().size { return content.wire_bytes }
+  if not content.is_gzipped {
+    return content.wire_bytes - (whole.text().size - trimmed.size)
+  }
 
   // Less text can compress a little worse, and a server would then leave the field in.
-  if trimmed >= whole { content.wire_bytes } else { (content.wire_bytes * trimmed).ceil_div(whole) }
-}
-
-fn encoded_size(document: json.Doc, dropped: Set<Field>, is_gzipped: Bool) -> Size {
-  var text = ""
-  write_without(document.root(), Field {}, dropped, edit text)
-  if is_gzipped { gzip.compress(text).size } else { text.size }
-}
-
-fn write_without(node: json.Node, here: Field, dropped: Set<Field>, edit out: Text) {
-  var separator: Str = ""
-  if node.as_list() is some(items) {
-    inside = here.then(:items)
-    out.push('[')
-    for item in items {
-      out.add(replace(edit separator, ","))
-      write_without(item, inside, dropped, edit out)
-    }
-
-    out.push(']')
-  } else if node.as_object() is some(members) {
-    out.push('{')
-    for member in members {
-      inside = here.then(:member(member.name))
-      if dropped.has(inside) { continue }
-      out.add("{replace(edit separator, ",")}{json.quote(member.name)}:")
-      write_without(member.value, inside, dropped, edit out)
-    }
-
-    out.push('}')
-  } else {
-    node.write_json(edit out)
-  }
+  (before, after) = (gzip.compress(whole.text()).size, gzip.compress(trimmed).size)
+  if after >= before { content.wire_bytes } else { (content.wire_bytes * after).ceil_div(before) }
 }

@@ -61,7 +61,7 @@ test "a trimmed size leaves out those fields alone, and keeps the server's spaci
   dropped = Set.of(unused_in([screen_of([me])], profile).keys())
   trimmed = `{"name":{"first":"A"}}`.size
   expect size_without(content_of(profile), dropped) == trimmed
-  expect size_without(content_of(profile + " ".repeat(profile.size)), dropped) == 2 * trimmed
+  expect size_without(content_of(profile + " ".repeat(100)), dropped) == trimmed + 100
   expect size_without(content_of("a picture"), dropped) == 9
 }
 
@@ -94,8 +94,7 @@ test "trimming never changes a value that feeds a request" (shape: Shape, moves:
   ])
   body = shape.json()
   document = fetch.parse_json(body) else panic("it's JSON")
-  var trimmed = ""
-  write_without(document.root(), Field {}, Set.of(unused_in([home], body).keys()), edit trimmed)
+  trimmed = trimming.text_without(document.root(), Set.of(unused_in([home], body).keys()))
   wanted = home.reads[1].inputs()[0].field
   expect values_at(wanted, trimmed) == values_at(wanted, body)
 }
@@ -148,4 +147,23 @@ test "however a server writes its JSON, a trimmed size is what it would send" (
     expect size_without(content, Set.of(dropped))
       == min(size_sent(written(trimmed, style), is_gzipped), content.wire_bytes)
   }
+}
+
+const odd_json = ` { "a\"\\" : [ ] , "id":[[1 ,null],{ }],"\ud83d":"\ud83d", "name" :{"é":-1E+2}} `
+
+test "odd JSON is still JSON once it's trimmed, and the same if nothing is" (at: u8, byte: u8) {
+  var body = copy odd_json.bytes
+  if each(false, true) { body[Int(at) % body.size] = byte }
+  document = fetch.parse_json(body) else return
+  dropped = Set.of(unused_in([screen_of([me])], body.utf8_lossy()).keys())
+  expect fetch.parse_json(trimming.text_without(document.root(), dropped)) is not none
+  expect trimming.text_without(document.root(), Set()).bytes == body.trim()
+}
+
+test "JSON is kept as it's written, even below the depth that's parsed" {
+  depth = each(97..103)
+  inside = each(` "\u00e9" `, ` null , 1.0 `, ` { "a" : "\u00e9" } `)
+  body = "[ ".repeat(depth) + inside + " ]".repeat(depth)
+  document = fetch.parse_json(body) else panic("it's JSON")
+  expect trimming.text_without(document.root(), Set()) == body
 }

@@ -22,13 +22,13 @@ home: pass
     balances  /cards/a           37    0 ms      100 ms     74 ms
   Unused fields, and what dropping each would save:
     read      field      JSON bytes     first  repeat
-    me        biography       2,015  2,019 ms    0 ms
+    me        biography       2,015  2,017 ms    0 ms
     balances  ledger          1,024  1,028 ms    0 ms
   Changes, and what each would save by itself:
     change                                               first  repeat
-    send all that's required as one trimmed response  3,549 ms  311 ms
-    trim every unused field                           3,047 ms    0 ms
-    trim the unused fields of me                      2,019 ms    0 ms
+    send all that's required as one trimmed response  3,547 ms  311 ms
+    trim every unused field                           3,045 ms    0 ms
+    trim the unused fields of me                      2,017 ms    0 ms
     trim the unused fields of balances                1,028 ms    0 ms
     embed balances in cards                             301 ms  174 ms
     embed cards in me                                   200 ms  137 ms
