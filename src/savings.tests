@@ -1,3 +1,5 @@
+import gzip
+import random
 import ./budget
 import ./fetch { Content, Reply }
 import ./samples { Move, Shape, path_of, reply_of, screen_of, values_at, visit_of, without }
@@ -60,6 +62,32 @@ test "fields are ranked by the wait that they cause, and not by their size" {
 
   fewer = savings_of(home, bodies, max_fields: 1)
   expect fewer.fields.size == 2 and fewer.unlisted == 1 and fewer.suggestions == savings.suggestions
+}
+
+// Returns the savings for a response that's sent with gzip, and has a field for each of these.
+fn gzipped_savings(values: [Text], max_fields: Positive) -> Savings {
+  members = List.filled_by(values.size, at => "\"f{at}\":\"{values[at]}\"")
+  body = "\{{members.join(",")}}"
+  wire_bytes = gzip.compress(body).size
+  content = Content { wire_bytes, is_gzipped: true, document: fetch.parse_json(body) }
+  home = screen_of([`{"name": "me", "path": "/me", "shows": []}`])
+  first = visit.perform(home, _ => {
+    Reply { body_bytes: wire_bytes, outcome: :downloaded(Frozen.of(content)) }
+  })
+
+  times = times_of(slow, home, first, first)
+  Study { link: slow, screen: home, first, repeat: first, times }.savings([home], max_fields)
+}
+
+// Text that doesn't compress well, unless the same seed has been used before it.
+fn noise(seed: u8, size: Size) -> Text {
+  var rng = random.new(seed)
+  List.filled_by(size, _ => rng.below(16).hex(1)).join("")
+}
+
+test "the field that costs most is listed, though larger ones compress to nothing" {
+  savings = gzipped_savings(List.filled(10, "x".repeat(500)) + [noise(1, 400)], max_fields: 10)
+  expect savings.fields[0].field.text() == "f10" and savings.unlisted == 1
 }
 
 test "a field that only the repeat visit gets is listed, unless another screen uses it" {
