@@ -90,6 +90,18 @@ test "the field that costs most is listed, though larger ones compress to nothin
   expect savings.fields[0].field.text() == "f10" and savings.unlisted == 1
 }
 
+type Limit = Int where 1 <= it <= 4
+data Filler { seed: Limit, size: u8, repeats: Limit }
+
+test "a shorter list of fields is the top of the whole list" (fillers: List<Filler>, limit: Limit) {
+  values = fillers.first_items(12).map(one => noise(u8(one.seed), one.size).repeat(one.repeats))
+  whole = gzipped_savings(values, max_fields: 12).fields
+  shorter = gzipped_savings(values, limit)
+  expect whole.size == values.size and whole.map(one => -one.saving.first).is_sorted()
+  expect shorter.fields == whole.first_items(limit)
+  expect shorter.unlisted == whole.size - shorter.fields.size
+}
+
 test "a field that only the repeat visit gets is listed, unless another screen uses it" {
   home = screen_of([`{"name": "me", "path": "/me", "shows": []}`])
   other = screen_of([`{"name": "me", "path": "/me", "shows": ["pin"]}`])
