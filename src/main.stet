@@ -24,7 +24,7 @@ data Options {
   file: cli.File,
   server: cli.Setting,     // the test server's address
   timeout: Timeout = 10s,  // a read that takes the server longer than this has failed
-  fields: Positive = 10,   // list this many of each read's unused fields, from the largest
+  fields: Positive = 10,   // list this many of each read's unused fields, from the costliest
 }
 
 Options is cli.Cli { file as "FILE", server as "--server URL" }

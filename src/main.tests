@@ -69,9 +69,7 @@ test "a shown field that no response has is pointed out, and --fields shortens t
     run = run_command("{arguments} --fields 1")
     expect run.exit_code == 0
     expect run.stdout.contains("  Warning: me shows nmae, but no response has it\n")
-    expect run.stdout.contains(
-      "    and 1 smaller unused field, which a larger --fields would list\n"
-    )
+    expect run.stdout.contains("    and 1 other unused field, which a larger --fields would list\n")
   })
 }
 

@@ -121,7 +121,7 @@ pub fn of_savings(screen: Screen, savings: Savings) -> Text {
   }
 
   if savings.unlisted > 0 {
-    more = savings.unlisted.with_noun("smaller unused field", "smaller unused fields")
+    more = savings.unlisted.with_noun("other unused field", "other unused fields")
     text.add(line("    and {more}, which a larger --fields would list"))
   }
 

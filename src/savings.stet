@@ -22,7 +22,7 @@ pub data Saving { first: Int, repeat: Int }
 pub data Suggestion { change: Change, saving: Saving }
 pub data UnusedField { read: Size, field: Field, json_bytes: Int, saving: Saving }
 
-// Both lists start with what saves most. `unlisted` counts the smaller fields that weren't timed.
+// Both lists start with what saves most. `unlisted` counts the other unused fields.
 pub data Savings { fields: List<UnusedField>, unlisted: Size, suggestions: List<Suggestion> }
 
 // What was measured of a screen that loaded.
@@ -74,7 +74,11 @@ spec fn drop_only_unused(screens: [Screen], screen: Screen, remedies: [Remedy]) 
   every position, remedy in remedies { are_unused(screens, screen, position, remedy.dropped) }
 }
 
-// Times up to `max_fields` of each read's unused fields. `screens` is all of the app's.
+// With gzip, a field with less JSON may cost more, so this many of a read's largest are timed, even
+// if fewer are listed. Timing them all would take a map with many keys quadratic time.
+const fields_to_time = 100
+
+// Lists up to `max_fields` of each read's unused fields. `screens` is all of the app's.
 pub fn Study.savings(self, screens: [Screen], max_fields: Positive) -> Savings {
   proved require @has_true_visits() and screens.has(@screen)
 
@@ -103,14 +107,15 @@ pub fn Study.savings(self, screens: [Screen], max_fields: Positive) -> Savings {
     }
 
     largest = found.entry_list().sorted_by(entry => -entry.value)
-    for entry in largest.first_items(max_fields) {
-      invariant every one in fields {
-        @screen.reads.get(one.read) is some(target) and is_unused(screens, target, one.field)
+    var timed = List<UnusedField>()
+    for entry in largest.first_items(max(max_fields, fields_to_time)) {
+      invariant every one in timed {
+        one.read == position and is_unused(screens, described, one.field)
       }
 
       var remedies = List.filled(@screen.reads.size, Remedy {})
       remedies[position].dropped.add(entry.key)
-      fields.push(UnusedField {
+      timed.push(UnusedField {
         read: position,
         field: entry.key,
         json_bytes: entry.value,
@@ -118,6 +123,8 @@ pub fn Study.savings(self, screens: [Screen], max_fields: Positive) -> Savings {
       })
     }
 
+    timed.sort_by(one => (-one.saving.first, -one.saving.repeat))
+    fields.extend(timed.first_items(max_fields))
     unlisted += max(found.size - max_fields, 0)
     droppable.push(Set.of(found.keys()))
   }

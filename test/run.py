@@ -116,6 +116,6 @@ assert "10,001 requests (10,001 not modified)" in report and "batch rows" in rep
 # A response just under the client's limit of 16 MiB, and one that unpacks to more.
 RESOURCES["/large"] = [{"id": n, **{f"f{k}": noise(n + k, 40) for k in range(12)}} for n in range(14_800)]
 report = run(one_screen({"name": "large", "path": "/large", "shows": ["[].id"]}), 1)
-assert "over budget" in report and "and 2 smaller unused fields" in report, report
+assert "over budget" in report and "and 2 other unused fields" in report, report
 RESOURCES["/large"] = "x" * (17 << 20)
 assert "a required read failed" in run(one_screen({"name": "large", "path": "/large"}), 1)
