@@ -125,6 +125,22 @@ test "reads that wait for the same thing can be batched" {
     == ["batch([0, 1, 2]) 120 120", "one_response 120 120"]
 }
 
+test "a batch for a list that has changed is sent whole, though none of its items has changed" {
+  home = screen_of([
+    `{"name": "ids", "path": "/ids"}`,
+    `{"name": "cards", "for_each": "ids[]", "path": "/c/{item}"}`,
+  ])
+  card = "x".repeat(500)
+  first = visit_of(home, [("/ids", "[1,1,1,1]"), ("/c/1", card)])
+  var repeat = unchanged(visit_of(home, [("/ids", "[1,1,1]"), ("/c/1", card)]))
+  repeat.requests[0].reply = reply_of("[1,1,1]")
+  times = times_of(slow, home, first, repeat)
+  savings = Study { link: slow, screen: home, first, repeat, times }.savings([home], 1)
+
+  // The three cards take 120 + 110 ms to check, and 110 + 1,500 ms to send.
+  expect outline(savings).has("batch([1]) 130 -1380")
+}
+
 data Sketch { first_need: u8?, second_need: u8?, is_list: Bool, is_optional: Bool }
 
 test "whatever a screen's shape, one response takes one round trip" (sketches: List<Sketch>) {
