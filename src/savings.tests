@@ -257,11 +257,19 @@ test "a server that drops the fields saves what was promised, and the app misses
   }
 }
 
-// A read whose response is all shown. `each_of` is the read whose three ids it's made for.
+// What the lists of ids hold on the repeat visit. On the first, they're the same.
+table Ids   | list: Str   | count: Size {
+  same      | "[1, 2, 3]" | 3
+  fewer     | "[1, 3]"    | 2
+  reordered | "[3, 2, 1]" | 3
+}
+
+// A read whose response is all shown. `each_of` is the read whose ids it's made for.
 data Endpoint {
   needs: List<Size>,
   each_of: Size?,
   bytes: Size,
+  repeat_bytes: Size,
   has_changed: Bool,
   is_required: Bool,
 }
@@ -271,7 +279,7 @@ type App = List<Endpoint?>
 
 data Draft { picks: [u8?; 2], is_list: Bool, bytes: u8, has_changed: Bool, is_optional: Bool }
 
-fn app_of(drafts: [Draft]) -> App {
+fn app_of(drafts: [Draft], ids: Ids) -> App {
   var app: App = [], sources = List<Size>()
   for position, draft in drafts {
     needs = draft.picks.filter_map(pick => if sources.is_empty() {
@@ -286,9 +294,14 @@ fn app_of(drafts: [Draft]) -> App {
       needs,
       each_of,
       bytes: draft.bytes,
+      repeat_bytes: draft.bytes,
       has_changed: draft.has_changed,
       is_required,
     })
+
+    if each_of is some(source) and ids is not :same and edit app[source] is some(list) {
+      list.has_changed = true
+    }
 
     if is_required and each_of is none { sources.push(position) }
   }
@@ -314,26 +327,29 @@ fn screen_for(app: App) -> Screen {
   screen_of(reads.map(text => text[..]))
 }
 
-fn visit_app(app: App, is_repeat: Bool) -> Visit {
+// `repeat_ids` is none on the first visit.
+fn visit_app(app: App, repeat_ids: Ids? = none) -> Visit {
   visit.perform(screen_for(app), path => {
     endpoint =
       app[path[1..].cut('?').0.to_int() else panic("it's a position")] else panic("it's there")
-    document = fetch.parse_json(`{"id": 1, "ids": [1, 2, 3]}`)
-    content = Frozen.of(Content { wire_bytes: endpoint.bytes, document })
-    if is_repeat and not endpoint.has_changed {
+    document = fetch.parse_json("\{\"id\": 1, \"ids\": {(repeat_ids else Ids.same).list}}")
+    bytes = if repeat_ids is none { endpoint.bytes } else { endpoint.repeat_bytes }
+    content = Frozen.of(Content { wire_bytes: bytes, document })
+    if repeat_ids is not none and not endpoint.has_changed {
       Reply { head_bytes: 7, outcome: :not_modified(content) }
     } else {
-      Reply { head_bytes: 10, body_bytes: endpoint.bytes, outcome: :downloaded(content) }
+      Reply { head_bytes: 10, body_bytes: bytes, outcome: :downloaded(content) }
     }
   })
 }
 
 // Has the endpoint at `host` send, in one response, all that those at `positions` did.
-fn merged(take app: App, host: Size, positions: [Size]) -> App {
+fn merged(take app: App, host: Size, positions: [Size], ids: Ids) -> App {
   var whole = Endpoint {
     needs: [],
     each_of: none,
     bytes: 0,
+    repeat_bytes: 0,
     has_changed: false,
     is_required: false,
   }
@@ -342,7 +358,9 @@ fn merged(take app: App, host: Size, positions: [Size]) -> App {
     part = app[position].take() else panic("it's there")
     whole.needs.extend(part.needs.filter(need => not positions.has(need)))
     whole.bytes += part.bytes * if part.each_of is none { 1 } else { 3 }
-    whole.has_changed = whole.has_changed or part.has_changed
+    whole.repeat_bytes += part.bytes * if part.each_of is none { 1 } else { ids.count }
+    has_other_items = part.each_of is not none and ids is not :same
+    whole.has_changed = whole.has_changed or part.has_changed or has_other_items
     whole.is_required = whole.is_required or part.is_required
   }
 
@@ -358,10 +376,14 @@ fn merged(take app: App, host: Size, positions: [Size]) -> App {
 
 type Drafts = List<Draft> where 1 <= it.size <= 7
 
-test "a server that batches or embeds saves what was promised" (drafts: Drafts, slots: Slots) {
+test "a server that batches or embeds saves what was promised" (
+  drafts: Drafts,
+  slots: Slots,
+  ids: Ids,
+) {
   link = Link { ..slow, max_parallel: slots }
-  app = app_of(drafts)
-  (home, first, repeat) = (screen_for(app), visit_app(app, false), visit_app(app, true))
+  app = app_of(drafts, ids)
+  (home, first, repeat) = (screen_for(app), visit_app(app), visit_app(app, ids))
   times = times_of(link, home, first, repeat)
   savings = Study { link, screen: home, first, repeat, times }.savings([home], 1)
 
@@ -378,15 +400,15 @@ test "a server that batches or embeds saves what was promised" (drafts: Drafts, 
 
   for change in changes {
     changed = match change {
-      :batch(positions) => merged(app, positions[0], positions)
-      :embed(position, host) => merged(app, host, [host, position])
-      :one_response => merged(app, 0, required)
+      :batch(positions) => merged(app, positions[0], positions, ids)
+      :embed(position, host) => merged(app, host, [host, position], ids)
+      :one_response => merged(app, 0, required, ids)
       :trim(_) | :trim_all => panic("every field is shown")
     }
 
     real = difference(
       times,
-      times_of(link, screen_for(changed), visit_app(changed, false), visit_app(changed, true)),
+      times_of(link, screen_for(changed), visit_app(changed), visit_app(changed, ids)),
     )
     promised = savings.suggestions.first_where(one => one.change == change)?.saving
     expect promised == if real.first > 0 or real.repeat > 0 { some(real) } else { none }
