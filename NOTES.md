@@ -47,9 +47,9 @@
 - A trimmed response keeps the server's own spacing and escapes. With gzip its size is an estimate:
   the measured size, scaled by how much that text shrinks when the tool compresses it. A field's
   "JSON bytes" are counted as compact JSON, so they may be fewer than were sent.
-- A batched or embedded response has one head, and is sent whole on a repeat if any part changed. So
-  a saving can be negative. Its body is as large as its parts' were, though they may compress better
-  together. A change that helps neither visit isn't listed.
+- A batched or embedded response has one head, and is sent whole on a repeat if any part changed, or
+  it has other parts or another order. So a saving can be negative. Its body is as large as its parts'
+  were, though they may compress better together. A change that helps neither visit isn't listed.
 - A read's costliest unused fields are picked from its 100 largest, or from `--fields` if that's more.
 - A trim is timed on the read that it names alone, even if others on the screen share its endpoint.
 - Times are printed rounded up to a millisecond, and savings rounded down. A time that equals its

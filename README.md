@@ -109,7 +109,7 @@ has an `{item}` in its path.
 
 Only tested:
 - The savings, against a server that really makes each change. On generated screens without gzip,
-  every trim, batch and embedding comes true to the microsecond. On the demo's real server, with
+  every trim, batch and embedding comes true to the microsecond, even if a list changes. On the demo's real server, with
   gzip, one trim, one batch and two embeddings come true to within 3%. Trimmed sizes are also
   compared, to the byte, with generated JSON that's spaced, indented or escaped.
 - That nothing in the model waits without cause, against a plain simulation.

@@ -37,6 +37,10 @@ pub data Study {
 // What's changed about one read.
 data Remedy { dropped: Set<Field> = Set(), joining: Joining = :alone }
 
+// The requests that a change turns from a 304 into a download, by their positions in the visit,
+// with the size of the head that each had when it was downloaded.
+data Uncached { head_bytes: Map<Size, Size> = Map() }
+
 spec fn Study.has_true_visits(self) -> Bool {
   is_visit_of(@screen, @first) and is_visit_of(@screen, @repeat)
 }
@@ -211,22 +215,62 @@ fn Study.saving(self, remedies: [Remedy]) -> Saving {
   claim result.first
     == @times.first.time - loading.of(@link, @joined(@first, remedies).transfers).time
   claim result.repeat
-    == @times.repeat.time - loading.of(@link, @joined(@repeat, remedies).transfers).time
+    == @times.repeat.time
+      - loading.of(@link, @joined(@repeat, remedies, @uncached(remedies)).transfers).time
 
   Saving {
     first: @times.first.time - @time_with(@first, remedies),
-    repeat: @times.repeat.time - @time_with(@repeat, remedies),
+    repeat: @times.repeat.time - @time_with(@repeat, remedies, @uncached(remedies)),
   }
 }
 
-fn Study.time_with(self, visit: Visit, remedies: [Remedy]) -> Int {
+// A joined response is only in the cache if the first visit got one with the same parts, in the
+// same order. Finds the repeat's requests that weren't modified, but are in one that isn't.
+fn Study.uncached(self, remedies: [Remedy]) -> Uncached {
+  proved require @has_true_visits() and can_apply(@screen, remedies)
+
+  var uncached = Uncached {}
+  if remedies.all(remedy => remedy.joining is :alone) { return uncached }
+
+  cached = Set.of(paths_by_carrier(@first, @joined(@first, remedies)))
+  joined = @joined(@repeat, remedies)
+  is_cached = paths_by_carrier(@repeat, joined).map(paths => cached.has(paths))
+  downloads = @first.requests.filter(request => request.reply.outcome is :downloaded(_))
+  heads = Map.of(downloads, request => (request.path, request.reply.head_bytes))
+  for index, request in @repeat.requests {
+    if request.reply.outcome is :not_modified(_) and not is_cached[joined.carriers[index]] {
+      uncached.head_bytes[index] =
+        heads.get(request.path) else panic("only what the first visit got can be not modified")
+    }
+  }
+
+  uncached
+}
+
+fn paths_by_carrier(visit: Visit, joined: Joined) -> List<List<Text>> {
+  var paths = List.filled(joined.transfers.size, List<Text>())
+  for index, request in visit.requests { paths[joined.carriers[index]].push(request.path) }
+  paths
+}
+
+fn Study.time_with(
+  self,
+  visit: Visit,
+  remedies: [Remedy],
+  uncached: Uncached = Uncached {},
+) -> Int {
   proved require is_visit_of(@screen, visit) and can_apply(@screen, remedies)
 
-  loading.of(@link, @joined(visit, remedies).transfers).time
+  loading.of(@link, @joined(visit, remedies, uncached).transfers).time
 }
 
 // Returns the visit's transfers as they'd be with these remedies.
-fn Study.joined(self, visit: Visit, remedies: [Remedy]) -> Joined {
+fn Study.joined(
+  self,
+  visit: Visit,
+  remedies: [Remedy],
+  uncached: Uncached = Uncached {},
+) -> Joined {
   proved require is_visit_of(@screen, visit) and can_apply(@screen, remedies)
 
   // Whatever is batched, a request still waits for the values that it needs.
@@ -253,15 +297,16 @@ fn Study.joined(self, visit: Visit, remedies: [Remedy]) -> Joined {
     }
   }
 
-  calls = visit.requests.map(request => {
+  calls = List.filled_by(visit.requests.size, index => {
+    request = visit.requests[index]
     remedy = remedies[request.read]
     Call {
       needs: request.needs,
-      head_bytes: request.reply.head_bytes,
+      head_bytes: uncached.head_bytes.get(index) else request.reply.head_bytes,
       body_bytes: request.reply.content()
           .map(content => unused.size_without(content, remedy.dropped))
         else request.reply.body_bytes,
-      is_modified: request.reply.outcome is not :not_modified(_),
+      is_modified: request.reply.outcome is not :not_modified(_) or uncached.head_bytes.has(index),
       is_required: @screen.reads[request.read].is_required,
       joining: remedy.joining,
     }

@@ -141,6 +141,22 @@ test "a batch for a list that has changed is sent whole, though none of its item
   expect outline(savings).has("batch([1]) 130 -1380")
 }
 
+test "a response is sent whole on the repeat if what was embedded in it has gone" {
+  home = screen_of([
+    `{"name": "ids", "path": "/ids"}`,
+    `{"name": "me", "path": "/me"}`,
+    `{"name": "cards", "for_each": "ids[]", "path": "/c/{item}/{me.id}"}`,
+  ])
+  me = `{"id":1}`
+  first = visit_of(home, [("/ids", "[1]"), ("/me", me), ("/c/1/1", "card")])
+  var repeat = unchanged(visit_of(home, [("/ids", "[]"), ("/me", me)]))
+  repeat.requests[0].reply = reply_of("[]")
+  times = times_of(slow, home, first, repeat)
+  study = Study { link: slow, screen: home, first, repeat, times }
+  embedded = study.remedies(:embed(2, 1), List.filled(3, Set<Field>()))
+  expect study.saving(embedded).repeat == -me.size * 1000
+}
+
 data Sketch { first_need: u8?, second_need: u8?, is_list: Bool, is_optional: Bool }
 
 test "whatever a screen's shape, one response takes one round trip" (sketches: List<Sketch>) {
