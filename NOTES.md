@@ -24,7 +24,9 @@
   is downloaded twice.
 - A repeat sends `If-None-Match` and `If-Modified-Since` from the first response, unless that said
   `no-store`. It follows the values that it gets, so a path that's new is asked for in full.
-- A read is tried once. It fails on anything but a 2xx or a 304 that was asked for, and that includes
+- A read is tried once, except that it's sent again if a connection that was kept from an earlier read
+  closes with no answer, which looks the same as an idle one timing out.
+- A read fails on anything but a 2xx or a 304 that was asked for, and that includes
   a redirect, which isn't followed, and a 206. It also fails if its body is over the HTTP client's
   limit of 16 MiB, packed or unpacked, or isn't JSON when fields of it are named. A 204 counts as
   `null`.

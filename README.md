@@ -86,10 +86,11 @@ Proved:
 - A screen never passes unless, on both visits, each required read made all of its requests (one, or
   one for each value of its `for_each`), and none failed. If nothing is recorded as wrong with those
   reads, it passes just when both modeled times are within their budgets. A run on a description
-  exits with 0 only if each of its screens was judged and passed.
-- Fetching a path makes at most one try, which only succeeds with a 2xx other than 206, or a 304 for
-  something cached. Recording each reply with its own request is only tested, and so are noticing a
-  response that's cut off or isn't JSON, and that a sound read isn't recorded as failed.
+  exits with 0 only if each of its screens was judged on the two visits just made to it, and passed.
+- Fetching a path calls the HTTP client at most once, with retries and redirects off. It only succeeds
+  with a 2xx other than 206, or a 304 for something cached. Recording each reply with its own request
+  is only tested, and so are noticing a response that's cut off or isn't JSON, and that a sound read
+  isn't recorded as failed.
 - A response that comes whole is measured as its head and its body, even if it's an error. One whose
   body is over the limit counts as no less than the limit.
 - The loading time is when the last required response arrives. Its chain runs from the screen's

@@ -31,6 +31,8 @@ fn failure(take reason: Text) -> Reply { Reply { outcome: :failed(reason) } }
 
 // The read is conditional if there's a `cached` response that can be checked.
 pub fn get(server: web.Client, path: Str, cached: Frozen<Content>?) -> Reply {
+  proved require server.retry is none
+
   // A read only succeeds if the server answers it with a 2xx that isn't for just a range, or with a
   // 304 for what's cached.
   claim if result.outcome is not :failed(_) {
@@ -51,7 +53,7 @@ pub fn get(server: web.Client, path: Str, cached: Frozen<Content>?) -> Reply {
     }
   }
 
-  // A read is tried once, and so a redirect isn't followed.
+  // The client is asked once. If a kept connection closes with no answer, it asks on a new one.
   claim web.Client.send.calls.size <= 1
 
   url = Url.inside("/", path) else return failure("a value would lead outside the described path")

@@ -19,6 +19,11 @@ import ./visit
 claim before web.Client.send(_, _, request) { request.method == "GET" and request.body is :empty }
 claim never uses web.Http except [web.Client.send]
 
+// The client is never asked to retry a read that failed, or to follow a redirect.
+claim before web.Client.send(server, _, request) {
+  server.retry is none and request.max_redirects == 0
+}
+
 // Finds the round trips and unused fields that keep an app's screens waiting on a slow link.
 data Options {
   file: cli.File,
@@ -69,6 +74,13 @@ fn run(options: Options) -> Bool {
     any description.parse(_) returned app {
       link == app.link and app.screens.get(budget.judge.calls.size) == screen
     }
+  }
+
+  // A screen is judged on the two visits that were just made to it.
+  claim before budget.judge(_, screen, first, repeat) {
+    last visit.first_and_repeat(_, screen) returned visits
+      and identical(first, visits.0)
+      and identical(repeat, visits.1)
   }
 
   claim if succeeds {

@@ -26,6 +26,8 @@ const max_real_requests = 4
 
 // Opens the screen with an empty cache, and then again with what the first visit kept.
 pub fn first_and_repeat(server: web.Client, screen: Screen) -> (Visit, Visit) {
+  proved require server.retry is none
+
   claim is_visit_of(screen, result.0) and is_visit_of(screen, result.1)
 
   first = perform(screen, path => fetch.get(server, path, none))
