@@ -99,8 +99,8 @@ fn share_link(edit flights: List<Flight>, now: Micros) -> Micros {
 
   arriving = flights.filter(flight => flight.first_byte <= now)
   next_start = flights.map(flight => flight.first_byte).filter(time => time > now).min()
-  least_left =
-    arriving.map(flight => flight.needed - flight.had).min() else return next_start else now
+  least_left = arriving.map(flight => flight.needed - flight.had).min()
+    else return next_start else panic("a request is in flight")
 
   // Shares are whole microseconds, so a response may join less than one for each sharer late.
   var share = least_left
