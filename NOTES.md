@@ -10,6 +10,24 @@
   its required reads have arrived, though optional ones compete with them for the link.
 - **Is a response that's still fresh (`max-age`) asked for again?** Yes. The spec says that reads
   are repeated conditionally, so a repeat visit always pays for its round trips.
+- **Has a read failed if it gets a 200 with the wrong content?** Only if a later read needs a value
+  that's missing, or fields are named and it isn't JSON. So `{"error": "down"}` in place of the shown
+  fields passes with a warning, and a sign-in page passes for a read that names no fields. Failing on
+  a missing shown field would catch the first, but also fail servers that leave out what's null.
+- **What does a response that breaks off count as?** If it has no length and isn't JSON or gzip, it
+  can't be told from a whole one, and passes. Refusing every body with no length would be safe, but
+  would refuse simple test servers. An optional one that's known to have broken off takes just a slot
+  for a round trip, so its screen looks faster than it is. It could fail the screen instead.
+- **Is a field trimmed from one read, or from its endpoint?** Each row is timed on its own read. If
+  `/accounts/1` and `/accounts/2` each show 200 ms, removing the field from both saves 400 ms, which
+  only "trim every unused field" shows. One row for the endpoint would overstate the saving wherever
+  paths match but the code behind them differs, as with `/users/{id}` and `/users/search`.
+- **Should a trim count a 304 that it makes possible?** It doesn't, since that depends on how the
+  server makes its ETags. So an unused timestamp that changes a 20 KB response on every visit is
+  listed at 0 ms, though dropping it could save 400 ms on the repeat.
+- **Should a batch count that its parts compress better together?** It doesn't, so with gzip its
+  saving is too low where the parts are alike: 30 records with the same text were promised 1,662 ms
+  and saved 2,298. Compressing the joined bodies would be closer, but could promise too much.
 
 ## Rules that must always hold
 1. No request starts before the values that it needs have arrived.
@@ -23,18 +41,18 @@
 - Each screen's first visit starts with an empty cache. A path that's asked for twice in one visit
   is downloaded twice.
 - A repeat sends `If-None-Match` and `If-Modified-Since` from the first response, unless that said
-  `no-store`. It follows the values that it gets, so a path that's new is asked for in full.
-- A read is tried once, except that it's sent again if a connection that was kept from an earlier read
-  closes with no answer, which looks the same as an idle one timing out.
-- A read fails on anything but a 2xx or a 304 that was asked for, and that includes
-  a redirect, which isn't followed, and a 206. It also fails if its body is over the HTTP client's
-  limit of 16 MiB, packed or unpacked, or isn't JSON when fields of it are named. A 204 counts as
-  `null`.
-- A body that's sent with no length fails if it's JSON or gzip that stops short. It's meant as JSON if
-  its content type says so, or it has none and opens with a bracket. Any other is taken as whole.
+  `no-store`. It follows the values that it gets, so a path that's new is asked for in full. An
+  ETag that isn't UTF-8 isn't sent back.
+- A read is tried once, except that it's sent again if a connection that was kept from an earlier
+  read closes with no answer, which looks the same as an idle one timing out.
+- A read fails on anything but a 2xx or a 304 that was asked for. So does a 206, and a redirect isn't
+  followed. It also fails if its body is over 16 MiB, packed or unpacked, has an encoding other than
+  `gzip` or `identity`, or isn't JSON when fields of it are named. A 204 counts as `null`.
+- A body that's sent with no length fails if it's JSON or gzip that stops short, even at no bytes.
+  It's meant as JSON if its content type says so, or it has none and opens with a bracket.
 - A screen whose required read failed, on either visit, gets no times or savings.
-- A failed optional read still takes its bytes of the link, or 16 MiB if it has more. If its response
-  broke off or never came, it takes just a slot for a round trip.
+- A failed optional read still takes its bytes of the link, or 16 MiB if it has more. If no response
+  came, it takes just a slot for a round trip.
 - A required read can't need an optional one, and every screen needs a required read.
 - A value in a path has to be a string, a number or a boolean, and is percent-encoded, so a link in
   a response can't be followed. A read fails if its value is missing or null, or would leave the
@@ -50,10 +68,10 @@
   the measured size, scaled by how much that text shrinks when the tool compresses it. A field's
   "JSON bytes" are counted as compact JSON, so they may be fewer than were sent.
 - A batched or embedded response has one head, and is sent whole on a repeat if any part changed, or
-  it has other parts or another order. So a saving can be negative. Its body is as large as its parts'
-  were, though they may compress better together. A change that helps neither visit isn't listed.
+  it has other parts or another order. So a saving can be negative. A change that helps neither visit
+  isn't listed.
 - A read's costliest unused fields are picked from its 100 largest, or from `--fields` if that's more.
-- A trim is timed on the read that it names alone, even if others on the screen share its endpoint.
 - Times are printed rounded up to a millisecond, and savings rounded down. A time that equals its
   budget passes.
-- `headers` can't hold credentials, conditions, `range` or `accept-encoding`.
+- `headers` can't hold HTTP's own credentials (such as `authorization` and `cookie`), conditions,
+  `range` or `accept-encoding`. A key in another header, such as `x-api-key`, is sent as it is.

@@ -63,8 +63,9 @@ object shows all that's in it.
 A request is sent once the values that it needs have arrived and the phone has a free slot. Its
 response begins a round trip later, and shares the link equally with the others that are arriving.
 A response's size is its head and its body as they were sent, with gzip if the server offers it.
-The model leaves out connecting, uploads, chunk framing, TCP's slow start, lost packets, and the
-time that the server and the phone take, so a real phone on such a link will be somewhat slower.
+The model leaves out connecting, uploads, chunk framing and trailers, TCP's slow start, lost packets,
+and the time that the server and the phone take, so a real phone on such a link will be somewhat
+slower.
 
 Each saving comes from replaying the visits with that one change made, so savings don't add up. To
 *batch* is to make one request in place of several. To *embed* is to send a read inside the response
@@ -110,11 +111,13 @@ has an `{item}` in its path.
 
 Only tested:
 - The savings, against a server that really makes each change. On generated screens without gzip,
-  every trim, batch and embedding comes true to the microsecond, even if a list changes. On the demo's real server, with
-  gzip, one trim, one batch and two embeddings come true to within 3%. Trimmed sizes are also
-  compared, to the byte, with generated JSON that's spaced, indented or escaped.
+  every trim, batch and embedding comes true to the microsecond, and the last two also when a list
+  changes between the visits. On the demo's real server, with gzip, one trim, one batch and two
+  embeddings come true to within 3%. Trimmed sizes are also compared, to the byte, with generated JSON
+  that's spaced, indented or escaped. [NOTES.md](NOTES.md) has three cases where a saving is too low.
+- That the listed fields are the costliest, and that `for_each` finds what an app's loops would.
 - That nothing in the model waits without cause, against a plain simulation.
 - The measured sizes, against the bytes that a real server wrote, and conditional repeats.
 
 The largest runs tested are a screen of 10,000 requests and a response of nearly 16 MiB, which take
-a few seconds each.
+a few seconds each. With 100 unused fields, a response that large takes over half a minute.
