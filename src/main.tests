@@ -6,13 +6,23 @@ import server/scenarios {
 
 with scenarios
 
-// A path in `fails_on_repeat` fails when it's asked for conditionally.
-shared type Bank { seen: List<PeerRequest> = [], fails_on_repeat: Text = "" }
+// A path in `fails_on_repeat` fails when it's asked for conditionally. One in `scripts` gets the
+// first of its responses once, and the second from then on.
+shared type Bank {
+  seen: List<PeerRequest> = [],
+  fails_on_repeat: Text = "",
+  scripts: Map<Text, (FakeResponse, FakeResponse)> = Map(),
+}
 
 Bank is Peers {
   fn respond(edit self, request: PeerRequest) -> FakeResponse {
     expect request.route[0] == "GET"
+    is_repeat = @seen.any(earlier => earlier.route == request.route)
     @seen.push(request)
+    if @scripts.get("/" + request.route[1..].join("/")) is some((first, repeat)) {
+      return if is_repeat { repeat } else { first }
+    }
+
     body: Text = match request.route {
       [_, "me"] => `{"id": 7, "name": "Amina", "biography": "` + "x".repeat(2000) + `"}`
       [_, "users", "7", "cards"] =>
@@ -184,5 +194,72 @@ test "a report that can't be written exits with 3" {
     process = start_command(arguments)
     process.close_output()
     expect process.wait_for_exit(1m) == 3
+  })
+}
+
+fn Bank.script(edit self, path: Str, first: FakeResponse, repeat: FakeResponse) {
+  @scripts[path] = (first, repeat)
+}
+
+fn serve(path: Str, body: Str, on_repeat: Str? = none) {
+  Peers.script(path, FakeResponse { body }, FakeResponse { body: on_repeat else body })
+}
+
+// Runs the tool on one screen, with the default link and a budget of 1,000 ms.
+fn run_reads(arguments: Str, reads: [Str]) -> CommandResult {
+  start = `{"screens": [{"name": "home", "budget_ms": 1000, "reads": [`
+  write_file("app.json", start + reads.join(",") + "]}]}")
+  run_command(arguments)
+}
+
+const wallet = `{"name": "wallet", "path": "/wallet", "shows": ["balance", "items[].cents"]}`
+const expired = `{"error":"session expired"}`
+const nothing_shown = "the response has none of the fields that are shown"
+
+test "an error in place of the shown fields fails the screen, on either visit" {
+  with_tool(arguments => {
+    (first, when) = each((expired, ""), (`{"balance":5}`, " on the repeat visit"))
+    serve("/wallet", first, on_repeat: expired)
+    run = run_reads(arguments, [wallet])
+    expect run.exit_code == 1
+    expect run.stdout.contains(
+      "  Required read wallet failed{when}: GET /wallet: {nothing_shown}\n\n0 of 1 screen passed"
+    )
+  })
+}
+
+test "a response that's empty, isn't an object or has a shown member isn't an error" {
+  with_tool(arguments => {
+    serve(
+      "/wallet",
+      each(`{}`, "null", "[1]", `{"balance":null}`, `{"items":[]}`, `{"balance":5,"error":"x"}`),
+    )
+    expect run_reads(arguments, [wallet]).exit_code == 0
+  })
+}
+
+test "a response that only has what a later read takes isn't an error" {
+  with_tool(arguments => {
+    serve("/wallet", `{"id":7}`)
+    card = `{"name": "card", "path": "/cards/{wallet.id}"}`
+    expect run_reads(arguments, [wallet, card]).exit_code == 0
+  })
+}
+
+test "an error for one item fails its read, and isn't listed as unused" {
+  with_tool(arguments => {
+    is_optional = each(false, true)
+    serve("/ids", "[1,2,3]")
+    for id in 1..=2 { serve("/payees/{id}", `{"name":"A"}`) }
+    serve("/payees/3", `{"error":"rate limited"}`)
+    run = run_reads(arguments, [
+      `{"name": "ids", "path": "/ids"}`,
+      `{"name": "payees", "for_each": "ids[]", "path": "/payees/{item}", "shows": ["name"], `
+        + "\"optional\": {is_optional}}",
+    ])
+    kind = if is_optional { "Optional" } else { "Required" }
+    expect run.exit_code == if is_optional { 0 } else { 1 }
+    expect run.stdout.contains("  {kind} read payees failed: GET /payees/3: {nothing_shown}\n")
+    expect not run.stdout.contains("error")
   })
 }
