@@ -2,7 +2,7 @@
 import ./link { Link, Timing, Transfer }
 import ./loading { Loading }
 import ./screen { Screen, takes_from }
-import ./visit { Visit, is_visit_of, made_every_request }
+import ./visit { Visit, is_visit_of, kept_error_object, made_every_request }
 
 pub data Times { first: Loading, repeat: Loading }
 
@@ -38,6 +38,15 @@ pub fn judge(link: Link, screen: Screen, first: Visit, repeat: Visit) -> Verdict
 
   // A screen with a failed required read never passes, and no other screen is said to have one.
   claim (result is :read_failed) == not (has_loaded(screen, first) and has_loaded(screen, repeat))
+
+  // Nor does one pass if a required read got an error object, in any request of either visit.
+  claim if result is :passed(_) {
+    every visit in [first, repeat] {
+      every request in visit.requests {
+        not (is_required(screen, request.read) and kept_error_object(screen, request))
+      }
+    }
+  }
 
   claim if result.times() is some(times) {
     times.first == loading.of(link, transfers_of(screen, first))

@@ -7,7 +7,7 @@ import tasks
 import web
 import ./fetch { Content, Reply }
 import ./field { Field }
-import ./screen { Input, Piece, Read, Screen, takes_from }
+import ./screen { Input, Piece, Read, Screen, feeds, takes_from }
 
 // `read` is a position in the screen's reads. `needs` has the positions, in the visit, of the
 // requests whose values went into `path`.

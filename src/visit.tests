@@ -132,6 +132,29 @@ test "a response whose fields are shown has to be JSON" {
   expect visit.problems(0) == ["GET /me: the response isn't JSON"]
 }
 
+// Whether these moves start at a member that the object has.
+fn starts_in(a: Shape?, b: Shape?, moves: [Move]) -> Bool {
+  moves.first() is some(:member(name)) and (if name is :a { a } else { b }) is not none
+}
+
+test "a read fails just when it gets an object with members, and none that the screen wants" (
+  body: Shape,
+  shown: List<Move>,
+  fed: List<Move>,
+) {
+  field = path_of(shown).trim_prefix(".")
+  home = screen_of([
+    "\{\"name\": \"me\", \"path\": \"/me\", \"shows\": [\"{field}\"]}",
+    `{"name": "c", "path": "/c/{item}", "for_each": "me` + path_of(fed) + `"}`,
+  ])
+  is_error = not shown.is_empty()
+    and body is :object(a, b)
+    and body != :object(none, none)
+    and not starts_in(a, b, shown)
+    and not starts_in(a, b, fed)
+  expect visit_of(home, [("/me", body.json())]).problems(0).is_empty() == not is_error
+}
+
 test "a repeat visit follows the values that it gets, and only checks what it has seen" {
   var http = web.FakeHttp {
     replies: [

@@ -5,7 +5,30 @@ part of visit
 pub spec fn is_visit_of(screen: Screen, visit: Visit) -> Bool {
   is_sorted_by_read(visit.requests)
     and has_its_needs(screen, visit.requests)
+    and (every request in visit.requests { not kept_error_object(screen, request) })
     and every position in 0..screen.reads.size { was_followed(screen, visit, position) }
+}
+
+// The request is recorded as a success, though it got an error object.
+pub spec fn kept_error_object(screen: Screen, request: Request) -> Bool {
+  body_of(request.reply) is some(root) and is_error_object(screen, request.read, root)
+}
+
+// The read shows fields by name, and this is an object that has members, none of which begins a
+// field that's shown or that a later read takes.
+spec fn is_error_object(screen: Screen, position: Size, root: json.Node) -> Bool {
+  opaque
+
+  screen.reads.get(position) is some(described)
+    and (any shown in described.shows { shown.steps.size > 0 })
+    and root.as_object() is some(members)
+    and members.count() > 0
+    and every wanted: Field {
+      if described.shows.has(wanted)
+          or any later in screen.reads { feeds(position, wanted, later) } {
+        wanted.steps.first() is not some(:member(name)) or root.get(name) is none
+      }
+    }
 }
 
 pub spec fn is_sorted_by_read(requests: [Request]) -> Bool {
@@ -140,7 +163,7 @@ spec fn text_of(piece: Piece, earlier: [Request], item: (Size, json.Node)?) -> [
   match piece {
     :text(text) => text.bytes
     :value(input) =>
-      value_at(input.field, try body_of(earlier[try origin_of(piece, earlier, item)]))
+      value_at(input.field, try body_of(earlier[try origin_of(piece, earlier, item)].reply))
     :of_item(wanted) => value_at(wanted, (try item).1)
   }
 }
@@ -154,11 +177,11 @@ spec fn value_at(wanted: Field, root: json.Node) -> [u8]? {
 }
 
 spec fn values_in(request: Request, wanted: Field) -> List<json.Node>? {
-  wanted.find(try body_of(request))
+  wanted.find(try body_of(request.reply))
 }
 
-spec fn body_of(request: Request) -> json.Node? {
-  match request.reply.outcome {
+spec fn body_of(reply: Reply) -> json.Node? {
+  match reply.outcome {
     :downloaded(content) | :not_modified(content) => (try content.document).root()
     :failed(_) => none
   }
