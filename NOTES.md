@@ -10,10 +10,6 @@
   its required reads have arrived, though optional ones compete with them for the link.
 - **Is a response that's still fresh (`max-age`) asked for again?** Yes. The spec says that reads
   are repeated conditionally, so a repeat visit always pays for its round trips.
-- **Has a read failed if it gets a 200 with the wrong content?** Only if a later read needs a value
-  that's missing, or fields are named and it isn't JSON. So `{"error": "down"}` in place of the shown
-  fields passes with a warning, and a sign-in page passes for a read that names no fields. Failing on
-  a missing shown field would catch the first, but also fail servers that leave out what's null.
 - **What does a response that breaks off count as?** If it has no length and isn't JSON or gzip, it
   can't be told from a whole one, and passes. Refusing every body with no length would be safe, but
   would refuse simple test servers. An optional one that's known to have broken off takes just a slot
@@ -36,6 +32,8 @@
 4. A screen with a failed required read never passes its budget.
 5. The chain that's blamed is a real one, and its steps add up to the loading time.
 6. The tool only reads: it sends nothing but GETs, and only to the server that I named.
+7. A screen never passes if a required read got an error object, in any request of either visit.
+   That's an object that has members, none of which the read shows by name or a later read takes.
 
 ## Other rules
 - Each screen's first visit starts with an empty cache. A path that's asked for twice in one visit
@@ -60,7 +58,9 @@
 - `for_each` skips nulls, and items that lack a member which others in that response have. An empty
   list makes no requests. A response that lacks the field altogether fails the read, and so does one
   in which any item has another shape, such as an object in place of a list.
-- A shown field that no response has gets a warning, and doesn't fail the screen.
+- A shown field that no response has gets a warning, and doesn't by itself fail the screen.
+- An error object fails its read even if `shows` has `""`, for the whole response, beside its fields.
+  Only the reads of its own screen count as taking values from it.
 - Two reads share an endpoint if their paths match, leaving out the query and percent-encoding, where
   a segment with a value in it matches any other. A field that's used in one item of a list is used
   in all of them.

@@ -58,6 +58,12 @@ A field is written as `card.label`, `items[].cents` for every item, `items[0].id
 `[].id` if the response is a list. A backslash lets a name hold a dot or a bracket. Showing an
 object shows all that's in it.
 
+A read whose `shows` names fields fails if a response is a JSON object that has members, and none of
+them begins a shown field or a value that a later read takes. That catches a 200 with
+`{"error": "session expired"}`, but it has limits. A sign-in page passes for a read that names no
+fields, an error beside a shown member passes, and a sound response that leaves out every named
+member fails.
+
 ## The model
 
 A request is sent once the values that it needs have arrived and the phone has a free slot. Its
@@ -88,6 +94,9 @@ Proved:
   one for each value of its `for_each`), and none failed. If nothing is recorded as wrong with those
   reads, it passes just when both modeled times are within their budgets. A run on a description
   exits with 0 only if each of its screens was judged on the two visits just made to it, and passed.
+- A screen never passes if a required read that shows fields by name got an object that has members,
+  and none that's shown or taken by a later read, in any request of either visit. That no other
+  response is taken for such an error is only tested.
 - Fetching a path calls the HTTP client at most once, with retries and redirects off. It only succeeds
   with a 2xx other than 206, or a 304 for something cached. Recording each reply with its own request
   is only tested, and so are noticing a response that's cut off or isn't JSON, and that a sound read

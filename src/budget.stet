@@ -16,7 +16,7 @@ pub fn Verdict.times(self) -> read Times? {
   }
 }
 
-// Every request of every required read was made, and got its content.
+// Every request of every required read was made, and got content that isn't an error object.
 spec fn has_loaded(screen: Screen, visit: Visit) -> Bool {
   (every position, described in screen.reads {
     if described.is_required { made_every_request(screen, visit, position) }
@@ -25,6 +25,7 @@ spec fn has_loaded(screen: Screen, visit: Visit) -> Bool {
     and every request in visit.requests {
       if is_required(screen, request.read) {
         request.reply.outcome is :downloaded(_) | :not_modified(_)
+          and not kept_error_object(screen, request)
       }
     }
 }
@@ -38,15 +39,6 @@ pub fn judge(link: Link, screen: Screen, first: Visit, repeat: Visit) -> Verdict
 
   // A screen with a failed required read never passes, and no other screen is said to have one.
   claim (result is :read_failed) == not (has_loaded(screen, first) and has_loaded(screen, repeat))
-
-  // Nor does one pass if a required read got an error object, in any request of either visit.
-  claim if result is :passed(_) {
-    every visit in [first, repeat] {
-      every request in visit.requests {
-        not (is_required(screen, request.read) and kept_error_object(screen, request))
-      }
-    }
-  }
 
   claim if result.times() is some(times) {
     times.first == loading.of(link, transfers_of(screen, first))

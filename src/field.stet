@@ -96,6 +96,11 @@ pub fn Field.find(self, root: json.Node) -> List<json.Node>? {
   @search(root, skips_other_shapes: false)
 }
 
+// Whether the response has the member that this field starts with, even as a null.
+pub fn Field.begins_in(self, root: json.Node) -> Bool {
+  @steps.first() is some(:member(name)) and root.get(name) is not none
+}
+
 // Whether no part of the response has this field.
 pub fn Field.is_absent(self, root: json.Node) -> Bool {
   @search(root, skips_other_shapes: true) is none

@@ -218,7 +218,7 @@ const nothing_shown = "the response has none of the fields that are shown"
 
 test "an error in place of the shown fields fails the screen, on either visit" {
   with_tool(arguments => {
-    (first, when) = each((expired, ""), (`{"balance":5}`, " on the repeat visit"))
+    (first, when) = each((expired, ""), (`{"balance":5,"items":[]}`, " on the repeat visit"))
     serve("/wallet", first, on_repeat: expired)
     run = run_reads(arguments, [wallet])
     expect run.exit_code == 1

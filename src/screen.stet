@@ -101,8 +101,17 @@ pub fn Read.sources(self) -> List<Size> {
 
 // Whether the response to the read at this position has to be JSON, because fields of it are named.
 pub fn Screen.looks_inside(self, position: Size) -> Bool {
-  @reads[position].shows.any(shown => not shown.steps.is_empty())
+  @reads[position].names_fields()
     or @reads.any(later => later.inputs().any(input => input.source == position))
+}
+
+pub fn Read.names_fields(self) -> Bool { @shows.any(shown => not shown.steps.is_empty()) }
+
+// Returns the fields that this read takes from the one at `source`.
+pub fn Read.taken_from(self, source: Size) -> List<Field> {
+  claim every wanted: Field { result.has(wanted) == feeds(source, wanted, self) }
+
+  @inputs().filter(input => input.source == source).map(input => input.field)
 }
 
 // Whether the two reads may be answered by the same code on the server, whatever their queries.

@@ -48,6 +48,7 @@ pub fn perform(screen: Screen, get: fn(Str) -> Reply) -> Visit {
     // The record is true for the reads so far, and has no request of a later one.
     invariant every done in 0..position { was_followed(screen, visit, done) }
     invariant every request in visit.requests { request.read < position }
+    invariant every request in visit.requests { not kept_error_object(screen, request) }
     invariant is_sorted_by_read(visit.requests) and has_its_needs(screen, visit.requests)
 
     spec before = visit
@@ -56,14 +57,9 @@ pub fn perform(screen: Screen, get: fn(Str) -> Reply) -> Visit {
     for index, Planned { path, needs } in planned {
       invariant visit.requests.size == before.requests.size + index
       invariant before.requests.is_prefix_of(visit.requests)
+      invariant every request in visit.requests { not kept_error_object(screen, request) }
 
-      var reply = replies[index]
-      if screen.looks_inside(position)
-          and reply.content() is some(content)
-          and content.document is none {
-        reply.outcome = :failed("the response isn't JSON")
-      }
-
+      reply = checked(screen, position, replies[index])
       visit.requests.push(Request { read: position, path, needs, reply })
     }
 
@@ -71,6 +67,36 @@ pub fn perform(screen: Screen, get: fn(Str) -> Reply) -> Visit {
   }
 
   visit
+}
+
+// Fails a reply whose content isn't what the read at this position is for.
+fn checked(screen: Screen, position: Size, take reply: Reply) -> Reply {
+  claim if body_of(result) is some(root) { not is_error_object(screen, position, root) }
+
+  content = reply.content() else return reply
+  if content.document is some(document) {
+    if has_only_other_members(screen, position, document.root()) {
+      reply.outcome = :failed("the response has none of the fields that are shown")
+    }
+  } else if screen.looks_inside(position) {
+    reply.outcome = :failed("the response isn't JSON")
+  }
+
+  reply
+}
+
+// An empty object isn't taken for an error, since many servers leave out what's null.
+fn has_only_other_members(screen: Screen, position: Size, root: json.Node) -> Bool {
+  claim result == is_error_object(screen, position, root)
+
+  described = screen.reads[position]
+  described.names_fields()
+    and root.as_object() is some(members)
+    and members.count() > 0
+    and not described.shows.any(shown => shown.begins_in(root))
+    and not screen.reads.any(
+      later => later.taken_from(position).any(taken => taken.begins_in(root))
+    )
 }
 
 // Returns what the read at this position got.
