@@ -117,9 +117,25 @@ test "an optional response that's too large to read still slows the others" {
     set_peer_behavior("bank", Behavior { path: "/offers", body: "x".repeat((16 << 20) + 1) })
     run = run_command(arguments)
     expect run.stdout.contains(
-      "Optional read offers failed: GET /offers: the response is too large"
+      "Optional read offers failed: GET /offers: the response is too large (counted as 16 MiB)\n"
     )
     expect run.exit_code == 1 and run.stdout.contains("home: FAIL, over budget")
+  })
+}
+
+test "an optional response that stalls still slows the others" {
+  with_tool(arguments => {
+    set_peer_behavior("bank", Behavior {
+      path: "/offers",
+      body: "x".repeat(100),
+      send_duration: 1m,
+    })
+
+    run = run_command(arguments)
+    expect run.exit_code == 1 and run.stdout.contains("home: FAIL, over budget")
+    expect run.stdout.lines().any(line => {
+      line.starts_with("  Optional read offers failed: ") and line.ends_with(" (counted as 16 MiB)")
+    })
   })
 }
 

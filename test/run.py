@@ -101,6 +101,17 @@ assert abs(before - after - promised) <= promised * 0.02, (before, after, promis
 RAW["/cut"] = b'HTTP/1.0 200 OK\r\nContent-Type: application/json\r\n\r\n{"items": [1, 2,'
 assert "a required read failed" in run(one_screen({"name": "cut", "path": "/cut"}), 1)
 
+# An optional picture that breaks off a byte short doesn't speed up the read beside it.
+RAW["/text"] = b"HTTP/1.0 200 OK\r\nContent-Length: 19999\r\n\r\n" + b"x" * 19_999
+assert len(RAW["/text"]) == 20_041
+beside = one_screen({"name": "text", "path": "/text"}, {"name": "picture", "path": "/picture", "optional": True})
+beside["screens"][0]["budget_ms"] = 1000
+for size in 100_000, 99_999:
+    RAW["/picture"] = b"HTTP/1.0 200 OK\r\nContent-Length: 100000\r\n\r\n" + b"x" * size
+    report = run(beside, 1)
+    assert numbers(r"visit: ([\d,]+)", report) == [1202, 1202] and "FAIL, over budget" in report, report
+assert re.search(r"^  Optional read picture failed: .* \(counted as 16 MiB\)$", report, re.M), report
+
 # A request for each of 10,000 items.
 RESOURCES["/many"] = [{"id": n, "note": noise(n, 8)} for n in range(10_000)]
 RESOURCES.update({f"/many/{n}": {"name": n, "extra": noise(n, 20)} for n in range(10_000)})
