@@ -43,12 +43,14 @@ pub fn get(server: web.Client, path: Str, cached: Frozen<Content>?) -> Reply {
     }
   }
 
-  // All that's known to have come is counted, even if the read fails.
+  // All that's known to have come is counted, even if the read fails. A body that's too large, or
+  // is known to have broken off or stalled, counts as no less than the largest that could be read.
   claim every web.Client.send(_, _, request) returned answer {
     match answer {
       :response(response) =>
         result.head_bytes == response.headers.head.size and result.body_bytes == response.body.size
       :too_large(_, :body) => result.body_bytes >= request.max_body
+      :truncated(_, cause) => cause is :unmarked_end or result.body_bytes >= request.max_body
       else => true
     }
   }
