@@ -10,10 +10,9 @@
   its required reads have arrived, though optional ones compete with them for the link.
 - **Is a response that's still fresh (`max-age`) asked for again?** Yes. The spec says that reads
   are repeated conditionally, so a repeat visit always pays for its round trips.
-- **What does a response that breaks off count as?** If it has no length and isn't JSON or gzip, it
-  can't be told from a whole one, and passes. Refusing every body with no length would be safe, but
-  would refuse simple test servers. An optional one that's known to have broken off takes just a slot
-  for a round trip, so its screen looks faster than it is. It could fail the screen instead.
+- **Is JSON or gzip with no length that stops short "known to have broken off"?** It fails its read,
+  but I took "a body with no length is measured as now" to cover it, so it takes just the bytes that
+  came. An optional one can therefore still make its screen look faster than a whole one would.
 - **Is a field trimmed from one read, or from its endpoint?** Each row is timed on its own read. If
   `/accounts/1` and `/accounts/2` each show 200 ms, removing the field from both saves 400 ms, which
   only "trim every unused field" shows. One row for the endpoint would overstate the saving wherever
@@ -34,6 +33,7 @@
 6. The tool only reads: it sends nothing but GETs, and only to the server that I named.
 7. A screen never passes if a required read got an error object, in any request of either visit.
    That's an object that has members, none of which the read shows by name or a later read takes.
+8. A response that's known to have broken off never counts as smaller than a whole one could be.
 
 ## Other rules
 - Each screen's first visit starts with an empty cache. A path that's asked for twice in one visit
@@ -49,8 +49,13 @@
 - A body that's sent with no length fails if it's JSON or gzip that stops short, even at no bytes.
   It's meant as JSON if its content type says so, or it has none and opens with a bracket.
 - A screen whose required read failed, on either visit, gets no times or savings.
-- A failed optional read still takes its bytes of the link, or 16 MiB if it has more. If no response
-  came, it takes just a slot for a round trip.
+- A failed optional read still takes its bytes of the link. If no response came, or its head couldn't
+  be read, it takes just a slot for a round trip.
+- A response counts as 16 MiB, head included, if its body is over that as it's sent, ends before its
+  length or its last chunk, stalls or is reset. An optional read's line ends with
+  `(counted as 16 MiB)` if any of its responses does, on either visit, whichever failure it names.
+- A body with no length that ends with an ordinary close takes the bytes that came, so a cut-off
+  picture with no length passes. By https it fails, and takes none, unless TLS was closed properly.
 - A required read can't need an optional one, and every screen needs a required read.
 - A value in a path has to be a string, a number or a boolean, and is percent-encoded, so a link in
   a response can't be followed. A read fails if its value is missing or null, or would leave the

@@ -4,7 +4,8 @@ import json
 import web
 
 // This is the HTTP client's usual limit.
-const max_body_bytes = 16 << 20
+pub const max_body_mib = 16
+const max_body_bytes = max_body_mib << 20
 
 // What the app has after a successful read. `wire_bytes` is the body's size as it was sent, and
 // `conditions` has the headers that ask whether it has changed.
@@ -18,7 +19,12 @@ pub data Content {
 pub type Outcome = downloaded(Frozen<Content>) | not_modified(Frozen<Content>) | failed(Text)
 
 // A response that's an error has sizes too, since it takes up the link like any other.
-pub data Reply { head_bytes: Size = 0, body_bytes: Size = 0, outcome: Outcome }
+pub data Reply {
+  head_bytes: Size = 0,
+  body_bytes: Size = 0,
+  is_counted_as_limit: Bool = false,  // the body's real size isn't known
+  outcome: Outcome,
+}
 
 pub fn Reply.content(self) -> Frozen<Content>? {
   match @outcome {
@@ -28,6 +34,10 @@ pub fn Reply.content(self) -> Frozen<Content>? {
 }
 
 fn failure(take reason: Text) -> Reply { Reply { outcome: :failed(reason) } }
+
+fn failure_of_unknown_size(take reason: Text) -> Reply {
+  Reply { body_bytes: max_body_bytes, is_counted_as_limit: true, outcome: :failed(reason) }
+}
 
 // The read is conditional if there's a `cached` response that can be checked.
 pub fn get(server: web.Client, path: Str, cached: Frozen<Content>?) -> Reply {
@@ -66,17 +76,16 @@ pub fn get(server: web.Client, path: Str, cached: Frozen<Content>?) -> Reply {
     for (name, value) in content.conditions { headers.push((name, value)) }
   }
 
-  match server.send(url, web.Request { headers, max_body: max_body_bytes }) {
+  sent = server.send(url, web.Request { headers, max_body: max_body_bytes })
+  match sent {
     :response(response) => Reply {
       head_bytes: response.headers.head.size,
       body_bytes: response.body.size,
       outcome: interpret(response, cached),
     }
-    :too_large(_, :body) => Reply {
-      body_bytes: max_body_bytes,
-      outcome: :failed("the response is too large"),
-    }
-    other => failure(other.describe())
+    :too_large(_, :body) => failure_of_unknown_size("the response is too large")
+    :truncated(_, cause) if cause is not :unmarked_end => failure_of_unknown_size(sent.describe())
+    else => failure(sent.describe())
   }
 }
 

@@ -97,6 +97,16 @@ test "JSON that has no length is read just when all of it has come" (shape: Shap
   expect get_answered(answer_unmarked(headers, body[..size])).outcome is :failed(_)
 }
 
+test "a body that has no length isn't counted as the limit, even if it isn't whole" {
+  (answer, bytes) = each(
+    (answer_unmarked([], "[1,"), 3),
+    (answer_unmarked([("content-encoding", "gzip")], gzip.compress("[1]")[..12]), 12),
+    (web.SendResult.truncated(200, :unmarked_end), 0),
+  )
+  reply = get_answered(answer)
+  expect reply.outcome is :failed(_) and reply.body_bytes == bytes and not reply.is_counted_as_limit
+}
+
 test "what isn't JSON needs no length" {
   (headers, body): (List<(Str, Str)>, Str) = each(
     ([], "GIF89a"),

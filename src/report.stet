@@ -2,6 +2,7 @@
 import printf
 import unicode
 import ./budget { Verdict }
+import ./fetch
 import ./link { Link, Micros }
 import ./loading { Loading }
 import ./savings { Change, Savings }
@@ -59,7 +60,10 @@ fn problems(screen: Screen, first: Visit, repeat: Visit) -> Text {
 
     reason = reasons.first() else continue
     more = if reasons.size > 1 { " (and {reasons.size - 1} more)" } else { "" }
-    text.add(line("  {kind} read {described.name} failed{when}: {reason}{more}"))
+    is_counted = not described.is_required
+      and (first.is_counted_as_limit(position) or repeat.is_counted_as_limit(position))
+    counted = if is_counted { " (counted as {fetch.max_body_mib} MiB)" } else { "" }
+    text.add(line("  {kind} read {described.name} failed{when}: {reason}{more}{counted}"))
   }
 
   text

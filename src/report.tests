@@ -1,5 +1,6 @@
 import ./budget
-import ./samples { screen_of, visit_of }
+import ./fetch { Reply }
+import ./samples { reply_of, screen_of, visit_of }
 
 // The numbers of milliseconds in this line, in order.
 fn times_in(row: Str) -> List<Int> {
@@ -46,4 +47,22 @@ test "the printed chain adds up to the printed time, which is over its budget ju
 
 test "a saving is never overstated" {
   expect [1999, 0, -1].map(saving => ms(saving)) == ["1 ms", "0 ms", "-1 ms"]
+}
+
+test "an optional read's line ends with what it's counted as, whichever request broke off" {
+  (is_optional, broken) = (each(false, true), each("/c/1", "/c/2", "neither"))
+  home = screen_of([
+    `{"name": "ids", "path": "/ids"}`,
+    `{"name": "cards", "for_each": "ids[]", "path": "/c/{item}", ` + "\"optional\": {is_optional}}",
+  ])
+  missing = visit_of(home, [("/ids", "[1,2]")])
+  cut = visit.perform(home, path => if path == "/ids" {
+    reply_of("[1,2]")
+  } else {
+    Reply { is_counted_as_limit: path == broken, outcome: :failed("why") }
+  })
+
+  text = if each(false, true) { problems(home, cut, missing) } else { problems(home, missing, cut) }
+  counted = if is_optional and broken != "neither" { " (counted as 16 MiB)" } else { "" }
+  expect text.ends_with(" (and 1 more){counted}\n")
 }

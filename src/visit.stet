@@ -115,6 +115,11 @@ pub fn Visit.lacks(self, position: Size, wanted: Field) -> Bool {
     and contents.all(content => content.document is some(body) and wanted.is_absent(body.root()))
 }
 
+// Whether any response to the read at this position was too large or broke off.
+pub fn Visit.is_counted_as_limit(self, position: Size) -> Bool {
+  @requests.any(request => request.read == position and request.reply.is_counted_as_limit)
+}
+
 // Returns all that went wrong with the read at this position.
 pub fn Visit.problems(self, position: Size) -> List<Text> {
   claim result.is_empty()
