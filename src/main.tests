@@ -279,3 +279,66 @@ test "an error for one item fails its read, and isn't listed as unused" {
     expect not run.stdout.contains("error")
   })
 }
+
+fn feed_body(time: Str, letter: Str = "x", id: Str = "") -> Text {
+  "\{\"text\":\"{letter}{"x".repeat(19_999)}\",\"at\":\"{time}\"{id}}"
+}
+
+fn tagged(take body: Text, tag: Str) -> FakeResponse {
+  FakeResponse { headers: if tag.is_empty() { [] } else { [("etag", "\"{tag}\"")] }, body }
+}
+
+// Returns the report's lines, with single spaces.
+fn feed_report(arguments: Str, first: FakeResponse, repeat: FakeResponse) -> List<Text> {
+  Peers.script("/feed", first, repeat)
+  run = run_reads(arguments, [`{"name": "feed", "path": "/feed", "shows": ["text"]}`])
+  expect run.exit_code == 0
+  run.stdout.lines().map(line => line.words().list().join(" "))
+}
+
+test "dropping a timestamp saves the download that it causes" {
+  with_tool(arguments => {
+    rows =
+      feed_report(arguments, tagged(feed_body("10:00:01"), "a"), tagged(feed_body("10:00:02"), "b"))
+    expect rows.has("feed at 16 0 ms 400 ms")
+    expect rows.has("trim the unused fields of feed 0 ms 400 ms")
+    expect rows.has("home 803 ms 803 ms pass")
+  })
+}
+
+test "two fields that change only save the download together" {
+  with_tool(arguments => {
+    rows = feed_report(
+      arguments,
+      tagged(feed_body("10:00:01", id: `,"id":1`), "a"),
+      tagged(feed_body("10:00:02", id: `,"id":2`), "b"),
+    )
+    expect rows.has("feed at 16 0 ms 0 ms") and rows.has("feed id 7 0 ms 0 ms")
+    expect rows.has("trim the unused fields of feed 0 ms 400 ms")
+  })
+}
+
+test "dropping a timestamp saves no download that has another cause" {
+  with_tool(arguments => {
+    (earlier, later) = (feed_body("10:00:01"), feed_body("10:00:02"))
+    unstored = FakeResponse {
+      headers: [("etag", `"a"`), ("cache-control", "no-store")],
+      body: earlier,
+    }
+
+    (first, repeat) = each(
+      (tagged(earlier, "a"), tagged(feed_body("10:00:02", letter: "y"), "b")),
+      (tagged(earlier, "a"), tagged(later + "\n", "b")),
+      (tagged(earlier, "a"), tagged(" " + later, "b")),
+      (tagged(earlier, "a"), tagged("\u{feff}" + later, "b")),
+      (tagged(earlier, ""), tagged(later, "")),
+      (tagged(earlier, ""), tagged(later, "b")),
+      (tagged(earlier, "a"), tagged(later, "")),
+      (tagged(earlier, "a"), tagged(later, "a")),
+      (tagged(earlier, "a"), tagged(earlier, "a")),
+      (tagged(earlier, "a"), tagged(earlier, "b")),
+      (unstored, tagged(later, "b")),
+    )
+    expect feed_report(arguments, first, repeat).has("feed at 16 0 ms 0 ms")
+  })
+}
