@@ -1,5 +1,8 @@
+import codec
 import gzip
 import random
+import sha256
+import web
 import ./budget
 import ./fetch { Content, Reply }
 import ./samples { Move, Shape, path_of, reply_of, screen_of, values_at, visit_of, without }
@@ -428,5 +431,79 @@ test "a server that batches or embeds saves what was promised" (
     )
     promised = savings.suggestions.first_where(one => one.change == change)?.saving
     expect promised == if real.first > 0 or real.repeat > 0 { some(real) } else { none }
+  }
+}
+
+// Asks a server that has this body, and makes its ETag from it.
+fn get_hashed(path: Str, body: Str, earlier: Visit) -> Reply {
+  cached = earlier.requests.last_where(request => request.path == path)?.reply.content()
+  tag = codec.hex(sha256.sha256(body))
+  is_same = cached is some(content) and content.conditions.has(("if-none-match", tag))
+  answer = web.reply(if is_same { 304 } else { 200 }, body, [("etag", tag)])
+  with web.Http = web.FakeHttp { replies: [answer] } {
+    fetch.get(web.Client { site: web.site("https://api.example") }, path, cached)
+  }
+}
+
+// What a server has on one visit. The ids are positions in `cards`.
+data Wallet { ids: List<Size>, cards: List<Shape> }
+
+fn Wallet.body(self, path: Str) -> Text {
+  if path == "/ids" { return "{@ids}" }
+  if path == "/all" { return "{@ids}" + @ids.map(id => @cards[id].json()).join("") }
+  @cards[path.trim_prefix("/c/").to_int() else panic("it's an id")].json()
+}
+
+fn Wallet.dropping(take self, fields: [UnusedField]) -> Wallet {
+  for one in fields { @cards = @cards.map(card => without(card, one.field.steps)) }
+  self
+}
+
+fn visit_wallets(home: Screen, earlier: Wallet, later: Wallet) -> (Visit, Visit) {
+  first = visit.perform(home, path => get_hashed(path, earlier.body(path), Visit {}))
+  (first, visit.perform(home, path => get_hashed(path, later.body(path), first)))
+}
+
+// A member of a card. Unless it `changes`, the repeat visit gets the first's value.
+data Slot { first: u8?, repeat: u8?, changes: Bool }
+
+fn card_of(slots: [Slot; 3], is_repeat: Bool) -> Shape {
+  values = slots.map(slot => {
+    (if is_repeat and slot.changes { slot.repeat } else { slot.first }).map(n => Shape.number(n))
+  })
+
+  :object(:object(values[0], values[1]), values[2])
+}
+
+test "a server that makes its ETags from what's left saves what was promised" (
+  drawn: [[Slot; 3]; 2],
+  slots: Slots,
+) {
+  link = Link { ..slow, max_parallel: slots }
+  home = screen_of([
+    `{"name": "ids", "path": "/ids"}`,
+    `{"name": "cards", "for_each": "ids[]", "path": "/c/{item}", "shows": ["a.a"]}`,
+  ])
+  earlier = Wallet { ids: [0, 1], cards: drawn.map(card => card_of(card, is_repeat: false)) }
+  later = Wallet {
+    ids: each([0, 1], [1, 0], [0]),
+    cards: drawn.map(card => card_of(card, is_repeat: true)),
+  }
+
+  (first, repeat) = visit_wallets(home, earlier, later)
+  times = times_of(link, home, first, repeat)
+  savings = Study { link, screen: home, first, repeat, times }.savings([home], 10)
+
+  var promises = savings.fields.map(one => (home, copy [one][..], some(one.saving)))
+  whole = screen_of([`{"name": "all", "path": "/all"}`])
+  for (screen, change) in [(home, Change.trim(1)), (whole, Change.one_response)] {
+    promised = savings.suggestions.first_where(one => one.change == change)?.saving
+    promises.push((screen, savings.fields, promised))
+  }
+
+  for (screen, dropped, promised) in promises {
+    after = visit_wallets(screen, earlier.dropping(dropped), later.dropping(dropped))
+    real = difference(times, times_of(link, screen, after.0, after.1))
+    expect promised == real or (promised is none and real.first <= 0 and real.repeat <= 0)
   }
 }
