@@ -17,9 +17,6 @@
   `/accounts/1` and `/accounts/2` each show 200 ms, removing the field from both saves 400 ms, which
   only "trim every unused field" shows. One row for the endpoint would overstate the saving wherever
   paths match but the code behind them differs, as with `/users/{id}` and `/users/search`.
-- **Should a trim count a 304 that it makes possible?** It doesn't, since that depends on how the
-  server makes its ETags. So an unused timestamp that changes a 20 KB response on every visit is
-  listed at 0 ms, though dropping it could save 400 ms on the repeat.
 - **Should a batch count that its parts compress better together?** It doesn't, so with gzip its
   saving is too low where the parts are alike: 30 records with the same text were promised 1,662 ms
   and saved 2,298. Compressing the joined bodies would be closer, but could promise too much.
@@ -34,6 +31,7 @@
 7. A screen never passes if a required read got an error object, in any request of either visit.
    That's an object that has members, none of which the read shows by name or a later read takes.
 8. A response that's known to have broken off never counts as smaller than a whole one could be.
+9. No saving counts a response as not modified if something that's left in it has changed.
 
 ## Other rules
 - Each screen's first visit starts with an empty cache. A path that's asked for twice in one visit
@@ -72,6 +70,7 @@
 - A trimmed response keeps the server's own spacing and escapes. With gzip its size is an estimate:
   the measured size, scaled by how much that text shrinks when the tool compresses it. A field's
   "JSON bytes" are counted as compact JSON, so they may be fewer than were sent.
+- Trimmed bodies are compared to the byte, so other spacing or another order of members is a change.
 - A batched or embedded response has one head, and is sent whole on a repeat if any part changed, or
   it has other parts or another order. So a saving can be negative. A change that helps neither visit
   isn't listed.

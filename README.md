@@ -78,6 +78,11 @@ Each saving comes from replaying the visits with that one change made, so saving
 *batch* is to make one request in place of several. To *embed* is to send a read inside the response
 that it depends on, which saves its round trip.
 
+A saving that drops fields counts a repeat's response as not modified, with its measured head and no
+body, if it was asked for with the first visit's ETag and came whole with another, and the two
+unpacked bodies differ only in those fields. This takes the ETag to be made from the body. If your
+server makes it from a version or a time, it would still send the response.
+
 ## What's proved, and what's only tested
 
 Proved:
@@ -111,6 +116,9 @@ Proved:
 - A joined response has the largest of its parts' heads, and all of their bodies if any has changed.
   Trimming never makes a response larger, and a change is only listed if it saves time on a visit.
   The size of each saving is only tested, as below.
+- A saving only counts a response as not modified if it got a 304, or if it's the same as the one that
+  it replaced once the saving's fields are cut from both. Cutting and comparing them, and recording
+  which one it replaced, are only tested.
 - Every request is a GET with no body.
 
 The proofs start from the description as it was parsed and end before the report is worded, so both
@@ -123,9 +131,10 @@ has an `{item}` in its path.
 Only tested:
 - The savings, against a server that really makes each change. On generated screens without gzip,
   every trim, batch and embedding comes true to the microsecond, and the last two also when a list
-  changes between the visits. On the demo's real server, with gzip, one trim, one batch and two
+  changes between the visits. So do trims when fields change, on a server that makes its ETags from
+  the body. On the demo's real server, with gzip, one trim, one batch and two
   embeddings come true to within 3%. Trimmed sizes are also compared, to the byte, with generated JSON
-  that's spaced, indented or escaped. [NOTES.md](NOTES.md) has three cases where a saving is too low.
+  that's spaced, indented or escaped. [NOTES.md](NOTES.md) has two cases where a saving is too low.
 - That the listed fields are the costliest, and that `for_each` finds what an app's loops would.
 - That nothing in the model waits without cause, against a plain simulation.
 - The measured sizes, against the bytes that a real server wrote, and conditional repeats.

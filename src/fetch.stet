@@ -13,8 +13,12 @@ pub data Content {
   wire_bytes: Size,
   is_gzipped: Bool = false,
   document: json.Doc? = none,  // none if it isn't JSON
+  margins: Margins = Margins {},
   conditions: List<(Text, Text)> = [],
 }
+
+// What an unpacked body has around its JSON, which a document leaves out.
+pub data Margins { before: List<u8> = [], after: List<u8> = [] }
 
 pub type Outcome = downloaded(Frozen<Content>) | not_modified(Frozen<Content>) | failed(Text)
 
@@ -24,6 +28,7 @@ pub data Reply {
   body_bytes: Size = 0,
   is_counted_as_limit: Bool = false,  // the body's real size isn't known
   outcome: Outcome,
+  replaced: Frozen<Content>? = none,  // what was cached, if its ETag was sent and another came back
 }
 
 pub fn Reply.content(self) -> Frozen<Content>? {
@@ -82,6 +87,11 @@ pub fn get(server: web.Client, path: Str, cached: Frozen<Content>?) -> Reply {
       head_bytes: response.headers.head.size,
       body_bytes: response.body.size,
       outcome: interpret(response, cached),
+      replaced: if cached is some(content) and has_another_etag(response, content) {
+        cached
+      } else {
+        none
+      },
     }
     :too_large(_, :body) => failure_of_unknown_size("the response is too large")
     :truncated(_, cause) if cause is not :unmarked_end => failure_of_unknown_size(sent.describe())
@@ -105,14 +115,14 @@ fn interpret(response: web.Response, cached: Frozen<Content>?) -> Outcome {
     return :failed("the response is encoded with {encoding}, which wasn't asked for")
   }
 
-  document = if response.status == 204 {
-    parse_json("null")
+  (document, margins) = if response.status == 204 {
+    read_body("null")
   } else if is_gzipped {
-    parse_json(gzip.decompress(response.body, max_output: max_body_bytes) catch e {
+    read_body(gzip.decompress(response.body, max_output: max_body_bytes) catch e {
       return :failed("the response can't be decompressed: {e}")
     })
   } else {
-    parse_json(response.body)
+    read_body(response.body)
   }
 
   // A body with no length looks whole wherever it ends, unless gzip or JSON shows that it isn't.
@@ -125,6 +135,7 @@ fn interpret(response: web.Response, cached: Frozen<Content>?) -> Outcome {
     wire_bytes: response.body.size,
     is_gzipped,
     document,
+    margins,
     conditions,
   }))
 }
@@ -134,6 +145,14 @@ fn seems_json(response: web.Response) -> Bool {
     else return response.body.trim_start().first() is some('{' | '[')
   media_type = content_type.cut(';').0.trim().lower_ascii()
   media_type == "application/json" or media_type.ends_with("+json")
+}
+
+const byte_order_mark = "\u{feff}"
+
+fn read_body(body: [u8]) -> (json.Doc?, Margins) {
+  document = parse_json(body) else return (none, Margins {})
+  start = body.size - (body.strip_prefix(byte_order_mark) else body).trim_start().size
+  (document, Margins { before: body[..start], after: body[body.trim_end().size..] })
 }
 
 // Accepts what an app's parser would, such as a repeated name.
@@ -154,4 +173,9 @@ fn conditions_for(response: web.Response) -> List<(Text, Text)> {
   if response.header("etag") is some(tag) { conditions.push(("if-none-match", tag)) }
   if response.header("last-modified") is some(date) { conditions.push(("if-modified-since", date)) }
   conditions
+}
+
+fn has_another_etag(response: web.Response, cached: Content) -> Bool {
+  tag = response.headers.bytes("etag") else return false
+  cached.conditions.any(((name, value)) => name == "if-none-match" and value.bytes != tag)
 }

@@ -1,5 +1,6 @@
 // Works out what trimming and batching would save, by replaying the visits with each change made.
 import ./budget { Times }
+import ./fetch { Reply }
 import ./field { Field }
 import ./joining { Call, Joined, Joining, keeps_needs }
 import ./link { Link, Positive }
@@ -37,7 +38,7 @@ pub data Study {
 // What's changed about one read.
 data Remedy { dropped: Set<Field> = Set(), joining: Joining = :alone }
 
-// The requests that a change turns from a 304 into a download, by their positions in the visit,
+// The requests that a change puts in a response that isn't cached, by their positions in the visit,
 // with the size of the head that each had when it was downloaded.
 data Uncached { head_bytes: Map<Size, Size> = Map() }
 
@@ -225,7 +226,7 @@ fn Study.saving(self, remedies: [Remedy]) -> Saving {
 }
 
 // A joined response is only in the cache if the first visit got one with the same parts, in the
-// same order. Finds the repeat's requests that weren't modified, but are in one that isn't.
+// same order. Finds the repeat's requests that are in one that isn't.
 fn Study.uncached(self, remedies: [Remedy]) -> Uncached {
   proved require @has_true_visits() and can_apply(@screen, remedies)
 
@@ -238,9 +239,11 @@ fn Study.uncached(self, remedies: [Remedy]) -> Uncached {
   downloads = @first.requests.filter(request => request.reply.outcome is :downloaded(_))
   heads = Map.of(downloads, request => (request.path, request.reply.head_bytes))
   for index, request in @repeat.requests {
-    if request.reply.outcome is :not_modified(_) and not is_cached[joined.carriers[index]] {
-      uncached.head_bytes[index] =
-        heads.get(request.path) else panic("only what the first visit got can be not modified")
+    if is_cached[joined.carriers[index]] { continue }
+    uncached.head_bytes[index] = if request.reply.outcome is :not_modified(_) {
+      heads.get(request.path) else panic("only what the first visit got can be not modified")
+    } else {
+      request.reply.head_bytes
     }
   }
 
@@ -297,6 +300,17 @@ fn Study.joined(
     }
   }
 
+  // No response counts as not modified if something that's left in it has changed.
+  claim before joining.join(parts) {
+    parts.size == visit.requests.size and every index, request in visit.requests {
+      parts[index].is_modified
+        or request.reply.outcome is :not_modified(_)
+        or (request.reply.outcome is :downloaded(content)
+          and request.reply.replaced is some(cached)
+          and unused.are_same_without(cached, content, remedies[request.read].dropped))
+    }
+  }
+
   calls = List.filled_by(visit.requests.size, index => {
     request = visit.requests[index]
     remedy = remedies[request.read]
@@ -306,7 +320,7 @@ fn Study.joined(
       body_bytes: request.reply.content()
           .map(content => unused.size_without(content, remedy.dropped))
         else request.reply.body_bytes,
-      is_modified: request.reply.outcome is not :not_modified(_) or uncached.head_bytes.has(index),
+      is_modified: uncached.head_bytes.has(index) or is_modified(request.reply, remedy.dropped),
       is_required: @screen.reads[request.read].is_required,
       joining: remedy.joining,
     }
@@ -319,4 +333,14 @@ fn Study.joined(
   }
 
   joining.join(calls)
+}
+
+// Whether the body would be sent if the server dropped these fields. This takes a new ETag to be
+// made from the body, unless the body that came with it is the same.
+fn is_modified(reply: Reply, dropped: Set<Field>) -> Bool {
+  :downloaded(content) = reply.outcome else return reply.outcome is :failed(_)
+  cached = reply.replaced else return true
+  dropped.is_empty()
+    or not unused.are_same_without(cached, content, dropped)
+    or unused.are_same_without(cached, content, Set())
 }

@@ -97,3 +97,12 @@ pub fn size_without(content: Content, dropped: Set<Field>) -> Size {
   (before, after) = (gzip.compress(whole.text()).size, gzip.compress(trimmed).size)
   if after >= before { content.wire_bytes } else { (content.wire_bytes * after).ceil_div(before) }
 }
+
+// Whether both bodies are JSON, and are the same to the byte once they're unpacked and these fields
+// are cut from both.
+pub fn are_same_without(a: Content, b: Content, dropped: Set<Field>) -> Bool {
+  a.document is some(one)
+    and b.document is some(other)
+    and a.margins == b.margins
+    and trimming.text_without(one.root(), dropped) == trimming.text_without(other.root(), dropped)
+}
