@@ -507,3 +507,32 @@ test "a server that makes its ETags from what's left saves what was promised" (
     expect promised == real or (promised is none and real.first <= 0 and real.repeat <= 0)
   }
 }
+
+test "a batch is sent whole if the first one had an older copy of a part that it asks for twice" {
+  home = screen_of([
+    `{"name": "ids", "path": "/ids"}`,
+    `{"name": "cards", "for_each": "ids[]", "path": "/c/{item}", "shows": ["a"]}`,
+  ])
+  (card, older) = (`{"a":1,"b":1}`, each(`{"a":0,"b":1}`, `{"a":1,"b":0}`))
+  var first = visit.perform(home, path => {
+    get_hashed(path, if path == "/ids" { "[1,1]" } else { card }, Visit {})
+  })
+
+  repeat = visit.perform(home, path => {
+    get_hashed(path, if path == "/ids" { "[1,1]" } else { card }, first)
+  })
+
+  first.requests[1].reply = get_hashed("/c/1", older, Visit {})
+  times = times_of(slow, home, first, repeat)
+  study = Study { link: slow, screen: home, first, repeat, times }
+  droppable: List<Set<Field>> = [Set(), Set.of([Field { steps: [:member("b")] }])]
+  (batch, whole) =
+    (study.remedies(:batch([1]), droppable), study.remedies(:one_response, droppable))
+  head = repeat.requests[0].reply.head_bytes
+  expect study.time_with(repeat, batch, study.uncached(batch))
+    == (200 + 2 * head + 2 * card.size) * 1000
+
+  // Once it's trimmed, the older copy only differs if it does in what's shown.
+  bodies = if older.contains(`"a":0`) { `[1,1]{"a":1}{"a":1}`.size } else { 0 }
+  expect study.time_with(repeat, whole, study.uncached(whole)) == (100 + head + bodies) * 1000
+}
