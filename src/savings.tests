@@ -445,22 +445,36 @@ fn get_hashed(path: Str, body: Str, earlier: Visit) -> Reply {
   }
 }
 
-// What a server has on one visit. The ids are positions in `cards`.
-data Wallet { ids: List<Size>, cards: List<Shape> }
+// What a server has on one visit. The ids are positions in `cards`. If there's an `older` card,
+// the first id's request gets that, as if it changed during the visit.
+data Wallet { ids: List<Size>, cards: List<Shape>, older: Shape? = none }
 
 fn Wallet.body(self, path: Str) -> Text {
   if path == "/ids" { return "{@ids}" }
-  if path == "/all" { return "{@ids}" + @ids.map(id => @cards[id].json()).join("") }
+  if path == "/all" {
+    var cards = @ids.map(id => @cards[id])
+    if @older is some(card) { cards[0] = card }
+    return "{@ids}" + cards.map(card => card.json()).join("")
+  }
+
   @cards[path.trim_prefix("/c/").to_int() else panic("it's an id")].json()
 }
 
 fn Wallet.dropping(take self, fields: [UnusedField]) -> Wallet {
-  for one in fields { @cards = @cards.map(card => without(card, one.field.steps)) }
+  for one in fields {
+    @cards = @cards.map(card => without(card, one.field.steps))
+    @older = @older.map(card => without(card, one.field.steps))
+  }
+
   self
 }
 
 fn visit_wallets(home: Screen, earlier: Wallet, later: Wallet) -> (Visit, Visit) {
-  first = visit.perform(home, path => get_hashed(path, earlier.body(path), Visit {}))
+  var first = visit.perform(home, path => get_hashed(path, earlier.body(path), Visit {}))
+  if earlier.older is some(card) and edit first.requests.get(1) is some(request) {
+    request.reply = get_hashed(request.path, card.json(), Visit {})
+  }
+
   (first, visit.perform(home, path => get_hashed(path, later.body(path), first)))
 }
 
@@ -484,9 +498,10 @@ test "a server that makes its ETags from what's left saves what was promised" (
     `{"name": "ids", "path": "/ids"}`,
     `{"name": "cards", "for_each": "ids[]", "path": "/c/{item}", "shows": ["a.a"]}`,
   ])
-  earlier = Wallet { ids: [0, 1], cards: drawn.map(card => card_of(card, is_repeat: false)) }
+  cards = drawn.map(card => card_of(card, is_repeat: false))
+  earlier = each(Wallet { ids: [0, 1], cards }, Wallet { ids: [0, 0], cards, older: cards[1] })
   later = Wallet {
-    ids: each([0, 1], [1, 0], [0]),
+    ids: each([0, 1], [1, 0], [0], [0, 0]),
     cards: drawn.map(card => card_of(card, is_repeat: true)),
   }
 
