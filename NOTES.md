@@ -73,7 +73,7 @@
 - Trimmed bodies are compared to the byte, so other spacing or another order of members is a change.
 - A batched or embedded response has one head, and is sent whole on a repeat if any part changed, or
   it has other parts or another order. So a saving can be negative. A change that helps neither visit
-  isn't listed.
+  isn't listed. If a path changed between two requests of the first visit, the earlier part has changed.
 - A read's costliest unused fields are picked from its 100 largest, or from `--fields` if that's more.
 - Times are printed rounded up to a millisecond, and savings rounded down. A time that equals its
   budget passes.

@@ -117,8 +117,8 @@ Proved:
   Trimming never makes a response larger, and a change is only listed if it saves time on a visit.
   The size of each saving is only tested, as below.
 - A saving only counts a response as not modified if it got a 304, or if it's the same as the one that
-  it replaced once the saving's fields are cut from both. Cutting and comparing them, and recording
-  which one it replaced, are only tested.
+  it replaced once the saving's fields are cut from both. Cutting and comparing them, recording which
+  one it replaced, and noticing that a joined response has other parts, are only tested.
 - Every request is a GET with no body.
 
 The proofs start from the description as it was parsed and end before the report is worded, so both

@@ -1,6 +1,6 @@
 // Works out what trimming and batching would save, by replaying the visits with each change made.
 import ./budget { Times }
-import ./fetch { Reply }
+import ./fetch { Content, Reply }
 import ./field { Field }
 import ./joining { Call, Joined, Joining, keeps_needs }
 import ./link { Link, Positive }
@@ -233,7 +233,7 @@ fn Study.uncached(self, remedies: [Remedy]) -> Uncached {
   var uncached = Uncached {}
   if remedies.all(remedy => remedy.joining is :alone) { return uncached }
 
-  cached = Set.of(paths_by_carrier(@first, @joined(@first, remedies)))
+  cached = @cached_paths(remedies)
   joined = @joined(@repeat, remedies)
   is_cached = paths_by_carrier(@repeat, joined).map(paths => cached.has(paths))
   downloads = @first.requests.filter(request => request.reply.outcome is :downloaded(_))
@@ -248,6 +248,31 @@ fn Study.uncached(self, remedies: [Remedy]) -> Uncached {
   }
 
   uncached
+}
+
+// Returns the paths in each of the first visit's responses. The repeat only checks a path's last
+// copy, so a response that has a different one is left out.
+fn Study.cached_paths(self, remedies: [Remedy]) -> Set<List<Text>> {
+  proved require @has_true_visits() and can_apply(@screen, remedies)
+
+  joined = @joined(@first, remedies)
+  cache = @first.cache()
+  var paths = paths_by_carrier(@first, joined)
+  for index, request in @first.requests {
+    last = cache.get(request.path) else continue
+    if not is_copy_of(request.reply, last, remedies[request.read].dropped) {
+      paths[joined.carriers[index]].clear()
+    }
+  }
+
+  Set.of(paths.filter(parts => not parts.is_empty()))
+}
+
+// The first of the conditions is the ETag, or else the date.
+fn is_copy_of(reply: Reply, last: Content, dropped: Set<Field>) -> Bool {
+  content = reply.content() else return false
+  content.conditions.first() == last.conditions.first()
+    or unused.are_same_without(content, last, dropped)
 }
 
 fn paths_by_carrier(visit: Visit, joined: Joined) -> List<List<Text>> {

@@ -31,13 +31,18 @@ pub fn first_and_repeat(server: web.Client, screen: Screen) -> (Visit, Visit) {
   claim is_visit_of(screen, result.0) and is_visit_of(screen, result.1)
 
   first = perform(screen, path => fetch.get(server, path, none))
+  cache = first.cache()
+  (first, perform(screen, path => fetch.get(server, path, cache.get(path))))
+}
 
+// Returns the last content that came for each path.
+pub fn Visit.cache(self) -> Map<Text, Frozen<Content>> {
   var cache = Map<Text, Frozen<Content>>()
-  for request in first.requests {
+  for request in @requests {
     if request.reply.content() is some(content) { cache[request.path] = content }
   }
 
-  (first, perform(screen, path => fetch.get(server, path, cache.get(path))))
+  cache
 }
 
 pub fn perform(screen: Screen, get: fn(Str) -> Reply) -> Visit {
