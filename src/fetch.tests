@@ -7,10 +7,10 @@ fn get_answered(take answer: web.SendResult, cached: Frozen<Content>? = none) ->
   get(web.Client { site: web.site("https://api.example/v1") }, "/me?x=1", cached)
 }
 
-fn answer_gzipped(take body: List<u8>) -> web.SendResult {
+fn answer_gzipped(take body: List<u8>, encoding: Str = "gzip") -> web.SendResult {
   :response(web.Response {
     status: 200,
-    headers: web.Headers.of([("content-encoding", "gzip")]),
+    headers: web.Headers.of([("content-encoding", encoding)]),
     body,
   })
 }
@@ -28,6 +28,11 @@ test "a compressed response is measured as it was sent, and read as it was meant
   reply = get_answered(answer_gzipped(packed))
   expect reply.body_bytes == packed.size and reply.content()?.document?.json() == text
   expect get_answered(answer_gzipped(copy packed[..packed.size - 3])).outcome is :failed(_)
+}
+
+test "x-gzip is read as gzip" {
+  reply = get_answered(answer_gzipped(gzip.compress("[1]"), "x-gzip"))
+  expect reply.content()?.document?.json() == "[1]"
 }
 
 test "a picture has no document, and a 204 is a null" {
