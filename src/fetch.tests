@@ -35,6 +35,30 @@ test "x-gzip is read as gzip" {
   expect reply.content()?.document?.json() == "[1]"
 }
 
+test "however gzip is spelled, a whole or a cut-off body is taken the same way" (
+  shape: Shape,
+  capitals: [Bool; 6],
+  lost: u8?,
+) {
+  name = each("gzip", "x-gzip")
+  spelled = List.filled_by(name.size, at => {
+    letter = name[at..at + 1]
+    if capitals[at] { letter.upper_ascii() } else { letter.lower_ascii() }
+  })
+
+  packed = gzip.compress(shape.json())
+  body = packed[..packed.size - Int(lost else 0) % packed.size]
+  (usual, other) =
+    (get_answered(answer_gzipped(body)), get_answered(answer_gzipped(body, spelled.join(""))))
+  expect summary(other) == summary(usual)
+}
+
+fn summary(reply: Reply) -> Text {
+  if reply.outcome is :failed(reason) { return reason }
+  content = reply.content() else panic("it hasn't failed")
+  "{content.wire_bytes} {content.is_gzipped} {content.document?.json() else "no JSON"}"
+}
+
 test "a picture has no document, and a 204 is a null" {
   expect get_answered(web.reply(200, "GIF89a")).content() is some(picture)
     and picture.document is none
