@@ -43,7 +43,7 @@
   read closes with no answer, which looks the same as an idle one timing out.
 - A read fails on anything but a 2xx or a 304 that was asked for. So does a 206, and a redirect isn't
   followed. It also fails if its body is over 16 MiB, packed or unpacked, has an encoding other than
-  `gzip` or `identity`, or isn't JSON when fields of it are named. A 204 counts as `null`.
+  `gzip`, `x-gzip` or `identity`, or isn't JSON when fields of it are named. A 204 counts as `null`.
 - A body that's sent with no length fails if it's JSON or gzip that stops short, even at no bytes.
   It's meant as JSON if its content type says so, or it has none and opens with a bracket.
 - A screen whose required read failed, on either visit, gets no times or savings.

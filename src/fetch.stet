@@ -110,7 +110,7 @@ fn interpret(response: web.Response, cached: Frozen<Content>?) -> Outcome {
   }
 
   encoding = (response.header("content-encoding") else "identity").lower_ascii()
-  is_gzipped = encoding == "gzip"
+  is_gzipped = encoding is "gzip" | "x-gzip"
   if not is_gzipped and encoding != "identity" {
     return :failed("the response is encoded with {encoding}, which wasn't asked for")
   }
