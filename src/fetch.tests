@@ -30,6 +30,13 @@ test "a compressed response is measured as it was sent, and read as it was meant
   expect get_answered(answer_gzipped(copy packed[..packed.size - 3])).outcome is :failed(_)
 }
 
+test "a body that unpacks past the limit is too large, and takes the bytes that came" {
+  packed = gzip.compress("x".repeat(max_body_bytes + 1))
+  reply = get_answered(answer_gzipped(packed))
+  expect reply.outcome is :failed("the response is too large once unpacked")
+  expect reply.body_bytes == packed.size and not reply.is_counted_as_limit
+}
+
 test "x-gzip is read as gzip" {
   reply = get_answered(answer_gzipped(gzip.compress("[1]"), "x-gzip"))
   expect reply.content()?.document?.json() == "[1]"

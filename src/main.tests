@@ -205,6 +205,35 @@ test "a bad description or option exits with 2, before anything is sent" {
   })
 }
 
+table Refused   | header: Str     | value: Str        | advice: Str {
+  cookie        | "cookie"        | "session=abc"     | "SCREENS_TOKEN"
+  authorization | "Authorization" | "Bearer abc"      | "SCREENS_TOKEN"
+  host          | "host"          | "api.example.com" | "--server"
+  range         | "range"         | "bytes=0-9"       | "measured"
+}
+
+test "a header that can't be sent is refused with what to use instead, and without its value" {
+  with_tool(arguments => {
+    header = each(Refused.all)
+    write_file(
+      "app.json",
+      app.replace(`"accept-language": "sw"`, "\"{header.header}\": \"{header.value}\""),
+    )
+    run = run_command(arguments)
+    expect run.exit_code == 2 and run.stdout == ""
+    expect run.stderr.contains(header.advice) and not run.stderr.contains(header.value)
+  })
+}
+
+test "a value that a server could decode into a dot segment isn't sent" {
+  with_tool(arguments => {
+    serve("/wallet", "\{\"id\": \"{each("%2e%2e", "..", "%252E", "%c0%ae", `a\u0000`)}\"}")
+    run = run_reads(arguments, [wallet, `{"name": "card", "path": "/cards/{wallet.id}"}`])
+    expect run.exit_code == 1 and Peers.seen.size == 2
+    expect run.stdout.contains(": a value would lead outside the described path\n")
+  })
+}
+
 test "a report that can't be written exits with 3" {
   with_tool(arguments => {
     process = start_command(arguments)
