@@ -1,3 +1,5 @@
+import ./samples { names_code }
+
 fn with_reads(reads: Str) -> Text {
   `{"screens": [{"name": "home", "budget_ms": 900, "reads": [` + reads + "]}]}"
 }
@@ -64,6 +66,30 @@ test "headers can't carry credentials or change what's measured" {
   name = each("Authorization", "If-None-Match", "range", "Accept-Encoding", "host", "a b")
   source = "\{\"headers\": \{\"{name}\": \"x\"}, {with_reads(me)[1..]}"
   expect complaint(source).starts_with("header {name}: ")
+}
+
+table Header    | spelling: Str         | advice: Str {
+  authorization | "authorization"       | "SCREENS_TOKEN"
+  proxy         | "proxy-authorization" | "SCREENS_TOKEN"
+  punctuated    | "proxy_authorization" | "SCREENS_TOKEN"
+  cookie        | "cookie"              | "SCREENS_TOKEN"
+  dpop          | "dpop"                | "SCREENS_TOKEN"
+  host          | "host"                | "--server"
+  spaced        | "a b"                 | "its name"
+}
+
+test "a refused header gets the user's own words, whatever its case and its value" (
+  header: Header,
+  capitals: Size,
+  value: Text,
+) {
+  at = capitals % (header.spelling.size + 1)
+  name = header.spelling[..at].upper_ascii() + header.spelling[at..]
+  source = "\{\"headers\": \{\"{name}\": {json.quote("secret{value}")}}, {with_reads(me)[1..]}"
+  expect complaint(source).strip_prefix("header {name}: ") is some(advice)
+    and advice.contains(header.advice)
+    and not advice.contains("secret")
+    and not names_code(advice)
 }
 
 test "a damaged description is refused or read, without a panic" (position: u16, new_byte: u8) {

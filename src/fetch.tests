@@ -1,4 +1,6 @@
-import ./samples { Shape }
+import net
+import tls
+import ./samples { Shape, names_code }
 
 with web.Http = web.FakeHttp {}
 
@@ -156,4 +158,66 @@ test "a path that climbs isn't sent" {
   server = web.Client { site: web.site("https://api.example/v1") }
   expect get(server, each("/a/../b", "/a/..%2Fb", "//b"), none).outcome is :failed(_)
   expect web.Http.sent.is_empty()
+}
+
+test "however a call ends, the reason names nothing from the code" (
+  cut: web.Truncation,
+  excess: web.TooLarge,
+) {
+  // The other causes need a proxy, a redirect, a rate limit or a package, and the tool has none.
+  answer = each(
+    web.SendResult.truncated(200, cut),
+    web.SendResult.too_large(200, excess),
+    web.SendResult.timed_out,
+    web.SendResult.lost(each(:no_response, :bad_headers)),
+    web.SendResult.not_sent(
+      each(
+        :denied,
+        :refused(each(net.NotConnected.all)),
+        :timed_out,
+        :untrusted(each(tls.CertificateError.all)),
+        :tls_mismatch,
+        :tls_unavailable,
+        :peer_closed,
+        :too_many,
+        :needs_client_certificate,
+      )
+    ),
+  )
+  expect get_answered(answer).outcome is :failed(reason) and not names_code(reason)
+}
+
+test "however gzip is damaged, the reason names nothing from the code" (at: u8, byte: u8) {
+  var packed = gzip.compress("[1,2,3]".repeat(9))
+  packed[Int(at) % packed.size] = byte
+  if get_answered(answer_gzipped(packed)).outcome is :failed(reason) {
+    expect not names_code(reason)
+  }
+}
+
+table Scrap   | text: Str {
+  dot         | "."
+  escaped_dot | "%2e"
+  twice       | "%252E"
+  overlong    | "%c0%ae"
+  zero        | "\u{0}"
+  slash       | "/"
+  backslash   | "\\"
+  semicolon   | ";"
+  letter      | "a"
+}
+
+test "whatever a value is, it's either sent or said to lead outside the path" (
+  scraps: List<Scrap>,
+) {
+  value = scraps.first_items(4).map(scrap => scrap.text).join("")
+  reply =
+    get(web.Client { site: web.site("https://api.example") }, "/c/{value.percent_encode()}", none)
+  expect reply.outcome is :failed(reason)
+    and reason
+      == if web.Http.sent.is_empty() {
+        "a value would lead outside the described path"
+      } else {
+        "status 404"
+      }
 }

@@ -67,3 +67,10 @@ pub fn path_of(moves: [Move]) -> Text {
     })
     .join("")
 }
+
+// Whether a message has a name from the code, such as `max_output` or `Request.timeout`.
+pub fn names_code(message: Str) -> Bool {
+  message.replace("SCREENS_TOKEN", "").words().any(word => {
+    word.has('_') or word.split('.').list()[1..].any(rest => rest.get(0) is some('a'..='z'))
+  })
+}
