@@ -57,7 +57,8 @@
 - A required read can't need an optional one, and every screen needs a required read.
 - A value in a path has to be a string, a number or a boolean, and is percent-encoded, so a link in
   a response can't be followed. A read fails if its value is missing or null, or would leave the
-  described path, as `..` or an empty value before the `?` would.
+  described path, as `..`, `%2e%2e` or an empty value before the `?` would. A described path that has
+  `%252e%252e` or `%00` in it fails with the same words.
 - `for_each` skips nulls, and items that lack a member which others in that response have. An empty
   list makes no requests. A response that lacks the field altogether fails the read, and so does one
   in which any item has another shape, such as an object in place of a list.
@@ -77,5 +78,8 @@
 - A read's costliest unused fields are picked from its 100 largest, or from `--fields` if that's more.
 - Times are printed rounded up to a millisecond, and savings rounded down. A time that equals its
   budget passes.
-- `headers` can't hold HTTP's own credentials (such as `authorization` and `cookie`), conditions,
-  `range` or `accept-encoding`. A key in another header, such as `x-api-key`, is sent as it is.
+- `headers` can't hold HTTP's own credentials (`authorization`, `proxy-authorization`, `cookie` and
+  `dpop`, however they're punctuated), `host`, conditions, `range` or `accept-encoding`. A credential
+  is refused with a pointer to `SCREENS_TOKEN`, and `host` with one to `--server`, and the value is
+  never printed. A key in another header, such as `x-api-key`, is sent as it is.
+- A message speaks of the description, the options or the server, and names nothing from the code.

@@ -60,10 +60,25 @@ pub fn parse(source: [u8]) -> Description fails Mistake {
   }
 }
 
+const punctuation = ascii_set_where(c => not c.is_letter() and not c.is_digit())
+
 fn check_header(name: Str, value: Str) {
   lower = name.lower_ascii()
   if lower.starts_with("if-") or lower == "range" or lower == "accept-encoding" {
     fail mistake("header {name}: it would change what's measured")
+  }
+
+  // A server may take any punctuation in a name for a hyphen.
+  if lower.split_in(punctuation).list().join("-") is "authorization" | "proxy-authorization"
+      | "cookie" | "dpop" {
+    fail mistake(
+      "header {name}: a description can't hold a credential. To send a bearer token, set SCREENS_TOKEN"
+    )
+  }
+
+  if lower == "host" { fail mistake("header {name}: the host comes from --server") }
+  web.Request { headers: [(name, "x")] }.check() catch _ {
+    fail mistake("header {name}: its name isn't one that HTTP allows")
   }
 
   web.Request { headers: [(name, value)] }.check() catch reason {

@@ -38,6 +38,8 @@ pub fn Reply.content(self) -> Frozen<Content>? {
   }
 }
 
+const leads_outside = "a value would lead outside the described path"
+
 fn failure(take reason: Text) -> Reply { Reply { outcome: :failed(reason) } }
 
 fn failure_of_unknown_size(take reason: Text) -> Reply {
@@ -73,7 +75,7 @@ pub fn get(server: web.Client, path: Str, cached: Frozen<Content>?) -> Reply {
   // The client is asked once. If a kept connection closes with no answer, it asks on a new one.
   claim web.Client.send.calls.size <= 1
 
-  url = Url.inside("/", path) else return failure("a value would lead outside the described path")
+  url = Url.inside("/", path) else return failure(leads_outside)
 
   // The client isn't asked to decompress, since the size on the wire would be lost.
   var headers: List<(Str, Str)> = [("accept-encoding", "gzip")]
@@ -93,9 +95,25 @@ pub fn get(server: web.Client, path: Str, cached: Frozen<Content>?) -> Reply {
         none
       },
     }
-    :too_large(_, :body) => failure_of_unknown_size("the response is too large")
-    :truncated(_, cause) if cause is not :unmarked_end => failure_of_unknown_size(sent.describe())
-    else => failure(sent.describe())
+    :too_large(_, :body) => failure_of_unknown_size(why_failed(sent))
+    :truncated(_, cause) if cause is not :unmarked_end => failure_of_unknown_size(why_failed(sent))
+    else => failure(why_failed(sent))
+  }
+}
+
+// The client's own words are replaced wherever they name its settings, which the user doesn't have.
+fn why_failed(sent: web.SendResult) -> Text {
+  match sent {
+    // The client refuses more paths than `Url.inside` does, and only its words say that it has.
+    :invalid(why) if why.starts_with("its path") => leads_outside
+    :not_sent(:timed_out) => "not sent, because connecting to the server took too long"
+    :too_large(_, :headers) => "the response's headers are too large"
+    :too_large(_, _) => "the response is too large"
+    :truncated(status, :timed_out | :stalled | :out_of_time) =>
+      "responded with {status}, but the body didn't end within --timeout"
+    :truncated(_, :unmarked_end) =>
+      "the response has no length, and may be cut off, since the server didn't close TLS properly"
+    else => sent.describe()
   }
 }
 
@@ -119,6 +137,7 @@ fn interpret(response: web.Response, cached: Frozen<Content>?) -> Outcome {
     read_body("null")
   } else if is_gzipped {
     read_body(gzip.decompress(response.body, max_output: max_body_bytes) catch e {
+      if e is :too_big { return :failed("the response is too large once unpacked") }
       return :failed("the response can't be decompressed: {e}")
     })
   } else {

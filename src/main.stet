@@ -41,7 +41,12 @@ type Failure = cannot_start(Text) | output_lost(Text)
 fn connect(options: Options, take headers: List<(Text, Text)>) -> web.Client {
   url = settings.parse_url(options.server.setting())
     else fail Failure.cannot_start("--server has to be an http:// or https:// address")
-  site = web.site(url) catch e { fail Failure.cannot_start(e.operator_message()) }
+  site = web.site(url) catch _ {
+    fail Failure.cannot_start(
+      "--server can't have a user name, an invalid port, or . or .. in its path"
+    )
+  }
+
   var server = web.Client { site, timeout: options.timeout, headers }
   if settings.has("SCREENS_TOKEN") {
     server.auth = web.bearer_from_env("SCREENS_TOKEN", url) catch _ {

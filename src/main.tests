@@ -189,6 +189,8 @@ test "a bad description or option exits with 2, before anything is sent" {
     expect run_command("app.json").exit_code == 2
     expect run_command("app.json --server ftp://x").stderr
       == "screens: --server has to be an http:// or https:// address\n"
+    expect run_command("app.json --server http://x/a/../b").stderr
+      .starts_with("screens: --server can't have")
     expect run_command("{arguments} --timeout 0s").exit_code == 2
     expect run_command("{arguments} --fields 0").exit_code == 2
     expect run_command("SCREENS_TOKEN=placeholder app.json --server http://10.0.0.1").stderr
