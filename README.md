@@ -140,4 +140,5 @@ Only tested:
 - The measured sizes, against the bytes that a real server wrote, and conditional repeats.
 
 The largest runs tested are a screen of 10,000 requests and a response of nearly 16 MiB, which take
-a few seconds each. With 100 unused fields, a response that large takes over half a minute.
+a few seconds each. With 100 unused fields, a response that large takes over half a minute. One that
+changes between the visits takes up to twice as long, since both copies are trimmed and compared.

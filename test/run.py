@@ -21,6 +21,8 @@ RAW = {}  # For these paths, the server writes these bytes and hangs up.
 
 class CountingApi(Api):
     def do_GET(self):
+        if self.path == "/stamped":
+            RESOURCES["/stamped"]["at"] += 1
         if self.path not in RAW:
             return super().do_GET()
         self.close_connection = True
@@ -128,5 +130,12 @@ assert "10,001 requests (10,001 not modified)" in report and "batch rows" in rep
 RESOURCES["/large"] = [{"id": n, **{f"f{k}": noise(n + k, 40) for k in range(12)}} for n in range(14_800)]
 report = run(one_screen({"name": "large", "path": "/large", "shows": ["[].id"]}), 1)
 assert "over budget" in report and "and 2 other unused fields" in report, report
-RESOURCES["/large"] = "x" * (17 << 20)
-assert "a required read failed" in run(one_screen({"name": "large", "path": "/large"}), 1)
+rows, RESOURCES["/large"] = RESOURCES["/large"], "x" * (17 << 20)
+report = run(one_screen({"name": "large", "path": "/large"}), 1)
+assert "a required read failed" in report and "too large once unpacked" in report, report
+
+# As large a response, which only a timestamp changes. Without that, the repeat would take just a head.
+RESOURCES["/stamped"] = {"rows": rows, "at": 0}
+report = run(one_screen({"name": "stamped", "path": "/stamped", "shows": ["rows"]}), 1)
+[repeat], [promised] = numbers(r"Repeat visit: ([\d,]+)", report), numbers(r" at .* ([\d,]+) ms\n", report)
+assert repeat > 20_000 and 400 < repeat - promised <= 404, report
