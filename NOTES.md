@@ -1,25 +1,12 @@
 # Notes
 
 ## Open questions about the spec
-- **Does the server's own time count?** The spec says that the measured *sizes* are replayed, so it
-  doesn't. A test server's speed says little about production, and leaving it out makes a budget
-  pass or fail the same way on every run.
-- **Unused by whom?** Removing a field from an endpoint removes it for every screen. So a field is
-  unused only if no read of that endpoint, on any described screen, shows it or feeds on it.
-- **What is a required read?** Every read that isn't marked `optional`. A screen has loaded when
-  its required reads have arrived, though optional ones compete with them for the link.
-- **Is a response that's still fresh (`max-age`) asked for again?** Yes. The spec says that reads
-  are repeated conditionally, so a repeat visit always pays for its round trips.
 - **Is JSON or gzip with no length that stops short "known to have broken off"?** It fails its read,
-  but I took "a body with no length is measured as now" to cover it, so it takes just the bytes that
+  but "a body with no length is measured as now" is taken to cover it, so it takes just the bytes that
   came. An optional one can therefore still make its screen look faster than a whole one would.
-- **Is a field trimmed from one read, or from its endpoint?** Each row is timed on its own read. If
-  `/accounts/1` and `/accounts/2` each show 200 ms, removing the field from both saves 400 ms, which
-  only "trim every unused field" shows. One row for the endpoint would overstate the saving wherever
-  paths match but the code behind them differs, as with `/users/{id}` and `/users/search`.
-- **Should a batch count that its parts compress better together?** It doesn't, so with gzip its
-  saving is too low where the parts are alike: 30 records with the same text were promised 1,662 ms
-  and saved 2,298. Compressing the joined bodies would be closer, but could promise too much.
+- **Should the repeat's saving count in which fields are listed?** They're picked by size and ranked
+  by the first visit's saving. So a small timestamp that saves 400 ms on the repeat is left out if ten
+  other fields save more on the first, and then only shows in the trim or with a larger `--fields`.
 
 ## Rules that must always hold
 1. No request starts before the values that it needs have arrived.
@@ -34,6 +21,13 @@
 9. No saving counts a response as not modified if something that's left in it has changed.
 
 ## Other rules
+- The server's own time doesn't count, so a budget passes or fails the same way on every run.
+- Every screen has a say in what's unused. A field is unused only if no read of its endpoint, on any
+  described screen, shows it or feeds on it.
+- A read is required unless it's marked `optional`. A screen has loaded when its required reads have
+  arrived, though optional ones compete with them for the link.
+- A response that's still fresh (`max-age`) is asked for again, so a repeat always pays for its round
+  trips.
 - Each screen's first visit starts with an empty cache. A path that's asked for twice in one visit
   is downloaded twice.
 - A repeat sends `If-None-Match` and `If-Modified-Since` from the first response, unless that said
@@ -71,10 +65,14 @@
 - A trimmed response keeps the server's own spacing and escapes. With gzip its size is an estimate:
   the measured size, scaled by how much that text shrinks when the tool compresses it. A field's
   "JSON bytes" are counted as compact JSON, so they may be fewer than were sent.
+- A trim is timed on its own read. If `/accounts/1` and `/accounts/2` each show 200 ms for a field,
+  removing it from both saves 400 ms, which only "trim every unused field" shows.
+- A batch's parts aren't compressed together, so with gzip its saving is too low where they're alike.
 - Trimmed bodies are compared to the byte, so other spacing or another order of members is a change.
 - A batched or embedded response has one head, and is sent whole on a repeat if any part changed, or
   it has other parts or another order. So a saving can be negative. A change that helps neither visit
-  isn't listed. If a path changed between two requests of the first visit, the earlier part has changed.
+  isn't listed. If a path changed between two requests of the first visit, the earlier part counts as
+  changed.
 - A read's costliest unused fields are picked from its 100 largest, or from `--fields` if that's more.
 - Times are printed rounded up to a millisecond, and savings rounded down. A time that equals its
   budget passes.

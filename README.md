@@ -137,6 +137,8 @@ Only tested:
   that's spaced, indented or escaped. [NOTES.md](NOTES.md) has two cases where a saving is too low.
 - That the listed fields are the costliest, and that `for_each` finds what an app's loops would.
 - That nothing in the model waits without cause, against a plain simulation.
+- That messages name nothing from the code. Stet's runtime may add its own line on standard error when
+  a host isn't found or a TLS handshake fails.
 - The measured sizes, against the bytes that a real server wrote, and conditional repeats.
 
 The largest runs tested are a screen of 10,000 requests and a response of nearly 16 MiB, which take
