@@ -132,9 +132,9 @@ Only tested:
 - The savings, against a server that really makes each change. On generated screens without gzip,
   every trim, batch and embedding comes true to the microsecond, and the last two also when a list
   changes between the visits. So do trims when fields change, on a server that makes its ETags from
-  the body. On the demo's real server, with gzip, one trim, one batch and two
-  embeddings come true to within 3%. Trimmed sizes are also compared, to the byte, with generated JSON
-  that's spaced, indented or escaped. [NOTES.md](NOTES.md) has two cases where a saving is too low.
+  the body. On the demo's real server, with gzip, one trim, one batch and two embeddings come true to
+  within 3%. Trimmed sizes are also compared, to the byte, with generated JSON that's spaced, indented
+  or escaped. [NOTES.md](NOTES.md) has two cases where a saving is too low.
 - That the listed fields are the costliest, and that `for_each` finds what an app's loops would.
 - That nothing in the model waits without cause, against a plain simulation.
 - That messages name nothing from the code. Stet's runtime may add its own line on standard error when
