@@ -1,12 +1,9 @@
 # Notes
 
 ## Open questions about the spec
-- **Is JSON or gzip with no length that stops short "known to have broken off"?** It fails its read,
-  but "a body with no length is measured as now" is taken to cover it, so it takes just the bytes that
-  came. An optional one can therefore still make its screen look faster than a whole one would.
-- **Should the repeat's saving count in which fields are listed?** They're picked by size and ranked
-  by the first visit's saving. So a small timestamp that saves 400 ms on the repeat is left out if ten
-  other fields save more on the first, and then only shows in the trim or with a larger `--fields`.
+- **Should `let … be cached` be held back by a change outside the repeat?** The ticket's list only
+  looks at the repeat's responses, but caching is never to be suggested for a read that was "seen to
+  change". So it's also left out if one of the read's paths had two bodies within one visit.
 
 ## Rules that must always hold
 1. No request starts before the values that it needs have arrived.
@@ -19,6 +16,9 @@
    That's an object that has members, none of which the read shows by name or a later read takes.
 8. A response that's known to have broken off never counts as smaller than a whole one could be.
 9. No saving counts a response as not modified if something that's left in it has changed.
+10. A response never comes from the cache unless the server allowed it to be kept that long.
+11. A cached response takes none of the link, and never arrives before the values in its path.
+12. Caching is never suggested for a read whose response was seen to change.
 
 ## Other rules
 - The server's own time doesn't count, so a budget passes or fails the same way on every run.
@@ -26,10 +26,18 @@
   described screen, shows it or feeds on it.
 - A read is required unless it's marked `optional`. A screen has loaded when its required reads have
   arrived, though optional ones compete with them for the link.
-- A response that's still fresh (`max-age`) is asked for again, so a repeat always pays for its round
-  trips.
-- Each screen's first visit starts with an empty cache. A path that's asked for twice in one visit
-  is downloaded twice.
+- Each screen's first visit starts with an empty cache. A path that's wanted twice in one visit is
+  asked for twice, unless its read has `once_per_path` or the repeat has it fresh.
+- With `repeat_after_s`, the repeat takes the first visit's last copy of a path from the cache if its
+  lifetime is more than its `Age` plus that wait. The lifetime is `max-age`, or else `Expires` minus
+  `Date`. A response that failed its read isn't kept.
+- A copy is never fresh with `no-store`, `no-cache` (even for named headers) or a `*` in `Vary`, or if
+  a value that's needed is missing, unreadable or given twice differently. A `max-age` may be in
+  quotes. A quote that's never closed counts as `no-cache`, since it could hide one.
+- `repeat_after_s` and `once_per_path` can't be null, and `once_per_path` needs `for_each` even if
+  it's `false`.
+- Requests that become ready because of the same arrival, or at the start, are sent in the order of
+  their reads, even if some had their values from the cache.
 - A repeat sends `If-None-Match` and `If-Modified-Since` from the first response, unless that said
   `no-store`. It follows the values that it gets, so a path that's new is asked for in full. An
   ETag that isn't UTF-8 isn't sent back.
@@ -38,16 +46,18 @@
 - A read fails on anything but a 2xx or a 304 that was asked for. So does a 206, and a redirect isn't
   followed. It also fails if its body is over 16 MiB, packed or unpacked, has an encoding other than
   `gzip`, `x-gzip` or `identity`, or isn't JSON when fields of it are named. A 204 counts as `null`.
-- A body that's sent with no length fails if it's JSON or gzip that stops short, even at no bytes.
-  It's meant as JSON if its content type says so, or it has none and opens with a bracket.
+- A body that's sent with no length fails if it's meant as JSON or gzip and isn't whole, even at no
+  bytes. It's meant as JSON if its content type says so, or it has none and opens with a bracket.
 - A screen whose required read failed, on either visit, gets no times or savings.
 - A failed optional read still takes its bytes of the link. If no response came, or its head couldn't
   be read, it takes just a slot for a round trip.
 - A response counts as 16 MiB, head included, if its body is over that as it's sent, ends before its
-  length or its last chunk, stalls or is reset. An optional read's line ends with
-  `(counted as 16 MiB)` if any of its responses does, on either visit, whichever failure it names.
-- A body with no length that ends with an ordinary close takes the bytes that came, so a cut-off
-  picture with no length passes. By https it fails, and takes none, unless TLS was closed properly.
+  length or its last chunk, stalls or is reset. So does JSON or gzip with no length that stops short,
+  unless it's an error with no body at all. An optional read's line ends with `(counted as 16 MiB)` if
+  any of its responses does, on either visit, whichever failure it names.
+- Any other body with no length that ends with an ordinary close takes the bytes that came, even JSON
+  or gzip that's wrong before its end. So a cut-off picture with no length passes. By https it fails,
+  and takes none, unless TLS was closed properly.
 - A required read can't need an optional one, and every screen needs a required read.
 - A value in a path has to be a string, a number or a boolean, and is percent-encoded, so a link in
   a response can't be followed. A read fails if its value is missing or null, or would leave the
@@ -73,7 +83,19 @@
   it has other parts or another order. So a saving can be negative. A change that helps neither visit
   isn't listed. If a path changed between two requests of the first visit, the earlier part counts as
   changed.
-- A read's costliest unused fields are picked from its 100 largest, or from `--fields` if that's more.
+- A batched or embedded response is fresh only if all of its parts are, and the first visit had the
+  same paths in the same order, each of them a copy that's still fresh. Otherwise it's asked for, and
+  its fresh parts count as unchanged, at their first visit's sizes. Trimming a fresh response saves
+  nothing on the repeat.
+- `let … be cached` takes as fresh each of the read's repeat responses whose path the first visit got.
+  It isn't offered if one of those failed, or if any response for its path, even a 304, has `no-store`,
+  `no-cache` or `Vary: *`. Nor is it if any of the read's paths had two different unpacked bodies.
+- `ask once for each path of …` replays both visits from what was measured, with `once_per_path` set.
+  If a path changed during the first visit, the phone then keeps the earlier copy, and may ask for
+  something that the repeat didn't. That counts as unchanged, with its first visit's head. If neither
+  visit asked for it, the change can't be timed and isn't listed.
+- A read's 100 largest unused fields are timed, or `--fields` of them if that's more. It lists those
+  with the largest sum of both savings, in the order of the first visit's saving and then the repeat's.
 - Times are printed rounded up to a millisecond, and savings rounded down. A time that equals its
   budget passes.
 - `headers` can't hold HTTP's own credentials (`authorization`, `proxy-authorization`, `cookie` and
