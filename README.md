@@ -70,6 +70,7 @@ A request is sent once the values that it needs have arrived and the phone has a
 response begins a round trip later, and shares the link equally with the others that are arriving.
 A response's size is its head and its body as they were sent, with gzip if the server offers it.
 One that's over 16 MiB, or is known to have broken off or stalled, fails and is counted as 16 MiB.
+That includes JSON or gzip that has no length and stops short.
 The model leaves out connecting, uploads, chunk framing and trailers, TCP's slow start, lost packets,
 and the time that the server and the phone take, so a real phone on such a link will be somewhat
 slower.
@@ -109,7 +110,8 @@ Proved:
   isn't recorded as failed.
 - A response that comes whole is measured as its head and its body, even if it's an error. One whose
   body is over the limit, or that the HTTP client says broke off or stalled, counts as no less than
-  the limit.
+  the limit. So does JSON or gzip with no length that's found to stop short. Finding that is only
+  tested.
 - The loading time is when the last required response arrives. Its chain runs from the screen's
   opening to that moment with no gap, and each of its requests follows the one that it waited for
   longest.

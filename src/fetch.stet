@@ -40,6 +40,9 @@ pub fn Reply.content(self) -> Frozen<Content>? {
 
 const leads_outside = "a value would lead outside the described path"
 
+const tls_not_closed =
+  "the response has no length, and may be cut off, since the server didn't close TLS properly"
+
 fn failure(take reason: Text) -> Reply { Reply { outcome: :failed(reason) } }
 
 fn failure_of_unknown_size(take reason: Text) -> Reply {
@@ -64,8 +67,15 @@ pub fn get(server: web.Client, path: Str, cached: Frozen<Content>?) -> Reply {
   // is known to have broken off or stalled, counts as no less than the largest that could be read.
   claim every web.Client.send(_, _, request) returned answer {
     match answer {
-      :response(response) =>
-        result.head_bytes == response.headers.head.size and result.body_bytes == response.body.size
+      :response(response) => if response.maybe_truncated and stops_short(response) {
+        result.body_bytes >= request.max_body
+      } else {
+        (response.maybe_truncated
+            and response.url.starts_with("https:")
+            and response.may_have_dropped)
+          or (result.head_bytes == response.headers.head.size
+            and result.body_bytes == response.body.size)
+      }
       :too_large(_, :body) => result.body_bytes >= request.max_body
       :truncated(_, cause) => cause is :unmarked_end or result.body_bytes >= request.max_body
       else => true
@@ -83,8 +93,13 @@ pub fn get(server: web.Client, path: Str, cached: Frozen<Content>?) -> Reply {
     for (name, value) in content.conditions { headers.push((name, value)) }
   }
 
-  sent = server.send(url, web.Request { headers, max_body: max_body_bytes })
+  // A body with no length is wanted however it ends, to see whether it stops short.
+  sent =
+    server.send(url, web.Request { headers, max_body: max_body_bytes, allow_close_delimited: true })
   match sent {
+    :response(response) if response.maybe_truncated and stops_short(response) =>
+      failure_of_unknown_size(why_short(response))
+    :response(response) if was_dropped_from_tls(response) => failure(tls_not_closed)
     :response(response) => Reply {
       head_bytes: response.headers.head.size,
       body_bytes: response.body.size,
@@ -111,8 +126,7 @@ fn why_failed(sent: web.SendResult) -> Text {
     :too_large(_, _) => "the response is too large"
     :truncated(status, :timed_out | :stalled | :out_of_time) =>
       "responded with {status}, but the body didn't end within --timeout"
-    :truncated(_, :unmarked_end) =>
-      "the response has no length, and may be cut off, since the server didn't close TLS properly"
+    :truncated(_, :unmarked_end) => tls_not_closed
     else => sent.describe()
   }
 }
@@ -127,7 +141,7 @@ fn interpret(response: web.Response, cached: Frozen<Content>?) -> Outcome {
     return :failed("status {response.status}")
   }
 
-  encoding = (response.header("content-encoding") else "identity").lower_ascii()
+  encoding = encoding_of(response)
   is_gzipped = encoding is "gzip" | "x-gzip"
   if not is_gzipped and encoding != "identity" {
     return :failed("the response is encoded with {encoding}, which wasn't asked for")
@@ -159,6 +173,48 @@ fn interpret(response: web.Response, cached: Frozen<Content>?) -> Outcome {
   }))
 }
 
+fn encoding_of(response: web.Response) -> Text {
+  (response.header("content-encoding") else "identity").lower_ascii()
+}
+
+fn was_dropped_from_tls(response: web.Response) -> Bool {
+  response.maybe_truncated and response.may_have_dropped and response.url.starts_with("https:")
+}
+
+// Whether the body is the beginning of gzip or JSON, without the rest.
+fn stops_short(response: web.Response) -> Bool {
+  // Only a success has to have a body.
+  if response.status == 204 or (response.body.is_empty() and not response.ok()) { return false }
+
+  match encoding_of(response) {
+    "gzip" | "x-gzip" => {
+      _ = gzip.decompress(response.body, max_output: max_body_bytes) catch e {
+        return e is :truncated
+      }
+
+      false
+    }
+    "identity" => seems_json(response) and is_unfinished_json(response.body)
+    else => false
+  }
+}
+
+fn why_short(response: web.Response) -> Text {
+  if interpret(response, none) is :failed(reason) { reason } else { panic("it isn't whole") }
+}
+
+// The parser blames the end of the text, or else the start of a word or a number that it ends in.
+fn is_unfinished_json(body: [u8]) -> Bool {
+  text = (body.strip_prefix(byte_order_mark) else body).trim_partial_char()
+  _ = json.parse_with(text, lenient) catch e {
+    rest = text[(e.offset else return false)..]
+    return ["true", "false", "null"].any(word => word.starts_with(rest))
+      or rest.all(byte => "0123456789+-.eE".has(byte))
+  }
+
+  false
+}
+
 fn seems_json(response: web.Response) -> Bool {
   content_type = response.header("content-type")
     else return response.body.trim_start().first() is some('{' | '[')
@@ -174,11 +230,11 @@ fn read_body(body: [u8]) -> (json.Doc?, Margins) {
   (document, Margins { before: body[..start], after: body[body.trim_end().size..] })
 }
 
-// Accepts what an app's parser would, such as a repeated name.
+// This accepts what an app's parser would, such as a repeated name.
+const lenient = json.Options { allow_duplicates: true, keep_deeper_raw: true }
+
 pub fn parse_json(body: [u8]) -> json.Doc? {
-  json.parse_with(body, json.Options { allow_duplicates: true, keep_deeper_raw: true }) catch _ {
-    none
-  }
+  json.parse_with(body, lenient) catch _ { none }
 }
 
 fn conditions_for(response: web.Response) -> List<(Text, Text)> {

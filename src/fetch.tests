@@ -109,9 +109,9 @@ test "a range of a response isn't the response" {
 }
 
 // The server gave no length, and hung up after these bytes.
-fn answer_unmarked(headers: [(Str, Str)], body: [u8]) -> web.SendResult {
+fn answer_unmarked(headers: [(Str, Str)], body: [u8], status: u16 = 200) -> web.SendResult {
   :response(web.Response {
-    status: 200,
+    status,
     headers: web.Headers.of(headers),
     body: copy body,
     maybe_truncated: true,
@@ -132,17 +132,44 @@ test "JSON that has no length is read just when all of it has come" (shape: Shap
 
   // With no bytes and no headers, nothing says that there was to be more.
   size = max(Int(cut) % body.size, if headers.is_empty() { 1 } else { 0 })
-  expect get_answered(answer_unmarked(headers, body[..size])).outcome is :failed(_)
+  reply = get_answered(answer_unmarked(headers, body[..size]))
+  expect reply.outcome is :failed(_) and reply.is_counted_as_limit
 }
 
-test "a body that has no length isn't counted as the limit, even if it isn't whole" {
+const json_type: List<(Str, Str)> = [("content-type", "application/json")]
+const every_token = "\u{feff}" + `{"a": [true, false, -1.5e+3, null], "é\u00e9\ud83d\ude00\n": {}}`
+
+test "JSON that has no length counts as the limit wherever it stops, even in an error" {
+  body = every_token.bytes[..each(1..every_token.size)]
+  reply = get_answered(answer_unmarked(json_type, body, each(200, 500)))
+  expect reply.outcome is :failed(_) and reply.is_counted_as_limit
+  expect reply.head_bytes + reply.body_bytes == 16 << 20
+}
+
+test "a body that has no length isn't counted as the limit unless it's seen to stop short" {
   (answer, bytes) = each(
-    (answer_unmarked([], "[1,"), 3),
-    (answer_unmarked([("content-encoding", "gzip")], gzip.compress("[1]")[..12]), 12),
+    (answer_unmarked([], "[1, oops]"), 9),
+    (answer_unmarked(json_type, "<html>"), 6),
+    (answer_unmarked(json_type, "[1]", 500), 3),
+    (answer_unmarked(json_type, "", 404), 0),
+    (answer_unmarked([("content-encoding", "gzip")], "this is not gzip at all"), 23),
     (web.SendResult.truncated(200, :unmarked_end), 0),
   )
   reply = get_answered(answer)
   expect reply.outcome is :failed(_) and reply.body_bytes == bytes and not reply.is_counted_as_limit
+}
+
+test "a body with no length fails if TLS isn't closed, and is the limit if it stops short" {
+  (body, bytes) = each(("[1,", 16 << 20), ("[1]", 0), ("GIF89a", 0))
+  reply = get_answered(:response(web.Response {
+    status: 200,
+    url: "https://api.example/v1/me?x=1",
+    body: copy body.bytes,
+    maybe_truncated: true,
+    may_have_dropped: true,
+  }))
+
+  expect reply.outcome is :failed(_) and reply.head_bytes + reply.body_bytes == bytes
 }
 
 test "what isn't JSON needs no length" {

@@ -114,6 +114,11 @@ for size in 100_000, 99_999:
     assert numbers(r"visit: ([\d,]+)", report) == [1202, 1202] and "FAIL, over budget" in report, report
 assert re.search(r"^  Optional read picture failed: .* \(counted as 16 MiB\)$", report, re.M), report
 
+# Nor does JSON with no length that stops short.
+RAW["/picture"] = RAW["/cut"]
+report = run(beside, 1)
+assert numbers(r"visit: ([\d,]+)", report) == [1202, 1202] and "(counted as 16 MiB)" in report, report
+
 # A request for each of 10,000 items.
 RESOURCES["/many"] = [{"id": n, "note": noise(n, 8)} for n in range(10_000)]
 RESOURCES.update({f"/many/{n}": {"name": n, "extra": noise(n, 20)} for n in range(10_000)})
