@@ -30,8 +30,8 @@ Part of what it prints:
         batch payees into one request                     1,232 ms  1,220 ms
 
 `--timeout 30s` gives the server longer than 10 s for each read, and `--fields 50` lists more than
-each read's 10 costliest unused fields. `SCREENS_TOKEN`, if it's set, is sent as a bearer token, by
-https or to this machine only.
+the 10 unused fields of each read that cost most over both visits. `SCREENS_TOKEN`, if it's set, is
+sent as a bearer token, by https or to this machine only.
 
 It exits with 0 if every screen passes, 1 if any is over budget or has a failed required read, 2 for
 a bad option or description, and 3 if the report couldn't be written.

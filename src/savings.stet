@@ -128,7 +128,7 @@ pub fn Study.savings(self, screens: [Screen], max_fields: Positive) -> Savings {
       })
     }
 
-    timed.sort_by(one => (-one.saving.first, -one.saving.repeat))
+    timed.sort_by(one => (-one.saving.first - one.saving.repeat, -one.saving.first))
     fields.extend(timed.first_items(max_fields))
     unlisted += max(found.size - max_fields, 0)
     droppable.push(Set.of(found.keys()))

@@ -105,6 +105,24 @@ test "a shorter list of fields is the top of the whole list" (fillers: List<Fill
   expect shorter.unlisted == whole.size - shorter.fields.size
 }
 
+test "fields are picked by both savings together, and ordered by the first" {
+  home = screen_of([`{"name": "me", "path": "/me", "shows": []}`])
+  (earlier, later) =
+    (`{"at":1,"large":"0123456789","small":"0"}`, `{"at":2,"large":"0123456789","small":"0"}`)
+  first = visit.perform(home, path => get_hashed(path, earlier, Visit {}))
+  repeat = visit.perform(home, path => get_hashed(path, later, first))
+  study = Study {
+    link: slow,
+    screen: home,
+    first,
+    repeat,
+    times: times_of(slow, home, first, repeat),
+  }
+
+  (limit, names): (Positive, Str) = each((1, "at"), (2, "large at"), (3, "large small at"))
+  expect study.savings([home], limit).fields.map(one => one.field.text()).join(" ") == names
+}
+
 test "a field that only the repeat visit gets is listed, unless another screen uses it" {
   home = screen_of([`{"name": "me", "path": "/me", "shows": []}`])
   other = screen_of([`{"name": "me", "path": "/me", "shows": ["pin"]}`])
