@@ -51,6 +51,7 @@ The description is JSON. [demo/screens.json](demo/screens.json) is a whole one.
 | `name` | What later reads call it |
 | `path` | What to GET, below the server's address. `{me.wallet_id}` is a value from the read named `me`, which has to be above this one |
 | `for_each` | Makes one request for each value, as in `payments.items[]`. The path then has `{item}` or `{item.payee_id}` |
+| `once_per_path` | If `true`, a read with `for_each` asks for each path once on each visit, for the first item that gives it. Later reads see just those responses |
 | `shows` | The fields that are displayed. Without it, the whole response is, as for a picture. `[]` means none |
 | `optional` | If `true`, the screen doesn't wait for the read, and may pass without it |
 

@@ -28,6 +28,7 @@ data ReadJson is Json {
   name: Name,
   path: Text,
   for_each: Text?,
+  once_per_path: Bool??,
   shows: List<Text> = [""],
   optional: Bool = false,
 }
@@ -36,6 +37,13 @@ data ReadJson is Json {
 const item_name = "item"
 
 fn mistake(take message: Text) -> Mistake { Mistake { message } }
+
+// Returns the value of a key that may be left out, but not set to null.
+fn unless_null<T>(key: Str, take given: T??) -> T? {
+  value = try take given
+  if value is none { fail mistake("{key} can't be null") }
+  value
+}
 
 pub fn parse(source: [u8]) -> Description fails Mistake {
   given = json.decode_strict<DescriptionJson>(source) catch e { fail mistake("{e}") }
@@ -115,7 +123,19 @@ fn parse_read(given: ReadJson, earlier: [Read]) -> Read {
     fail mistake("for_each and an \{item} in the path go together")
   }
 
-  parsed = Read { name: given.name, path, for_each, shows, is_required: not given.optional }
+  if given.once_per_path is not none and for_each is none {
+    fail mistake("once_per_path needs for_each")
+  }
+
+  parsed = Read {
+    name: given.name,
+    path,
+    for_each,
+    is_once_per_path: unless_null("once_per_path", given.once_per_path) else false,
+    shows,
+    is_required: not given.optional,
+  }
+
   for input in parsed.inputs() {
     source = earlier[input.source]
     if parsed.is_required and not source.is_required {

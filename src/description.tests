@@ -48,6 +48,14 @@ test "a read that makes no sense is refused, by name" {
     .starts_with("screen home: read x: {flaw.complaint}")
 }
 
+test "once_per_path has to be true or false, on a read with for_each" {
+  flawed = each(
+    cards.replace(`"path"`, "\"once_per_path\": {each(`"yes"`, "1", "null")}, \"path\""),
+    "\{\"name\": \"x\", \"path\": \"/x\", \"once_per_path\": {each(true, false)}}",
+  )
+  expect complaint(with_reads("{me}, {flawed}")).contains("once_per_path")
+}
+
 test "names are distinct, and there's something to wait for" {
   expect complaint(with_reads("{me}, {me}")) == "screen home: read me: that name is taken"
   expect complaint(with_reads(`{"name": "item", "path": "/"}`)).contains("kept for the items")

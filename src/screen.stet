@@ -8,11 +8,13 @@ pub data Input { source: Size, field: Field }
 // that the read is being made for.
 pub type Piece = text(Text) | value(Input) | of_item(Field)
 
-// With `for_each`, the read is one request for each value that it names.
+// With `for_each`, the read is one request for each value that it names. With
+// `is_once_per_path` too, a value makes none if an earlier one gave the same path.
 pub data Read {
   name: Text,
   path: List<Piece>,
   for_each: Input? = none,
+  is_once_per_path: Bool = false,
   shows: List<Field> = [],
   is_required: Bool = true,
 } where (for_each is not none) == path.any(piece => piece is :of_item(_))

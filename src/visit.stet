@@ -205,9 +205,27 @@ fn Visit.plan(edit self, screen: Screen, position: Size) -> List<Planned> {
     planned.push(@fill_path(screen, described, none)) catch e { reasons.add(e.reason) }
   }
 
-  prove if reasons.is_empty() { is_complete(described, @requests, planned) }
+  prove if reasons.is_empty() { has_one_for_each_value(described, @requests, planned) }
   for reason in reasons { @unmade.push(Problem { read: position, reason }) }
-  planned
+  if described.is_once_per_path { first_for_each_path(planned) } else { planned }
+}
+
+fn first_for_each_path(planned: [Planned]) -> List<Planned> {
+  claim result.all_distinct(one => one.path)
+  claim every one in planned {
+    any kept in result { kept.path == one.path }
+  }
+
+  claim every kept in result { planned.first_where(one => one.path == kept.path) == kept }
+
+  var firsts = List<Planned>(), paths = Set<Text>()
+  for one in planned {
+    if paths.has(one.path) { continue }
+    paths.add(one.path)
+    firsts.push(one)
+  }
+
+  firsts
 }
 
 fn source_failed(screen: Screen, input: Input) -> NoValue {

@@ -34,6 +34,24 @@ test "an empty list makes no requests, and isn't a failure" {
   expect outline(visit) == ["/me []"] and visit.unmade == []
 }
 
+test "with once_per_path, the first item that gives a path asks for it, for all later reads" {
+  home = screen_of([
+    me,
+    `{"name": "cards", "for_each": "me.cards[]", "path": "/c/{item}"}`,
+    `{"name": "banks", "for_each": "cards.bank", "path": "/b/{item}", "once_per_path": true}`,
+    `{"name": "logos", "for_each": "banks.logo", "path": "/l/{item}", "once_per_path": false}`,
+  ])
+  visit = visit_of(home, [
+    ("/me", `{"cards": [1, 2, 3]}`),
+    ("/c/1", `{"bank": 5}`),
+    ("/c/2", `{"bank": "5"}`),
+    ("/c/3", `{"bank": 6}`),
+    ("/b/5", `{"logo": 9}`),
+    ("/b/6", `{"logo": 9}`),
+  ])
+  expect outline(visit)[4..] == ["/b/5 [1]", "/b/6 [3]", "/l/9 [4]", "/l/9 [5]"]
+}
+
 table Broken  | body: Str                                | reason: Str {
   no_list     | `{"region": 1}`                          | "/me has no cards[]"
   no_id       | `{"region": 1, "cards": [{}]}`           | "an item from /me has no id"

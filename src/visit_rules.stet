@@ -78,9 +78,35 @@ pub spec fn made_every_request(screen: Screen, visit: Visit, position: Size) -> 
     )
 }
 
+spec fn is_complete(described: Read, earlier: [Request], made: [Planned]) -> Bool {
+  opaque
+
+  if described.is_once_per_path {
+    has_one_for_each_path(described, earlier, made)
+  } else {
+    has_one_for_each_value(described, earlier, made)
+  }
+}
+
+// No path is asked for twice, and none that a value of the read's `for_each` gives is left out.
+spec fn has_one_for_each_path(described: Read, earlier: [Request], made: [Planned]) -> Bool {
+  opaque
+
+  list = described.for_each else return made.size == 1
+  made.all_distinct(one => one.path) and every index, source in earlier {
+    if source.read == list.source {
+      values_in(source, list.field) is some(items) and every item in items {
+        any one in made {
+          one.path.bytes == path_for(described.path, earlier, (index, item))
+        }
+      }
+    }
+  }
+}
+
 // A read makes one request, or else one for each value that its `for_each` names, in each response
 // to its source.
-spec fn is_complete(described: Read, earlier: [Request], made: [Planned]) -> Bool {
+spec fn has_one_for_each_value(described: Read, earlier: [Request], made: [Planned]) -> Bool {
   opaque
 
   list = described.for_each else return made.size == 1
@@ -140,7 +166,7 @@ spec fn is_filled(
 ) -> Bool {
   opaque
 
-  planned.path.bytes == pieces.flat_map(piece => text_of(piece, earlier, item) else [])
+  planned.path.bytes == path_for(pieces, earlier, item)
     and (every piece in pieces {
       text_of(piece, earlier, item) is not none
         and if origin_of(piece, earlier, item) is some(index) { planned.needs.has(index) }
@@ -148,6 +174,10 @@ spec fn is_filled(
     and every need in planned.needs {
       any piece in pieces { origin_of(piece, earlier, item) == need }
     }
+}
+
+spec fn path_for(pieces: [Piece], earlier: [Request], item: (Size, json.Node)?) -> [u8] {
+  pieces.flat_map(piece => text_of(piece, earlier, item) else [])
 }
 
 // The position of the request whose response has this piece's value.
