@@ -2,7 +2,8 @@
 //
 // A request is ready once the responses that it needs have arrived, and is sent when one of the
 // phone's slots is free, in the order that requests became ready. Its response begins a round trip
-// later, and then takes an equal share of the link with the others that are arriving.
+// later, and then takes an equal share of the link with the others that are arriving. A response
+// that's cached needs none of that, and arrives as soon as it's ready.
 import json { Json }
 
 // The model counts in whole microseconds, from when the screen is opened.
@@ -21,7 +22,12 @@ pub Link is Json
 
 // `needs` has the positions of the transfers whose values go into this one's request. One that
 // isn't required takes its share of the link, but the screen doesn't wait for it.
-pub data Transfer { needs: List<Size>, bytes: Size, is_required: Bool = true }
+pub data Transfer {
+  needs: List<Size>,
+  bytes: Size,
+  is_required: Bool = true,
+  is_cached: Bool = false,
+}
 
 pub data Timing { sent: Micros, first_byte: Micros, arrived: Micros, bytes: Size }
 
@@ -32,6 +38,16 @@ spec fn link_time(link: Link, bytes: Int) -> Int {
   claim (result - 1) * link.kbps < bytes * 8000 <= result * link.kbps
 
   (bytes * 8000).ceil_div(link.kbps)
+}
+
+// A cached response takes no time and no bytes. Any other pays for a round trip before it begins.
+spec fn is_timing_of(link: Link, transfer: Transfer, timing: Timing) -> Bool {
+  if transfer.is_cached {
+    timing.bytes == 0 and timing.sent == timing.first_byte == timing.arrived
+  } else {
+    timing.bytes == transfer.bytes
+      and timing.sent + link.round_trip_ms * 1000 == timing.first_byte <= timing.arrived
+  }
 }
 
 // The link's time that a response takes up, if it lies wholly within this period.
@@ -160,11 +176,13 @@ type Replay {
   claim every index in @queue {
     index < @stages.size
       and @stages[index] is :released
+      and not @transfers[index].is_cached
       and needs_met(@transfers[index], @stages, @now)
   }
   claim every flight in @flights {
     flight.index < @stages.size
       and @stages[flight.index] is :released
+      and not @transfers[flight.index].is_cached
       and flight.bytes == @transfers[flight.index].bytes
       and flight.needed == link_time(@link, flight.bytes)
       and flight.first_byte == flight.sent + @link.round_trip_ms * 1000
@@ -172,9 +190,8 @@ type Replay {
   }
   claim every index, stage in @stages {
     if stage is :arrived(timing) {
-      timing.first_byte <= timing.arrived <= @now
-        and timing.bytes == @transfers[index].bytes
-        and timing.first_byte == timing.sent + @link.round_trip_ms * 1000
+      timing.arrived <= @now
+        and is_timing_of(@link, @transfers[index], timing)
         and needs_met(@transfers[index], @stages, timing.sent)
     }
   }
@@ -197,11 +214,27 @@ type Replay {
     every index in @queue { flight.index != index }
   }
 
-fn Replay.release_if_ready(edit self, index: Size) {
-  if @stages[index] is :waiting
-      and @transfers[index].needs.all(need => @stages[need] is :arrived(_)) {
-    @stages[index] = :released
-    @queue.push_back(index)
+// Returns whether the response has just come from the cache, so that others may be ready too.
+fn Replay.release_if_ready(edit self, index: Size) -> Bool {
+  is_ready =
+    @stages[index] is :waiting and @transfers[index].needs.all(need => @stages[need] is :arrived(_))
+  if not is_ready { return false }
+  if @transfers[index].is_cached {
+    @stages[index] = :arrived(Timing { sent: @now, first_byte: @now, arrived: @now, bytes: 0 })
+    return true
+  }
+
+  @stages[index] = :released
+  @queue.push_back(index)
+  false
+}
+
+// Releases, in their order, all that this arrival makes ready, even by way of cached responses.
+fn Replay.release_after(edit self, arrival: Size, dependents: [List<Size>]) {
+  var candidates = Heap.of(dependents[arrival], (a, b) => a < b)
+  while candidates.pop((a, b) => a < b) is some(index) {
+    if not @release_if_ready(index) { continue }
+    for next in dependents[index] { candidates.push(next, (a, b) => a < b) }
   }
 }
 
@@ -239,10 +272,11 @@ pub fn Link.replay(self, transfers: [Transfer]) -> List<Timing> {
     every need in transfer.needs { result[need].arrived <= result[index].sent }
   }
 
-  // Every request pays for a round trip before its response begins.
-  claim every index, timing in result {
-    timing.bytes == transfers[index].bytes
-      and timing.sent + @round_trip_ms * 1000 == timing.first_byte <= timing.arrived
+  claim every index, timing in result { is_timing_of(self, transfers[index], timing) }
+
+  // No response arrives before the values in its path, even from the cache.
+  claim every index, transfer in transfers {
+    every need in transfer.needs { result[need].arrived <= result[index].arrived }
   }
 
   // In no period does the link carry more than it has time for.
@@ -254,12 +288,12 @@ pub fn Link.replay(self, transfers: [Transfer]) -> List<Timing> {
 
   dependents = find_dependents(transfers)
   var replay = Replay { link: self, transfers, stages: List.filled(transfers.size, Stage.waiting) }
-  for index in 0..transfers.size { replay.release_if_ready(index) }
+  for index in 0..transfers.size { _ = replay.release_if_ready(index) }
   loop {
     if replay.send() { continue }
     if replay.flights.is_empty() { break }
     if replay.land() is some(index) {
-      for next in dependents[index] { replay.release_if_ready(next) }
+      replay.release_after(index, dependents)
     } else {
       replay.advance()
     }

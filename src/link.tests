@@ -29,6 +29,19 @@ test "requests wait for a slot in the order that they became ready" {
     == [110.0, 330.0, 220.0]
 }
 
+fn cached(needs: [Size]) -> Transfer { Transfer { ..transfer(500, needs), is_cached: true } }
+
+test "a cached response arrives with its values, though every slot is taken" {
+  transfers = [transfer(10), transfer(10), cached([]), cached([0, 2]), cached([3])]
+  expect arrivals_ms(Link { ..slow, max_parallel: 1 }, transfers)
+    == [110.0, 220.0, 0.0, 110.0, 110.0]
+}
+
+test "a request doesn't lose its turn because its values were cached" {
+  transfers = [transfer(10), cached([0]), transfer(10, [1]), transfer(10, [0])]
+  expect arrivals_ms(Link { ..slow, max_parallel: 1 }, transfers) == [110.0, 110.0, 220.0, 330.0]
+}
+
 type Small = Int where 0 <= it <= 12
 data Sketch { bytes: Small, first_need: u8?, second_need: u8? }
 
@@ -100,5 +113,29 @@ test "needs, slots and capacity are respected, and nothing waits without cause" 
 
       expect inside.sum(other => other.bytes) * 1000 <= last.arrived - timing.first_byte
     }
+  }
+}
+
+test "the other requests go just as if the cached ones had never been wanted" (
+  sketches: List<Sketch>,
+  is_cached: [Bool; 12],
+  slots: Small,
+  round_trip_ms: Small,
+) {
+  link = Link { kbps: 8, round_trip_ms: u32(round_trip_ms), max_parallel: slots + 1 }
+  var transfers = transfers_of(sketches), others = List<Transfer>()
+
+  // For each transfer, the positions in `others` of the responses that it arrives with.
+  var stand_ins = List<List<Size>>()
+  for index, edit one in transfers {
+    one.is_cached = is_cached[index]
+    needs = one.needs.flat_map(need => stand_ins[need])
+    stand_ins.push(if one.is_cached { needs } else { [others.size] })
+    if not one.is_cached { others.push(transfer(one.bytes, needs)) }
+  }
+
+  expected = link.replay(others)
+  for index, timing in link.replay(transfers) {
+    expect timing.arrived == (stand_ins[index].map(at => expected[at].arrived).max() else 0)
   }
 }
