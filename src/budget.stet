@@ -78,12 +78,14 @@ pub fn transfers_of(screen: Screen, visit: Visit) -> List<Transfer> {
     result[index].needs == request.needs
       and result[index].bytes == request.reply.head_bytes + request.reply.body_bytes
       and result[index].is_required == is_required(screen, request.read)
+      and result[index].is_cached == request.reply.is_from_cache
   }
 
   visit.requests.map(request => Transfer {
     needs: request.needs,
     bytes: request.reply.head_bytes + request.reply.body_bytes,
     is_required: screen.reads[request.read].is_required,
+    is_cached: request.reply.is_from_cache,
   })
 }
 

@@ -2,6 +2,7 @@
 import gzip
 import json
 import web
+import ./freshness { Seconds, Terms }
 
 // This is the HTTP client's usual limit.
 pub const max_body_mib = 16
@@ -15,6 +16,7 @@ pub data Content {
   document: json.Doc? = none,  // none if it isn't JSON
   margins: Margins = Margins {},
   conditions: List<(Text, Text)> = [],
+  terms: Terms = Terms {},
 }
 
 // What an unpacked body has around its JSON, which a document leaves out.
@@ -27,6 +29,7 @@ pub data Reply {
   head_bytes: Size = 0,
   body_bytes: Size = 0,
   is_counted_as_limit: Bool = false,  // the body's real size isn't known
+  is_from_cache: Bool = false,        // nothing was asked, so it's taken as not modified
   outcome: Outcome,
   replaced: Frozen<Content>? = none,  // what was cached, if its ETag was sent and another came back
 }
@@ -47,6 +50,35 @@ fn failure(take reason: Text) -> Reply { Reply { outcome: :failed(reason) } }
 
 fn failure_of_unknown_size(take reason: Text) -> Reply {
   Reply { body_bytes: max_body_bytes, is_counted_as_limit: true, outcome: :failed(reason) }
+}
+
+// Returns the phone's copy if it's still fresh after the wait. With no wait, nothing is.
+pub fn from_cache(cached: Frozen<Content>?, wait: Seconds?) -> Reply? {
+  claim (result is not none) == may_reuse(cached, wait)
+  claim if result is some(reply) {
+    reply.is_from_cache
+      and reply.head_bytes + reply.body_bytes == 0
+      and identical(reply.content(), cached)
+  }
+
+  content = try cached
+  if not content.terms.is_fresh_after(try wait) { return none }
+  Reply { is_from_cache: true, outcome: :not_modified(content) }
+}
+
+spec fn may_reuse(cached: Frozen<Content>?, wait: Seconds?) -> Bool {
+  cached is some(content) and wait is some(seconds) and freshness.allows(content.terms, seconds)
+}
+
+// Reads a path again, `wait` seconds after `cached` came.
+pub fn get_again(server: web.Client, path: Str, cached: Frozen<Content>?, wait: Seconds?) -> Reply {
+  proved require server.retry is none
+
+  // A response comes from the cache just when the server allowed it to be kept that long.
+  claim result.is_from_cache == may_reuse(cached, wait)
+  claim if result.is_from_cache { web.Client.send never called }
+
+  from_cache(cached, wait) else get(server, path, cached)
 }
 
 // The read is conditional if there's a `cached` response that can be checked.
@@ -84,6 +116,7 @@ pub fn get(server: web.Client, path: Str, cached: Frozen<Content>?) -> Reply {
 
   // The client is asked once. If a kept connection closes with no answer, it asks on a new one.
   claim web.Client.send.calls.size <= 1
+  claim not result.is_from_cache
 
   url = Url.inside("/", path) else return failure(leads_outside)
 
@@ -170,6 +203,7 @@ fn interpret(response: web.Response, cached: Frozen<Content>?) -> Outcome {
     document,
     margins,
     conditions,
+    terms: freshness.terms_of(response.headers, response.received_at),
   }))
 }
 

@@ -83,9 +83,14 @@ fn warnings(screen: Screen, first: Visit) -> Text {
 
 fn of_visit(title: Str, screen: Screen, visit: Visit, loading: Loading, allowed: Duration) -> Text {
   bytes = visit.requests.sum(request => request.reply.head_bytes + request.reply.body_bytes)
-  unchanged = visit.requests.count(request => request.reply.outcome is :not_modified(_))
-  var traffic = visit.requests.size.with_noun("request", "requests")
+  cached = visit.requests.count(request => request.reply.is_from_cache)
+  unchanged = visit.requests.count(request => {
+    request.reply.outcome is :not_modified(_) and not request.reply.is_from_cache
+  })
+
+  var traffic = (visit.requests.size - cached).with_noun("request", "requests")
   if unchanged > 0 { traffic.add(" ({unchanged.with_commas()} not modified)") }
+  if cached > 0 { traffic.add(", {cached.with_commas()} from the cache") }
 
   var rows: List<List<Text>> = [["chain", "request", "bytes", "queued", "round trip", "transfer"]]
   for leg in loading.chain {
@@ -93,7 +98,7 @@ fn of_visit(title: Str, screen: Screen, visit: Visit, loading: Loading, allowed:
     rows.push([
       screen.reads[request.read].name,
       request.path,
-      leg.timing.bytes.with_commas(),
+      if request.reply.is_from_cache { "cached" } else { leg.timing.bytes.with_commas() },
       span(leg.ready, leg.timing.sent),
       span(leg.timing.sent, leg.timing.first_byte),
       span(leg.timing.first_byte, leg.timing.arrived),

@@ -1,6 +1,6 @@
 import ./budget
 import ./fetch { Reply }
-import ./samples { reply_of, screen_of, visit_of }
+import ./samples { Resource, reply_of, screen_of, visit_of, visits_to }
 
 // The numbers of milliseconds in this line, in order.
 fn times_in(row: Str) -> List<Int> {
@@ -65,4 +65,22 @@ test "an optional read's line ends with what it's counted as, whichever request 
   text = if each(false, true) { problems(home, cut, missing) } else { problems(home, missing, cut) }
   counted = if is_optional and broken != "neither" { " (counted as 16 MiB)" } else { "" }
   expect text.ends_with(" (and 1 more){counted}\n")
+}
+
+test "what comes from the cache is counted apart from the requests, and marked in the chain" {
+  reads = [`{"name": "me", "path": "/me"}`, `{"name": "card", "path": "/c/{me.id}"}`]
+  home = Screen { ..screen_of(reads), repeat_after_s: 60 }
+  (first, repeat) = visits_to(home, (path, _) => Resource {
+    body: `{"id":1}`,
+    cache_control: if path == "/me" { "max-age=61" } else { "" },
+  })
+
+  verdict = budget.judge(Link { kbps: 8, round_trip_ms: 100 }, home, first, repeat)
+  times = verdict.times() else panic("the screen loads")
+  expect of_visit("Repeat", home, repeat, times.repeat, 1s).lines() == [
+    "  Repeat visit: 300 ms (budget 1,000 ms), 1 request (1 not modified), 1 from the cache, 200 bytes",
+    "    chain  request   bytes  queued  round trip  transfer",
+    "    me     /me      cached    0 ms        0 ms      0 ms",
+    "    card   /c/1        200    0 ms      100 ms    200 ms",
+  ]
 }

@@ -1,4 +1,7 @@
 // Screens and visits for the tests of other modules.
+import codec
+import sha256
+import web
 import ./description
 import ./fetch { Content, Reply }
 import ./field { Field, Step }
@@ -23,6 +26,40 @@ pub fn visit_of(screen: Screen, bodies: [(Str, Str)]) -> Visit {
 pub fn reply_of(body: Str) -> Reply {
   content = Content { wire_bytes: body.size, document: fetch.parse_json(body) }
   Reply { head_bytes: 10, body_bytes: body.size, outcome: :downloaded(Frozen.of(content)) }
+}
+
+// What a server has at a path. Unless it `is_untagged`, its ETag is made from its body.
+pub data Resource { body: Text, cache_control: Text = "", is_untagged: Bool = false }
+
+// Every head is padded to 200 bytes, for a 304 too.
+pub fn Resource.answer(self, if_none_match: Str?) -> web.SendResult {
+  tag = codec.hex(sha256.sha256(@body))
+  var headers: List<(Str, Str)> = [("cache-control", @cache_control)]
+  if not @is_untagged { headers.push(("etag", tag)) }
+  padding = "x".repeat(200 - web.Headers.of(headers + [("pad", "")]).head.size)
+  headers.push(("pad", padding))
+  if not @is_untagged and if_none_match == tag {
+    web.reply(304, "", headers)
+  } else {
+    web.reply(200, @body, headers)
+  }
+}
+
+// Makes both visits to a server. `serve` is given each path, and whether it's the repeat.
+pub fn visits_to(screen: Screen, serve: fn(Str, Bool) -> Resource) -> (Visit, Visit) {
+  first = visit.perform(screen, path => ask(screen, path, none, serve(path, false)))
+  cache = first.cache()
+  repeat = visit.perform(screen, path => ask(screen, path, cache.get(path), serve(path, true)))
+
+  (first, repeat)
+}
+
+fn ask(screen: Screen, path: Str, cached: Frozen<Content>?, resource: Resource) -> Reply {
+  tag = cached?.conditions.first()?.1
+  with web.Http = web.FakeHttp { replies: [resource.answer(tag)] } {
+    server = web.Client { site: web.site("https://api.example") }
+    fetch.get_again(server, path, cached, screen.repeat_after_s)
+  }
 }
 
 // With so few names, generated fields often meet the generated JSON.

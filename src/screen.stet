@@ -1,5 +1,6 @@
 // A screen's reads, and how the values of one feed the paths of others.
 import ./field { Field }
+import ./freshness { Seconds }
 
 // A field of the response to the read at position `source` in the same screen.
 pub data Input { source: Size, field: Field }
@@ -19,8 +20,14 @@ pub data Read {
   is_required: Bool = true,
 } where (for_each is not none) == path.any(piece => piece is :of_item(_))
 
-pub data Screen { name: Text, budget: Duration, repeat_budget: Duration, reads: List<Read> }
-  where are_in_order(reads)
+// Without `repeat_after_s`, the repeat visit takes nothing from the cache.
+pub data Screen {
+  name: Text,
+  budget: Duration,
+  repeat_budget: Duration,
+  repeat_after_s: Seconds? = none,
+  reads: List<Read>,
+} where are_in_order(reads)
 
 // A read only takes values from those above it, and a required one only from required ones.
 fn are_in_order(reads: [Read]) -> Bool {

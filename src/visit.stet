@@ -30,9 +30,19 @@ pub fn first_and_repeat(server: web.Client, screen: Screen) -> (Visit, Visit) {
 
   claim is_visit_of(screen, result.0) and is_visit_of(screen, result.1)
 
+  // What a path may take from the cache is the first visit's copy of it, after the screen's wait.
+  claim every fetch.get_again(_, path, cached, wait) returned _ {
+    wait == screen.repeat_after_s and identical(cached, result.0.cache().get(path))
+  }
+
   first = perform(screen, path => fetch.get(server, path, none))
   cache = first.cache()
-  (first, perform(screen, path => fetch.get(server, path, cache.get(path))))
+  (
+    first,
+    perform(screen, path => {
+      fetch.get_again(server, path, cache.get(path), screen.repeat_after_s)
+    }),
+  )
 }
 
 // Returns the last content that came for each path.
@@ -77,6 +87,7 @@ pub fn perform(screen: Screen, get: fn(Str) -> Reply) -> Visit {
 // Fails a reply whose content isn't what the read at this position is for.
 fn checked(screen: Screen, position: Size, take reply: Reply) -> Reply {
   claim if body_of(result) is some(root) { not is_error_object(screen, position, root) }
+  claim result.is_from_cache == (old reply).is_from_cache
 
   content = reply.content() else return reply
   if content.document is some(document) {

@@ -1,4 +1,4 @@
-import ./samples { Move, Shape, path_of, reply_of, screen_of, visit_of }
+import ./samples { Move, Resource, Shape, path_of, reply_of, screen_of, visit_of, visits_to }
 
 const me = `{"name": "me", "path": "/me"}`
 const cards = `{"name": "cards", "for_each": "me.cards[]", "path": "/c/{item.id}?in={me.region}"}`
@@ -197,4 +197,35 @@ test "a repeat visit follows the values that it gets, and only checks what it ha
 
   expect http.sent.map(sent => sent.header("if-none-match"))
     == [none, none, none, "me-1", "card-1", none]
+}
+
+test "a repeat doesn't ask for a path whose last copy is fresh, and follows its values" {
+  (wait, last, asked): (Int?, Str, Size) =
+    each((59, "max-age=60", 0), (59, "no-store", 2), (60, "max-age=60", 3), (none, "max-age=60", 3))
+  var http = web.FakeHttp {
+    replies: [
+      web.reply(200, `{"id": 1}`, [("cache-control", "max-age=60")]),
+      web.reply(200, "", [("cache-control", "max-age=60")]),
+      web.reply(200, "", [("cache-control", last)]),
+    ] + List.filled(3, web.reply(200, `{"id": 1}`)),
+  }
+
+  reads = [me, `{"name": "a", "path": "/c/{me.id}"}`, `{"name": "b", "path": "/c/1"}`]
+  home = Screen { ..screen_of(reads), repeat_after_s: wait }
+  with web.Http = edit http {
+    (first, repeat) = first_and_repeat(web.Client { site: web.site("https://api.example") }, home)
+    expect outline(repeat) == ["/me []", "/c/1 [0]", "/c/1 []"]
+    expect not first.requests.any(request => request.reply.is_from_cache)
+    expect repeat.requests.count(request => not request.reply.is_from_cache) == asked
+  }
+
+  expect http.sent.size == 3 + asked
+}
+
+test "a response from the cache is checked like any other" {
+  reads = [me, `{"name": "named", "path": "/me", "shows": ["name"]}`]
+  home = Screen { ..screen_of(reads), repeat_after_s: 0 }
+  (_, repeat) = visits_to(home, (_, _) => Resource { body: "<p>", cache_control: "max-age=1" })
+  expect repeat.problems(0) == [] and repeat.problems(1) == ["GET /me: the response isn't JSON"]
+  expect repeat.requests.all(request => request.reply.is_from_cache)
 }
