@@ -1,6 +1,7 @@
 // Makes one read against the test server, and measures what came over the wire.
 import gzip
 import json
+import sha256
 import web
 import ./freshness { Seconds, Terms }
 
@@ -13,6 +14,7 @@ const max_body_bytes = max_body_mib << 20
 pub data Content {
   wire_bytes: Size,
   is_gzipped: Bool = false,
+  digest: [u8; 32] = [0; 32],  // of the unpacked body
   document: json.Doc? = none,  // none if it isn't JSON
   margins: Margins = Margins {},
   conditions: List<(Text, Text)> = [],
@@ -180,7 +182,7 @@ fn interpret(response: web.Response, cached: Frozen<Content>?) -> Outcome {
     return :failed("the response is encoded with {encoding}, which wasn't asked for")
   }
 
-  (document, margins) = if response.status == 204 {
+  (document, margins, digest) = if response.status == 204 {
     read_body("null")
   } else if is_gzipped {
     read_body(gzip.decompress(response.body, max_output: max_body_bytes) catch e {
@@ -200,6 +202,7 @@ fn interpret(response: web.Response, cached: Frozen<Content>?) -> Outcome {
   :downloaded(Frozen.of(Content {
     wire_bytes: response.body.size,
     is_gzipped,
+    digest,
     document,
     margins,
     conditions,
@@ -258,10 +261,11 @@ fn seems_json(response: web.Response) -> Bool {
 
 const byte_order_mark = "\u{feff}"
 
-fn read_body(body: [u8]) -> (json.Doc?, Margins) {
-  document = parse_json(body) else return (none, Margins {})
+fn read_body(body: [u8]) -> (json.Doc?, Margins, [u8; 32]) {
+  digest = sha256.sha256(body)
+  document = parse_json(body) else return (none, Margins {}, digest)
   start = body.size - (body.strip_prefix(byte_order_mark) else body).trim_start().size
-  (document, Margins { before: body[..start], after: body[body.trim_end().size..] })
+  (document, Margins { before: body[..start], after: body[body.trim_end().size..] }, digest)
 }
 
 // This accepts what an app's parser would, such as a repeated name.

@@ -11,15 +11,18 @@ pub data Call {
   head_bytes: Size,
   body_bytes: Size,
   is_modified: Bool = true,
+  is_cached: Bool = false,
   is_required: Bool = true,
   joining: Joining = :alone,
 }
 
-// A joined response has one head and one validator, so if any part has changed, all are sent.
+// A joined response has one head and one validator, so if any part has changed, all are sent. It
+// has one lifetime too, so if any part has to be asked for, all do.
 fn Call.absorb(edit self, other: Call) {
   @head_bytes = max(@head_bytes, other.head_bytes)
   @body_bytes += other.body_bytes
   @is_modified = @is_modified or other.is_modified
+  @is_cached = @is_cached and other.is_cached
   @is_required = @is_required or other.is_required
 }
 
@@ -71,6 +74,7 @@ spec fn is_merger(merged: Call, parts: [Call]) -> Bool {
   merged.head_bytes == largest_head(parts)
     and merged.body_bytes == parts.sum(part => part.body_bytes)
     and merged.is_modified == parts.any(part => part.is_modified)
+    and merged.is_cached == parts.all(part => part.is_cached)
     and merged.is_required == parts.any(part => part.is_required)
 }
 
@@ -95,16 +99,18 @@ pub fn join(calls: [Call]) -> Joined {
 
   claim result.carriers.size == calls.size
 
-  // No call loses a need, and the screen still waits for one that's required.
+  // No call loses a need, the screen still waits for one that's required, and one that has to be
+  // asked for still is.
   claim every index, call in calls {
     carrier = result.carriers[index]
     result.transfers.get(carrier) is some(transfer)
       and keeps_needs(call.needs, call.joining, carrier, transfer.needs, result.carriers)
       and (transfer.is_required or not call.is_required)
+      and (call.is_cached or not transfer.is_cached)
   }
 
   // A transfer has one head, and all of its calls' bodies if any has changed. It's required if any
-  // is.
+  // is, and cached if all are.
   claim every place, transfer in result.transfers {
     parts = carried_by(calls, result.carriers, place)
     bodies = if parts.any(part => part.is_modified) {
@@ -115,6 +121,7 @@ pub fn join(calls: [Call]) -> Joined {
 
     transfer.bytes == largest_head(parts) + bodies
       and transfer.is_required == parts.any(part => part.is_required)
+      and transfer.is_cached == parts.all(part => part.is_cached)
   }
 
   claim every index in 0..calls.size { is_joined_as_asked(calls, result.carriers, index) }
@@ -155,7 +162,8 @@ pub fn join(calls: [Call]) -> Joined {
     }
 
     invariant every done in 0..index {
-      joined[places[done]].is_required or not calls[done].is_required
+      (joined[places[done]].is_required or not calls[done].is_required)
+        and (calls[done].is_cached or not joined[places[done]].is_cached)
     }
 
     invariant every done in 0..index { is_joined_as_asked(calls, places, done) }
@@ -183,6 +191,7 @@ pub fn join(calls: [Call]) -> Joined {
     needs: Set.of(call.needs).keys(),
     bytes: call.head_bytes + if call.is_modified { call.body_bytes } else { 0 },
     is_required: call.is_required,
+    is_cached: call.is_cached,
   })
 
   Joined { transfers, carriers: places }

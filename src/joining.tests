@@ -38,3 +38,9 @@ test "a joined response is required if any part is" {
   expect join([extra, call(1, [], :batched(0))]).transfers[0].is_required
   expect not join([extra, extra]).transfers[0].is_required
 }
+
+test "a joined response is cached only if every part is" {
+  fresh = Call { ..call(1, [], :batched(0)), is_cached: true }
+  expect join([fresh, fresh]).transfers[0].is_cached
+  expect not join([fresh, call(1, [], :batched(0)), fresh]).transfers[0].is_cached
+}

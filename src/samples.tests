@@ -45,11 +45,17 @@ pub fn Resource.answer(self, if_none_match: Str?) -> web.SendResult {
   }
 }
 
-// Makes both visits to a server. `serve` is given each path, and whether it's the repeat.
+// Makes both visits to a server, a request at a time. `serve` is given each path, and whether it's
+// the repeat.
 pub fn visits_to(screen: Screen, serve: fn(Str, Bool) -> Resource) -> (Visit, Visit) {
-  first = visit.perform(screen, path => ask(screen, path, none, serve(path, false)))
+  first = visit.follow(screen, (_, paths) => {
+    paths.map(path => ask(screen, path, none, serve(path, false)))
+  })
+
   cache = first.cache()
-  repeat = visit.perform(screen, path => ask(screen, path, cache.get(path), serve(path, true)))
+  repeat = visit.follow(screen, (_, paths) => {
+    paths.map(path => ask(screen, path, cache.get(path), serve(path, true)))
+  })
 
   (first, repeat)
 }

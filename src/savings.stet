@@ -38,9 +38,10 @@ pub data Study {
 // What's changed about one read.
 data Remedy { dropped: Set<Field> = Set(), joining: Joining = :alone }
 
-// The requests that a change puts in a response that isn't cached, by their positions in the visit,
-// with the size of the head that each had when it was downloaded.
-data Uncached { head_bytes: Map<Size, Size> = Map() }
+// What a change costs the repeat's requests, by their positions in the visit. Those in `unknown`
+// are in a response that the phone has no copy of. Those in `downloads` take the sizes that they
+// had on the first visit, since they're no longer fresh or no longer get a 304.
+data Uncached { unknown: Set<Size> = Set(), downloads: Map<Size, Reply> = Map() }
 
 spec fn Study.has_true_visits(self) -> Bool {
   is_visit_of(@screen, @first) and is_visit_of(@screen, @repeat)
@@ -233,29 +234,42 @@ fn Study.uncached(self, remedies: [Remedy]) -> Uncached {
   var uncached = Uncached {}
   if remedies.all(remedy => remedy.joining is :alone) { return uncached }
 
-  cached = @cached_paths(remedies)
+  earlier = @joined(@first, remedies)
+  (known, fresh) = (@cached_paths(earlier, remedies), @fresh_paths(earlier))
   joined = @joined(@repeat, remedies)
-  is_cached = paths_by_carrier(@repeat, joined).map(paths => cached.has(paths))
-  downloads = @first.requests.filter(request => request.reply.outcome is :downloaded(_))
-  heads = Map.of(downloads, request => (request.path, request.reply.head_bytes))
+  paths = paths_by_carrier(@repeat, joined)
+  (is_known, was_fresh) =
+    (paths.map(parts => known.has(parts)), paths.map(parts => fresh.has(parts)))
+  downloads = @first.downloads()
   for index, request in @repeat.requests {
-    if is_cached[joined.carriers[index]] { continue }
-    uncached.head_bytes[index] = if request.reply.outcome is :not_modified(_) {
-      heads.get(request.path) else panic("only what the first visit got can be not modified")
-    } else {
-      request.reply.head_bytes
+    carrier = joined.carriers[index]
+    if joined.transfers[carrier].is_cached and was_fresh[carrier] { continue }
+    if not is_known[carrier] { uncached.unknown.add(index) }
+    if request.reply.is_from_cache
+        or (request.reply.outcome is :not_modified(_) and not is_known[carrier]) {
+      uncached.downloads[index] =
+        downloads.get(request.path) else panic("only what the first visit got can be not modified")
     }
   }
 
   uncached
 }
 
+// Returns the paths in each of the first visit's responses whose parts are all still fresh.
+fn Study.fresh_paths(self, joined: Joined) -> Set<List<Text>> {
+  var paths = paths_by_carrier(@first, joined)
+  for index, request in @first.requests {
+    if fetch.from_cache(request.reply.content(), @screen.repeat_after_s) is none {
+      paths[joined.carriers[index]].clear()
+    }
+  }
+
+  Set.of(paths.filter(parts => not parts.is_empty()))
+}
+
 // Returns the paths in each of the first visit's responses. The repeat only checks a path's last
 // copy, so a response that has a different one is left out.
-fn Study.cached_paths(self, remedies: [Remedy]) -> Set<List<Text>> {
-  proved require @has_true_visits() and can_apply(@screen, remedies)
-
-  joined = @joined(@first, remedies)
+fn Study.cached_paths(self, joined: Joined, remedies: [Remedy]) -> Set<List<Text>> {
   cache = @first.cache()
   var paths = paths_by_carrier(@first, joined)
   for index, request in @first.requests {
@@ -268,11 +282,16 @@ fn Study.cached_paths(self, remedies: [Remedy]) -> Set<List<Text>> {
   Set.of(paths.filter(parts => not parts.is_empty()))
 }
 
-// The first of the conditions is the ETag, or else the date.
+// The first of the conditions is the ETag, or else the date. A fresh copy may have neither.
 fn is_copy_of(reply: Reply, last: Content, dropped: Set<Field>) -> Bool {
   content = reply.content() else return false
-  content.conditions.first() == last.conditions.first()
-    or unused.are_same_without(content, last, dropped)
+  is_same = if last.conditions.is_empty() {
+    content.digest == last.digest
+  } else {
+    content.conditions.first() == last.conditions.first()
+  }
+
+  is_same or unused.are_same_without(content, last, dropped)
 }
 
 fn paths_by_carrier(visit: Visit, joined: Joined) -> List<List<Text>> {
@@ -316,6 +335,11 @@ fn Study.joined(
       and (transfer.is_required or not @screen.reads[request.read].is_required)
   }
 
+  // No response comes from the cache if it has a part that didn't.
+  claim every index, request in visit.requests {
+    request.reply.is_from_cache or not result.transfers[result.carriers[index]].is_cached
+  }
+
   // A response only loses the fields that are dropped from its own read.
   claim before unused.size_without(content, dropped) {
     any request in visit.requests {
@@ -339,13 +363,15 @@ fn Study.joined(
   calls = List.filled_by(visit.requests.size, index => {
     request = visit.requests[index]
     remedy = remedies[request.read]
+    measured = uncached.downloads.get(index) else request.reply
     Call {
       needs: request.needs,
-      head_bytes: uncached.head_bytes.get(index) else request.reply.head_bytes,
+      head_bytes: measured.head_bytes,
       body_bytes: request.reply.content()
           .map(content => unused.size_without(content, remedy.dropped))
-        else request.reply.body_bytes,
-      is_modified: uncached.head_bytes.has(index) or is_modified(request.reply, remedy.dropped),
+        else measured.body_bytes,
+      is_modified: uncached.unknown.has(index) or is_modified(request.reply, remedy.dropped),
+      is_cached: request.reply.is_from_cache and not uncached.downloads.has(index),
       is_required: @screen.reads[request.read].is_required,
       joining: remedy.joining,
     }
@@ -353,6 +379,7 @@ fn Study.joined(
 
   prove every index, request in visit.requests {
     calls[index].needs == request.needs
+      and (request.reply.is_from_cache or not calls[index].is_cached)
       and calls[index].joining == remedies[request.read].joining
       and calls[index].is_required == @screen.reads[request.read].is_required
   }

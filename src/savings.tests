@@ -5,7 +5,10 @@ import sha256
 import web
 import ./budget
 import ./fetch { Content, Reply }
-import ./samples { Move, Shape, path_of, reply_of, screen_of, values_at, visit_of, without }
+import ./freshness { Terms }
+import ./samples {
+  Move, Resource, Shape, path_of, reply_of, screen_of, values_at, visit_of, visits_to, without,
+}
 import ./visit
 
 // At 8 kbps, a byte takes a millisecond. The samples' heads take 10.
@@ -301,20 +304,30 @@ table Ids   | list: Str   | count: Size {
   reordered | "[3, 2, 1]" | 3
 }
 
-// A read whose response is all shown. `each_of` is the read whose ids it's made for.
+// A read whose response is all shown. `each_of` is the read whose ids it's made for. `check_bytes`
+// is the size of its 304, which is only known to be smaller than its usual head if it got one.
 data Endpoint {
   needs: List<Size>,
   each_of: Size?,
   bytes: Size,
   repeat_bytes: Size,
+  check_bytes: Size,
   has_changed: Bool,
+  is_fresh: Bool,
   is_required: Bool,
 }
 
 // The reads keep their positions as their names, so one that's been merged away is none.
 type App = List<Endpoint?>
 
-data Draft { picks: [u8?; 2], is_list: Bool, bytes: u8, has_changed: Bool, is_optional: Bool }
+data Draft {
+  picks: [u8?; 2],
+  is_list: Bool,
+  bytes: u8,
+  has_changed: Bool,
+  is_fresh: Bool,
+  is_optional: Bool,
+}
 
 fn app_of(drafts: [Draft], ids: Ids) -> App {
   var app: App = [], sources = List<Size>()
@@ -332,12 +345,15 @@ fn app_of(drafts: [Draft], ids: Ids) -> App {
       each_of,
       bytes: draft.bytes,
       repeat_bytes: draft.bytes,
-      has_changed: draft.has_changed,
+      check_bytes: if draft.is_fresh { 10 } else { 7 },
+      has_changed: draft.has_changed and not draft.is_fresh,
+      is_fresh: draft.is_fresh,
       is_required,
     })
 
     if each_of is some(source) and ids is not :same and edit app[source] is some(list) {
       list.has_changed = true
+      list.is_fresh = false
     }
 
     if is_required and each_of is none { sources.push(position) }
@@ -361,7 +377,7 @@ fn screen_for(app: App) -> Screen {
     )
   }
 
-  screen_of(reads.map(text => text[..]))
+  Screen { ..screen_of(reads.map(text => text[..])), repeat_after_s: 60 }
 }
 
 // `repeat_ids` is none on the first visit.
@@ -371,9 +387,12 @@ fn visit_app(app: App, repeat_ids: Ids? = none) -> Visit {
       app[path[1..].cut('?').0.to_int() else panic("it's a position")] else panic("it's there")
     document = fetch.parse_json("\{\"id\": 1, \"ids\": {(repeat_ids else Ids.same).list}}")
     bytes = if repeat_ids is none { endpoint.bytes } else { endpoint.repeat_bytes }
-    content = Frozen.of(Content { wire_bytes: bytes, document })
-    if repeat_ids is not none and not endpoint.has_changed {
-      Reply { head_bytes: 7, outcome: :not_modified(content) }
+    terms = Terms { max_ages: [if endpoint.is_fresh { 61 } else { 60 }] }
+    content = Frozen.of(Content { wire_bytes: bytes, document, terms })
+    if repeat_ids is not none and endpoint.is_fresh {
+      Reply { is_from_cache: true, outcome: :not_modified(content) }
+    } else if repeat_ids is not none and not endpoint.has_changed {
+      Reply { head_bytes: endpoint.check_bytes, outcome: :not_modified(content) }
     } else {
       Reply { head_bytes: 10, body_bytes: bytes, outcome: :downloaded(content) }
     }
@@ -387,7 +406,9 @@ fn merged(take app: App, host: Size, positions: [Size], ids: Ids) -> App {
     each_of: none,
     bytes: 0,
     repeat_bytes: 0,
+    check_bytes: 0,
     has_changed: false,
+    is_fresh: true,
     is_required: false,
   }
 
@@ -398,6 +419,8 @@ fn merged(take app: App, host: Size, positions: [Size], ids: Ids) -> App {
     whole.repeat_bytes += part.bytes * if part.each_of is none { 1 } else { ids.count }
     has_other_items = part.each_of is not none and ids is not :same
     whole.has_changed = whole.has_changed or part.has_changed or has_other_items
+    whole.check_bytes = max(whole.check_bytes, part.check_bytes)
+    whole.is_fresh = whole.is_fresh and part.is_fresh and not has_other_items
     whole.is_required = whole.is_required or part.is_required
   }
 
@@ -568,4 +591,52 @@ test "a batch is sent whole if the first one had an older copy of a part that it
   // Once it's trimmed, the older copy only differs if it does in what's shown.
   bodies = if older.contains(`"a":0`) { `[1,1]{"a":1}{"a":1}`.size } else { 0 }
   expect study.time_with(repeat, whole, study.uncached(whole)) == (100 + head + bodies) * 1000
+}
+
+fn cards_screen() -> Screen {
+  home = screen_of([
+    `{"name": "ids", "path": "/ids"}`,
+    `{"name": "cards", "for_each": "ids[]", "path": "/c/{item}", "shows": ["a"]}`,
+  ])
+  Screen { ..home, repeat_after_s: 60 }
+}
+
+test "trimming a fresh response saves nothing on the repeat" {
+  home = cards_screen()
+  (first, repeat) = visits_to(home, (path, _) => if path == "/ids" {
+    Resource { body: "[1]" }
+  } else {
+    Resource { body: `{"a":1,"b":1}`, cache_control: "max-age=61" }
+  })
+
+  times = times_of(slow, home, first, repeat)
+  savings = Study { link: slow, screen: home, first, repeat, times }.savings([home], 1)
+  expect savings.fields[0].saving == Saving { first: 6_000, repeat: 0 }
+  expect outline(savings).has("trim(1) 6 0")
+}
+
+test "a batch is fresh if each copy in the first one was, even one that has been replaced since" {
+  home = cards_screen()
+  (cache_control, older, is_untagged) =
+    (each("max-age=61", "max-age=60"), each(`{"a":0}`, `{"a":1}`), each(false, true))
+  var served = 0
+  (first, repeat) = visits_to(home, (path, _) => {
+    served += 1
+    match served {
+      2 => Resource { body: older, cache_control, is_untagged }
+      3 => Resource { body: `{"a":1}`, cache_control: "max-age=61", is_untagged }
+      else => Resource { body: "[1,1]" }
+    }
+  })
+
+  times = times_of(slow, home, first, repeat)
+  study = Study { link: slow, screen: home, first, repeat, times }
+  droppable = List.filled(2, Set<Field>())
+  bodies = if older == `{"a":1}` { 0 } else { 14 }
+  expect study.saving(study.remedies(:batch([1]), droppable)).repeat
+    == if cache_control == "max-age=61" { 0 } else { -(300 + bodies) * 1000 }
+
+  // In the list, which is asked for, the cards are only unchanged if both copies were the same.
+  expect study.saving(study.remedies(:embed(1, 0), droppable)).repeat
+    == if bodies == 0 { 0 } else { -(5 + bodies) * 1000 }
 }

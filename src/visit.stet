@@ -55,7 +55,20 @@ pub fn Visit.cache(self) -> Map<Text, Frozen<Content>> {
   cache
 }
 
+// Returns the last reply that brought each path's content.
+pub fn Visit.downloads(self) -> Map<Text, Reply> {
+  downloads = @requests.filter(request => request.reply.outcome is :downloaded(_))
+  Map.of(downloads, request => (request.path, request.reply))
+}
+
 pub fn perform(screen: Screen, get: fn(Str) -> Reply) -> Visit {
+  claim is_visit_of(screen, result)
+
+  follow(screen, (_, paths) => tasks.map(paths, max_tasks: max_real_requests, path => get(path)))
+}
+
+// `answer` is given each read's position and paths, and returns a reply for each path.
+pub fn follow(screen: Screen, answer: fn(Size, [Text]) -> List<Reply>) -> Visit {
   claim is_visit_of(screen, result)
 
   var visit = Visit {}
@@ -68,7 +81,7 @@ pub fn perform(screen: Screen, get: fn(Str) -> Reply) -> Visit {
 
     spec before = visit
     planned = visit.plan(screen, position)
-    replies = tasks.map(planned, max_tasks: max_real_requests, one => get(one.path))
+    replies = answer(position, planned.map(one => one.path))
     for index, Planned { path, needs } in planned {
       invariant visit.requests.size == before.requests.size + index
       invariant before.requests.is_prefix_of(visit.requests)
