@@ -44,7 +44,8 @@ The description is JSON. [demo/screens.json](demo/screens.json) is a whole one.
 |-|-|
 | `link` | Optional: `kbps` (400), `round_trip_ms` (400) and `max_parallel` (6), the most requests that the phone has open at once |
 | `headers` | Optional headers for every read, such as `{"accept-language": "sw"}` |
-| `screens` | Each has a `name`, `reads`, a `budget_ms`, and a `repeat_budget_ms` if that's different |
+| `repeat_after_s` | Optional: the whole seconds between the two visits, which the tool doesn't really wait. With it, the repeat takes what's still fresh from the cache. Without it, everything is asked for again |
+| `screens` | Each has a `name`, `reads` and a `budget_ms`, and may have a `repeat_budget_ms` or its own `repeat_after_s` |
 
 | A read's key | Meaning |
 |-|-|
@@ -76,9 +77,21 @@ The model leaves out connecting, uploads, chunk framing and trailers, TCP's slow
 and the time that the server and the phone take, so a real phone on such a link will be somewhat
 slower.
 
+With `repeat_after_s`, the repeat takes the first visit's copy of a path from the cache if its lifetime
+is more than its `Age` plus that wait. The lifetime is `max-age`, or else `Expires` minus `Date`. A
+copy with `no-store`, `no-cache` or `Vary: *` is never fresh, and nothing is guessed from
+`Last-Modified`. A cached response takes no slot, round trip or bytes, and arrives the moment that the
+values in its path have.
+
+The cache only helps the repeat. A path that's wanted twice in one visit is asked for twice, even if
+the first response could be kept, unless its read has `once_per_path` or the repeat has it fresh.
+`once_per_path` works within one read, so two reads that want the same path each ask for it.
+
 Each saving comes from replaying the visits with that one change made, so savings don't add up. To
 *batch* is to make one request in place of several. To *embed* is to send a read inside the response
-that it depends on, which saves its round trip.
+that it depends on, which saves its round trip. Either is only fresh if all of its parts are, and the
+first visit had the same parts in the same order. So embedding a cached logo in a list that changes
+makes the repeat slower, which shows as a negative saving.
 
 A saving that drops fields counts a repeat's response as not modified, with its measured head and no
 body, if it was asked for with the first visit's ETag and came whole with another, and the two

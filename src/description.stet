@@ -2,6 +2,7 @@
 import json { Json }
 import web
 import ./field { Field }
+import ./freshness { Seconds }
 import ./link { Link }
 import ./screen { Input, Piece, Read, Screen }
 
@@ -13,6 +14,7 @@ type Name = Text where not it.is_blank(), "can't be blank"
 data DescriptionJson is Json {
   link: Link = Link {},
   headers: Map<Text, Text> = Map(),
+  repeat_after_s: Seconds??,
   screens: List<ScreenJson>,
 }
 
@@ -20,6 +22,7 @@ data ScreenJson is Json {
   name: Name,
   budget_ms: u32,
   repeat_budget_ms: u32?,
+  repeat_after_s: Seconds??,
   reads: List<ReadJson>,
 }
 
@@ -49,13 +52,14 @@ pub fn parse(source: [u8]) -> Description fails Mistake {
   given = json.decode_strict<DescriptionJson>(source) catch e { fail mistake("{e}") }
   if given.screens.is_empty() { fail mistake("there are no screens") }
 
+  repeat_after_s = unless_null("repeat_after_s", given.repeat_after_s)
   var screens = List<Screen>()
   for described in given.screens {
     if screens.any(other => other.name == described.name) {
       fail mistake("two screens are named {described.name}")
     }
 
-    screens.push(parse_screen(described) catch e {
+    screens.push(parse_screen(described, repeat_after_s) catch e {
       fail mistake("screen {described.name}: {e.message}")
     })
   }
@@ -94,7 +98,7 @@ fn check_header(name: Str, value: Str) {
   }
 }
 
-fn parse_screen(given: ScreenJson) -> Screen {
+fn parse_screen(given: ScreenJson, usual_wait: Seconds?) -> Screen {
   if given.reads.all(described => described.optional) { fail mistake("it has no required read") }
 
   var reads = List<Read>()
@@ -108,6 +112,7 @@ fn parse_screen(given: ScreenJson) -> Screen {
     name: given.name,
     budget: Duration.from_ms(given.budget_ms),
     repeat_budget: Duration.from_ms(given.repeat_budget_ms else given.budget_ms),
+    repeat_after_s: unless_null("repeat_after_s", given.repeat_after_s) else usual_wait,
     reads,
   }
 }

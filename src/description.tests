@@ -56,6 +56,28 @@ test "once_per_path has to be true or false, on a read with for_each" {
   expect complaint(with_reads("{me}, {flawed}")).contains("once_per_path")
 }
 
+// The description has these keys at its top, and its screen has those.
+fn with_keys(top: Str, own: Str) -> Text {
+  "\{{top}" + with_reads(me)[1..].replace(`"budget_ms"`, own + `"budget_ms"`)
+}
+
+test "a screen's own repeat_after_s takes the place of the description's" {
+  (none_set, long, zero) = ("", `"repeat_after_s": 9000000000, `, `"repeat_after_s": 0, `)
+  (top, own, wait): (Str, Str, Int?) = each(
+    (none_set, none_set, none),
+    (long, none_set, 9_000_000_000),
+    (none_set, zero, 0),
+    (long, zero, 0),
+  )
+  expect parse(with_keys(top, own)).screens[0].repeat_after_s == wait
+}
+
+test "repeat_after_s has to be a whole number of seconds, wherever it's given" {
+  bad = "\"repeat_after_s\": {each("-1", "1.5", `"60"`, "true", "null", "1e99")}, "
+  (top, own) = each((bad, ""), ("", bad), (bad, `"repeat_after_s": 0, `))
+  expect complaint(with_keys(top, own)).contains("repeat_after_s")
+}
+
 test "names are distinct, and there's something to wait for" {
   expect complaint(with_reads("{me}, {me}")) == "screen home: read me: that name is taken"
   expect complaint(with_reads(`{"name": "item", "path": "/"}`)).contains("kept for the items")

@@ -1,4 +1,6 @@
 // These tests run the real main against a fake payments API, on a simulated network.
+import codec
+import sha256
 import server/scenarios {
   Behavior, CommandResult, FakeResponse, PeerRequest, Peers, peer_address, run_command, set_peer,
   set_peer_behavior, start_command, write_file,
@@ -7,11 +9,28 @@ import server/scenarios {
 with scenarios
 
 // A path in `fails_on_repeat` fails when it's asked for conditionally. One in `scripts` gets the
-// first of its responses once, and the second from then on.
+// first of its responses once, and the second from then on. So does one in `pages`, with a 304 if
+// the phone has it.
 shared type Bank {
   seen: List<PeerRequest> = [],
   fails_on_repeat: Text = "",
   scripts: Map<Text, (FakeResponse, FakeResponse)> = Map(),
+  pages: Map<Text, (Page, Page)> = Map(),
+}
+
+data Page { body: Text, headers: List<(Text, Text)> }
+
+// The ETag is made from the body, and the head is padded to 200 bytes, for a 304 too.
+fn Page.response(self, request: PeerRequest) -> FakeResponse {
+  tag = codec.hex(sha256.sha256(@body)[..4])
+  is_same = request.header("if-none-match") == tag
+  var headers = @headers + [("etag", tag), ("content-type", "a/b")]
+
+  // The fake adds a status line and headers of its own.
+  added = if is_same { 37 } else { 58 }
+  padding = 200 - added - (headers + [("p", "")]).sum(((name, value)) => "{name}: {value}\r\n".size)
+  headers.push(("p", "x".repeat(padding)))
+  FakeResponse { status: if is_same { 304 } else { 200 }, headers, body: @body }
 }
 
 Bank is Peers {
@@ -19,8 +38,13 @@ Bank is Peers {
     expect request.route[0] == "GET"
     is_repeat = @seen.any(earlier => earlier.route == request.route)
     @seen.push(request)
-    if @scripts.get("/" + request.route[1..].join("/")) is some((first, repeat)) {
+    path = "/" + request.route[1..].join("/")
+    if @scripts.get(path) is some((first, repeat)) {
       return if is_repeat { repeat } else { first }
+    }
+
+    if @pages.get(path) is some((first, repeat)) {
+      return (if is_repeat { repeat } else { first }).response(request)
     }
 
     body: Text = match request.route {
@@ -371,5 +395,165 @@ test "dropping a timestamp saves no download that has another cause" {
       (unstored, tagged(later, "b")),
     )
     expect feed_report(arguments, first, repeat).has("feed at 16 0 ms 0 ms")
+  })
+}
+
+fn Bank.publish(edit self, path: Str, first: Page, repeat: Page) { @pages[path] = (first, repeat) }
+
+// Pads the JSON with spaces, and splits lines such as `Age: 5` into headers.
+fn page(body: Str, size: Size, lines: Str) -> Page {
+  headers = lines.lines().map(line => {
+    (name, some(value)) = line.cut_text(": ") else panic("it's a header")
+    (Text(name), Text(value))
+  })
+
+  Page { body: body.pad_end(size), headers }
+}
+
+fn publish(path: Str, first: Page, on_repeat: Page? = none) {
+  Peers.publish(path, first, on_repeat else first)
+}
+
+fn me_page(lines: Str = "Cache-Control: max-age=300", name: Str = "A") -> Page {
+  page("\{\"wallet_id\": 7, \"name\": \"{name}\"}", 100, lines)
+}
+
+fn payments_page(ids: [Int], note: Str = "") -> Page {
+  items = ids.map(id => "\{\"payee_id\": {id}}").join(",")
+  page("\{\"items\": [{items}], \"note\": \"{note}\"}", 300, "Cache-Control: no-cache")
+}
+
+fn publish_payments() {
+  publish("/me", me_page())
+  publish("/wallets/7/payments", payments_page([1, 1, 2, 1]))
+  for id in 1..=3 {
+    publish("/payees/{id}", page("\{\"id\": {id}}", 100, "Cache-Control: max-age=86400"))
+    publish("/logos/{id}", page("GIF89a", 100, ""))
+  }
+}
+
+const me = `{"name": "me", "path": "/me"}`
+const payments = `{"name": "payments", "path": "/wallets/{me.wallet_id}/payments"}`
+
+const payees =
+  `{"name": "payees", "for_each": "payments.items[]", "path": "/payees/{item.payee_id}"}`
+
+const payees_once = payees.replace(`"path"`, `"once_per_path": true, "path"`)
+
+// Returns the report's lines, with single spaces and no budgets. A byte takes a millisecond.
+fn slow_report(
+  arguments: Str,
+  reads: [Str],
+  wait: Int? = none,
+  own_wait: Int? = none,
+) -> List<Text> {
+  keys = [wait, own_wait].map(given => given.map(s => "\"repeat_after_s\": {s}, ") else "")
+  write_file(
+    "app.json",
+    `{"link": {"kbps": 8, "round_trip_ms": 100, "max_parallel": 2}, `
+      + "{keys[0]}\"screens\": [\{{keys[1]}"
+      + `"name": "home", "budget_ms": 9000, "reads": [`
+      + reads.join(",")
+      + "]}]}",
+  )
+  run = run_command(arguments)
+  expect run.exit_code == 0
+  run.stdout.replace(" (budget 9,000 ms)", "").lines().map(line => line.words().list().join(" "))
+}
+
+test "the repeat only asks for what's no longer fresh" {
+  with_tool(arguments => {
+    publish_payments()
+    (wait, own_wait, asked, repeat): (Int?, Int?, Size, Str) = each(
+      (none, none, 12, "1,600 ms, 6 requests (6 not modified), 1,200 bytes"),
+      (299, none, 7, "300 ms, 1 request (1 not modified), 5 from the cache, 200 bytes"),
+      (299, 300, 8, "600 ms, 2 requests (2 not modified), 4 from the cache, 400 bytes"),
+    )
+    rows = slow_report(arguments, [me, payments, payees], wait, own_wait)
+    expect rows.has("First visit: 2,400 ms, 6 requests, 2,000 bytes")
+    expect rows.has("Repeat visit: {repeat}") and Peers.seen.size == asked
+  })
+}
+
+const today = "\nDate: Sat, 09 Jan 2027 08:00:00 GMT"
+
+test "these headers keep a response fresh for over a minute" {
+  with_tool(arguments => {
+    lines = each(
+      "Cache-Control: max-age=61",
+      "Cache-Control: private, MAX-AGE=61, must-revalidate",
+      "Cache-Control: max-age=100\nAge: 39",
+      "Expires: Sat, 09 Jan 2027 08:01:01 GMT" + today,
+      "Expires: Saturday, 09-Jan-27 08:01:01 GMT" + today,
+    )
+    publish("/me", me_page(lines))
+    expect slow_report(arguments, [me], 60)
+      .has("Repeat visit: 0 ms, 0 requests, 1 from the cache, 0 bytes")
+  })
+}
+
+test "these headers don't keep a response fresh for over a minute" {
+  with_tool(arguments => {
+    lines = each(
+      "Cache-Control: max-age=60",
+      "Cache-Control: max-age=100\nAge: 40",
+      "Cache-Control: max-age=0\nExpires: Sun, 10 Jan 2027 08:00:00 GMT" + today,
+      "Cache-Control: s-maxage=999",
+      "Cache-Control: max-age=999\nCache-Control: no-cache",
+      "Cache-Control: max-age=999, max-age=998",
+      "Cache-Control: max-age=soon",
+      "Expires: 0" + today,
+      "Expires: Fri, 01 Jan 2100 00:00:00 GMT",
+      "Last-Modified: Fri, 09 Jan 2026 08:00:00 GMT" + today,
+    )
+    publish("/me", me_page(lines))
+    expect slow_report(arguments, [me], 60)
+      .has("Repeat visit: 300 ms, 1 request (1 not modified), 200 bytes")
+  })
+}
+
+test "embedding cached payees in a changing list makes the repeat slower" {
+  with_tool(arguments => {
+    publish_payments()
+    publish("/wallets/7/payments", payments_page([1, 1, 2, 1]), payments_page([1, 1, 2, 1], "new"))
+    rows = slow_report(arguments, [me, payments, payees_once], 299)
+    expect rows.has("Repeat visit: 600 ms, 1 request, 3 from the cache, 500 bytes")
+    expect rows.has("embed payees in payments 500 ms -200 ms")
+    expect rows.has("batch payees into one request 200 ms 0 ms")
+  })
+}
+
+test "one new payee is asked for alone, but makes a whole batch be sent" {
+  with_tool(arguments => {
+    publish_payments()
+    publish("/wallets/7/payments", payments_page([1, 1, 2, 1]), payments_page([1, 1, 2, 3]))
+    rows = slow_report(arguments, [me, payments, payees_once], 299)
+    expect rows.find("Repeat visit: 1,000 ms, 2 requests, 3 from the cache, 800 bytes") is some(at)
+      and rows[at + 2..at + 5] == [
+        "me /me cached 0 ms 0 ms 0 ms",
+        "payments /wallets/7/payments 500 0 ms 100 ms 500 ms",
+        "payees /payees/3 300 0 ms 100 ms 300 ms",
+      ]
+    expect rows.has("embed payees in payments 500 ms 100 ms")
+    expect rows.has("batch payees into one request 200 ms -200 ms")
+  })
+}
+
+test "a bad repeat_after_s or once_per_path exits with 2, and is named" {
+  with_tool(arguments => {
+    cards =
+      `{"name": "cards", "for_each": "me.cards[]", "path": "/cards/{item}", "once_per_path": "yes"}`
+    (top, own, reads, key): (Str, Str, Text, Str) = each(
+      (`"repeat_after_s": -1, `, "", me, "repeat_after_s"),
+      ("", `"repeat_after_s": 1.5, `, me, "repeat_after_s"),
+      ("", "", `{"name": "me", "path": "/me", "once_per_path": true}`, "once_per_path"),
+      ("", "", "{me}, {cards}", "once_per_path"),
+    )
+    write_file(
+      "app.json",
+      "\{{top}\"screens\": [\{\"name\": \"home\", \"budget_ms\": 1000, {own}\"reads\": [{reads}]}]}",
+    )
+    run = run_command(arguments)
+    expect run.exit_code == 2 and run.stdout == "" and run.stderr.contains(key)
   })
 }
