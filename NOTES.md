@@ -88,8 +88,9 @@
   its fresh parts count as unchanged, at their first visit's sizes. Trimming a fresh response saves
   nothing on the repeat.
 - `let … be cached` takes as fresh each of the read's repeat responses whose path the first visit got.
-  It isn't offered if one of those failed, or if any response for its path, even a 304, has `no-store`,
-  `no-cache` or `Vary: *`. Nor is it if any of the read's paths had two different unpacked bodies.
+  It isn't offered if one of those failed, or if it or the copy that was kept has `no-store`,
+  `no-cache` or `Vary: *`. A 304's own headers count. Nor is it offered if any of the read's paths had
+  two different unpacked bodies.
 - `ask once for each path of …` replays both visits from what was measured, with `once_per_path` set.
   If a path changed during the first visit, the phone then keeps the earlier copy, and may ask for
   something that the repeat didn't. That counts as unchanged, with its first visit's head. If neither

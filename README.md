@@ -93,6 +93,11 @@ that it depends on, which saves its round trip. Either is only fresh if all of i
 first visit had the same parts in the same order. So embedding a cached logo in a list that changes
 makes the repeat slower, which shows as a negative saving.
 
+`let payees be cached` needs `repeat_after_s`, and takes as fresh each of that read's repeat responses
+whose path the first visit got. It isn't offered if one of those failed or has `no-store`, `no-cache`
+or `Vary: *`, or if any of the read's responses was seen to change. Two visits can't show that a
+response never changes, so how long it may be kept is yours to decide.
+
 A saving that drops fields counts a repeat's response as not modified, with its measured head and no
 body, if it was asked for with the first visit's ETag and came whole with another, and the two
 unpacked bodies differ only in those fields. This takes the ETag to be made from the body. If your

@@ -32,6 +32,7 @@ pub data Reply {
   body_bytes: Size = 0,
   is_counted_as_limit: Bool = false,  // the body's real size isn't known
   is_from_cache: Bool = false,        // nothing was asked, so it's taken as not modified
+  forbids_caching: Bool = false,      // by its own headers, which a 304 has too
   outcome: Outcome,
   replaced: Frozen<Content>? = none,  // what was cached, if its ETag was sent and another came back
 }
@@ -138,6 +139,7 @@ pub fn get(server: web.Client, path: Str, cached: Frozen<Content>?) -> Reply {
     :response(response) => Reply {
       head_bytes: response.headers.head.size,
       body_bytes: response.body.size,
+      forbids_caching: freshness.terms_of(response.headers, response.received_at).is_forbidden,
       outcome: interpret(response, cached),
       replaced: if cached is some(content) and has_another_etag(response, content) {
         cached

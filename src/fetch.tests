@@ -39,6 +39,12 @@ test "a body that unpacks past the limit is too large, and takes the bytes that 
   expect reply.body_bytes == packed.size and not reply.is_counted_as_limit
 }
 
+test "a body has the same digest however it's packed, and another body has another" {
+  packed = get_answered(answer_gzipped(gzip.compress("GIF-a"))).content()?.digest
+  body = each("GIF-a", "GIF-b")
+  expect (get_answered(web.reply(200, body)).content()?.digest == packed) == (body == "GIF-a")
+}
+
 test "x-gzip is read as gzip" {
   reply = get_answered(answer_gzipped(gzip.compress("[1]"), "x-gzip"))
   expect reply.content()?.document?.json() == "[1]"

@@ -475,6 +475,18 @@ test "the repeat only asks for what's no longer fresh" {
   })
 }
 
+test "caching is suggested for what could be kept longer, and doesn't change" {
+  with_tool(arguments => {
+    publish_payments()
+    (wait, own_wait, name): (Int?, Int?, Str) =
+      each((299, 300, "A"), (299, 300, "B"), (none, none, "A"))
+    publish("/me", me_page(), me_page(name: name))
+    rows = slow_report(arguments, [me, payments, payees], wait, own_wait)
+    expect rows.filter(row => row.contains("be cached")).join("")
+      == if wait is not none and name == "A" { "let me be cached 0 ms 300 ms" } else { "" }
+  })
+}
+
 const today = "\nDate: Sat, 09 Jan 2027 08:00:00 GMT"
 
 test "these headers keep a response fresh for over a minute" {

@@ -1,5 +1,6 @@
-// Works out what trimming and batching would save, by replaying the visits with each change made.
+// Works out what each change would save, by replaying the visits with that change made.
 import ./budget { Times }
+import ./caching { was_seen_to_change }
 import ./fetch { Content, Reply }
 import ./field { Field }
 import ./joining { Call, Joined, Joining, keeps_needs }
@@ -16,6 +17,7 @@ pub type Change =
   | embed(read: Size, host: Size)
   | trim_all
   | one_response
+  | cache(read: Size)
 
 // In microseconds. It's negative if the change would make a visit slower.
 pub data Saving { first: Int, repeat: Int }
@@ -97,6 +99,11 @@ pub fn Study.savings(self, screens: [Screen], max_fields: Positive) -> Savings {
 
   claim every one in result.suggestions { one.saving.first > 0 or one.saving.repeat > 0 }
 
+  // Caching is never suggested for a read whose response was seen to change.
+  claim every one in result.suggestions {
+    if one.change is :cache(position) { not was_seen_to_change(@first, @repeat, position) }
+  }
+
   var fields = List<UnusedField>(), unlisted: Size = 0, droppable = List<Set<Field>>()
   for position, described in @screen.reads {
     invariant droppable.size == position
@@ -137,19 +144,31 @@ pub fn Study.savings(self, screens: [Screen], max_fields: Positive) -> Savings {
 
   var suggestions = @changes(droppable)
     .map(change => Suggestion { change, saving: @saving(@remedies(change, droppable)) })
+  for position in 0..@screen.reads.size {
+    if @saving_if_cached(position) is some(saving) {
+      suggestions.push(Suggestion { change: :cache(position), saving })
+    }
+  }
+
   suggestions.retain(one => one.saving.first > 0 or one.saving.repeat > 0)
   suggestions.sort_by(one => (-one.saving.first, -one.saving.repeat))
   fields.sort_by(one => (-one.saving.first, -one.saving.repeat))
   Savings { fields, unlisted, suggestions }
 }
 
-// Returns the changes that are worth trying, leaving out any that another would repeat.
+fn Study.saving_if_cached(self, position: Size) -> Saving? {
+  if not caching.may_suggest(@screen, @first, @repeat, position) { return none }
+  transfers = caching.transfers_if_fresh(@screen, @first, @repeat, position)
+  Saving { first: 0, repeat: @times.repeat.time - loading.of(@link, transfers).time }
+}
+
+// Returns the trims and joins that are worth trying, leaving out any that another would repeat.
 fn Study.changes(self, droppable: [Set<Field>]) -> List<Change> {
-  claim every change in result { is_possible(@screen, change) }
+  claim every change in result { is_possible(@screen, change) and change is not :cache(_) }
 
   var changes = List<Change>(), by_sources = Map<List<Size>, List<Size>>()
   for position, described in @screen.reads {
-    invariant every change in changes { is_possible(@screen, change) }
+    invariant every change in changes { is_possible(@screen, change) and change is not :cache(_) }
     invariant every sources, siblings in by_sources {
       every sibling in siblings {
         sibling < position and every source: Size {
@@ -205,6 +224,7 @@ fn Study.remedies(self, change: Change, droppable: [Set<Field>]) -> List<Remedy>
         joining: if described.sources().is_empty() { :batched(0) } else { :embedded },
       }
     }
+    :cache(_) => {}  // No response is trimmed or joined.
   }
 
   remedies

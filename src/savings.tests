@@ -388,7 +388,8 @@ fn visit_app(app: App, repeat_ids: Ids? = none) -> Visit {
     document = fetch.parse_json("\{\"id\": 1, \"ids\": {(repeat_ids else Ids.same).list}}")
     bytes = if repeat_ids is none { endpoint.bytes } else { endpoint.repeat_bytes }
     terms = Terms { max_ages: [if endpoint.is_fresh { 61 } else { 60 }] }
-    content = Frozen.of(Content { wire_bytes: bytes, document, terms })
+    digest = [if repeat_ids is not none and endpoint.has_changed { u8(1) } else { 0 }; 32]
+    content = Frozen.of(Content { wire_bytes: bytes, digest, document, terms })
     if repeat_ids is not none and endpoint.is_fresh {
       Reply { is_from_cache: true, outcome: :not_modified(content) }
     } else if repeat_ids is not none and not endpoint.has_changed {
@@ -434,9 +435,16 @@ fn merged(take app: App, host: Size, positions: [Size], ids: Ids) -> App {
   app
 }
 
+fn made_fresh(take app: App, position: Size) -> App {
+  edit endpoint = app[position] else panic("it's there")
+  expect not endpoint.has_changed
+  endpoint.is_fresh = true
+  app
+}
+
 type Drafts = List<Draft> where 1 <= it.size <= 7
 
-test "a server that batches or embeds saves what was promised" (
+test "a server that batches, embeds or allows caching saves what was promised" (
   drafts: Drafts,
   slots: Slots,
   ids: Ids,
@@ -452,6 +460,7 @@ test "a server that batches or embeds saves what was promised" (
   changes.push_unique(:one_response)
   for position, slot in app {
     endpoint = slot else continue
+    if not endpoint.has_changed { changes.push_unique(:cache(position)) }
     if endpoint.each_of is not none { changes.push_unique(:batch([position])) }
     if endpoint.is_required and endpoint.needs.max() is some(host) {
       changes.push_unique(:embed(position, host))
@@ -463,6 +472,7 @@ test "a server that batches or embeds saves what was promised" (
       :batch(positions) => merged(app, positions[0], positions, ids)
       :embed(position, host) => merged(app, host, [host, position], ids)
       :one_response => merged(app, 0, required, ids)
+      :cache(position) => made_fresh(app, position)
       :trim(_) | :trim_all => panic("every field is shown")
     }
 
