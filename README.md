@@ -93,6 +93,9 @@ that it depends on, which saves its round trip. Either is only fresh if all of i
 first visit had the same parts in the same order. So embedding a cached logo in a list that changes
 makes the repeat slower, which shows as a negative saving.
 
+`ask once for each path of payees` is what setting `once_per_path` on that read would save, with the
+later requests that it spares.
+
 `let payees be cached` needs `repeat_after_s`, and takes as fresh each of that read's repeat responses
 whose path the first visit got. It isn't offered if one of those failed or has `no-store`, `no-cache`
 or `Vary: *`, or if any of the read's responses was seen to change. Two visits can't show that a

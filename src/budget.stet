@@ -64,7 +64,7 @@ pub fn judge(link: Link, screen: Screen, first: Visit, repeat: Visit) -> Verdict
   if is_in_time { :passed(times) } else { :over_budget(times) }
 }
 
-fn has_failed(screen: Screen, visit: Visit) -> Bool {
+pub fn has_failed(screen: Screen, visit: Visit) -> Bool {
   visit.unmade.any(problem => screen.reads[problem.read].is_required)
     or visit.requests.any(request => {
       screen.reads[request.read].is_required and request.reply.outcome is :failed(_)

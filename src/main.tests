@@ -524,6 +524,34 @@ test "these headers don't keep a response fresh for over a minute" {
   })
 }
 
+test "asking once for each payee saves what was promised" {
+  with_tool(arguments => {
+    publish_payments()
+    expect slow_report(arguments, [me, payments, payees])
+      .has("ask once for each path of payees 700 ms 500 ms")
+
+    rows = slow_report(arguments, [me, payments, payees_once])
+    expect rows.has("First visit: 1,700 ms, 4 requests, 1,400 bytes")
+    expect rows.has("home 1,700 ms 1,100 ms pass")
+    expect not rows.any(row => row.starts_with("ask once"))
+  })
+}
+
+test "asking once for each payee saves the requests that follow from the others too" {
+  with_tool(arguments => {
+    publish_payments()
+    logos = `{"name": "logos", "for_each": "payees.id", "path": "/logos/{item}"}`
+    rows = slow_report(arguments, [me, payments, payees, logos])
+    expect rows.has("home 3,800 ms 2,600 ms pass")
+    expect rows.has("ask once for each path of payees 1,400 ms 1,000 ms")
+    expect Peers.seen.count(request => request.route[1] == "logos") == 8
+
+    expect slow_report(arguments, [me, payments, payees_once, logos])
+      .has("home 2,400 ms 1,600 ms pass")
+    expect Peers.seen.count(request => request.route[1] == "logos") == 8 + 4
+  })
+}
+
 test "embedding cached payees in a changing list makes the repeat slower" {
   with_tool(arguments => {
     publish_payments()

@@ -158,6 +158,7 @@ fn describe(screen: Screen, change: Change) -> Text {
     :embed(position, host) => "embed {screen.reads[position].name} in {screen.reads[host].name}"
     :trim_all => "trim every unused field"
     :one_response => "send all that's required as one trimmed response"
+    :ask_once(position) => "ask once for each path of {screen.reads[position].name}"
     :cache(position) => "let {screen.reads[position].name} be cached"
   }
 }

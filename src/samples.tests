@@ -24,7 +24,13 @@ pub fn visit_of(screen: Screen, bodies: [(Str, Str)]) -> Visit {
 }
 
 pub fn reply_of(body: Str) -> Reply {
-  content = Content { wire_bytes: body.size, document: fetch.parse_json(body) }
+  content = Content {
+    wire_bytes: body.size,
+    digest: sha256.sha256(body),
+    document: fetch.parse_json(body),
+    conditions: [("if-none-match", body)],
+  }
+
   Reply { head_bytes: 10, body_bytes: body.size, outcome: :downloaded(Frozen.of(content)) }
 }
 

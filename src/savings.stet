@@ -1,4 +1,5 @@
 // Works out what each change would save, by replaying the visits with that change made.
+import ./asking_once
 import ./budget { Times }
 import ./caching { was_seen_to_change }
 import ./fetch { Content, Reply }
@@ -17,6 +18,7 @@ pub type Change =
   | embed(read: Size, host: Size)
   | trim_all
   | one_response
+  | ask_once(read: Size)
   | cache(read: Size)
 
 // In microseconds. It's negative if the change would make a visit slower.
@@ -145,6 +147,10 @@ pub fn Study.savings(self, screens: [Screen], max_fields: Positive) -> Savings {
   var suggestions = @changes(droppable)
     .map(change => Suggestion { change, saving: @saving(@remedies(change, droppable)) })
   for position in 0..@screen.reads.size {
+    if @saving_if_asked_once(position) is some(saving) {
+      suggestions.push(Suggestion { change: :ask_once(position), saving })
+    }
+
     if @saving_if_cached(position) is some(saving) {
       suggestions.push(Suggestion { change: :cache(position), saving })
     }
@@ -154,6 +160,14 @@ pub fn Study.savings(self, screens: [Screen], max_fields: Positive) -> Savings {
   suggestions.sort_by(one => (-one.saving.first, -one.saving.repeat))
   fields.sort_by(one => (-one.saving.first, -one.saving.repeat))
   Savings { fields, unlisted, suggestions }
+}
+
+fn Study.saving_if_asked_once(self, position: Size) -> Saving? {
+  (first, repeat) = try asking_once.visits_if_set(@screen, @first, @repeat, position)
+  Saving {
+    first: @times.first.time - loading.of(@link, budget.transfers_of(@screen, first)).time,
+    repeat: @times.repeat.time - loading.of(@link, budget.transfers_of(@screen, repeat)).time,
+  }
 }
 
 fn Study.saving_if_cached(self, position: Size) -> Saving? {
@@ -224,7 +238,7 @@ fn Study.remedies(self, change: Change, droppable: [Set<Field>]) -> List<Remedy>
         joining: if described.sources().is_empty() { :batched(0) } else { :embedded },
       }
     }
-    :cache(_) => {}  // No response is trimmed or joined.
+    :ask_once(_) | :cache(_) => {}  // No response is trimmed or joined.
   }
 
   remedies

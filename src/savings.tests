@@ -46,7 +46,8 @@ test "a request for each item is worth batching, and more so embedding" {
   savings = savings_of(home, [("/ids", "[1,1,1,1]"), ("/c/1", "12345")])
 
   // The first visit takes 119 + 2 * 130 ms, and the repeat 110 + 2 * 120 ms.
-  expect outline(savings) == ["embed(1, 0) 240 240", "one_response 240 240", "batch([1]) 130 130"]
+  expect outline(savings)
+    == ["embed(1, 0) 240 240", "one_response 240 240", "ask_once(1) 145 130", "batch([1]) 130 130"]
 }
 
 test "fields are ranked by the wait that they cause, and not by their size" {
@@ -473,6 +474,7 @@ test "a server that batches, embeds or allows caching saves what was promised" (
       :embed(position, host) => merged(app, host, [host, position], ids)
       :one_response => merged(app, 0, required, ids)
       :cache(position) => made_fresh(app, position)
+      :ask_once(_) => panic("every id is different")
       :trim(_) | :trim_all => panic("every field is shown")
     }
 
