@@ -3,7 +3,7 @@
 Finds the round trips and unused fields that keep people waiting on a slow link. You describe each
 screen's reads. The tool performs them against a test server, repeats them conditionally, and
 replays the measured sizes through a model of the link. It reports first and repeat loading times,
-the chain responsible, and what trimming fields or batching requests would save.
+the chain responsible, and what trimming fields, batching requests, asking once or caching would save.
 
 ## Try it
 
@@ -16,18 +16,23 @@ the chain responsible, and what trimming fields or batching requests would save.
 Part of what it prints:
 
     home: FAIL, over budget
-      First visit: 3,835 ms (budget 3,000 ms), 13 requests, 33,808 bytes
+      First visit: 3,889 ms (budget 3,000 ms), 13 requests, 35,115 bytes
         chain     request              bytes    queued  round trip  transfer
-        me        /me                  7,134      0 ms      600 ms    571 ms
-        payments  /wallets/7/payments  4,893      0 ms      600 ms    196 ms
-        payees    /payees/10             172  1,255 ms      600 ms     13 ms
+        me        /me                  7,162      0 ms      600 ms    573 ms
+        payments  /wallets/7/payments  5,872      0 ms      600 ms    235 ms
+        payees    /payees/10             202  1,265 ms      600 ms     16 ms
+      Repeat visit: 1,209 ms (budget 3,000 ms), 3 requests (3 not modified), 10 from the cache, 224 bytes
       Unused fields, and what dropping each would save:
         read      field            JSON bytes   first  repeat
-        me        id_photo             12,014  361 ms    0 ms
+        me        id_photo             12,014  362 ms    0 ms
       Changes, and what each would save by itself:
-        change                                               first    repeat
-        embed payees in payments                          1,836 ms  1,822 ms
-        batch payees into one request                     1,232 ms  1,220 ms
+        change                                               first  repeat
+        embed payees in payments                          1,848 ms   -2 ms
+        batch payees into one request                     1,243 ms    0 ms
+        let me be cached                                      0 ms  603 ms
+
+The demo's description has `"repeat_after_s": 3600`, and `"once_per_path": true` on `payees`. Take the
+second out, and the report also says what `ask once for each path of payees` would save.
 
 `--timeout 30s` gives the server longer than 10 s for each read, and `--fields 50` lists more than
 the 10 unused fields of each read that cost most over both visits. `SCREENS_TOKEN`, if it's set, is

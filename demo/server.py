@@ -14,11 +14,17 @@ def noise(seed, size):
 RESOURCES = {
     "/me": {"name": "Amina", "phone": "0700 000 000", "wallet_id": 7, "id_photo": noise(0, 6000)},
     "/wallets/7/payments": {
-        "items": [{"cents": 250 * n, "payee_id": n, "receipt": noise(n, 400)} for n in range(1, 11)]
+        "items": [
+            {"cents": 250 * n, "payee_id": payee, "receipt": noise(n, 400)}
+            for n, payee in enumerate([*range(1, 11), 1, 2], start=1)
+        ]
     },
     **{f"/payees/{n}": {"name": f"Shop {n}", "terms": "No refunds. " * 200} for n in range(1, 11)},
     "/banner.png": random.Random(0).randbytes(20_000),
 }
+
+# By the first part of the path.
+CACHE_CONTROL = {"me": "max-age=300", "wallets": "no-cache", "payees": "max-age=86400"}
 
 
 class Api(http.server.BaseHTTPRequestHandler):
@@ -33,6 +39,8 @@ class Api(http.server.BaseHTTPRequestHandler):
         is_json = not isinstance(resource, bytes)
         body = json.dumps(resource).encode() if is_json else resource
         headers = {"ETag": f'W/"{hashlib.sha256(body).hexdigest()[:16]}"'}
+        if cache_control := CACHE_CONTROL.get(self.path.split("/")[1]):
+            headers["Cache-Control"] = cache_control
         if self.headers["If-None-Match"] == headers["ETag"]:
             return self.reply(304, headers)
 

@@ -1,60 +1,13 @@
 #!/usr/bin/env python3
 # Runs the built tool over a real socket: on the demo, and on very large screens.
 import json
-import os
-import pathlib
 import re
-import subprocess
 import sys
-import threading
-import time
-from http.server import ThreadingHTTPServer
 
-demo = pathlib.Path(__file__).resolve().parent.parent / "demo"
 sys.dont_write_bytecode = True
-sys.path.insert(0, str(demo))
-from server import RESOURCES, Api, noise
+from harness import CACHE_CONTROL, RAW, RESOURCES, demo, noise, numbers, one_screen, promise, run, sent, time_saved
 
-sent = []
-RAW = {}  # For these paths, the server writes these bytes and hangs up.
-
-
-class CountingApi(Api):
-    def do_GET(self):
-        if self.path == "/stamped":
-            RESOURCES["/stamped"]["at"] += 1
-        if self.path not in RAW:
-            return super().do_GET()
-        self.close_connection = True
-        self.send(RAW[self.path])
-
-    def send(self, response):
-        sent.append((self.path, len(response)))
-        super().send(response)
-
-
-server = ThreadingHTTPServer(("127.0.0.1", int(os.environ["PORT"])), CountingApi)
-threading.Thread(target=server.serve_forever, daemon=True).start()
-
-
-def run(description, exit_code):
-    sent.clear()
-    pathlib.Path("screens.json").write_text(json.dumps(description))
-    command = [os.environ["PROGRAM"], "screens.json", "--server", f"http://127.0.0.1:{server.server_port}"]
-    started = time.monotonic()
-    done = subprocess.run(command, capture_output=True, text=True, timeout=120)
-    print(f"{len(sent)} requests in {time.monotonic() - started:.1f} s")
-    assert (done.returncode, done.stderr) == (exit_code, ""), done
-    return done.stdout
-
-
-def numbers(pattern, report):
-    return [int(found.replace(",", "")) for found in re.findall(pattern, report)]
-
-
-def one_screen(*reads):
-    return {"screens": [{"name": "big", "budget_ms": 3000, "reads": reads}]}
-
+CACHE_CONTROL.clear()  # cache.py tries what's fresh.
 
 # The sizes in the report are the bytes that the server wrote, heads included.
 app = json.loads((demo / "screens.json").read_text())
@@ -72,11 +25,11 @@ assert re.findall(r"^    \w+ +(\S+) +[\d,]+ +[\d,]+ ms +0 ms$", report.split("pr
 # A promised batch or embedding comes true when the server really makes it. The first visit may be
 # 3% off, since the parts compress better together, and the repeat only by rounding.
 def check_change(change, reads, exit_code):
-    first, repeat = (int(ms.replace(",", "")) for ms in re.search(change + r" +(\S+) ms +(\S+) ms", report).groups())
+    first, repeat = promise(change, report)
     changed = run({**app, "screens": [{**app["screens"][0], "reads": reads}]}, exit_code)
-    before, after = (numbers(r"visit: ([\d,]+)", text) for text in (report, changed))
-    assert abs(before[0] - after[0] - first) <= first * 0.03, (report, changed)
-    assert abs(before[1] - after[1] - repeat) <= 1, (report, changed)
+    saved = time_saved(report, changed)
+    assert abs(saved[0] - first) <= first * 0.03, (report, changed)
+    assert abs(saved[1] - repeat) <= 1, (report, changed)
 
 
 me, payments, payees, banner = app["screens"][0]["reads"]
