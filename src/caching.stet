@@ -16,12 +16,14 @@ spec fn has_two_bodies(requests: [Request], path: Str) -> Bool {
     any other in requests {
       one.path == path
         and other.path == path
-        and one.reply.content() is some(a)
-        and other.reply.content() is some(b)
-        and a.digest != b.digest
+        and digest_of(one) is some(a)
+        and digest_of(other) is some(b)
+        and a != b
     }
   }
 }
+
+spec fn digest_of(request: Request) -> [u8; 32]? { request.reply.content()?.digest }
 
 pub fn may_suggest(screen: Screen, first: Visit, repeat: Visit, position: Size) -> Bool {
   claim if result {
@@ -50,7 +52,21 @@ fn changed_paths(requests: [Request]) -> Set<Text> {
   claim every path: Text { result.has(path) == has_two_bodies(requests, path) }
 
   var digests = Map<Text, [u8; 32]>(), changed = Set<Text>()
-  for request in requests {
+  for at, request in requests {
+    invariant every path, digest in digests {
+      any done in 0..at {
+        requests[done].path == path and digest_of(requests[done]) == digest
+      }
+    }
+
+    invariant every done in 0..at {
+      if digest_of(requests[done]) is some(digest) {
+        changed.has(requests[done].path) or digests.get(requests[done].path) == digest
+      }
+    }
+
+    invariant every path in changed { has_two_bodies(requests, path) }
+
     content = request.reply.content() else continue
     if digests.get_or_insert(request.path, content.digest) != content.digest {
       changed.add(request.path)

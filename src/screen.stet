@@ -18,7 +18,9 @@ pub data Read {
   is_once_per_path: Bool = false,
   shows: List<Field> = [],
   is_required: Bool = true,
-} where (for_each is not none) == path.any(piece => piece is :of_item(_))
+}
+  where (for_each is not none) == path.any(piece => piece is :of_item(_))
+    and (for_each is not none or not is_once_per_path)
 
 // Without `repeat_after_s`, the repeat visit takes nothing from the cache.
 pub data Screen {

@@ -47,6 +47,12 @@ pub fn first_and_repeat(server: web.Client, screen: Screen) -> (Visit, Visit) {
 
 // Returns the last content that came for each path.
 pub fn Visit.cache(self) -> Map<Text, Frozen<Content>> {
+  claim every path, content in result {
+    any request in @requests {
+      request.path == path and identical(request.reply.content(), some(content))
+    }
+  }
+
   var cache = Map<Text, Frozen<Content>>()
   for request in @requests {
     if request.reply.content() is some(content) { cache[request.path] = content }
@@ -230,8 +236,15 @@ fn Visit.plan(edit self, screen: Screen, position: Size) -> List<Planned> {
   }
 
   prove if reasons.is_empty() { has_one_for_each_value(described, @requests, planned) }
+  if described.is_once_per_path {
+    firsts = first_for_each_path(planned)
+    proof no_path_is_lost(described, @requests, planned, firsts)
+    planned = firsts
+  }
+
+  prove if reasons.is_empty() { is_complete(described, @requests, planned) }
   for reason in reasons { @unmade.push(Problem { read: position, reason }) }
-  if described.is_once_per_path { first_for_each_path(planned) } else { planned }
+  planned
 }
 
 fn first_for_each_path(planned: [Planned]) -> List<Planned> {

@@ -288,3 +288,14 @@ proof fn planned_has_its_needs(described: Read, earlier: [Request], planned: Pla
 
   claim are_needs_of(described, earlier, planned.needs)
 }
+
+proof fn no_path_is_lost(described: Read, earlier: [Request], planned: [Planned], kept: [Planned]) {
+  require described.for_each is not none and kept.all_distinct(one => one.path)
+  require every one in planned {
+    any first in kept { first.path == one.path }
+  }
+
+  claim if has_one_for_each_value(described, earlier, planned) {
+    has_one_for_each_path(described, earlier, kept)
+  }
+}
