@@ -231,6 +231,8 @@ fn Replay.release_if_ready(edit self, index: Size) -> Bool {
 
 // Releases, in their order, all that this arrival makes ready, even by way of cached responses.
 fn Replay.release_after(edit self, arrival: Size, dependents: [List<Size>]) {
+  claim @link == old @link and identical(@transfers, old @transfers)
+
   var candidates = Heap.of(dependents[arrival], (a, b) => a < b)
   while candidates.pop((a, b) => a < b) is some(index) {
     if not @release_if_ready(index) { continue }
@@ -299,11 +301,18 @@ pub fn Link.replay(self, transfers: [Transfer]) -> List<Timing> {
     }
   }
 
-  replay.stages.map(stage => {
+  timings = replay.stages.map(stage => {
     if stage is :arrived(timing) {
       timing
     } else {
       panic("transfers only need earlier ones, so all arrive")
     }
   })
+
+  prove every start: Int, end: Int {
+    timings.sum(timing => time_within(self, timing, start, end))
+      == arrived_within(self, replay.stages, start, end)
+  }
+
+  timings
 }
