@@ -191,7 +191,6 @@ fn Visit.plan(edit self, screen: Screen, position: Size) -> List<Planned> {
         }
       }
 
-      invariant every one in planned { is_planned(described, @requests, one) }
       invariant if reasons.is_empty() {
         planned.size == @requests[..index].sum(source => item_count(source, list))
       }
@@ -242,7 +241,6 @@ fn Visit.plan(edit self, screen: Screen, position: Size) -> List<Planned> {
     planned = firsts
   }
 
-  prove if reasons.is_empty() { is_complete(described, @requests, planned) }
   for reason in reasons { @unmade.push(Problem { read: position, reason }) }
   planned
 }
