@@ -26,14 +26,11 @@
   described screen, shows it or feeds on it.
 - A read is required unless it's marked `optional`. A screen has loaded when its required reads have
   arrived, though optional ones compete with them for the link.
-- Each screen's first visit starts with an empty cache. A path that's wanted twice in one visit is
-  asked for twice, unless its read has `once_per_path` or the repeat has it fresh.
-- With `repeat_after_s`, the repeat takes the first visit's last copy of a path from the cache if its
-  lifetime is more than its `Age` plus that wait. The lifetime is `max-age`, or else `Expires` minus
-  `Date`. A response that failed its read isn't kept.
-- A copy is never fresh with `no-store`, `no-cache` (even for named headers) or a `*` in `Vary`, or if
-  a value that's needed is missing, unreadable or given twice differently. A `max-age` may be in
-  quotes. A quote that's never closed counts as `no-cache`, since it could hide one.
+- Each screen's first visit starts with an empty cache. If it gets a path twice, the last copy is kept,
+  and its headers alone say whether it's fresh. A response that failed its read isn't kept.
+- A copy isn't fresh if a value that's needed is missing, unreadable or given twice differently. A
+  `max-age` may be in quotes. `no-cache` counts even if it names headers, and so does a quote that's
+  never closed, since it could hide one. Other directives make no difference.
 - `repeat_after_s` and `once_per_path` can't be null, and `once_per_path` needs `for_each` even if
   it's `false`.
 - Requests that become ready because of the same arrival, or at the start, are sent in the order of
@@ -83,14 +80,12 @@
   it has other parts or another order. So a saving can be negative. A change that helps neither visit
   isn't listed. If a path changed between two requests of the first visit, the earlier part counts as
   changed.
-- A batched or embedded response is fresh only if all of its parts are, and the first visit had the
-  same paths in the same order, each of them a copy that's still fresh. Otherwise it's asked for, and
-  its fresh parts count as unchanged, at their first visit's sizes. Trimming a fresh response saves
-  nothing on the repeat.
-- `let … be cached` takes as fresh each of the read's repeat responses whose path the first visit got.
-  It isn't offered if one of those failed, or if it or the copy that was kept has `no-store`,
-  `no-cache` or `Vary: *`. A 304's own headers count. Nor is it offered if any of the read's paths had
-  two different unpacked bodies.
+- A batched or embedded response is only fresh if each copy that was in it on the first visit still is.
+  If it's asked for, its fresh parts count as unchanged, at their first visit's sizes, heads included.
+  Trimming a fresh response saves nothing on the repeat.
+- `let … be cached` is held back by a `no-store`, `no-cache` or `Vary: *` on the copy that was kept or
+  on the repeat's response, even a 304. A path was "seen to change" if two of its responses, for any
+  read and on either visit, didn't fail and had different unpacked bodies.
 - `ask once for each path of …` replays both visits from what was measured, with `once_per_path` set.
   If a path changed during the first visit, the phone then keeps the earlier copy, and may ask for
   something that the repeat didn't. That counts as unchanged, with its first visit's head. If neither

@@ -121,13 +121,23 @@ Proved:
 - At each step of the model, the responses that are arriving get equal shares of the link, and no
   more than `max_parallel` requests are open. The responses that begin and end within any period
   never hold more than the link can carry in it.
+- The repeat takes a path from the cache, and doesn't ask the server, just when the screen has a
+  `repeat_after_s` and its copy is fresh by the rule above. That copy is one that the first visit got
+  for that path. Reading the lifetime, the age and the directives from the headers is only tested, and
+  so is keeping the last copy of every path.
+- In the model, a cached response takes no slot, time or bytes of the link, and never arrives before
+  the values in its path. That it arrives no later is only tested.
+- Caching is never suggested without `repeat_after_s`, or for a read that asked for a path whose bodies
+  had two different digests, on either visit. Making the digests is only tested, and so are the other
+  reasons to leave it out, and that it's offered when there's none.
 - If a read on any described screen shows a field or puts it in its path, that field of that
   endpoint is never listed as unused or dropped for a saving, nor is one that holds it or is inside
   it. Naming the fields of a response is only tested, and so is finding all that are unused.
 - A screen never passes unless, on both visits, each required read made all of its requests (one, or
-  one for each value of its `for_each`), and none failed. If nothing is recorded as wrong with those
-  reads, it passes just when both modeled times are within their budgets. A run on a description
-  exits with 0 only if each of its screens was judged on the two visits just made to it, and passed.
+  one for each value of its `for_each`, or with `once_per_path` one for each path that those give), and
+  none failed. A fresh copy stands for a request. If nothing is recorded as wrong with those reads, it
+  passes just when both modeled times are within their budgets. A run on a description exits with 0
+  only if each of its screens was judged on the two visits just made to it, and passed.
 - A screen never passes if a required read that shows fields by name got an object that has members,
   and none that's shown or taken by a later read, in any request of either visit. That no other
   response is taken for such an error is only tested.
@@ -135,19 +145,20 @@ Proved:
   with a 2xx other than 206, or a 304 for something cached. Recording each reply with its own request
   is only tested, and so are noticing a response that's cut off or isn't JSON, and that a sound read
   isn't recorded as failed.
-- A response that comes whole is measured as its head and its body, even if it's an error. One whose
-  body is over the limit, or that the HTTP client says broke off or stalled, counts as no less than
-  the limit. So does JSON or gzip with no length that's found to stop short. Finding that is only
-  tested.
+- A response that comes whole is measured as its head and its body, even if it's an error, unless it
+  has no length and TLS wasn't closed. One whose body is over the limit, or that the HTTP client says
+  broke off or stalled, counts as no less than the limit. So does JSON or gzip with no length that's
+  found to stop short. Finding that is only tested.
 - The loading time is when the last required response arrives. Its chain runs from the screen's
   opening to that moment with no gap, and each of its requests follows the one that it waited for
   longest.
 - A joined response has the largest of its parts' heads, and all of their bodies if any has changed.
-  Trimming never makes a response larger, and a change is only listed if it saves time on a visit.
-  The size of each saving is only tested, as below.
-- A saving only counts a response as not modified if it got a 304, or if it's the same as the one that
-  it replaced once the saving's fields are cut from both. Cutting and comparing them, recording which
-  one it replaced, and noticing that a joined response has other parts, are only tested.
+  It's only cached if every part was. Trimming never makes a response larger, and a change is only
+  listed if it saves time on a visit. The size of each saving is only tested, as below.
+- A trim, a batch or an embedding only counts a response as not modified if it got a 304, was fresh, or
+  is the same as the one that it replaced once the saving's fields are cut from both. Cutting and
+  comparing them, recording which one it replaced, and noticing that a joined response has other
+  parts, are only tested.
 - Every request is a GET with no body.
 
 The proofs start from the description as it was parsed and end before the report is worded, so both
@@ -160,10 +171,13 @@ has an `{item}` in its path.
 Only tested:
 - The savings, against a server that really makes each change. On generated screens without gzip,
   every trim, batch and embedding comes true to the microsecond, and the last two also when a list
-  changes between the visits. So do trims when fields change, on a server that makes its ETags from
-  the body. On the demo's real server, with gzip, one trim, one batch and two embeddings come true to
-  within 3%. Trimmed sizes are also compared, to the byte, with generated JSON that's spaced, indented
-  or escaped. [NOTES.md](NOTES.md) has two cases where a saving is too low.
+  changes between the visits or some parts are fresh. So does letting a read be cached, and so do trims
+  when fields change, on a server that makes its ETags from the body. On the demo's real server, with
+  gzip, one trim, one batch and two embeddings come true to within 3%, and caching to a millisecond.
+  Trimmed sizes are also compared, to the byte, with generated JSON that's spaced, indented or escaped.
+  [NOTES.md](NOTES.md) has two cases where a saving is too low.
+- The saving of asking once, against really setting `once_per_path`, on generated servers whose
+  responses change within and between the visits.
 - That the listed fields are the costliest, and that `for_each` finds what an app's loops would.
 - That nothing in the model waits without cause, against a plain simulation.
 - That messages name nothing from the code. Stet's runtime may add its own line on standard error when

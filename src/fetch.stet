@@ -79,7 +79,9 @@ pub fn get_again(server: web.Client, path: Str, cached: Frozen<Content>?, wait: 
 
   // A response comes from the cache just when the server allowed it to be kept that long.
   claim result.is_from_cache == may_reuse(cached, wait)
-  claim if result.is_from_cache { web.Client.send never called }
+  claim if result.is_from_cache {
+    identical(result.content(), cached) and web.Client.send never called
+  }
 
   from_cache(cached, wait) else get(server, path, cached)
 }

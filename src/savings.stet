@@ -103,7 +103,9 @@ pub fn Study.savings(self, screens: [Screen], max_fields: Positive) -> Savings {
 
   // Caching is never suggested for a read whose response was seen to change.
   claim every one in result.suggestions {
-    if one.change is :cache(position) { not was_seen_to_change(@first, @repeat, position) }
+    if one.change is :cache(position) {
+      @screen.repeat_after_s is not none and not was_seen_to_change(@first, @repeat, position)
+    }
   }
 
   var fields = List<UnusedField>(), unlisted: Size = 0, droppable = List<Set<Field>>()
