@@ -306,6 +306,8 @@ fn Study.fresh_paths(self, joined: Joined) -> Set<List<Text>> {
 // Returns the paths in each of the first visit's responses. The repeat only checks a path's last
 // copy, so a response that has a different one is left out.
 fn Study.cached_paths(self, joined: Joined, remedies: [Remedy]) -> Set<List<Text>> {
+  proved require @has_true_visits() and can_apply(@screen, remedies)
+
   cache = @first.cache()
   var paths = paths_by_carrier(@first, joined)
   for index, request in @first.requests {
