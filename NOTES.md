@@ -1,9 +1,14 @@
 # Notes
 
 ## Open questions about the spec
-- **Should `let … be cached` be held back by a change outside the repeat?** The ticket's list only
-  looks at the repeat's responses, but caching is never to be suggested for a read that was "seen to
-  change". So it's also left out if one of the read's paths had two bodies within one visit.
+- **Should a link to another server, such as a CDN, be followed?** A browser would, but rule 6 says
+  that only the server that I named is asked. So it fails its read. A link to the same scheme, host
+  and port is followed, with the headers and the token, even outside the path of `--server`.
+- **Which endpoint does a link read?** Rule 3 needs to know, and the description doesn't say. It's
+  taken to read each path that it led to, as if that were described, so links to `/payees/1` and
+  `/payees/2` from two reads are two endpoints. If the read made no request, or lacked a link that it
+  needed, the fields that it shows by name or feeds on count as used at every endpoint. Showing the
+  whole response doesn't, or one missing picture would hide every unused field.
 
 ## Rules that must always hold
 1. No request starts before the values that it needs have arrived.
@@ -19,11 +24,14 @@
 10. A response never comes from the cache unless the server allowed it to be kept that long.
 11. A cached response takes none of the link, and never arrives before the values in its path.
 12. Caching is never suggested for a read whose response was seen to change.
+13. A link is never asked for before the response that holds it has arrived.
+14. A read by link takes the same time as one that describes the same path from the same response.
 
 ## Other rules
 - The server's own time doesn't count, so a budget passes or fails the same way on every run.
 - Every screen has a say in what's unused. A field is unused only if no read of its endpoint, on any
-  described screen, shows it or feeds on it.
+  described screen, shows it or feeds on it. So no screen is reported until all that have links have
+  been visited.
 - A read is required unless it's marked `optional`. A screen has loaded when its required reads have
   arrived, though optional ones compete with them for the link.
 - Each screen's first visit starts with an empty cache. If it gets a path twice, the last copy is kept,
@@ -56,10 +64,18 @@
   or gzip that's wrong before its end. So a cut-off picture with no length passes. By https it fails,
   and takes none, unless TLS was closed properly.
 - A required read can't need an optional one, and every screen needs a required read.
-- A value in a path has to be a string, a number or a boolean, and is percent-encoded, so a link in
-  a response can't be followed. A read fails if its value is missing or null, or would leave the
-  described path, as `..`, `%2e%2e` or an empty value before the `?` would. A described path that has
-  `%252e%252e` or `%00` in it fails with the same words.
+- A value that's part of a path has to be a string, a number or a boolean, and is percent-encoded. A
+  read fails if its value is missing or null, or would leave the described path, as `..`, `%2e%2e` or
+  an empty value before the `?` would. A described path that has `%252e%252e` or `%00` in it fails
+  with the same words.
+- A path that's one value and nothing else is a link. As in a browser, `//host/a` names a host, `.` and
+  `..` are resolved, a backslash before the query is a slash, and `"`, `<` and `>` are percent-encoded.
+  So are a backslash in the query and a space at the end. The query of `--server` isn't added.
+- A link can't be followed if it has a user name or a control character, or if its path begins with
+  `//` or hides a `..` or a zero byte in escapes.
+- A link goes by the path that would describe the same request, so with a `--server` that ends in
+  `/v1`, `/v1/a.png` is `/a.png`. If no path would, it goes by its whole address. Links whose
+  percent-escapes differ are different paths.
 - `for_each` skips nulls, and items that lack a member which others in that response have. An empty
   list makes no requests. A response that lacks the field altogether fails the read, and so does one
   in which any item has another shape, such as an object in place of a list.
@@ -85,7 +101,7 @@
   Trimming a fresh response saves nothing on the repeat.
 - `let … be cached` is held back by a `no-store`, `no-cache` or `Vary: *` on the copy that was kept or
   on the repeat's response, even a 304. A path was "seen to change" if two of its responses, for any
-  read and on either visit, didn't fail and had different unpacked bodies.
+  read and on either visit, didn't fail and had different unpacked bodies, even within one visit.
 - `ask once for each path of …` replays both visits from what was measured, with `once_per_path` set.
   If a path changed during the first visit, the phone then keeps the earlier copy, and may ask for
   something that the repeat didn't. That counts as unchanged, with its first visit's head. If neither
