@@ -1,0 +1,59 @@
+// Works out where a link in a response leads.
+import url
+import web
+
+// `path` is the one that a description would give for the same request. If none would, as for a
+// link outside the path of --server, it's the whole address. So each request has just one name.
+pub type Lead = path(Text) | not_a_link | other_server | unsendable
+
+const as_written = ascii_set_where(c => c > ' ' and c < 127 and not "\"<>\\".has(c))
+
+// `site` is where the response that holds the link came from.
+pub fn lead(site: web.Site, link: Str) -> Lead {
+  if not ["/", "http://", "https://"].any(start => link.lower_ascii().starts_with(start)) {
+    return :not_a_link
+  }
+
+  wanted = link.cut('#').0
+  if wanted.bytes.any(byte => byte < ' ' or byte == 127) { return :unsendable }
+
+  // A browser takes a backslash before the query for a slash.
+  query_at = wanted.find_or_end('?')
+  encoded = (wanted[..query_at].replace("\\", "/") + wanted[query_at..]).percent_encode(as_written)
+  home = home_of(site)
+  resolved = url.resolve_as_written(home, encoded) else return :unsendable
+  parts = Url.raw_parts(resolved) else return :unsendable
+  own = Url.raw_parts(home) else panic("a site has an address")
+  if origin_of(parts) != origin_of(own) { return :other_server }
+
+  target = parts.target()
+  if parts.userinfo is not none or not can_send(target) { return :unsendable }
+
+  address = "{own.scheme else panic("a site has a scheme")}://{own.host_and_port}{target}"
+  :path(described_path(site, address) else address)
+}
+
+fn home_of(site: web.Site) -> Text { site.address_of("/") else panic("any site has this path") }
+
+fn origin_of(parts: UrlParts) -> (Text?, Text?, Int) {
+  scheme = parts.scheme?.lower_ascii()
+  (scheme, parts.host?.lower_ascii(), parts.port else if scheme == "https" { 443 } else { 80 })
+}
+
+// The client refuses a path that a server could decode into another, but only as it's being sent.
+// `path_safe` changes the same parts, and those that begin with ~~, which are harmless.
+fn can_send(target: Str) -> Bool {
+  Url.inside("/", target) is not none
+    and target.cut('?').0
+      .replace("~", "-")
+      .split('/')
+      .all(part => { part.is_empty() or web.path_safe(part) == part })
+}
+
+// The client adds the site's own path and query to a path, so this checks that it gives `address`.
+fn described_path(site: web.Site, address: Str) -> Text? {
+  below = Str(try site.path_to(address))
+  path = "/" + below.trim_prefix("/")
+  sent = site.address_for(try Url.inside("/", path)) catch _ { return none }
+  if Str(sent) == address { path } else { none }
+}
