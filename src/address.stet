@@ -57,3 +57,13 @@ fn described_path(site: web.Site, address: Str) -> Text? {
   sent = site.address_for(try Url.inside("/", path)) catch _ { return none }
   if Str(sent) == address { path } else { none }
 }
+
+// Returns the path and query of a whole address, or none if it's at another server.
+pub fn target_at(site: web.Site, address: Str) -> Text? {
+  parts = try Url.raw_parts(address)
+  if origin_of(parts) == origin_of(try Url.raw_parts(home_of(site))) {
+    parts.target()
+  } else {
+    none
+  }
+}

@@ -1,6 +1,7 @@
-fn lead_from(server: Url, link: Str) -> Lead {
-  lead(web.site(server) catch _ { panic("it's an address") }, link)
-}
+import ./fetch
+import ./samples { server_at }
+
+fn lead_from(server: Url, link: Str) -> Lead { lead(server_at(server).client.site, link) }
 
 fn lead_of(link: Str) -> Lead { lead_from("https://api.example", link) }
 
@@ -69,4 +70,51 @@ test "a link goes by the path that would describe it, or else by its whole addre
     ("http://a.example/v1?key=1", "/v1/7.png", "http://a.example/v1/7.png"),
   )
   expect lead_from(server, link) == :path(path)
+}
+
+table Scrap | text: Str {
+  slash     | "/"
+  backslash | "\\"
+  base      | "/v1"
+  host      | "api.example"
+  at        | "@"
+  dot       | "."
+  dots      | ".."
+  query     | "?"
+  key       | "key=1"
+  ampersand | "&"
+  fragment  | "#"
+  semicolon | ";"
+  space     | " "
+  tildes    | "~~"
+  percent   | "%"
+  twice     | "%25"
+  hex_dot   | "2e"
+  hex_slash | "2F"
+  hex_hash  | "23"
+  hex_zero  | "00"
+  overlong  | "c0"
+}
+
+type Scraps = List<Scrap> where it.size <= 7
+
+// Returns the addresses that following the link asks for.
+fn asked_for(server: Url, link: Str) -> List<Text> {
+  :path(path) = lead_from(server, link) else return []
+  var http = web.FakeHttp {}
+  with web.Http = edit http { _ = fetch.get(server_at(server), path, none) }
+  expect http.sent.size == 1
+  http.sent.map(sent => sent.url)
+}
+
+test "a link that's followed is sent to the server, whatever path and query --server has" (
+  scraps: Scraps,
+  rest: Text,
+) {
+  link = each("/", "https://") + scraps.map(scrap => scrap.text).join("") + each("", rest[..])
+  asked = asked_for("https://api.example", link)
+  expect asked.all(address => address.starts_with("https://api.example/") and not address.has('#'))
+  expect asked_for("https://api.example/v1", link) == asked
+  expect asked_for("https://api.example/v1/?key=1", link) == asked
+  expect asked_for("https://api.example?key=1", link) == asked
 }

@@ -3,11 +3,15 @@ import gzip
 import json
 import sha256
 import web
+import ./address
 import ./freshness { Seconds, Terms }
 
 // This is the HTTP client's usual limit.
 pub const max_body_mib = 16
 const max_body_bytes = max_body_mib << 20
+
+// `client` is at --server. `origin` is its scheme, host and port, for links outside its path.
+pub data Server { client: web.Client, origin: web.Site }
 
 // What the app has after a successful read. `wire_bytes` is the body's size as it was sent, and
 // `conditions` has the headers that ask whether it has changed.
@@ -74,8 +78,8 @@ spec fn may_reuse(cached: Frozen<Content>?, wait: Seconds?) -> Bool {
 }
 
 // Reads a path again, `wait` seconds after `cached` came.
-pub fn get_again(server: web.Client, path: Str, cached: Frozen<Content>?, wait: Seconds?) -> Reply {
-  proved require server.retry is none
+pub fn get_again(server: Server, path: Str, cached: Frozen<Content>?, wait: Seconds?) -> Reply {
+  proved require server.client.retry is none
 
   // A response comes from the cache just when the server allowed it to be kept that long.
   claim result.is_from_cache == may_reuse(cached, wait)
@@ -86,9 +90,10 @@ pub fn get_again(server: web.Client, path: Str, cached: Frozen<Content>?, wait: 
   from_cache(cached, wait) else get(server, path, cached)
 }
 
-// The read is conditional if there's a `cached` response that can be checked.
-pub fn get(server: web.Client, path: Str, cached: Frozen<Content>?) -> Reply {
-  proved require server.retry is none
+// The read is conditional if there's a `cached` response that can be checked. `path` is below
+// --server, or is a whole address at its origin.
+pub fn get(server: Server, path: Str, cached: Frozen<Content>?) -> Reply {
+  proved require server.client.retry is none
 
   // A read only succeeds if the server answers it with a 2xx that isn't for just a range, or with a
   // 304 for what's cached.
@@ -123,7 +128,14 @@ pub fn get(server: web.Client, path: Str, cached: Frozen<Content>?) -> Reply {
   claim web.Client.send.calls.size <= 1
   claim not result.is_from_cache
 
-  url = Url.inside("/", path) else return failure(leads_outside)
+  (site, target): (web.Site, Text) = if path.starts_with("/") {
+    (server.client.site, path)
+  } else {
+    (server.origin, address.target_at(server.origin, path) else return failure(leads_outside))
+  }
+
+  url = Url.inside("/", target) else return failure(leads_outside)
+  client = web.Client { ..server.client, site }
 
   // The client isn't asked to decompress, since the size on the wire would be lost.
   var headers: List<(Str, Str)> = [("accept-encoding", "gzip")]
@@ -133,7 +145,7 @@ pub fn get(server: web.Client, path: Str, cached: Frozen<Content>?) -> Reply {
 
   // A body with no length is wanted however it ends, to see whether it stops short.
   sent =
-    server.send(url, web.Request { headers, max_body: max_body_bytes, allow_close_delimited: true })
+    client.send(url, web.Request { headers, max_body: max_body_bytes, allow_close_delimited: true })
   match sent {
     :response(response) if response.maybe_truncated and stops_short(response) =>
       failure_of_unknown_size(why_short(response))

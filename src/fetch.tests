@@ -1,12 +1,12 @@
 import net
 import tls
-import ./samples { Shape, names_code }
+import ./samples { Shape, names_code, server_at }
 
 with web.Http = web.FakeHttp {}
 
 fn get_answered(take answer: web.SendResult, cached: Frozen<Content>? = none) -> Reply {
   web.Http.replies.push(answer)
-  get(web.Client { site: web.site("https://api.example/v1") }, "/me?x=1", cached)
+  get(server_at("https://api.example/v1"), "/me?x=1", cached)
 }
 
 fn answer_gzipped(take body: List<u8>, encoding: Str = "gzip") -> web.SendResult {
@@ -22,6 +22,16 @@ test "a read is a GET below the server's address" {
   expect reply.body_bytes == 9 and reply.content()?.document?.json() == `{"id":7}`
   expect web.Http.sent.map(sent => "{sent.method} {sent.url}")
     == ["GET https://api.example/v1/me?x=1"]
+}
+
+test "a whole address is asked for as it is, and only at the server's origin" {
+  server = server_at("https://api.example/v1?key=1")
+  for path in ["https://api.example/a?b", "https://cdn.example/a", "http://api.example/a", "/a"] {
+    _ = get(server, path, none)
+  }
+
+  expect web.Http.sent.map(sent => sent.url)
+    == ["https://api.example/a?b", "https://api.example/v1/a?key=1"]
 }
 
 test "a compressed response is measured as it was sent, and read as it was meant" {
@@ -188,7 +198,7 @@ test "what isn't JSON needs no length" {
 }
 
 test "a path that climbs isn't sent" {
-  server = web.Client { site: web.site("https://api.example/v1") }
+  server = server_at("https://api.example/v1")
   expect get(server, each("/a/../b", "/a/..%2Fb", "//b"), none).outcome is :failed(_)
   expect web.Http.sent.is_empty()
 }
@@ -244,8 +254,7 @@ test "whatever a value is, it's either sent or said to lead outside the path" (
   scraps: List<Scrap>,
 ) {
   value = scraps.first_items(4).map(scrap => scrap.text).join("")
-  reply =
-    get(web.Client { site: web.site("https://api.example") }, "/c/{value.percent_encode()}", none)
+  reply = get(server_at("https://api.example"), "/c/{value.percent_encode()}", none)
   expect reply.outcome is :failed(reason)
     and reason
       == if web.Http.sent.is_empty() {

@@ -10,6 +10,7 @@ import system
 import web
 import ./budget
 import ./description
+import ./fetch { Server }
 import ./link { Positive }
 import ./report
 import ./savings { Study }
@@ -38,25 +39,25 @@ type Timeout = Duration where it > 0s, "must be more than 0s"
 
 type Failure = cannot_start(Text) | output_lost(Text)
 
-fn connect(options: Options, take headers: List<(Text, Text)>) -> web.Client {
+fn connect(options: Options, take headers: List<(Text, Text)>) -> Server {
   url = settings.parse_url(options.server.setting())
     else fail Failure.cannot_start("--server has to be an http:// or https:// address")
-  site = web.site(url) catch _ {
+  (site, origin) = (web.site(url), web.origin_site(url)) catch _ {
     fail Failure.cannot_start(
       "--server can't have a user name, an invalid port, or . or .. in its path"
     )
   }
 
-  var server = web.Client { site, timeout: options.timeout, headers }
+  var api = web.Client { site, timeout: options.timeout, headers }
   if settings.has("SCREENS_TOKEN") {
-    server.auth = web.bearer_from_env("SCREENS_TOKEN", url) catch _ {
+    api.auth = web.bearer_from_env("SCREENS_TOKEN", url) catch _ {
       fail Failure.cannot_start(
         "SCREENS_TOKEN has to hold just a token, and is only sent by https or to this machine"
       )
     }
   }
 
-  server
+  Server { client: api, origin }
 }
 
 fn print(text: Str) {

@@ -3,7 +3,7 @@ import codec
 import sha256
 import web
 import ./description
-import ./fetch { Content, Reply }
+import ./fetch { Content, Reply, Server }
 import ./field { Field, Step }
 import ./screen { Screen }
 import ./visit { Visit }
@@ -12,6 +12,11 @@ pub fn screen_of(reads: [Str]) -> Screen {
   source = `{"screens": [{"name": "home", "budget_ms": 900, "reads": [` + reads.join(",") + "]}]}"
   parsed = description.parse(source) catch e { panic("{e.message}") }
   parsed.screens[0]
+}
+
+pub fn server_at(url: Url) -> Server {
+  (site, origin) = (web.site(url), web.origin_site(url)) catch _ { panic("it's an address") }
+  Server { client: web.Client { site }, origin }
 }
 
 // Visits a server that has these bodies at these paths. Its headers take 10 bytes.
@@ -69,7 +74,7 @@ pub fn visits_to(screen: Screen, serve: fn(Str, Bool) -> Resource) -> (Visit, Vi
 fn ask(screen: Screen, path: Str, cached: Frozen<Content>?, resource: Resource) -> Reply {
   tag = cached?.conditions.first()?.1
   with web.Http = web.FakeHttp { replies: [resource.answer(tag)] } {
-    server = web.Client { site: web.site("https://api.example") }
+    server = server_at("https://api.example")
     fetch.get_again(server, path, cached, screen.repeat_after_s)
   }
 }

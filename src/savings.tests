@@ -7,7 +7,8 @@ import ./budget
 import ./fetch { Content, Reply }
 import ./freshness { Terms }
 import ./samples {
-  Move, Resource, Shape, path_of, reply_of, screen_of, values_at, visit_of, visits_to, without,
+  Move, Resource, Shape, path_of, reply_of, screen_of, server_at, values_at, visit_of, visits_to,
+  without,
 }
 import ./visit
 
@@ -494,7 +495,7 @@ fn get_hashed(path: Str, body: Str, earlier: Visit) -> Reply {
   is_same = cached is some(content) and content.conditions.has(("if-none-match", tag))
   answer = web.reply(if is_same { 304 } else { 200 }, body, [("etag", tag)])
   with web.Http = web.FakeHttp { replies: [answer] } {
-    fetch.get(web.Client { site: web.site("https://api.example") }, path, cached)
+    fetch.get(server_at("https://api.example"), path, cached)
   }
 }
 

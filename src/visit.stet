@@ -5,7 +5,7 @@ part visit_rules
 import json
 import tasks
 import web
-import ./fetch { Content, Reply }
+import ./fetch { Content, Reply, Server }
 import ./field { Field }
 import ./screen { Input, Piece, Read, Screen, feeds, takes_from }
 
@@ -25,8 +25,8 @@ data NoValue { reason: Text }
 const max_real_requests = 4
 
 // Opens the screen with an empty cache, and then again with what the first visit kept.
-pub fn first_and_repeat(server: web.Client, screen: Screen) -> (Visit, Visit) {
-  proved require server.retry is none
+pub fn first_and_repeat(server: Server, screen: Screen) -> (Visit, Visit) {
+  proved require server.client.retry is none
 
   claim is_visit_of(screen, result.0) and is_visit_of(screen, result.1)
 

@@ -1,4 +1,6 @@
-import ./samples { Move, Resource, Shape, path_of, reply_of, screen_of, visit_of, visits_to }
+import ./samples {
+  Move, Resource, Shape, path_of, reply_of, screen_of, server_at, visit_of, visits_to,
+}
 
 const me = `{"name": "me", "path": "/me"}`
 const cards = `{"name": "cards", "for_each": "me.cards[]", "path": "/c/{item.id}?in={me.region}"}`
@@ -191,7 +193,7 @@ test "a repeat visit follows the values that it gets, and only checks what it ha
     `{"name": "bank", "path": "/b/{card.id}"}`,
   ])
   with web.Http = edit http {
-    (_, repeat) = first_and_repeat(web.Client { site: web.site("https://api.example") }, home)
+    (_, repeat) = first_and_repeat(server_at("https://api.example"), home)
     expect outline(repeat) == ["/me []", "/c/1 [0]", "/b/2 [1]"]
   }
 
@@ -213,7 +215,7 @@ test "a repeat doesn't ask for a path whose last copy is fresh, and follows its 
   reads = [me, `{"name": "a", "path": "/c/{me.id}"}`, `{"name": "b", "path": "/c/1"}`]
   home = Screen { ..screen_of(reads), repeat_after_s: wait }
   with web.Http = edit http {
-    (first, repeat) = first_and_repeat(web.Client { site: web.site("https://api.example") }, home)
+    (first, repeat) = first_and_repeat(server_at("https://api.example"), home)
     expect outline(repeat) == ["/me []", "/c/1 [0]", "/c/1 []"]
     expect not first.requests.any(request => request.reply.is_from_cache)
     expect repeat.requests.count(request => not request.reply.is_from_cache) == asked
