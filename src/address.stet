@@ -29,8 +29,8 @@ pub fn lead(site: web.Site, link: Str) -> Lead {
   target = parts.target()
   if parts.userinfo is not none or not can_send(target) { return :unsendable }
 
-  address = "{own.scheme else panic("a site has a scheme")}://{own.host_and_port}{target}"
-  :path(described_path(site, address) else address)
+  scheme = own.scheme else panic("a site has a scheme")
+  :path(described_path(site, own.path, target) else "{scheme}://{own.host_and_port}{target}")
 }
 
 fn home_of(site: web.Site) -> Text { site.address_of("/") else panic("any site has this path") }
@@ -50,12 +50,15 @@ fn can_send(target: Str) -> Bool {
       .all(part => { part.is_empty() or web.path_safe(part) == part })
 }
 
-// The client adds the site's own path and query to a path, so this checks that it gives `address`.
-fn described_path(site: web.Site, address: Str) -> Text? {
-  below = Str(try site.path_to(address))
-  path = "/" + below.trim_prefix("/")
-  sent = site.address_for(try Url.inside("/", path)) catch _ { return none }
-  if Str(sent) == address { path } else { none }
+// Returns the path that asks for just this target, once the client has added the site's own path
+// and query to it.
+fn described_path(site: web.Site, base: Str, target: Str) -> Text? {
+  below = "/" + (try target.strip_prefix(base.trim_suffix("/"))).trim_prefix("/")
+  query = "?{site.own_query()}"
+  [below, below.replace("{query}&", "?"), Text(below.trim_suffix(query))].first_where(path => {
+    sent = site.address_for(path) catch _ { return false }
+    target_at(site, Str(sent)) == target
+  })
 }
 
 // Returns the path and query of a whole address, or none if it's at another server.

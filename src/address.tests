@@ -66,6 +66,7 @@ test "a link goes by the path that would describe it, or else by its whole addre
     ("http://a.example/v1", "/7.png", "http://a.example/7.png"),
     ("http://a.example/v1", "//A.example:80/v1/../7.png", "http://a.example/7.png"),
     ("http://a.example/v1", "/v12/7.png", "http://a.example/v12/7.png"),
+    ("http://a.example/v1", "/v1//7.png", "http://a.example/v1//7.png"),
     ("http://a.example/v1", "/v1/", "http://a.example/v1/"),
     ("http://a.example/v1?key=1", "/v1/7.png", "http://a.example/v1/7.png"),
   )
@@ -111,7 +112,8 @@ test "a link that's followed is sent to the server, whatever path and query --se
   scraps: Scraps,
   rest: Text,
 ) {
-  link = each("/", "https://") + scraps.map(scrap => scrap.text).join("") + each("", rest[..])
+  link =
+    each("/", "/v1", "https://") + scraps.map(scrap => scrap.text).join("") + each("", rest[..])
   asked = asked_for("https://api.example", link)
   expect asked.all(address => address.starts_with("https://api.example/") and not address.has('#'))
   expect asked_for("https://api.example/v1", link) == asked

@@ -19,13 +19,13 @@ pub fn visits_if_set(
 
   var changed = copy screen
   changed.reads[position].is_once_per_path = true
-  new_first = visit.follow(changed, (reader, paths) => {
+  new_first = visit.follow(first.site, changed, (reader, paths) => {
     replies_to(first, reader, paths).map(reply => reply else panic("it only makes fewer requests"))
   })
 
   (cache, downloads, latest) = (new_first.cache(), first.downloads(), latest_replies(first, repeat))
   var is_measured = true
-  new_repeat = visit.follow(changed, (reader, paths) => {
+  new_repeat = visit.follow(first.site, changed, (reader, paths) => {
     measured = replies_to(repeat, reader, paths)
     List.filled_by(paths.size, at => {
       path = paths[at]

@@ -135,6 +135,7 @@ fn parse_read(given: ReadJson, earlier: [Read]) -> Read {
   parsed = Read {
     name: given.name,
     path,
+    is_link: path is [:value(_) | :of_item(_)],
     for_each,
     is_once_per_path: unless_null("once_per_path", given.once_per_path) else false,
     shows,
@@ -199,6 +200,8 @@ fn parse_path(path: Str, earlier: [Read]) -> List<Piece> {
     rest = next
   }
 
+  // One value and nothing else is a link, which says for itself where it starts.
+  if pieces is [:text(""), value, :text("")] { return [value] }
   if Url.inside("/", sample) is none {
     fail mistake("its path has to start with one /, and can't have . or .. as a part")
   }

@@ -36,7 +36,10 @@ table Flaw       | members: Str                           | complaint: Str {
   fragment       | `"path": "/a#b"`                       | "its path has a character"
   other_host     | `"path": "//evil.example/a"`           | "its path has to start with one /"
   whole_url      | `"path": "http://evil.example/"`       | "its path has to start with one /"
-  value_first    | `"path": "{me.link}"`                  | "its path has to start with one /"
+  value_first    | `"path": "{me.link}?size=2"`           | "its path has to start with one /"
+  two_values     | `"path": "{me.link}{me.id}"`           | "its path has to start with one /"
+  many_links     | `"path": "{me.photos[]}"`              | `{me.photos[]} stands for several values, so go through them with for_each`
+  optional_link  | `"path": "{ads.link}"`                 | "it's required, so it can't need the optional read ads"
   climbs         | `"path": "/a/../b"`                    | "its path has to start with one /"
   bad_field      | `"path": "/a", "shows": ["a..b"]`      | "a..b isn't a field"
 }

@@ -597,3 +597,103 @@ test "a bad repeat_after_s or once_per_path exits with 2, and is named" {
     expect run.exit_code == 2 and run.stdout == "" and run.stderr.contains(key)
   })
 }
+
+const photo = `{"name": "photo", "path": "{me.photo}"}`
+
+fn publish_photo(value: Str, base: Str = "") {
+  publish("{base}/me", page("\{\"photo\": {value}}", 100, ""))
+  publish("{base}/photos/7.png", page("GIF89a", 100, ""))
+}
+
+fn paths_seen() -> List<Text> {
+  Peers.seen.map(request => "/" + request.route[1..].join("/"))
+}
+
+test "a link is timed, and can be embedded" {
+  with_tool(arguments => {
+    base = each("", "/v1")
+    publish_photo("\"{base}/photos/7.png?size=2&sig=a%2Fb#top\"", base)
+    rows = slow_report("{arguments}{base}", [me, photo])
+    expect rows.has("First visit: 800 ms, 2 requests, 600 bytes")
+    expect rows.has("photo /photos/7.png?size=2&sig=a%2Fb 300 0 ms 100 ms 300 ms")
+    expect rows.has("home 800 ms 600 ms pass") and rows.has("embed photo in me 300 ms 300 ms")
+    expect paths_seen()[..2] == ["{base}/me", "{base}/photos/7.png"]
+  })
+}
+
+test "a link outside the path of --server isn't taken for the path below it" {
+  with_tool(arguments => {
+    publish_photo(`"/photos/7.png"`, "/v1")
+    publish("/photos/7.png", page("GIF87a", 100, "Cache-Control: max-age=61"))
+    below = `{"name": "below", "path": "/photos/7.png"}`
+    _ = slow_report("SCREENS_TOKEN=placeholder {arguments}/v1", [me, below, photo], 60)
+    expect paths_seen()
+      == ["/v1/me", "/v1/photos/7.png", "/photos/7.png", "/v1/me", "/v1/photos/7.png"]
+    expect Peers.seen.all(request => request.header("authorization") == "Bearer placeholder")
+  })
+}
+
+test "a value that isn't a link to the server fails its read, with no request" {
+  with_tool(arguments => {
+    publish_photo(
+      each(
+        "7",
+        `""`,
+        `"photos/7.png"`,
+        `"data:image/png;base64,AAAA"`,
+        "\"{peer_address("cdn")}/photos/7.png\"",
+      )
+    )
+    run = run_reads(arguments, [me, photo])
+    expect run.exit_code == 1
+    expect run.stdout.contains("  Required read photo failed: the photo of /me ")
+
+    rows = slow_report(arguments, [me, photo.replace(`"path"`, `"optional": true, "path"`)])
+    expect rows.has("First visit: 400 ms, 1 request, 300 bytes")
+    expect paths_seen() == List.filled(4, Text("/me"))
+  })
+}
+
+test "a link's read fails with the read that holds the link" {
+  with_tool(_ => {
+    run = run_reads("app.json --server http://127.0.0.1:9", [me, photo])
+    expect run.exit_code == 1
+      and run.stdout.contains(
+        "  Required read me failed: GET /me: not sent, because the connection failed: connection refused\n"
+          + "  Required read photo failed: it needs me, which failed\n\n0 of 1 screen passed\n"
+      )
+  })
+}
+
+const payee_list = `{"name": "payees", "path": "/payees", "shows": ["items[].name"]}`
+const logo_links = `{"name": "logos", "for_each": "payees.items[].logo", "path": "{item}"}`
+
+fn publish_logos(lines: Str = "") {
+  links: List<Text> = [
+    `"/logos/1.png"`,
+    "\"{peer_address("bank")}/logos/1.png\"",
+    `"/logos/2.png"`,
+    "null",
+  ]
+  items = List.filled_by(4, id => "\{\"id\":{id},\"name\":\"A\",\"logo\":{links[id]}}")
+  publish("/payees", page("\{\"items\":[{items.join(",")}]}", 300, ""))
+  for id in 1..=2 { publish("/logos/{id}.png", page("GIF89a", 100, lines)) }
+}
+
+test "asking once and the cache go by where a link leads, however it's written" {
+  with_tool(arguments => {
+    publish_logos()
+    rows = slow_report(arguments, [payee_list, logo_links])
+    expect rows.has("First visit: 1,700 ms, 4 requests, 1,400 bytes")
+    expect rows.has("home 1,700 ms 1,100 ms pass")
+    expect rows.has("ask once for each path of logos 400 ms 300 ms")
+
+    once = logo_links.replace(`"path"`, `"once_per_path": true, "path"`)
+    expect slow_report(arguments, [payee_list, once])
+      .has("First visit: 1,300 ms, 3 requests, 1,100 bytes")
+
+    publish_logos("Cache-Control: max-age=86400")
+    expect slow_report(arguments, [payee_list, logo_links], 60)
+      .has("Repeat visit: 300 ms, 1 request (1 not modified), 3 from the cache, 200 bytes")
+  })
+}

@@ -1,6 +1,6 @@
 import ./budget
 import ./fetch { Reply }
-import ./samples { Resource, reply_of, screen_of, visit_of, visits_to }
+import ./samples { Resource, api, reply_of, screen_of, visit_of, visits_to }
 
 // The numbers of milliseconds in this line, in order.
 fn times_in(row: Str) -> List<Int> {
@@ -56,7 +56,7 @@ test "an optional read's line ends with what it's counted as, whichever request 
     `{"name": "cards", "for_each": "ids[]", "path": "/c/{item}", ` + "\"optional\": {is_optional}}",
   ])
   missing = visit_of(home, [("/ids", "[1,2]")])
-  cut = visit.perform(home, path => if path == "/ids" {
+  cut = visit.perform(api, home, path => if path == "/ids" {
     reply_of("[1,2]")
   } else {
     Reply { is_counted_as_limit: path == broken, outcome: :failed("why") }

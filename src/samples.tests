@@ -14,6 +14,8 @@ pub fn screen_of(reads: [Str]) -> Screen {
   parsed.screens[0]
 }
 
+pub const api = web.site("https://api.example")
+
 pub fn server_at(url: Url) -> Server {
   (site, origin) = (web.site(url), web.origin_site(url)) catch _ { panic("it's an address") }
   Server { client: web.Client { site }, origin }
@@ -21,7 +23,7 @@ pub fn server_at(url: Url) -> Server {
 
 // Visits a server that has these bodies at these paths. Its headers take 10 bytes.
 pub fn visit_of(screen: Screen, bodies: [(Str, Str)]) -> Visit {
-  visit.perform(screen, path => {
+  visit.perform(api, screen, path => {
     (_, body) = bodies.first_where(entry => entry.0 == path)
       else return Reply { head_bytes: 10, outcome: :failed("status 404") }
     reply_of(body)
@@ -59,12 +61,12 @@ pub fn Resource.answer(self, if_none_match: Str?) -> web.SendResult {
 // Makes both visits to a server, a request at a time. `serve` is given each path, and whether it's
 // the repeat.
 pub fn visits_to(screen: Screen, serve: fn(Str, Bool) -> Resource) -> (Visit, Visit) {
-  first = visit.follow(screen, (_, paths) => {
+  first = visit.follow(api, screen, (_, paths) => {
     paths.map(path => ask(screen, path, none, serve(path, false)))
   })
 
   cache = first.cache()
-  repeat = visit.follow(screen, (_, paths) => {
+  repeat = visit.follow(api, screen, (_, paths) => {
     paths.map(path => ask(screen, path, cache.get(path), serve(path, true)))
   })
 

@@ -7,8 +7,8 @@ import ./budget
 import ./fetch { Content, Reply }
 import ./freshness { Terms }
 import ./samples {
-  Move, Resource, Shape, path_of, reply_of, screen_of, server_at, values_at, visit_of, visits_to,
-  without,
+  Move, Resource, Shape, api, path_of, reply_of, screen_of, server_at, values_at, visit_of,
+  visits_to, without,
 }
 import ./visit
 
@@ -79,7 +79,7 @@ fn gzipped_savings(values: [Text], max_fields: Positive) -> Savings {
   wire_bytes = gzip.compress(body).size
   content = Content { wire_bytes, is_gzipped: true, document: fetch.parse_json(body) }
   home = screen_of([`{"name": "me", "path": "/me", "shows": []}`])
-  first = visit.perform(home, _ => {
+  first = visit.perform(api, home, _ => {
     Reply { body_bytes: wire_bytes, outcome: :downloaded(Frozen.of(content)) }
   })
 
@@ -114,8 +114,8 @@ test "fields are picked by both savings together, and ordered by the first" {
   home = screen_of([`{"name": "me", "path": "/me", "shows": []}`])
   (earlier, later) =
     (`{"at":1,"large":"0123456789","small":"0"}`, `{"at":2,"large":"0123456789","small":"0"}`)
-  first = visit.perform(home, path => get_hashed(path, earlier, Visit {}))
-  repeat = visit.perform(home, path => get_hashed(path, later, first))
+  first = visit.perform(api, home, path => get_hashed(path, earlier, Visit { site: api }))
+  repeat = visit.perform(api, home, path => get_hashed(path, later, first))
   study = Study {
     link: slow,
     screen: home,
@@ -240,7 +240,7 @@ fn difference(before: Times, after: Times) -> Saving {
 
 // The shapes answer the screen's reads, in order.
 fn visit_shapes(home: Screen, shapes: [Shape]) -> Visit {
-  visit.perform(home, path => {
+  visit.perform(api, home, path => {
     position = ["/me", "/c/", "/ad/"].find_where(start => path.starts_with(start))
       else panic("it's described")
     reply_of(shapes[position].json())
@@ -384,7 +384,7 @@ fn screen_for(app: App) -> Screen {
 
 // `repeat_ids` is none on the first visit.
 fn visit_app(app: App, repeat_ids: Ids? = none) -> Visit {
-  visit.perform(screen_for(app), path => {
+  visit.perform(api, screen_for(app), path => {
     endpoint =
       app[path[1..].cut('?').0.to_int() else panic("it's a position")] else panic("it's there")
     document = fetch.parse_json("\{\"id\": 1, \"ids\": {(repeat_ids else Ids.same).list}}")
@@ -524,12 +524,13 @@ fn Wallet.dropping(take self, fields: [UnusedField]) -> Wallet {
 }
 
 fn visit_wallets(home: Screen, earlier: Wallet, later: Wallet) -> (Visit, Visit) {
-  var first = visit.perform(home, path => get_hashed(path, earlier.body(path), Visit {}))
+  var first =
+    visit.perform(api, home, path => get_hashed(path, earlier.body(path), Visit { site: api }))
   if earlier.older is some(card) and edit first.requests.get(1) is some(request) {
-    request.reply = get_hashed(request.path, card.json(), Visit {})
+    request.reply = get_hashed(request.path, card.json(), Visit { site: api })
   }
 
-  (first, visit.perform(home, path => get_hashed(path, later.body(path), first)))
+  (first, visit.perform(api, home, path => get_hashed(path, later.body(path), first)))
 }
 
 // A member of a card. Unless it `changes`, the repeat visit gets the first's value.
@@ -583,15 +584,15 @@ test "a batch is sent whole if the first one had an older copy of a part that it
     `{"name": "cards", "for_each": "ids[]", "path": "/c/{item}", "shows": ["a"]}`,
   ])
   (card, older) = (`{"a":1,"b":1}`, each(`{"a":0,"b":1}`, `{"a":1,"b":0}`))
-  var first = visit.perform(home, path => {
-    get_hashed(path, if path == "/ids" { "[1,1]" } else { card }, Visit {})
+  var first = visit.perform(api, home, path => {
+    get_hashed(path, if path == "/ids" { "[1,1]" } else { card }, Visit { site: api })
   })
 
-  repeat = visit.perform(home, path => {
+  repeat = visit.perform(api, home, path => {
     get_hashed(path, if path == "/ids" { "[1,1]" } else { card }, first)
   })
 
-  first.requests[1].reply = get_hashed("/c/1", older, Visit {})
+  first.requests[1].reply = get_hashed("/c/1", older, Visit { site: api })
   times = times_of(slow, home, first, repeat)
   study = Study { link: slow, screen: home, first, repeat, times }
   droppable: List<Set<Field>> = [Set(), Set.of([Field { steps: [:member("b")] }])]

@@ -10,10 +10,12 @@ pub data Input { source: Size, field: Field }
 pub type Piece = text(Text) | value(Input) | of_item(Field)
 
 // With `for_each`, the read is one request for each value that it names. With
-// `is_once_per_path` too, a value makes none if an earlier one gave the same path.
+// `is_once_per_path` too, a value makes none if an earlier one gave the same path. With `is_link`,
+// the path is one value, which is followed and not encoded.
 pub data Read {
   name: Text,
   path: List<Piece>,
+  is_link: Bool = false,
   for_each: Input? = none,
   is_once_per_path: Bool = false,
   shows: List<Field> = [],
@@ -21,6 +23,7 @@ pub data Read {
 }
   where (for_each is not none) == path.any(piece => piece is :of_item(_))
     and (for_each is not none or not is_once_per_path)
+    and (not is_link or path is [:value(_) | :of_item(_)])
 
 // Without `repeat_after_s`, the repeat visit takes nothing from the cache.
 pub data Screen {

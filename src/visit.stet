@@ -5,6 +5,7 @@ part visit_rules
 import json
 import tasks
 import web
+import ./address
 import ./fetch { Content, Reply, Server }
 import ./field { Field }
 import ./screen { Input, Piece, Read, Screen, feeds, takes_from }
@@ -15,11 +16,15 @@ pub data Request { read: Size, path: Text, needs: List<Size>, reply: Reply }
 
 pub data Problem { read: Size, reason: Text }
 
-// The requests are in the order of their reads. `unmade` says why any others couldn't be made.
-pub data Visit { requests: List<Request> = [], unmade: List<Problem> = [] }
+// The requests are in the order of their reads, and their paths are below `site` unless they're
+// whole addresses. `unmade` says why any others couldn't be made.
+pub data Visit { site: web.Site, requests: List<Request> = [], unmade: List<Problem> = [] }
 
 data Planned { path: Text, needs: List<Size> }
 data NoValue { reason: Text }
+
+// How a value goes into a path: percent-encoded, or as a link in a response from this site.
+type Filling = encoded | link(web.Site)
 
 // This only decides how long the tool takes. The model has its own limit.
 const max_real_requests = 4
@@ -35,11 +40,12 @@ pub fn first_and_repeat(server: Server, screen: Screen) -> (Visit, Visit) {
     wait == screen.repeat_after_s and identical(cached, result.0.cache().get(path))
   }
 
-  first = perform(screen, path => fetch.get(server, path, none))
+  site = server.client.site
+  first = perform(site, screen, path => fetch.get(server, path, none))
   cache = first.cache()
   (
     first,
-    perform(screen, path => {
+    perform(site, screen, path => {
       fetch.get_again(server, path, cache.get(path), screen.repeat_after_s)
     }),
   )
@@ -67,17 +73,19 @@ pub fn Visit.downloads(self) -> Map<Text, Reply> {
   Map.of(downloads, request => (request.path, request.reply))
 }
 
-pub fn perform(screen: Screen, get: fn(Str) -> Reply) -> Visit {
+pub fn perform(site: web.Site, screen: Screen, get: fn(Str) -> Reply) -> Visit {
   claim is_visit_of(screen, result)
 
-  follow(screen, (_, paths) => tasks.map(paths, max_tasks: max_real_requests, path => get(path)))
+  follow(site, screen, (_, paths) => {
+    tasks.map(paths, max_tasks: max_real_requests, path => get(path))
+  })
 }
 
 // `answer` is given each read's position and paths, and returns a reply for each path.
-pub fn follow(screen: Screen, answer: fn(Size, [Text]) -> List<Reply>) -> Visit {
+pub fn follow(site: web.Site, screen: Screen, answer: fn(Size, [Text]) -> List<Reply>) -> Visit {
   claim is_visit_of(screen, result)
 
-  var visit = Visit {}
+  var visit = Visit { site }
   for position in 0..screen.reads.size {
     // The record is true for the reads so far, and has no request of a later one.
     invariant every done in 0..position { was_followed(screen, visit, done) }
@@ -174,10 +182,10 @@ pub fn Visit.problems(self, position: Size) -> List<Text> {
 
 // Returns the requests that a read can make, and records why it can't make any others.
 fn Visit.plan(edit self, screen: Screen, position: Size) -> List<Planned> {
-  claim identical(@requests, old @requests)
+  claim identical(@requests, old @requests) and identical(@site, old @site)
   claim (old @unmade).is_prefix_of(@unmade)
-  claim every one in result { is_planned(screen.reads[position], @requests, one) }
-  claim is_unmade(self, position) or is_complete(screen.reads[position], @requests, result)
+  claim every one in result { is_planned(@site, screen.reads[position], @requests, one) }
+  claim is_unmade(self, position) or is_complete(@site, screen.reads[position], @requests, result)
 
   described = screen.reads[position]
   var planned = List<Planned>(), reasons = Set<Text>()
@@ -198,7 +206,7 @@ fn Visit.plan(edit self, screen: Screen, position: Size) -> List<Planned> {
       invariant every done in 0..index {
         if reasons.is_empty() and @requests[done].read == list.source {
           values_in(@requests[done], list.field) is some(found)
-            and covers(described, @requests, done, found, planned)
+            and covers(@site, described, @requests, done, found, planned)
         }
       }
 
@@ -213,12 +221,12 @@ fn Visit.plan(edit self, screen: Screen, position: Size) -> List<Planned> {
       spec so_far = planned
       spec was_whole = reasons.is_empty()
       for at, item in items {
-        invariant every one in planned { is_planned(described, @requests, one) }
+        invariant every one in planned { is_planned(@site, described, @requests, one) }
         invariant so_far.is_prefix_of(planned)
         invariant if reasons.is_empty() {
           was_whole
             and planned.size == so_far.size + at
-            and covers(described, @requests, index, items[..at], planned)
+            and covers(@site, described, @requests, index, items[..at], planned)
         }
 
         one = @fill_path(screen, described, (index, item)) catch e {
@@ -226,7 +234,7 @@ fn Visit.plan(edit self, screen: Screen, position: Size) -> List<Planned> {
           continue
         }
 
-        prove is_planned(described, @requests, one)
+        prove is_planned(@site, described, @requests, one)
         planned.push(one)
       }
     }
@@ -234,10 +242,10 @@ fn Visit.plan(edit self, screen: Screen, position: Size) -> List<Planned> {
     planned.push(@fill_path(screen, described, none)) catch e { reasons.add(e.reason) }
   }
 
-  prove if reasons.is_empty() { has_one_for_each_value(described, @requests, planned) }
+  prove if reasons.is_empty() { has_one_for_each_value(@site, described, @requests, planned) }
   if described.is_once_per_path {
     firsts = first_for_each_path(planned)
-    proof no_path_is_lost(described, @requests, planned, firsts)
+    proof no_path_is_lost(@site, described, @requests, planned, firsts)
     planned = firsts
   }
 
@@ -281,24 +289,27 @@ fn root_of(content: Content) -> json.Node {
 
 // `item` is where `for_each` has got to, with the position of the request that it came from.
 fn Visit.fill_path(self, screen: Screen, described: Read, item: (Size, json.Node)?) -> Planned {
-  claim if succeeds { is_filled(described.path, @requests, item, result) }
+  claim if succeeds {
+    is_filled(filling_of(@site, described), described.path, @requests, item, result)
+  }
 
+  filling: Filling = if described.is_link { :link(@site) } else { :encoded }
   var path = "", needs = List<Size>()
   for at, piece in described.path {
-    invariant is_filled(described.path[..at], @requests, item, Planned { path, needs })
+    invariant is_filled(filling, described.path[..at], @requests, item, Planned { path, needs })
 
     match piece {
       :text(text) => path.add(text)
       :of_item(wanted) => {
         (index, node) = item else panic("a description can't name an item without for_each")
-        add_value(edit path, wanted, node, "an item from {@requests[index].path}")
+        add_value(edit path, filling, wanted, node, "an item from {@requests[index].path}")
         needs.push_unique(index)
       }
       :value(input) => {
         index = @requests.find_where(request => request.read == input.source)
           else fail source_failed(screen, input)
         content = @requests[index].reply.content() else fail source_failed(screen, input)
-        add_value(edit path, input.field, root_of(content), @requests[index].path)
+        add_value(edit path, filling, input.field, root_of(content), @requests[index].path)
         needs.push_unique(index)
       }
     }
@@ -307,13 +318,25 @@ fn Visit.fill_path(self, screen: Screen, described: Read, item: (Size, json.Node
   Planned { path, needs }
 }
 
-fn add_value(edit path: Text, wanted: Field, root: json.Node, origin: Str) {
+fn add_value(edit path: Text, filling: Filling, wanted: Field, root: json.Node, origin: Str) {
   claim if succeeds {
-    value_at(wanted, root) is some(text) and path.bytes == (old path).bytes + text
+    value_at(filling, wanted, root) is some(text) and path.bytes == (old path).bytes + text
   }
 
   name = if wanted.steps.is_empty() { "value" } else { wanted.text() }
   node = wanted.find(root)?.first() else fail NoValue { reason: "{origin} has no {name}" }
+  if filling is :link(site) {
+    lead = if node.value() is :text(link) { address.lead(site, link) } else { :not_a_link }
+    problem = match lead {
+      :path(led_to) => return path.add(led_to)
+      :not_a_link => "isn't a link that begins with /, http:// or https://"
+      :other_server => "is a link to another server than --server"
+      :unsendable => "is a link that can't be asked for as it's written"
+    }
+
+    fail NoValue { reason: "the {name} of {origin} {problem}" }
+  }
+
   value: Text = match node.value() {
     :text(text) | :number(text) => text
     :bool(flag) => "{flag}"

@@ -1,5 +1,5 @@
 import ./samples {
-  Move, Resource, Shape, path_of, reply_of, screen_of, server_at, visit_of, visits_to,
+  Move, Resource, Shape, api, path_of, reply_of, screen_of, server_at, visit_of, visits_to,
 }
 
 const me = `{"name": "me", "path": "/me"}`
@@ -112,7 +112,7 @@ test "for_each makes the requests that an app would, or else fails" (
   home =
     screen_of([me, `{"name": "c", "path": "/c/{item}", "for_each": "me` + path_of(moves) + `"}`])
   body = Shape.list(shapes)
-  visit = perform(home, _ => reply_of(body.json()))
+  visit = perform(api, home, _ => reply_of(body.json()))
   expected = reached(body, moves)
   if visit.problems(1).is_empty() {
     expect expected.map(values => values.map(value => "/c/{value.json()}"))
@@ -134,7 +134,7 @@ test "each request keeps its own reply, in whatever order they come" (delays_ms:
     `{"name": "cards", "for_each": "ids[]", "path": "/c/{item}"}`,
     banks,
   ])
-  visit = perform(home, path => {
+  visit = perform(api, home, path => {
     var body: Text = "[0,1,2,3,4,5]"
     if path.strip_prefix("/c/")?.to_int() is some(id) {
       _ = tasks.sleep(Duration.from_ms(delays_ms[id]))
@@ -230,4 +230,46 @@ test "a response from the cache is checked like any other" {
   (_, repeat) = visits_to(home, (_, _) => Resource { body: "<p>", cache_control: "max-age=1" })
   expect repeat.problems(0) == [] and repeat.problems(1) == ["GET /me: the response isn't JSON"]
   expect repeat.requests.all(request => request.reply.is_from_cache)
+}
+
+const photo = `{"name": "photo", "path": "{me.photo}"}`
+
+test "a link needs the response that holds it, and can feed later reads" {
+  home = screen_of([
+    me,
+    `{"name": "pages", "for_each": "me.pages[]", "path": "{item.href}", "shows": ["owner"]}`,
+    `{"name": "owners", "for_each": "pages.owner", "path": "{item}", "once_per_path": true}`,
+    `{"name": "files", "for_each": "pages.owner", "path": "/files/{item}"}`,
+  ])
+  visit = visit_of(home, [
+    ("/me", `{"pages": [{"href": "/p?n=1"}, {"href": "/p?n=2"}]}`),
+    ("/p?n=1", `{"owner": "/o/é"}`),
+    ("/p?n=2", `{"owner": "/o/%C3%A9#a"}`),
+  ])
+  expect outline(visit)[1..] == [
+    "/p?n=1 [0]",
+    "/p?n=2 [0]",
+    "/o/%C3%A9 [1]",
+    "/files/%2Fo%2F%C3%A9 [1]",
+    "/files/%2Fo%2F%25C3%25A9%23a [2]",
+  ]
+}
+
+test "a link that can't be followed makes no request, and the response that gave it is named" {
+  (value, reason): (Str, Str) = each(
+    ("null", "/me has no photo"),
+    ("true", "the photo of /me isn't a link that begins with /, http:// or https://"),
+    (`["/a"]`, "the photo of /me isn't a link that begins with /, http:// or https://"),
+    (`"https://cdn.example/a"`, "the photo of /me is a link to another server than --server"),
+    (`"/%252e%252e/a"`, "the photo of /me is a link that can't be asked for as it's written"),
+  )
+  visit = visit_of(screen_of([me, photo]), [("/me", "\{\"photo\": {value}}")])
+  expect outline(visit) == ["/me []"] and visit.problems(1) == [reason]
+}
+
+test "one item's bad link fails the read, and the others are still followed" {
+  home = screen_of([me, `{"name": "logos", "for_each": "me[]", "path": "{item.logo}"}`])
+  visit = visit_of(home, [("/me", `[{"logo": "1.png"}, {"logo": "/2.png"}]`), ("/2.png", "")])
+  expect outline(visit) == ["/me []", "/2.png [0]"]
+  expect visit.problems(1) is [reason] and reason.starts_with("the logo of an item from /me isn't")
 }

@@ -1,4 +1,5 @@
-// What the claims about a visit mean. Of the code, these only call `Field.find`.
+// What the claims about a visit mean. Of the code, these only call `Field.find` and
+// `address.lead`.
 part of visit
 
 // The record of a visit is true to the screen's description.
@@ -61,7 +62,9 @@ spec fn was_followed(screen: Screen, visit: Visit, position: Size) -> Bool {
   earlier = visit.requests.filter(request => request.read < position)
   screen.reads.get(position) is some(described)
     and earlier.is_prefix_of(visit.requests)
-    and (every one in made_by(visit.requests, position) { is_planned(described, earlier, one) })
+    and (every one in made_by(visit.requests, position) {
+      is_planned(visit.site, described, earlier, one)
+    })
     and (is_unmade(visit, position) or made_every_request(screen, visit, position))
 }
 
@@ -72,24 +75,30 @@ pub spec fn is_unmade(visit: Visit, position: Size) -> Bool {
 pub spec fn made_every_request(screen: Screen, visit: Visit, position: Size) -> Bool {
   screen.reads.get(position) is some(described)
     and is_complete(
+      visit.site,
       described,
       visit.requests.filter(request => request.read < position),
       made_by(visit.requests, position),
     )
 }
 
-spec fn is_complete(described: Read, earlier: [Request], made: [Planned]) -> Bool {
+spec fn is_complete(site: web.Site, described: Read, earlier: [Request], made: [Planned]) -> Bool {
   opaque
 
   if described.is_once_per_path {
-    has_one_for_each_path(described, earlier, made)
+    has_one_for_each_path(site, described, earlier, made)
   } else {
-    has_one_for_each_value(described, earlier, made)
+    has_one_for_each_value(site, described, earlier, made)
   }
 }
 
 // No path is asked for twice, and none that a value of the read's `for_each` gives is left out.
-spec fn has_one_for_each_path(described: Read, earlier: [Request], made: [Planned]) -> Bool {
+spec fn has_one_for_each_path(
+  site: web.Site,
+  described: Read,
+  earlier: [Request],
+  made: [Planned],
+) -> Bool {
   opaque
 
   list = described.for_each else return made.size == 1
@@ -97,7 +106,8 @@ spec fn has_one_for_each_path(described: Read, earlier: [Request], made: [Planne
     if source.read == list.source {
       values_in(source, list.field) is some(items) and every item in items {
         any one in made {
-          one.path.bytes == path_for(described.path, earlier, (index, item))
+          one.path.bytes
+            == path_for(filling_of(site, described), described.path, earlier, (index, item))
         }
       }
     }
@@ -106,14 +116,19 @@ spec fn has_one_for_each_path(described: Read, earlier: [Request], made: [Planne
 
 // A read makes one request, or else one for each value that its `for_each` names, in each response
 // to its source.
-spec fn has_one_for_each_value(described: Read, earlier: [Request], made: [Planned]) -> Bool {
+spec fn has_one_for_each_value(
+  site: web.Site,
+  described: Read,
+  earlier: [Request],
+  made: [Planned],
+) -> Bool {
   opaque
 
   list = described.for_each else return made.size == 1
   made.size == earlier.sum(source => item_count(source, list)) and every index, source in earlier {
     if source.read == list.source {
       values_in(source, list.field) is some(items)
-        and covers(described, earlier, index, items, made)
+        and covers(site, described, earlier, index, items, made)
     }
   }
 }
@@ -127,6 +142,7 @@ spec fn item_count(source: Request, list: Input) -> Int {
 }
 
 spec fn covers(
+  site: web.Site,
   described: Read,
   earlier: [Request],
   index: Size,
@@ -134,7 +150,9 @@ spec fn covers(
   made: [Planned],
 ) -> Bool {
   every item in items {
-    any one in made { is_filled(described.path, earlier, (index, item), one) }
+    any one in made {
+      is_filled(filling_of(site, described), described.path, earlier, (index, item), one)
+    }
   }
 }
 
@@ -145,20 +163,24 @@ spec fn made_by(requests: [Request], position: Size) -> [Planned] {
 }
 
 // The request is the read's only one, or is for a value that its `for_each` names.
-spec fn is_planned(described: Read, earlier: [Request], planned: Planned) -> Bool {
+spec fn is_planned(site: web.Site, described: Read, earlier: [Request], planned: Planned) -> Bool {
   opaque
 
-  list = described.for_each else return is_filled(described.path, earlier, none, planned)
+  list = described.for_each
+    else return is_filled(filling_of(site, described), described.path, earlier, none, planned)
   any index, source in earlier {
     source.read == list.source
       and values_in(source, list.field) is some(items)
-      and any item in items { is_filled(described.path, earlier, (index, item), planned) }
+      and any item in items {
+        is_filled(filling_of(site, described), described.path, earlier, (index, item), planned)
+      }
   }
 }
 
 // The path is the described one with its values put in, and the needs are just the responses that
 // those came from.
 spec fn is_filled(
+  filling: Filling,
   pieces: [Piece],
   earlier: [Request],
   item: (Size, json.Node)?,
@@ -166,9 +188,9 @@ spec fn is_filled(
 ) -> Bool {
   opaque
 
-  planned.path.bytes == path_for(pieces, earlier, item)
+  planned.path.bytes == path_for(filling, pieces, earlier, item)
     and (every piece in pieces {
-      text_of(piece, earlier, item) is not none
+      text_of(filling, piece, earlier, item) is not none
         and if origin_of(piece, earlier, item) is some(index) { planned.needs.has(index) }
     })
     and every need in planned.needs {
@@ -176,8 +198,13 @@ spec fn is_filled(
     }
 }
 
-spec fn path_for(pieces: [Piece], earlier: [Request], item: (Size, json.Node)?) -> [u8] {
-  pieces.flat_map(piece => text_of(piece, earlier, item) else [])
+spec fn path_for(
+  filling: Filling,
+  pieces: [Piece],
+  earlier: [Request],
+  item: (Size, json.Node)?,
+) -> [u8] {
+  pieces.flat_map(piece => text_of(filling, piece, earlier, item) else [])
 }
 
 // The position of the request whose response has this piece's value.
@@ -189,17 +216,38 @@ spec fn origin_of(piece: Piece, earlier: [Request], item: (Size, json.Node)?) ->
   }
 }
 
-spec fn text_of(piece: Piece, earlier: [Request], item: (Size, json.Node)?) -> [u8]? {
+spec fn text_of(
+  filling: Filling,
+  piece: Piece,
+  earlier: [Request],
+  item: (Size, json.Node)?,
+) -> [u8]? {
   match piece {
     :text(text) => text.bytes
-    :value(input) =>
-      value_at(input.field, try body_of(earlier[try origin_of(piece, earlier, item)].reply))
-    :of_item(wanted) => value_at(wanted, (try item).1)
+    :value(input) => value_at(
+      filling,
+      input.field,
+      try body_of(earlier[try origin_of(piece, earlier, item)].reply),
+    )
+    :of_item(wanted) => value_at(filling, wanted, (try item).1)
   }
 }
 
-spec fn value_at(wanted: Field, root: json.Node) -> [u8]? {
-  match (try wanted.find(root)?.first()).value() {
+spec fn filling_of(site: web.Site, described: Read) -> Filling {
+  if described.is_link { :link(site) } else { :encoded }
+}
+
+spec fn value_at(filling: Filling, wanted: Field, root: json.Node) -> [u8]? {
+  value = (try wanted.find(root)?.first()).value()
+  if filling is :link(site) {
+    return if value is :text(link) and address.lead(site, link) is :path(path) {
+      path.bytes
+    } else {
+      none
+    }
+  }
+
+  match value {
     :text(text) | :number(text) => text.bytes.url_coded()
     :bool(flag) => (if flag { "true" } else { "false" }).bytes.url_coded()
     else => none
@@ -225,14 +273,17 @@ proof fn one_more_read(
   planned: [Planned],
   after: Visit,
 ) {
-  require position < screen.reads.size
+  require position < screen.reads.size and identical(before.site, after.site)
   require every request in before.requests { request.read < position }
   require is_sorted_by_read(before.requests) and has_its_needs(screen, before.requests)
   require every done in 0..position { was_followed(screen, before, done) }
-  require every one in planned { is_planned(screen.reads[position], before.requests, one) }
+  require every one in planned {
+    is_planned(before.site, screen.reads[position], before.requests, one)
+  }
+
   require before.unmade.is_prefix_of(after.unmade)
   require is_unmade(after, position)
-    or is_complete(screen.reads[position], before.requests, planned)
+    or is_complete(before.site, screen.reads[position], before.requests, planned)
   require after.requests.size == before.requests.size + planned.size
   require before.requests.is_prefix_of(after.requests)
   require every at, one in planned {
@@ -249,6 +300,7 @@ proof fn one_more_read(
   } by {
     if index >= before.requests.size {
       planned_has_its_needs(
+        before.site,
         screen.reads[position],
         before.requests,
         planned[index - before.requests.size],
@@ -283,19 +335,30 @@ proof fn one_more_read(
   prove was_followed(screen, after, position)
 }
 
-proof fn planned_has_its_needs(described: Read, earlier: [Request], planned: Planned) {
-  require is_planned(described, earlier, planned)
+proof fn planned_has_its_needs(
+  site: web.Site,
+  described: Read,
+  earlier: [Request],
+  planned: Planned,
+) {
+  require is_planned(site, described, earlier, planned)
 
   claim are_needs_of(described, earlier, planned.needs)
 }
 
-proof fn no_path_is_lost(described: Read, earlier: [Request], planned: [Planned], kept: [Planned]) {
+proof fn no_path_is_lost(
+  site: web.Site,
+  described: Read,
+  earlier: [Request],
+  planned: [Planned],
+  kept: [Planned],
+) {
   require described.for_each is not none and kept.all_distinct(one => one.path)
   require every one in planned {
     any first in kept { first.path == one.path }
   }
 
-  claim if has_one_for_each_value(described, earlier, planned) {
-    has_one_for_each_path(described, earlier, kept)
+  claim if has_one_for_each_value(site, described, earlier, planned) {
+    has_one_for_each_path(site, described, earlier, kept)
   }
 }
