@@ -70,3 +70,21 @@ pub fn target_at(site: web.Site, address: Str) -> Text? {
     none
   }
 }
+
+// What's between a path's slashes, before its query, decoded.
+pub type Endpoint = List<List<u8>>
+
+// Returns the endpoint of a path that a link led to. It's below the site's own path if it can be,
+// as a described one is, even if its query or its spelling made it a whole address.
+pub fn endpoint_of(site: web.Site, path: Str) -> Endpoint {
+  (whole, base) = (segments_of(path), segments_of(home_of(site)))
+  is_below = not path.starts_with("/") and whole.first_items(base.size) == base
+  if is_below { whole[base.size..] } else { whole }
+}
+
+fn segments_of(path: Str) -> Endpoint {
+  path.cut('?').0
+    .split('/')
+    .filter(segment => not segment.is_empty())
+    .map(segment => segment.bytes.percent_decode() else copy segment.bytes)
+}

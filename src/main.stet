@@ -14,7 +14,9 @@ import ./fetch { Server }
 import ./link { Positive }
 import ./report
 import ./savings { Study }
-import ./visit
+import ./screen { Screen }
+import ./tracing
+import ./visit { Visit, is_visit_of }
 
 // The tool only reads.
 claim before web.Client.send(_, _, request) { request.method == "GET" and request.body is :empty }
@@ -38,6 +40,9 @@ Options is cli.Cli { file as "FILE", server as "--server URL" }
 type Timeout = Duration where it > 0s, "must be more than 0s"
 
 type Failure = cannot_start(Text) | output_lost(Text)
+
+// A screen that's been visited, by its position in the description.
+data Judged { position: Size, first: Visit, repeat: Visit, verdict: budget.Verdict }
 
 fn connect(options: Options, take headers: List<(Text, Text)>) -> Server {
   url = settings.parse_url(options.server.setting())
@@ -64,11 +69,31 @@ fn print(text: Str) {
   io.write_stdout(text) catch e { fail Failure.output_lost("the report is incomplete: {e}") }
 }
 
+// `screens` is the app's, with their links traced.
+fn print_screen(
+  app: description.Description,
+  screens: [Screen],
+  judged: Judged,
+  max_fields: Positive,
+) {
+  Judged { position, first, repeat, verdict } = judged
+  screen = app.screens[position]
+  print(report.of_screen(screen, first, repeat, verdict))
+  if verdict.times() is some(times) {
+    study = Study { link: app.link, screen, first, repeat, times }
+    print(report.of_savings(screen, study.savings(screens, max_fields)))
+  }
+}
+
 // Returns whether every screen passed.
 fn run(options: Options) -> Bool {
   // Every described screen has a say in which fields are unused.
   claim before Study.savings(_, screens, _) {
-    any description.parse(_) returned app { screens == app.screens }
+    any description.parse(_) returned app {
+      screens.size == app.screens.size and every position, screen in app.screens {
+        tracing.is_described_by(screens[position], screen)
+      }
+    }
   }
 
   // It's only true if each of the described screens was judged, and passed.
@@ -101,20 +126,21 @@ fn run(options: Options) -> Bool {
   server = connect(options, app.headers)
 
   print(report.heading(app.link))
-  var verdicts = List<budget.Verdict>()
+  var verdicts = List<budget.Verdict>(), screens = copy app.screens, unreported = List<Judged>()
 
   // The report says why a read failed, so the client needn't log it too.
   with web.Http = client.new_pool(quiet: true) {
-    for screen in app.screens {
+    for position, screen in app.screens {
       (first, repeat) = visit.first_and_repeat(server, screen)
       verdict = budget.judge(app.link, screen, first, repeat)
-      print(report.of_screen(screen, first, repeat, verdict))
-      if verdict.times() is some(times) {
-        study = Study { link: app.link, screen, first, repeat, times }
-        print(report.of_savings(screen, study.savings(app.screens, options.fields)))
-      }
-
       verdicts.push(verdict)
+      screens[position] = tracing.traced(screen, first, repeat)
+      unreported.push(Judged { position, first, repeat, verdict })
+
+      // A link on a later screen may use a field of this one.
+      if app.screens[position + 1..].any(later => later.has_links()) { continue }
+      for one in unreported { print_screen(app, screens, one, options.fields) }
+      unreported.clear()
     }
   }
 

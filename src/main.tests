@@ -687,6 +687,8 @@ test "asking once and the cache go by where a link leads, however it's written" 
     expect rows.has("First visit: 1,700 ms, 4 requests, 1,400 bytes")
     expect rows.has("home 1,700 ms 1,100 ms pass")
     expect rows.has("ask once for each path of logos 400 ms 300 ms")
+    expect rows.filter(row => row.starts_with("payees items[]"))
+      == ["payees items[].id 28 28 ms 0 ms"]
 
     once = logo_links.replace(`"path"`, `"once_per_path": true, "path"`)
     expect slow_report(arguments, [payee_list, once])
@@ -695,5 +697,28 @@ test "asking once and the cache go by where a link leads, however it's written" 
     publish_logos("Cache-Control: max-age=86400")
     expect slow_report(arguments, [payee_list, logo_links], 60)
       .has("Repeat visit: 300 ms, 1 request (1 not modified), 3 from the cache, 200 bytes")
+  })
+}
+
+test "a field that a later screen shows through a link isn't unused" {
+  with_tool(arguments => {
+    publish("/users/7", page(`{"id": 7, "name": "A", "phone": 1}`, 100, ""))
+    publish("/me", page(`{"user": "/users/7"}`, 100, ""))
+    reads: List<Text> = [
+      `{"name": "user", "path": "/users/7", "shows": ["name"]}`,
+      me + `, {"name": "user", "path": "{me.user}", "shows": ["phone"]}`,
+      `{"name": "user", "path": "/users/7", "shows": []}`,
+    ]
+    screens = List.filled_by(
+      3,
+      at => "\{\"name\": \"s{at}\", \"budget_ms\": 9000, \"reads\": [{reads[at]}]}",
+    )
+    write_file("app.json", "\{\"screens\": [{screens.join(",")}]}")
+    rows = run_command(arguments).stdout
+      .lines()
+      .map(line => line.words().list().first_items(2).join(" "))
+    expect rows.filter(
+      row => row.ends_with(": pass") or (row.starts_with("user ") and not row.has('/'))
+    ) == ["s0: pass", "user id", "s1: pass", "user id", "s2: pass", "user id"]
   })
 }

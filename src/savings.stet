@@ -8,6 +8,7 @@ import ./joining { Call, Joined, Joining, keeps_needs }
 import ./link { Link, Positive }
 import ./loading
 import ./screen { Screen, takes_from }
+import ./tracing
 import ./unused { is_unused }
 import ./visit { Visit, is_visit_of }
 
@@ -88,16 +89,17 @@ spec fn drop_only_unused(screens: [Screen], screen: Screen, remedies: [Remedy]) 
 // if fewer are listed. Timing them all would take a map with many keys quadratic time.
 const fields_to_time = 100
 
-// Lists up to `max_fields` of each read's unused fields. `screens` is all of the app's.
+// Lists up to `max_fields` of each read's unused fields. `screens` is all of the app's, with
+// their links traced.
 pub fn Study.savings(self, screens: [Screen], max_fields: Positive) -> Savings {
-  proved require @has_true_visits() and screens.has(@screen)
+  proved require @has_true_visits() and screens.has(@traced())
 
   // No field that any screen shows or feeds to a request is listed, or trimmed for any saving.
   claim every one in result.fields {
-    @screen.reads.get(one.read) is some(target) and is_unused(screens, target, one.field)
+    @traced().reads.get(one.read) is some(target) and is_unused(screens, target, one.field)
   }
 
-  claim before Study.saving(_, remedies) { drop_only_unused(screens, @screen, remedies) }
+  claim before Study.saving(_, remedies) { drop_only_unused(screens, @traced(), remedies) }
 
   claim every one in result.suggestions { one.saving.first > 0 or one.saving.repeat > 0 }
 
@@ -109,11 +111,12 @@ pub fn Study.savings(self, screens: [Screen], max_fields: Positive) -> Savings {
   }
 
   var fields = List<UnusedField>(), unlisted: Size = 0, droppable = List<Set<Field>>()
-  for position, described in @screen.reads {
+  own = @traced()
+  for position, described in own.reads {
     invariant droppable.size == position
-    invariant every done, names in droppable { are_unused(screens, @screen, done, names) }
+    invariant every done, names in droppable { are_unused(screens, own, done, names) }
     invariant every one in fields {
-      @screen.reads.get(one.read) is some(target) and is_unused(screens, target, one.field)
+      own.reads.get(one.read) is some(target) and is_unused(screens, target, one.field)
     }
 
     var found = unused.find(screens, described, @first.contents(position))
@@ -163,6 +166,8 @@ pub fn Study.savings(self, screens: [Screen], max_fields: Positive) -> Savings {
   fields.sort_by(one => (-one.saving.first, -one.saving.repeat))
   Savings { fields, unlisted, suggestions }
 }
+
+fn Study.traced(self) -> Screen { tracing.traced(@screen, @first, @repeat) }
 
 fn Study.saving_if_asked_once(self, position: Size) -> Saving? {
   (first, repeat) = try asking_once.visits_if_set(@screen, @first, @repeat, position)

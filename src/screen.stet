@@ -1,4 +1,5 @@
 // A screen's reads, and how the values of one feed the paths of others.
+import ./address { Endpoint }
 import ./field { Field }
 import ./freshness { Seconds }
 
@@ -9,6 +10,10 @@ pub data Input { source: Size, field: Field }
 // that the read is being made for.
 pub type Piece = text(Text) | value(Input) | of_item(Field)
 
+// Where a read's links led, which only its visits can tell. Unless it `is_whole`, the app may also
+// go where they didn't.
+pub data Trace { endpoints: List<Endpoint> = [], is_whole: Bool = false }
+
 // With `for_each`, the read is one request for each value that it names. With
 // `is_once_per_path` too, a value makes none if an earlier one gave the same path. With `is_link`,
 // the path is one value, which is followed and not encoded.
@@ -16,6 +21,7 @@ pub data Read {
   name: Text,
   path: List<Piece>,
   is_link: Bool = false,
+  trace: Trace = Trace {},
   for_each: Input? = none,
   is_once_per_path: Bool = false,
   shows: List<Field> = [],
@@ -86,6 +92,27 @@ spec fn decoded(part: [u8]) -> [u8] { part.percent_decoded(false) else part }
 pub spec fn are_one_endpoint(a: Read, b: Read) -> Bool {
   opaque
 
+  if a.is_link {
+    any endpoint in a.trace.endpoints { reaches(b, endpoint) }
+  } else if b.is_link {
+    any endpoint in b.trace.endpoints { reaches(a, endpoint) }
+  } else {
+    have_matching_paths(a, b)
+  }
+}
+
+spec fn reaches(described: Read, endpoint: Endpoint) -> Bool {
+  opaque
+
+  if described.is_link { return described.trace.endpoints.has(endpoint) }
+  path_parts(described).size == endpoint.size and every index, mine in path_parts(described) {
+    mine.has('{') or decoded(mine) == endpoint[index]
+  }
+}
+
+spec fn have_matching_paths(a: Read, b: Read) -> Bool {
+  opaque
+
   path_parts(a).size == path_parts(b).size and every index, mine in path_parts(a) {
     theirs = path_parts(b)[index]
     mine.has('{') or theirs.has('{') or decoded(mine) == decoded(theirs)
@@ -131,7 +158,13 @@ pub fn Read.taken_from(self, source: Size) -> List<Field> {
 // Whether the two reads may be answered by the same code on the server, whatever their queries.
 pub fn Read.shares_endpoint(self, other: Read) -> Bool {
   claim result == are_one_endpoint(self, other)
-  claim if @path == other.path { result }
+  claim if @path == other.path and not @is_link and not other.is_link { result }
+  claim if @is_link and other.is_link and @trace == other.trace {
+    result or @trace.endpoints.is_empty()
+  }
+
+  if @is_link { return other.reaches_any(@trace.endpoints) }
+  if other.is_link { return @reaches_any(other.trace.endpoints) }
 
   mine = @segments()
   theirs = other.segments()
@@ -142,6 +175,25 @@ pub fn Read.shares_endpoint(self, other: Read) -> Bool {
 
   true
 }
+
+fn Read.reaches_any(self, endpoints: [Endpoint]) -> Bool {
+  claim result == any endpoint in endpoints { reaches(self, endpoint) }
+
+  if @is_link {
+    own = Set.of(@trace.endpoints)
+    return endpoints.any(endpoint => own.has(endpoint))
+  }
+
+  mine = @segments()
+  endpoints.any(endpoint => {
+    mine.size == endpoint.size
+      and every index, segment in mine { segment is not some(bytes) or bytes == endpoint[index] }
+  })
+}
+
+pub fn Read.may_lead_anywhere(self) -> Bool { @is_link and not @trace.is_whole }
+
+pub fn Screen.has_links(self) -> Bool { @reads.any(described => described.is_link) }
 
 // A segment that has a value in it is none. The others are decoded, since a server takes a%40b and
 // a@b for the same.

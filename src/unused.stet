@@ -37,10 +37,16 @@ pub spec fn is_unused(screens: [Screen], target: Read, name: Field) -> Bool {
 
 // Whether `described` shows this field of the target's endpoint, or puts it in its own path.
 spec fn uses_field(screen: Screen, described: Read, target: Read, wanted: Field) -> Bool {
-  (are_one_endpoint(described, target) and described.shows.has(wanted))
+  (may_get(described, target, wanted) and described.shows.has(wanted))
     or any position, source in screen.reads {
-      are_one_endpoint(source, target) and feeds(position, wanted, described)
+      may_get(source, target, wanted) and feeds(position, wanted, described)
     }
+}
+
+// A link that wasn't traced may lead to any endpoint that has the fields that it names.
+spec fn may_get(reader: Read, target: Read, wanted: Field) -> Bool {
+  are_one_endpoint(reader, target)
+    or (reader.is_link and not reader.trace.is_whole and wanted.steps.size > 0)
 }
 
 fn fields_used_by(screen: Screen, described: Read, target: Read) -> List<Field> {
@@ -49,9 +55,16 @@ fn fields_used_by(screen: Screen, described: Read, target: Read) -> List<Field> 
   }
 
   fed = described.inputs()
-    .filter(input => screen.reads[input.source].shares_endpoint(target))
+    .filter(input => counts_for(screen.reads[input.source], target, input.field))
     .map(input => input.field)
-  if described.shares_endpoint(target) { fed + described.shows } else { fed }
+  fed + described.shows.filter(shown => counts_for(described, target, shown))
+}
+
+// Whether the target's field is used if that field of the reader's is.
+fn counts_for(reader: Read, target: Read, wanted: Field) -> Bool {
+  claim result == may_get(reader, target, wanted)
+
+  (reader.may_lead_anywhere() and not wanted.steps.is_empty()) or reader.shares_endpoint(target)
 }
 
 // An unused object is named once, and not by its parts.

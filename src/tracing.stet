@@ -1,0 +1,58 @@
+// Records where a screen's links led, so that they have a say in which fields are unused.
+import ./address
+import ./screen { Screen, Trace }
+import ./visit { Visit, is_unmade }
+
+pub fn traced(screen: Screen, first: Visit, repeat: Visit) -> Screen {
+  claim is_traced(screen, first, repeat, result)
+
+  var known = copy screen
+  for position, described in screen.reads {
+    if described.is_link {
+      known.reads[position].trace = trace_of(first, repeat, position)
+    }
+  }
+
+  known
+}
+
+// `known` is the described screen, and each of its links has the trace of these visits.
+pub spec fn is_traced(screen: Screen, first: Visit, repeat: Visit, known: Screen) -> Bool {
+  is_described_by(known, screen) and every position, own in known.reads {
+    if own.is_link { is_trace_of(first, repeat, position, own.trace) }
+  }
+}
+
+pub spec fn is_described_by(known: Screen, screen: Screen) -> Bool {
+  known.reads.size == screen.reads.size and every position, described in screen.reads {
+    own = known.reads[position]
+    own.path == described.path
+      and own.is_link == described.is_link
+      and own.for_each == described.for_each
+      and own.shows == described.shows
+  }
+}
+
+// It has the endpoint of each of the read's requests. It's only whole if there are some, and the
+// read never lacked a link.
+spec fn is_trace_of(first: Visit, repeat: Visit, position: Size, trace: Trace) -> Bool {
+  (every request in first.requests + repeat.requests {
+    if request.read == position {
+      trace.endpoints.has(address.endpoint_of(first.site, request.path))
+    }
+  })
+    and trace.is_whole
+      == (trace.endpoints.size > 0
+        and not is_unmade(first, position)
+        and not is_unmade(repeat, position))
+}
+
+fn trace_of(first: Visit, repeat: Visit, position: Size) -> Trace {
+  claim is_trace_of(first, repeat, position, result)
+
+  endpoints = (first.requests + repeat.requests)
+    .filter(request => request.read == position)
+    .map(request => address.endpoint_of(first.site, request.path))
+  has_gaps = (first.unmade + repeat.unmade).any(problem => problem.read == position)
+  Trace { is_whole: not endpoints.is_empty() and not has_gaps, endpoints: Set.of(endpoints).keys() }
+}
