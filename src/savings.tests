@@ -6,6 +6,7 @@ import web
 import ./budget
 import ./fetch { Content, Reply }
 import ./freshness { Terms }
+import ./report
 import ./samples {
   Move, Resource, Shape, api, path_of, reply_of, screen_of, server_at, values_at, visit_of,
   visits_to, without,
@@ -653,4 +654,56 @@ test "a batch is fresh if each copy in the first one was, even one that has been
   // In the list, which is asked for, the cards are only unchanged if both copies were the same.
   expect study.saving(study.remedies(:embed(1, 0), droppable)).repeat
     == if bodies == 0 { 0 } else { -(5 + bodies) * 1000 }
+}
+
+// The ways to write a link to /c/1.
+table Spelling | before: Str           | after: Str {
+  plain        | ""                    | ""
+  whole        | "https://api.example" | ""
+  no_scheme    | "//API.example:443"   | "#top"
+  dotted       | "/x/.."               | ""
+}
+
+data Card { id: Limit, spelling: Spelling }
+type Cards = List<Card> where it.size <= 5
+
+// Returns the report on a screen that reads `path` for each card in the list of each visit.
+fn report_of_cards(path: Str, options: Str, lists: [Cards; 2], terms: Str, slots: Slots) -> Text {
+  reads = screen_of([
+    `{"name": "me", "path": "/me"}`,
+    "\{\"name\": \"cards\", \"for_each\": \"me[]\", \"path\": \"{path}\", {options}}",
+    `{"name": "banks", "for_each": "cards.bank", "path": "/b/{item}", "optional": true}`,
+  ])
+  home = Screen { ..reads, repeat_after_s: 60 }
+  (first, repeat) = visits_to(home, (asked, is_repeat) => {
+    if asked != "/me" {
+      return Resource { body: "\{\"bank\": {asked[3..]}, \"pin\": 0}", cache_control: terms }
+    }
+
+    items = lists[if is_repeat { 1 } else { 0 }].map(card => {
+      "\{\"id\": {card.id}, \"link\": \"{card.spelling.before}/c/{card.id}{card.spelling.after}\"}"
+    })
+
+    Resource { body: "[{items.join(",")}]" }
+  })
+
+  link = Link { ..slow, max_parallel: slots }
+  verdict = budget.judge(link, home, first, repeat)
+  times = verdict.times() else panic("the screen loads")
+  study = Study { link, screen: home, first, repeat, times }
+  report.of_screen(home, first, repeat, verdict)
+    + report.of_savings(home, study.savings([study.traced()], 10))
+}
+
+test "a read by link has the times and the savings of one that describes the same paths" (
+  lists: [Cards; 2],
+  is_once: Bool,
+  is_optional: Bool,
+  is_fresh: Bool,
+  slots: Slots,
+) {
+  options = "\"shows\": [], \"once_per_path\": {is_once}, \"optional\": {is_optional}"
+  terms = if is_fresh { "max-age=61" } else { "" }
+  expect report_of_cards(`{item.link}`, options, lists, terms, slots)
+    == report_of_cards(`/c/{item.id}`, options, lists, terms, slots)
 }

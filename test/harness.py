@@ -35,10 +35,10 @@ server = ThreadingHTTPServer(("127.0.0.1", int(os.environ["PORT"])), CountingApi
 threading.Thread(target=server.serve_forever, daemon=True).start()
 
 
-def run(description, exit_code):
+def run(description, exit_code, base=""):
     sent.clear()
     pathlib.Path("screens.json").write_text(json.dumps(description))
-    command = [os.environ["PROGRAM"], "screens.json", "--server", f"http://127.0.0.1:{server.server_port}"]
+    command = [os.environ["PROGRAM"], "screens.json", "--server", f"http://127.0.0.1:{server.server_port}{base}"]
     started = time.monotonic()
     done = subprocess.run(command, capture_output=True, text=True, timeout=120)
     print(f"{len(sent)} requests in {time.monotonic() - started:.1f} s")
