@@ -44,6 +44,16 @@ type Failure = cannot_start(Text) | output_lost(Text)
 // A screen that's been visited, by its position in the description.
 data Judged { position: Size, first: Visit, repeat: Visit, verdict: budget.Verdict }
 
+// The visits are true to their screen, and `screens` has it as they traced it.
+spec fn is_ready(described: [Screen], screens: [Screen], judged: Judged) -> Bool {
+  described.get(judged.position) is some(screen)
+    and is_visit_of(screen, judged.first)
+    and is_visit_of(screen, judged.repeat)
+    and if tracing.traced(screen, judged.first, judged.repeat) returns known {
+      screens.get(judged.position) == known
+    }
+}
+
 fn connect(options: Options, take headers: List<(Text, Text)>) -> Server {
   url = settings.parse_url(options.server.setting())
     else fail Failure.cannot_start("--server has to be an http:// or https:// address")
@@ -76,6 +86,8 @@ fn print_screen(
   judged: Judged,
   max_fields: Positive,
 ) {
+  proved require is_ready(app.screens, screens, judged)
+
   Judged { position, first, repeat, verdict } = judged
   screen = app.screens[position]
   print(report.of_screen(screen, first, repeat, verdict))
@@ -92,6 +104,22 @@ fn run(options: Options) -> Bool {
     any description.parse(_) returned app {
       screens.size == app.screens.size and every position, screen in app.screens {
         tracing.is_described_by(screens[position], screen)
+      }
+    }
+  }
+
+  // So does every link: no field is judged before each screen with links has been visited and
+  // traced.
+  claim before Study.savings(_, screens, _) {
+    any description.parse(_) returned app {
+      every position, screen in app.screens {
+        if screen.has_links() {
+          any visit.first_and_repeat(_, visited) returned visits {
+            visited == screen
+              and screens.get(position) is some(known)
+              and tracing.is_traced(screen, visits.0, visits.1, known)
+          }
+        }
       }
     }
   }
@@ -131,6 +159,22 @@ fn run(options: Options) -> Bool {
   // The report says why a read failed, so the client needn't log it too.
   with web.Http = client.new_pool(quiet: true) {
     for position, screen in app.screens {
+      invariant screens.size == app.screens.size and budget.judge.calls.size == position
+      invariant every at, described in app.screens {
+        tracing.is_described_by(screens[at], described)
+      }
+
+      invariant every done in 0..position {
+        any visit.first_and_repeat(_, visited) returned visits {
+          visited == app.screens[done]
+            and tracing.is_traced(app.screens[done], visits.0, visits.1, screens[done])
+        }
+      }
+
+      invariant every one in unreported {
+        one.position < position and is_ready(app.screens, screens, one)
+      }
+
       (first, repeat) = visit.first_and_repeat(server, screen)
       verdict = budget.judge(app.link, screen, first, repeat)
       verdicts.push(verdict)

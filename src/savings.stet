@@ -92,7 +92,8 @@ const fields_to_time = 100
 // Lists up to `max_fields` of each read's unused fields. `screens` is all of the app's, with
 // their links traced.
 pub fn Study.savings(self, screens: [Screen], max_fields: Positive) -> Savings {
-  proved require @has_true_visits() and screens.has(@traced())
+  proved require @has_true_visits()
+  proved require if @traced() returns known { screens.has(known) }
 
   // No field that any screen shows or feeds to a request is listed, or trimmed for any saving.
   claim every one in result.fields {

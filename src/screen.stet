@@ -185,10 +185,14 @@ fn Read.reaches_any(self, endpoints: [Endpoint]) -> Bool {
   }
 
   mine = @segments()
-  endpoints.any(endpoint => {
-    mine.size == endpoint.size
+  for endpoint in endpoints {
+    is_match = mine.size == endpoint.size
       and every index, segment in mine { segment is not some(bytes) or bytes == endpoint[index] }
-  })
+    prove is_match == reaches(self, endpoint)
+    if is_match { return true }
+  }
+
+  false
 }
 
 pub fn Read.may_lead_anywhere(self) -> Bool { @is_link and not @trace.is_whole }
