@@ -55,7 +55,7 @@ The description is JSON. [demo/screens.json](demo/screens.json) is a whole one.
 | A read's key | Meaning |
 |-|-|
 | `name` | What later reads call it |
-| `path` | What to GET, below the server's address. `{me.wallet_id}` is a value from the read named `me`, which has to be above this one |
+| `path` | What to GET, below the server's address. `{me.wallet_id}` is a value from the read named `me`, which has to be above this one. A path that's one value and nothing else is [a link](#links) |
 | `for_each` | Makes one request for each value, as in `payments.items[]`. The path then has `{item}` or `{item.payee_id}` |
 | `once_per_path` | If `true`, a read with `for_each` asks for each path once on each visit, for the first item that gives it. Later reads see just those responses |
 | `shows` | The fields that are displayed. Without it, the whole response is, as for a picture. `[]` means none |
@@ -70,6 +70,27 @@ them begins a shown field or a value that a later read takes. That catches a 200
 `{"error": "session expired"}`, but it has limits. A sign-in page passes for a read that names no
 fields, an error beside a shown member passes, and a sound response that leaves out every named
 member fails.
+
+### Links
+
+If `/me` has `"photo": "/photos/7.png?sig=a%2Fb"`, and each payee has a `logo` like it, these follow
+them:
+
+    {"name": "photo", "path": "{me.photo}"},
+    {"name": "logos", "for_each": "payees.items[]", "path": "{item.logo}", "optional": true}
+
+A link is a string that begins with `/`, or is a whole `http://` or `https://` address. It leads where
+it would in a browser, so it isn't put after the path of `--server`. It's asked for as it's written,
+without any `#` part, and with spaces and characters that aren't ASCII percent-encoded. The report,
+the cache and `once_per_path` go by the path that it leads to. That's shown as you would describe it,
+or as a whole address if you couldn't, as when it's outside the path of `--server`.
+
+A relative link such as `logos/3.png` can't be followed. Nor can one to another scheme, host or port
+than `--server`'s, such as a CDN's. Those, and any value that isn't a link, fail the read with no
+request. A value that's only part of a path, as in `/files/{me.photo}`, is percent-encoded whole.
+
+In finding unused fields, a link counts as a read of each path that it led to. So links to `/payees/1`
+and `/payees/2` from two reads aren't known to share their fields, as reads of `/payees/{item.id}` are.
 
 ## The model
 
@@ -114,10 +135,11 @@ server makes it from a version or a time, it would still send the response.
 ## What's proved, and what's only tested
 
 Proved:
-- A request's path is the described one with its values put in, and in the model it isn't sent
-  before the responses that those came from have arrived. That still holds when requests are
-  batched or embedded, except that a request doesn't wait for the response that it's embedded in.
-  Looking up a field in a response is only tested.
+- A request's path is the described one with its values put in, or the one that its link leads to. It
+  needs just the responses that those came from, and in the model it isn't sent before they have
+  arrived. That still holds when requests are batched or embedded, except that a request doesn't wait
+  for the response that it's embedded in. Looking up a field in a response is only tested, and so is
+  working out where a link leads, and whether it can be followed.
 - At each step of the model, the responses that are arriving get equal shares of the link, and no
   more than `max_parallel` requests are open. The responses that begin and end within any period
   never hold more than the link can carry in it.
@@ -132,7 +154,9 @@ Proved:
   reasons to leave it out, and that it's offered when there's none.
 - If a read on any described screen shows a field or puts it in its path, that field of that
   endpoint is never listed as unused or dropped for a saving, nor is one that holds it or is inside
-  it. Naming the fields of a response is only tested, and so is finding all that are unused.
+  it. For a link, that's the endpoint of each request that it made, on either visit. If it made none,
+  or lacked a link, the fields that it names are kept at every endpoint. Naming the fields of a response
+  is only tested, and so are turning a link's path into an endpoint, and finding all that are unused.
 - A screen never passes unless, on both visits, each required read made all of its requests (one, or
   one for each value of its `for_each`, or with `once_per_path` one for each path that those give), and
   none failed. A fresh copy stands for a request. If nothing is recorded as wrong with those reads, it
@@ -178,12 +202,14 @@ Only tested:
   [NOTES.md](NOTES.md) has two cases where a saving is too low.
 - The saving of asking once, against really setting `once_per_path`, on generated servers whose
   responses change within and between the visits.
+- That a read by link gets the same times and savings as one that describes the same paths, on
+  generated screens, and that a real server is asked for a link as it's written.
 - That the listed fields are the costliest, and that `for_each` finds what an app's loops would.
 - That nothing in the model waits without cause, against a plain simulation.
 - That messages name nothing from the code. Stet's runtime may add its own line on standard error when
   a host isn't found or a TLS handshake fails.
 - The measured sizes, against the bytes that a real server wrote, and conditional repeats.
 
-The largest runs tested are a screen of 10,000 requests and a response of nearly 16 MiB, which take
+The largest runs tested are a screen of 10,000 requests or links and a response of nearly 16 MiB, which take
 a few seconds each. With 100 unused fields, a response that large takes over half a minute. One that
 changes between the visits takes up to twice as long, since both copies are trimmed and compared.
