@@ -134,65 +134,82 @@ server makes it from a version or a time, it would still send the response.
 
 ## What's proved, and what's only tested
 
-Proved:
-- A request's path is the described one with its values put in, or the one that its link leads to. It
-  needs just the responses that those came from, and in the model it isn't sent before they have
-  arrived. That still holds when requests are batched or embedded, except that a request doesn't wait
-  for the response that it's embedded in. Looking up a field in a response is only tested, and so is
-  working out where a link leads, and whether it can be followed.
-- At each step of the model, the responses that are arriving get equal shares of the link, and no
-  more than `max_parallel` requests are open. The responses that begin and end within any period
-  never hold more than the link can carry in it.
-- The repeat takes a path from the cache, and doesn't ask the server, just when the screen has a
-  `repeat_after_s` and its copy is fresh by the rule above. That copy is one that the first visit got
-  for that path. Reading the lifetime, the age and the directives from the headers is only tested, and
-  so is keeping the last copy of every path.
-- In the model, a cached response takes no slot, time or bytes of the link, and never arrives before
-  the values in its path. That it arrives no later is only tested.
-- Caching is never suggested without `repeat_after_s`, or for a read that asked for a path whose bodies
-  had two different digests, on either visit. Making the digests is only tested, and so are the other
-  reasons to leave it out, and that it's offered when there's none.
-- If a read on any described screen shows a field or puts it in its path, that field of that
-  endpoint is never listed as unused or dropped for a saving, nor is one that holds it or is inside
-  it. For a link, that's the endpoint of each request that it made, on either visit. If it made none,
-  or lacked a link, the fields that it names are kept at every endpoint. Naming the fields of a response
-  is only tested, and so are turning a link's path into an endpoint, and finding all that are unused.
-- A screen never passes unless, on both visits, each required read made all of its requests (one, or
-  one for each value of its `for_each`, or with `once_per_path` one for each path that those give), and
-  none failed. A fresh copy stands for a request. If nothing is recorded as wrong with those reads, it
-  passes just when both modeled times are within their budgets. A run on a description exits with 0
-  only if each of its screens was judged on the two visits just made to it, and passed.
-- A screen never passes if a required read that shows fields by name got an object that has members,
-  and none that's shown or taken by a later read, in any request of either visit. That no other
-  response is taken for such an error is only tested.
-- Fetching a path calls the HTTP client at most once, with retries and redirects off. It only succeeds
-  with a 2xx other than 206, or a 304 for something cached. Recording each reply with its own request
-  is only tested, and so are noticing a response that's cut off or isn't JSON, and that a sound read
-  isn't recorded as failed.
-- A response that comes whole is measured as its head and its body, even if it's an error, unless it
-  has no length and TLS wasn't closed. One whose body is over the limit, or that the HTTP client says
-  broke off or stalled, counts as no less than the limit. So does JSON or gzip with no length that's
-  found to stop short. Finding that is only tested.
-- The loading time is when the last required response arrives. Its chain runs from the screen's
-  opening to that moment with no gap, and each of its requests follows the one that it waited for
-  longest.
-- A joined response has the largest of its parts' heads, and all of their bodies if any has changed.
-  It's only cached if every part was. Trimming never makes a response larger, and a change is only
-  listed if it saves time on a visit. The size of each saving is only tested, as below.
+The proofs start from the description as it was parsed, and end before the report is worded. They
+don't rule out a crash. They also rely on these jobs, which are only tested:
+- Reading the description, and wording the report.
+- Finding a field in a response, and working out where a link leads and whether it can be followed.
+- Asking the server for the path that was worked out, and recording each reply with its own request.
+- Telling whether two bodies are the same, and cutting fields out of one.
+
+### Proved
+
+Requests:
+- Every request is a GET with no body, with retries and redirects off.
+- A request's path is the described one with its values put in, or the one that its link leads to.
+- A request only succeeds with a 2xx other than 206, or a 304 for something that the phone has.
+- A whole response is measured as its head and its body, even if it's an error. The exception is one
+  by https that has no length, if the server didn't close TLS properly.
+- A response that's too large, or is found to have broken off or stalled, counts as no less than the
+  size limit. Noticing that it has is only tested.
+
+Times, in the model:
+- A request depends on just the responses that its values or its link came from, and isn't sent before
+  they have arrived. That holds for batching and embedding too, except that a request doesn't wait for
+  the response that it's embedded in.
+- Responses that are arriving together get equal shares of the link, and never more than it can carry.
+  No more than `max_parallel` requests are open at once.
+- The loading time is when the last required response arrives. Its chain runs from the screen's opening
+  to that moment with no gap, and each request in it follows the one that it waited for longest.
+
+Passing:
+- A screen never passes unless each required read made all of its requests on both visits, and none
+  failed. A fresh copy stands for a request, and with `once_per_path`, one for each path is enough.
+- A screen never passes if a required read got an error in place of its shown fields, by the rule in
+  [Describing screens](#describing-screens), which has limits.
+- If no required read failed, a screen passes just when both times are within their budgets. That a
+  sound response never fails its read is only tested.
+- A run on a description exits with 0 only if every screen was visited twice, and passed.
+
+The cache:
+- When the repeat looks in the cache, it uses the first visit's copy of that path just when the screen
+  has a `repeat_after_s` and the copy is fresh by the rule in [The model](#the-model). The server then
+  isn't asked. It's only tested that the repeat looks for every path, that the last copy is the one
+  that's kept, and that the headers are read rightly.
+- A cached response takes no slot, time or bytes of the link, and never arrives before the values in
+  its path. That it arrives no later is only tested.
+- Caching is never suggested without `repeat_after_s`, or for a read whose response was seen to change.
+  The other reasons to leave it out are only tested, and so is offering it when there's none.
+
+Unused fields:
+- A field that any described screen shows, or uses for a request, is never listed as unused or dropped
+  for a saving **at that endpoint**. Nor is a field that holds it or is inside it.
+- Two reads share an endpoint if their paths match without the query, where a part with a value in it
+  matches any other. A link counts as each path that it led to. So a field that's used at `/payees/1`
+  is safe at `/payees/{item.id}`, but can be listed as unused at `/payees/2`, whether that's written
+  out or reached by a link. Check for that before you remove a field.
+- If a link's read made no request, or lacked a link, the fields that it shows by name or that later
+  reads take from it are kept at every endpoint. Leaving out `shows` keeps none that way.
+- Naming a response's fields, turning a link's path into an endpoint, and finding all the fields that
+  are unused are only tested.
+
+Savings:
+- A change is only listed if it saves time on at least one visit. How much it saves is only tested.
+- Trimming never makes a response larger.
+- A batched or embedded response has the largest of its parts' heads, and all of their bodies if any
+  has changed. It's only cached if every part was. Noticing that it has other parts on the repeat is
+  only tested.
 - A trim, a batch or an embedding only counts a response as not modified if it got a 304, was fresh, or
-  is the same as the one that it replaced once the saving's fields are cut from both. Cutting and
-  comparing them, recording which one it replaced, and noticing that a joined response has other
-  parts, are only tested.
-- Every request is a GET with no body.
+  differs from the phone's copy only in the fields that are dropped.
 
-The proofs start from the description as it was parsed and end before the report is worded, so both
-of those are only tested. They cover the calls that return, and don't rule out a crash.
+### Checked at run time
 
-Checked at run time: it reads only the description, and connects only to `--server`. A read only
-takes values from reads above it, a required one only from required ones, and one with `for_each`
-has an `{item}` in its path.
+- The tool reads only the description, and connects only to the host and port of `--server`. A link may
+  lead outside the path of `--server`, and is still sent the headers and the token.
+- A read only takes values from reads above it, and a required one only from required ones. One with
+  `for_each` has an `{item}` in its path.
 
-Only tested:
+### Only tested
+
 - The savings, against a server that really makes each change. On generated screens without gzip,
   every trim, batch and embedding comes true to the microsecond, and the last two also when a list
   changes between the visits or some parts are fresh. So does letting a read be cached, and so do trims
