@@ -1,14 +1,7 @@
 # Notes
 
 ## Open questions about the spec
-- **Should a link to another server, such as a CDN, be followed?** A browser would, but rule 6 says
-  that only the server that I named is asked. So it fails its read. A link to the same scheme, host
-  and port is followed, with the headers and the token, even outside the path of `--server`.
-- **Which endpoint does a link read?** Rule 3 needs to know, and the description doesn't say. It's
-  taken to read each path that it led to, as if that were described, so links to `/payees/1` and
-  `/payees/2` from two reads are two endpoints. If the read made no request, or lacked a link that it
-  needed, the fields that it shows by name or feeds on count as used at every endpoint. Showing the
-  whole response doesn't, or one missing picture would hide every unused field.
+None.
 
 ## Rules that must always hold
 1. No request starts before the values that it needs have arrived.
@@ -71,6 +64,12 @@
 - A path that's one value and nothing else is a link. As in a browser, `//host/a` names a host, `.` and
   `..` are resolved, a backslash before the query is a slash, and `"`, `<` and `>` are percent-encoded.
   So are a backslash in the query and a space at the end. The query of `--server` isn't added.
+- A link to another server is never followed. One to the same scheme, host and port is, with the
+  headers and the token, even outside the path of `--server`.
+- A link reads the endpoint of each path that it led to, as if that were described. If its read made no
+  request, or lacked a link that it could follow, the fields that it shows by name or feeds on count as
+  used at every endpoint. Showing the whole response doesn't, or one missing picture would hide every
+  unused field.
 - A link can't be followed if it has a user name or a control character, or if its path begins with
   `//` or hides a `..` or a zero byte in escapes.
 - A link goes by the path that would describe the same request, so with a `--server` that ends in
