@@ -9,13 +9,13 @@ import server/scenarios {
 with scenarios
 
 // A path in `fails_on_repeat` fails when it's asked for conditionally. One in `scripts` gets the
-// first of its responses once, and the second from then on. So does one in `pages`, with a 304 if
-// the phone has it.
+// first of its responses once, and the second from then on. One in `pages` gets each in turn and
+// then the last, with a 304 if the phone has it.
 shared type Bank {
   seen: List<PeerRequest> = [],
   fails_on_repeat: Text = "",
   scripts: Map<Text, (FakeResponse, FakeResponse)> = Map(),
-  pages: Map<Text, (Page, Page)> = Map(),
+  pages: Map<Text, List<Page>> = Map(),
 }
 
 data Page { body: Text, headers: List<(Text, Text)> }
@@ -36,16 +36,14 @@ fn Page.response(self, request: PeerRequest) -> FakeResponse {
 Bank is Peers {
   fn respond(edit self, request: PeerRequest) -> FakeResponse {
     expect request.route[0] == "GET"
-    is_repeat = @seen.any(earlier => earlier.route == request.route)
+    turn = @seen.count(earlier => earlier.route == request.route)
     @seen.push(request)
     path = "/" + request.route[1..].join("/")
     if @scripts.get(path) is some((first, repeat)) {
-      return if is_repeat { repeat } else { first }
+      return if turn > 0 { repeat } else { first }
     }
 
-    if @pages.get(path) is some((first, repeat)) {
-      return (if is_repeat { repeat } else { first }).response(request)
-    }
+    if @pages.get(path) is some(pages) { return pages[min(turn, pages.size - 1)].response(request) }
 
     body: Text = match request.route {
       [_, "me"] => `{"id": 7, "name": "Amina", "biography": "` + "x".repeat(2000) + `"}`
@@ -398,7 +396,7 @@ test "dropping a timestamp saves no download that has another cause" {
   })
 }
 
-fn Bank.publish(edit self, path: Str, first: Page, repeat: Page) { @pages[path] = (first, repeat) }
+fn Bank.publish(edit self, path: Str, take pages: List<Page>) { @pages[path] = pages }
 
 // Pads the JSON with spaces, and splits lines such as `Age: 5` into headers.
 fn page(body: Str, size: Size, lines: Str) -> Page {
@@ -411,7 +409,7 @@ fn page(body: Str, size: Size, lines: Str) -> Page {
 }
 
 fn publish(path: Str, first: Page, on_repeat: Page? = none) {
-  Peers.publish(path, first, on_repeat else first)
+  Peers.publish(path, [first, on_repeat else first])
 }
 
 fn me_page(lines: Str = "Cache-Control: max-age=300", name: Str = "A") -> Page {
@@ -720,5 +718,101 @@ test "a field that a later screen shows through a link isn't unused" {
     expect rows.filter(
       row => row.ends_with(": pass") or (row.starts_with("user ") and not row.has('/'))
     ) == ["s0: pass", "user id", "s1: pass", "user id", "s2: pass", "user id"]
+  })
+}
+
+// The path gets each of these bodies in turn, and then the last.
+fn publish_json(path: Str, bodies: [Str]) {
+  Peers.publish(path, bodies.map(body => page(body, 100, "")))
+}
+
+// Runs the tool on screens named s0, s1 and so on, with these reads and budgets of 2,000 ms. A byte
+// takes a millisecond.
+fn run_screens(arguments: Str, reads: [Str]) -> CommandResult {
+  screens = List.filled_by(reads.size, at => {
+    "\{\"name\": \"s{at}\", \"budget_ms\": 2000, \"reads\": [{reads[at]}]}"
+  })
+
+  link = `{"kbps": 8, "round_trip_ms": 100, "max_parallel": 2}`
+  write_file(
+    "app.json",
+    "\{\"link\": {link}, \"repeat_after_s\": 60, \"screens\": [{screens.join(",")}]}",
+  )
+  run_command(arguments)
+}
+
+// Returns the read and the name of each unused field that's listed, on any screen.
+fn unused_in(run: CommandResult) -> List<Text> {
+  var listed = List<Text>()
+  for section in run.stdout.split_text("  Unused fields").list()[1..] {
+    for row in section.lines()[2..] {
+      if not row.starts_with("    ") { break }
+      listed.push(row.words().list()[..2].join(" "))
+    }
+  }
+
+  listed.sorted()
+}
+
+fn showing(name: Str, path: Str, fields: [Str]) -> Text {
+  shows = fields.map(wanted => "\"{wanted}\"").join(",")
+  "\{\"name\": \"{name}\", \"path\": \"{path}\", \"shows\": [{shows}]}"
+}
+
+test "links to two accounts share their fields" {
+  with_tool(arguments => {
+    publish_json("/me", [`{"account":"/accounts/1","savings":"/accounts/2"}`])
+    for id in 1..=2 {
+      publish_json("/accounts/{id}", [`{"name":"A","statement":"/statements/1","terms":"x"}`])
+    }
+
+    publish_json("/statements/1", [`{}`])
+    reads: List<Text> = [
+      me,
+      showing("a", `{me.account}`, ["name"]),
+      showing("b", `{me.savings}`, []),
+      `{"name": "c", "path": "{b.statement}"}`,
+    ]
+    expect unused_in(run_screens(arguments, [reads.join(",")])) == ["a terms", "b terms"]
+  })
+}
+
+const payment = `{"cents":1,"memo":"m","terms":"x"}`
+
+test "two screens share the fields of a link that leads to a new id each time" {
+  with_tool(arguments => {
+    Peers.publish("/me", List.filled_by(4, id => page("\{\"latest\":\"/pay/{id}\"}", 100, "")))
+    for id in 0..4 { publish_json("/pay/{id}", [payment]) }
+    run = run_screens(arguments, [
+      "{me}, {showing("a", `{me.latest}`, ["cents"])}",
+      "{me}, {showing("b", `{me.latest}`, ["memo"])}",
+    ])
+    expect unused_in(run) == ["a terms", "b terms"]
+  })
+}
+
+test "described paths share their fields just if the segments that differ both have a digit" {
+  with_tool(arguments => {
+    for path in ["p_7f", "8", "ann", "bo", "a b", "1"] { publish_json("/payees/{path}", [payment]) }
+    for path in ["/cards/1", "/v1/me", "/v2/me"] { publish_json(path, [payment]) }
+    (one, other, is_shared) = each(
+      ("/payees/p_7f", "/payees/%38", true),
+      ("/v1/me", "/v2/me", true),
+      ("/payees/ann", "/payees/bo", false),
+      ("/payees/a%20b", "/payees/1", false),
+      ("/payees/1", "/cards/1", false),
+    )
+    run = run_screens(arguments, [showing("a", one, ["cents"]), showing("b", other, ["memo"])])
+    expect unused_in(run).join(", ")
+      == if is_shared { "a terms, b terms" } else { "a memo, a terms, b cents, b terms" }
+  })
+}
+
+test "a picture with a digit in its name hides no unused field of a path without one" {
+  with_tool(arguments => {
+    publish_json("/me", [`{"photo":"/7.png","terms":"x"}`])
+    publish("/7.png", page("GIF89a", 100, ""))
+    expect unused_in(run_screens(arguments, ["{showing("me", "/me", [])}, {photo}"]))
+      == ["me terms"]
   })
 }
