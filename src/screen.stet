@@ -89,6 +89,13 @@ spec fn path_parts(described: Read) -> [[u8]] {
 
 spec fn decoded(part: [u8]) -> [u8] { part.percent_decoded(false) else part }
 
+spec fn has_digit(part: [u8]) -> Bool {
+  any byte in part { '0' <= byte <= '9' }
+}
+
+// Two decoded segments match if they're the same, or both have a digit.
+spec fn are_alike(a: [u8], b: [u8]) -> Bool { a == b or (has_digit(a) and has_digit(b)) }
+
 pub spec fn are_one_endpoint(a: Read, b: Read) -> Bool {
   opaque
 
@@ -115,7 +122,7 @@ spec fn have_matching_paths(a: Read, b: Read) -> Bool {
 
   path_parts(a).size == path_parts(b).size and every index, mine in path_parts(a) {
     theirs = path_parts(b)[index]
-    mine.has('{') or theirs.has('{') or decoded(mine) == decoded(theirs)
+    mine.has('{') or theirs.has('{') or are_alike(decoded(mine), decoded(theirs))
   }
 }
 

@@ -59,3 +59,37 @@ test "a link that wasn't followed keeps the fields that it names from being unus
   expect unused_of([home, traced_at(api, [shows_phone, takes_id], links)]) == ""
   expect unused_of([home, traced_at(api, [shows_all], links)]) == "id phone"
 }
+
+// The segments of one kind all match, and no others do.
+table Word      | text: Str | kind: Str {
+  number        | "1"       | "id"
+  other_number  | "90"      | "id"
+  mixed         | "p_7f"    | "id"
+  escaped_digit | "%38"     | "id"
+  name          | "ann"     | "ann"
+  escaped_name  | "%61nn"   | "ann"
+  spaced        | "a%20b"   | "a b"
+  arabic_digit  | "%D9%A3"  | "٣"
+}
+
+type Words = List<Word> where 1 <= it.size <= 3
+
+// Returns a screen whose last read shows a field at this path below /v1. A link may have another
+// version.
+fn reading(words: [Word], shown: Str, link_base: Str?) -> Screen {
+  path = words.map(word => "/{word.text}").join("")
+  base = link_base
+    else return screen_of([shows_name.replace("/users/7", path).replace(`"name"]`, "\"{shown}\"]")])
+  traced_at("https://api.example/v1", [shows_phone.replace("phone", shown)], "[\"{base}{path}\"]")
+}
+
+test "however two paths are reached, they share their fields just if their segments all match" (
+  mine: Words,
+  changes: [Word?; 3],
+) {
+  theirs = List.filled_by(mine.size, at => changes[at] else mine[at])
+  (own_base, other_base): (Str?, Str?) = (each(none, "/v1"), each(none, "/v1", "/v2"))
+  is_shared = mine.map(word => Text(word.kind)) == theirs.map(word => Text(word.kind))
+  expect unused_of([reading(mine, "name", own_base), reading(theirs, "phone", other_base)])
+    == if is_shared { "id" } else { "id phone" }
+}
