@@ -19,6 +19,8 @@ None.
 12. Caching is never suggested for a read whose response was seen to change.
 13. A link is never asked for before the response that holds it has arrived.
 14. A read by link takes the same time as one that describes the same path from the same response.
+15. A field that's shown or fed on is never called unused at a path that differs only in segments
+    that both have a digit.
 
 ## Other rules
 - The server's own time doesn't count, so a budget passes or fails the same way on every run.
@@ -82,8 +84,9 @@ None.
 - An error object fails its read even if `shows` has `""`, for the whole response, beside its fields.
   Only the reads of its own screen count as taking values from it.
 - Two reads share an endpoint if their paths match, leaving out the query and percent-encoding, where
-  a segment with a value in it matches any other. A field that's used in one item of a list is used
-  in all of them.
+  a segment with a value in it matches any other, and so do two that both have a digit. That includes
+  the path of `--server`, so if it's `/v1`, a link to `/v2/me` shares the fields of the described `/me`.
+  A field that's used in one item of a list is used in all of them.
 - A trimmed response keeps the server's own spacing and escapes. With gzip its size is an estimate:
   the measured size, scaled by how much that text shrinks when the tool compresses it. A field's
   "JSON bytes" are counted as compact JSON, so they may be fewer than were sent.

@@ -89,8 +89,16 @@ A relative link such as `logos/3.png` can't be followed. Nor can one to another 
 than `--server`'s, such as a CDN's. Those, and any value that isn't a link, fail the read with no
 request. A value that's only part of a path, as in `/files/{me.photo}`, is percent-encoded whole.
 
-In finding unused fields, a link counts as a read of each path that it led to. So links to `/payees/1`
-and `/payees/2` from two reads aren't known to share their fields, as reads of `/payees/{item.id}` are.
+### Endpoints
+
+A field is only unused if no read of the same endpoint, on any screen, shows it or takes a value from
+it. A link counts as a read of each path that it led to. Two paths are one endpoint if all of their
+segments match, once they're percent-decoded and without the query. Two segments match if they're the
+same, if either has a value in it, such as `{item.id}`, or if both have a digit (0 to 9).
+
+So `/payees/1` and `/payees/p_7f` share their fields. The rule has limits: `/payees/ann` and
+`/payees/bo` are still two endpoints, so check for such ids before you remove a field. And `/v1/me` and
+`/v2/me` are one, so a field that either uses isn't listed for the other.
 
 ## The model
 
@@ -183,14 +191,12 @@ The cache:
 Unused fields:
 - A field that any described screen shows, or uses for a request, is never listed as unused or dropped
   for a saving **at that endpoint**. Nor is a field that holds it or is inside it.
-- Two reads share an endpoint if their paths match without the query, where a part with a value in it
-  matches any other. A link counts as each path that it led to. So a field that's used at `/payees/1`
-  is safe at `/payees/{item.id}`, but can be listed as unused at `/payees/2`, whether that's written
-  out or reached by a link. Check for that before you remove a field.
+- Two described paths share an endpoint just when the rule in [Endpoints](#endpoints) says so, which has
+  limits. A link counts as the endpoint of each path that it led to.
 - If a link's read made no request, or lacked a link, the fields that it shows by name or that later
   reads take from it are kept at every endpoint. Leaving out `shows` keeps none that way.
-- Naming a response's fields, turning a link's path into an endpoint, and finding all the fields that
-  are unused are only tested.
+- Naming a response's fields, turning a link's path into an endpoint by that rule, and finding all the
+  fields that are unused are only tested.
 
 Savings:
 - A change is only listed if it saves time on at least one visit. How much it saves is only tested.

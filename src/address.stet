@@ -71,8 +71,18 @@ pub fn target_at(site: web.Site, address: Str) -> Text? {
   }
 }
 
-// What's between a path's slashes, before its query, decoded.
-pub type Endpoint = List<List<u8>>
+// What's between two of a path's slashes, decoded. One with a digit is taken for an id, so all of
+// those are alike.
+pub type Segment = numbered | named(List<u8>)
+
+// The segments of a path, before its query.
+pub type Endpoint = List<Segment>
+
+// A server takes a%40b and a@b for the same.
+pub fn segment_of(written: Str) -> Segment {
+  bytes = written.bytes.percent_decode() else copy written.bytes
+  if bytes.any(byte => byte.is_digit()) { :numbered } else { :named(bytes) }
+}
 
 // Returns the endpoint of a path that a link led to. It's below the site's own path if it can be,
 // as a described one is, even if its query or its spelling made it a whole address.
@@ -86,5 +96,5 @@ fn segments_of(path: Str) -> Endpoint {
   path.cut('?').0
     .split('/')
     .filter(segment => not segment.is_empty())
-    .map(segment => segment.bytes.percent_decode() else copy segment.bytes)
+    .map(segment => segment_of(segment))
 }

@@ -1,5 +1,5 @@
 // A screen's reads, and how the values of one feed the paths of others.
-import ./address { Endpoint }
+import ./address { Endpoint, Segment }
 import ./field { Field }
 import ./freshness { Seconds }
 
@@ -96,6 +96,10 @@ spec fn has_digit(part: [u8]) -> Bool {
 // Two decoded segments match if they're the same, or both have a digit.
 spec fn are_alike(a: [u8], b: [u8]) -> Bool { a == b or (has_digit(a) and has_digit(b)) }
 
+spec fn stands_for(segment: Segment, part: [u8]) -> Bool {
+  if has_digit(part) { segment is :numbered } else { segment is :named(bytes) and bytes == part }
+}
+
 pub spec fn are_one_endpoint(a: Read, b: Read) -> Bool {
   opaque
 
@@ -113,7 +117,7 @@ spec fn reaches(described: Read, endpoint: Endpoint) -> Bool {
 
   if described.is_link { return described.trace.endpoints.has(endpoint) }
   path_parts(described).size == endpoint.size and every index, mine in path_parts(described) {
-    mine.has('{') or decoded(mine) == endpoint[index]
+    mine.has('{') or stands_for(endpoint[index], decoded(mine))
   }
 }
 
@@ -194,7 +198,7 @@ fn Read.reaches_any(self, endpoints: [Endpoint]) -> Bool {
   mine = @segments()
   for endpoint in endpoints {
     is_match = mine.size == endpoint.size
-      and every index, segment in mine { segment is not some(bytes) or bytes == endpoint[index] }
+      and every index, segment in mine { segment is not some(known) or known == endpoint[index] }
     prove is_match == reaches(self, endpoint)
     if is_match { return true }
   }
@@ -206,13 +210,12 @@ pub fn Read.may_lead_anywhere(self) -> Bool { @is_link and not @trace.is_whole }
 
 pub fn Screen.has_links(self) -> Bool { @reads.any(described => described.is_link) }
 
-// A segment that has a value in it is none. The others are decoded, since a server takes a%40b and
-// a@b for the same.
-fn Read.segments(self) -> List<List<u8>?> {
+// A segment that has a value in it is none.
+fn Read.segments(self) -> List<Segment?> {
   claim result.size == path_parts(self).size
   claim every index, part in path_parts(self) {
-    if result[index] is some(bytes) {
-      not part.has('{') and bytes == decoded(part)
+    if result[index] is some(segment) {
+      not part.has('{') and stands_for(segment, decoded(part))
     } else {
       part.has('{')
     }
@@ -228,9 +231,5 @@ fn Read.segments(self) -> List<List<u8>?> {
   pattern.cut('?').0
     .split('/')
     .filter(segment => not segment.is_empty())
-    .map(segment => if segment.has('{') {
-      none
-    } else {
-      segment.bytes.percent_decode() else copy segment.bytes
-    })
+    .map(segment => if segment.has('{') { none } else { address.segment_of(segment) })
 }
