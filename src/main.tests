@@ -1,6 +1,7 @@
 // These tests run the real main against a fake payments API, on a simulated network.
 import codec
 import sha256
+import web
 import server/scenarios {
   Behavior, CommandResult, FakeResponse, PeerRequest, Peers, peer_address, run_command, set_peer,
   set_peer_behavior, start_command, write_file,
@@ -18,19 +19,19 @@ shared type Bank {
   pages: Map<Text, List<Page>> = Map(),
 }
 
-data Page { body: Text, headers: List<(Text, Text)> }
+data Page { body: Text, headers: List<(Text, Text)> = [], status: Int = 200 }
 
 // The ETag is made from the body, and the head is padded to 200 bytes, for a 304 too.
 fn Page.response(self, request: PeerRequest) -> FakeResponse {
   tag = codec.hex(sha256.sha256(@body)[..4])
-  is_same = request.header("if-none-match") == tag
+  is_same = @status == 200 and request.header("if-none-match") == tag
   var headers = @headers + [("etag", tag), ("content-type", "a/b")]
 
   // The fake adds a status line and headers of its own.
-  added = if is_same { 37 } else { 58 }
+  added = 37 + if is_same { 0 } else { "content-length: {@body.size}\r\n".size }
   padding = 200 - added - (headers + [("p", "")]).sum(((name, value)) => "{name}: {value}\r\n".size)
   headers.push(("p", "x".repeat(padding)))
-  FakeResponse { status: if is_same { 304 } else { 200 }, headers, body: @body }
+  FakeResponse { status: if is_same { 304 } else { @status }, headers, body: @body }
 }
 
 Bank is Peers {
@@ -814,5 +815,91 @@ test "a picture with a digit in its name hides no unused field of a path without
     publish("/7.png", page("GIF89a", 100, ""))
     expect unused_in(run_screens(arguments, ["{showing("me", "/me", [])}, {photo}"]))
       == ["me terms"]
+  })
+}
+
+const optional_photo = photo.replace(`"path"`, `"optional": true, "path"`)
+
+// Runs a screen that takes 1,700 ms, unless its optional photo at this link competes with its feed.
+fn run_beside_photo(arguments: Str, link: Str) -> CommandResult {
+  publish_json("/me", ["\{\"id\": 7, \"photo\": {link}}"])
+  publish("/feed/7", page("[]", 1000, ""))
+  feed = `{"name": "feed", "path": "/feed/{me.id}"}`
+  run_screens("{arguments} --timeout 2s", ["{me}, {feed}, {optional_photo}"])
+}
+
+type Unmeasured = elsewhere | late | closed | redirected
+
+test "a photo that wasn't measured counts as 16 MiB, so a slow screen doesn't pass" {
+  with_tool(arguments => {
+    (kind, cdn) = (each(Unmeasured.all), "{peer_address("cdn")}/7.png")
+    answer = match kind {
+      :elsewhere | :late => FakeResponse { delay_ms: 3000 }
+      :closed => FakeResponse { status: 0 }
+      :redirected => FakeResponse { status: 302, headers: [("location", "/rates")] }
+    }
+
+    Peers.script("/7.png", answer, answer)
+    run = run_beside_photo(arguments, if kind is :elsewhere { "\"{cdn}\"" } else { `"/7.png"` })
+    expect run.stdout.contains("visit: 2,900 ms (budget 2,000 ms), 3 requests, 16,778,716 bytes\n")
+    expect run.stdout.contains("Repeat visit: 800 ms") and run.exit_code == 1
+
+    reason = match kind {
+      :elsewhere => "the photo of /me is a link to another server than --server"
+      :late => "GET /7.png: {web.SendResult.timed_out.describe()}"
+      :closed => "GET /7.png: {web.SendResult.lost(:no_response).describe()}"
+      :redirected => "GET /7.png: status 302"
+    }
+
+    expect run.stdout.contains("  Optional read photo failed: {reason} (counted as 16 MiB)\n")
+    expect Peers.seen.all(request => request.peer == "bank") and not paths_seen().has("/rates")
+  })
+}
+
+test "an error takes its own bytes, and a value that leads nowhere takes none" {
+  with_tool(arguments => {
+    (link, status, first) = each(
+      (`"/7.png"`, 404, "1,900 ms (budget 2,000 ms), 3 requests, 1,700 bytes"),
+      (`"/7.png"`, 500, "1,900 ms (budget 2,000 ms), 3 requests, 1,700 bytes"),
+      ("null", 404, "1,700 ms (budget 2,000 ms), 2 requests, 1,500 bytes"),
+      (`"photos/7.png"`, 404, "1,700 ms (budget 2,000 ms), 2 requests, 1,500 bytes"),
+    )
+    publish("/7.png", Page { body: "", status })
+    run = run_beside_photo(arguments, link)
+    expect run.exit_code == 0 and run.stdout.contains("First visit: {first}\n")
+    expect run.stdout.contains("Optional read photo failed")
+      and not run.stdout.contains("counted as")
+  })
+}
+
+const refused = "not sent, because the connection failed: connection refused"
+
+test "with no server, only an optional read that would be asked for is counted as 16 MiB" {
+  with_tool(_ => {
+    banner = `{"name": "banner", "path": "/banner.png"}`
+    (second, line): (Text, Text) = each(
+      (
+        banner.replace("}", `, "optional": true}`),
+        "Optional read banner failed: GET /banner.png: {refused} (counted as 16 MiB)",
+      ),
+      (optional_photo, "Optional read photo failed: it needs me, which failed"),
+      (banner, "Required read banner failed: GET /banner.png: {refused}"),
+    )
+    run = run_reads("app.json --server http://127.0.0.1:9", [
+      showing("me", "/me", ["name"]),
+      second,
+    ])
+    expect run.exit_code == 1
+      and run.stdout.lines() == [
+        "Link: 400 kbit/s, 400 ms round trip, 6 requests at once",
+        "",
+        "home: FAIL, a required read failed",
+        "  Required read me failed: GET /me: {refused}",
+        "  {line}",
+        "",
+        "0 of 1 screen passed",
+        "    screen  first  repeat  result",
+        "    home        -       -  FAIL, a required read failed",
+      ]
   })
 }
