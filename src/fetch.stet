@@ -90,6 +90,16 @@ pub fn get_again(server: Server, path: Str, cached: Frozen<Content>?, wait: Seco
   from_cache(cached, wait) else get(server, path, cached)
 }
 
+// A phone would download nothing more: it's no redirect, and if it has no length, nothing says that
+// it may have been cut off.
+spec fn is_all_there_is(response: web.Response) -> Bool {
+  (response.status / 100 != 3 or response.status == 304)
+    and if response.maybe_truncated {
+      not stops_short(response)
+        and not (response.url.starts_with("https:") and response.may_have_dropped)
+    }
+}
+
 // The read is conditional if there's a `cached` response that can be checked. `path` is below
 // --server, or is a whole address at its origin.
 pub fn get(server: Server, path: Str, cached: Frozen<Content>?) -> Reply {
@@ -105,22 +115,14 @@ pub fn get(server: Server, path: Str, cached: Frozen<Content>?) -> Reply {
     }
   }
 
-  // All that's known to have come is counted, even if the read fails. A body that's too large, or
-  // is known to have broken off or stalled, counts as no less than the largest that could be read.
+  // A whole response is measured as it came, even if the read fails. Any other answer counts as no
+  // less than the largest that could be read, unless the client refused the path itself.
   claim every web.Client.send(_, _, request) returned answer {
-    match answer {
-      :response(response) => if response.maybe_truncated and stops_short(response) {
-        result.body_bytes >= request.max_body
-      } else {
-        (response.maybe_truncated
-            and response.url.starts_with("https:")
-            and response.may_have_dropped)
-          or (result.head_bytes == response.headers.head.size
-            and result.body_bytes == response.body.size)
-      }
-      :too_large(_, :body) => result.body_bytes >= request.max_body
-      :truncated(_, cause) => cause is :unmarked_end or result.body_bytes >= request.max_body
-      else => true
+    if answer is :response(response) and is_all_there_is(response) {
+      result.head_bytes == response.headers.head.size and result.body_bytes == response.body.size
+    } else {
+      (answer is :invalid(why) and why.starts_with("its path"))
+        or (result.is_counted_as_limit and result.body_bytes >= request.max_body)
     }
   }
 

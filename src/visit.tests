@@ -273,3 +273,49 @@ test "one item's bad link fails the read, and the others are still followed" {
   expect outline(visit) == ["/me []", "/2.png [0]"]
   expect visit.problems(1) is [reason] and reason.starts_with("the logo of an item from /me isn't")
 }
+
+// Links with the same `address` lead to one place, and the last two lead nowhere.
+table Logo     | link: Str                           | address: Str? | bytes: Size {
+  here         | `"/1.png"`                          | "here"        | 203
+  cdn          | `"https://cdn.example/1.png"`       | "cdn"         | 16 << 20
+  respelled    | `"HTTPS://CDN.example:443/1.png#a"` | "cdn"         | 16 << 20
+  no_scheme    | `"//me@cdn.example/a/../1.png"`     | "cdn"         | 16 << 20
+  other_query  | `"https://cdn.example/1.png?a"`     | "query"       | 16 << 20
+  other_scheme | `"http://api.example/1.png"`        | "scheme"      | 16 << 20
+  other_port   | `"https://api.example:80/1.png"`    | "port"        | 16 << 20
+  relative     | `"1.png"`                           | none          | 0
+  number       | "7"                                 | none          | 0
+}
+
+type Logos = List<Logo> where it.size <= 6
+
+test "each link that a phone would follow is a request, of 16 MiB if it's to another server" (
+  lists: [Logos; 2],
+  is_once: Bool,
+) {
+  home = screen_of([
+    me,
+    `{"name": "logos", "for_each": "me[]", "path": "{item}", "optional": true, `
+      + "\"once_per_path\": {is_once}}",
+  ])
+  (first, repeat) = visits_to(home, (path, is_repeat) => {
+    expect path is "/me" | "/1.png"
+    links = lists[if is_repeat { 1 } else { 0 }].map(logo => logo.link)
+    body: Text = if path == "/me" { "[{links.join(",")}]" } else { "GIF" }
+    Resource { body, is_untagged: true }
+  })
+
+  for at, visit in [first, repeat] {
+    var followed = List<Logo>()
+    for logo in lists[at] {
+      is_asked_for = is_once and followed.any(earlier => earlier.address == logo.address)
+      if logo.address is not none and not is_asked_for { followed.push(logo) }
+    }
+
+    requests = visit.requests[1..]
+    expect requests.map(request => request.reply.head_bytes + request.reply.body_bytes)
+      == followed.map(logo => Int(logo.bytes))
+    expect requests.all(request => request.needs == [0])
+    expect visit.is_counted_as_limit(1) == followed.any(logo => logo is not :here)
+  }
+}
