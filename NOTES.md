@@ -21,9 +21,12 @@ None.
 14. A read by link takes the same time as one that describes the same path from the same response.
 15. A field that's shown or fed on is never called unused at a path that differs only in segments
     that both have a digit.
+16. An optional request never counts as smaller than a whole response could be if no readable head
+    came, it was redirected, it came by https with no length and no proper close, or its link leads to
+    another server.
 
 ## Other rules
-- The server's own time doesn't count, so a budget passes or fails the same way on every run.
+- The server's own time doesn't count, so long as it answers within `--timeout`.
 - Every screen has a say in what's unused. A field is unused only if no read of its endpoint, on any
   described screen, shows it or feeds on it. So no screen is reported until all that have links have
   been visited.
@@ -49,15 +52,15 @@ None.
 - A body that's sent with no length fails if it's meant as JSON or gzip and isn't whole, even at no
   bytes. It's meant as JSON if its content type says so, or it has none and opens with a bracket.
 - A screen whose required read failed, on either visit, gets no times or savings.
-- A failed optional read still takes its bytes of the link. If no response came, or its head couldn't
-  be read, it takes just a slot for a round trip.
+- A failed optional read still takes its bytes of the link. If a value would lead outside its described
+  path, it takes just a slot for a round trip.
 - A response counts as 16 MiB, head included, if its body is over that as it's sent, ends before its
   length or its last chunk, stalls or is reset. So does JSON or gzip with no length that stops short,
   unless it's an error with no body at all. An optional read's line ends with `(counted as 16 MiB)` if
   any of its responses does, on either visit, whichever failure it names.
 - Any other body with no length that ends with an ordinary close takes the bytes that came, even JSON
   or gzip that's wrong before its end. So a cut-off picture with no length passes. By https it fails,
-  and takes none, unless TLS was closed properly.
+  and counts as 16 MiB, unless TLS was closed properly.
 - A required read can't need an optional one, and every screen needs a required read.
 - A value that's part of a path has to be a string, a number or a boolean, and is percent-encoded. A
   read fails if its value is missing or null, or would leave the described path, as `..`, `%2e%2e` or
@@ -68,6 +71,9 @@ None.
   So are a backslash in the query and a space at the end. The query of `--server` isn't added.
 - A link to another server is never followed. One to the same scheme, host and port is, with the
   headers and the token, even outside the path of `--server`.
+- Two links to another server are one address if they only differ in the case of the scheme and host, a
+  default port, a user name, `.` and `..`, or the `#` part. A read's line gives their reason once for
+  each response that held them. A link with a control character takes nothing, wherever it points.
 - A link reads the endpoint of each path that it led to, as if that were described. If its read made no
   request, or lacked a link that it could follow, the fields that it shows by name or feeds on count as
   used at every endpoint. Showing the whole response doesn't, or one missing picture would hide every

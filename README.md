@@ -86,8 +86,8 @@ the cache and `once_per_path` go by the path that it leads to. That's shown as y
 or as a whole address if you couldn't, as when it's outside the path of `--server`.
 
 A relative link such as `logos/3.png` can't be followed. Nor can one to another scheme, host or port
-than `--server`'s, such as a CDN's. Those, and any value that isn't a link, fail the read with no
-request. A value that's only part of a path, as in `/files/{me.photo}`, is percent-encoded whole.
+than `--server`'s, such as a CDN's. Those, and any value that isn't a link, fail the read, and nothing is
+sent. A value that's only part of a path, as in `/files/{me.photo}`, is percent-encoded whole.
 
 ### Endpoints
 
@@ -105,11 +105,23 @@ So `/payees/1` and `/payees/p_7f` share their fields. The rule has limits: `/pay
 A request is sent once the values that it needs have arrived and the phone has a free slot. Its
 response begins a round trip later, and shares the link equally with the others that are arriving.
 A response's size is its head and its body as they were sent, with gzip if the server offers it.
-One that's over 16 MiB, or is known to have broken off or stalled, fails and is counted as 16 MiB.
-That includes JSON or gzip that has no length and stops short.
 The model leaves out connecting, uploads, chunk framing and trailers, TCP's slow start, lost packets,
 and the time that the server and the phone take, so a real phone on such a link will be somewhat
 slower.
+
+A request that can't be measured fails, and is counted as 16 MiB, head included, since a phone would
+still download something. If it's optional, its read's line ends with `(counted as 16 MiB)`. That's when:
+- Its response is over 16 MiB, or is known to have broken off or stalled. That includes JSON or gzip
+  that has no length and stops short.
+- No readable head comes, as when it's later than `--timeout`, or the connection is refused or closed.
+- It gets a 3xx other than 304.
+- It comes by https with no length, and TLS isn't closed properly.
+- Its link leads to another scheme, host or port. It's never sent, but on each visit it counts as a
+  request to that address, so `once_per_path` applies.
+
+So a true time needs the picture on the test server. Other failures can still make a screen look faster
+than it is: a 404 or a 500 takes just its own bytes, and a missing value, a relative link or a value
+that's no link takes nothing.
 
 With `repeat_after_s`, the repeat takes the first visit's copy of a path from the cache if its lifetime
 is more than its `Age` plus that wait. The lifetime is `max-age`, or else `Expires` minus `Date`. A
@@ -155,10 +167,11 @@ Requests:
 - Every request is a GET with no body, with retries and redirects off.
 - A request's path is the described one with its values put in, or the one that its link leads to.
 - A request only succeeds with a 2xx other than 206, or a 304 for something that the phone has.
-- A whole response is measured as its head and its body, even if it's an error. The exception is one
-  by https that has no length, if the server didn't close TLS properly.
-- A response that's too large, or is found to have broken off or stalled, counts as no less than the
-  size limit. Noticing that it has is only tested.
+- A whole response is measured as its head and its body, even if it's an error, unless it's a redirect
+  or came by https with no length and no proper close of TLS.
+- Those, and any request that was tried and got no whole response, count as no less than the size
+  limit. Noticing that JSON or gzip stops short is only tested, and so is counting a link to another
+  server that way.
 
 Times, in the model:
 - A request depends on just the responses that its values or its link came from, and isn't sent before

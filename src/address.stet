@@ -3,8 +3,9 @@ import url
 import web
 
 // `path` is the one that a description would give for the same request. If none would, as for a
-// link outside the path of --server, it's the whole address. So each request has just one name.
-pub type Lead = path(Text) | not_a_link | other_server | unsendable
+// link outside the path of --server, it's the whole address. So each request has just one name,
+// as does each address at another server.
+pub type Lead = path(Text) | not_a_link | other_server(Text) | unsendable
 
 const as_written = ascii_set_where(c => c > ' ' and c < 127 and not "\"<>\\".has(c))
 
@@ -24,9 +25,8 @@ pub fn lead(site: web.Site, link: Str) -> Lead {
   resolved = url.resolve_as_written(home, encoded) else return :unsendable
   parts = Url.raw_parts(resolved) else return :unsendable
   own = Url.raw_parts(home) else panic("a site has an address")
-  if origin_of(parts) != origin_of(own) { return :other_server }
-
   target = parts.target()
+  if origin_of(parts) != origin_of(own) { return :other_server(origin_of(parts) + target) }
   if parts.userinfo is not none or not can_send(target) { return :unsendable }
 
   scheme = own.scheme else panic("a site has a scheme")
@@ -35,9 +35,10 @@ pub fn lead(site: web.Site, link: Str) -> Lead {
 
 fn home_of(site: web.Site) -> Text { site.address_of("/") else panic("any site has this path") }
 
-fn origin_of(parts: UrlParts) -> (Text?, Text?, Int) {
-  scheme = parts.scheme?.lower_ascii()
-  (scheme, parts.host?.lower_ascii(), parts.port else if scheme == "https" { 443 } else { 80 })
+// Returns the scheme, the host and the port, spelled in one way.
+fn origin_of(parts: UrlParts) -> Text {
+  (scheme, host) = ((parts.scheme else "").lower_ascii(), (parts.host else "").lower_ascii())
+  "{scheme}://{host}:{parts.port else if scheme == "https" { 443 } else { 80 }}"
 }
 
 // The client refuses a path that a server could decode into another, but only as it's being sent.
@@ -69,6 +70,11 @@ pub fn target_at(site: web.Site, address: Str) -> Text? {
   } else {
     none
   }
+}
+
+// Whether a request's path is an address at another server.
+pub fn is_elsewhere(site: web.Site, path: Str) -> Bool {
+  not path.starts_with("/") and target_at(site, path) is none
 }
 
 // What's between two of a path's slashes, decoded. One with a digit is taken for an id, so all of

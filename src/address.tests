@@ -37,7 +37,7 @@ test "a link to another scheme, host or port isn't followed" {
     "//evil.example/a",
     `/\evil.example/a`,
   )
-  expect lead_of(link) == :other_server
+  expect lead_of(link) is :other_server(_)
 }
 
 test "nor is one that can't be sent as it's written" {

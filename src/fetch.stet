@@ -55,7 +55,7 @@ const tls_not_closed =
 
 fn failure(take reason: Text) -> Reply { Reply { outcome: :failed(reason) } }
 
-fn failure_of_unknown_size(take reason: Text) -> Reply {
+pub fn failure_of_unknown_size(take reason: Text) -> Reply {
   Reply { body_bytes: max_body_bytes, is_counted_as_limit: true, outcome: :failed(reason) }
 }
 
@@ -151,7 +151,10 @@ pub fn get(server: Server, path: Str, cached: Frozen<Content>?) -> Reply {
   match sent {
     :response(response) if response.maybe_truncated and stops_short(response) =>
       failure_of_unknown_size(why_short(response))
-    :response(response) if was_dropped_from_tls(response) => failure(tls_not_closed)
+    :response(response) if was_dropped_from_tls(response) => failure_of_unknown_size(tls_not_closed)
+    // A phone would go on to download what a redirect leads to.
+    :response(response) if 300 <= response.status <= 399 and response.status != 304 =>
+      failure_of_unknown_size("status {response.status}")
     :response(response) => Reply {
       head_bytes: response.headers.head.size,
       body_bytes: response.body.size,
@@ -163,17 +166,15 @@ pub fn get(server: Server, path: Str, cached: Frozen<Content>?) -> Reply {
         none
       },
     }
-    :too_large(_, :body) => failure_of_unknown_size(why_failed(sent))
-    :truncated(_, cause) if cause is not :unmarked_end => failure_of_unknown_size(why_failed(sent))
-    else => failure(why_failed(sent))
+    // The client refuses more paths than `Url.inside` does, and only its words say that it has.
+    :invalid(why) if why.starts_with("its path") => failure(leads_outside)
+    else => failure_of_unknown_size(why_failed(sent))
   }
 }
 
 // The client's own words are replaced wherever they name its settings, which the user doesn't have.
 fn why_failed(sent: web.SendResult) -> Text {
   match sent {
-    // The client refuses more paths than `Url.inside` does, and only its words say that it has.
-    :invalid(why) if why.starts_with("its path") => leads_outside
     :not_sent(:timed_out) => "not sent, because connecting to the server took too long"
     :too_large(_, :headers) => "the response's headers are too large"
     :too_large(_, _) => "the response is too large"

@@ -169,23 +169,24 @@ test "a body that has no length isn't counted as the limit unless it's seen to s
     (answer_unmarked(json_type, "[1]", 500), 3),
     (answer_unmarked(json_type, "", 404), 0),
     (answer_unmarked([("content-encoding", "gzip")], "this is not gzip at all"), 23),
-    (web.SendResult.truncated(200, :unmarked_end), 0),
   )
   reply = get_answered(answer)
   expect reply.outcome is :failed(_) and reply.body_bytes == bytes and not reply.is_counted_as_limit
 }
 
-test "a body with no length fails if TLS isn't closed, and is the limit if it stops short" {
-  (body, bytes) = each(("[1,", 16 << 20), ("[1]", 0), ("GIF89a", 0))
-  reply = get_answered(:response(web.Response {
+test "a body with no length fails if TLS isn't closed, and is the limit" {
+  response = web.Response {
     status: 200,
     url: "https://api.example/v1/me?x=1",
-    body: copy body.bytes,
+    body: copy each("[1,", "[1]", "GIF89a").bytes,
     maybe_truncated: true,
     may_have_dropped: true,
-  }))
+  }
 
-  expect reply.outcome is :failed(_) and reply.head_bytes + reply.body_bytes == bytes
+  reply = get_answered(
+    each(web.SendResult.response(response), web.SendResult.truncated(200, :unmarked_end))
+  )
+  expect reply.outcome is :failed(_) and reply.head_bytes + reply.body_bytes == 16 << 20
 }
 
 test "what isn't JSON needs no length" {

@@ -632,23 +632,18 @@ test "a link outside the path of --server isn't taken for the path below it" {
   })
 }
 
-test "a value that isn't a link to the server fails its read, with no request" {
+test "a value that isn't a link to the server fails its read, and nothing is sent" {
   with_tool(arguments => {
-    publish_photo(
-      each(
-        "7",
-        `""`,
-        `"photos/7.png"`,
-        `"data:image/png;base64,AAAA"`,
-        "\"{peer_address("cdn")}/photos/7.png\"",
-      )
-    )
+    elsewhere = "\"{peer_address("cdn")}/photos/7.png\""
+    value: Str = each("7", `""`, `"photos/7.png"`, `"data:image/png;base64,AAAA"`, elsewhere[..])
+    publish_photo(value)
     run = run_reads(arguments, [me, photo])
     expect run.exit_code == 1
     expect run.stdout.contains("  Required read photo failed: the photo of /me ")
 
     rows = slow_report(arguments, [me, photo.replace(`"path"`, `"optional": true, "path"`)])
-    expect rows.has("First visit: 400 ms, 1 request, 300 bytes")
+    traffic = if value == elsewhere { "2 requests, 16,777,516" } else { "1 request, 300" }
+    expect rows.has("First visit: 400 ms, {traffic} bytes")
     expect paths_seen() == List.filled(4, Text("/me"))
   })
 }
@@ -853,6 +848,24 @@ test "a photo that wasn't measured counts as 16 MiB, so a slow screen doesn't pa
 
     expect run.stdout.contains("  Optional read photo failed: {reason} (counted as 16 MiB)\n")
     expect Peers.seen.all(request => request.peer == "bank") and not paths_seen().has("/rates")
+  })
+}
+
+test "asking once for a picture on another server saves what was promised" {
+  with_tool(arguments => {
+    logo = "\"{peer_address("cdn")}/1.png\""
+    publish_json("/me", ["\{\"id\": 7, \"logos\": [{logo}, {logo}]}"])
+    publish("/feed/7", page("[]", 1000, ""))
+    logos = `{"name": "logos", "for_each": "me.logos[]", "path": "{item}", "optional": true}`
+    feed = `{"name": "feed", "path": "/feed/{me.id}"}`
+
+    // Two logos take both slots, so the feed waits for them.
+    rows =
+      slow_report(arguments, [me, logos.replace(`"path"`, `"once_per_path": true, "path"`), feed])
+    expect rows.has("home 2,900 ms 800 ms pass")
+    twice = run_screens(arguments, ["{me}, {logos}, {feed}"]).stdout.words().list().join(" ")
+    expect twice.contains("s0 33,556,232 ms 33,555,132 ms FAIL")
+    expect twice.contains("ask once for each path of logos 33,553,332 ms 33,554,332 ms")
   })
 }
 

@@ -33,11 +33,11 @@ pub spec fn is_described_by(known: Screen, screen: Screen) -> Bool {
   }
 }
 
-// It has the endpoint of each of the read's requests. It's only whole if there are some, and the
-// read never lacked a link.
+// It has the endpoint of each of the read's requests to the server. It's only whole if there are
+// some, and the read never lacked a link that it could follow.
 spec fn is_trace_of(first: Visit, repeat: Visit, position: Size, trace: Trace) -> Bool {
   (every request in first.requests + repeat.requests {
-    if request.read == position {
+    if request.read == position and not address.is_elsewhere(first.site, request.path) {
       trace.endpoints.has(address.endpoint_of(first.site, request.path))
     }
   })
@@ -51,7 +51,9 @@ fn trace_of(first: Visit, repeat: Visit, position: Size) -> Trace {
   claim is_trace_of(first, repeat, position, result)
 
   endpoints = (first.requests + repeat.requests)
-    .filter(request => request.read == position)
+    .filter(
+      request => request.read == position and not address.is_elsewhere(first.site, request.path)
+    )
     .map(request => address.endpoint_of(first.site, request.path))
   has_gaps = (first.unmade + repeat.unmade).any(problem => problem.read == position)
   Trace { is_whole: not endpoints.is_empty() and not has_gaps, endpoints: Set.of(endpoints).keys() }

@@ -54,10 +54,15 @@ test "a link's endpoint goes by the path of --server, whatever the query" {
 }
 
 test "a link that wasn't followed keeps the fields that it names from being unused anywhere" {
-  links = each("<html>", "[]", "[null]", `["/a", "users/7"]`)
+  links = each("<html>", "[]", "[null]", `["/a", "users/7"]`, `["/a", "//cdn.example/users/7"]`)
   home = screen_of([shows_name])
   expect unused_of([home, traced_at(api, [shows_phone, takes_id], links)]) == ""
   expect unused_of([home, traced_at(api, [shows_all], links)]) == "id phone"
+}
+
+test "a link to another server reads no endpoint of this one" {
+  other = traced_at("http://10.0.0.1", [shows_all], `["http://10.0.0.1:81/users/7"]`)
+  expect unused_of([screen_of([shows_name]), other]) == "id phone"
 }
 
 // The segments of one kind all match, and no others do.

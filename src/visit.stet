@@ -17,7 +17,8 @@ pub data Request { read: Size, path: Text, needs: List<Size>, reply: Reply }
 pub data Problem { read: Size, reason: Text }
 
 // The requests are in the order of their reads, and their paths are below `site` unless they're
-// whole addresses. `unmade` says why any others couldn't be made.
+// whole addresses. `unmade` says why any others couldn't be made. A link to another server is in
+// both: it isn't followed, but a phone would make that request.
 pub data Visit { site: web.Site, requests: List<Request> = [], unmade: List<Problem> = [] }
 
 data Planned { path: Text, needs: List<Size> }
@@ -81,7 +82,7 @@ pub fn perform(site: web.Site, screen: Screen, get: fn(Str) -> Reply) -> Visit {
   })
 }
 
-// `answer` is given each read's position and paths, and returns a reply for each path.
+// `answer` is given each read's position and its paths at this site, and returns a reply for each.
 pub fn follow(site: web.Site, screen: Screen, answer: fn(Size, [Text]) -> List<Reply>) -> Visit {
   claim is_visit_of(screen, result)
 
@@ -95,7 +96,9 @@ pub fn follow(site: web.Site, screen: Screen, answer: fn(Size, [Text]) -> List<R
 
     spec before = visit
     planned = visit.plan(screen, position)
-    replies = answer(position, planned.map(one => one.path))
+    paths = planned.map(one => one.path)
+    answers = answer(position, paths.filter(path => not address.is_elsewhere(site, path)))
+    replies = with_unsent(site, paths, answers)
     for index, Planned { path, needs } in planned {
       invariant visit.requests.size == before.requests.size + index
       invariant before.requests.is_prefix_of(visit.requests)
@@ -109,6 +112,21 @@ pub fn follow(site: web.Site, screen: Screen, answer: fn(Size, [Text]) -> List<R
   }
 
   visit
+}
+
+// Returns a reply for each path, given those for the paths at this site.
+fn with_unsent(site: web.Site, paths: [Text], answers: [Reply]) -> List<Reply> {
+  var replies = List<Reply>(), answered = 0
+  for path in paths {
+    if address.is_elsewhere(site, path) {
+      replies.push(fetch.failure_of_unknown_size("it's at another server"))
+    } else {
+      replies.push(answers[answered])
+      answered += 1
+    }
+  }
+
+  replies
 }
 
 // Fails a reply whose content isn't what the read at this position is for.
@@ -158,7 +176,7 @@ pub fn Visit.lacks(self, position: Size, wanted: Field) -> Bool {
     and contents.all(content => content.document is some(body) and wanted.is_absent(body.root()))
 }
 
-// Whether any response to the read at this position was too large or broke off.
+// Whether any response to the read at this position couldn't be measured.
 pub fn Visit.is_counted_as_limit(self, position: Size) -> Bool {
   @requests.any(request => request.read == position and request.reply.is_counted_as_limit)
 }
@@ -173,6 +191,8 @@ pub fn Visit.problems(self, position: Size) -> List<Text> {
   var reasons = @unmade.filter(problem => problem.read == position).map(problem => problem.reason)
   for request in @requests {
     if request.read == position and request.reply.outcome is :failed(reason) {
+      // `unmade` has already said which value is a link to another server.
+      if not reasons.is_empty() and address.is_elsewhere(@site, request.path) { continue }
       reasons.push("GET {request.path}: {reason}")
     }
   }
@@ -229,7 +249,7 @@ fn Visit.plan(edit self, screen: Screen, position: Size) -> List<Planned> {
             and covers(@site, described, @requests, index, items[..at], planned)
         }
 
-        one = @fill_path(screen, described, (index, item)) catch e {
+        one = @fill_path(screen, described, (index, item), edit reasons) catch e {
           reasons.add(e.reason)
           continue
         }
@@ -239,7 +259,9 @@ fn Visit.plan(edit self, screen: Screen, position: Size) -> List<Planned> {
       }
     }
   } else {
-    planned.push(@fill_path(screen, described, none)) catch e { reasons.add(e.reason) }
+    planned.push(@fill_path(screen, described, none, edit reasons)) catch e {
+      reasons.add(e.reason)
+    }
   }
 
   prove if reasons.is_empty() { has_one_for_each_value(@site, described, @requests, planned) }
@@ -287,8 +309,16 @@ fn root_of(content: Content) -> json.Node {
   (content.document else panic("a response that feeds others has failed unless it's JSON")).root()
 }
 
-// `item` is where `for_each` has got to, with the position of the request that it came from.
-fn Visit.fill_path(self, screen: Screen, described: Read, item: (Size, json.Node)?) -> Planned {
+// `item` is where `for_each` has got to, with the position of the request that it came from. A link
+// to another server gives a request, and adds to the `reasons` that the read has failed.
+fn Visit.fill_path(
+  self,
+  screen: Screen,
+  described: Read,
+  item: (Size, json.Node)?,
+  edit reasons: Set<Text>,
+) -> Planned {
+  claim if reasons.is_empty() { (old reasons).is_empty() }
   claim if succeeds {
     is_filled(filling_of(@site, described), described.path, @requests, item, result)
   }
@@ -302,14 +332,28 @@ fn Visit.fill_path(self, screen: Screen, described: Read, item: (Size, json.Node
       :text(text) => path.add(text)
       :of_item(wanted) => {
         (index, node) = item else panic("a description can't name an item without for_each")
-        add_value(edit path, filling, wanted, node, "an item from {@requests[index].path}")
+        add_value(
+          edit path,
+          filling,
+          wanted,
+          node,
+          "an item from {@requests[index].path}",
+          edit reasons,
+        )
         needs.push_unique(index)
       }
       :value(input) => {
         index = @requests.find_where(request => request.read == input.source)
           else fail source_failed(screen, input)
         content = @requests[index].reply.content() else fail source_failed(screen, input)
-        add_value(edit path, filling, input.field, root_of(content), @requests[index].path)
+        add_value(
+          edit path,
+          filling,
+          input.field,
+          root_of(content),
+          @requests[index].path,
+          edit reasons,
+        )
         needs.push_unique(index)
       }
     }
@@ -318,7 +362,15 @@ fn Visit.fill_path(self, screen: Screen, described: Read, item: (Size, json.Node
   Planned { path, needs }
 }
 
-fn add_value(edit path: Text, filling: Filling, wanted: Field, root: json.Node, origin: Str) {
+fn add_value(
+  edit path: Text,
+  filling: Filling,
+  wanted: Field,
+  root: json.Node,
+  origin: Str,
+  edit reasons: Set<Text>,
+) {
+  claim if reasons.is_empty() { (old reasons).is_empty() }
   claim if succeeds {
     value_at(filling, wanted, root) is some(text) and path.bytes == (old path).bytes + text
   }
@@ -329,8 +381,11 @@ fn add_value(edit path: Text, filling: Filling, wanted: Field, root: json.Node, 
     lead = if node.value() is :text(link) { address.lead(site, link) } else { :not_a_link }
     problem = match lead {
       :path(led_to) => return path.add(led_to)
+      :other_server(led_to) => {
+        reasons.add("the {name} of {origin} is a link to another server than --server")
+        return path.add(led_to)
+      }
       :not_a_link => "isn't a link that begins with /, http:// or https://"
-      :other_server => "is a link to another server than --server"
       :unsendable => "is a link that can't be asked for as it's written"
     }
 

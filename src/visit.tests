@@ -260,11 +260,24 @@ test "a link that can't be followed makes no request, and the response that gave
     ("null", "/me has no photo"),
     ("true", "the photo of /me isn't a link that begins with /, http:// or https://"),
     (`["/a"]`, "the photo of /me isn't a link that begins with /, http:// or https://"),
-    (`"https://cdn.example/a"`, "the photo of /me is a link to another server than --server"),
     (`"/%252e%252e/a"`, "the photo of /me is a link that can't be asked for as it's written"),
   )
   visit = visit_of(screen_of([me, photo]), [("/me", "\{\"photo\": {value}}")])
   expect outline(visit) == ["/me []"] and visit.problems(1) == [reason]
+}
+
+test "links to another server fail their read for one reason, and the reads that need it too" {
+  home = screen_of([
+    me,
+    `{"name": "pages", "for_each": "me[]", "path": "{item}"}`,
+    `{"name": "owners", "for_each": "pages.owner", "path": "/o/{item}"}`,
+  ])
+  visit = visit_of(home, [("/me", `["/gone", "https://cdn.example/a", "https://cdn.example/b"]`)])
+  expect visit.problems(1) == [
+    "the value of an item from /me is a link to another server than --server",
+    "GET /gone: status 404",
+  ]
+  expect visit.problems(2) == ["it needs pages, which failed"]
 }
 
 test "one item's bad link fails the read, and the others are still followed" {

@@ -240,7 +240,8 @@ spec fn filling_of(site: web.Site, described: Read) -> Filling {
 spec fn value_at(filling: Filling, wanted: Field, root: json.Node) -> [u8]? {
   value = (try wanted.find(root)?.first()).value()
   if filling is :link(site) {
-    return if value is :text(link) and address.lead(site, link) is :path(path) {
+    return if value is :text(link)
+        and address.lead(site, link) is :path(path) | :other_server(path) {
       path.bytes
     } else {
       none
