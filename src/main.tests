@@ -916,3 +916,42 @@ test "with no server, only an optional read that would be asked for is counted a
       ]
   })
 }
+
+// Returns the warnings for payees that are Ann and Bo, with these members on each visit.
+fn warnings_for(arguments: Str, shown: Str, ids: [Str], ann: [Str], bo: Str) -> List<Text> {
+  Peers.publish("/payees", ids.map(list => page("\{\"ids\":{list}}", 100, "")))
+  Peers.publish("/payees/1", ann.map(member => page("\{\"name\":\"Ann\",{member}}", 100, "")))
+  publish("/payees/2", page("\{\"name\":\"Bo\",{bo}}", 100, ""))
+  reads: List<Text> = [
+    showing("list", "/payees", []),
+    showing("payees", `/payees/{item}`, ["name", shown])
+      .replace(`"path"`, `"for_each": "list.ids[]", "path"`),
+  ]
+  run = run_screens(arguments, [reads.join(",")])
+  expect run.exit_code == 0
+  run.stdout.lines().filter(line => line.contains("Warning")).map(line => Text(line))
+}
+
+const city = `"address":{"city":"Kisumu"}`
+const no_address = `"address":null`
+
+test "a null, an empty list or an empty first visit doesn't hide a misnamed field" {
+  with_tool(arguments => {
+    (shown, ids, ann, bo): (Str, List<Str>, Str, Str) = each(
+      ("address.town", ["[1,2]"], city, no_address),
+      ("address.town", ["[]", "[1]"], city, no_address),
+      ("cards[].lable", ["[1,2]"], `"cards":[{"label":"x"}]`, `"cards":[]`),
+    )
+    expect warnings_for(arguments, shown, ids, [ann], bo)
+      == ["  Warning: payees shows {shown}, but no response has it"]
+  })
+}
+
+test "there's no warning if every address is null, or the repeat has the field" {
+  with_tool(arguments => {
+    town = `"address":{"city":"Kisumu","town":"K"}`
+    (ann, bo): (List<Str>, Str) =
+      each(([no_address], no_address), ([city, town], no_address), ([city, town], city))
+    expect warnings_for(arguments, "address.town", ["[1,2]"], ann, bo) == []
+  })
+}
