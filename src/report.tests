@@ -1,6 +1,6 @@
 import ./budget
 import ./fetch { Reply }
-import ./samples { Resource, api, reply_of, screen_of, visit_of, visits_to }
+import ./samples { Move, Resource, Shape, api, path_of, reply_of, screen_of, visit_of, visits_to }
 
 // The numbers of milliseconds in this line, in order.
 fn times_in(row: Str) -> List<Int> {
@@ -83,4 +83,40 @@ test "what comes from the cache is counted apart from the requests, and marked i
     "    me     /me      cached    0 ms        0 ms      0 ms",
     "    card   /c/1        200    0 ms      100 ms    200 ms",
   ]
+}
+
+// What a request gets: an error, or an object with this one member.
+type Answer = failure | null | json(Shape)
+type Answers = List<Answer> where it.size <= 3
+
+fn body_of(answer: Answer) -> Text? {
+  match answer {
+    :failure => none
+    :null => `{"a":null}`
+    :json(shape) => "\{\"a\":{shape.json()}}"
+  }
+}
+
+fn is_warned(home: Screen, first: Visit, repeat: Visit) -> Bool {
+  of_screen(home, first, repeat, :read_failed).contains("Warning")
+}
+
+test "a read's responses on both visits get the warning that they would as items of one" (
+  answers: [Answers; 2],
+  shown: List<Move>,
+) {
+  name = "a" + path_of(shown)
+  apart = screen_of([
+    `{"name": "ids", "path": "/ids"}`,
+    `{"name": "c", "for_each": "ids[]", "path": "/{item}", ` + "\"shows\": [\"{name}\"]}",
+  ])
+  visits = answers.map(own => visit.perform(api, apart, path => {
+    at = path[1..].to_int() else return reply_of("{List.filled_by(own.size, id => id)}")
+    reply_of(body_of(own[at]) else return Reply { outcome: :failed("status 500") })
+  }))
+
+  together = screen_of(["\{\"name\": \"c\", \"path\": \"/c\", \"shows\": [\"[].{name}\"]}"])
+  items = (answers[0] + answers[1]).filter_map(answer => body_of(answer))
+  whole = visit_of(together, [("/c", "[{items.join(",")}]")])
+  expect is_warned(apart, visits[0], visits[1]) == is_warned(together, whole, whole)
 }
