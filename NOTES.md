@@ -86,7 +86,9 @@ None.
 - `for_each` skips nulls, and items that lack a member which others in that response have. An empty
   list makes no requests. A response that lacks the field altogether fails the read, and so does one
   in which any item has another shape, such as an object in place of a list.
-- A shown field that no response has gets a warning, and doesn't by itself fail the screen.
+- A shown field that no response has gets a warning, and doesn't by itself fail the screen. A read's
+  responses that didn't fail, from both visits, are judged together, like the items of one list. So if
+  one has an `address` with no `town`, another's null `address` doesn't excuse `address.town`.
 - An error object fails its read even if `shows` has `""`, for the whole response, beside its fields.
   Only the reads of its own screen count as taking values from it.
 - Two reads share an endpoint if their paths match, leaving out the query and percent-encoding, where

@@ -241,6 +241,7 @@ Savings:
 - That a read by link gets the same times and savings as one that describes the same paths, on
   generated screens, and that a real server is asked for a link as it's written.
 - That the listed fields are the costliest, and that `for_each` finds what an app's loops would.
+- The warning about a shown field that none of a read's responses has, on either visit.
 - That nothing in the model waits without cause, against a plain simulation.
 - That messages name nothing from the code. Stet's runtime may add its own line on standard error when
   a host isn't found or a TLS handshake fails.

@@ -93,7 +93,7 @@ fn Step.name(self) -> Str? {
 // A null or an empty list on the way isn't a mistake, and just gives no values. Nor is a member
 // that only some of a list's items have, since many servers leave out what's null.
 pub fn Field.find(self, root: json.Node) -> List<json.Node>? {
-  @search(root, skips_other_shapes: false)
+  @search([root], skips_other_shapes: false)
 }
 
 // Whether the response has the member that this field starts with, even as a null.
@@ -101,13 +101,13 @@ pub fn Field.begins_in(self, root: json.Node) -> Bool {
   @steps.first() is some(:member(name)) and root.get(name) is not none
 }
 
-// Whether no part of the response has this field.
-pub fn Field.is_absent(self, root: json.Node) -> Bool {
-  @search(root, skips_other_shapes: true) is none
+// Whether no part of these responses has this field. They're judged together, as a list's items
+// are.
+pub fn Field.is_absent(self, roots: [json.Node]) -> Bool {
+  @search(roots, skips_other_shapes: true) is none
 }
 
-fn Field.search(self, root: json.Node, skips_other_shapes: Bool) -> List<json.Node>? {
-  var nodes: List<json.Node> = [root]
+fn Field.search(self, take nodes: List<json.Node>, skips_other_shapes: Bool) -> List<json.Node>? {
   for step in @steps {
     parents = nodes.filter(node => node.has_value())
     if not skips_other_shapes and not parents.all(parent => step.fits(parent)) { return none }

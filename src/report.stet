@@ -39,7 +39,7 @@ pub fn heading(link: Link) -> Text {
 pub fn of_screen(screen: Screen, first: Visit, repeat: Visit, verdict: Verdict) -> Text {
   var text = "\n" + line("{screen.name}: {label(verdict)}")
   text.add(problems(screen, first, repeat))
-  text.add(warnings(screen, first))
+  text.add(warnings(screen, first, repeat))
   if verdict.times() is some(times) {
     text.add(of_visit("First", screen, first, times.first, screen.budget))
     text.add(of_visit("Repeat", screen, repeat, times.repeat, screen.repeat_budget))
@@ -70,10 +70,10 @@ fn problems(screen: Screen, first: Visit, repeat: Visit) -> Text {
 }
 
 // A misspelled field makes the real one look unused, so it's pointed out.
-fn warnings(screen: Screen, first: Visit) -> Text {
+fn warnings(screen: Screen, first: Visit, repeat: Visit) -> Text {
   var text = ""
   for position, described in screen.reads {
-    for shown in described.shows.filter(wanted => first.lacks(position, wanted)) {
+    for shown in described.shows.filter(wanted => visit.lacks(first, repeat, position, wanted)) {
       text.add(line("  Warning: {described.name} shows {shown.text()}, but no response has it"))
     }
   }

@@ -169,11 +169,10 @@ pub fn Visit.contents(self, position: Size) -> List<Frozen<Content>> {
   })
 }
 
-// Whether the read at this position got responses, and none of them has this field.
-pub fn Visit.lacks(self, position: Size, wanted: Field) -> Bool {
-  contents = @contents(position)
-  not contents.is_empty()
-    and contents.all(content => content.document is some(body) and wanted.is_absent(body.root()))
+// Whether the read at this position got responses, and none on either visit has this field.
+pub fn lacks(first: Visit, repeat: Visit, position: Size, wanted: Field) -> Bool {
+  contents = first.contents(position) + repeat.contents(position)
+  wanted.is_absent(contents.filter_map(content => content.document?.root()))
 }
 
 // Whether any response to the read at this position couldn't be measured.
@@ -298,7 +297,7 @@ fn source_failed(screen: Screen, input: Input) -> NoValue {
 }
 
 fn why_not_found(wanted: Field, root: json.Node, origin: Str) -> Text {
-  if wanted.is_absent(root) {
+  if wanted.is_absent([root]) {
     "{origin} has no {wanted.text()}"
   } else {
     "part of the {wanted.text()} of {origin} has another shape"

@@ -124,8 +124,8 @@ test "for_each makes the requests that an app would, or else fails" (
 
 test "a shown field isn't said to be lacking if any item has it" {
   visit = visit_of(screen_of([me]), [("/me", `[{"payee": "p1"}, {"payee": {"id": 2}}]`)])
-  expect not visit.lacks(0, Field { steps: [:items, :member("payee"), :member("id")] })
-  expect visit.lacks(0, Field { steps: [:items, :member("payee"), :items] })
+  expect not lacks(visit, visit, 0, Field { steps: [:items, :member("payee"), :member("id")] })
+  expect lacks(visit, visit, 0, Field { steps: [:items, :member("payee"), :items] })
 }
 
 test "each request keeps its own reply, in whatever order they come" (delays_ms: [u8; 6]) {
