@@ -955,3 +955,36 @@ test "there's no warning if every address is null, or the repeat has the field" 
     expect warnings_for(arguments, "address.town", ["[1,2]"], ann, bo) == []
   })
 }
+
+// A rate that's none is a 500.
+fn rate_page(value: Int?) -> Page {
+  page("\{\"rate\":{value else return Page { body: "", status: 500 }}}", 100, "")
+}
+
+// Returns each screen's line about caching, with single spaces, or "" if it has none.
+fn caching_lines(run: CommandResult) -> List<Text> {
+  run.stdout.split_text("\n\ns").list()[1..].map(section => {
+    (section.lines().first_where(line => line.contains("be cached")) else "").words()
+      .list()
+      .join(" ")
+  })
+}
+
+const rate = `{"name": "rate", "path": "/rate"}`
+
+test "caching isn't suggested for a rate that changes on either screen, or between them" {
+  with_tool(arguments => {
+    Peers.publish("/rate", each([1, 2, 2, 2], [1, 1, 1, 2], [1, 1, 2, 2]).map(n => rate_page(n)))
+    expect caching_lines(run_screens(arguments, [rate, rate])) == ["", ""]
+  })
+}
+
+test "another screen's errors, or its changes at another query, don't hold caching back" {
+  with_tool(arguments => {
+    (rates, first, second): (List<Int?>, Str, Str) =
+      each(([none, none, 3], "/rate", "/rate"), ([1, 2, 3], "/rate?c=KES", "/rate?c=USD"))
+    Peers.publish("/rate", rates.map(n => rate_page(n)))
+    run = run_screens(arguments, [rate.replace("/rate", first), rate.replace("/rate", second)])
+    expect caching_lines(run) == ["", "let rate be cached 0 ms 300 ms"]
+  })
+}
