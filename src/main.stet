@@ -124,6 +124,13 @@ fn run(options: Options) -> Bool {
     }
   }
 
+  // No screen that could be told to cache a read gets its advice before all have been visited.
+  claim before Study.savings(study, _, _) {
+    study.screen.repeat_after_s is none or any description.parse(_) returned app {
+      visit.first_and_repeat.calls.size == app.screens.size
+    }
+  }
+
   // It's only true if each of the described screens was judged, and passed.
   claim if succeeds {
     any description.parse(_) returned app { budget.judge.calls.size == app.screens.size }

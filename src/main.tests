@@ -723,17 +723,15 @@ fn publish_json(path: Str, bodies: [Str]) {
 }
 
 // Runs the tool on screens named s0, s1 and so on, with these reads and budgets of 2,000 ms. A byte
-// takes a millisecond.
-fn run_screens(arguments: Str, reads: [Str]) -> CommandResult {
+// takes a millisecond. A screen repeats after a minute, unless `has_wait` says that it has none.
+fn run_screens(arguments: Str, reads: [Str], has_wait: [Bool] = []) -> CommandResult {
   screens = List.filled_by(reads.size, at => {
-    "\{\"name\": \"s{at}\", \"budget_ms\": 2000, \"reads\": [{reads[at]}]}"
+    wait = if has_wait.get(at) == false { "" } else { `"repeat_after_s": 60, ` }
+    "\{\"name\": \"s{at}\", \"budget_ms\": 2000, {wait}\"reads\": [{reads[at]}]}"
   })
 
   link = `{"kbps": 8, "round_trip_ms": 100, "max_parallel": 2}`
-  write_file(
-    "app.json",
-    "\{\"link\": {link}, \"repeat_after_s\": 60, \"screens\": [{screens.join(",")}]}",
-  )
+  write_file("app.json", "\{\"link\": {link}, \"screens\": [{screens.join(",")}]}")
   run_command(arguments)
 }
 
@@ -986,5 +984,38 @@ test "another screen's errors, or its changes at another query, don't hold cachi
     Peers.publish("/rate", rates.map(n => rate_page(n)))
     run = run_screens(arguments, [rate.replace("/rate", first), rate.replace("/rate", second)])
     expect caching_lines(run) == ["", "let rate be cached 0 ms 300 ms"]
+  })
+}
+
+type Rate = Int where 1 <= it <= 2
+type Currency = kes | usd
+
+// A screen that reads one currency's rate, and what it gets on each visit.
+data RateScreen { currency: Currency, rates: [Rate?; 2], is_by_link: Bool, has_wait: Bool }
+
+test "caching is suggested just for a path that no screen, earlier or later, saw change" (
+  screens: [RateScreen; 3],
+) {
+  with_tool(arguments => {
+    publish("/me", page(`{"kes": "/rate/kes", "usd": "/rate/usd"}`, 100, "Cache-Control: no-cache"))
+    for currency in Currency.all {
+      readers = screens.filter(one => one.currency == currency)
+      Peers.publish("/rate/{currency}", readers.flat_map(one => one.rates.map(n => rate_page(n))))
+    }
+
+    reads = screens.map(one => {
+      path = if one.is_by_link { "\{me.{one.currency}}" } else { "/rate/{one.currency}" }
+      "{me}, {rate.replace("/rate", path)}"
+    })
+
+    lines = caching_lines(
+      run_screens(arguments, reads.map(text => text[..]), screens.map(one => one.has_wait))
+    )
+    for at, own in screens {
+      readers = screens.filter(one => one.currency == own.currency)
+      seen = Set.of(readers.flat_map(one => one.rates.filter_map(n => n)))
+      is_safe = own.has_wait and own.rates.all(n => n is not none) and seen.size == 1
+      expect lines[at].starts_with("let rate be cached") == is_safe
+    }
   })
 }
