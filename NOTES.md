@@ -16,7 +16,7 @@ None.
 9. No saving counts a response as not modified if something that's left in it has changed.
 10. A response never comes from the cache unless the server allowed it to be kept that long.
 11. A cached response takes none of the link, and never arrives before the values in its path.
-12. Caching is never suggested for a read whose response was seen to change.
+12. Caching is never suggested for a read whose response any screen saw change.
 13. A link is never asked for before the response that holds it has arrived.
 14. A read by link takes the same time as one that describes the same path from the same response.
 15. A field that's shown or fed on is never called unused at a path that differs only in segments
@@ -110,8 +110,9 @@ None.
   If it's asked for, its fresh parts count as unchanged, at their first visit's sizes, heads included.
   Trimming a fresh response saves nothing on the repeat.
 - `let … be cached` is held back by a `no-store`, `no-cache` or `Vary: *` on the copy that was kept or
-  on the repeat's response, even a 304. A path was "seen to change" if two of its responses, for any
-  read and on either visit, didn't fail and had different unpacked bodies, even within one visit.
+  on the repeat's response, even a 304. A path was "seen to change" if any two of its responses in the
+  whole run didn't fail and had different unpacked bodies, even within one visit. So a screen that has a
+  `repeat_after_s`, and any after it, is only reported once every screen has been visited.
 - `ask once for each path of …` replays both visits from what was measured, with `once_per_path` set.
   If a path changed during the first visit, the phone then keeps the earlier copy, and may ask for
   something that the repeat didn't. That counts as unchanged, with its first visit's head. If neither

@@ -144,8 +144,9 @@ later requests that it spares.
 
 `let payees be cached` needs `repeat_after_s`, and takes as fresh each of that read's repeat responses
 whose path the first visit got. It isn't offered if one of those failed or has `no-store`, `no-cache`
-or `Vary: *`, or if any of the read's responses was seen to change. Two visits can't show that a
-response never changes, so how long it may be kept is yours to decide.
+or `Vary: *`, or if any of the read's paths was seen to change, on this screen or any other. Another
+query is another path. A few visits can't show that a response never changes, so how long it may be
+kept is yours to decide.
 
 A saving that drops fields counts a repeat's response as not modified, with its measured head and no
 body, if it was asked for with the first visit's ETag and came whole with another, and the two
@@ -198,7 +199,8 @@ The cache:
   that's kept, and that the headers are read rightly.
 - A cached response takes no slot, time or bytes of the link, and never arrives before the values in
   its path. That it arrives no later is only tested.
-- Caching is never suggested without `repeat_after_s`, or for a read whose response was seen to change.
+- Caching is never suggested without `repeat_after_s`, or for a read that asked for a path at which two
+  responses that didn't fail had different bodies, on any screen, earlier or later.
   The other reasons to leave it out are only tested, and so is offering it when there's none.
 
 Unused fields:

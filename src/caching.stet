@@ -2,39 +2,67 @@
 import ./budget
 import ./link { Transfer }
 import ./screen { Screen }
-import ./visit { Request, Visit }
+import ./visit { Visit }
 
-// A path that this read asked for had two different bodies, on either visit and for any read.
-pub spec fn was_seen_to_change(first: Visit, repeat: Visit, position: Size) -> Bool {
-  any own in first.requests + repeat.requests {
-    own.read == position and has_two_bodies(first.requests + repeat.requests, own.path)
+// The digests of the bodies that each path has had, on any screen.
+pub data History { digests: Map<Text, Set<[u8; 32]>> = Map() }
+
+spec fn History.has(self, path: Text, digest: [u8; 32]) -> Bool {
+  @digests.get(path) is some(known) and known.has(digest)
+}
+
+// It has the body of each of the visit's responses that didn't fail.
+pub spec fn History.covers(self, visit: Visit) -> Bool {
+  every request in visit.requests {
+    if request.reply.content() is some(content) { @has(request.path, content.digest) }
   }
 }
 
-spec fn has_two_bodies(requests: [Request], path: Str) -> Bool {
-  any one in requests {
-    any other in requests {
-      one.path == path
-        and other.path == path
-        and digest_of(one) is some(a)
-        and digest_of(other) is some(b)
-        and a != b
+// A path that this read asked for, on either visit, has had two different bodies.
+pub spec fn was_seen_to_change(
+  history: History,
+  first: Visit,
+  repeat: Visit,
+  position: Size,
+) -> Bool {
+  any own in first.requests + repeat.requests {
+    own.read == position and any a: [u8; 32], b: [u8; 32] {
+      a != b and history.has(own.path, a) and history.has(own.path, b)
     }
   }
 }
 
-spec fn digest_of(request: Request) -> [u8; 32]? { request.reply.content()?.digest }
+pub fn History.record(edit self, visit: Visit) {
+  claim @covers(visit)
+  claim every earlier: Visit {
+    if (old self).covers(earlier) { @covers(earlier) }
+  }
 
-pub fn may_suggest(screen: Screen, first: Visit, repeat: Visit, position: Size) -> Bool {
+  for request in visit.requests {
+    content = request.reply.content() else continue
+    @digests.get_or_insert(request.path, Set()).add(content.digest)
+  }
+}
+
+fn History.has_changed(self, path: Str) -> Bool {
+  @digests.get(path) is some(known) and known.size > 1
+}
+
+pub fn may_suggest(
+  screen: Screen,
+  first: Visit,
+  repeat: Visit,
+  position: Size,
+  history: History,
+) -> Bool {
   claim if result {
-    screen.repeat_after_s is not none and not was_seen_to_change(first, repeat, position)
+    screen.repeat_after_s is not none and not was_seen_to_change(history, first, repeat, position)
   }
 
   if screen.repeat_after_s is none { return false }
 
   requests = first.requests + repeat.requests
-  changed = changed_paths(requests)
-  if requests.any(request => request.read == position and changed.has(request.path)) {
+  if requests.any(request => request.read == position and history.has_changed(request.path)) {
     return false
   }
 
@@ -46,34 +74,6 @@ pub fn may_suggest(screen: Screen, first: Visit, repeat: Visit, position: Size) 
         and not request.reply.forbids_caching
         and not kept.terms.is_forbidden)
   })
-}
-
-fn changed_paths(requests: [Request]) -> Set<Text> {
-  claim every path: Text { result.has(path) == has_two_bodies(requests, path) }
-
-  var digests = Map<Text, [u8; 32]>(), changed = Set<Text>()
-  for at, request in requests {
-    invariant every path, digest in digests {
-      any done in 0..at {
-        requests[done].path == path and digest_of(requests[done]) == digest
-      }
-    }
-
-    invariant every done in 0..at {
-      if digest_of(requests[done]) is some(digest) {
-        changed.has(requests[done].path) or digests.get(requests[done].path) == digest
-      }
-    }
-
-    invariant every path in changed { has_two_bodies(requests, path) }
-
-    content = request.reply.content() else continue
-    if digests.get_or_insert(request.path, content.digest) != content.digest {
-      changed.add(request.path)
-    }
-  }
-
-  changed
 }
 
 // Returns the repeat's transfers, taking as fresh each of this read's whose path the first visit

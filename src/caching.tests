@@ -1,4 +1,4 @@
-import ./samples { Resource, screen_of, visits_to }
+import ./samples { Resource, history_of, screen_of, visits_to }
 
 fn home() -> Screen {
   reads = [
@@ -23,7 +23,7 @@ fn visits(earlier: Str, later: Str, logos: [Resource]) -> (Visit, Visit) {
 
 fn is_suggested(earlier: Str, later: Str, logos: [Resource]) -> Bool {
   (first, repeat) = visits(earlier, later, logos)
-  may_suggest(home(), first, repeat, 1)
+  may_suggest(home(), first, repeat, 1, history_of(first, repeat))
 }
 
 test "a picture may be cached just if its body stays the same, with or without an ETag" {
@@ -54,7 +54,7 @@ test "it isn't suggested if a response that would be cached failed" {
   var (first, repeat) = visits("[1]", "[1,2]", List.filled(3, Resource { body: "GIF" }))
   failed = each(1, 2)
   repeat.requests[failed].reply.outcome = :failed("status 500")
-  expect may_suggest(home(), first, repeat, 1) == (failed == 2)
+  expect may_suggest(home(), first, repeat, 1, history_of(first, repeat)) == (failed == 2)
 }
 
 test "only the read's own responses are taken as fresh, and not a path that's new" {

@@ -9,6 +9,7 @@ import settings
 import system
 import web
 import ./budget
+import ./caching { History }
 import ./description
 import ./fetch { Server }
 import ./link { Positive }
@@ -83,6 +84,7 @@ fn print(text: Str) {
 fn print_screen(
   app: description.Description,
   screens: [Screen],
+  history: History,
   judged: Judged,
   max_fields: Positive,
 ) {
@@ -93,14 +95,14 @@ fn print_screen(
   print(report.of_screen(screen, first, repeat, verdict))
   if verdict.times() is some(times) {
     study = Study { link: app.link, screen, first, repeat, times }
-    print(report.of_savings(screen, study.savings(screens, max_fields)))
+    print(report.of_savings(screen, study.savings(screens, history, max_fields)))
   }
 }
 
 // Returns whether every screen passed.
 fn run(options: Options) -> Bool {
   // Every described screen has a say in which fields are unused.
-  claim before Study.savings(_, screens, _) {
+  claim before Study.savings(_, screens, _, _) {
     any description.parse(_) returned app {
       screens.size == app.screens.size and every position, screen in app.screens {
         tracing.is_described_by(screens[position], screen)
@@ -110,7 +112,7 @@ fn run(options: Options) -> Bool {
 
   // So does every link: no field is judged before each screen with links has been visited and
   // traced.
-  claim before Study.savings(_, screens, _) {
+  claim before Study.savings(_, screens, _, _) {
     any description.parse(_) returned app {
       every position, screen in app.screens {
         if screen.has_links() {
@@ -125,9 +127,16 @@ fn run(options: Options) -> Bool {
   }
 
   // No screen that could be told to cache a read gets its advice before all have been visited.
-  claim before Study.savings(study, _, _) {
+  claim before Study.savings(study, _, _, _) {
     study.screen.repeat_after_s is none or any description.parse(_) returned app {
       visit.first_and_repeat.calls.size == app.screens.size
+    }
+  }
+
+  // Each response of each visit has a say in what was seen to change.
+  claim before Study.savings(_, _, history, _) {
+    every visit.first_and_repeat(_, _) returned visits {
+      history.covers(visits.0) and history.covers(visits.1)
     }
   }
 
@@ -162,6 +171,7 @@ fn run(options: Options) -> Bool {
 
   print(report.heading(app.link))
   var verdicts = List<budget.Verdict>(), screens = copy app.screens, unreported = List<Judged>()
+  var history = History {}
 
   // The report says why a read failed, so the client needn't log it too.
   with web.Http = client.new_pool(quiet: true) {
@@ -182,15 +192,24 @@ fn run(options: Options) -> Bool {
         one.position < position and is_ready(app.screens, screens, one)
       }
 
+      invariant visit.first_and_repeat.calls.size == position
+      invariant every visit.first_and_repeat(_, _) returned visits {
+        history.covers(visits.0) and history.covers(visits.1)
+      }
+
       (first, repeat) = visit.first_and_repeat(server, screen)
       verdict = budget.judge(app.link, screen, first, repeat)
       verdicts.push(verdict)
       screens[position] = tracing.traced(screen, first, repeat)
+      history.record(first)
+      history.record(repeat)
       unreported.push(Judged { position, first, repeat, verdict })
 
-      // A link on a later screen may use a field of this one.
-      if app.screens[position + 1..].any(later => later.has_links()) { continue }
-      for one in unreported { print_screen(app, screens, one, options.fields) }
+      // A later screen may use one of these fields by a link, or see one of these paths change.
+      later = app.screens[position + 1..]
+      may_cache = unreported.any(one => app.screens[one.position].repeat_after_s is not none)
+      if later.any(other => may_cache or other.has_links()) { continue }
+      for one in unreported { print_screen(app, screens, history, one, options.fields) }
       unreported.clear()
     }
   }

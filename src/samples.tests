@@ -2,6 +2,7 @@
 import codec
 import sha256
 import web
+import ./caching { History }
 import ./description
 import ./fetch { Content, Reply, Server }
 import ./field { Field, Step }
@@ -79,6 +80,13 @@ fn ask(screen: Screen, path: Str, cached: Frozen<Content>?, resource: Resource) 
     server = server_at("https://api.example")
     fetch.get_again(server, path, cached, screen.repeat_after_s)
   }
+}
+
+pub fn history_of(first: Visit, repeat: Visit) -> History {
+  var history = History {}
+  history.record(first)
+  history.record(repeat)
+  history
 }
 
 // With so few names, generated fields often meet the generated JSON.

@@ -1,7 +1,7 @@
 // Works out what each change would save, by replaying the visits with that change made.
 import ./asking_once
 import ./budget { Times }
-import ./caching { was_seen_to_change }
+import ./caching { History, was_seen_to_change }
 import ./fetch { Content, Reply }
 import ./field { Field }
 import ./joining { Call, Joined, Joining, keeps_needs }
@@ -90,8 +90,8 @@ spec fn drop_only_unused(screens: [Screen], screen: Screen, remedies: [Remedy]) 
 const fields_to_time = 100
 
 // Lists up to `max_fields` of each read's unused fields. `screens` is all of the app's, with
-// their links traced.
-pub fn Study.savings(self, screens: [Screen], max_fields: Positive) -> Savings {
+// their links traced, and `history` is the whole run's.
+pub fn Study.savings(self, screens: [Screen], history: History, max_fields: Positive) -> Savings {
   proved require @has_true_visits()
   proved require if @traced() returns known { screens.has(known) }
 
@@ -107,7 +107,8 @@ pub fn Study.savings(self, screens: [Screen], max_fields: Positive) -> Savings {
   // Caching is never suggested for a read whose response was seen to change.
   claim every one in result.suggestions {
     if one.change is :cache(position) {
-      @screen.repeat_after_s is not none and not was_seen_to_change(@first, @repeat, position)
+      @screen.repeat_after_s is not none
+        and not was_seen_to_change(history, @first, @repeat, position)
     }
   }
 
@@ -157,7 +158,7 @@ pub fn Study.savings(self, screens: [Screen], max_fields: Positive) -> Savings {
       suggestions.push(Suggestion { change: :ask_once(position), saving })
     }
 
-    if @saving_if_cached(position) is some(saving) {
+    if @saving_if_cached(position, history) is some(saving) {
       suggestions.push(Suggestion { change: :cache(position), saving })
     }
   }
@@ -178,8 +179,8 @@ fn Study.saving_if_asked_once(self, position: Size) -> Saving? {
   }
 }
 
-fn Study.saving_if_cached(self, position: Size) -> Saving? {
-  if not caching.may_suggest(@screen, @first, @repeat, position) { return none }
+fn Study.saving_if_cached(self, position: Size, history: History) -> Saving? {
+  if not caching.may_suggest(@screen, @first, @repeat, position, history) { return none }
   transfers = caching.transfers_if_fresh(@screen, @first, @repeat, position)
   Saving { first: 0, repeat: @times.repeat.time - loading.of(@link, transfers).time }
 }

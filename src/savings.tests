@@ -8,8 +8,8 @@ import ./fetch { Content, Reply }
 import ./freshness { Terms }
 import ./report
 import ./samples {
-  Move, Resource, Shape, api, path_of, reply_of, screen_of, server_at, values_at, visit_of,
-  visits_to, without,
+  Move, Resource, Shape, api, history_of, path_of, reply_of, screen_of, server_at, values_at,
+  visit_of, visits_to, without,
 }
 import ./visit
 
@@ -26,12 +26,17 @@ fn unchanged(take visit: Visit) -> Visit {
   visit
 }
 
+// The savings in a run that visits no other screen.
+fn Study.savings_among(self, screens: [Screen], max_fields: Positive) -> Savings {
+  @savings(screens, history_of(@first, @repeat), max_fields)
+}
+
 fn savings_of(home: Screen, bodies: [(Str, Str)], max_fields: Positive = 10) -> Savings {
   first = visit_of(home, bodies)
   repeat = unchanged(first)
   verdict = budget.judge(slow, home, first, repeat)
   times = verdict.times() else panic("the screen loads")
-  Study { link: slow, screen: home, first, repeat, times }.savings([home], max_fields)
+  Study { link: slow, screen: home, first, repeat, times }.savings_among([home], max_fields)
 }
 
 fn outline(savings: Savings) -> List<Text> {
@@ -85,7 +90,7 @@ fn gzipped_savings(values: [Text], max_fields: Positive) -> Savings {
   })
 
   times = times_of(slow, home, first, first)
-  Study { link: slow, screen: home, first, repeat: first, times }.savings([home], max_fields)
+  Study { link: slow, screen: home, first, repeat: first, times }.savings_among([home], max_fields)
 }
 
 // Text that doesn't compress well, unless the same seed has been used before it.
@@ -126,7 +131,7 @@ test "fields are picked by both savings together, and ordered by the first" {
   }
 
   (limit, names): (Positive, Str) = each((1, "at"), (2, "large at"), (3, "large small at"))
-  expect study.savings([home], limit).fields.map(one => one.field.text()).join(" ") == names
+  expect study.savings_among([home], limit).fields.map(one => one.field.text()).join(" ") == names
 }
 
 test "a field that only the repeat visit gets is listed, unless another screen uses it" {
@@ -136,7 +141,8 @@ test "a field that only the repeat visit gets is listed, unless another screen u
   repeat = visit_of(home, [("/me", `{"a":1,"news":2,"pin":3}`)])
   verdict = budget.judge(slow, home, first, repeat)
   times = verdict.times() else panic("the screen loads")
-  savings = Study { link: slow, screen: home, first, repeat, times }.savings([home, other], 10)
+  savings =
+    Study { link: slow, screen: home, first, repeat, times }.savings_among([home, other], 10)
   expect savings.fields.map(one => (one.field.text(), one.saving))
     == [("a", Saving { first: 5_000, repeat: 6_000 }), ("news", Saving { first: 0, repeat: 9_000 })]
   expect outline(savings) == ["trim(0) 5 15"]
@@ -162,7 +168,7 @@ test "a batch for a list that has changed is sent whole, though none of its item
   var repeat = unchanged(visit_of(home, [("/ids", "[1,1,1]"), ("/c/1", card)]))
   repeat.requests[0].reply = reply_of("[1,1,1]")
   times = times_of(slow, home, first, repeat)
-  savings = Study { link: slow, screen: home, first, repeat, times }.savings([home], 1)
+  savings = Study { link: slow, screen: home, first, repeat, times }.savings_among([home], 1)
 
   // The three cards take 120 + 110 ms to check, and 110 + 1,500 ms to send.
   expect outline(savings).has("batch([1]) 130 -1380")
@@ -212,7 +218,7 @@ test "whatever a screen's shape, one response takes one round trip" (sketches: L
   study = Study { link: slow, screen: home, first, repeat: first, times }
   droppable = List.filled(reads.size, Set<Field>())
   expect study.saving(List.filled(reads.size, Remedy {})) == Saving { first: 0, repeat: 0 }
-  for suggestion in study.savings([home], 1).suggestions {
+  for suggestion in study.savings_among([home], 1).suggestions {
     expect suggestion.saving.first < times.first.time
   }
 
@@ -273,7 +279,7 @@ test "a server that drops the fields saves what was promised, and the app misses
   first = visit_shapes(home, shapes)
   times = times_of(link, home, first, unchanged(first))
   savings =
-    Study { link, screen: home, first, repeat: unchanged(first), times }.savings([home], 1000)
+    Study { link, screen: home, first, repeat: unchanged(first), times }.savings_among([home], 1000)
 
   var promises = savings.fields.map(one => (copy [one][..], one.saving))
   for one in savings.suggestions {
@@ -456,7 +462,7 @@ test "a server that batches, embeds or allows caching saves what was promised" (
   app = app_of(drafts, ids)
   (home, first, repeat) = (screen_for(app), visit_app(app), visit_app(app, ids))
   times = times_of(link, home, first, repeat)
-  savings = Study { link, screen: home, first, repeat, times }.savings([home], 1)
+  savings = Study { link, screen: home, first, repeat, times }.savings_among([home], 1)
 
   required = List.filled_by(app.size, at => Size(at)).filter(at => home.reads[at].is_required)
   var changes = savings.suggestions.map(one => one.change)
@@ -563,7 +569,7 @@ test "a server that makes its ETags from what's left saves what was promised" (
 
   (first, repeat) = visit_wallets(home, earlier, later)
   times = times_of(link, home, first, repeat)
-  savings = Study { link, screen: home, first, repeat, times }.savings([home], 10)
+  savings = Study { link, screen: home, first, repeat, times }.savings_among([home], 10)
 
   var promises = savings.fields.map(one => (home, copy [one][..], some(one.saving)))
   whole = screen_of([`{"name": "all", "path": "/all"}`])
@@ -625,7 +631,7 @@ test "trimming a fresh response saves nothing on the repeat" {
   })
 
   times = times_of(slow, home, first, repeat)
-  savings = Study { link: slow, screen: home, first, repeat, times }.savings([home], 1)
+  savings = Study { link: slow, screen: home, first, repeat, times }.savings_among([home], 1)
   expect savings.fields[0].saving == Saving { first: 6_000, repeat: 0 }
   expect outline(savings).has("trim(1) 6 0")
 }
@@ -692,7 +698,7 @@ fn report_of_cards(path: Str, options: Str, lists: [Cards; 2], terms: Str, slots
   times = verdict.times() else panic("the screen loads")
   study = Study { link, screen: home, first, repeat, times }
   report.of_screen(home, first, repeat, verdict)
-    + report.of_savings(home, study.savings([study.traced()], 10))
+    + report.of_savings(home, study.savings_among([study.traced()], 10))
 }
 
 test "a read by link has the times and the savings of one that describes the same paths" (
