@@ -12,6 +12,9 @@ import ./trimming
 pub fn find(screens: [Screen], target: Read, contents: [Frozen<Content>]) -> Map<Field, Int> {
   claim every name, _ in result { is_unused(screens, target, name) }
 
+  // This is done for every read, so it can't afford to compare paths again for each field.
+  claim Read.shares_endpoint.calls.size <= screens.sum(screen => screen.reads.size)
+
   used = screens.flat_map(screen => {
     screen.reads.flat_map(described => fields_used_by(screen, described, target))
   })

@@ -17,11 +17,14 @@ def word(number):
 FIELDS = [f"field_{word(n)}" for n in range(22)]
 
 
-# Each read has its own path, and shows 20 of its 22 fields.
-def screen(number):
-    paths = [f"/things/{word(number * 10 + at)}" for at in range(10)]
-    RESOURCES.update({path: dict.fromkeys(FIELDS, 1) for path in paths})
-    reads = [{"name": f"r{at}", "path": path, "shows": FIELDS[:20]} for at, path in enumerate(paths)]
+# Each read has its own path, and shows 20 of its 22 fields. `spell` writes the path's number.
+# `describe` is given the path, and the value in the screen's first response that holds it.
+def screen(number, spell, describe):
+    paths = [f"/things/{spell(number * 10 + at)}" for at in range(10)]
+    for path in paths:
+        RESOURCES[path] = RESOURCES[f"{path}?1"] = {**dict.fromkeys(FIELDS, 1), **dict(zip(FIELDS, paths))}
+    described = [paths[0]] + [describe(paths[at], f"{{r0.{FIELDS[at]}}}") for at in range(1, 10)]
+    reads = [{"name": f"r{at}", "path": path, "shows": FIELDS[:20]} for at, path in enumerate(described)]
     return {"name": f"s{number}", "budget_ms": 9000, "reads": reads}
 
 
@@ -33,4 +36,7 @@ def check(screens):
     assert taken < MAX_CPU_S, f"it took {taken:.1f} s of CPU"
 
 
-check([screen(number) for number in range(200)])
+# The paths are 2,000 endpoints or just one. They're written out, take a value, or are links.
+for spell in word, str:
+    for describe in lambda path, _: path, lambda path, _: f"{path}?{{r0.{FIELDS[10]}}}", lambda _, link: link:
+        check([screen(number, spell, describe) for number in range(200)])
