@@ -252,3 +252,5 @@ Savings:
 The largest runs tested are a screen of 10,000 requests or links and a response of nearly 16 MiB, which take
 a few seconds each. With 100 unused fields, a response that large takes over half a minute. One that
 changes between the visits takes up to twice as long, since both copies are trimmed and compared.
+A description of 200 screens with 10 reads each takes about a second, or three if all of its reads are
+of one endpoint.

@@ -135,6 +135,7 @@ fn parse_read(given: ReadJson, earlier: [Read]) -> Read {
   parsed = Read {
     name: given.name,
     path,
+    segments: screen.segments_of(path),
     is_link: path is [:value(_) | :of_item(_)],
     for_each,
     is_once_per_path: unless_null("once_per_path", given.once_per_path) else false,

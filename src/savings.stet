@@ -121,13 +121,7 @@ pub fn Study.savings(self, screens: [Screen], history: History, max_fields: Posi
       own.reads.get(one.read) is some(target) and is_unused(screens, target, one.field)
     }
 
-    var found = unused.find(screens, described, @first.contents(position))
-    for name, bytes in unused.find(screens, described, @repeat.contents(position)) {
-      invariant every known, _ in found { is_unused(screens, described, known) }
-
-      if not found.has(name) { found[name] = bytes }
-    }
-
+    found = unused.find(screens, described, @first.contents(position), @repeat.contents(position))
     largest = found.entry_list().sorted_by(entry => -entry.value)
     var timed = List<UnusedField>()
     for entry in largest.first_items(max(max_fields, fields_to_time)) {

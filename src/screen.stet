@@ -16,10 +16,12 @@ pub data Trace { endpoints: List<Endpoint> = [], is_whole: Bool = false }
 
 // With `for_each`, the read is one request for each value that it names. With
 // `is_once_per_path` too, a value makes none if an earlier one gave the same path. With `is_link`,
-// the path is one value, which is followed and not encoded.
+// the path is one value, which is followed and not encoded. `segments` is kept because each read's
+// path is compared with every other's.
 pub data Read {
   name: Text,
   path: List<Piece>,
+  segments: List<Segment?>,
   is_link: Bool = false,
   trace: Trace = Trace {},
   for_each: Input? = none,
@@ -30,6 +32,7 @@ pub data Read {
   where (for_each is not none) == path.any(piece => piece is :of_item(_))
     and (for_each is not none or not is_once_per_path)
     and (not is_link or path is [:value(_) | :of_item(_)])
+    and are_segments_of(segments, path)
 
 // Without `repeat_after_s`, the repeat visit takes nothing from the cache.
 pub data Screen {
@@ -83,8 +86,8 @@ spec fn pattern_of(path: [Piece]) -> [u8] {
 }
 
 // What's between a path's slashes, before its query.
-spec fn path_parts(described: Read) -> [[u8]] {
-  pattern_of(described.path).cut('?').0.parts('/').filter(part => part.size > 0)
+spec fn path_parts(path: [Piece]) -> [[u8]] {
+  pattern_of(path).cut('?').0.parts('/').filter(part => part.size > 0)
 }
 
 spec fn decoded(part: [u8]) -> [u8] { part.percent_decoded(false) else part }
@@ -98,6 +101,16 @@ spec fn are_alike(a: [u8], b: [u8]) -> Bool { a == b or (has_digit(a) and has_di
 
 spec fn stands_for(segment: Segment, part: [u8]) -> Bool {
   if has_digit(part) { segment is :numbered } else { segment is :named(bytes) and bytes == part }
+}
+
+spec fn stand_for_path(segments: [Segment?], path: [Piece]) -> Bool {
+  segments.size == path_parts(path).size and every index, part in path_parts(path) {
+    if segments[index] is some(segment) {
+      not part.has('{') and stands_for(segment, decoded(part))
+    } else {
+      part.has('{')
+    }
+  }
 }
 
 pub spec fn are_one_endpoint(a: Read, b: Read) -> Bool {
@@ -116,16 +129,17 @@ spec fn reaches(described: Read, endpoint: Endpoint) -> Bool {
   opaque
 
   if described.is_link { return described.trace.endpoints.has(endpoint) }
-  path_parts(described).size == endpoint.size and every index, mine in path_parts(described) {
-    mine.has('{') or stands_for(endpoint[index], decoded(mine))
-  }
+  path_parts(described.path).size == endpoint.size
+    and every index, mine in path_parts(described.path) {
+      mine.has('{') or stands_for(endpoint[index], decoded(mine))
+    }
 }
 
 spec fn have_matching_paths(a: Read, b: Read) -> Bool {
   opaque
 
-  path_parts(a).size == path_parts(b).size and every index, mine in path_parts(a) {
-    theirs = path_parts(b)[index]
+  path_parts(a.path).size == path_parts(b.path).size and every index, mine in path_parts(a.path) {
+    theirs = path_parts(b.path)[index]
     mine.has('{') or theirs.has('{') or are_alike(decoded(mine), decoded(theirs))
   }
 }
@@ -177,11 +191,9 @@ pub fn Read.shares_endpoint(self, other: Read) -> Bool {
   if @is_link { return other.reaches_any(@trace.endpoints) }
   if other.is_link { return @reaches_any(other.trace.endpoints) }
 
-  mine = @segments()
-  theirs = other.segments()
-  if mine.size != theirs.size { return false }
-  for index, segment in mine {
-    if segment is some(a) and theirs[index] is some(b) and a != b { return false }
+  if @segments.size != other.segments.size { return false }
+  for index, segment in @segments {
+    if segment is some(a) and other.segments[index] is some(b) and a != b { return false }
   }
 
   true
@@ -195,10 +207,11 @@ fn Read.reaches_any(self, endpoints: [Endpoint]) -> Bool {
     return endpoints.any(endpoint => own.has(endpoint))
   }
 
-  mine = @segments()
   for endpoint in endpoints {
-    is_match = mine.size == endpoint.size
-      and every index, segment in mine { segment is not some(known) or known == endpoint[index] }
+    is_match = @segments.size == endpoint.size and every index, segment in @segments {
+      segment is not some(known) or known == endpoint[index]
+    }
+
     prove is_match == reaches(self, endpoint)
     if is_match { return true }
   }
@@ -210,20 +223,19 @@ pub fn Read.may_lead_anywhere(self) -> Bool { @is_link and not @trace.is_whole }
 
 pub fn Screen.has_links(self) -> Bool { @reads.any(described => described.is_link) }
 
+fn are_segments_of(segments: [Segment?], path: [Piece]) -> Bool {
+  claim if result { stand_for_path(segments, path) }
+
+  segments == segments_of(path)
+}
+
 // A segment that has a value in it is none.
-fn Read.segments(self) -> List<Segment?> {
-  claim result.size == path_parts(self).size
-  claim every index, part in path_parts(self) {
-    if result[index] is some(segment) {
-      not part.has('{') and stands_for(segment, decoded(part))
-    } else {
-      part.has('{')
-    }
-  }
+pub fn segments_of(path: [Piece]) -> List<Segment?> {
+  claim stand_for_path(result, path)
 
   var pattern = ""
-  for at, piece in @path {
-    invariant pattern.bytes == pattern_of(@path[..at])
+  for at, piece in path {
+    invariant pattern.bytes == pattern_of(path[..at])
 
     pattern.add(if piece is :text(text) { text[..] } else { "\{" })
   }

@@ -19,7 +19,7 @@ fn traced_at(server: Url, reads: [Str], links: Str, on_repeat: Str? = none) -> S
 fn unused_of(screens: [Screen]) -> Text {
   target = screens[0].reads.last() else panic("it has reads")
   content = reply_of(profile).content() else panic("it's a success")
-  unused.find(screens, target, [content]).map((name, _) => name.text()).join(" ")
+  unused.find(screens, target, [content], []).map((name, _) => name.text()).join(" ")
 }
 
 const api: Url = "https://api.example"

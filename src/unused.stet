@@ -7,17 +7,42 @@ import ./screen { Read, Screen, are_one_endpoint, feeds }
 import ./trimming
 
 // Returns the fields of a read's responses that the app has no use for, with how many bytes of JSON
-// each takes. A field that's trimmed from an endpoint is gone for all of its callers, so every
-// screen has a say.
-pub fn find(screens: [Screen], target: Read, contents: [Frozen<Content>]) -> Map<Field, Int> {
+// each takes on the first visit that has it. A field that's trimmed from an endpoint is gone for
+// all of its callers, so every screen has a say.
+pub fn find(
+  screens: [Screen],
+  target: Read,
+  first: [Frozen<Content>],
+  repeat: [Frozen<Content>],
+) -> Map<Field, Int> {
   claim every name, _ in result { is_unused(screens, target, name) }
 
   // This is done for every read, so it can't afford to compare paths again for each field.
   claim Read.shares_endpoint.calls.size <= screens.sum(screen => screen.reads.size)
 
-  used = screens.flat_map(screen => {
-    screen.reads.flat_map(described => fields_used_by(screen, described, target))
-  })
+  var used = Set<Field>()
+  for at, screen in screens {
+    invariant every done in 0..at {
+      has_all_used(used, screens[done], screens[done].reads, target)
+    }
+
+    add_used(screen, target, edit used)
+  }
+
+  var unused = all_but(used.keys(), first)
+  for name, bytes in all_but(used.keys(), repeat) {
+    invariant every known, _ in unused { is_unused(screens, target, known) }
+
+    if not unused.has(name) { unused[name] = bytes }
+  }
+
+  unused
+}
+
+fn all_but(used: [Field], contents: [Frozen<Content>]) -> Map<Field, Int> {
+  claim every name, _ in result {
+    every wanted in used { not are_nested(wanted, name) }
+  }
 
   var unused = Map<Field, Int>()
   for content in contents {
@@ -52,22 +77,53 @@ spec fn may_get(reader: Read, target: Read, wanted: Field) -> Bool {
     or (reader.is_link and not reader.trace.is_whole and wanted.steps.size > 0)
 }
 
-fn fields_used_by(screen: Screen, described: Read, target: Read) -> List<Field> {
-  claim every wanted: Field {
-    if uses_field(screen, described, target, wanted) { result.has(wanted) }
+spec fn has_all_used(used: Set<Field>, screen: Screen, readers: [Read], target: Read) -> Bool {
+  every described in readers {
+    every wanted: Field {
+      if uses_field(screen, described, target, wanted) { used.has(wanted) }
+    }
   }
-
-  fed = described.inputs()
-    .filter(input => counts_for(screen.reads[input.source], target, input.field))
-    .map(input => input.field)
-  fed + described.shows.filter(shown => counts_for(described, target, shown))
 }
 
-// Whether the target's field is used if that field of the reader's is.
-fn counts_for(reader: Read, target: Read, wanted: Field) -> Bool {
-  claim result == may_get(reader, target, wanted)
+// Adds the fields of the target's endpoint that this screen uses.
+fn add_used(screen: Screen, target: Read, edit used: Set<Field>) {
+  claim every wanted in old used { used.has(wanted) }
+  claim has_all_used(used, screen, screen.reads, target)
 
-  (reader.may_lead_anywhere() and not wanted.steps.is_empty()) or reader.shares_endpoint(target)
+  is_shared = screen.reads.map(reader => reader.shares_endpoint(target))
+  for position, described in screen.reads {
+    invariant every wanted in old used { used.has(wanted) }
+    invariant has_all_used(used, screen, screen.reads[..position], target)
+
+    for shown in described.shows {
+      if is_shared[position] or is_kept_anywhere(described, shown) { used.add(shown) }
+    }
+
+    prove every wanted in described.shows {
+      if may_get(described, target, wanted) { used.has(wanted) }
+    }
+
+    spec with_shown = used
+    inputs = described.inputs()
+    for at, input in inputs {
+      invariant every wanted in with_shown { used.has(wanted) }
+      invariant every done in inputs[..at] {
+        if may_get(screen.reads[done.source], target, done.field) { used.has(done.field) }
+      }
+
+      if is_shared[input.source] or is_kept_anywhere(screen.reads[input.source], input.field) {
+        used.add(input.field)
+      }
+    }
+
+    prove every wanted: Field {
+      if uses_field(screen, described, target, wanted) { used.has(wanted) }
+    }
+  }
+}
+
+fn is_kept_anywhere(reader: Read, wanted: Field) -> Bool {
+  reader.may_lead_anywhere() and not wanted.steps.is_empty()
 }
 
 // An unused object is named once, and not by its parts.

@@ -7,7 +7,7 @@ fn content_of(body: Str) -> Content {
 
 // Returns what's unused in the response to the first screen's first read.
 fn unused_in(screens: [Screen], body: Str) -> Map<Field, Int> {
-  find(screens, screens[0].reads[0], [Frozen.of(content_of(body))])
+  find(screens, screens[0].reads[0], [Frozen.of(content_of(body))], [])
 }
 
 fn names(unused: Map<Field, Int>) -> Text { unused.map((name, _) => name.text()).join(" ") }

@@ -4,10 +4,7 @@ import resource
 import sys
 
 sys.dont_write_bytecode = True
-from harness import RESOURCES, run
-
-# A run takes a second or two. The rest is for a slower machine.
-MAX_CPU_S = 10
+from harness import RESOURCES, one_screen, run
 
 
 def word(number):
@@ -28,15 +25,22 @@ def screen(number, spell, describe):
     return {"name": f"s{number}", "budget_ms": 9000, "reads": reads}
 
 
-def check(screens):
+# Returns the report, and the seconds of CPU that it took.
+def timed(description, exit_code):
     before = resource.getrusage(resource.RUSAGE_CHILDREN).ru_utime
-    report = run({"screens": screens}, 0)
-    taken = resource.getrusage(resource.RUSAGE_CHILDREN).ru_utime - before
-    assert [report.count(f" {field} ") for field in FIELDS] == [0] * 20 + [2000] * 2
-    assert taken < MAX_CPU_S, f"it took {taken:.1f} s of CPU"
+    report = run(description, exit_code)
+    return report, resource.getrusage(resource.RUSAGE_CHILDREN).ru_utime - before
 
+
+# Machines and builds differ, so the yardstick is as many requests for as many fields, from two reads.
+RESOURCES.update({"/ids": [1] * 2000, "/rows/1": dict.fromkeys(FIELDS, 1)})
+rows = {"name": "rows", "for_each": "ids[]", "path": "/rows/{item}", "shows": FIELDS[:20]}
+_, yardstick = timed(one_screen({"name": "ids", "path": "/ids"}, rows), 1)
 
 # The paths are 2,000 endpoints or just one. They're written out, take a value, or are links.
-for spell in word, str:
+for spell, limit in (word, 10), (str, 40):
     for describe in lambda path, _: path, lambda path, _: f"{path}?{{r0.{FIELDS[10]}}}", lambda _, link: link:
-        check([screen(number, spell, describe) for number in range(200)])
+        report, taken = timed({"screens": [screen(number, spell, describe) for number in range(200)]}, 0)
+        assert [report.count(f" {field} ") for field in FIELDS] == [0] * 20 + [2000] * 2
+        print(f"{taken / yardstick:.1f} times the yardstick of {yardstick:.2f} s")
+        assert taken < limit * yardstick
