@@ -1019,3 +1019,24 @@ test "caching is suggested just for a path that no screen, earlier or later, saw
     }
   })
 }
+
+test "with no server, screens that wait for each other are all reported" {
+  with_tool(_ => {
+    reads = [showing("payee", "/payees/1", ["name"]), showing("payee", "/payees/2", ["town"])]
+    run = run_screens("app.json --server http://127.0.0.1:9", reads.map(text => text[..]))
+    expect run.exit_code == 1
+      and run.stdout.lines()[1..] == [
+        "",
+        "s0: FAIL, a required read failed",
+        "  Required read payee failed: GET /payees/1: {refused}",
+        "",
+        "s1: FAIL, a required read failed",
+        "  Required read payee failed: GET /payees/2: {refused}",
+        "",
+        "0 of 2 screens passed",
+        "    screen  first  repeat  result",
+        "    s0          -       -  FAIL, a required read failed",
+        "    s1          -       -  FAIL, a required read failed",
+      ]
+  })
+}
