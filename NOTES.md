@@ -1,7 +1,9 @@
 # Notes
 
 ## Open questions about the spec
-None.
+- **Should a link with a control character count as 16 MiB if it names another server?** A browser would
+  drop a stray newline and download it. Here it fails as a link that can't be asked for as it's written,
+  and such a link takes nothing, wherever it points.
 
 ## Rules that must always hold
 1. No request starts before the values that it needs have arrived.
@@ -58,6 +60,8 @@ None.
   length or its last chunk, stalls or is reset. So does JSON or gzip with no length that stops short,
   unless it's an error with no body at all. An optional read's line ends with `(counted as 16 MiB)` if
   any of its responses does, on either visit, whichever failure it names.
+- Savings are timed with those 16 MiB too, so they can be far too large beside such a request. A batch of
+  a read takes in its links to another server.
 - Any other body with no length that ends with an ordinary close takes the bytes that came, even JSON
   or gzip that's wrong before its end. So a cut-off picture with no length passes. By https it fails,
   and counts as 16 MiB, unless TLS was closed properly.
@@ -73,7 +77,7 @@ None.
   headers and the token, even outside the path of `--server`.
 - Two links to another server are one address if they only differ in the case of the scheme and host, a
   default port, a user name, `.` and `..`, or the `#` part. A read's line gives their reason once for
-  each response that held them. A link with a control character takes nothing, wherever it points.
+  each response that held them.
 - A link reads the endpoint of each path that it led to, as if that were described. If its read made no
   request, or lacked a link that it could follow, the fields that it shows by name or feeds on count as
   used at every endpoint. Showing the whole response doesn't, or one missing picture would hide every

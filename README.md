@@ -86,8 +86,8 @@ the cache and `once_per_path` go by the path that it leads to. That's shown as y
 or as a whole address if you couldn't, as when it's outside the path of `--server`.
 
 A relative link such as `logos/3.png` can't be followed. Nor can one to another scheme, host or port
-than `--server`'s, such as a CDN's. Those, and any value that isn't a link, fail the read, and nothing is
-sent. A value that's only part of a path, as in `/files/{me.photo}`, is percent-encoded whole.
+than `--server`'s, such as a CDN's. Those, and any value that isn't a link, fail the read, and
+nothing is sent. A value that's only part of a path, as in `/files/{me.photo}`, is percent-encoded whole.
 
 ### Endpoints
 
@@ -120,8 +120,8 @@ still download something. If it's optional, its read's line ends with `(counted 
   request to that address, so `once_per_path` applies.
 
 So a true time needs the picture on the test server. Other failures can still make a screen look faster
-than it is: a 404 or a 500 takes just its own bytes, and a missing value, a relative link or a value
-that's no link takes nothing.
+than it is: a 404 or a 500 takes just its own bytes, and a missing value, a relative link, a link that
+can't be asked for as it's written or a value that's no link takes nothing.
 
 With `repeat_after_s`, the repeat takes the first visit's copy of a path from the cache if its lifetime
 is more than its `Age` plus that wait. The lifetime is `max-age`, or else `Expires` minus `Date`. A
@@ -170,9 +170,9 @@ Requests:
 - A request only succeeds with a 2xx other than 206, or a 304 for something that the phone has.
 - A whole response is measured as its head and its body, even if it's an error, unless it's a redirect
   or came by https with no length and no proper close of TLS.
-- Those, and any request that was tried and got no whole response, count as no less than the size
-  limit. Noticing that JSON or gzip stops short is only tested, and so is counting a link to another
-  server that way.
+- Those, and any request that got no whole response, count as no less than the size limit, unless a
+  value would have led outside its path. Noticing that JSON or gzip stops short is only tested, and so
+  is counting a link to another server that way.
 
 Times, in the model:
 - A request depends on just the responses that its values or its link came from, and isn't sent before
@@ -200,8 +200,8 @@ The cache:
 - A cached response takes no slot, time or bytes of the link, and never arrives before the values in
   its path. That it arrives no later is only tested.
 - Caching is never suggested without `repeat_after_s`, or for a read that asked for a path at which two
-  responses that didn't fail had different bodies, on any screen, earlier or later.
-  The other reasons to leave it out are only tested, and so is offering it when there's none.
+  responses that didn't fail had different bodies, on any screen, earlier or later. The other reasons
+  to leave it out are only tested, and so is offering it when there's none.
 
 Unused fields:
 - A field that any described screen shows, or uses for a request, is never listed as unused or dropped
