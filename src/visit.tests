@@ -280,6 +280,33 @@ test "links to another server fail their read for one reason, and the reads that
   expect visit.problems(2) == ["it needs pages, which failed"]
 }
 
+test "what's wrong with a read's links is listed in their order, wherever they point" {
+  home = screen_of([me, `{"name": "logos", "for_each": "me[]", "path": "{item}"}`])
+  (cdn, relative) = (`"https://cdn.example/a"`, `"a.png"`)
+  away = "the value of an item from /me is a link to another server than --server"
+  no_link = "the value of an item from /me isn't a link that begins with /, http:// or https://"
+  (links, reasons): (List<Str>, List<Str>) =
+    each(([cdn, relative, cdn], [away, no_link]), ([relative, cdn, relative], [no_link, away]))
+  visit = visit_of(home, [("/me", "[\"/gone\", {links.join(",")}]")])
+  expect visit.problems(1) == (reasons + ["GET /gone: status 404"]).map(reason => Text(reason))
+}
+
+test "each response that holds a link to another server is named, even if they share a request" {
+  home = screen_of([
+    me,
+    `{"name": "pages", "for_each": "me[]", "path": "/p/{item}"}`,
+    `{"name": "logos", "for_each": "pages[]", "path": "{item}", "once_per_path": true}`,
+  ])
+  cdn = `["https://cdn.example/a"]`
+  visit = visit_of(home, [("/me", "[1,2,3]"), ("/p/1", cdn), ("/p/2", "\{}"), ("/p/3", cdn)])
+  expect outline(visit)[4..] == ["https://cdn.example:443/a [1]"]
+  expect visit.problems(2) == [
+    "the value of an item from /p/1 is a link to another server than --server",
+    "/p/2 has no []",
+    "the value of an item from /p/3 is a link to another server than --server",
+  ]
+}
+
 test "one item's bad link fails the read, and the others are still followed" {
   home = screen_of([me, `{"name": "logos", "for_each": "me[]", "path": "{item.logo}"}`])
   visit = visit_of(home, [("/me", `[{"logo": "1.png"}, {"logo": "/2.png"}]`), ("/2.png", "")])
