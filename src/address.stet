@@ -72,11 +72,6 @@ pub fn target_at(site: web.Site, address: Str) -> Text? {
   }
 }
 
-// Whether a request's path is an address at another server.
-pub fn is_elsewhere(site: web.Site, path: Str) -> Bool {
-  not path.starts_with("/") and target_at(site, path) is none
-}
-
 // What's between two of a path's slashes, decoded. One with a digit is taken for an id, so all of
 // those are alike.
 pub type Segment = numbered | named(List<u8>)

@@ -37,24 +37,27 @@ pub spec fn is_described_by(known: Screen, screen: Screen) -> Bool {
 // some, and the read never lacked a link that it could follow.
 spec fn is_trace_of(first: Visit, repeat: Visit, position: Size, trace: Trace) -> Bool {
   (every request in first.requests + repeat.requests {
-    if request.read == position and not address.is_elsewhere(first.site, request.path) {
+    if request.read == position and request.destination is :server {
       trace.endpoints.has(address.endpoint_of(first.site, request.path))
     }
   })
     and trace.is_whole
       == (trace.endpoints.size > 0
         and not is_unmade(first, position)
-        and not is_unmade(repeat, position))
+        and not is_unmade(repeat, position)
+        and every request in first.requests + repeat.requests {
+          request.read != position or request.destination is :server
+        })
 }
 
 fn trace_of(first: Visit, repeat: Visit, position: Size) -> Trace {
   claim is_trace_of(first, repeat, position, result)
 
-  endpoints = (first.requests + repeat.requests)
-    .filter(
-      request => request.read == position and not address.is_elsewhere(first.site, request.path)
-    )
+  requests = (first.requests + repeat.requests).filter(request => request.read == position)
+  endpoints = requests
+    .filter(request => request.destination is :server)
     .map(request => address.endpoint_of(first.site, request.path))
-  has_gaps = (first.unmade + repeat.unmade).any(problem => problem.read == position)
+  has_gaps = (first.unmade + repeat.unmade).any(one => one.read == position)
+    or requests.any(request => request.destination is :elsewhere(_))
   Trace { is_whole: not endpoints.is_empty() and not has_gaps, endpoints: Set.of(endpoints).keys() }
 }

@@ -12,16 +12,30 @@ import ./screen { Input, Piece, Read, Screen, feeds, takes_from }
 
 // `read` is a position in the screen's reads. `needs` has the positions, in the visit, of the
 // requests whose values went into `path`.
-pub data Request { read: Size, path: Text, needs: List<Size>, reply: Reply }
+pub data Request {
+  read: Size,
+  path: Text,
+  needs: List<Size>,
+  destination: Destination,
+  reply: Reply,
+}
 
-pub data Problem { read: Size, reason: Text }
+// A link to another server isn't followed, but a phone would make that request, so it's recorded as
+// one that failed. It has several `links` if `once_per_path` made one request for them all.
+pub type Destination = server | elsewhere(links: Faults)
+
+// What's wrong with one of a read's values. `turn` keeps a read's faults in the order of its
+// values.
+pub data Fault { turn: Size, reason: Text }
+pub type Faults = List<Fault> where it.size > 0
+
+pub data Unmade { read: Size, fault: Fault }
 
 // The requests are in the order of their reads, and their paths are below `site` unless they're
-// whole addresses. `unmade` says why any others couldn't be made. A link to another server is in
-// both: it isn't followed, but a phone would make that request.
-pub data Visit { site: web.Site, requests: List<Request> = [], unmade: List<Problem> = [] }
+// whole addresses. `unmade` says why any others couldn't be made.
+pub data Visit { site: web.Site, requests: List<Request> = [], unmade: List<Unmade> = [] }
 
-data Planned { path: Text, needs: List<Size> }
+data Planned { path: Text = "", needs: List<Size> = [], destination: Destination = :server }
 data NoValue { reason: Text }
 
 // How a value goes into a path: percent-encoded, or as a link in a response from this site.
@@ -96,37 +110,27 @@ pub fn follow(site: web.Site, screen: Screen, answer: fn(Size, [Text]) -> List<R
 
     spec before = visit
     planned = visit.plan(screen, position)
-    paths = planned.map(one => one.path)
-    answers = answer(position, paths.filter(path => not address.is_elsewhere(site, path)))
-    replies = with_unsent(site, paths, answers)
-    for index, Planned { path, needs } in planned {
+    paths = planned.filter(one => one.destination is :server).map(one => one.path)
+    answers = answer(position, paths)
+    var answered = 0
+    for index, Planned { path, needs, destination } in planned {
       invariant visit.requests.size == before.requests.size + index
       invariant before.requests.is_prefix_of(visit.requests)
       invariant every request in visit.requests { not kept_error_object(screen, request) }
 
-      reply = checked(screen, position, replies[index])
-      visit.requests.push(Request { read: position, path, needs, reply })
+      reply = match destination {
+        :server => checked(screen, position, answers[answered])
+        :elsewhere(links) => fetch.failure_of_unknown_size(links[0].reason)
+      }
+
+      if destination is :server { answered += 1 }
+      visit.requests.push(Request { read: position, path, needs, destination, reply })
     }
 
     proof one_more_read(screen, position, before, planned, visit)
   }
 
   visit
-}
-
-// Returns a reply for each path, given those for the paths at this site.
-fn with_unsent(site: web.Site, paths: [Text], answers: [Reply]) -> List<Reply> {
-  var replies = List<Reply>(), answered = 0
-  for path in paths {
-    if address.is_elsewhere(site, path) {
-      replies.push(fetch.failure_of_unknown_size("it's at another server"))
-    } else {
-      replies.push(answers[answered])
-      answered += 1
-    }
-  }
-
-  replies
 }
 
 // Fails a reply whose content isn't what the read at this position is for.
@@ -180,23 +184,32 @@ pub fn Visit.is_counted_as_limit(self, position: Size) -> Bool {
   @requests.any(request => request.read == position and request.reply.is_counted_as_limit)
 }
 
-// Returns all that went wrong with the read at this position.
+// Returns all that went wrong with the read at this position: each fault of its values once, and
+// then each failure at the server.
 pub fn Visit.problems(self, position: Size) -> List<Text> {
   claim result.is_empty()
     == (not is_unmade(self, position) and every request in @requests {
       request.read != position or request.reply.outcome is not :failed(_)
     })
 
-  var reasons = @unmade.filter(problem => problem.read == position).map(problem => problem.reason)
-  for request in @requests {
+  var faults = @unmade.filter(one => one.read == position).map(one => one.fault)
+  var failures = List<Text>()
+  for at, request in @requests {
+    invariant (faults.is_empty() and failures.is_empty())
+      == (not is_unmade(self, position) and every done in @requests[..at] {
+        done.read != position or done.reply.outcome is not :failed(_)
+      })
+
     if request.read == position and request.reply.outcome is :failed(reason) {
-      // `unmade` has already said which value is a link to another server.
-      if not reasons.is_empty() and address.is_elsewhere(@site, request.path) { continue }
-      reasons.push("GET {request.path}: {reason}")
+      match request.destination {
+        :server => failures.push("GET {request.path}: {reason}")
+        :elsewhere(links) => faults.extend(links)
+      }
     }
   }
 
-  reasons
+  faults.sort_by(fault => fault.turn)
+  Set.of(faults.map(fault => fault.reason)).keys() + failures
 }
 
 // Returns the requests that a read can make, and records why it can't make any others.
@@ -207,23 +220,26 @@ fn Visit.plan(edit self, screen: Screen, position: Size) -> List<Planned> {
   claim is_unmade(self, position) or is_complete(@site, screen.reads[position], @requests, result)
 
   described = screen.reads[position]
-  var planned = List<Planned>(), reasons = Set<Text>()
+  var planned = List<Planned>(), faults = List<Fault>()
   if described.for_each is some(list) {
-    if not @problems(list.source).is_empty() { reasons.add(source_failed(screen, list).reason) }
+    if not @problems(list.source).is_empty() {
+      faults.push(Fault { turn: 0, reason: source_failed(screen, list).reason })
+    }
+
     for index, request in @requests {
-      // Until there's a reason to record, no response has failed and no item has been passed over.
-      invariant if reasons.is_empty() {
+      // Until there's a fault to record, no response has failed and no item has been passed over.
+      invariant if faults.is_empty() {
         every other in @requests {
           other.read != list.source or other.reply.outcome is not :failed(_)
         }
       }
 
-      invariant if reasons.is_empty() {
+      invariant if faults.is_empty() {
         planned.size == @requests[..index].sum(source => item_count(source, list))
       }
 
       invariant every done in 0..index {
-        if reasons.is_empty() and @requests[done].read == list.source {
+        if faults.is_empty() and @requests[done].read == list.source {
           values_in(@requests[done], list.field) is some(found)
             and covers(@site, described, @requests, done, found, planned)
         }
@@ -232,24 +248,26 @@ fn Visit.plan(edit self, screen: Screen, position: Size) -> List<Planned> {
       if request.read != list.source { continue }
       content = request.reply.content() else continue
       items = list.field.find(root_of(content)) else {
-        reasons.add(why_not_found(list.field, root_of(content), request.path))
+        reason = why_not_found(list.field, root_of(content), request.path)
+        faults.push(Fault { turn: planned.size + faults.size, reason })
         continue
       }
 
       prove identical(values_in(request, list.field), some(items))
       spec so_far = planned
-      spec was_whole = reasons.is_empty()
+      spec was_whole = faults.is_empty()
       for at, item in items {
         invariant every one in planned { is_planned(@site, described, @requests, one) }
         invariant so_far.is_prefix_of(planned)
-        invariant if reasons.is_empty() {
+        invariant if faults.is_empty() {
           was_whole
             and planned.size == so_far.size + at
             and covers(@site, described, @requests, index, items[..at], planned)
         }
 
-        one = @fill_path(screen, described, (index, item), edit reasons) catch e {
-          reasons.add(e.reason)
+        turn = planned.size + faults.size
+        one = @fill_path(screen, described, (index, item), turn) catch e {
+          faults.push(Fault { turn, reason: e.reason })
           continue
         }
 
@@ -258,19 +276,23 @@ fn Visit.plan(edit self, screen: Screen, position: Size) -> List<Planned> {
       }
     }
   } else {
-    planned.push(@fill_path(screen, described, none, edit reasons)) catch e {
-      reasons.add(e.reason)
+    planned.push(@fill_path(screen, described, none, turn: 0)) catch e {
+      faults.push(Fault { turn: 0, reason: e.reason })
     }
   }
 
-  prove if reasons.is_empty() { has_one_for_each_value(@site, described, @requests, planned) }
+  prove if faults.is_empty() { has_one_for_each_value(@site, described, @requests, planned) }
   if described.is_once_per_path {
     firsts = first_for_each_path(planned)
     proof no_path_is_lost(@site, described, @requests, planned, firsts)
+    prove every kept in firsts { is_planned(@site, described, @requests, kept) } by {
+      same_request_is_planned(@site, described, @requests, planned, kept)
+    }
+
     planned = firsts
   }
 
-  for reason in reasons { @unmade.push(Problem { read: position, reason }) }
+  for fault in take faults { @unmade.push(Unmade { read: position, fault }) }
   planned
 }
 
@@ -280,16 +302,26 @@ fn first_for_each_path(planned: [Planned]) -> List<Planned> {
     any kept in result { kept.path == one.path }
   }
 
-  claim every kept in result { planned.first_where(one => one.path == kept.path) == kept }
+  claim every kept in result {
+    planned.first_where(one => one.path == kept.path) is some(first)
+      and is_same_request(first, kept)
+  }
 
-  var firsts = List<Planned>(), paths = Set<Text>()
+  var firsts = List<Planned>(), places = Map<Text, Size>()
   for one in planned {
-    if paths.has(one.path) { continue }
-    paths.add(one.path)
-    firsts.push(one)
+    if places.get(one.path) is some(place) {
+      firsts[place].destination.add_links(one.destination)
+    } else {
+      places[one.path] = firsts.size
+      firsts.push(one)
+    }
   }
 
   firsts
+}
+
+fn Destination.add_links(edit self, other: Destination) {
+  if edit self is :elsewhere(links) and other is :elsewhere(more) { links.extend(more) }
 }
 
 fn source_failed(screen: Screen, input: Input) -> NoValue {
@@ -308,70 +340,58 @@ fn root_of(content: Content) -> json.Node {
   (content.document else panic("a response that feeds others has failed unless it's JSON")).root()
 }
 
-// `item` is where `for_each` has got to, with the position of the request that it came from. A link
-// to another server gives a request, and adds to the `reasons` that the read has failed.
+// `item` is where `for_each` has got to, with the position of the request that it came from.
 fn Visit.fill_path(
   self,
   screen: Screen,
   described: Read,
   item: (Size, json.Node)?,
-  edit reasons: Set<Text>,
+  turn: Size,
 ) -> Planned {
-  claim if reasons.is_empty() { (old reasons).is_empty() }
   claim if succeeds {
     is_filled(filling_of(@site, described), described.path, @requests, item, result)
   }
 
   filling: Filling = if described.is_link { :link(@site) } else { :encoded }
-  var path = "", needs = List<Size>()
+  var planned = Planned {}
   for at, piece in described.path {
-    invariant is_filled(filling, described.path[..at], @requests, item, Planned { path, needs })
+    invariant is_filled(filling, described.path[..at], @requests, item, planned)
 
     match piece {
-      :text(text) => path.add(text)
+      :text(text) => planned.path.add(text)
       :of_item(wanted) => {
         (index, node) = item else panic("a description can't name an item without for_each")
-        add_value(
-          edit path,
-          filling,
-          wanted,
-          node,
-          "an item from {@requests[index].path}",
-          edit reasons,
-        )
-        needs.push_unique(index)
+        planned.add_value(filling, wanted, node, "an item from {@requests[index].path}", turn)
+        planned.needs.push_unique(index)
       }
       :value(input) => {
         index = @requests.find_where(request => request.read == input.source)
           else fail source_failed(screen, input)
         content = @requests[index].reply.content() else fail source_failed(screen, input)
-        add_value(
-          edit path,
-          filling,
-          input.field,
-          root_of(content),
-          @requests[index].path,
-          edit reasons,
-        )
-        needs.push_unique(index)
+        planned.add_value(filling, input.field, root_of(content), @requests[index].path, turn)
+        planned.needs.push_unique(index)
       }
     }
   }
 
-  Planned { path, needs }
+  planned
 }
 
-fn add_value(
-  edit path: Text,
+fn Planned.add_value(
+  edit self,
   filling: Filling,
   wanted: Field,
   root: json.Node,
   origin: Str,
-  edit reasons: Set<Text>,
+  turn: Size,
 ) {
-  claim if reasons.is_empty() { (old reasons).is_empty() }
+  claim @needs == old @needs
   claim if succeeds {
-    value_at(filling, wanted, root) is some(text) and path.bytes == (old path).bytes + text
+    wanted.find(root)?.first() is some(node)
+      and value_at(filling, node) is some(text)
+      and @path.bytes == (old @path).bytes + text
+      and (@destination is :server)
+        == (old @destination is :server and not leads_elsewhere(filling, node))
   }
 
   name = if wanted.steps.is_empty() { "value" } else { wanted.text() }
@@ -379,10 +399,11 @@ fn add_value(
   if filling is :link(site) {
     lead = if node.value() is :text(link) { address.lead(site, link) } else { :not_a_link }
     problem = match lead {
-      :path(led_to) => return path.add(led_to)
+      :path(led_to) => return @path.add(led_to)
       :other_server(led_to) => {
-        reasons.add("the {name} of {origin} is a link to another server than --server")
-        return path.add(led_to)
+        reason = "the {name} of {origin} is a link to another server than --server"
+        @destination = :elsewhere([Fault { turn, reason }])
+        return @path.add(led_to)
       }
       :not_a_link => "isn't a link that begins with /, http:// or https://"
       :unsendable => "is a link that can't be asked for as it's written"
@@ -398,9 +419,9 @@ fn add_value(
   }
 
   // With an empty id, /accounts/{id} would name the whole collection.
-  if value.is_empty() and not path.has('?') {
+  if value.is_empty() and not @path.has('?') {
     fail NoValue { reason: "the {name} of {origin} is empty" }
   }
 
-  path.add(value.percent_encode())
+  @path.add(value.percent_encode())
 }

@@ -69,7 +69,7 @@ spec fn was_followed(screen: Screen, visit: Visit, position: Size) -> Bool {
 }
 
 pub spec fn is_unmade(visit: Visit, position: Size) -> Bool {
-  any problem in visit.unmade { problem.read == position }
+  any one in visit.unmade { one.read == position }
 }
 
 pub spec fn made_every_request(screen: Screen, visit: Visit, position: Size) -> Bool {
@@ -157,9 +157,11 @@ spec fn covers(
 }
 
 spec fn made_by(requests: [Request], position: Size) -> [Planned] {
-  requests
-    .filter(request => request.read == position)
-    .map(request => Planned { path: request.path, needs: request.needs })
+  requests.filter(request => request.read == position).map(request => Planned {
+    path: request.path,
+    needs: request.needs,
+    destination: request.destination,
+  })
 }
 
 // The request is the read's only one, or is for a value that its `for_each` names.
@@ -177,8 +179,14 @@ spec fn is_planned(site: web.Site, described: Read, earlier: [Request], planned:
   }
 }
 
+spec fn is_same_request(a: Planned, b: Planned) -> Bool {
+  a.path == b.path
+    and a.needs == b.needs
+    and (a.destination is :server) == (b.destination is :server)
+}
+
 // The path is the described one with its values put in, and the needs are just the responses that
-// those came from.
+// those came from. It goes to the server unless it's a link to another.
 spec fn is_filled(
   filling: Filling,
   pieces: [Piece],
@@ -195,6 +203,9 @@ spec fn is_filled(
     })
     and every need in planned.needs {
       any piece in pieces { origin_of(piece, earlier, item) == need }
+    }
+    and (planned.destination is :elsewhere(_)) == any piece in pieces {
+      node_of(piece, earlier, item) is some(node) and leads_elsewhere(filling, node)
     }
 }
 
@@ -222,23 +233,34 @@ spec fn text_of(
   earlier: [Request],
   item: (Size, json.Node)?,
 ) -> [u8]? {
-  match piece {
-    :text(text) => text.bytes
-    :value(input) => value_at(
-      filling,
-      input.field,
-      try body_of(earlier[try origin_of(piece, earlier, item)].reply),
-    )
-    :of_item(wanted) => value_at(filling, wanted, (try item).1)
+  if piece is :text(text) {
+    text.bytes
+  } else {
+    value_at(filling, try node_of(piece, earlier, item))
   }
+}
+
+spec fn node_of(piece: Piece, earlier: [Request], item: (Size, json.Node)?) -> json.Node? {
+  match piece {
+    :text(_) => none
+    :value(input) =>
+      input.field.find(try body_of(earlier[try origin_of(piece, earlier, item)].reply))?.first()
+    :of_item(wanted) => wanted.find((try item).1)?.first()
+  }
+}
+
+spec fn leads_elsewhere(filling: Filling, node: json.Node) -> Bool {
+  filling is :link(site)
+    and node.value() is :text(link)
+    and address.lead(site, link) is :other_server(_)
 }
 
 spec fn filling_of(site: web.Site, described: Read) -> Filling {
   if described.is_link { :link(site) } else { :encoded }
 }
 
-spec fn value_at(filling: Filling, wanted: Field, root: json.Node) -> [u8]? {
-  value = (try wanted.find(root)?.first()).value()
+spec fn value_at(filling: Filling, node: json.Node) -> [u8]? {
+  value = node.value()
   if filling is :link(site) {
     return if value is :text(link)
         and address.lead(site, link) is :path(path) | :other_server(path) {
@@ -289,7 +311,10 @@ proof fn one_more_read(
   require before.requests.is_prefix_of(after.requests)
   require every at, one in planned {
     request = after.requests[before.requests.size + at]
-    request.read == position and request.path == one.path and request.needs == one.needs
+    request.read == position
+      and request.path == one.path
+      and request.needs == one.needs
+      and request.destination == one.destination
   }
 
   claim is_sorted_by_read(after.requests) and has_its_needs(screen, after.requests)
@@ -362,4 +387,17 @@ proof fn no_path_is_lost(
   claim if has_one_for_each_value(site, described, earlier, planned) {
     has_one_for_each_path(site, described, earlier, kept)
   }
+}
+
+proof fn same_request_is_planned(
+  site: web.Site,
+  described: Read,
+  earlier: [Request],
+  planned: [Planned],
+  kept: Planned,
+) {
+  require every one in planned { is_planned(site, described, earlier, one) }
+  require any one in planned { is_same_request(one, kept) }
+
+  claim is_planned(site, described, earlier, kept)
 }
