@@ -1,70 +1,35 @@
 // These tests run the real main against a fake payments API, on a simulated network.
-import codec
-import sha256
 import web
 import server/scenarios {
-  Behavior, CommandResult, FakeResponse, PeerRequest, Peers, peer_address, run_command, set_peer,
+  Behavior, CommandResult, FakeResponse, Peers, peer_address, run_command, set_peer,
   set_peer_behavior, start_command, write_file,
 }
+import ./runs/bank { Bank, Page, error_page, page, paths_seen, requests_seen, serve }
 
 with scenarios
+with Peers = Bank()
 
-// A path in `fails_on_repeat` fails when it's asked for conditionally. One in `scripts` gets the
-// first of its responses once, and the second from then on. One in `pages` gets each in turn and
-// then the last, with a 304 if the phone has it.
-shared type Bank {
-  seen: List<PeerRequest> = [],
-  fails_on_repeat: Text = "",
-  scripts: Map<Text, (FakeResponse, FakeResponse)> = Map(),
-  pages: Map<Text, List<Page>> = Map(),
-}
-
-data Page { body: Text, headers: List<(Text, Text)> = [], status: Int = 200 }
-
-// The ETag is made from the body, and the head is padded to 200 bytes, for a 304 too.
-fn Page.response(self, request: PeerRequest) -> FakeResponse {
-  tag = codec.hex(sha256.sha256(@body)[..4])
-  is_same = @status == 200 and request.header("if-none-match") == tag
-  var headers = @headers + [("etag", tag), ("content-type", "a/b")]
-
-  // The fake adds a status line and headers of its own.
-  added = 37 + if is_same { 0 } else { "content-length: {@body.size}\r\n".size }
-  padding = 200 - added - (headers + [("p", "")]).sum(((name, value)) => "{name}: {value}\r\n".size)
-  headers.push(("p", "x".repeat(padding)))
-  FakeResponse { status: if is_same { 304 } else { @status }, headers, body: @body }
-}
-
-Bank is Peers {
-  fn respond(edit self, request: PeerRequest) -> FakeResponse {
-    expect request.route[0] == "GET"
-    turn = @seen.count(earlier => earlier.route == request.route)
-    @seen.push(request)
-    path = "/" + request.route[1..].join("/")
-    if @scripts.get(path) is some((first, repeat)) {
-      return if turn > 0 { repeat } else { first }
-    }
-
-    if @pages.get(path) is some(pages) { return pages[min(turn, pages.size - 1)].response(request) }
-
-    body: Text = match request.route {
-      [_, "me"] => `{"id": 7, "name": "Amina", "biography": "` + "x".repeat(2000) + `"}`
-      [_, "users", "7", "cards"] =>
-        `[{"id": "a", "label": "Savings"}, {"id": "b", "label": "Shop"}]`
-      [_, "cards", _] => `{"cents": 1200, "ledger": "` + "y".repeat(500) + `"}`
-      [_, "rates"] => return FakeResponse { body: `{"buy": 129}` }
-      [_, "moved"] => return FakeResponse { status: 302, headers: [("location", "/rates")] }
-      else => return FakeResponse { status: 404 }
-    }
-
-    if request.header("if-none-match") == `"1"` {
-      return FakeResponse { status: if request.route[1] == @fails_on_repeat { 500 } else { 304 } }
-    }
-
-    FakeResponse { headers: [("etag", `"1"`)], body }
+// Its head isn't padded, and its ETag never changes.
+fn versioned(take body: Text, repeat_status: Int = 304) -> Page {
+  Page {
+    response: FakeResponse { headers: [("etag", `"1"`)], body },
+    if_unchanged: FakeResponse { status: repeat_status },
   }
 }
 
-with Peers = Bank {}
+const profile = `{"id": 7, "name": "Amina", "biography": "` + "x".repeat(2000) + `"}`
+
+fn serve_app() {
+  serve("/rates", [Page { response: FakeResponse { body: `{"buy": 129}` } }])
+  serve("/me", [versioned(profile)])
+  cards = `[{"id": "a", "label": "Savings"}, {"id": "b", "label": "Shop"}]`
+  serve("/users/7/cards", [versioned(cards)])
+  for id in ["a", "b"] {
+    serve("/cards/{id}", [versioned(`{"cents": 1200, "ledger": "` + "y".repeat(500) + `"}`)])
+  }
+}
+
+const redirect = Page { response: FakeResponse { status: 302, headers: [("location", "/rates")] } }
 
 const app = """
   \{
@@ -91,12 +56,14 @@ const whole_report: Str = embed "../test/report.txt"
 
 test "the whole report" {
   with_tool(arguments => {
+    serve_app()
     expect run_command(arguments) == CommandResult { stdout: whole_report }
   })
 }
 
 test "a shown field that no response has is pointed out, and --fields shortens the list" {
   with_tool(arguments => {
+    serve_app()
     write_file("app.json", app.replace(`["name"]`, `["nmae"]`))
     expect run_command("{arguments} --fields {Int.max_value()}").stdout.contains("JSON bytes")
     run = run_command("{arguments} --fields 1")
@@ -108,6 +75,7 @@ test "a shown field that no response has is pointed out, and --fields shortens t
 
 test "a screen that's over its budget exits with 1" {
   with_tool(arguments => {
+    serve_app()
     write_file("app.json", app.replace(each("5000", "1000"), "300"))
     run = run_command(arguments)
     expect run.exit_code == 1 and run.stdout.contains("home: FAIL, over budget")
@@ -117,6 +85,7 @@ test "a screen that's over its budget exits with 1" {
 
 test "a failed required read fails its screen alone, however it fails" {
   with_tool(arguments => {
+    serve_app()
     set_peer_behavior(
       "bank",
       each(
@@ -137,6 +106,7 @@ test "a failed required read fails its screen alone, however it fails" {
 
 test "an optional response that's too large to read still slows the others" {
   with_tool(arguments => {
+    serve_app()
     set_peer_behavior("bank", Behavior { path: "/offers", body: "x".repeat((16 << 20) + 1) })
     run = run_command(arguments)
     expect run.stdout.contains(
@@ -148,6 +118,7 @@ test "an optional response that's too large to read still slows the others" {
 
 test "an optional response that stalls still slows the others" {
   with_tool(arguments => {
+    serve_app()
     set_peer_behavior("bank", Behavior {
       path: "/offers",
       body: "x".repeat(100),
@@ -164,32 +135,34 @@ test "an optional response that stalls still slows the others" {
 
 test "a redirect fails the read, and isn't followed" {
   with_tool(arguments => {
+    serve_app()
+    serve("/moved", [redirect])
     write_file("app.json", app.replace(`"/rates"`, `"/moved"`))
     run = run_command(arguments)
     expect run.exit_code == 1
     expect run.stdout.contains("Required read rates failed: GET /moved: status 302")
-    expect Peers.seen.count(request => request.route[1] == "moved") == 2
-    expect not Peers.seen.any(request => request.route[1] == "rates")
+    expect requests_seen().count(request => request.route[1] == "moved") == 2
+    expect not requests_seen().any(request => request.route[1] == "rates")
   })
 }
 
 test "a read that fails only when it's repeated fails the screen" {
   with_tool(arguments => {
-    Peers.fail_on_repeat("me")
+    serve_app()
+    serve("/me", [versioned(profile, repeat_status: 500)])
     run = run_command(arguments)
     expect run.exit_code == 1
     expect run.stdout.contains("Required read me failed on the repeat visit: GET /me: status 500")
   })
 }
 
-fn Bank.fail_on_repeat(edit self, name: Str) { @fails_on_repeat = name }
-
 test "whatever the network does, a pass means that every required read was answered twice" {
   with_tool(arguments => {
+    serve_app()
     run = simulate(() => run_command(arguments))
     if run.exit_code == 0 {
       for last in ["rates", "me", "cards", "a", "b"] {
-        expect Peers.seen.count(request => request.route.last() == last) >= 2
+        expect requests_seen().count(request => request.route.last() == last) >= 2
       }
     }
   })
@@ -197,10 +170,11 @@ test "whatever the network does, a pass means that every required read was answe
 
 test "the token and the headers go with every read, and the token isn't printed" {
   with_tool(arguments => {
+    serve_app()
     run = run_command("SCREENS_TOKEN=placeholder-token {arguments}")
     expect run.exit_code == 0 and not run.stdout.contains("placeholder-token")
-    expect Peers.seen.size == 12
-    for request in Peers.seen {
+    expect requests_seen().size == 12
+    for request in requests_seen() {
       expect request.header("authorization") == "Bearer placeholder-token"
       expect request.header("accept-language") == "sw"
     }
@@ -226,7 +200,7 @@ test "a bad description or option exits with 2, before anything is sent" {
       stderr: "screens: app.json: screen home: read cards: no read above it is named you\n",
     }
 
-    expect Peers.seen.is_empty()
+    expect requests_seen().is_empty()
   })
 }
 
@@ -252,27 +226,21 @@ test "a header that can't be sent is refused with what to use instead, and witho
 
 test "a value that a server could decode into a dot segment isn't sent" {
   with_tool(arguments => {
-    serve("/wallet", "\{\"id\": \"{each("%2e%2e", "..", "%252E", "%c0%ae", `a\u0000`)}\"}")
+    id = each("%2e%2e", "..", "%252E", "%c0%ae", `a\u0000`)
+    serve("/wallet", [page("\{\"id\": \"{id}\"}")])
     run = run_reads(arguments, [wallet, `{"name": "card", "path": "/cards/{wallet.id}"}`])
-    expect run.exit_code == 1 and Peers.seen.size == 2
+    expect run.exit_code == 1 and requests_seen().size == 2
     expect run.stdout.contains(": a value would lead outside the described path\n")
   })
 }
 
 test "a report that can't be written exits with 3" {
   with_tool(arguments => {
+    serve_app()
     process = start_command(arguments)
     process.close_output()
     expect process.wait_for_exit(1m) == 3
   })
-}
-
-fn Bank.script(edit self, path: Str, first: FakeResponse, repeat: FakeResponse) {
-  @scripts[path] = (first, repeat)
-}
-
-fn serve(path: Str, body: Str, on_repeat: Str? = none) {
-  Peers.script(path, FakeResponse { body }, FakeResponse { body: on_repeat else body })
 }
 
 // Runs the tool on one screen, with the default link and a budget of 1,000 ms.
@@ -289,7 +257,7 @@ const nothing_shown = "the response has none of the fields that are shown"
 test "an error in place of the shown fields fails the screen, on either visit" {
   with_tool(arguments => {
     (first, when) = each((expired, ""), (`{"balance":5,"items":[]}`, " on the repeat visit"))
-    serve("/wallet", first, on_repeat: expired)
+    serve("/wallet", [page(first), page(expired)])
     run = run_reads(arguments, [wallet])
     expect run.exit_code == 1
     expect run.stdout.contains(
@@ -300,17 +268,17 @@ test "an error in place of the shown fields fails the screen, on either visit" {
 
 test "a response that's empty, isn't an object or has a shown member isn't an error" {
   with_tool(arguments => {
-    serve(
-      "/wallet",
-      each(`{}`, "null", "[1]", `{"balance":null}`, `{"items":[]}`, `{"balance":5,"error":"x"}`),
-    )
+    body =
+      each(`{}`, "null", "[1]", `{"balance":null}`, `{"items":[]}`, `{"balance":5,"error":"x"}`)
+    serve("/wallet", [page(body)])
     expect run_reads(arguments, [wallet]).exit_code == 0
   })
 }
 
 test "a response that only has what a later read takes isn't an error" {
   with_tool(arguments => {
-    serve("/wallet", `{"id":7}`)
+    serve("/wallet", [page(`{"id":7}`)])
+    serve("/cards/7", [page(`{}`)])
     card = `{"name": "card", "path": "/cards/{wallet.id}"}`
     expect run_reads(arguments, [wallet, card]).exit_code == 0
   })
@@ -319,9 +287,9 @@ test "a response that only has what a later read takes isn't an error" {
 test "an error for one item fails its read, and isn't listed as unused" {
   with_tool(arguments => {
     is_optional = each(false, true)
-    serve("/ids", "[1,2,3]")
-    for id in 1..=2 { serve("/payees/{id}", `{"name":"A"}`) }
-    serve("/payees/3", `{"error":"rate limited"}`)
+    serve("/ids", [page("[1,2,3]")])
+    for id in 1..=2 { serve("/payees/{id}", [page(`{"name":"A"}`)]) }
+    serve("/payees/3", [page(`{"error":"rate limited"}`)])
     run = run_reads(arguments, [
       `{"name": "ids", "path": "/ids"}`,
       `{"name": "payees", "for_each": "ids[]", "path": "/payees/{item}", "shows": ["name"], `
@@ -344,7 +312,7 @@ fn tagged(take body: Text, tag: Str) -> FakeResponse {
 
 // Returns the report's lines, with single spaces.
 fn feed_report(arguments: Str, first: FakeResponse, repeat: FakeResponse) -> List<Text> {
-  Peers.script("/feed", first, repeat)
+  serve("/feed", [Page { response: first }, Page { response: repeat }])
   run = run_reads(arguments, [`{"name": "feed", "path": "/feed", "shows": ["text"]}`])
   expect run.exit_code == 0
   run.stdout.lines().map(line => line.words().list().join(" "))
@@ -397,37 +365,21 @@ test "dropping a timestamp saves no download that has another cause" {
   })
 }
 
-fn Bank.publish(edit self, path: Str, take pages: List<Page>) { @pages[path] = pages }
-
-// Pads the JSON with spaces, and splits lines such as `Age: 5` into headers.
-fn page(body: Str, size: Size, lines: Str) -> Page {
-  headers = lines.lines().map(line => {
-    (name, some(value)) = line.cut_text(": ") else panic("it's a header")
-    (Text(name), Text(value))
-  })
-
-  Page { body: body.pad_end(size), headers }
-}
-
-fn publish(path: Str, first: Page, on_repeat: Page? = none) {
-  Peers.publish(path, [first, on_repeat else first])
-}
-
 fn me_page(lines: Str = "Cache-Control: max-age=300", name: Str = "A") -> Page {
-  page("\{\"wallet_id\": 7, \"name\": \"{name}\"}", 100, lines)
+  page("\{\"wallet_id\": 7, \"name\": \"{name}\"}", lines)
 }
 
 fn payments_page(ids: [Int], note: Str = "") -> Page {
   items = ids.map(id => "\{\"payee_id\": {id}}").join(",")
-  page("\{\"items\": [{items}], \"note\": \"{note}\"}", 300, "Cache-Control: no-cache")
+  page("\{\"items\": [{items}], \"note\": \"{note}\"}", "Cache-Control: no-cache", size: 300)
 }
 
-fn publish_payments() {
-  publish("/me", me_page())
-  publish("/wallets/7/payments", payments_page([1, 1, 2, 1]))
+fn serve_payments() {
+  serve("/me", [me_page()])
+  serve("/wallets/7/payments", [payments_page([1, 1, 2, 1])])
   for id in 1..=3 {
-    publish("/payees/{id}", page("\{\"id\": {id}}", 100, "Cache-Control: max-age=86400"))
-    publish("/logos/{id}", page("GIF89a", 100, ""))
+    serve("/payees/{id}", [page("\{\"id\": {id}}", "Cache-Control: max-age=86400")])
+    serve("/logos/{id}", [page("GIF89a")])
   }
 }
 
@@ -462,7 +414,7 @@ fn slow_report(
 
 test "the repeat only asks for what's no longer fresh" {
   with_tool(arguments => {
-    publish_payments()
+    serve_payments()
     (wait, own_wait, asked, repeat): (Int?, Int?, Size, Str) = each(
       (none, none, 12, "1,600 ms, 6 requests (6 not modified), 1,200 bytes"),
       (299, none, 7, "300 ms, 1 request (1 not modified), 5 from the cache, 200 bytes"),
@@ -470,16 +422,16 @@ test "the repeat only asks for what's no longer fresh" {
     )
     rows = slow_report(arguments, [me, payments, payees], wait, own_wait)
     expect rows.has("First visit: 2,400 ms, 6 requests, 2,000 bytes")
-    expect rows.has("Repeat visit: {repeat}") and Peers.seen.size == asked
+    expect rows.has("Repeat visit: {repeat}") and requests_seen().size == asked
   })
 }
 
 test "caching is suggested for what could be kept longer, and doesn't change" {
   with_tool(arguments => {
-    publish_payments()
+    serve_payments()
     (wait, own_wait, name): (Int?, Int?, Str) =
       each((299, 300, "A"), (299, 300, "B"), (none, none, "A"))
-    publish("/me", me_page(), me_page(name: name))
+    serve("/me", [me_page(), me_page(name: name)])
     rows = slow_report(arguments, [me, payments, payees], wait, own_wait)
     expect rows.filter(row => row.contains("be cached")).join("")
       == if wait is not none and name == "A" { "let me be cached 0 ms 300 ms" } else { "" }
@@ -497,7 +449,7 @@ test "these headers keep a response fresh for over a minute" {
       "Expires: Sat, 09 Jan 2027 08:01:01 GMT" + today,
       "Expires: Saturday, 09-Jan-27 08:01:01 GMT" + today,
     )
-    publish("/me", me_page(lines))
+    serve("/me", [me_page(lines)])
     expect slow_report(arguments, [me], 60)
       .has("Repeat visit: 0 ms, 0 requests, 1 from the cache, 0 bytes")
   })
@@ -517,7 +469,7 @@ test "these headers don't keep a response fresh for over a minute" {
       "Expires: Fri, 01 Jan 2100 00:00:00 GMT",
       "Last-Modified: Fri, 09 Jan 2026 08:00:00 GMT" + today,
     )
-    publish("/me", me_page(lines))
+    serve("/me", [me_page(lines)])
     expect slow_report(arguments, [me], 60)
       .has("Repeat visit: 300 ms, 1 request (1 not modified), 200 bytes")
   })
@@ -525,7 +477,7 @@ test "these headers don't keep a response fresh for over a minute" {
 
 test "asking once for each payee saves what was promised" {
   with_tool(arguments => {
-    publish_payments()
+    serve_payments()
     expect slow_report(arguments, [me, payments, payees])
       .has("ask once for each path of payees 700 ms 500 ms")
 
@@ -538,23 +490,23 @@ test "asking once for each payee saves what was promised" {
 
 test "asking once for each payee saves the requests that follow from the others too" {
   with_tool(arguments => {
-    publish_payments()
+    serve_payments()
     logos = `{"name": "logos", "for_each": "payees.id", "path": "/logos/{item}"}`
     rows = slow_report(arguments, [me, payments, payees, logos])
     expect rows.has("home 3,800 ms 2,600 ms pass")
     expect rows.has("ask once for each path of payees 1,400 ms 1,000 ms")
-    expect Peers.seen.count(request => request.route[1] == "logos") == 8
+    expect requests_seen().count(request => request.route[1] == "logos") == 8
 
     expect slow_report(arguments, [me, payments, payees_once, logos])
       .has("home 2,400 ms 1,600 ms pass")
-    expect Peers.seen.count(request => request.route[1] == "logos") == 8 + 4
+    expect requests_seen().count(request => request.route[1] == "logos") == 8 + 4
   })
 }
 
 test "embedding cached payees in a changing list makes the repeat slower" {
   with_tool(arguments => {
-    publish_payments()
-    publish("/wallets/7/payments", payments_page([1, 1, 2, 1]), payments_page([1, 1, 2, 1], "new"))
+    serve_payments()
+    serve("/wallets/7/payments", [payments_page([1, 1, 2, 1]), payments_page([1, 1, 2, 1], "new")])
     rows = slow_report(arguments, [me, payments, payees_once], 299)
     expect rows.has("Repeat visit: 600 ms, 1 request, 3 from the cache, 500 bytes")
     expect rows.has("embed payees in payments 500 ms -200 ms")
@@ -564,8 +516,8 @@ test "embedding cached payees in a changing list makes the repeat slower" {
 
 test "one new payee is asked for alone, but makes a whole batch be sent" {
   with_tool(arguments => {
-    publish_payments()
-    publish("/wallets/7/payments", payments_page([1, 1, 2, 1]), payments_page([1, 1, 2, 3]))
+    serve_payments()
+    serve("/wallets/7/payments", [payments_page([1, 1, 2, 1]), payments_page([1, 1, 2, 3])])
     rows = slow_report(arguments, [me, payments, payees_once], 299)
     expect rows.find("Repeat visit: 1,000 ms, 2 requests, 3 from the cache, 800 bytes") is some(at)
       and rows[at + 2..at + 5] == [
@@ -599,19 +551,15 @@ test "a bad repeat_after_s or once_per_path exits with 2, and is named" {
 
 const photo = `{"name": "photo", "path": "{me.photo}"}`
 
-fn publish_photo(value: Str, base: Str = "") {
-  publish("{base}/me", page("\{\"photo\": {value}}", 100, ""))
-  publish("{base}/photos/7.png", page("GIF89a", 100, ""))
-}
-
-fn paths_seen() -> List<Text> {
-  Peers.seen.map(request => "/" + request.route[1..].join("/"))
+fn serve_photo(value: Str, base: Str = "") {
+  serve("{base}/me", [page("\{\"photo\": {value}}")])
+  serve("{base}/photos/7.png", [page("GIF89a")])
 }
 
 test "a link is timed, and can be embedded" {
   with_tool(arguments => {
     base = each("", "/v1")
-    publish_photo("\"{base}/photos/7.png?size=2&sig=a%2Fb#top\"", base)
+    serve_photo("\"{base}/photos/7.png?size=2&sig=a%2Fb#top\"", base)
     rows = slow_report("{arguments}{base}", [me, photo])
     expect rows.has("First visit: 800 ms, 2 requests, 600 bytes")
     expect rows.has("photo /photos/7.png?size=2&sig=a%2Fb 300 0 ms 100 ms 300 ms")
@@ -622,13 +570,13 @@ test "a link is timed, and can be embedded" {
 
 test "a link outside the path of --server isn't taken for the path below it" {
   with_tool(arguments => {
-    publish_photo(`"/photos/7.png"`, "/v1")
-    publish("/photos/7.png", page("GIF87a", 100, "Cache-Control: max-age=61"))
+    serve_photo(`"/photos/7.png"`, "/v1")
+    serve("/photos/7.png", [page("GIF87a", "Cache-Control: max-age=61")])
     below = `{"name": "below", "path": "/photos/7.png"}`
     _ = slow_report("SCREENS_TOKEN=placeholder {arguments}/v1", [me, below, photo], 60)
     expect paths_seen()
       == ["/v1/me", "/v1/photos/7.png", "/photos/7.png", "/v1/me", "/v1/photos/7.png"]
-    expect Peers.seen.all(request => request.header("authorization") == "Bearer placeholder")
+    expect requests_seen().all(request => request.header("authorization") == "Bearer placeholder")
   })
 }
 
@@ -636,7 +584,7 @@ test "a value that isn't a link to the server fails its read, and nothing is sen
   with_tool(arguments => {
     elsewhere = "\"{peer_address("cdn")}/photos/7.png\""
     value: Str = each("7", `""`, `"photos/7.png"`, `"data:image/png;base64,AAAA"`, elsewhere[..])
-    publish_photo(value)
+    serve_photo(value)
     run = run_reads(arguments, [me, photo])
     expect run.exit_code == 1
     expect run.stdout.contains("  Required read photo failed: the photo of /me ")
@@ -662,7 +610,7 @@ test "a link's read fails with the read that holds the link" {
 const payee_list = `{"name": "payees", "path": "/payees", "shows": ["items[].name"]}`
 const logo_links = `{"name": "logos", "for_each": "payees.items[].logo", "path": "{item}"}`
 
-fn publish_logos(lines: Str = "") {
+fn serve_logos(lines: Str = "") {
   links: List<Text> = [
     `"/logos/1.png"`,
     "\"{peer_address("bank")}/logos/1.png\"",
@@ -670,13 +618,13 @@ fn publish_logos(lines: Str = "") {
     "null",
   ]
   items = List.filled_by(4, id => "\{\"id\":{id},\"name\":\"A\",\"logo\":{links[id]}}")
-  publish("/payees", page("\{\"items\":[{items.join(",")}]}", 300, ""))
-  for id in 1..=2 { publish("/logos/{id}.png", page("GIF89a", 100, lines)) }
+  serve("/payees", [page("\{\"items\":[{items.join(",")}]}", size: 300)])
+  for id in 1..=2 { serve("/logos/{id}.png", [page("GIF89a", lines)]) }
 }
 
 test "asking once and the cache go by where a link leads, however it's written" {
   with_tool(arguments => {
-    publish_logos()
+    serve_logos()
     rows = slow_report(arguments, [payee_list, logo_links])
     expect rows.has("First visit: 1,700 ms, 4 requests, 1,400 bytes")
     expect rows.has("home 1,700 ms 1,100 ms pass")
@@ -688,7 +636,7 @@ test "asking once and the cache go by where a link leads, however it's written" 
     expect slow_report(arguments, [payee_list, once])
       .has("First visit: 1,300 ms, 3 requests, 1,100 bytes")
 
-    publish_logos("Cache-Control: max-age=86400")
+    serve_logos("Cache-Control: max-age=86400")
     expect slow_report(arguments, [payee_list, logo_links], 60)
       .has("Repeat visit: 300 ms, 1 request (1 not modified), 3 from the cache, 200 bytes")
   })
@@ -696,8 +644,8 @@ test "asking once and the cache go by where a link leads, however it's written" 
 
 test "a field that a later screen shows through a link isn't unused" {
   with_tool(arguments => {
-    publish("/users/7", page(`{"id": 7, "name": "A", "phone": 1}`, 100, ""))
-    publish("/me", page(`{"user": "/users/7"}`, 100, ""))
+    serve("/users/7", [page(`{"id": 7, "name": "A", "phone": 1}`)])
+    serve("/me", [page(`{"user": "/users/7"}`)])
     reads: List<Text> = [
       `{"name": "user", "path": "/users/7", "shows": ["name"]}`,
       me + `, {"name": "user", "path": "{me.user}", "shows": ["phone"]}`,
@@ -715,11 +663,6 @@ test "a field that a later screen shows through a link isn't unused" {
       row => row.ends_with(": pass") or (row.starts_with("user ") and not row.has('/'))
     ) == ["s0: pass", "user id", "s1: pass", "user id", "s2: pass", "user id"]
   })
-}
-
-// The path gets each of these bodies in turn, and then the last.
-fn publish_json(path: Str, bodies: [Str]) {
-  Peers.publish(path, bodies.map(body => page(body, 100, "")))
 }
 
 // Runs the tool on screens named s0, s1 and so on, with these reads and budgets of 2,000 ms. A byte
@@ -755,12 +698,12 @@ fn showing(name: Str, path: Str, fields: [Str]) -> Text {
 
 test "links to two accounts share their fields" {
   with_tool(arguments => {
-    publish_json("/me", [`{"account":"/accounts/1","savings":"/accounts/2"}`])
+    serve("/me", [page(`{"account":"/accounts/1","savings":"/accounts/2"}`)])
     for id in 1..=2 {
-      publish_json("/accounts/{id}", [`{"name":"A","statement":"/statements/1","terms":"x"}`])
+      serve("/accounts/{id}", [page(`{"name":"A","statement":"/statements/1","terms":"x"}`)])
     }
 
-    publish_json("/statements/1", [`{}`])
+    serve("/statements/1", [page(`{}`)])
     reads: List<Text> = [
       me,
       showing("a", `{me.account}`, ["name"]),
@@ -775,8 +718,8 @@ const payment = `{"cents":1,"memo":"m","terms":"x"}`
 
 test "two screens share the fields of a link that leads to a new id each time" {
   with_tool(arguments => {
-    Peers.publish("/me", List.filled_by(4, id => page("\{\"latest\":\"/pay/{id}\"}", 100, "")))
-    for id in 0..4 { publish_json("/pay/{id}", [payment]) }
+    serve("/me", List.filled_by(4, id => page("\{\"latest\":\"/pay/{id}\"}")))
+    for id in 0..4 { serve("/pay/{id}", [page(payment)]) }
     run = run_screens(arguments, [
       "{me}, {showing("a", `{me.latest}`, ["cents"])}",
       "{me}, {showing("b", `{me.latest}`, ["memo"])}",
@@ -787,8 +730,8 @@ test "two screens share the fields of a link that leads to a new id each time" {
 
 test "described paths share their fields just if the segments that differ both have a digit" {
   with_tool(arguments => {
-    for path in ["p_7f", "8", "ann", "bo", "a b", "1"] { publish_json("/payees/{path}", [payment]) }
-    for path in ["/cards/1", "/v1/me", "/v2/me"] { publish_json(path, [payment]) }
+    for path in ["p_7f", "8", "ann", "bo", "a b", "1"] { serve("/payees/{path}", [page(payment)]) }
+    for path in ["/cards/1", "/v1/me", "/v2/me"] { serve(path, [page(payment)]) }
     (one, other, is_shared) = each(
       ("/payees/p_7f", "/payees/%38", true),
       ("/v1/me", "/v2/me", true),
@@ -804,8 +747,8 @@ test "described paths share their fields just if the segments that differ both h
 
 test "a picture with a digit in its name hides no unused field of a path without one" {
   with_tool(arguments => {
-    publish_json("/me", [`{"photo":"/7.png","terms":"x"}`])
-    publish("/7.png", page("GIF89a", 100, ""))
+    serve("/me", [page(`{"photo":"/7.png","terms":"x"}`)])
+    serve("/7.png", [page("GIF89a")])
     expect unused_in(run_screens(arguments, ["{showing("me", "/me", [])}, {photo}"]))
       == ["me terms"]
   })
@@ -815,8 +758,8 @@ const optional_photo = photo.replace(`"path"`, `"optional": true, "path"`)
 
 // Runs a screen that takes 1,700 ms, unless its optional photo at this link competes with its feed.
 fn run_beside_photo(arguments: Str, link: Str) -> CommandResult {
-  publish_json("/me", ["\{\"id\": 7, \"photo\": {link}}"])
-  publish("/feed/7", page("[]", 1000, ""))
+  serve("/me", [page("\{\"id\": 7, \"photo\": {link}}")])
+  serve("/feed/7", [page("[]", size: 1000)])
   feed = `{"name": "feed", "path": "/feed/{me.id}"}`
   run_screens("{arguments} --timeout 2s", ["{me}, {feed}, {optional_photo}"])
 }
@@ -826,13 +769,13 @@ type Unmeasured = elsewhere | late | closed | redirected
 test "a photo that wasn't measured counts as 16 MiB, so a slow screen doesn't pass" {
   with_tool(arguments => {
     (kind, cdn) = (each(Unmeasured.all), "{peer_address("cdn")}/7.png")
-    answer = match kind {
-      :elsewhere | :late => FakeResponse { delay_ms: 3000 }
-      :closed => FakeResponse { status: 0 }
-      :redirected => FakeResponse { status: 302, headers: [("location", "/rates")] }
+    served = match kind {
+      :elsewhere | :late => Page { response: FakeResponse { delay_ms: 3000 } }
+      :closed => Page { response: FakeResponse { status: 0 } }
+      :redirected => redirect
     }
 
-    Peers.script("/7.png", answer, answer)
+    serve("/7.png", [served])
     run = run_beside_photo(arguments, if kind is :elsewhere { "\"{cdn}\"" } else { `"/7.png"` })
     expect run.stdout.contains("visit: 2,900 ms (budget 2,000 ms), 3 requests, 16,778,716 bytes\n")
     expect run.stdout.contains("Repeat visit: 800 ms") and run.exit_code == 1
@@ -845,15 +788,15 @@ test "a photo that wasn't measured counts as 16 MiB, so a slow screen doesn't pa
     }
 
     expect run.stdout.contains("  Optional read photo failed: {reason} (counted as 16 MiB)\n")
-    expect Peers.seen.all(request => request.peer == "bank") and not paths_seen().has("/rates")
+    expect requests_seen().all(request => request.peer == "bank") and not paths_seen().has("/rates")
   })
 }
 
 test "asking once for a picture on another server saves what was promised" {
   with_tool(arguments => {
     logo = "\"{peer_address("cdn")}/1.png\""
-    publish_json("/me", ["\{\"id\": 7, \"logos\": [{logo}, {logo}]}"])
-    publish("/feed/7", page("[]", 1000, ""))
+    serve("/me", [page("\{\"id\": 7, \"logos\": [{logo}, {logo}]}")])
+    serve("/feed/7", [page("[]", size: 1000)])
     logos = `{"name": "logos", "for_each": "me.logos[]", "path": "{item}", "optional": true}`
     feed = `{"name": "feed", "path": "/feed/{me.id}"}`
 
@@ -875,7 +818,7 @@ test "an error takes its own bytes, and a value that leads nowhere takes none" {
       ("null", 404, "1,700 ms (budget 2,000 ms), 2 requests, 1,500 bytes"),
       (`"photos/7.png"`, 404, "1,700 ms (budget 2,000 ms), 2 requests, 1,500 bytes"),
     )
-    publish("/7.png", Page { body: "", status })
+    serve("/7.png", [error_page(status)])
     run = run_beside_photo(arguments, link)
     expect run.exit_code == 0 and run.stdout.contains("First visit: {first}\n")
     expect run.stdout.contains("Optional read photo failed")
@@ -917,9 +860,9 @@ test "with no server, only an optional read that would be asked for is counted a
 
 // Returns the warnings for payees that are Ann and Bo, with these members on each visit.
 fn warnings_for(arguments: Str, shown: Str, ids: [Str], ann: [Str], bo: Str) -> List<Text> {
-  Peers.publish("/payees", ids.map(list => page("\{\"ids\":{list}}", 100, "")))
-  Peers.publish("/payees/1", ann.map(member => page("\{\"name\":\"Ann\",{member}}", 100, "")))
-  publish("/payees/2", page("\{\"name\":\"Bo\",{bo}}", 100, ""))
+  serve("/payees", ids.map(list => page("\{\"ids\":{list}}")))
+  serve("/payees/1", ann.map(member => page("\{\"name\":\"Ann\",{member}}")))
+  serve("/payees/2", [page("\{\"name\":\"Bo\",{bo}}")])
   reads: List<Text> = [
     showing("list", "/payees", []),
     showing("payees", `/payees/{item}`, ["name", shown])
@@ -955,9 +898,7 @@ test "there's no warning if every address is null, or the repeat has the field" 
 }
 
 // A rate that's none is a 500.
-fn rate_page(value: Int?) -> Page {
-  page("\{\"rate\":{value else return Page { body: "", status: 500 }}}", 100, "")
-}
+fn rate_page(value: Int?) -> Page { page("\{\"rate\":{value else return error_page(500)}}") }
 
 // Returns each screen's line about caching, with single spaces, or "" if it has none.
 fn caching_lines(run: CommandResult) -> List<Text> {
@@ -972,7 +913,7 @@ const rate = `{"name": "rate", "path": "/rate"}`
 
 test "caching isn't suggested for a rate that changes on either screen, or between them" {
   with_tool(arguments => {
-    Peers.publish("/rate", each([1, 2, 2, 2], [1, 1, 1, 2], [1, 1, 2, 2]).map(n => rate_page(n)))
+    serve("/rate", each([1, 2, 2, 2], [1, 1, 1, 2], [1, 1, 2, 2]).map(n => rate_page(n)))
     expect caching_lines(run_screens(arguments, [rate, rate])) == ["", ""]
   })
 }
@@ -981,7 +922,7 @@ test "another screen's errors, or its changes at another query, don't hold cachi
   with_tool(arguments => {
     (rates, first, second): (List<Int?>, Str, Str) =
       each(([none, none, 3], "/rate", "/rate"), ([1, 2, 3], "/rate?c=KES", "/rate?c=USD"))
-    Peers.publish("/rate", rates.map(n => rate_page(n)))
+    serve("/rate", rates.map(n => rate_page(n)))
     run = run_screens(arguments, [rate.replace("/rate", first), rate.replace("/rate", second)])
     expect caching_lines(run) == ["", "let rate be cached 0 ms 300 ms"]
   })
@@ -997,10 +938,10 @@ test "caching is suggested just for a path that no screen, earlier or later, saw
   screens: [RateScreen; 3],
 ) {
   with_tool(arguments => {
-    publish("/me", page(`{"kes": "/rate/kes", "usd": "/rate/usd"}`, 100, "Cache-Control: no-cache"))
+    serve("/me", [page(`{"kes": "/rate/kes", "usd": "/rate/usd"}`, "Cache-Control: no-cache")])
     for currency in Currency.all {
       readers = screens.filter(one => one.currency == currency)
-      Peers.publish("/rate/{currency}", readers.flat_map(one => one.rates.map(n => rate_page(n))))
+      serve("/rate/{currency}", readers.flat_map(one => one.rates.map(n => rate_page(n))))
     }
 
     reads = screens.map(one => {
