@@ -4,6 +4,10 @@ import server/scenarios {
   Behavior, CommandResult, FakeResponse, Peers, peer_address, run_command, set_peer,
   set_peer_behavior, start_command, write_file,
 }
+import ./runs/apps {
+  App, AppLink, AppRead, AppScreen, me, one_screen, passing_rows, photo, rows_of, run_app,
+  several_screens, write_app,
+}
 import ./runs/bank { Bank, Page, error_page, page, paths_seen, requests_seen, serve }
 
 with scenarios
@@ -19,7 +23,7 @@ fn versioned(take body: Text, repeat_status: Int = 304) -> Page {
 
 const profile = `{"id": 7, "name": "Amina", "biography": "` + "x".repeat(2000) + `"}`
 
-fn serve_app() {
+fn serve_cards() {
   serve("/rates", [Page { response: FakeResponse { body: `{"buy": 129}` } }])
   serve("/me", [versioned(profile)])
   cards = `[{"id": "a", "label": "Savings"}, {"id": "b", "label": "Shop"}]`
@@ -31,42 +35,51 @@ fn serve_app() {
 
 const redirect = Page { response: FakeResponse { status: 302, headers: [("location", "/rates")] } }
 
-const app = """
-  \{
-    "link": \{"kbps": 8, "round_trip_ms": 100},
-    "headers": \{"accept-language": "sw"},
-    "screens": [
-      \{"name": "rates", "budget_ms": 500, "reads": [\{"name": "rates", "path": "/rates"}]},
-      \{"name": "home", "budget_ms": 5000, "repeat_budget_ms": 1000, "reads": [
-        \{"name": "me", "path": "/me", "shows": ["name"]},
-        \{"name": "cards", "path": "/users/\{me.id}/cards", "shows": ["[].label"]},
-        \{"name": "balances", "for_each": "cards[]", "path": "/cards/\{item.id}", "shows": ["cents"]},
-        \{"name": "offers", "path": "/offers", "optional": true}
-      ]}
-    ]
-  }
-  """
+const cards_app = App {
+  link: AppLink { kbps: 8, round_trip_ms: 100 },
+  headers: Map.of_pairs([(Text("accept-language"), Text("sw"))]),
+  screens: [
+    AppScreen { name: "rates", budget_ms: 500, reads: [AppRead { name: "rates", path: "/rates" }] },
+    AppScreen {
+      budget_ms: 5000,
+      repeat_budget_ms: 1000,
+      reads: [
+        AppRead { ..me, shows: ["name"] },
+        AppRead { name: "cards", path: `/users/{me.id}/cards`, shows: ["[].label"] },
+        AppRead {
+          name: "balances",
+          for_each: "cards[]",
+          path: `/cards/{item.id}`,
+          shows: ["cents"],
+        },
+        AppRead { name: "offers", path: "/offers", optional: true },
+      ],
+    },
+  ],
+}
 
+// The scene is given the arguments that run the tool on app.json, against the bank.
 fn with_tool(scene: fn(Str)) {
   arguments = "app.json --server {peer_address("bank")}"
-  scenarios.run(main, autostart: false, files: [("app.json", app)], () => scene(arguments))
+  scenarios.run(main, autostart: false, () => scene(arguments))
 }
 
 const whole_report: Str = embed "../test/report.txt"
 
 test "the whole report" {
   with_tool(arguments => {
-    serve_app()
-    expect run_command(arguments) == CommandResult { stdout: whole_report }
+    serve_cards()
+    expect run_app(arguments, cards_app) == CommandResult { stdout: whole_report }
   })
 }
 
 test "a shown field that no response has is pointed out, and --fields shortens the list" {
   with_tool(arguments => {
-    serve_app()
-    write_file("app.json", app.replace(`["name"]`, `["nmae"]`))
-    expect run_command("{arguments} --fields {Int.max_value()}").stdout.contains("JSON bytes")
-    run = run_command("{arguments} --fields 1")
+    serve_cards()
+    var app = cards_app
+    app.screens[1].reads[0].shows = ["nmae"]
+    expect run_app("{arguments} --fields {Int.max_value()}", app).stdout.contains("JSON bytes")
+    run = run_app("{arguments} --fields 1", app)
     expect run.exit_code == 0
     expect run.stdout.contains("  Warning: me shows nmae, but no response has it\n")
     expect run.stdout.contains("    and 1 other unused field, which a larger --fields would list\n")
@@ -75,9 +88,11 @@ test "a shown field that no response has is pointed out, and --fields shortens t
 
 test "a screen that's over its budget exits with 1" {
   with_tool(arguments => {
-    serve_app()
-    write_file("app.json", app.replace(each("5000", "1000"), "300"))
-    run = run_command(arguments)
+    serve_cards()
+    var app = cards_app
+    edit home = app.screens[1]
+    if each(false, true) { home.repeat_budget_ms = 300 } else { home.budget_ms = 300 }
+    run = run_app(arguments, app)
     expect run.exit_code == 1 and run.stdout.contains("home: FAIL, over budget")
     expect run.stdout.contains("rates: pass")
   })
@@ -85,7 +100,7 @@ test "a screen that's over its budget exits with 1" {
 
 test "a failed required read fails its screen alone, however it fails" {
   with_tool(arguments => {
-    serve_app()
+    serve_cards()
     set_peer_behavior(
       "bank",
       each(
@@ -95,7 +110,7 @@ test "a failed required read fails its screen alone, however it fails" {
         Behavior { path: "/cards/b", body: "<html>" },
       ),
     )
-    run = run_command("{arguments} --timeout 2s")
+    run = run_app("{arguments} --timeout 2s", cards_app)
     expect run.exit_code == 1 and run.stderr == ""
     expect run.stdout.contains(
       "home: FAIL, a required read failed\n  Required read balances failed: GET /cards/b: "
@@ -106,9 +121,9 @@ test "a failed required read fails its screen alone, however it fails" {
 
 test "an optional response that's too large to read still slows the others" {
   with_tool(arguments => {
-    serve_app()
+    serve_cards()
     set_peer_behavior("bank", Behavior { path: "/offers", body: "x".repeat((16 << 20) + 1) })
-    run = run_command(arguments)
+    run = run_app(arguments, cards_app)
     expect run.stdout.contains(
       "Optional read offers failed: GET /offers: the response is too large (counted as 16 MiB)\n"
     )
@@ -118,14 +133,14 @@ test "an optional response that's too large to read still slows the others" {
 
 test "an optional response that stalls still slows the others" {
   with_tool(arguments => {
-    serve_app()
+    serve_cards()
     set_peer_behavior("bank", Behavior {
       path: "/offers",
       body: "x".repeat(100),
       send_duration: 1m,
     })
 
-    run = run_command(arguments)
+    run = run_app(arguments, cards_app)
     expect run.exit_code == 1 and run.stdout.contains("home: FAIL, over budget")
     expect run.stdout.lines().any(line => {
       line.starts_with("  Optional read offers failed: ") and line.ends_with(" (counted as 16 MiB)")
@@ -135,10 +150,11 @@ test "an optional response that stalls still slows the others" {
 
 test "a redirect fails the read, and isn't followed" {
   with_tool(arguments => {
-    serve_app()
+    serve_cards()
     serve("/moved", [redirect])
-    write_file("app.json", app.replace(`"/rates"`, `"/moved"`))
-    run = run_command(arguments)
+    var app = cards_app
+    app.screens[0].reads[0].path = "/moved"
+    run = run_app(arguments, app)
     expect run.exit_code == 1
     expect run.stdout.contains("Required read rates failed: GET /moved: status 302")
     expect requests_seen().count(request => request.route[1] == "moved") == 2
@@ -148,9 +164,9 @@ test "a redirect fails the read, and isn't followed" {
 
 test "a read that fails only when it's repeated fails the screen" {
   with_tool(arguments => {
-    serve_app()
+    serve_cards()
     serve("/me", [versioned(profile, repeat_status: 500)])
-    run = run_command(arguments)
+    run = run_app(arguments, cards_app)
     expect run.exit_code == 1
     expect run.stdout.contains("Required read me failed on the repeat visit: GET /me: status 500")
   })
@@ -158,7 +174,8 @@ test "a read that fails only when it's repeated fails the screen" {
 
 test "whatever the network does, a pass means that every required read was answered twice" {
   with_tool(arguments => {
-    serve_app()
+    serve_cards()
+    write_app(cards_app)
     run = simulate(() => run_command(arguments))
     if run.exit_code == 0 {
       for last in ["rates", "me", "cards", "a", "b"] {
@@ -170,8 +187,8 @@ test "whatever the network does, a pass means that every required read was answe
 
 test "the token and the headers go with every read, and the token isn't printed" {
   with_tool(arguments => {
-    serve_app()
-    run = run_command("SCREENS_TOKEN=placeholder-token {arguments}")
+    serve_cards()
+    run = run_app("SCREENS_TOKEN=placeholder-token {arguments}", cards_app)
     expect run.exit_code == 0 and not run.stdout.contains("placeholder-token")
     expect requests_seen().size == 12
     for request in requests_seen() {
@@ -183,6 +200,7 @@ test "the token and the headers go with every read, and the token isn't printed"
 
 test "a bad description or option exits with 2, before anything is sent" {
   with_tool(arguments => {
+    write_app(cards_app)
     expect run_command("app.json").exit_code == 2
     expect run_command("app.json --server ftp://x").stderr
       == "screens: --server has to be an http:// or https:// address\n"
@@ -194,8 +212,9 @@ test "a bad description or option exits with 2, before anything is sent" {
       .contains("is only sent by https or to this machine")
     expect run_command(arguments.replace("app.json", "nothing.json")).exit_code == 2
 
-    write_file("app.json", app.replace("me.id", "you.id"))
-    expect run_command(arguments) == CommandResult {
+    var app = cards_app
+    app.screens[1].reads[1].path = `/users/{you.id}/cards`
+    expect run_app(arguments, app) == CommandResult {
       exit_code: 2,
       stderr: "screens: app.json: screen home: read cards: no read above it is named you\n",
     }
@@ -214,11 +233,8 @@ table Refused   | header: Str     | value: Str        | advice: Str {
 test "a header that can't be sent is refused with what to use instead, and without its value" {
   with_tool(arguments => {
     header = each(Refused.all)
-    write_file(
-      "app.json",
-      app.replace(`"accept-language": "sw"`, "\"{header.header}\": \"{header.value}\""),
-    )
-    run = run_command(arguments)
+    headers = Map.of_pairs([(Text(header.header), Text(header.value))])
+    run = run_app(arguments, App { ..cards_app, headers })
     expect run.exit_code == 2 and run.stdout == ""
     expect run.stderr.contains(header.advice) and not run.stderr.contains(header.value)
   })
@@ -228,7 +244,7 @@ test "a value that a server could decode into a dot segment isn't sent" {
   with_tool(arguments => {
     id = each("%2e%2e", "..", "%252E", "%c0%ae", `a\u0000`)
     serve("/wallet", [page("\{\"id\": \"{id}\"}")])
-    run = run_reads(arguments, [wallet, `{"name": "card", "path": "/cards/{wallet.id}"}`])
+    run = run_app(arguments, one_screen([wallet, card]))
     expect run.exit_code == 1 and requests_seen().size == 2
     expect run.stdout.contains(": a value would lead outside the described path\n")
   })
@@ -236,21 +252,16 @@ test "a value that a server could decode into a dot segment isn't sent" {
 
 test "a report that can't be written exits with 3" {
   with_tool(arguments => {
-    serve_app()
+    serve_cards()
+    write_app(cards_app)
     process = start_command(arguments)
     process.close_output()
     expect process.wait_for_exit(1m) == 3
   })
 }
 
-// Runs the tool on one screen, with the default link and a budget of 1,000 ms.
-fn run_reads(arguments: Str, reads: [Str]) -> CommandResult {
-  start = `{"screens": [{"name": "home", "budget_ms": 1000, "reads": [`
-  write_file("app.json", start + reads.join(",") + "]}]}")
-  run_command(arguments)
-}
-
-const wallet = `{"name": "wallet", "path": "/wallet", "shows": ["balance", "items[].cents"]}`
+const wallet = AppRead { name: "wallet", path: "/wallet", shows: ["balance", "items[].cents"] }
+const card = AppRead { name: "card", path: `/cards/{wallet.id}` }
 const expired = `{"error":"session expired"}`
 const nothing_shown = "the response has none of the fields that are shown"
 
@@ -258,7 +269,7 @@ test "an error in place of the shown fields fails the screen, on either visit" {
   with_tool(arguments => {
     (first, when) = each((expired, ""), (`{"balance":5,"items":[]}`, " on the repeat visit"))
     serve("/wallet", [page(first), page(expired)])
-    run = run_reads(arguments, [wallet])
+    run = run_app(arguments, one_screen([wallet]))
     expect run.exit_code == 1
     expect run.stdout.contains(
       "  Required read wallet failed{when}: GET /wallet: {nothing_shown}\n\n0 of 1 screen passed"
@@ -271,7 +282,7 @@ test "a response that's empty, isn't an object or has a shown member isn't an er
     body =
       each(`{}`, "null", "[1]", `{"balance":null}`, `{"items":[]}`, `{"balance":5,"error":"x"}`)
     serve("/wallet", [page(body)])
-    expect run_reads(arguments, [wallet]).exit_code == 0
+    expect run_app(arguments, one_screen([wallet])).exit_code == 0
   })
 }
 
@@ -279,8 +290,7 @@ test "a response that only has what a later read takes isn't an error" {
   with_tool(arguments => {
     serve("/wallet", [page(`{"id":7}`)])
     serve("/cards/7", [page(`{}`)])
-    card = `{"name": "card", "path": "/cards/{wallet.id}"}`
-    expect run_reads(arguments, [wallet, card]).exit_code == 0
+    expect run_app(arguments, one_screen([wallet, card])).exit_code == 0
   })
 }
 
@@ -290,11 +300,16 @@ test "an error for one item fails its read, and isn't listed as unused" {
     serve("/ids", [page("[1,2,3]")])
     for id in 1..=2 { serve("/payees/{id}", [page(`{"name":"A"}`)]) }
     serve("/payees/3", [page(`{"error":"rate limited"}`)])
-    run = run_reads(arguments, [
-      `{"name": "ids", "path": "/ids"}`,
-      `{"name": "payees", "for_each": "ids[]", "path": "/payees/{item}", "shows": ["name"], `
-        + "\"optional\": {is_optional}}",
-    ])
+    run = run_app(arguments, one_screen([
+      AppRead { name: "ids", path: "/ids" },
+      AppRead {
+        name: "payees",
+        for_each: "ids[]",
+        path: `/payees/{item}`,
+        shows: ["name"],
+        optional: is_optional,
+      },
+    ]))
     kind = if is_optional { "Optional" } else { "Required" }
     expect run.exit_code == if is_optional { 0 } else { 1 }
     expect run.stdout.contains("  {kind} read payees failed: GET /payees/3: {nothing_shown}\n")
@@ -310,12 +325,11 @@ fn tagged(take body: Text, tag: Str) -> FakeResponse {
   FakeResponse { headers: if tag.is_empty() { [] } else { [("etag", "\"{tag}\"")] }, body }
 }
 
-// Returns the report's lines, with single spaces.
+// On the default connection, the feed's body takes 400 ms. The server never answers with a 304.
 fn feed_report(arguments: Str, first: FakeResponse, repeat: FakeResponse) -> List<Text> {
   serve("/feed", [Page { response: first }, Page { response: repeat }])
-  run = run_reads(arguments, [`{"name": "feed", "path": "/feed", "shows": ["text"]}`])
-  expect run.exit_code == 0
-  run.stdout.lines().map(line => line.words().list().join(" "))
+  feed = AppRead { name: "feed", path: "/feed", shows: ["text"] }
+  passing_rows(arguments, App { ..one_screen([feed]), link: none })
 }
 
 test "dropping a timestamp saves the download that it causes" {
@@ -383,34 +397,15 @@ fn serve_payments() {
   }
 }
 
-const me = `{"name": "me", "path": "/me"}`
-const payments = `{"name": "payments", "path": "/wallets/{me.wallet_id}/payments"}`
+const payments = AppRead { name: "payments", path: `/wallets/{me.wallet_id}/payments` }
 
-const payees =
-  `{"name": "payees", "for_each": "payments.items[]", "path": "/payees/{item.payee_id}"}`
-
-const payees_once = payees.replace(`"path"`, `"once_per_path": true, "path"`)
-
-// Returns the report's lines, with single spaces and no budgets. A byte takes a millisecond.
-fn slow_report(
-  arguments: Str,
-  reads: [Str],
-  wait: Int? = none,
-  own_wait: Int? = none,
-) -> List<Text> {
-  keys = [wait, own_wait].map(given => given.map(s => "\"repeat_after_s\": {s}, ") else "")
-  write_file(
-    "app.json",
-    `{"link": {"kbps": 8, "round_trip_ms": 100, "max_parallel": 2}, `
-      + "{keys[0]}\"screens\": [\{{keys[1]}"
-      + `"name": "home", "budget_ms": 9000, "reads": [`
-      + reads.join(",")
-      + "]}]}",
-  )
-  run = run_command(arguments)
-  expect run.exit_code == 0
-  run.stdout.replace(" (budget 9,000 ms)", "").lines().map(line => line.words().list().join(" "))
+const payees = AppRead {
+  name: "payees",
+  for_each: "payments.items[]",
+  path: `/payees/{item.payee_id}`,
 }
+
+const payees_once = AppRead { ..payees, once_per_path: true }
 
 test "the repeat only asks for what's no longer fresh" {
   with_tool(arguments => {
@@ -420,7 +415,9 @@ test "the repeat only asks for what's no longer fresh" {
       (299, none, 7, "300 ms, 1 request (1 not modified), 5 from the cache, 200 bytes"),
       (299, 300, 8, "600 ms, 2 requests (2 not modified), 4 from the cache, 400 bytes"),
     )
-    rows = slow_report(arguments, [me, payments, payees], wait, own_wait)
+    var app = one_screen([me, payments, payees], wait: wait)
+    app.screens[0].repeat_after_s = own_wait
+    rows = passing_rows(arguments, app)
     expect rows.has("First visit: 2,400 ms, 6 requests, 2,000 bytes")
     expect rows.has("Repeat visit: {repeat}") and requests_seen().size == asked
   })
@@ -432,7 +429,9 @@ test "caching is suggested for what could be kept longer, and doesn't change" {
     (wait, own_wait, name): (Int?, Int?, Str) =
       each((299, 300, "A"), (299, 300, "B"), (none, none, "A"))
     serve("/me", [me_page(), me_page(name: name)])
-    rows = slow_report(arguments, [me, payments, payees], wait, own_wait)
+    var app = one_screen([me, payments, payees], wait: wait)
+    app.screens[0].repeat_after_s = own_wait
+    rows = passing_rows(arguments, app)
     expect rows.filter(row => row.contains("be cached")).join("")
       == if wait is not none and name == "A" { "let me be cached 0 ms 300 ms" } else { "" }
   })
@@ -450,7 +449,7 @@ test "these headers keep a response fresh for over a minute" {
       "Expires: Saturday, 09-Jan-27 08:01:01 GMT" + today,
     )
     serve("/me", [me_page(lines)])
-    expect slow_report(arguments, [me], 60)
+    expect passing_rows(arguments, one_screen([me], wait: 60))
       .has("Repeat visit: 0 ms, 0 requests, 1 from the cache, 0 bytes")
   })
 }
@@ -470,7 +469,7 @@ test "these headers don't keep a response fresh for over a minute" {
       "Last-Modified: Fri, 09 Jan 2026 08:00:00 GMT" + today,
     )
     serve("/me", [me_page(lines)])
-    expect slow_report(arguments, [me], 60)
+    expect passing_rows(arguments, one_screen([me], wait: 60))
       .has("Repeat visit: 300 ms, 1 request (1 not modified), 200 bytes")
   })
 }
@@ -478,10 +477,10 @@ test "these headers don't keep a response fresh for over a minute" {
 test "asking once for each payee saves what was promised" {
   with_tool(arguments => {
     serve_payments()
-    expect slow_report(arguments, [me, payments, payees])
+    expect passing_rows(arguments, one_screen([me, payments, payees]))
       .has("ask once for each path of payees 700 ms 500 ms")
 
-    rows = slow_report(arguments, [me, payments, payees_once])
+    rows = passing_rows(arguments, one_screen([me, payments, payees_once]))
     expect rows.has("First visit: 1,700 ms, 4 requests, 1,400 bytes")
     expect rows.has("home 1,700 ms 1,100 ms pass")
     expect not rows.any(row => row.starts_with("ask once"))
@@ -491,13 +490,13 @@ test "asking once for each payee saves what was promised" {
 test "asking once for each payee saves the requests that follow from the others too" {
   with_tool(arguments => {
     serve_payments()
-    logos = `{"name": "logos", "for_each": "payees.id", "path": "/logos/{item}"}`
-    rows = slow_report(arguments, [me, payments, payees, logos])
+    logos = AppRead { name: "logos", for_each: "payees.id", path: `/logos/{item}` }
+    rows = passing_rows(arguments, one_screen([me, payments, payees, logos]))
     expect rows.has("home 3,800 ms 2,600 ms pass")
     expect rows.has("ask once for each path of payees 1,400 ms 1,000 ms")
     expect requests_seen().count(request => request.route[1] == "logos") == 8
 
-    expect slow_report(arguments, [me, payments, payees_once, logos])
+    expect passing_rows(arguments, one_screen([me, payments, payees_once, logos]))
       .has("home 2,400 ms 1,600 ms pass")
     expect requests_seen().count(request => request.route[1] == "logos") == 8 + 4
   })
@@ -507,7 +506,7 @@ test "embedding cached payees in a changing list makes the repeat slower" {
   with_tool(arguments => {
     serve_payments()
     serve("/wallets/7/payments", [payments_page([1, 1, 2, 1]), payments_page([1, 1, 2, 1], "new")])
-    rows = slow_report(arguments, [me, payments, payees_once], 299)
+    rows = passing_rows(arguments, one_screen([me, payments, payees_once], wait: 299))
     expect rows.has("Repeat visit: 600 ms, 1 request, 3 from the cache, 500 bytes")
     expect rows.has("embed payees in payments 500 ms -200 ms")
     expect rows.has("batch payees into one request 200 ms 0 ms")
@@ -518,7 +517,7 @@ test "one new payee is asked for alone, but makes a whole batch be sent" {
   with_tool(arguments => {
     serve_payments()
     serve("/wallets/7/payments", [payments_page([1, 1, 2, 1]), payments_page([1, 1, 2, 3])])
-    rows = slow_report(arguments, [me, payments, payees_once], 299)
+    rows = passing_rows(arguments, one_screen([me, payments, payees_once], wait: 299))
     expect rows.find("Repeat visit: 1,000 ms, 2 requests, 3 from the cache, 800 bytes") is some(at)
       and rows[at + 2..at + 5] == [
         "me /me cached 0 ms 0 ms 0 ms",
@@ -532,13 +531,15 @@ test "one new payee is asked for alone, but makes a whole batch be sent" {
 
 test "a bad repeat_after_s or once_per_path exits with 2, and is named" {
   with_tool(arguments => {
+    // An App can't hold these values.
+    plain = `{"name": "me", "path": "/me"}`
     cards =
       `{"name": "cards", "for_each": "me.cards[]", "path": "/cards/{item}", "once_per_path": "yes"}`
     (top, own, reads, key): (Str, Str, Text, Str) = each(
-      (`"repeat_after_s": -1, `, "", me, "repeat_after_s"),
-      ("", `"repeat_after_s": 1.5, `, me, "repeat_after_s"),
+      (`"repeat_after_s": -1, `, "", plain, "repeat_after_s"),
+      ("", `"repeat_after_s": 1.5, `, plain, "repeat_after_s"),
       ("", "", `{"name": "me", "path": "/me", "once_per_path": true}`, "once_per_path"),
-      ("", "", "{me}, {cards}", "once_per_path"),
+      ("", "", "{plain}, {cards}", "once_per_path"),
     )
     write_file(
       "app.json",
@@ -549,8 +550,6 @@ test "a bad repeat_after_s or once_per_path exits with 2, and is named" {
   })
 }
 
-const photo = `{"name": "photo", "path": "{me.photo}"}`
-
 fn serve_photo(value: Str, base: Str = "") {
   serve("{base}/me", [page("\{\"photo\": {value}}")])
   serve("{base}/photos/7.png", [page("GIF89a")])
@@ -560,7 +559,7 @@ test "a link is timed, and can be embedded" {
   with_tool(arguments => {
     base = each("", "/v1")
     serve_photo("\"{base}/photos/7.png?size=2&sig=a%2Fb#top\"", base)
-    rows = slow_report("{arguments}{base}", [me, photo])
+    rows = passing_rows("{arguments}{base}", one_screen([me, photo]))
     expect rows.has("First visit: 800 ms, 2 requests, 600 bytes")
     expect rows.has("photo /photos/7.png?size=2&sig=a%2Fb 300 0 ms 100 ms 300 ms")
     expect rows.has("home 800 ms 600 ms pass") and rows.has("embed photo in me 300 ms 300 ms")
@@ -572,8 +571,11 @@ test "a link outside the path of --server isn't taken for the path below it" {
   with_tool(arguments => {
     serve_photo(`"/photos/7.png"`, "/v1")
     serve("/photos/7.png", [page("GIF87a", "Cache-Control: max-age=61")])
-    below = `{"name": "below", "path": "/photos/7.png"}`
-    _ = slow_report("SCREENS_TOKEN=placeholder {arguments}/v1", [me, below, photo], 60)
+    below = AppRead { name: "below", path: "/photos/7.png" }
+    _ = passing_rows(
+      "SCREENS_TOKEN=placeholder {arguments}/v1",
+      one_screen([me, below, photo], wait: 60),
+    )
     expect paths_seen()
       == ["/v1/me", "/v1/photos/7.png", "/photos/7.png", "/v1/me", "/v1/photos/7.png"]
     expect requests_seen().all(request => request.header("authorization") == "Bearer placeholder")
@@ -585,11 +587,11 @@ test "a value that isn't a link to the server fails its read, and nothing is sen
     elsewhere = "\"{peer_address("cdn")}/photos/7.png\""
     value: Str = each("7", `""`, `"photos/7.png"`, `"data:image/png;base64,AAAA"`, elsewhere[..])
     serve_photo(value)
-    run = run_reads(arguments, [me, photo])
+    run = run_app(arguments, one_screen([me, photo]))
     expect run.exit_code == 1
     expect run.stdout.contains("  Required read photo failed: the photo of /me ")
 
-    rows = slow_report(arguments, [me, photo.replace(`"path"`, `"optional": true, "path"`)])
+    rows = passing_rows(arguments, one_screen([me, AppRead { ..photo, optional: true }]))
     traffic = if value == elsewhere { "2 requests, 16,777,516" } else { "1 request, 300" }
     expect rows.has("First visit: 400 ms, {traffic} bytes")
     expect paths_seen() == List.filled(4, Text("/me"))
@@ -598,7 +600,7 @@ test "a value that isn't a link to the server fails its read, and nothing is sen
 
 test "a link's read fails with the read that holds the link" {
   with_tool(_ => {
-    run = run_reads("app.json --server http://127.0.0.1:9", [me, photo])
+    run = run_app(no_server, one_screen([me, photo]))
     expect run.exit_code == 1
       and run.stdout.contains(
         "  Required read me failed: GET /me: not sent, because the connection failed: connection refused\n"
@@ -607,8 +609,8 @@ test "a link's read fails with the read that holds the link" {
   })
 }
 
-const payee_list = `{"name": "payees", "path": "/payees", "shows": ["items[].name"]}`
-const logo_links = `{"name": "logos", "for_each": "payees.items[].logo", "path": "{item}"}`
+const payee_list = AppRead { name: "payees", path: "/payees", shows: ["items[].name"] }
+const logo_links = AppRead { name: "logos", for_each: "payees.items[].logo", path: `{item}` }
 
 fn serve_logos(lines: Str = "") {
   links: List<Text> = [
@@ -625,19 +627,19 @@ fn serve_logos(lines: Str = "") {
 test "asking once and the cache go by where a link leads, however it's written" {
   with_tool(arguments => {
     serve_logos()
-    rows = slow_report(arguments, [payee_list, logo_links])
+    rows = passing_rows(arguments, one_screen([payee_list, logo_links]))
     expect rows.has("First visit: 1,700 ms, 4 requests, 1,400 bytes")
     expect rows.has("home 1,700 ms 1,100 ms pass")
     expect rows.has("ask once for each path of logos 400 ms 300 ms")
     expect rows.filter(row => row.starts_with("payees items[]"))
       == ["payees items[].id 28 28 ms 0 ms"]
 
-    once = logo_links.replace(`"path"`, `"once_per_path": true, "path"`)
-    expect slow_report(arguments, [payee_list, once])
+    once = AppRead { ..logo_links, once_per_path: true }
+    expect passing_rows(arguments, one_screen([payee_list, once]))
       .has("First visit: 1,300 ms, 3 requests, 1,100 bytes")
 
     serve_logos("Cache-Control: max-age=86400")
-    expect slow_report(arguments, [payee_list, logo_links], 60)
+    expect passing_rows(arguments, one_screen([payee_list, logo_links], wait: 60))
       .has("Repeat visit: 300 ms, 1 request (1 not modified), 3 from the cache, 200 bytes")
   })
 }
@@ -646,36 +648,16 @@ test "a field that a later screen shows through a link isn't unused" {
   with_tool(arguments => {
     serve("/users/7", [page(`{"id": 7, "name": "A", "phone": 1}`)])
     serve("/me", [page(`{"user": "/users/7"}`)])
-    reads: List<Text> = [
-      `{"name": "user", "path": "/users/7", "shows": ["name"]}`,
-      me + `, {"name": "user", "path": "{me.user}", "shows": ["phone"]}`,
-      `{"name": "user", "path": "/users/7", "shows": []}`,
-    ]
-    screens = List.filled_by(
-      3,
-      at => "\{\"name\": \"s{at}\", \"budget_ms\": 9000, \"reads\": [{reads[at]}]}",
-    )
-    write_file("app.json", "\{\"screens\": [{screens.join(",")}]}")
-    rows = run_command(arguments).stdout
-      .lines()
-      .map(line => line.words().list().first_items(2).join(" "))
+    app = several_screens([
+      [showing("user", "/users/7", ["name"])],
+      [me, showing("user", `{me.user}`, ["phone"])],
+      [showing("user", "/users/7", [])],
+    ])
+    rows = passing_rows(arguments, app).map(row => row.words().list().first_items(2).join(" "))
     expect rows.filter(
       row => row.ends_with(": pass") or (row.starts_with("user ") and not row.has('/'))
     ) == ["s0: pass", "user id", "s1: pass", "user id", "s2: pass", "user id"]
   })
-}
-
-// Runs the tool on screens named s0, s1 and so on, with these reads and budgets of 2,000 ms. A byte
-// takes a millisecond. A screen repeats after a minute, unless `has_wait` says that it has none.
-fn run_screens(arguments: Str, reads: [Str], has_wait: [Bool] = []) -> CommandResult {
-  screens = List.filled_by(reads.size, at => {
-    wait = if has_wait.get(at) == false { "" } else { `"repeat_after_s": 60, ` }
-    "\{\"name\": \"s{at}\", \"budget_ms\": 2000, {wait}\"reads\": [{reads[at]}]}"
-  })
-
-  link = `{"kbps": 8, "round_trip_ms": 100, "max_parallel": 2}`
-  write_file("app.json", "\{\"link\": {link}, \"screens\": [{screens.join(",")}]}")
-  run_command(arguments)
 }
 
 // Returns the read and the name of each unused field that's listed, on any screen.
@@ -691,9 +673,8 @@ fn unused_in(run: CommandResult) -> List<Text> {
   listed.sorted()
 }
 
-fn showing(name: Str, path: Str, fields: [Str]) -> Text {
-  shows = fields.map(wanted => "\"{wanted}\"").join(",")
-  "\{\"name\": \"{name}\", \"path\": \"{path}\", \"shows\": [{shows}]}"
+fn showing(name: Str, path: Str, take shows: List<Text>) -> AppRead {
+  AppRead { name, path, shows }
 }
 
 test "links to two accounts share their fields" {
@@ -704,13 +685,13 @@ test "links to two accounts share their fields" {
     }
 
     serve("/statements/1", [page(`{}`)])
-    reads: List<Text> = [
+    app = one_screen([
       me,
       showing("a", `{me.account}`, ["name"]),
       showing("b", `{me.savings}`, []),
-      `{"name": "c", "path": "{b.statement}"}`,
-    ]
-    expect unused_in(run_screens(arguments, [reads.join(",")])) == ["a terms", "b terms"]
+      AppRead { name: "c", path: `{b.statement}` },
+    ])
+    expect unused_in(run_app(arguments, app)) == ["a terms", "b terms"]
   })
 }
 
@@ -720,11 +701,11 @@ test "two screens share the fields of a link that leads to a new id each time" {
   with_tool(arguments => {
     serve("/me", List.filled_by(4, id => page("\{\"latest\":\"/pay/{id}\"}")))
     for id in 0..4 { serve("/pay/{id}", [page(payment)]) }
-    run = run_screens(arguments, [
-      "{me}, {showing("a", `{me.latest}`, ["cents"])}",
-      "{me}, {showing("b", `{me.latest}`, ["memo"])}",
+    app = several_screens([
+      [me, showing("a", `{me.latest}`, ["cents"])],
+      [me, showing("b", `{me.latest}`, ["memo"])],
     ])
-    expect unused_in(run) == ["a terms", "b terms"]
+    expect unused_in(run_app(arguments, app)) == ["a terms", "b terms"]
   })
 }
 
@@ -739,8 +720,8 @@ test "described paths share their fields just if the segments that differ both h
       ("/payees/a%20b", "/payees/1", false),
       ("/payees/1", "/cards/1", false),
     )
-    run = run_screens(arguments, [showing("a", one, ["cents"]), showing("b", other, ["memo"])])
-    expect unused_in(run).join(", ")
+    app = several_screens([[showing("a", one, ["cents"])], [showing("b", other, ["memo"])]])
+    expect unused_in(run_app(arguments, app)).join(", ")
       == if is_shared { "a terms, b terms" } else { "a memo, a terms, b cents, b terms" }
   })
 }
@@ -749,19 +730,19 @@ test "a picture with a digit in its name hides no unused field of a path without
   with_tool(arguments => {
     serve("/me", [page(`{"photo":"/7.png","terms":"x"}`)])
     serve("/7.png", [page("GIF89a")])
-    expect unused_in(run_screens(arguments, ["{showing("me", "/me", [])}, {photo}"]))
+    expect unused_in(run_app(arguments, one_screen([showing("me", "/me", []), photo])))
       == ["me terms"]
   })
 }
 
-const optional_photo = photo.replace(`"path"`, `"optional": true, "path"`)
+const feed_of_me = AppRead { name: "feed", path: `/feed/{me.id}` }
 
 // Runs a screen that takes 1,700 ms, unless its optional photo at this link competes with its feed.
 fn run_beside_photo(arguments: Str, link: Str) -> CommandResult {
   serve("/me", [page("\{\"id\": 7, \"photo\": {link}}")])
   serve("/feed/7", [page("[]", size: 1000)])
-  feed = `{"name": "feed", "path": "/feed/{me.id}"}`
-  run_screens("{arguments} --timeout 2s", ["{me}, {feed}, {optional_photo}"])
+  reads = [me, feed_of_me, AppRead { ..photo, optional: true }]
+  run_app("{arguments} --timeout 2s", one_screen(reads, budget_ms: 2000, wait: 60))
 }
 
 type Unmeasured = elsewhere | late | closed | redirected
@@ -797,16 +778,14 @@ test "asking once for a picture on another server saves what was promised" {
     logo = "\"{peer_address("cdn")}/1.png\""
     serve("/me", [page("\{\"id\": 7, \"logos\": [{logo}, {logo}]}")])
     serve("/feed/7", [page("[]", size: 1000)])
-    logos = `{"name": "logos", "for_each": "me.logos[]", "path": "{item}", "optional": true}`
-    feed = `{"name": "feed", "path": "/feed/{me.id}"}`
+    logos = AppRead { name: "logos", for_each: "me.logos[]", path: `{item}`, optional: true }
+    once = one_screen([me, AppRead { ..logos, once_per_path: true }, feed_of_me])
+    expect passing_rows(arguments, once).has("home 2,900 ms 800 ms pass")
 
     // Two logos take both slots, so the feed waits for them.
-    rows =
-      slow_report(arguments, [me, logos.replace(`"path"`, `"once_per_path": true, "path"`), feed])
-    expect rows.has("home 2,900 ms 800 ms pass")
-    twice = run_screens(arguments, ["{me}, {logos}, {feed}"]).stdout.words().list().join(" ")
-    expect twice.contains("s0 33,556,232 ms 33,555,132 ms FAIL")
-    expect twice.contains("ask once for each path of logos 33,553,332 ms 33,554,332 ms")
+    rows = rows_of(run_app(arguments, one_screen([me, logos, feed_of_me], wait: 60)))
+    expect rows.has("home 33,556,232 ms 33,555,132 ms FAIL, over budget")
+    expect rows.has("ask once for each path of logos 33,553,332 ms 33,554,332 ms")
   })
 }
 
@@ -826,23 +805,25 @@ test "an error takes its own bytes, and a value that leads nowhere takes none" {
   })
 }
 
+const no_server = "app.json --server http://127.0.0.1:9"
 const refused = "not sent, because the connection failed: connection refused"
 
 test "with no server, only an optional read that would be asked for is counted as 16 MiB" {
   with_tool(_ => {
-    banner = `{"name": "banner", "path": "/banner.png"}`
-    (second, line): (Text, Text) = each(
+    banner = AppRead { name: "banner", path: "/banner.png" }
+    (second, line): (AppRead, Text) = each(
       (
-        banner.replace("}", `, "optional": true}`),
+        AppRead { ..banner, optional: true },
         "Optional read banner failed: GET /banner.png: {refused} (counted as 16 MiB)",
       ),
-      (optional_photo, "Optional read photo failed: it needs me, which failed"),
+      (
+        AppRead { ..photo, optional: true },
+        "Optional read photo failed: it needs me, which failed",
+      ),
       (banner, "Required read banner failed: GET /banner.png: {refused}"),
     )
-    run = run_reads("app.json --server http://127.0.0.1:9", [
-      showing("me", "/me", ["name"]),
-      second,
-    ])
+    app = App { ..one_screen([AppRead { ..me, shows: ["name"] }, second]), link: none }
+    run = run_app(no_server, app)
     expect run.exit_code == 1
       and run.stdout.lines() == [
         "Link: 400 kbit/s, 400 ms round trip, 6 requests at once",
@@ -863,12 +844,11 @@ fn warnings_for(arguments: Str, shown: Str, ids: [Str], ann: [Str], bo: Str) -> 
   serve("/payees", ids.map(list => page("\{\"ids\":{list}}")))
   serve("/payees/1", ann.map(member => page("\{\"name\":\"Ann\",{member}}")))
   serve("/payees/2", [page("\{\"name\":\"Bo\",{bo}}")])
-  reads: List<Text> = [
+  app = one_screen([
     showing("list", "/payees", []),
-    showing("payees", `/payees/{item}`, ["name", shown])
-      .replace(`"path"`, `"for_each": "list.ids[]", "path"`),
-  ]
-  run = run_screens(arguments, [reads.join(",")])
+    AppRead { ..showing("payees", `/payees/{item}`, ["name", shown]), for_each: "list.ids[]" },
+  ])
+  run = run_app(arguments, app)
   expect run.exit_code == 0
   run.stdout.lines().filter(line => line.contains("Warning")).map(line => Text(line))
 }
@@ -909,12 +889,13 @@ fn caching_lines(run: CommandResult) -> List<Text> {
   })
 }
 
-const rate = `{"name": "rate", "path": "/rate"}`
+const rate = AppRead { name: "rate", path: "/rate" }
 
 test "caching isn't suggested for a rate that changes on either screen, or between them" {
   with_tool(arguments => {
     serve("/rate", each([1, 2, 2, 2], [1, 1, 1, 2], [1, 1, 2, 2]).map(n => rate_page(n)))
-    expect caching_lines(run_screens(arguments, [rate, rate])) == ["", ""]
+    expect caching_lines(run_app(arguments, several_screens([[rate], [rate]], wait: 60)))
+      == ["", ""]
   })
 }
 
@@ -923,7 +904,8 @@ test "another screen's errors, or its changes at another query, don't hold cachi
     (rates, first, second): (List<Int?>, Str, Str) =
       each(([none, none, 3], "/rate", "/rate"), ([1, 2, 3], "/rate?c=KES", "/rate?c=USD"))
     serve("/rate", rates.map(n => rate_page(n)))
-    run = run_screens(arguments, [rate.replace("/rate", first), rate.replace("/rate", second)])
+    reads = [first, second].map(path => copy [AppRead { ..rate, path }][..])
+    run = run_app(arguments, several_screens(reads, wait: 60))
     expect caching_lines(run) == ["", "let rate be cached 0 ms 300 ms"]
   })
 }
@@ -944,14 +926,16 @@ test "caching is suggested just for a path that no screen, earlier or later, saw
       serve("/rate/{currency}", readers.flat_map(one => one.rates.map(n => rate_page(n))))
     }
 
-    reads = screens.map(one => {
+    var app = several_screens(screens.map(one => {
       path = if one.is_by_link { "\{me.{one.currency}}" } else { "/rate/{one.currency}" }
-      "{me}, {rate.replace("/rate", path)}"
-    })
+      copy [me, AppRead { ..rate, path }][..]
+    }))
 
-    lines = caching_lines(
-      run_screens(arguments, reads.map(text => text[..]), screens.map(one => one.has_wait))
-    )
+    for at, one in screens {
+      if one.has_wait { app.screens[at].repeat_after_s = 60 }
+    }
+
+    lines = caching_lines(run_app(arguments, app))
     for at, own in screens {
       readers = screens.filter(one => one.currency == own.currency)
       seen = Set.of(readers.flat_map(one => one.rates.filter_map(n => n)))
@@ -963,8 +947,11 @@ test "caching is suggested just for a path that no screen, earlier or later, saw
 
 test "with no server, screens that wait for each other are all reported" {
   with_tool(_ => {
-    reads = [showing("payee", "/payees/1", ["name"]), showing("payee", "/payees/2", ["town"])]
-    run = run_screens("app.json --server http://127.0.0.1:9", reads.map(text => text[..]))
+    reads: List<List<AppRead>> = [
+      [AppRead { name: "payee", path: "/payees/1", shows: ["name"] }],
+      [AppRead { name: "payee", path: "/payees/2", shows: ["town"] }],
+    ]
+    run = run_app(no_server, several_screens(reads, wait: 60))
     expect run.exit_code == 1
       and run.stdout.lines()[1..] == [
         "",
