@@ -37,6 +37,10 @@ pub const slow = AppLink { kbps: 8, round_trip_ms: 100, max_parallel: 2 }
 pub const me = AppRead { name: "me", path: "/me" }
 pub const photo = AppRead { name: "photo", path: `{me.photo}` }
 
+pub fn showing(name: Str, path: Str, take shows: List<Text>) -> AppRead {
+  AppRead { name, path, shows }
+}
+
 // The usual description, with a screen named home on the slow connection.
 pub fn one_screen(reads: [AppRead], budget_ms: Int = 9000, wait: Int? = none) -> App {
   App { link: slow, repeat_after_s: wait, screens: [AppScreen { budget_ms, reads }] }
@@ -47,6 +51,10 @@ pub fn several_screens(reads: [List<AppRead>], wait: Int? = none) -> App {
   screens = List.filled_by(reads.size, at => AppScreen { name: "s{at}", reads: reads[at] })
   App { link: slow, repeat_after_s: wait, screens }
 }
+
+// The arguments for a server that isn't there, and the reason that its reads then give.
+pub const no_server = "app.json --server http://127.0.0.1:9"
+pub const refused = "not sent, because the connection failed: connection refused"
 
 pub fn write_app(app: App) { write_file("app.json", json.encode(app)) }
 

@@ -71,6 +71,10 @@ pub fn error_page(status: Int) -> Page {
   Page { response: with_full_head(FakeResponse { status, body: "" }) }
 }
 
+pub const redirect = Page {
+  response: FakeResponse { status: 302, headers: [("location", "/rates")] },
+}
+
 fn with_full_head(take response: FakeResponse) -> FakeResponse {
   response.headers.push(("content-type", "a/b"))
 
