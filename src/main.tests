@@ -3,10 +3,13 @@
 // These tests, and those in runs/, run the real main against a fake server on a simulated network.
 // runs/ has a file for each subject. A test fills the server with `serve`, from runs/bank.tests,
 // and runs a description with `run_app`, from runs/apps.tests.
+import json
 import server/scenarios {
   CommandResult, Peers, peer_address, run_command, start_command, write_file,
 }
-import ./runs/apps { App, run_app, write_app }
+import ./runs/apps {
+  App, AppRead, AppScreen, me, no_server, one_screen, run_app, showing, write_app,
+}
 import ./runs/bank { Bank, requests_seen }
 import ./runs/fixtures { cards_app, serve_cards }
 
@@ -57,8 +60,12 @@ test "a bad description or option exits with 2, before anything is sent" {
   with_tool(arguments => {
     write_app(cards_app)
     expect run_command("app.json").exit_code == 2
-    expect run_command("app.json --server ftp://x").stderr
-      == "screens: --server has to be an http:// or https:// address\n"
+    expect run_command("app.json --server {each("ftp://x", "ftp://127.0.0.1:9")}")
+      == CommandResult {
+        exit_code: 2,
+        stderr: "screens: --server has to be an http:// or https:// address\n",
+      }
+
     expect run_command("app.json --server http://x/a/../b").stderr
       .starts_with("screens: --server can't have")
     expect run_command("{arguments} --timeout 0s").exit_code == 2
@@ -75,6 +82,31 @@ test "a bad description or option exits with 2, before anything is sent" {
     }
 
     expect requests_seen().is_empty()
+  })
+}
+
+test "a description that makes no sense exits with 2, and says why" {
+  with_tool(_ => {
+    home = AppScreen { reads: [me] }
+    card = AppRead { name: "card", path: `/cards/{me.id}` }
+    (app, why): (App, Str) = each(
+      (App { screens: [home, home] }, "two screens are named home"),
+      (one_screen([card, me]), "no read above it is named me"),
+      (one_screen([AppRead { ..me, optional: true }]), "no required read"),
+    )
+    run = run_app(no_server, app)
+    expect run.exit_code == 2 and run.stdout == "" and run.stderr.contains(why)
+  })
+}
+
+test "a misspelled key exits with 2, and the right one is named" {
+  with_tool(_ => {
+    write_file(
+      "app.json",
+      json.encode(one_screen([showing("me", "/me", ["name"])])).replace("shows", "show"),
+    )
+    run = run_command(no_server)
+    expect run.exit_code == 2 and run.stdout == "" and run.stderr.contains("shows")
   })
 }
 

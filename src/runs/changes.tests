@@ -2,7 +2,7 @@
 import server/scenarios { FakeResponse, Peers }
 import ../main { with_tool }
 import ./apps { App, AppRead, me, one_screen, passing_rows }
-import ./bank { Bank, Page, requests_seen, serve }
+import ./bank { Bank, Page, page, requests_seen, serve }
 import ./fixtures { payees, payees_once, payments, payments_page, serve_payments }
 
 with scenarios
@@ -122,5 +122,25 @@ test "one new payee is asked for alone, but makes a whole batch be sent" {
       ]
     expect rows.has("embed payees in payments 500 ms 100 ms")
     expect rows.has("batch payees into one request 200 ms -200 ms")
+  })
+}
+
+test "a batched or embedded response is checked by its date if there's no ETag" {
+  with_tool(arguments => {
+    for (path, body) in [("/ids", "[1,2]"), ("/cards/1", "1"), ("/cards/2", "2")] {
+      serve(path, [page(body, "Last-Modified: Sat, 09 Jan 2027 08:00:00 GMT", has_etag: false)])
+    }
+
+    reads = [
+      AppRead { name: "ids", path: "/ids" },
+      AppRead { name: "cards", for_each: "ids[]", path: `/cards/{item}` },
+    ]
+    rows = passing_rows(arguments, one_screen(reads, budget_ms: 2000))
+    expect rows.has("home 1,100 ms 800 ms pass")
+    expect rows.has(
+      "Repeat visit: 800 ms (budget 2,000 ms), 3 requests (3 not modified), 600 bytes"
+    )
+    expect rows.has("batch cards into one request 200 ms 200 ms")
+    expect rows.has("embed cards in ids 500 ms 500 ms")
   })
 }

@@ -2,7 +2,8 @@
 import server/scenarios { Behavior, Peers, run_command, set_peer_behavior }
 import ../main { with_tool }
 import ./apps {
-  AppRead, me, no_server, one_screen, photo, refused, run_app, several_screens, write_app,
+  App, AppLink, AppRead, me, no_server, one_screen, photo, refused, run_app, several_screens,
+  write_app,
 }
 import ./bank { Bank, page, redirect, requests_seen, serve }
 import ./fixtures { cards_app, payees, profile, serve_cards, versioned }
@@ -76,6 +77,36 @@ test "a link's read fails with the read that holds the link" {
         "  Required read me failed: GET /me: not sent, because the connection failed: connection refused\n"
           + "  Required read photo failed: it needs me, which failed\n\n0 of 1 screen passed\n"
       )
+  })
+}
+
+test "a failure goes down the whole chain, to an optional read's links" {
+  with_tool(_ => {
+    reads = [
+      me,
+      AppRead {
+        name: "cards",
+        for_each: "me.cards[]",
+        path: `/cards/{item.id}`,
+        once_per_path: true,
+      },
+      AppRead { name: "logos", for_each: "cards.logo", path: `{item}`, optional: true },
+    ]
+    link = AppLink { kbps: 1200, round_trip_ms: 250, max_parallel: 1 }
+    run = run_app(no_server, App { ..one_screen(reads, budget_ms: 1000), link })
+    expect run.exit_code == 1
+      and run.stdout.lines() == [
+        "Link: 1,200 kbit/s, 250 ms round trip, 1 request at once",
+        "",
+        "home: FAIL, a required read failed",
+        "  Required read me failed: GET /me: {refused}",
+        "  Required read cards failed: it needs me, which failed",
+        "  Optional read logos failed: it needs cards, which failed",
+        "",
+        "0 of 1 screen passed",
+        "    screen  first  repeat  result",
+        "    home        -       -  FAIL, a required read failed",
+      ]
   })
 }
 

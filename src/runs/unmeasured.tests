@@ -94,6 +94,26 @@ test "an error takes its own bytes, and a value that leads nowhere takes none" {
   })
 }
 
+const logos = AppRead { name: "logos", for_each: "me.logos[]", path: `{item}`, optional: true }
+
+test "a link to another port that's given twice is one request and one reason, before a 404's" {
+  with_tool(arguments => {
+    logo = "\"{peer_address("cdn")}/1.png\""
+    serve("/me", [page("\{\"id\":7,\"logos\":[{logo},{logo},\"/gone\"]}")])
+    serve("/feed/7", [page("[]")])
+    serve("/gone", [error_page(404)])
+    reads = [me, feed_of_me, AppRead { ..logos, once_per_path: true }]
+    rows = passing_rows(arguments, one_screen(reads, budget_ms: 2000))
+    expect rows.has("First visit: 1,100 ms (budget 2,000 ms), 4 requests, 16,778,016 bytes")
+    expect rows.has("home 1,100 ms 800 ms pass")
+    expect rows.has(
+      "Optional read logos failed: the value of an item from /me is a link to another server than "
+        + "--server (and 1 more) (counted as 16 MiB)"
+    )
+    expect requests_seen().all(request => request.peer == "bank")
+  })
+}
+
 test "with no server, only an optional read that would be asked for is counted as 16 MiB" {
   with_tool(_ => {
     banner = AppRead { name: "banner", path: "/banner.png" }
@@ -130,7 +150,6 @@ test "asking once for a picture on another server saves what was promised" {
     logo = "\"{peer_address("cdn")}/1.png\""
     serve("/me", [page("\{\"id\": 7, \"logos\": [{logo}, {logo}]}")])
     serve("/feed/7", [page("[]", size: 1000)])
-    logos = AppRead { name: "logos", for_each: "me.logos[]", path: `{item}`, optional: true }
     once = one_screen([me, AppRead { ..logos, once_per_path: true }, feed_of_me])
     expect passing_rows(arguments, once).has("home 2,900 ms 800 ms pass")
 
