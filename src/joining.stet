@@ -1,9 +1,9 @@
 // Rewrites a visit's requests as they'd be if the server answered several of them at once.
 import ./link { Transfer }
 
-// `batched` shares one request with the other calls of the same batch. `embedded` comes inside the
-// response of the last call that it needs, so it costs no round trip of its own.
-pub type Joining = alone | batched(Size) | embedded
+// `batched` shares one request with all the other calls that are batched. `embedded` comes inside
+// the response of the last call that it needs, so it costs no round trip of its own.
+pub type Joining = alone | batched | embedded
 
 // `body_bytes` is the size of the whole body, even if it wasn't sent because it's not modified.
 pub data Call {
@@ -29,12 +29,12 @@ fn Call.absorb(edit self, other: Call) {
 // `carriers` has, for each call, the position of the transfer that brings its response.
 pub data Joined { transfers: List<Transfer>, carriers: List<Size> }
 
-// A call only needs earlier ones, and a batch's calls only those before its first.
+// A call only needs earlier ones, and a batched one only those before the batch's first.
 pub spec fn can_join(calls: [Call]) -> Bool {
   every index, call in calls {
     every need in call.needs {
       need < index and every other in 0..index {
-        if call.joining is :batched(_) and calls[other].joining == call.joining { need < other }
+        if call.joining is :batched and calls[other].joining == call.joining { need < other }
       }
     }
   }
@@ -78,13 +78,13 @@ spec fn is_merger(merged: Call, parts: [Call]) -> Bool {
     and merged.is_required == parts.any(part => part.is_required)
 }
 
-// A call shares an earlier one's transfer just when it's in the same batch, or is embedded in it.
+// A call shares an earlier one's transfer just when both are batched, or it's embedded in that one.
 spec fn is_joined_as_asked(calls: [Call], carriers: [Size], index: Int) -> Bool {
   if not (0 <= index < calls.size and index < carriers.size) { return false }
   call = calls[index]
   if call.joining is :embedded and call.needs.size > 0 {
     any need in call.needs { carriers.get(need) == carriers[index] }
-  } else if call.joining is :batched(_)
+  } else if call.joining is :batched
       and any other in 0..index { calls[other].joining == call.joining } {
     every other in 0..index {
       if calls[other].joining == call.joining { carriers[other] == carriers[index] }
@@ -131,7 +131,7 @@ pub fn join(calls: [Call]) -> Joined {
     every need in transfer.needs { need < place }
   }
 
-  var joined = List<Call>(), places = List<Size>(), batches = Map<Size, Size>()
+  var joined = List<Call>(), places = List<Size>(), batch: Size? = none
   for index, call in calls {
     invariant places.size == index
     invariant every place in places { place < joined.size }
@@ -139,16 +139,16 @@ pub fn join(calls: [Call]) -> Joined {
       every need in one.needs { need < place }
     }
 
-    invariant every batch, place in batches {
+    invariant if batch is some(place) {
       any first in 0..index {
-        calls[first].joining == :batched(batch)
+        calls[first].joining is :batched
           and places[first] == place
           and every done in 0..first { places[done] < place }
       }
     }
 
     invariant every done in 0..index {
-      if calls[done].joining is :batched(batch) { batches.get(batch) == places[done] }
+      if calls[done].joining is :batched { batch == places[done] }
     }
 
     invariant every done in 0..index {
@@ -172,7 +172,7 @@ pub fn join(calls: [Call]) -> Joined {
     needs = call.needs.map(need => places[need])
     host = match call.joining {
       :alone => none
-      :batched(batch) => batches.get(batch)
+      :batched => batch
       :embedded => needs.max()
     }
 
@@ -181,7 +181,7 @@ pub fn join(calls: [Call]) -> Joined {
       joined[place].needs.extend(needs.filter(need => need != place))
       places.push(place)
     } else {
-      if call.joining is :batched(batch) { batches[batch] = joined.size }
+      if call.joining is :batched { batch = joined.size }
       places.push(joined.size)
       joined.push(Call { ..call, needs })
     }

@@ -10,8 +10,8 @@ test "a batch has one head, and waits for all that its calls need" {
   calls = [
     call(1, []),
     call(2, []),
-    call(4, [0], :batched(7)),
-    call(8, [1, 0], :batched(7)),
+    call(4, [0], :batched),
+    call(8, [1, 0], :batched),
     call(16, [3]),
   ]
   expect outline(calls) == ["101 []", "102 []", "112 [0, 1]", "116 [2]"]
@@ -28,19 +28,19 @@ test "a whole chain can be embedded in its first call" {
 }
 
 test "one changed part makes a joined response be sent whole" {
-  unchanged = Call { ..call(50, [], :batched(0)), is_modified: false }
+  unchanged = Call { ..call(50, [], :batched), is_modified: false }
   expect outline([unchanged, unchanged]) == ["100 []"]
-  expect outline([unchanged, call(1, [], :batched(0))]) == ["151 []"]
+  expect outline([unchanged, call(1, [], :batched)]) == ["151 []"]
 }
 
 test "a joined response is required if any part is" {
-  extra = Call { ..call(1, [], :batched(0)), is_required: false }
-  expect join([extra, call(1, [], :batched(0))]).transfers[0].is_required
+  extra = Call { ..call(1, [], :batched), is_required: false }
+  expect join([extra, call(1, [], :batched)]).transfers[0].is_required
   expect not join([extra, extra]).transfers[0].is_required
 }
 
 test "a joined response is cached only if every part is" {
-  fresh = Call { ..call(1, [], :batched(0)), is_cached: true }
+  fresh = Call { ..call(1, [], :batched), is_cached: true }
   expect join([fresh, fresh]).transfers[0].is_cached
-  expect not join([fresh, call(1, [], :batched(0)), fresh]).transfers[0].is_cached
+  expect not join([fresh, call(1, [], :batched), fresh]).transfers[0].is_cached
 }

@@ -62,7 +62,7 @@ spec fn can_batch(screen: Screen, one: Int, other: Int) -> Bool {
 spec fn can_apply(screen: Screen, remedies: [Remedy]) -> Bool {
   remedies.size == screen.reads.size and every one, remedy in remedies {
     every other, its_remedy in remedies {
-      if remedy.joining is :batched(_) and its_remedy.joining is :batched(_) {
+      if remedy.joining is :batched and its_remedy.joining is :batched {
         can_batch(screen, one, other)
       }
     }
@@ -230,7 +230,7 @@ fn Study.remedies(self, change: Change, droppable: [Set<Field>]) -> List<Remedy>
       invariant remedies.size == @screen.reads.size
       invariant every at, remedy in remedies { remedy.joining is :alone or positions.has(at) }
 
-      remedies[position].joining = :batched(0)
+      remedies[position].joining = :batched
     }
     :embed(position, _) => remedies[position].joining = :embedded
     :trim_all => for position, fields in droppable { remedies[position].dropped = fields }
@@ -238,7 +238,7 @@ fn Study.remedies(self, change: Change, droppable: [Set<Field>]) -> List<Remedy>
       if not described.is_required { continue }
       remedies[position] = Remedy {
         dropped: droppable[position],
-        joining: if described.sources().is_empty() { :batched(0) } else { :embedded },
+        joining: if described.sources().is_empty() { :batched } else { :embedded },
       }
     }
     :ask_once(_) | :cache(_) => {}  // No response is trimmed or joined.
