@@ -2,11 +2,11 @@
 import ./asking_once
 import ./budget { Times }
 import ./caching { History, was_seen_to_change }
-import ./fetch { Content, Reply }
 import ./field { Field }
-import ./joining { Call, Joined, Joining, keeps_needs }
+import ./joined_cache
 import ./link { Link, Positive }
 import ./loading
+import ./remedy { Remedy, Uncached, can_apply, can_batch }
 import ./screen { Screen, takes_from }
 import ./tracing
 import ./unused { is_unused }
@@ -40,33 +40,8 @@ pub data Study {
   times: read Times,
 }
 
-// What's changed about one read.
-data Remedy { dropped: Set<Field> = Set(), joining: Joining = :alone }
-
-// What a change costs the repeat's requests, by their positions in the visit. Those in `unknown`
-// are in a response that the phone has no copy of. Those in `downloads` take the sizes that they
-// had on the first visit, since they're no longer fresh or no longer get a 304.
-data Uncached { unknown: Set<Size> = Set(), downloads: Map<Size, Reply> = Map() }
-
 spec fn Study.has_true_visits(self) -> Bool {
   is_visit_of(@screen, @first) and is_visit_of(@screen, @repeat)
-}
-
-// Reads can only be asked for together if all of their values come from above the first of them.
-spec fn can_batch(screen: Screen, one: Int, other: Int) -> Bool {
-  screen.reads.get(one) is some(described) and every source: Size {
-    if takes_from(described, source) { source < other }
-  }
-}
-
-spec fn can_apply(screen: Screen, remedies: [Remedy]) -> Bool {
-  remedies.size == screen.reads.size and every one, remedy in remedies {
-    every other, its_remedy in remedies {
-      if remedy.joining is :batched and its_remedy.joining is :batched {
-        can_batch(screen, one, other)
-      }
-    }
-  }
 }
 
 spec fn is_possible(screen: Screen, change: Change) -> Bool {
@@ -252,91 +227,24 @@ fn Study.saving(self, remedies: [Remedy]) -> Saving {
 
   // A saving is the measured time, less that of the same visit with the remedies.
   claim result.first
-    == @times.first.time - loading.of(@link, @joined(@first, remedies).transfers).time
+    == @times.first.time - loading.of(@link, remedy.apply(@screen, @first, remedies).transfers).time
   claim result.repeat
     == @times.repeat.time
-      - loading.of(@link, @joined(@repeat, remedies, @uncached(remedies)).transfers).time
+      - loading.of(
+        @link,
+        remedy.apply(
+          @screen,
+          @repeat,
+          remedies,
+          joined_cache.uncached(@screen, @first, @repeat, remedies),
+        ).transfers,
+      ).time
 
   Saving {
     first: @times.first.time - @time_with(@first, remedies),
-    repeat: @times.repeat.time - @time_with(@repeat, remedies, @uncached(remedies)),
+    repeat: @times.repeat.time
+      - @time_with(@repeat, remedies, joined_cache.uncached(@screen, @first, @repeat, remedies)),
   }
-}
-
-// A joined response is only in the cache if the first visit got one with the same parts, in the
-// same order. Finds the repeat's requests that are in one that isn't.
-fn Study.uncached(self, remedies: [Remedy]) -> Uncached {
-  proved require @has_true_visits() and can_apply(@screen, remedies)
-
-  var uncached = Uncached {}
-  if remedies.all(remedy => remedy.joining is :alone) { return uncached }
-
-  earlier = @joined(@first, remedies)
-  (known, fresh) = (@cached_paths(earlier, remedies), @fresh_paths(earlier))
-  joined = @joined(@repeat, remedies)
-  paths = paths_by_carrier(@repeat, joined)
-  (is_known, was_fresh) =
-    (paths.map(parts => known.has(parts)), paths.map(parts => fresh.has(parts)))
-  downloads = @first.downloads()
-  for index, request in @repeat.requests {
-    carrier = joined.carriers[index]
-    if joined.transfers[carrier].is_cached and was_fresh[carrier] { continue }
-    if not is_known[carrier] { uncached.unknown.add(index) }
-    if request.reply.is_from_cache
-        or (request.reply.outcome is :not_modified(_) and not is_known[carrier]) {
-      uncached.downloads[index] =
-        downloads.get(request.path) else panic("only what the first visit got can be not modified")
-    }
-  }
-
-  uncached
-}
-
-// Returns the paths in each of the first visit's responses whose parts are all still fresh.
-fn Study.fresh_paths(self, joined: Joined) -> Set<List<Text>> {
-  var paths = paths_by_carrier(@first, joined)
-  for index, request in @first.requests {
-    if fetch.from_cache(request.reply.content(), @screen.repeat_after_s) is none {
-      paths[joined.carriers[index]].clear()
-    }
-  }
-
-  Set.of(paths.filter(parts => not parts.is_empty()))
-}
-
-// Returns the paths in each of the first visit's responses. The repeat only checks a path's last
-// copy, so a response that has a different one is left out.
-fn Study.cached_paths(self, joined: Joined, remedies: [Remedy]) -> Set<List<Text>> {
-  proved require @has_true_visits() and can_apply(@screen, remedies)
-
-  cache = @first.cache()
-  var paths = paths_by_carrier(@first, joined)
-  for index, request in @first.requests {
-    last = cache.get(request.path) else continue
-    if not is_copy_of(request.reply, last, remedies[request.read].dropped) {
-      paths[joined.carriers[index]].clear()
-    }
-  }
-
-  Set.of(paths.filter(parts => not parts.is_empty()))
-}
-
-// The first of the conditions is the ETag, or else the date. A fresh copy may have neither.
-fn is_copy_of(reply: Reply, last: Content, dropped: Set<Field>) -> Bool {
-  content = reply.content() else return false
-  is_same = if last.conditions.is_empty() {
-    content.digest == last.digest
-  } else {
-    content.conditions.first() == last.conditions.first()
-  }
-
-  is_same or unused.are_same_without(content, last, dropped)
-}
-
-fn paths_by_carrier(visit: Visit, joined: Joined) -> List<List<Text>> {
-  var paths = List.filled(joined.transfers.size, List<Text>())
-  for index, request in visit.requests { paths[joined.carriers[index]].push(request.path) }
-  paths
 }
 
 fn Study.time_with(
@@ -347,91 +255,5 @@ fn Study.time_with(
 ) -> Int {
   proved require is_visit_of(@screen, visit) and can_apply(@screen, remedies)
 
-  loading.of(@link, @joined(visit, remedies, uncached).transfers).time
-}
-
-// Returns the visit's transfers as they'd be with these remedies.
-fn Study.joined(
-  self,
-  visit: Visit,
-  remedies: [Remedy],
-  uncached: Uncached = Uncached {},
-) -> Joined {
-  proved require is_visit_of(@screen, visit) and can_apply(@screen, remedies)
-
-  // Whatever is batched, a request still waits for the values that it needs.
-  claim result.carriers.size == visit.requests.size
-  claim every index, request in visit.requests {
-    carrier = result.carriers[index]
-    result.transfers.get(carrier) is some(transfer)
-      and keeps_needs(
-        request.needs,
-        remedies[request.read].joining,
-        carrier,
-        transfer.needs,
-        result.carriers,
-      )
-      and (transfer.is_required or not @screen.reads[request.read].is_required)
-  }
-
-  // No response comes from the cache if it has a part that didn't.
-  claim every index, request in visit.requests {
-    request.reply.is_from_cache or not result.transfers[result.carriers[index]].is_cached
-  }
-
-  // A response only loses the fields that are dropped from its own read.
-  claim before unused.size_without(content, dropped) {
-    any request in visit.requests {
-      request.reply.content() is some(own)
-        and identical(own, content)
-        and identical(dropped, remedies[request.read].dropped)
-    }
-  }
-
-  // No response counts as not modified if something that's left in it has changed.
-  claim before joining.join(parts) {
-    parts.size == visit.requests.size and every index, request in visit.requests {
-      parts[index].is_modified
-        or request.reply.outcome is :not_modified(_)
-        or (request.reply.outcome is :downloaded(content)
-          and request.reply.replaced is some(cached)
-          and unused.are_same_without(cached, content, remedies[request.read].dropped))
-    }
-  }
-
-  calls = List.filled_by(visit.requests.size, index => {
-    request = visit.requests[index]
-    remedy = remedies[request.read]
-    measured = uncached.downloads.get(index) else request.reply
-    Call {
-      needs: request.needs,
-      head_bytes: measured.head_bytes,
-      body_bytes: request.reply.content()
-          .map(content => unused.size_without(content, remedy.dropped))
-        else measured.body_bytes,
-      is_modified: uncached.unknown.has(index) or is_modified(request.reply, remedy.dropped),
-      is_cached: request.reply.is_from_cache and not uncached.downloads.has(index),
-      is_required: @screen.reads[request.read].is_required,
-      joining: remedy.joining,
-    }
-  })
-
-  prove every index, request in visit.requests {
-    calls[index].needs == request.needs
-      and (request.reply.is_from_cache or not calls[index].is_cached)
-      and calls[index].joining == remedies[request.read].joining
-      and calls[index].is_required == @screen.reads[request.read].is_required
-  }
-
-  joining.join(calls)
-}
-
-// Whether the body would be sent if the server dropped these fields. This takes a new ETag to be
-// made from the body, unless the body that came with it is the same.
-fn is_modified(reply: Reply, dropped: Set<Field>) -> Bool {
-  :downloaded(content) = reply.outcome else return reply.outcome is :failed(_)
-  cached = reply.replaced else return true
-  dropped.is_empty()
-    or not unused.are_same_without(cached, content, dropped)
-    or unused.are_same_without(cached, content, Set())
+  loading.of(@link, remedy.apply(@screen, visit, remedies, uncached).transfers).time
 }

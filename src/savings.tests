@@ -606,12 +606,13 @@ test "a batch is sent whole if the first one had an older copy of a part that it
   (batch, whole) =
     (study.remedies(:batch([1]), droppable), study.remedies(:one_response, droppable))
   head = repeat.requests[0].reply.head_bytes
-  expect study.time_with(repeat, batch, study.uncached(batch))
+  expect study.time_with(repeat, batch, joined_cache.uncached(home, first, repeat, batch))
     == (200 + 2 * head + 2 * card.size) * 1000
 
   // Once it's trimmed, the older copy only differs if it does in what's shown.
   bodies = if older.contains(`"a":0`) { `[1,1]{"a":1}{"a":1}`.size } else { 0 }
-  expect study.time_with(repeat, whole, study.uncached(whole)) == (100 + head + bodies) * 1000
+  expect study.time_with(repeat, whole, joined_cache.uncached(home, first, repeat, whole))
+    == (100 + head + bodies) * 1000
 }
 
 fn cards_screen() -> Screen {
