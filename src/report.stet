@@ -152,12 +152,13 @@ fn ms(saving: Int) -> Text { "{saving.floor_div(1000).with_commas()} ms" }
 
 fn describe(screen: Screen, change: Change) -> Text {
   match change {
-    :trim(position) => "trim the unused fields of {screen.reads[position].name}"
-    :batch(positions) =>
+    :reshape(:trim(position)) => "trim the unused fields of {screen.reads[position].name}"
+    :reshape(:batch(positions)) =>
       "batch {positions.map(at => screen.reads[at].name).join(", ")} into one request"
-    :embed(position, host) => "embed {screen.reads[position].name} in {screen.reads[host].name}"
-    :trim_all => "trim every unused field"
-    :one_response => "send all that's required as one trimmed response"
+    :reshape(:embed(position, host)) =>
+      "embed {screen.reads[position].name} in {screen.reads[host].name}"
+    :reshape(:trim_all) => "trim every unused field"
+    :reshape(:one_response) => "send all that's required as one trimmed response"
     :ask_once(position) => "ask once for each path of {screen.reads[position].name}"
     :cache(position) => "let {screen.reads[position].name} be cached"
   }

@@ -6,21 +6,15 @@ import ./field { Field }
 import ./joined_cache
 import ./link { Link, Positive }
 import ./loading
-import ./remedy { Remedy, Uncached, can_apply, can_batch }
-import ./screen { Screen, takes_from }
+import ./remedy { Remedy, Uncached, can_apply }
+import ./reshaping { Reshaping }
+import ./screen { Screen }
 import ./tracing
 import ./unused { is_unused }
 import ./visit { Visit, is_visit_of }
 
-// Reads are given by their positions. `embed` puts a read's response inside that of `host`.
-pub type Change =
-  | trim(read: Size)
-  | batch(reads: List<Size>)
-  | embed(read: Size, host: Size)
-  | trim_all
-  | one_response
-  | ask_once(read: Size)
-  | cache(read: Size)
+// Reads are given by their positions.
+pub type Change = reshape(Reshaping) | ask_once(read: Size) | cache(read: Size)
 
 // In microseconds. It's negative if the change would make a visit slower.
 pub data Saving { first: Int, repeat: Int }
@@ -44,12 +38,6 @@ spec fn Study.has_true_visits(self) -> Bool {
   is_visit_of(@screen, @first) and is_visit_of(@screen, @repeat)
 }
 
-spec fn is_possible(screen: Screen, change: Change) -> Bool {
-  change is not :batch(positions) or every one in positions {
-    every other in positions { can_batch(screen, one, other) }
-  }
-}
-
 // Whether no screen uses these fields of the read at this position.
 spec fn are_unused(screens: [Screen], screen: Screen, position: Int, names: Set<Field>) -> Bool {
   screen.reads.get(position) is some(target)
@@ -58,6 +46,14 @@ spec fn are_unused(screens: [Screen], screen: Screen, position: Int, names: Set<
 
 spec fn drop_only_unused(screens: [Screen], screen: Screen, remedies: [Remedy]) -> Bool {
   every position, remedy in remedies { are_unused(screens, screen, position, remedy.dropped) }
+}
+
+// Caching is never suggested for a read whose response was seen to change.
+spec fn Study.may_suggest(self, change: Change, history: History) -> Bool {
+  if change is :cache(position) {
+    @screen.repeat_after_s is not none
+      and not was_seen_to_change(history, @first, @repeat, position)
+  }
 }
 
 // With gzip, a field with less JSON may cost more, so this many of a read's largest are timed, even
@@ -78,14 +74,7 @@ pub fn Study.savings(self, screens: [Screen], history: History, max_fields: Posi
   claim before Study.saving(_, remedies) { drop_only_unused(screens, @traced(), remedies) }
 
   claim every one in result.suggestions { one.saving.first > 0 or one.saving.repeat > 0 }
-
-  // Caching is never suggested for a read whose response was seen to change.
-  claim every one in result.suggestions {
-    if one.change is :cache(position) {
-      @screen.repeat_after_s is not none
-        and not was_seen_to_change(history, @first, @repeat, position)
-    }
-  }
+  claim every one in result.suggestions { @may_suggest(one.change, history) }
 
   var fields = List<UnusedField>(), unlisted: Size = 0, droppable = List<Set<Field>>()
   own = @traced()
@@ -97,32 +86,74 @@ pub fn Study.savings(self, screens: [Screen], history: History, max_fields: Posi
     }
 
     found = unused.find(screens, described, @first.contents(position), @repeat.contents(position))
-    largest = found.entry_list().sorted_by(entry => -entry.value)
-    var timed = List<UnusedField>()
-    for entry in largest.first_items(max(max_fields, fields_to_time)) {
-      invariant every one in timed {
-        one.read == position and is_unused(screens, described, one.field)
-      }
-
-      var remedies = List.filled(@screen.reads.size, Remedy {})
-      remedies[position].dropped.add(entry.key)
-      timed.push(UnusedField {
-        read: position,
-        field: entry.key,
-        json_bytes: entry.value,
-        saving: @saving(remedies),
-      })
-    }
-
-    timed.sort_by(one => (-one.saving.first - one.saving.repeat, -one.saving.first))
-    fields.extend(timed.first_items(max_fields))
+    fields.extend(@costliest(position, found, max_fields))
     unlisted += max(found.size - max_fields, 0)
     droppable.push(Set.of(found.keys()))
   }
 
-  var suggestions = @changes(droppable)
-    .map(change => Suggestion { change, saving: @saving(@remedies(change, droppable)) })
+  fields.sort_by(one => (-one.saving.first, -one.saving.repeat))
+  Savings { fields, unlisted, suggestions: @suggestions(droppable, history) }
+}
+
+fn Study.traced(self) -> Screen { tracing.traced(@screen, @first, @repeat) }
+
+// Returns those of a read's unused fields that cost most over both visits. `found` has each one's
+// bytes of JSON.
+fn Study.costliest(
+  self,
+  position: Size,
+  found: Map<Field, Int>,
+  count: Positive,
+) -> List<UnusedField> {
+  proved require @has_true_visits()
+
+  claim every one in result { one.read == position and found.has(one.field) }
+  claim before Study.saving(_, remedies) {
+    remedies.size == @screen.reads.size and every at, one in remedies {
+      every name in one.dropped { at == position and found.has(name) }
+    }
+  }
+
+  largest = found.entry_list().sorted_by(entry => -entry.value)
+  var timed = List<UnusedField>()
+  for entry in largest.first_items(max(count, fields_to_time)) {
+    invariant every one in timed { one.read == position and found.has(one.field) }
+
+    var remedies = List.filled(@screen.reads.size, Remedy {})
+    remedies[position].dropped.add(entry.key)
+    timed.push(UnusedField {
+      read: position,
+      field: entry.key,
+      json_bytes: entry.value,
+      saving: @saving(remedies),
+    })
+  }
+
+  timed.sort_by(one => (-one.saving.first - one.saving.repeat, -one.saving.first))
+  timed.truncate(count)
+  timed
+}
+
+// Returns the changes that would save time. `droppable` has each read's unused fields.
+fn Study.suggestions(self, droppable: [Set<Field>], history: History) -> List<Suggestion> {
+  proved require @has_true_visits()
+
+  claim every one in result { one.saving.first > 0 or one.saving.repeat > 0 }
+  claim every one in result { @may_suggest(one.change, history) }
+  claim before Study.saving(_, remedies) {
+    every position, one in remedies {
+      position < @screen.reads.size
+        and every name in one.dropped { droppable.get(position) is some(names) and names.has(name) }
+    }
+  }
+
+  var suggestions = reshaping.worth_trying(@screen, @first, @repeat, droppable).map(one => {
+    Suggestion { change: :reshape(one), saving: @saving(one.remedies(@screen, droppable)) }
+  })
+
   for position in 0..@screen.reads.size {
+    invariant every one in suggestions { @may_suggest(one.change, history) }
+
     if @saving_if_asked_once(position) is some(saving) {
       suggestions.push(Suggestion { change: :ask_once(position), saving })
     }
@@ -134,11 +165,8 @@ pub fn Study.savings(self, screens: [Screen], history: History, max_fields: Posi
 
   suggestions.retain(one => one.saving.first > 0 or one.saving.repeat > 0)
   suggestions.sort_by(one => (-one.saving.first, -one.saving.repeat))
-  fields.sort_by(one => (-one.saving.first, -one.saving.repeat))
-  Savings { fields, unlisted, suggestions }
+  suggestions
 }
-
-fn Study.traced(self) -> Screen { tracing.traced(@screen, @first, @repeat) }
 
 fn Study.saving_if_asked_once(self, position: Size) -> Saving? {
   (first, repeat) = try asking_once.visits_if_set(@screen, @first, @repeat, position)
@@ -154,74 +182,6 @@ fn Study.saving_if_cached(self, position: Size, history: History) -> Saving? {
   Saving { first: 0, repeat: @times.repeat.time - loading.of(@link, transfers).time }
 }
 
-// Returns the trims and joins that are worth trying, leaving out any that another would repeat.
-fn Study.changes(self, droppable: [Set<Field>]) -> List<Change> {
-  claim every change in result { is_possible(@screen, change) and change is not :cache(_) }
-
-  var changes = List<Change>(), by_sources = Map<List<Size>, List<Size>>()
-  for position, described in @screen.reads {
-    invariant every change in changes { is_possible(@screen, change) and change is not :cache(_) }
-    invariant every sources, siblings in by_sources {
-      every sibling in siblings {
-        sibling < position and every source: Size {
-          sources.has(source) == takes_from(@screen.reads[sibling], source)
-        }
-      }
-    }
-
-    if not droppable[position].is_empty() { changes.push(:trim(position)) }
-    if @first.contents(position).size > 1 or @repeat.contents(position).size > 1 {
-      changes.push(:batch([position]))
-    }
-
-    if described.is_required {
-      sources = described.sources()
-      if sources.last() is some(host) { changes.push(:embed(position, host)) }
-      by_sources.get_or_insert(sources, []).push(position)
-    }
-  }
-
-  // Reads that wait for the same responses can be asked for together.
-  for _, siblings in by_sources {
-    if siblings.size > 1 { changes.push(:batch(siblings)) }
-  }
-
-  if droppable.count(fields => not fields.is_empty()) > 1 { changes.push(:trim_all) }
-  if @screen.reads.count(described => described.is_required) > 1 { changes.push(:one_response) }
-  changes
-}
-
-fn Study.remedies(self, change: Change, droppable: [Set<Field>]) -> List<Remedy> {
-  claim if is_possible(@screen, change) { can_apply(@screen, result) }
-  claim result.size == @screen.reads.size
-  claim every position, remedy in result {
-    every name in remedy.dropped { droppable.get(position) is some(names) and names.has(name) }
-  }
-
-  var remedies = List.filled(@screen.reads.size, Remedy {})
-  match change {
-    :trim(position) => remedies[position].dropped = droppable[position]
-    :batch(positions) => for position in positions {
-      invariant remedies.size == @screen.reads.size
-      invariant every at, remedy in remedies { remedy.joining is :alone or positions.has(at) }
-
-      remedies[position].joining = :batched
-    }
-    :embed(position, _) => remedies[position].joining = :embedded
-    :trim_all => for position, fields in droppable { remedies[position].dropped = fields }
-    :one_response => for position, described in @screen.reads {
-      if not described.is_required { continue }
-      remedies[position] = Remedy {
-        dropped: droppable[position],
-        joining: if described.sources().is_empty() { :batched } else { :embedded },
-      }
-    }
-    :ask_once(_) | :cache(_) => {}  // No response is trimmed or joined.
-  }
-
-  remedies
-}
-
 fn Study.saving(self, remedies: [Remedy]) -> Saving {
   proved require @has_true_visits() and can_apply(@screen, remedies)
 
@@ -232,19 +192,19 @@ fn Study.saving(self, remedies: [Remedy]) -> Saving {
     == @times.repeat.time
       - loading.of(
         @link,
-        remedy.apply(
-          @screen,
-          @repeat,
-          remedies,
-          joined_cache.uncached(@screen, @first, @repeat, remedies),
-        ).transfers,
+        remedy.apply(@screen, @repeat, remedies, @uncached(remedies)).transfers,
       ).time
 
   Saving {
     first: @times.first.time - @time_with(@first, remedies),
-    repeat: @times.repeat.time
-      - @time_with(@repeat, remedies, joined_cache.uncached(@screen, @first, @repeat, remedies)),
+    repeat: @times.repeat.time - @time_with(@repeat, remedies, @uncached(remedies)),
   }
+}
+
+fn Study.uncached(self, remedies: [Remedy]) -> Uncached {
+  proved require @has_true_visits() and can_apply(@screen, remedies)
+
+  joined_cache.uncached(@screen, @first, @repeat, remedies)
 }
 
 fn Study.time_with(

@@ -40,9 +40,10 @@ fn savings_of(home: Screen, bodies: [(Str, Str)], max_fields: Positive = 10) -> 
 }
 
 fn outline(savings: Savings) -> List<Text> {
-  savings.suggestions.map(
-    one => "{one.change} {one.saving.first / 1000} {one.saving.repeat / 1000}"
-  )
+  savings.suggestions.map(one => {
+    change = if one.change is :reshape(way) { "{way}" } else { "{one.change}" }
+    "{change} {one.saving.first / 1000} {one.saving.repeat / 1000}"
+  })
 }
 
 test "a request for each item is worth batching, and more so embedding" {
@@ -186,7 +187,7 @@ test "a response is sent whole on the repeat if what was embedded in it has gone
   repeat.requests[0].reply = reply_of("[]")
   times = times_of(slow, home, first, repeat)
   study = Study { link: slow, screen: home, first, repeat, times }
-  embedded = study.remedies(:embed(2, 1), List.filled(3, Set<Field>()))
+  embedded = Reshaping.embed(2, 1).remedies(home, List.filled(3, Set<Field>()))
   expect study.saving(embedded).repeat == -me.size * 1000
 }
 
@@ -223,7 +224,7 @@ test "whatever a screen's shape, one response takes one round trip" (sketches: L
   }
 
   if required.size == reads.size {
-    expect study.time_with(first, study.remedies(:one_response, droppable))
+    expect study.time_with(first, Reshaping.one_response.remedies(home, droppable))
       == (110 + 5 * first.requests.size) * 1000
   }
 }
@@ -283,14 +284,14 @@ test "a server that drops the fields saves what was promised, and the app misses
 
   var promises = savings.fields.map(one => (copy [one][..], one.saving))
   for one in savings.suggestions {
-    if one.change is :trim(position) {
+    if one.change is :reshape(:trim(position)) {
       promises.push((savings.fields.filter(listed => listed.read == position), one.saving))
     }
 
-    if one.change is :trim_all { promises.push((savings.fields, one.saving)) }
+    if one.change is :reshape(:trim_all) { promises.push((savings.fields, one.saving)) }
   }
 
-  expect savings.suggestions.any(one => one.change == :trim(1))
+  expect savings.suggestions.any(one => one.change == :reshape(:trim(1)))
   for (dropped, saving) in promises {
     var trimmed = copy shapes
     for one in dropped {
@@ -466,24 +467,24 @@ test "a server that batches, embeds or allows caching saves what was promised" (
 
   required = List.filled_by(app.size, at => Size(at)).filter(at => home.reads[at].is_required)
   var changes = savings.suggestions.map(one => one.change)
-  changes.push_unique(:one_response)
+  changes.push_unique(:reshape(:one_response))
   for position, slot in app {
     endpoint = slot else continue
     if not endpoint.has_changed { changes.push_unique(:cache(position)) }
-    if endpoint.each_of is not none { changes.push_unique(:batch([position])) }
+    if endpoint.each_of is not none { changes.push_unique(:reshape(:batch([position]))) }
     if endpoint.is_required and endpoint.needs.max() is some(host) {
-      changes.push_unique(:embed(position, host))
+      changes.push_unique(:reshape(:embed(position, host)))
     }
   }
 
   for change in changes {
     changed = match change {
-      :batch(positions) => merged(app, positions[0], positions, ids)
-      :embed(position, host) => merged(app, host, [host, position], ids)
-      :one_response => merged(app, 0, required, ids)
+      :reshape(:batch(positions)) => merged(app, positions[0], positions, ids)
+      :reshape(:embed(position, host)) => merged(app, host, [host, position], ids)
+      :reshape(:one_response) => merged(app, 0, required, ids)
       :cache(position) => made_fresh(app, position)
       :ask_once(_) => panic("every id is different")
-      :trim(_) | :trim_all => panic("every field is shown")
+      :reshape(:trim(_) | :trim_all) => panic("every field is shown")
     }
 
     real = difference(
@@ -573,7 +574,10 @@ test "a server that makes its ETags from what's left saves what was promised" (
 
   var promises = savings.fields.map(one => (home, copy [one][..], some(one.saving)))
   whole = screen_of([`{"name": "all", "path": "/all"}`])
-  for (screen, change) in [(home, Change.trim(1)), (whole, Change.one_response)] {
+  for (screen, change) in [
+    (home, Change.reshape(:trim(1))),
+    (whole, Change.reshape(:one_response)),
+  ] {
     promised = savings.suggestions.first_where(one => one.change == change)?.saving
     promises.push((screen, savings.fields, promised))
   }
@@ -603,16 +607,17 @@ test "a batch is sent whole if the first one had an older copy of a part that it
   times = times_of(slow, home, first, repeat)
   study = Study { link: slow, screen: home, first, repeat, times }
   droppable: List<Set<Field>> = [Set(), Set.of([Field { steps: [:member("b")] }])]
-  (batch, whole) =
-    (study.remedies(:batch([1]), droppable), study.remedies(:one_response, droppable))
+  (batch, whole) = (
+    Reshaping.batch([1]).remedies(home, droppable),
+    Reshaping.one_response.remedies(home, droppable),
+  )
   head = repeat.requests[0].reply.head_bytes
-  expect study.time_with(repeat, batch, joined_cache.uncached(home, first, repeat, batch))
+  expect study.time_with(repeat, batch, study.uncached(batch))
     == (200 + 2 * head + 2 * card.size) * 1000
 
   // Once it's trimmed, the older copy only differs if it does in what's shown.
   bodies = if older.contains(`"a":0`) { `[1,1]{"a":1}{"a":1}`.size } else { 0 }
-  expect study.time_with(repeat, whole, joined_cache.uncached(home, first, repeat, whole))
-    == (100 + head + bodies) * 1000
+  expect study.time_with(repeat, whole, study.uncached(whole)) == (100 + head + bodies) * 1000
 }
 
 fn cards_screen() -> Screen {
@@ -655,11 +660,11 @@ test "a batch is fresh if each copy in the first one was, even one that has been
   study = Study { link: slow, screen: home, first, repeat, times }
   droppable = List.filled(2, Set<Field>())
   bodies = if older == `{"a":1}` { 0 } else { 14 }
-  expect study.saving(study.remedies(:batch([1]), droppable)).repeat
+  expect study.saving(Reshaping.batch([1]).remedies(home, droppable)).repeat
     == if cache_control == "max-age=61" { 0 } else { -(300 + bodies) * 1000 }
 
   // In the list, which is asked for, the cards are only unchanged if both copies were the same.
-  expect study.saving(study.remedies(:embed(1, 0), droppable)).repeat
+  expect study.saving(Reshaping.embed(1, 0).remedies(home, droppable)).repeat
     == if bodies == 0 { 0 } else { -(5 + bodies) * 1000 }
 }
 
