@@ -1,15 +1,12 @@
-import codec
 import gzip
 import random
-import sha256
-import web
-import ./budget
+import ./budget { Verdict }
 import ./fetch { Content, Reply }
 import ./freshness { Terms }
 import ./report
 import ./samples {
-  Move, Resource, Shape, api, history_of, path_of, reply_of, screen_of, server_at, values_at,
-  visit_of, visits_to, without,
+  Move, Resource, Shape, api, history_of, path_of, reply_of, screen_of, values_at, visit_of,
+  visits_to, without,
 }
 import ./visit
 
@@ -26,17 +23,48 @@ fn unchanged(take visit: Visit) -> Visit {
   visit
 }
 
-// The savings in a run that visits no other screen.
-fn Study.savings_among(self, screens: [Screen], max_fields: Positive) -> Savings {
-  @savings(screens, history_of(@first, @repeat), max_fields)
+fn and_unchanged(first: Visit) -> (Visit, Visit) { (first, unchanged(first)) }
+
+type Slots = Int where 1 <= it <= 3
+
+// A screen's two visits, as they're timed on the slow connection.
+data Measured { link: Link, home: Screen, first: Visit, repeat: Visit, verdict: Verdict }
+
+fn measure(home: Screen, visits: (Visit, Visit), slots: Slots = 2) -> Measured {
+  (link, (first, repeat)) = (Link { ..slow, max_parallel: slots }, visits)
+  Measured { link, home, first, repeat, verdict: budget.judge(link, home, first, repeat) }
+}
+
+fn Measured.study(self) -> Study {
+  times = @verdict.times() else panic("the screen loads")
+  Study { link: @link, screen: @home, first: @first, repeat: @repeat, times }
+}
+
+// The `others` are described, but not visited.
+fn Measured.savings(self, max_fields: Positive = 10, others: [Screen] = []) -> Savings {
+  @study().savings([@study().traced()] + others, history_of(@first, @repeat), max_fields)
+}
+
+// How much faster the changed screen really is.
+fn Measured.saved_by(self, changed: Measured) -> Saving {
+  (before, after) = (@study(), changed.study())
+  Saving {
+    first: before.times.first.time - after.times.first.time,
+    repeat: before.times.repeat.time - after.times.repeat.time,
+  }
 }
 
 fn savings_of(home: Screen, bodies: [(Str, Str)], max_fields: Positive = 10) -> Savings {
-  first = visit_of(home, bodies)
-  repeat = unchanged(first)
-  verdict = budget.judge(slow, home, first, repeat)
-  times = verdict.times() else panic("the screen loads")
-  Study { link: slow, screen: home, first, repeat, times }.savings_among([home], max_fields)
+  measure(home, and_unchanged(visit_of(home, bodies))).savings(max_fields)
+}
+
+// The cards are read for each of the ids, and show this field, or else all that they have.
+fn cards_screen(shows: Str = "", wait: Int? = none) -> Screen {
+  home = screen_of([
+    `{"name": "ids", "path": "/ids"}`,
+    `{"name": "cards", "for_each": "ids[]", "path": "/c/{item}", ` + "\"shows\": [\"{shows}\"]}",
+  ])
+  Screen { ..home, repeat_after_s: wait }
 }
 
 fn outline(savings: Savings) -> List<Text> {
@@ -47,10 +75,7 @@ fn outline(savings: Savings) -> List<Text> {
 }
 
 test "a request for each item is worth batching, and more so embedding" {
-  home = screen_of([
-    `{"name": "ids", "path": "/ids"}`,
-    `{"name": "cards", "for_each": "ids[]", "path": "/c/{item}"}`,
-  ])
+  home = cards_screen()
   savings = savings_of(home, [("/ids", "[1,1,1,1]"), ("/c/1", "12345")])
 
   // The first visit takes 119 + 2 * 130 ms, and the repeat 110 + 2 * 120 ms.
@@ -90,8 +115,7 @@ fn gzipped_savings(values: [Text], max_fields: Positive) -> Savings {
     Reply { body_bytes: wire_bytes, outcome: :downloaded(Frozen.of(content)) }
   })
 
-  times = times_of(slow, home, first, first)
-  Study { link: slow, screen: home, first, repeat: first, times }.savings_among([home], max_fields)
+  measure(home, (first, first)).savings(max_fields)
 }
 
 // Text that doesn't compress well, unless the same seed has been used before it.
@@ -121,18 +145,10 @@ test "fields are picked by both savings together, and ordered by the first" {
   home = screen_of([`{"name": "me", "path": "/me", "shows": []}`])
   (earlier, later) =
     (`{"at":1,"large":"0123456789","small":"0"}`, `{"at":2,"large":"0123456789","small":"0"}`)
-  first = visit.perform(api, home, path => get_hashed(path, earlier, Visit { site: api }))
-  repeat = visit.perform(api, home, path => get_hashed(path, later, first))
-  study = Study {
-    link: slow,
-    screen: home,
-    first,
-    repeat,
-    times: times_of(slow, home, first, repeat),
-  }
-
+  visits =
+    visits_to(home, (_, is_repeat) => Resource { body: if is_repeat { later } else { earlier } })
   (limit, names): (Positive, Str) = each((1, "at"), (2, "large at"), (3, "large small at"))
-  expect study.savings_among([home], limit).fields.map(one => one.field.text()).join(" ") == names
+  expect measure(home, visits).savings(limit).fields.map(one => one.field.text()).join(" ") == names
 }
 
 test "a field that only the repeat visit gets is listed, unless another screen uses it" {
@@ -140,10 +156,7 @@ test "a field that only the repeat visit gets is listed, unless another screen u
   other = screen_of([`{"name": "me", "path": "/me", "shows": ["pin"]}`])
   first = visit_of(home, [("/me", `{"a":1}`)])
   repeat = visit_of(home, [("/me", `{"a":1,"news":2,"pin":3}`)])
-  verdict = budget.judge(slow, home, first, repeat)
-  times = verdict.times() else panic("the screen loads")
-  savings =
-    Study { link: slow, screen: home, first, repeat, times }.savings_among([home, other], 10)
+  savings = measure(home, (first, repeat)).savings(others: [other])
   expect savings.fields.map(one => (one.field.text(), one.saving))
     == [("a", Saving { first: 5_000, repeat: 6_000 }), ("news", Saving { first: 0, repeat: 9_000 })]
   expect outline(savings) == ["trim(0) 5 15"]
@@ -160,16 +173,12 @@ test "reads that wait for the same thing can be batched" {
 }
 
 test "a batch for a list that has changed is sent whole, though none of its items has changed" {
-  home = screen_of([
-    `{"name": "ids", "path": "/ids"}`,
-    `{"name": "cards", "for_each": "ids[]", "path": "/c/{item}"}`,
-  ])
+  home = cards_screen()
   card = "x".repeat(500)
   first = visit_of(home, [("/ids", "[1,1,1,1]"), ("/c/1", card)])
   var repeat = unchanged(visit_of(home, [("/ids", "[1,1,1]"), ("/c/1", card)]))
   repeat.requests[0].reply = reply_of("[1,1,1]")
-  times = times_of(slow, home, first, repeat)
-  savings = Study { link: slow, screen: home, first, repeat, times }.savings_among([home], 1)
+  savings = measure(home, (first, repeat)).savings(1)
 
   // The three cards take 120 + 110 ms to check, and 110 + 1,500 ms to send.
   expect outline(savings).has("batch([1]) 130 -1380")
@@ -185,8 +194,8 @@ test "a response is sent whole on the repeat if what was embedded in it has gone
   first = visit_of(home, [("/ids", "[1]"), ("/me", me), ("/c/1/1", "card")])
   var repeat = unchanged(visit_of(home, [("/ids", "[]"), ("/me", me)]))
   repeat.requests[0].reply = reply_of("[]")
-  times = times_of(slow, home, first, repeat)
-  study = Study { link: slow, screen: home, first, repeat, times }
+  measured = measure(home, (first, repeat))
+  study = measured.study()
   embedded = Reshaping.embed(2, 1).remedies(home, List.filled(3, Set<Field>()))
   expect study.saving(embedded).repeat == -me.size * 1000
 }
@@ -214,13 +223,12 @@ test "whatever a screen's shape, one response takes one round trip" (sketches: L
   home = screen_of(reads.map(text => text[..]))
   first =
     visit_of(home, ["/x", "/x?", "/x?a=1", "/x?&b=1", "/x?a=1&b=1"].map(path => (path, "[1,1]")))
-  verdict = budget.judge(slow, home, first, first)
-  times = verdict.times() else panic("the screen loads")
-  study = Study { link: slow, screen: home, first, repeat: first, times }
+  measured = measure(home, (first, first))
+  study = measured.study()
   droppable = List.filled(reads.size, Set<Field>())
   expect study.saving(List.filled(reads.size, Remedy {})) == Saving { first: 0, repeat: 0 }
-  for suggestion in study.savings_among([home], 1).suggestions {
-    expect suggestion.saving.first < times.first.time
+  for suggestion in measured.savings(1).suggestions {
+    expect suggestion.saving.first < study.times.first.time
   }
 
   if required.size == reads.size {
@@ -231,20 +239,6 @@ test "whatever a screen's shape, one response takes one round trip" (sketches: L
 
 // The tests below make each suggested change for real, visit the changed server, and expect the
 // promised saving to the microsecond. They change it without the code that works out the savings.
-
-type Slots = Int where 1 <= it <= 3
-
-fn times_of(link: Link, home: Screen, first: Visit, repeat: Visit) -> Times {
-  verdict = budget.judge(link, home, first, repeat)
-  verdict.times() else panic("the screen loads")
-}
-
-fn difference(before: Times, after: Times) -> Saving {
-  Saving {
-    first: before.first.time - after.first.time,
-    repeat: before.repeat.time - after.repeat.time,
-  }
-}
 
 // The shapes answer the screen's reads, in order.
 fn visit_shapes(home: Screen, shapes: [Shape]) -> Visit {
@@ -262,7 +256,6 @@ test "a server that drops the fields saves what was promised, and the app misses
   fed: List<Move>,
   slots: Slots,
 ) {
-  link = Link { ..slow, max_parallel: slots }
   home = screen_of([
     `{"name": "me", "path": "/me", "shows": []}`,
     `{"name": "cards", "for_each": "me.a[]", "path": "/c/{item}", "shows": ["a`
@@ -278,9 +271,8 @@ test "a server that drops the fields saves what was promised, and the app misses
     card,
   ]
   first = visit_shapes(home, shapes)
-  times = times_of(link, home, first, unchanged(first))
-  savings =
-    Study { link, screen: home, first, repeat: unchanged(first), times }.savings_among([home], 1000)
+  measured = measure(home, and_unchanged(first), slots)
+  savings = measured.savings(1000)
 
   var promises = savings.fields.map(one => (copy [one][..], one.saving))
   for one in savings.suggestions {
@@ -299,7 +291,7 @@ test "a server that drops the fields saves what was promised, and the app misses
     }
 
     after = visit_shapes(home, trimmed)
-    expect difference(times, times_of(link, home, after, unchanged(after))) == saving
+    expect measured.saved_by(measure(home, and_unchanged(after), slots)) == saving
     expect after.requests.map(request => request.path)
       == first.requests.map(request => request.path)
     wanted = home.reads[1].shows[0]
@@ -410,6 +402,10 @@ fn visit_app(app: App, repeat_ids: Ids? = none) -> Visit {
   })
 }
 
+fn measure_app(app: App, ids: Ids, slots: Slots) -> Measured {
+  measure(screen_for(app), (visit_app(app), visit_app(app, ids)), slots)
+}
+
 // Has the endpoint at `host` send, in one response, all that those at `positions` did.
 fn merged(take app: App, host: Size, positions: [Size], ids: Ids) -> App {
   var whole = Endpoint {
@@ -459,13 +455,12 @@ test "a server that batches, embeds or allows caching saves what was promised" (
   slots: Slots,
   ids: Ids,
 ) {
-  link = Link { ..slow, max_parallel: slots }
   app = app_of(drafts, ids)
-  (home, first, repeat) = (screen_for(app), visit_app(app), visit_app(app, ids))
-  times = times_of(link, home, first, repeat)
-  savings = Study { link, screen: home, first, repeat, times }.savings_among([home], 1)
+  measured = measure_app(app, ids, slots)
+  savings = measured.savings(1)
 
-  required = List.filled_by(app.size, at => Size(at)).filter(at => home.reads[at].is_required)
+  required =
+    List.filled_by(app.size, at => Size(at)).filter(at => measured.home.reads[at].is_required)
   var changes = savings.suggestions.map(one => one.change)
   changes.push_unique(:reshape(:one_response))
   for position, slot in app {
@@ -487,23 +482,9 @@ test "a server that batches, embeds or allows caching saves what was promised" (
       :reshape(:trim(_) | :trim_all) => panic("every field is shown")
     }
 
-    real = difference(
-      times,
-      times_of(link, screen_for(changed), visit_app(changed), visit_app(changed, ids)),
-    )
+    real = measured.saved_by(measure_app(changed, ids, slots))
     promised = savings.suggestions.first_where(one => one.change == change)?.saving
     expect promised == if real.first > 0 or real.repeat > 0 { some(real) } else { none }
-  }
-}
-
-// Asks a server that has this body, and makes its ETag from it.
-fn get_hashed(path: Str, body: Str, earlier: Visit) -> Reply {
-  cached = earlier.requests.last_where(request => request.path == path)?.reply.content()
-  tag = codec.hex(sha256.sha256(body))
-  is_same = cached is some(content) and content.conditions.has(("if-none-match", tag))
-  answer = web.reply(if is_same { 304 } else { 200 }, body, [("etag", tag)])
-  with web.Http = web.FakeHttp { replies: [answer] } {
-    fetch.get(server_at("https://api.example"), path, cached)
   }
 }
 
@@ -531,14 +512,16 @@ fn Wallet.dropping(take self, fields: [UnusedField]) -> Wallet {
   self
 }
 
-fn visit_wallets(home: Screen, earlier: Wallet, later: Wallet) -> (Visit, Visit) {
-  var first =
-    visit.perform(api, home, path => get_hashed(path, earlier.body(path), Visit { site: api }))
-  if earlier.older is some(card) and edit first.requests.get(1) is some(request) {
-    request.reply = get_hashed(request.path, card.json(), Visit { site: api })
-  }
+fn measure_wallets(home: Screen, earlier: Wallet, later: Wallet, slots: Slots) -> Measured {
+  var served = 0
+  visits = visits_to(home, (path, is_repeat) => {
+    served += 1
+    if is_repeat { return Resource { body: later.body(path) } }
+    if served == 2 and earlier.older is some(card) { return Resource { body: card.json() } }
+    Resource { body: earlier.body(path) }
+  })
 
-  (first, visit.perform(api, home, path => get_hashed(path, later.body(path), first)))
+  measure(home, visits, slots)
 }
 
 // A member of a card. Unless it `changes`, the repeat visit gets the first's value.
@@ -556,11 +539,7 @@ test "a server that makes its ETags from what's left saves what was promised" (
   drawn: [[Slot; 3]; 2],
   slots: Slots,
 ) {
-  link = Link { ..slow, max_parallel: slots }
-  home = screen_of([
-    `{"name": "ids", "path": "/ids"}`,
-    `{"name": "cards", "for_each": "ids[]", "path": "/c/{item}", "shows": ["a.a"]}`,
-  ])
+  home = cards_screen("a.a")
   cards = drawn.map(card => card_of(card, is_repeat: false))
   earlier = each(Wallet { ids: [0, 1], cards }, Wallet { ids: [0, 0], cards, older: cards[1] })
   later = Wallet {
@@ -568,9 +547,8 @@ test "a server that makes its ETags from what's left saves what was promised" (
     cards: drawn.map(card => card_of(card, is_repeat: true)),
   }
 
-  (first, repeat) = visit_wallets(home, earlier, later)
-  times = times_of(link, home, first, repeat)
-  savings = Study { link, screen: home, first, repeat, times }.savings_among([home], 10)
+  measured = measure_wallets(home, earlier, later, slots)
+  savings = measured.savings()
 
   var promises = savings.fields.map(one => (home, copy [one][..], some(one.saving)))
   whole = screen_of([`{"name": "all", "path": "/all"}`])
@@ -583,29 +561,23 @@ test "a server that makes its ETags from what's left saves what was promised" (
   }
 
   for (screen, dropped, promised) in promises {
-    after = visit_wallets(screen, earlier.dropping(dropped), later.dropping(dropped))
-    real = difference(times, times_of(link, screen, after.0, after.1))
+    after = measure_wallets(screen, earlier.dropping(dropped), later.dropping(dropped), slots)
+    real = measured.saved_by(after)
     expect promised == real or (promised is none and real.first <= 0 and real.repeat <= 0)
   }
 }
 
 test "a batch is sent whole if the first one had an older copy of a part that it asks for twice" {
-  home = screen_of([
-    `{"name": "ids", "path": "/ids"}`,
-    `{"name": "cards", "for_each": "ids[]", "path": "/c/{item}", "shows": ["a"]}`,
-  ])
+  home = cards_screen("a")
   (card, older) = (`{"a":1,"b":1}`, each(`{"a":0,"b":1}`, `{"a":1,"b":0}`))
-  var first = visit.perform(api, home, path => {
-    get_hashed(path, if path == "/ids" { "[1,1]" } else { card }, Visit { site: api })
+  var served = 0
+  (first, repeat) = visits_to(home, (path, _) => {
+    served += 1
+    Resource { body: if path == "/ids" { "[1,1]" } else if served == 2 { older } else { card } }
   })
 
-  repeat = visit.perform(api, home, path => {
-    get_hashed(path, if path == "/ids" { "[1,1]" } else { card }, first)
-  })
-
-  first.requests[1].reply = get_hashed("/c/1", older, Visit { site: api })
-  times = times_of(slow, home, first, repeat)
-  study = Study { link: slow, screen: home, first, repeat, times }
+  measured = measure(home, (first, repeat))
+  study = measured.study()
   droppable: List<Set<Field>> = [Set(), Set.of([Field { steps: [:member("b")] }])]
   (batch, whole) = (
     Reshaping.batch([1]).remedies(home, droppable),
@@ -620,30 +592,21 @@ test "a batch is sent whole if the first one had an older copy of a part that it
   expect study.time_with(repeat, whole, study.uncached(whole)) == (100 + head + bodies) * 1000
 }
 
-fn cards_screen() -> Screen {
-  home = screen_of([
-    `{"name": "ids", "path": "/ids"}`,
-    `{"name": "cards", "for_each": "ids[]", "path": "/c/{item}", "shows": ["a"]}`,
-  ])
-  Screen { ..home, repeat_after_s: 60 }
-}
-
 test "trimming a fresh response saves nothing on the repeat" {
-  home = cards_screen()
+  home = cards_screen("a", wait: 60)
   (first, repeat) = visits_to(home, (path, _) => if path == "/ids" {
     Resource { body: "[1]" }
   } else {
     Resource { body: `{"a":1,"b":1}`, cache_control: "max-age=61" }
   })
 
-  times = times_of(slow, home, first, repeat)
-  savings = Study { link: slow, screen: home, first, repeat, times }.savings_among([home], 1)
+  savings = measure(home, (first, repeat)).savings(1)
   expect savings.fields[0].saving == Saving { first: 6_000, repeat: 0 }
   expect outline(savings).has("trim(1) 6 0")
 }
 
 test "a batch is fresh if each copy in the first one was, even one that has been replaced since" {
-  home = cards_screen()
+  home = cards_screen("a", wait: 60)
   (cache_control, older, is_untagged) =
     (each("max-age=61", "max-age=60"), each(`{"a":0}`, `{"a":1}`), each(false, true))
   var served = 0
@@ -656,8 +619,8 @@ test "a batch is fresh if each copy in the first one was, even one that has been
     }
   })
 
-  times = times_of(slow, home, first, repeat)
-  study = Study { link: slow, screen: home, first, repeat, times }
+  measured = measure(home, (first, repeat))
+  study = measured.study()
   droppable = List.filled(2, Set<Field>())
   bodies = if older == `{"a":1}` { 0 } else { 14 }
   expect study.saving(Reshaping.batch([1]).remedies(home, droppable)).repeat
@@ -687,7 +650,7 @@ fn report_of_cards(path: Str, options: Str, lists: [Cards; 2], terms: Str, slots
     `{"name": "banks", "for_each": "cards.bank", "path": "/b/{item}", "optional": true}`,
   ])
   home = Screen { ..reads, repeat_after_s: 60 }
-  (first, repeat) = visits_to(home, (asked, is_repeat) => {
+  visits = visits_to(home, (asked, is_repeat) => {
     if asked != "/me" {
       return Resource { body: "\{\"bank\": {asked[3..]}, \"pin\": 0}", cache_control: terms }
     }
@@ -699,12 +662,9 @@ fn report_of_cards(path: Str, options: Str, lists: [Cards; 2], terms: Str, slots
     Resource { body: "[{items.join(",")}]" }
   })
 
-  link = Link { ..slow, max_parallel: slots }
-  verdict = budget.judge(link, home, first, repeat)
-  times = verdict.times() else panic("the screen loads")
-  study = Study { link, screen: home, first, repeat, times }
-  report.of_screen(home, first, repeat, verdict)
-    + report.of_savings(home, study.savings_among([study.traced()], 10))
+  measured = measure(home, visits, slots)
+  report.of_screen(home, measured.first, measured.repeat, measured.verdict)
+    + report.of_savings(home, measured.savings())
 }
 
 test "a read by link has the times and the savings of one that describes the same paths" (
