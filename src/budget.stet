@@ -1,5 +1,5 @@
 // Decides whether a screen passes its time budgets.
-import ./link { Link, Timing, Transfer }
+import ./connection { Connection, Timing, Transfer }
 import ./loading { Loading }
 import ./screen { Screen, takes_from }
 import ./visit { Visit, is_visit_of, kept_error_object, made_every_request }
@@ -34,15 +34,15 @@ spec fn is_required(screen: Screen, position: Size) -> Bool {
   position >= screen.reads.size or screen.reads[position].is_required
 }
 
-pub fn judge(link: Link, screen: Screen, first: Visit, repeat: Visit) -> Verdict {
+pub fn judge(connection: Connection, screen: Screen, first: Visit, repeat: Visit) -> Verdict {
   proved require is_visit_of(screen, first) and is_visit_of(screen, repeat)
 
   // A screen with a failed required read never passes, and no other screen is said to have one.
   claim (result is :read_failed) == not (has_loaded(screen, first) and has_loaded(screen, repeat))
 
   claim if result.times() is some(times) {
-    times.first == loading.of(link, transfers_of(screen, first))
-      and times.repeat == loading.of(link, transfers_of(screen, repeat))
+    times.first == loading.of(connection, transfers_of(screen, first))
+      and times.repeat == loading.of(connection, transfers_of(screen, repeat))
   }
 
   // A screen that loaded passes just when both of its times are within their budgets.
@@ -55,8 +55,8 @@ pub fn judge(link: Link, screen: Screen, first: Visit, repeat: Visit) -> Verdict
   if has_failed(screen, first) or has_failed(screen, repeat) { return :read_failed }
 
   times = Times {
-    first: loading.of(link, transfers_of(screen, first)),
-    repeat: loading.of(link, transfers_of(screen, repeat)),
+    first: loading.of(connection, transfers_of(screen, first)),
+    repeat: loading.of(connection, transfers_of(screen, repeat)),
   }
 
   is_in_time = times.first.time <= screen.budget.micros()
@@ -90,11 +90,11 @@ pub fn transfers_of(screen: Screen, visit: Visit) -> List<Transfer> {
 }
 
 // In the model, no request starts before the values that it needs have arrived.
-pub proof fn values_arrive_first(link: Link, screen: Screen, visit: Visit) {
+pub proof fn values_arrive_first(connection: Connection, screen: Screen, visit: Visit) {
   require is_visit_of(screen, visit)
 
   claim if transfers_of(screen, visit) returns transfers {
-    if link.replay(transfers) returns timings {
+    if connection.replay(transfers) returns timings {
       every index in 0..visit.requests.size { waited_for_values(screen, visit, timings, index) }
     }
   }

@@ -1,7 +1,7 @@
 import ./samples { screen_of, visit_of }
 
 // At 8 kbps, a byte takes a millisecond.
-const slow = Link { kbps: 8, round_trip_ms: 100 }
+const slow = Connection { kbps: 8, round_trip_ms: 100 }
 
 fn home() -> Screen {
   screen_of([

@@ -1,6 +1,6 @@
 // Decides whether a server can be told to let a read be cached, and what the repeat would then be.
 import ./budget
-import ./link { Transfer }
+import ./connection { Transfer }
 import ./screen { Screen }
 import ./visit { Visit }
 

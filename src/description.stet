@@ -3,16 +3,16 @@ import json { Json }
 import web
 import ./field { Field }
 import ./freshness { Seconds }
-import ./link { Link }
+import ./connection { Connection }
 import ./screen { Input, Piece, Read, Screen }
 
-pub data Description { link: Link, headers: List<(Text, Text)>, screens: List<Screen> }
+pub data Description { connection: Connection, headers: List<(Text, Text)>, screens: List<Screen> }
 pub data Mistake { message: Text }
 
 type Name = Text where not it.is_blank(), "can't be blank"
 
 data DescriptionJson is Json {
-  link: Link = Link {},
+  link: Connection = Connection {},
   headers: Map<Text, Text> = Map(),
   repeat_after_s: Seconds??,
   screens: List<ScreenJson>,
@@ -66,7 +66,7 @@ pub fn parse(source: [u8]) -> Description fails Mistake {
 
   for name, value in given.headers { check_header(name, value) }
   Description {
-    link: given.link,
+    connection: given.link,
     headers: given.headers.map((name, value) => (name, value)),
     screens,
   }

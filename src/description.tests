@@ -14,7 +14,7 @@ const cards = `{"name": "cards", "for_each": "me.cards[]", "path": "/c/{item.id}
 
 test "a description becomes reads that name their inputs" {
   parsed = parse(with_reads("{me}, {cards}"))
-  expect parsed.link == Link { kbps: 400, round_trip_ms: 400, max_parallel: 6 }
+  expect parsed.connection == Connection { kbps: 400, round_trip_ms: 400, max_parallel: 6 }
   [home] = parsed.screens else panic("there's one screen")
   expect home.budget == 900ms and home.repeat_budget == 900ms
   expect home.reads.map(one => one.shows) == [[parse_field("name")], [Field {}]]
@@ -90,7 +90,7 @@ test "names are distinct, and there's something to wait for" {
   expect complaint("\{\"screens\": [{home}, {home}]}") == "two screens are named home"
 }
 
-test "a misspelled key or an impossible link is refused" {
+test "a misspelled key or an impossible connection is refused" {
   expect complaint(with_reads(`{"name": "a", "path": "/", "show": []}`)).contains("show")
   expect complaint(`{"link": {"kbps": 0}, "screens": []}`).contains("must be at least 1")
 }

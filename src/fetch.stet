@@ -30,7 +30,7 @@ pub data Margins { before: List<u8> = [], after: List<u8> = [] }
 
 pub type Outcome = downloaded(Frozen<Content>) | not_modified(Frozen<Content>) | failed(Text)
 
-// A response that's an error has sizes too, since it takes up the link like any other.
+// A response that's an error has sizes too, since it takes up the connection like any other.
 pub data Reply {
   head_bytes: Size = 0,
   body_bytes: Size = 0,

@@ -1,5 +1,5 @@
 // Rewrites a visit's requests as they'd be if the server answered several of them at once.
-import ./link { Transfer }
+import ./connection { Transfer }
 
 // `batched` shares one request with all the other calls that are batched. `embedded` comes inside
 // the response of the last call that it needs, so it costs no round trip of its own.
@@ -126,7 +126,7 @@ pub fn join(calls: [Call]) -> Joined {
 
   claim every index in 0..calls.size { is_joined_as_asked(calls, result.carriers, index) }
 
-  // A transfer only needs earlier ones, so the link can replay them.
+  // A transfer only needs earlier ones, so the connection can replay them.
   claim every place, transfer in result.transfers {
     every need in transfer.needs { need < place }
   }

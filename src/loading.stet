@@ -1,5 +1,6 @@
-// How long a screen takes to load over the link, and the chain of requests that's responsible.
-import ./link { Link, Micros, Timing, Transfer }
+// How long a screen takes to load over the connection, and the chain of requests that's
+// responsible.
+import ./connection { Connection, Micros, Timing, Transfer }
 
 // A request in the chain. `ready` is when the last of the values that it needs arrived.
 pub data Leg { request: Size, ready: Micros, timing: Timing }
@@ -25,9 +26,9 @@ spec fn is_unbroken(chain: [Leg], transfers: [Transfer], timings: [Timing]) -> B
 
 // The chain ends with the required response that arrives last, and each of its requests follows the
 // one that it waited for longest.
-pub fn of(link: Link, transfers: [Transfer]) -> Loading {
+pub fn of(connection: Connection, transfers: [Transfer]) -> Loading {
   // The screen has loaded when, and not before, all of its required responses have arrived.
-  claim every index, timing in link.replay(transfers) {
+  claim every index, timing in connection.replay(transfers) {
     if transfers[index].is_required { timing.arrived <= result.time }
   }
 
@@ -37,9 +38,9 @@ pub fn of(link: Link, transfers: [Transfer]) -> Loading {
     result.time == 0
   }
 
-  claim is_unbroken(result.chain, transfers, link.replay(transfers))
+  claim is_unbroken(result.chain, transfers, connection.replay(transfers))
 
-  timings = link.replay(transfers)
+  timings = connection.replay(transfers)
   var last: Size? = none
   for index, transfer in transfers {
     invariant every earlier in 0..index {

@@ -1,5 +1,5 @@
 // At 8 kbps, a byte takes a millisecond.
-const slow = Link { kbps: 8, round_trip_ms: 100 }
+const slow = Connection { kbps: 8, round_trip_ms: 100 }
 
 test "the chain follows the need that arrived last" {
   loading = of(slow, [
@@ -23,5 +23,6 @@ test "an optional read slows the screen, but isn't waited for" {
 test "the wait for a slot is a part of its leg" {
   twice = List.filled(2, Transfer { needs: [], bytes: 10 })
   timing = Timing { sent: 110_000, first_byte: 210_000, arrived: 220_000, bytes: 10 }
-  expect of(Link { ..slow, max_parallel: 1 }, twice).chain == [Leg { request: 1, ready: 0, timing }]
+  expect of(Connection { ..slow, max_parallel: 1 }, twice).chain
+    == [Leg { request: 1, ready: 0, timing }]
 }

@@ -1,7 +1,8 @@
 // screens FILE --server URL
 //
 // Performs the reads that FILE describes against a test server, and reports how long each screen
-// would take on a slow link. SCREENS_TOKEN, if it's set, is sent to the server as a bearer token.
+// would take on a slow connection. SCREENS_TOKEN, if it's set, is sent to the server as a bearer
+// token.
 import cli
 import client
 import io
@@ -12,7 +13,7 @@ import ./budget
 import ./caching { History }
 import ./description
 import ./fetch { Server }
-import ./link { Positive }
+import ./connection { Positive }
 import ./report
 import ./savings { Study }
 import ./screen { Screen }
@@ -94,7 +95,7 @@ fn print_screen(
   screen = app.screens[position]
   print(report.of_screen(screen, first, repeat, verdict))
   if verdict.times() is some(times) {
-    study = Study { link: app.link, screen, first, repeat, times }
+    study = Study { connection: app.connection, screen, first, repeat, times }
     print(report.of_savings(screen, study.savings(screens, history, max_fields)))
   }
 }
@@ -145,9 +146,9 @@ fn run(options: Options) -> Bool {
     any description.parse(_) returned app { budget.judge.calls.size == app.screens.size }
   }
 
-  claim before budget.judge(link, screen, _, _) {
+  claim before budget.judge(connection, screen, _, _) {
     any description.parse(_) returned app {
-      link == app.link and app.screens.get(budget.judge.calls.size) == screen
+      connection == app.connection and app.screens.get(budget.judge.calls.size) == screen
     }
   }
 
@@ -169,7 +170,7 @@ fn run(options: Options) -> Bool {
 
   server = connect(options, app.headers)
 
-  print(report.heading(app.link))
+  print(report.heading(app.connection))
   var verdicts = List<budget.Verdict>(), screens = copy app.screens, unreported = List<Judged>()
   var history = History {}
 
@@ -198,7 +199,7 @@ fn run(options: Options) -> Bool {
       }
 
       (first, repeat) = visit.first_and_repeat(server, screen)
-      verdict = budget.judge(app.link, screen, first, repeat)
+      verdict = budget.judge(app.connection, screen, first, repeat)
       verdicts.push(verdict)
       screens[position] = tracing.traced(screen, first, repeat)
       history.record(first)

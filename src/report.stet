@@ -3,7 +3,7 @@ import printf
 import unicode
 import ./budget { Verdict }
 import ./fetch
-import ./link { Link, Micros }
+import ./connection { Connection, Micros }
 import ./loading { Loading }
 import ./savings { Change, Savings }
 import ./screen { Screen }
@@ -29,11 +29,10 @@ table label(verdict: Verdict) -> Str {
   :read_failed    => "FAIL, a required read failed"
 }
 
-pub fn heading(link: Link) -> Text {
-  slots = link.max_parallel.with_noun("request", "requests")
-  line(
-    "Link: {link.kbps.with_commas()} kbit/s, {link.round_trip_ms} ms round trip, {slots} at once"
-  )
+pub fn heading(connection: Connection) -> Text {
+  slots = connection.max_parallel.with_noun("request", "requests")
+  speed = "{connection.kbps.with_commas()} kbit/s"
+  line("Link: {speed}, {connection.round_trip_ms} ms round trip, {slots} at once")
 }
 
 pub fn of_screen(screen: Screen, first: Visit, repeat: Visit, verdict: Verdict) -> Text {

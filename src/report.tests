@@ -23,7 +23,7 @@ test "the printed chain adds up to the printed time, which is over its budget ju
   slots: Slots,
   padding: u8,
 ) {
-  link = Link { kbps: Int(kbps) + 1, round_trip_ms, max_parallel: slots }
+  connection = Connection { kbps: Int(kbps) + 1, round_trip_ms, max_parallel: slots }
   home = screen_of([
     `{"name": "ids", "path": "/ids"}`,
     `{"name": "ads", "path": "/ads", "optional": true}`,
@@ -32,7 +32,7 @@ test "the printed chain adds up to the printed time, which is over its budget ju
   ])
   bank = "x".repeat(padding)
   visit = visit_of(home, [("/ids", "[1,1,1]"), ("/c/1", `{"bank":2}`), ("/b/2", bank)])
-  verdict = budget.judge(link, home, visit, visit)
+  verdict = budget.judge(connection, home, visit, visit)
   times = verdict.times() else panic("the screen loads")
 
   rows = of_visit("First", home, visit, times.first, home.budget).lines().map(row => times_in(row))
@@ -75,7 +75,7 @@ test "what comes from the cache is counted apart from the requests, and marked i
     cache_control: if path == "/me" { "max-age=61" } else { "" },
   })
 
-  verdict = budget.judge(Link { kbps: 8, round_trip_ms: 100 }, home, first, repeat)
+  verdict = budget.judge(Connection { kbps: 8, round_trip_ms: 100 }, home, first, repeat)
   times = verdict.times() else panic("the screen loads")
   expect of_visit("Repeat", home, repeat, times.repeat, 1s).lines() == [
     "  Repeat visit: 300 ms (budget 1,000 ms), 1 request (1 not modified), 1 from the cache, 200 bytes",

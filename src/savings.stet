@@ -4,7 +4,7 @@ import ./budget { Times }
 import ./caching { History, was_seen_to_change }
 import ./field { Field }
 import ./joined_cache
-import ./link { Link, Positive }
+import ./connection { Connection, Positive }
 import ./loading
 import ./remedy { Remedy, Uncached, can_apply }
 import ./reshaping { Reshaping }
@@ -27,7 +27,7 @@ pub data Savings { fields: List<UnusedField>, unlisted: Size, suggestions: List<
 
 // What was measured of a screen that loaded.
 pub data Study {
-  link: Link,
+  connection: Connection,
   screen: read Screen,
   first: read Visit,
   repeat: read Visit,
@@ -171,15 +171,15 @@ fn Study.suggestions(self, droppable: [Set<Field>], history: History) -> List<Su
 fn Study.saving_if_asked_once(self, position: Size) -> Saving? {
   (first, repeat) = try asking_once.visits_if_set(@screen, @first, @repeat, position)
   Saving {
-    first: @times.first.time - loading.of(@link, budget.transfers_of(@screen, first)).time,
-    repeat: @times.repeat.time - loading.of(@link, budget.transfers_of(@screen, repeat)).time,
+    first: @times.first.time - loading.of(@connection, budget.transfers_of(@screen, first)).time,
+    repeat: @times.repeat.time - loading.of(@connection, budget.transfers_of(@screen, repeat)).time,
   }
 }
 
 fn Study.saving_if_cached(self, position: Size, history: History) -> Saving? {
   if not caching.may_suggest(@screen, @first, @repeat, position, history) { return none }
   transfers = caching.transfers_if_fresh(@screen, @first, @repeat, position)
-  Saving { first: 0, repeat: @times.repeat.time - loading.of(@link, transfers).time }
+  Saving { first: 0, repeat: @times.repeat.time - loading.of(@connection, transfers).time }
 }
 
 fn Study.saving(self, remedies: [Remedy]) -> Saving {
@@ -187,11 +187,12 @@ fn Study.saving(self, remedies: [Remedy]) -> Saving {
 
   // A saving is the measured time, less that of the same visit with the remedies.
   claim result.first
-    == @times.first.time - loading.of(@link, remedy.apply(@screen, @first, remedies).transfers).time
+    == @times.first.time
+      - loading.of(@connection, remedy.apply(@screen, @first, remedies).transfers).time
   claim result.repeat
     == @times.repeat.time
       - loading.of(
-        @link,
+        @connection,
         remedy.apply(@screen, @repeat, remedies, @uncached(remedies)).transfers,
       ).time
 
@@ -215,5 +216,5 @@ fn Study.time_with(
 ) -> Int {
   proved require is_visit_of(@screen, visit) and can_apply(@screen, remedies)
 
-  loading.of(@link, remedy.apply(@screen, visit, remedies, uncached).transfers).time
+  loading.of(@connection, remedy.apply(@screen, visit, remedies, uncached).transfers).time
 }

@@ -11,7 +11,7 @@ import ./samples {
 import ./visit
 
 // At 8 kbps, a byte takes a millisecond. The samples' heads take 10.
-const slow = Link { kbps: 8, round_trip_ms: 100, max_parallel: 2 }
+const slow = Connection { kbps: 8, round_trip_ms: 100, max_parallel: 2 }
 
 // The same visit again, with nothing modified.
 fn unchanged(take visit: Visit) -> Visit {
@@ -28,16 +28,28 @@ fn and_unchanged(first: Visit) -> (Visit, Visit) { (first, unchanged(first)) }
 type Slots = Int where 1 <= it <= 3
 
 // A screen's two visits, as they're timed on the slow connection.
-data Measured { link: Link, home: Screen, first: Visit, repeat: Visit, verdict: Verdict }
+data Measured {
+  connection: Connection,
+  home: Screen,
+  first: Visit,
+  repeat: Visit,
+  verdict: Verdict,
+}
 
 fn measure(home: Screen, visits: (Visit, Visit), slots: Slots = 2) -> Measured {
-  (link, (first, repeat)) = (Link { ..slow, max_parallel: slots }, visits)
-  Measured { link, home, first, repeat, verdict: budget.judge(link, home, first, repeat) }
+  (connection, (first, repeat)) = (Connection { ..slow, max_parallel: slots }, visits)
+  Measured {
+    connection,
+    home,
+    first,
+    repeat,
+    verdict: budget.judge(connection, home, first, repeat),
+  }
 }
 
 fn Measured.study(self) -> Study {
   times = @verdict.times() else panic("the screen loads")
-  Study { link: @link, screen: @home, first: @first, repeat: @repeat, times }
+  Study { connection: @connection, screen: @home, first: @first, repeat: @repeat, times }
 }
 
 // The `others` are described, but not visited.

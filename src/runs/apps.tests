@@ -6,13 +6,13 @@ import server/scenarios { CommandResult, run_command, write_file }
 with scenarios
 
 pub data App is Json {
-  link: AppLink? = none,
+  link: AppConnection? = none,
   headers: Map<Text, Text>? = none,
   repeat_after_s: Int? = none,
   screens: List<AppScreen>,
 }
 
-pub data AppLink is Json { kbps: Int, round_trip_ms: Int, max_parallel: Int? = none }
+pub data AppConnection is Json { kbps: Int, round_trip_ms: Int, max_parallel: Int? = none }
 
 pub data AppScreen is Json {
   name: Text = "home",
@@ -32,7 +32,7 @@ pub data AppRead is Json {
 }
 
 // A byte takes a millisecond.
-pub const slow = AppLink { kbps: 8, round_trip_ms: 100, max_parallel: 2 }
+pub const slow = AppConnection { kbps: 8, round_trip_ms: 100, max_parallel: 2 }
 
 pub const me = AppRead { name: "me", path: "/me" }
 pub const photo = AppRead { name: "photo", path: `{me.photo}` }

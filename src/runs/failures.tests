@@ -2,7 +2,7 @@
 import server/scenarios { Behavior, Peers, run_command, set_peer_behavior }
 import ../main { with_tool }
 import ./apps {
-  App, AppLink, AppRead, me, no_server, one_screen, photo, refused, run_app, several_screens,
+  App, AppConnection, AppRead, me, no_server, one_screen, photo, refused, run_app, several_screens,
   write_app,
 }
 import ./bank { Bank, page, redirect, requests_seen, serve }
@@ -92,7 +92,7 @@ test "a failure goes down the whole chain, to an optional read's links" {
       },
       AppRead { name: "logos", for_each: "cards.logo", path: `{item}`, optional: true },
     ]
-    link = AppLink { kbps: 1200, round_trip_ms: 250, max_parallel: 1 }
+    link = AppConnection { kbps: 1200, round_trip_ms: 250, max_parallel: 1 }
     run = run_app(no_server, App { ..one_screen(reads, budget_ms: 1000), link })
     expect run.exit_code == 1
       and run.stdout.lines() == [

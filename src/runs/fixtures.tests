@@ -1,13 +1,13 @@
 // The apps, and their servers' pages, that the tests of several subjects share.
 import server/scenarios { FakeResponse, Peers }
-import ./apps { App, AppLink, AppRead, AppScreen, me }
+import ./apps { App, AppConnection, AppRead, AppScreen, me }
 import ./bank { Bank, Page, page, serve }
 
 with scenarios
 with Peers = Bank()
 
 pub const cards_app = App {
-  link: AppLink { kbps: 8, round_trip_ms: 100 },
+  link: AppConnection { kbps: 8, round_trip_ms: 100 },
   headers: Map.of_pairs([(Text("accept-language"), Text("sw"))]),
   screens: [
     AppScreen { name: "rates", budget_ms: 500, reads: [AppRead { name: "rates", path: "/rates" }] },

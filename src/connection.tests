@@ -1,10 +1,10 @@
 // At 8 kbps, a byte takes a millisecond.
-const slow = Link { kbps: 8, round_trip_ms: 100 }
+const slow = Connection { kbps: 8, round_trip_ms: 100 }
 
 fn transfer(bytes: Size, needs: [Size] = []) -> Transfer { Transfer { needs: copy needs, bytes } }
 
-fn arrivals_ms(link: Link, transfers: [Transfer]) -> List<F64> {
-  link.replay(transfers).map(timing => F64(timing.arrived) / 1000.0)
+fn arrivals_ms(connection: Connection, transfers: [Transfer]) -> List<F64> {
+  connection.replay(transfers).map(timing => F64(timing.arrived) / 1000.0)
 }
 
 test "a chain pays for a round trip at each step" {
@@ -13,7 +13,7 @@ test "a chain pays for a round trip at each step" {
     == [150.0, 250.0, 370.0]
 }
 
-test "transfers that overlap share the link, and speed up when one ends" {
+test "transfers that overlap share the connection, and speed up when one ends" {
   expect arrivals_ms(slow, [transfer(100), transfer(100)]) == [300.0, 300.0]
   expect arrivals_ms(slow, [transfer(100), transfer(300)]) == [300.0, 500.0]
 }
@@ -24,7 +24,7 @@ test "a response that begins later slows one that's under way" {
 }
 
 test "requests wait for a slot in the order that they became ready" {
-  one_at_a_time = Link { ..slow, max_parallel: 1 }
+  one_at_a_time = Connection { ..slow, max_parallel: 1 }
   expect arrivals_ms(one_at_a_time, [transfer(10), transfer(10, [0]), transfer(10)])
     == [110.0, 330.0, 220.0]
 }
@@ -33,13 +33,14 @@ fn cached(needs: [Size]) -> Transfer { Transfer { ..transfer(500, needs), is_cac
 
 test "a cached response arrives with its values, though every slot is taken" {
   transfers = [transfer(10), transfer(10), cached([]), cached([0, 2]), cached([3])]
-  expect arrivals_ms(Link { ..slow, max_parallel: 1 }, transfers)
+  expect arrivals_ms(Connection { ..slow, max_parallel: 1 }, transfers)
     == [110.0, 220.0, 0.0, 110.0, 110.0]
 }
 
 test "a request doesn't lose its turn because its values were cached" {
   transfers = [transfer(10), cached([0]), transfer(10, [1]), transfer(10, [0])]
-  expect arrivals_ms(Link { ..slow, max_parallel: 1 }, transfers) == [110.0, 110.0, 220.0, 330.0]
+  expect arrivals_ms(Connection { ..slow, max_parallel: 1 }, transfers)
+    == [110.0, 110.0, 220.0, 330.0]
 }
 
 type Small = Int where 0 <= it <= 12
@@ -82,9 +83,14 @@ fn plain_arrivals(round_trip: Int, transfers: [Transfer]) -> List<Int> {
 
 test "the replay matches a plain model" (sketches: List<Sketch>, has_latency: Bool) {
   transfers = transfers_of(sketches)
-  link = Link { kbps: 80, round_trip_ms: if has_latency { 1 } else { 0 }, max_parallel: 12 }
-  expected = plain_arrivals(Int(link.round_trip_ms) * 1000, transfers)
-  for index, timing in link.replay(transfers) {
+  connection = Connection {
+    kbps: 80,
+    round_trip_ms: if has_latency { 1 } else { 0 },
+    max_parallel: 12,
+  }
+
+  expected = plain_arrivals(Int(connection.round_trip_ms) * 1000, transfers)
+  for index, timing in connection.replay(transfers) {
     // Both round to microseconds, differently. A byte takes 100 of them.
     expect (timing.arrived - expected[index]).abs() <= 4 * transfers.size
   }
@@ -96,14 +102,16 @@ test "needs, slots and capacity are respected, and nothing waits without cause" 
   round_trip_ms: Small,
 ) {
   transfers = transfers_of(sketches)
-  link = Link { kbps: 8, round_trip_ms: u32(round_trip_ms), max_parallel: slots + 1 }
-  timings = link.replay(transfers)
+  connection = Connection { kbps: 8, round_trip_ms: u32(round_trip_ms), max_parallel: slots + 1 }
+  timings = connection.replay(transfers)
   for index, timing in timings {
     ready = transfers[index].needs.map(need => timings[need].arrived).max() else 0
     expect timing.sent >= ready
-    expect timings.count(other => other.sent <= timing.sent < other.arrived) <= link.max_parallel
+    expect timings.count(other => other.sent <= timing.sent < other.arrived)
+      <= connection.max_parallel
     if timing.sent > ready {
-      expect timings.count(other => other.sent < timing.sent <= other.arrived) >= link.max_parallel
+      expect timings.count(other => other.sent < timing.sent <= other.arrived)
+        >= connection.max_parallel
     }
 
     for last in timings.filter(other => other.arrived >= timing.first_byte) {
@@ -122,7 +130,7 @@ test "the other requests go just as if the cached ones had never been wanted" (
   slots: Small,
   round_trip_ms: Small,
 ) {
-  link = Link { kbps: 8, round_trip_ms: u32(round_trip_ms), max_parallel: slots + 1 }
+  connection = Connection { kbps: 8, round_trip_ms: u32(round_trip_ms), max_parallel: slots + 1 }
   var transfers = transfers_of(sketches), others = List<Transfer>()
 
   // For each transfer, the positions in `others` of the responses that it arrives with.
@@ -134,8 +142,8 @@ test "the other requests go just as if the cached ones had never been wanted" (
     if not one.is_cached { others.push(transfer(one.bytes, needs)) }
   }
 
-  expected = link.replay(others)
-  for index, timing in link.replay(transfers) {
+  expected = connection.replay(others)
+  for index, timing in connection.replay(transfers) {
     expect timing.arrived == (stand_ins[index].map(at => expected[at].arrived).max() else 0)
   }
 }

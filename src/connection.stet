@@ -1,9 +1,9 @@
-// The model of a slow link that a phone's requests share.
+// The model of a slow connection that a phone's requests share.
 //
 // A request is ready once the responses that it needs have arrived, and is sent when one of the
 // phone's slots is free, in the order that requests became ready. Its response begins a round trip
-// later, and then takes an equal share of the link with the others that are arriving. A response
-// that's cached needs none of that, and arrives as soon as it's ready.
+// later, and then takes an equal share of the connection with the others that are arriving. A
+// response that's cached needs none of that, and arrives as soon as it's ready.
 import json { Json }
 
 // The model counts in whole microseconds, from when the screen is opened.
@@ -12,16 +12,16 @@ pub type Micros = Int where it >= 0
 pub type Positive = Int where it >= 1, "must be at least 1"
 
 // The defaults are a poor 3G connection.
-pub data Link {
+pub data Connection {
   kbps: Positive = 400,
   round_trip_ms: u32 = 400,
   max_parallel: Positive = 6,  // the most requests that the phone has open at once
 }
 
-pub Link is Json
+pub Connection is Json
 
 // `needs` has the positions of the transfers whose values go into this one's request. One that
-// isn't required takes its share of the link, but the screen doesn't wait for it.
+// isn't required takes its share of the connection, but the screen doesn't wait for it.
 pub data Transfer {
   needs: List<Size>,
   bytes: Size,
@@ -31,41 +31,42 @@ pub data Transfer {
 
 pub data Timing { sent: Micros, first_byte: Micros, arrived: Micros, bytes: Size }
 
-// How long these bytes take when they have the link to themselves.
-spec fn link_time(link: Link, bytes: Int) -> Int {
+// How long these bytes take when they have the connection to themselves.
+spec fn connection_time(connection: Connection, bytes: Int) -> Int {
   opaque
 
-  claim (result - 1) * link.kbps < bytes * 8000 <= result * link.kbps
+  claim (result - 1) * connection.kbps < bytes * 8000 <= result * connection.kbps
 
-  (bytes * 8000).ceil_div(link.kbps)
+  (bytes * 8000).ceil_div(connection.kbps)
 }
 
 // A cached response takes no time and no bytes. Any other pays for a round trip before it begins.
-spec fn is_timing_of(link: Link, transfer: Transfer, timing: Timing) -> Bool {
+spec fn is_timing_of(connection: Connection, transfer: Transfer, timing: Timing) -> Bool {
   if transfer.is_cached {
     timing.bytes == 0 and timing.sent == timing.first_byte == timing.arrived
   } else {
     timing.bytes == transfer.bytes
-      and timing.sent + link.round_trip_ms * 1000 == timing.first_byte <= timing.arrived
+      and timing.sent + connection.round_trip_ms * 1000 == timing.first_byte <= timing.arrived
   }
 }
 
-// The link's time that a response takes up, if it lies wholly within this period.
-spec fn time_within(link: Link, timing: Timing, start: Int, end: Int) -> Int {
+// The connection's time that a response takes up, if it lies wholly within this period.
+spec fn time_within(connection: Connection, timing: Timing, start: Int, end: Int) -> Int {
   if start <= timing.first_byte and timing.arrived <= end {
-    link_time(link, timing.bytes)
+    connection_time(connection, timing.bytes)
   } else {
     0
   }
 }
 
-fn Link.time_alone(self, bytes: Size) -> Micros {
-  claim result == link_time(self, bytes)
+fn Connection.time_alone(self, bytes: Size) -> Micros {
+  claim result == connection_time(self, bytes)
 
   (bytes * 8000).ceil_div(@kbps)
 }
 
-// A request that has been sent. Its response takes `needed` of the link's time, and has `had` some.
+// A request that has been sent. Its response takes `needed` of the connection's time, and has `had`
+// some.
 data Flight {
   index: Size,
   bytes: Size,
@@ -96,8 +97,8 @@ proof fn shares_add_up(before: [Flight], after: [Flight], now: Int, share: Int, 
   }
 }
 
-// Shares the link until a response ends or another begins, and returns that time.
-fn share_link(edit flights: List<Flight>, now: Micros) -> Micros {
+// Shares the connection until a response ends or another begins, and returns that time.
+fn share_connection(edit flights: List<Flight>, now: Micros) -> Micros {
   claim result >= now and flights.size == (old flights).size
   claim every at, flight in flights { flight == Flight { ..(old flights)[at], had: flight.had } }
 
@@ -154,9 +155,9 @@ spec fn needs_met(transfer: Transfer, stages: [Stage], time: Int) -> Bool {
   }
 }
 
-spec fn arrived_within(link: Link, stages: [Stage], start: Int, end: Int) -> Int {
+spec fn arrived_within(connection: Connection, stages: [Stage], start: Int, end: Int) -> Int {
   stages.sum(stage => if stage is :arrived(timing) {
-    time_within(link, timing, start, end)
+    time_within(connection, timing, start, end)
   } else {
     0
   })
@@ -164,7 +165,7 @@ spec fn arrived_within(link: Link, stages: [Stage], start: Int, end: Int) -> Int
 
 // A replay that's under way. `queue` has the requests that are ready and have no slot yet.
 type Replay {
-  link: Link,
+  connection: Connection,
   transfers: [Transfer],
   stages: List<Stage>,
   queue: Deque<Size> = Deque(),
@@ -172,7 +173,7 @@ type Replay {
   now: Micros = 0,
 }
   claim @stages.size == @transfers.size
-  claim @flights.size <= @link.max_parallel
+  claim @flights.size <= @connection.max_parallel
   claim every index in @queue {
     index < @stages.size
       and @stages[index] is :released
@@ -184,21 +185,21 @@ type Replay {
       and @stages[flight.index] is :released
       and not @transfers[flight.index].is_cached
       and flight.bytes == @transfers[flight.index].bytes
-      and flight.needed == link_time(@link, flight.bytes)
-      and flight.first_byte == flight.sent + @link.round_trip_ms * 1000
+      and flight.needed == connection_time(@connection, flight.bytes)
+      and flight.first_byte == flight.sent + @connection.round_trip_ms * 1000
       and needs_met(@transfers[flight.index], @stages, flight.sent)
   }
   claim every index, stage in @stages {
     if stage is :arrived(timing) {
       timing.arrived <= @now
-        and is_timing_of(@link, @transfers[index], timing)
+        and is_timing_of(@connection, @transfers[index], timing)
         and needs_met(@transfers[index], @stages, timing.sent)
     }
   }
 
-  // The link's time is never given out twice.
+  // The connection's time is never given out twice.
   claim every start: Int, end: Int {
-    arrived_within(@link, @stages, start, end)
+    arrived_within(@connection, @stages, start, end)
         + (if end >= @now { had_since(@flights, start) } else { 0 })
       <= max(min(end, @now) - start, 0)
   }
@@ -231,7 +232,7 @@ fn Replay.release_if_ready(edit self, index: Size) -> Bool {
 
 // Releases, in their order, all that this arrival makes ready, even by way of cached responses.
 fn Replay.release_after(edit self, arrival: Size, dependents: [List<Size>]) {
-  claim @link == old @link and identical(@transfers, old @transfers)
+  claim @connection == old @connection and identical(@transfers, old @transfers)
 
   var candidates = Heap.of(dependents[arrival], (a, b) => a < b)
   while candidates.pop((a, b) => a < b) is some(index) {
@@ -242,12 +243,19 @@ fn Replay.release_after(edit self, arrival: Size, dependents: [List<Size>]) {
 
 // Sends the request that has been queued longest, if a slot is free, and returns whether it did.
 fn Replay.send(edit self) -> Bool {
-  if @flights.size >= @link.max_parallel { return false }
+  if @flights.size >= @connection.max_parallel { return false }
   index = @queue.pop_front() else return false
   prove every i in 0..@queue.size { @queue[i] == (old @queue)[i + 1] }
   bytes = @transfers[index].bytes
-  first_byte = @now + Int(@link.round_trip_ms) * 1000
-  @flights.push(Flight { index, bytes, sent: @now, first_byte, needed: @link.time_alone(bytes) })
+  first_byte = @now + Int(@connection.round_trip_ms) * 1000
+  @flights.push(Flight {
+    index,
+    bytes,
+    sent: @now,
+    first_byte,
+    needed: @connection.time_alone(bytes),
+  })
+
   true
 }
 
@@ -259,10 +267,10 @@ fn Replay.land(edit self) -> Size? {
   index
 }
 
-fn Replay.advance(edit self) { @now = share_link(edit @flights, @now) }
+fn Replay.advance(edit self) { @now = share_connection(edit @flights, @now) }
 
 // Returns each transfer's timing. A transfer may only need earlier ones.
-pub fn Link.replay(self, transfers: [Transfer]) -> List<Timing> {
+pub fn Connection.replay(self, transfers: [Transfer]) -> List<Timing> {
   require every index, transfer in transfers {
     every need in transfer.needs { need < index }
   }
@@ -281,7 +289,7 @@ pub fn Link.replay(self, transfers: [Transfer]) -> List<Timing> {
     every need in transfer.needs { result[need].arrived <= result[index].arrived }
   }
 
-  // In no period does the link carry more than it has time for.
+  // In no period does the connection carry more than it has time for.
   claim every start: Int, end: Int {
     if start <= end {
       result.sum(timing => time_within(self, timing, start, end)) <= end - start
@@ -289,7 +297,12 @@ pub fn Link.replay(self, transfers: [Transfer]) -> List<Timing> {
   }
 
   dependents = find_dependents(transfers)
-  var replay = Replay { link: self, transfers, stages: List.filled(transfers.size, Stage.waiting) }
+  var replay = Replay {
+    connection: self,
+    transfers,
+    stages: List.filled(transfers.size, Stage.waiting),
+  }
+
   for index in 0..transfers.size { _ = replay.release_if_ready(index) }
   loop {
     if replay.send() { continue }
