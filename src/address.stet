@@ -33,7 +33,7 @@ pub fn lead(site: web.Site, link: Str) -> Lead {
   :path(described_path(site, own.path, target) else "{scheme}://{own.host_and_port}{target}")
 }
 
-fn home_of(site: web.Site) -> Text { site.address_of("/") else panic("any site has this path") }
+pub fn home_of(site: web.Site) -> Text { site.address_of("/") else panic("any site has this path") }
 
 // Returns the scheme, the host and the port, spelled in one way.
 fn origin_of(parts: UrlParts) -> Text {
@@ -70,32 +70,4 @@ pub fn target_at(site: web.Site, address: Str) -> Text? {
   } else {
     none
   }
-}
-
-// What's between two of a path's slashes, decoded. One with a digit is taken for an id, so all of
-// those are alike.
-pub type Segment = numbered | named(List<u8>)
-
-// The segments of a path, before its query.
-pub type Endpoint = List<Segment>
-
-// A server takes a%40b and a@b for the same.
-pub fn segment_of(written: Str) -> Segment {
-  bytes = written.bytes.percent_decode() else copy written.bytes
-  if bytes.any(byte => byte.is_digit()) { :numbered } else { :named(bytes) }
-}
-
-// Returns the endpoint of a path that a link led to. It's below the site's own path if it can be,
-// as a described one is, even if its query or its spelling made it a whole address.
-pub fn endpoint_of(site: web.Site, path: Str) -> Endpoint {
-  (whole, base) = (segments_of(path), segments_of(home_of(site)))
-  is_below = not path.starts_with("/") and whole.first_items(base.size) == base
-  if is_below { whole[base.size..] } else { whole }
-}
-
-fn segments_of(path: Str) -> Endpoint {
-  path.cut('?').0
-    .split('/')
-    .filter(segment => not segment.is_empty())
-    .map(segment => segment_of(segment))
 }

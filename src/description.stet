@@ -1,6 +1,7 @@
 // Reads the file in which developers describe their screens, and refuses one that makes no sense.
 import json { Json }
 import web
+import ./endpoint
 import ./field { Field }
 import ./freshness { Seconds }
 import ./connection { Connection }
@@ -135,7 +136,7 @@ fn parse_read(given: ReadJson, earlier: [Read]) -> Read {
   parsed = Read {
     name: given.name,
     path,
-    segments: screen.segments_of(path),
+    pattern: endpoint.pattern_of(path),
     is_link: path is [:value(_) | :of_item(_)],
     for_each,
     is_once_per_path: unless_null("once_per_path", given.once_per_path) else false,

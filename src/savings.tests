@@ -320,7 +320,7 @@ table Ids   | list: Str   | count: Size {
 
 // A read whose response is all shown. `each_of` is the read whose ids it's made for. `check_bytes`
 // is the size of its 304, which is only known to be smaller than its usual head if it got one.
-data Endpoint {
+data Route {
   needs: List<Size>,
   each_of: Size?,
   bytes: Size,
@@ -332,7 +332,7 @@ data Endpoint {
 }
 
 // The reads keep their positions as their names, so one that's been merged away is none.
-type App = List<Endpoint?>
+type App = List<Route?>
 
 data Draft {
   picks: [u8?; 2],
@@ -354,7 +354,7 @@ fn app_of(drafts: [Draft], ids: Ids) -> App {
 
     each_of = if draft.is_list { needs.first() } else { none }
     is_required = position == 0 or not draft.is_optional
-    app.push(Endpoint {
+    app.push(Route {
       needs,
       each_of,
       bytes: draft.bytes,
@@ -379,15 +379,15 @@ fn app_of(drafts: [Draft], ids: Ids) -> App {
 fn screen_for(app: App) -> Screen {
   var reads = List<Text>()
   for position, slot in app {
-    endpoint = slot else continue
-    var path = "/{position}?" + endpoint.needs.map(need => "\{r{need}.id}").join(""), extra = ""
-    if endpoint.each_of is some(source) {
+    route = slot else continue
+    var path = "/{position}?" + route.needs.map(need => "\{r{need}.id}").join(""), extra = ""
+    if route.each_of is some(source) {
       path.add("\{item}")
       extra = ", \"for_each\": \"r{source}.ids[]\""
     }
 
     reads.push(
-      "\{\"name\": \"r{position}\", \"path\": \"{path}\", \"optional\": {not endpoint.is_required}{extra}}"
+      "\{\"name\": \"r{position}\", \"path\": \"{path}\", \"optional\": {not route.is_required}{extra}}"
     )
   }
 
@@ -397,17 +397,17 @@ fn screen_for(app: App) -> Screen {
 // `repeat_ids` is none on the first visit.
 fn visit_app(app: App, repeat_ids: Ids? = none) -> Visit {
   visit.perform(api, screen_for(app), path => {
-    endpoint =
+    route =
       app[path[1..].cut('?').0.to_int() else panic("it's a position")] else panic("it's there")
     document = fetch.parse_json("\{\"id\": 1, \"ids\": {(repeat_ids else Ids.same).list}}")
-    bytes = if repeat_ids is none { endpoint.bytes } else { endpoint.repeat_bytes }
-    terms = Terms { max_ages: [if endpoint.is_fresh { 61 } else { 60 }] }
-    digest = [if repeat_ids is not none and endpoint.has_changed { u8(1) } else { 0 }; 32]
+    bytes = if repeat_ids is none { route.bytes } else { route.repeat_bytes }
+    terms = Terms { max_ages: [if route.is_fresh { 61 } else { 60 }] }
+    digest = [if repeat_ids is not none and route.has_changed { u8(1) } else { 0 }; 32]
     content = Frozen.of(Content { wire_bytes: bytes, digest, document, terms })
-    if repeat_ids is not none and endpoint.is_fresh {
+    if repeat_ids is not none and route.is_fresh {
       Reply { is_from_cache: true, outcome: :not_modified(content) }
-    } else if repeat_ids is not none and not endpoint.has_changed {
-      Reply { head_bytes: endpoint.check_bytes, outcome: :not_modified(content) }
+    } else if repeat_ids is not none and not route.has_changed {
+      Reply { head_bytes: route.check_bytes, outcome: :not_modified(content) }
     } else {
       Reply { head_bytes: 10, body_bytes: bytes, outcome: :downloaded(content) }
     }
@@ -418,9 +418,9 @@ fn measure_app(app: App, ids: Ids, slots: Slots) -> Measured {
   measure(screen_for(app), (visit_app(app), visit_app(app, ids)), slots)
 }
 
-// Has the endpoint at `host` send, in one response, all that those at `positions` did.
+// Has the route at `host` send, in one response, all that those at `positions` did.
 fn merged(take app: App, host: Size, positions: [Size], ids: Ids) -> App {
-  var whole = Endpoint {
+  var whole = Route {
     needs: [],
     each_of: none,
     bytes: 0,
@@ -445,18 +445,18 @@ fn merged(take app: App, host: Size, positions: [Size], ids: Ids) -> App {
 
   app[host] = whole
   for edit slot in app {
-    edit endpoint = slot else continue
-    endpoint.needs = endpoint.needs.map(need => if positions.has(need) { host } else { need })
-    if endpoint.each_of is some(source) and positions.has(source) { endpoint.each_of = host }
+    edit route = slot else continue
+    route.needs = route.needs.map(need => if positions.has(need) { host } else { need })
+    if route.each_of is some(source) and positions.has(source) { route.each_of = host }
   }
 
   app
 }
 
 fn made_fresh(take app: App, position: Size) -> App {
-  edit endpoint = app[position] else panic("it's there")
-  expect not endpoint.has_changed
-  endpoint.is_fresh = true
+  edit route = app[position] else panic("it's there")
+  expect not route.has_changed
+  route.is_fresh = true
   app
 }
 
@@ -476,10 +476,10 @@ test "a server that batches, embeds or allows caching saves what was promised" (
   var changes = savings.suggestions.map(one => one.change)
   changes.push_unique(:reshape(:one_response))
   for position, slot in app {
-    endpoint = slot else continue
-    if not endpoint.has_changed { changes.push_unique(:cache(position)) }
-    if endpoint.each_of is not none { changes.push_unique(:reshape(:batch([position]))) }
-    if endpoint.is_required and endpoint.needs.max() is some(host) {
+    route = slot else continue
+    if not route.has_changed { changes.push_unique(:cache(position)) }
+    if route.each_of is not none { changes.push_unique(:reshape(:batch([position]))) }
+    if route.is_required and route.needs.max() is some(host) {
       changes.push_unique(:reshape(:embed(position, host)))
     }
   }

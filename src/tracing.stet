@@ -1,6 +1,6 @@
 // Records where a screen's links led, so that they have a say in which fields are unused.
-import ./address
-import ./screen { Screen, Trace }
+import ./endpoint { Trace }
+import ./screen { Screen }
 import ./visit { Visit, is_unmade }
 
 pub fn traced(screen: Screen, first: Visit, repeat: Visit) -> Screen {
@@ -38,7 +38,7 @@ pub spec fn is_described_by(known: Screen, screen: Screen) -> Bool {
 spec fn is_trace_of(first: Visit, repeat: Visit, position: Size, trace: Trace) -> Bool {
   (every request in first.requests + repeat.requests {
     if request.read == position and request.destination is :server {
-      trace.endpoints.has(address.endpoint_of(first.site, request.path))
+      trace.endpoints.has(endpoint.of_link(first.site, request.path))
     }
   })
     and trace.is_whole
@@ -56,7 +56,7 @@ fn trace_of(first: Visit, repeat: Visit, position: Size) -> Trace {
   requests = (first.requests + repeat.requests).filter(request => request.read == position)
   endpoints = requests
     .filter(request => request.destination is :server)
-    .map(request => address.endpoint_of(first.site, request.path))
+    .map(request => endpoint.of_link(first.site, request.path))
   has_gaps = (first.unmade + repeat.unmade).any(one => one.read == position)
     or requests.any(request => request.destination is :elsewhere(_))
   Trace { is_whole: not endpoints.is_empty() and not has_gaps, endpoints: Set.of(endpoints).keys() }

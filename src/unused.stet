@@ -1,9 +1,10 @@
 // Finds the fields that no screen uses, and what a response would weigh without them.
 import gzip
 import json
+import ./endpoint { are_one_endpoint }
 import ./fetch { Content }
 import ./field { Field, are_nested }
-import ./screen { Read, Screen, are_one_endpoint, feeds }
+import ./screen { Read, Screen, feeds }
 import ./trimming
 
 // Returns the fields of a read's responses that the app has no use for, with how many bytes of JSON
@@ -18,7 +19,7 @@ pub fn find(
   claim every name, _ in result { is_unused(screens, target, name) }
 
   // This is done for every read, so it can't afford to compare paths again for each field.
-  claim Read.shares_endpoint.calls.size <= screens.sum(screen => screen.reads.size)
+  claim endpoint.is_shared.calls.size <= screens.sum(screen => screen.reads.size)
 
   var used = Set<Field>()
   for at, screen in screens {
@@ -90,7 +91,7 @@ fn add_used(screen: Screen, target: Read, edit used: Set<Field>) {
   claim every wanted in old used { used.has(wanted) }
   claim has_all_used(used, screen, screen.reads, target)
 
-  is_shared = screen.reads.map(reader => reader.shares_endpoint(target))
+  is_shared = screen.reads.map(reader => endpoint.is_shared(reader, target))
   for position, described in screen.reads {
     invariant every wanted in old used { used.has(wanted) }
     invariant has_all_used(used, screen, screen.reads[..position], target)

@@ -1,4 +1,5 @@
-import ./samples { screen_of, visit_of }
+import ./samples { api, screen_of, visit_of }
+import ./screen { Screen }
 
 const me = `{"name": "me", "path": "/me"}`
 
@@ -11,12 +12,12 @@ fn screen_with(first: Str, second: Str) -> Screen {
   ])
 }
 
-fn is_shared(first: Str, second: Str) -> Bool {
+fn are_shared(first: Str, second: Str) -> Bool {
   reads = screen_with(first, second).reads
-  reads[1].shares_endpoint(reads[2])
+  is_shared(reads[1], reads[2])
 }
 
-test is_shared {
+test are_shared {
   "/users/me", "/users/me/?full=1"  => true
   "/users/me", `/users/{me.id}`     => true
   `/v{me.id}/cards`, "/v2/cards"    => true
@@ -64,5 +65,9 @@ test "whatever a value is, a read shares an endpoint with the path that it reall
     return
   }
 
-  expect is_shared(described, request.path) and is_shared(request.path, described)
+  expect are_shared(described, request.path) and are_shared(request.path, described)
+}
+
+test "a brace in a link is no value" {
+  expect of_link(api, `/a/{b}`) == [:named(copy "a".bytes), :named(copy `{b}`.bytes)]
 }
