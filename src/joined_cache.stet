@@ -5,7 +5,7 @@ import ./field { Field }
 import ./joining { Joined }
 import ./remedy { Remedy, Uncached, can_apply }
 import ./screen { Screen }
-import ./unused
+import ./trimming
 import ./visit { Request, Visit, is_visit_of }
 
 // Finds the repeat's requests that would be in a response that the phone doesn't have, or has to
@@ -66,7 +66,7 @@ fn is_copy_of(reply: Reply, last: Content, dropped: Set<Field>) -> Bool {
     content.conditions.first() == last.conditions.first()
   }
 
-  is_same or unused.are_same_without(content, last, dropped)
+  is_same or trimming.are_same_without(content, last, dropped)
 }
 
 fn paths_by_carrier(visit: Visit, joined: Joined) -> List<List<Text>> {

@@ -3,7 +3,7 @@ import ./fetch { Reply }
 import ./field { Field }
 import ./joining { Call, Joined, Joining, keeps_needs }
 import ./screen { Screen, takes_from }
-import ./unused
+import ./trimming
 import ./visit { Visit, is_visit_of }
 
 // What's changed about one read.
@@ -61,7 +61,7 @@ pub fn apply(
   }
 
   // A response only loses the fields that are dropped from its own read.
-  claim before unused.size_without(content, dropped) {
+  claim before trimming.size_without(content, dropped) {
     any request in visit.requests {
       request.reply.content() is some(own)
         and identical(own, content)
@@ -76,7 +76,7 @@ pub fn apply(
         or request.reply.outcome is :not_modified(_)
         or (request.reply.outcome is :downloaded(content)
           and request.reply.replaced is some(cached)
-          and unused.are_same_without(cached, content, remedies[request.read].dropped))
+          and trimming.are_same_without(cached, content, remedies[request.read].dropped))
     }
   }
 
@@ -88,7 +88,7 @@ pub fn apply(
       needs: request.needs,
       head_bytes: measured.head_bytes,
       body_bytes: request.reply.content()
-          .map(content => unused.size_without(content, remedy.dropped))
+          .map(content => trimming.size_without(content, remedy.dropped))
         else measured.body_bytes,
       is_modified: uncached.unknown.has(index) or is_modified(request.reply, remedy.dropped),
       is_cached: request.reply.is_from_cache and not uncached.downloads.has(index),
@@ -113,6 +113,6 @@ fn is_modified(reply: Reply, dropped: Set<Field>) -> Bool {
   :downloaded(content) = reply.outcome else return reply.outcome is :failed(_)
   cached = reply.replaced else return true
   dropped.is_empty()
-    or not unused.are_same_without(cached, content, dropped)
-    or unused.are_same_without(cached, content, Set())
+    or not trimming.are_same_without(cached, content, dropped)
+    or trimming.are_same_without(cached, content, Set())
 }

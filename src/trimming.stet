@@ -1,7 +1,9 @@
 // Cuts fields out of a response, leaving the rest as the server wrote it, with its spacing and its
 // escapes. The document says what each value is, and a scanner keeps pace with it in the text.
+import gzip
 import json
 import scan
+import ./fetch { Content }
 import ./field { Field }
 
 const blank = ascii_set(" \t\r\n")
@@ -9,12 +11,43 @@ const blank_or_comma = ascii_set(" \t\r\n,")
 const blank_or_colon = ascii_set(" \t\r\n:")
 const quote_or_backslash = ascii_set("\"\\")
 
+// Returns the body's size on the wire without these fields. With gzip it's an estimate: the
+// server's compressor isn't ours, so the measured size is scaled by how much ours shrinks.
+pub fn size_without(content: Content, dropped: Set<Field>) -> Size {
+  // Trimming never makes a response larger, and trimming nothing saves nothing.
+  claim result <= content.wire_bytes
+  claim if dropped.is_empty() { result == content.wire_bytes }
+
+  document = content.document else return content.wire_bytes
+  if dropped.is_empty() { return content.wire_bytes }
+
+  whole = as_sent(document.root())
+  trimmed = text_without(document.root(), dropped)
+  if trimmed.size >= whole.text().size { return content.wire_bytes }
+  if not content.is_gzipped {
+    return content.wire_bytes - (whole.text().size - trimmed.size)
+  }
+
+  // Less text can compress a little worse, and a server would then leave the field in.
+  (before, after) = (gzip.compress(whole.text()).size, gzip.compress(trimmed).size)
+  if after >= before { content.wire_bytes } else { (content.wire_bytes * after).ceil_div(before) }
+}
+
+// Whether both bodies are JSON, and are the same to the byte once they're unpacked and these fields
+// are cut from both.
+pub fn are_same_without(a: Content, b: Content, dropped: Set<Field>) -> Bool {
+  a.document is some(one)
+    and b.document is some(other)
+    and a.margins == b.margins
+    and text_without(one.root(), dropped) == text_without(other.root(), dropped)
+}
+
 // A string that stands alone comes back with other escapes, but one in a list or an object doesn't.
-pub fn as_sent(node: json.Node) -> json.RawJson {
+fn as_sent(node: json.Node) -> json.RawJson {
   node.raw() catch _ { panic("a value that's in a document has a text") }
 }
 
-pub fn text_without(root: json.Node, dropped: Set<Field>) -> Text {
+fn text_without(root: json.Node, dropped: Set<Field>) -> Text {
   whole = as_sent(root)
   var input = scan.new(whole.text()), out = ""
   copy_value(root, Field {}, dropped, edit input, edit out)

@@ -1,11 +1,9 @@
-// Finds the fields that no screen uses, and what a response would weigh without them.
-import gzip
+// Finds the fields that no screen uses.
 import json
 import ./endpoint { are_one_endpoint }
 import ./fetch { Content }
 import ./field { Field, are_nested }
 import ./screen { Read, Screen, feeds }
-import ./trimming
 
 // Returns the fields of a read's responses that the app has no use for, with how many bytes of JSON
 // each takes on the first visit that has it. A field that's trimmed from an endpoint is gone for
@@ -147,35 +145,4 @@ fn collect(node: json.Node, here: Field, used: [Field], edit unused: Map<Field, 
       }
     }
   }
-}
-
-// Returns the body's size on the wire without these fields. With gzip it's an estimate: the
-// server's compressor isn't ours, so the measured size is scaled by how much ours shrinks.
-pub fn size_without(content: Content, dropped: Set<Field>) -> Size {
-  // Trimming never makes a response larger, and trimming nothing saves nothing.
-  claim result <= content.wire_bytes
-  claim if dropped.is_empty() { result == content.wire_bytes }
-
-  document = content.document else return content.wire_bytes
-  if dropped.is_empty() { return content.wire_bytes }
-
-  whole = trimming.as_sent(document.root())
-  trimmed = trimming.text_without(document.root(), dropped)
-  if trimmed.size >= whole.text().size { return content.wire_bytes }
-  if not content.is_gzipped {
-    return content.wire_bytes - (whole.text().size - trimmed.size)
-  }
-
-  // Less text can compress a little worse, and a server would then leave the field in.
-  (before, after) = (gzip.compress(whole.text()).size, gzip.compress(trimmed).size)
-  if after >= before { content.wire_bytes } else { (content.wire_bytes * after).ceil_div(before) }
-}
-
-// Whether both bodies are JSON, and are the same to the byte once they're unpacked and these fields
-// are cut from both.
-pub fn are_same_without(a: Content, b: Content, dropped: Set<Field>) -> Bool {
-  a.document is some(one)
-    and b.document is some(other)
-    and a.margins == b.margins
-    and trimming.text_without(one.root(), dropped) == trimming.text_without(other.root(), dropped)
 }
