@@ -49,6 +49,8 @@ pub fn Reply.content(self) -> Frozen<Content>? {
 }
 
 const leads_outside = "a value would lead outside the described path"
+const bad_gzip = "the response can't be decompressed"
+const unfinished_json = "the response has no length, and isn't whole JSON"
 
 const tls_not_closed =
   "the response has no length, and may be cut off, since the server didn't close TLS properly"
@@ -95,7 +97,7 @@ pub fn get_again(server: Server, path: Str, cached: Frozen<Content>?, wait: Seco
 spec fn is_all_there_is(response: web.Response) -> Bool {
   (response.status / 100 != 3 or response.status == 304)
     and if response.maybe_truncated {
-      not stops_short(response)
+      why_short(response) is none
         and not (response.url.starts_with("https:") and response.may_have_dropped)
     }
 }
@@ -149,27 +151,44 @@ pub fn get(server: Server, path: Str, cached: Frozen<Content>?) -> Reply {
   sent =
     client.send(url, web.Request { headers, max_body: max_body_bytes, allow_close_delimited: true })
   match sent {
-    :response(response) if response.maybe_truncated and stops_short(response) =>
-      failure_of_unknown_size(why_short(response))
-    :response(response) if was_dropped_from_tls(response) => failure_of_unknown_size(tls_not_closed)
-    // A phone would go on to download what a redirect leads to.
-    :response(response) if 300 <= response.status <= 399 and response.status != 304 =>
-      failure_of_unknown_size("status {response.status}")
-    :response(response) => Reply {
-      head_bytes: response.headers.head.size,
-      body_bytes: response.body.size,
-      forbids_caching: freshness.terms_of(response.headers, response.received_at).is_forbidden,
-      outcome: interpret(response, cached),
-      replaced: if cached is some(content) and has_another_etag(response, content) {
-        cached
-      } else {
-        none
-      },
-    }
+    :response(response) => reply_from(response, cached)
     // The client refuses more paths than `Url.inside` does, and only its words say that it has.
     :invalid(why) if why.starts_with("its path") => failure(leads_outside)
     else => failure_of_unknown_size(why_failed(sent))
   }
+}
+
+fn reply_from(response: web.Response, cached: Frozen<Content>?) -> Reply {
+  if why_unmeasured(response) is some(reason) { return failure_of_unknown_size(reason) }
+
+  Reply {
+    head_bytes: response.headers.head.size,
+    body_bytes: response.body.size,
+    forbids_caching: freshness.terms_of(response.headers, response.received_at).is_forbidden,
+    outcome: interpret(response, cached),
+    replaced: if cached is some(content) and has_another_etag(response, content) {
+      cached
+    } else {
+      none
+    },
+  }
+}
+
+// Returns none unless a phone would have more to download than this response.
+fn why_unmeasured(response: web.Response) -> Text? {
+  if response.maybe_truncated {
+    if why_short(response) is some(lack) { return status_error(response) else lack }
+    if response.may_have_dropped and response.url.starts_with("https:") { return tls_not_closed }
+  }
+
+  is_redirect = 300 <= response.status <= 399 and response.status != 304
+  if is_redirect { status_error(response) } else { none }
+}
+
+// Returns none for a success. A 206 has only a range of the response, and none was asked for.
+fn status_error(response: web.Response) -> Text? {
+  is_success = 200 <= response.status <= 299 and response.status != 206
+  if is_success { none } else { "status {response.status}" }
 }
 
 // The client's own words are replaced wherever they name its settings, which the user doesn't have.
@@ -190,10 +209,7 @@ fn interpret(response: web.Response, cached: Frozen<Content>?) -> Outcome {
     return :not_modified(content)
   }
 
-  // A 206 has only a range of the response, and none was asked for.
-  if not (200 <= response.status <= 299) or response.status == 206 {
-    return :failed("status {response.status}")
-  }
+  if status_error(response) is some(reason) { return :failed(reason) }
 
   encoding = encoding_of(response)
   is_gzipped = encoding is "gzip" | "x-gzip"
@@ -206,7 +222,7 @@ fn interpret(response: web.Response, cached: Frozen<Content>?) -> Outcome {
   } else if is_gzipped {
     read_body(gzip.decompress(response.body, max_output: max_body_bytes) catch e {
       if e is :too_big { return :failed("the response is too large once unpacked") }
-      return :failed("the response can't be decompressed: {e}")
+      return :failed("{bad_gzip}: {e}")
     })
   } else {
     read_body(response.body)
@@ -214,7 +230,7 @@ fn interpret(response: web.Response, cached: Frozen<Content>?) -> Outcome {
 
   // A body with no length looks whole wherever it ends, unless gzip or JSON shows that it isn't.
   if response.maybe_truncated and not is_gzipped and document is none and seems_json(response) {
-    return :failed("the response has no length, and isn't whole JSON")
+    return :failed(unfinished_json)
   }
 
   conditions = conditions_for(response)
@@ -233,30 +249,22 @@ fn encoding_of(response: web.Response) -> Text {
   (response.header("content-encoding") else "identity").lower_ascii()
 }
 
-fn was_dropped_from_tls(response: web.Response) -> Bool {
-  response.maybe_truncated and response.may_have_dropped and response.url.starts_with("https:")
-}
-
-// Whether the body is the beginning of gzip or JSON, without the rest.
-fn stops_short(response: web.Response) -> Bool {
+// Returns none unless the body is the beginning of gzip or JSON, without the rest.
+fn why_short(response: web.Response) -> Text? {
   // Only a success has to have a body.
-  if response.status == 204 or (response.body.is_empty() and not response.ok()) { return false }
+  if response.status == 204 or (response.body.is_empty() and not response.ok()) { return none }
 
   match encoding_of(response) {
     "gzip" | "x-gzip" => {
       _ = gzip.decompress(response.body, max_output: max_body_bytes) catch e {
-        return e is :truncated
+        return if e is :truncated { "{bad_gzip}: {e}" } else { none }
       }
 
-      false
+      none
     }
-    "identity" => seems_json(response) and is_unfinished_json(response.body)
-    else => false
+    "identity" if seems_json(response) and is_unfinished_json(response.body) => unfinished_json
+    else => none
   }
-}
-
-fn why_short(response: web.Response) -> Text {
-  if interpret(response, none) is :failed(reason) { reason } else { panic("it isn't whole") }
 }
 
 // The parser blames the end of the text, or else the start of a word or a number that it ends in.

@@ -162,6 +162,17 @@ test "JSON that has no length counts as the limit wherever it stops, even in an 
   expect reply.head_bytes + reply.body_bytes == 16 << 20
 }
 
+test "a body that stops short fails for its status first, and else for what it lacks" {
+  packed = gzip.compress("[1,2,3]")
+  (headers, body, lack): (List<(Str, Str)>, [u8], Str) = each(
+    (json_type, "[1,".bytes, "the response has no length, and isn't whole JSON"),
+    ([("content-encoding", "gzip")], packed[..12], "the response can't be decompressed: "),
+  )
+  status: u16 = each(200, 206, 302, 500)
+  expect get_answered(answer_unmarked(headers, body, status)).outcome is :failed(reason)
+    and if status == 200 { reason.starts_with(lack) } else { reason == "status {status}" }
+}
+
 test "a body that has no length isn't counted as the limit unless it's seen to stop short" {
   (answer, bytes) = each(
     (answer_unmarked([], "[1, oops]"), 9),
