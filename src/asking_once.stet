@@ -84,8 +84,7 @@ fn as_not_modified(download: Reply) -> Reply {
 // `kept` an earlier copy, or none, and this returns what it would get.
 fn answer_for(kept: Frozen<Content>?, seen: Reply, download: Reply?) -> Reply {
   content = seen.content() else return seen
-  is_current =
-    kept?.conditions.first() is some(condition) and content.conditions.first() == condition
+  is_current = kept is some(own) and own.validators.matches(content.validators)
   if seen.outcome is :not_modified(_) and not is_current {
     download else panic("only what the first visit got can be not modified")
   } else if seen.replaced is not none and is_current {

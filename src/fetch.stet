@@ -13,16 +13,26 @@ const max_body_bytes = max_body_mib << 20
 // `client` is at --server. `origin` is its scheme, host and port, for links outside its path.
 pub data Server { client: web.Client, origin: web.Site }
 
-// What the app has after a successful read. `wire_bytes` is the body's size as it was sent, and
-// `conditions` has the headers that ask whether it has changed.
+// What the app has after a successful read. `wire_bytes` is the body's size as it was sent.
 pub data Content {
   wire_bytes: Size,
   is_gzipped: Bool = false,
   digest: [u8; 32] = [0; 32],  // of the unpacked body
   document: json.Doc? = none,  // none if it isn't JSON
   margins: Margins = Margins {},
-  conditions: List<(Text, Text)> = [],
+  validators: Validators = Validators {},
   terms: Terms = Terms {},
+}
+
+// What a phone sends back, to ask whether a response has changed. It has neither after `no-store`.
+pub data Validators { etag: Text? = none, last_modified: Text? = none }
+
+pub fn Validators.is_empty(self) -> Bool { @etag is none and @last_modified is none }
+
+// Whether a server would take both for one version. The dates only count if neither has an ETag.
+pub fn Validators.matches(self, other: Validators) -> Bool {
+  if @etag is not none or other.etag is not none { return @etag == other.etag }
+  @last_modified is not none and @last_modified == other.last_modified
 }
 
 // What an unpacked body has around its JSON, which a document leaves out.
@@ -144,7 +154,8 @@ pub fn get(server: Server, path: Str, cached: Frozen<Content>?) -> Reply {
   // The client isn't asked to decompress, since the size on the wire would be lost.
   var headers: List<(Str, Str)> = [("accept-encoding", "gzip")]
   if cached is some(content) {
-    for (name, value) in content.conditions { headers.push((name, value)) }
+    if content.validators.etag is some(tag) { headers.push(("if-none-match", tag)) }
+    if content.validators.last_modified is some(date) { headers.push(("if-modified-since", date)) }
   }
 
   // A body with no length is wanted however it ends, to see whether it stops short.
@@ -205,7 +216,7 @@ fn why_failed(sent: web.SendResult) -> Text {
 }
 
 fn interpret(response: web.Response, cached: Frozen<Content>?) -> Outcome {
-  if response.status == 304 and cached is some(content) and not content.conditions.is_empty() {
+  if response.status == 304 and cached is some(content) and not content.validators.is_empty() {
     return :not_modified(content)
   }
 
@@ -233,14 +244,13 @@ fn interpret(response: web.Response, cached: Frozen<Content>?) -> Outcome {
     return :failed(unfinished_json)
   }
 
-  conditions = conditions_for(response)
   :downloaded(Frozen.of(Content {
     wire_bytes: response.body.size,
     is_gzipped,
     digest,
     document,
     margins,
-    conditions,
+    validators: validators_of(response),
     terms: freshness.terms_of(response.headers, response.received_at),
   }))
 }
@@ -302,20 +312,16 @@ pub fn parse_json(body: [u8]) -> json.Doc? {
   json.parse_with(body, lenient) catch _ { none }
 }
 
-fn conditions_for(response: web.Response) -> List<(Text, Text)> {
+fn validators_of(response: web.Response) -> Validators {
   may_keep = response.headers.all("cache-control").all(line => {
     line.split(',').all(directive => not directive.trim().equals_no_case_ascii("no-store"))
   })
 
-  if not may_keep { return [] }
-
-  var conditions = List<(Text, Text)>()
-  if response.header("etag") is some(tag) { conditions.push(("if-none-match", tag)) }
-  if response.header("last-modified") is some(date) { conditions.push(("if-modified-since", date)) }
-  conditions
+  if not may_keep { return Validators {} }
+  Validators { etag: response.header("etag"), last_modified: response.header("last-modified") }
 }
 
 fn has_another_etag(response: web.Response, cached: Content) -> Bool {
   tag = response.headers.bytes("etag") else return false
-  cached.conditions.any(((name, value)) => name == "if-none-match" and value.bytes != tag)
+  cached.validators.etag is some(sent) and sent.bytes != tag
 }

@@ -100,6 +100,16 @@ test "a repeat sends both validators, and a 304 keeps the content" {
   expect web.Http.sent[1].header("if-modified-since") == date
 }
 
+test "two copies are one version by their ETags, or by their dates if neither has one" {
+  tagged = Validators { etag: "a", last_modified: "Monday" }
+  dated = Validators { last_modified: "Monday" }
+  expect tagged.matches(Validators { ..tagged, last_modified: "Friday" }) and dated.matches(dated)
+  expect not tagged.matches(Validators { ..tagged, etag: "b" })
+  expect not tagged.matches(dated) and not dated.matches(tagged)
+  expect not dated.matches(Validators { last_modified: "Friday" })
+  expect not Validators {}.matches(Validators {})
+}
+
 test "what may not be stored, or has no validator, is asked for in full" {
   headers: List<(Str, Str)> = each([], [("etag", "a"), ("cache-control", "private, No-Store")])
   first = get_answered(web.reply(200, "[1]", headers))

@@ -57,13 +57,13 @@ fn responses_of_only(visit: Visit, joined: Joined, passes: fn(Request) -> Bool) 
   Set.of(paths.filter(parts => not parts.is_empty()))
 }
 
-// The first of the conditions is the ETag, or else the date. A fresh copy may have neither.
+// A fresh copy may have no validator, and then only its body tells.
 fn is_copy_of(reply: Reply, last: Content, dropped: Set<Field>) -> Bool {
   content = reply.content() else return false
-  is_same = if last.conditions.is_empty() {
+  is_same = if last.validators.is_empty() {
     content.digest == last.digest
   } else {
-    content.conditions.first() == last.conditions.first()
+    content.validators.matches(last.validators)
   }
 
   is_same or trimming.are_same_without(content, last, dropped)

@@ -4,7 +4,7 @@ import sha256
 import web
 import ./caching { History }
 import ./description
-import ./fetch { Content, Reply, Server }
+import ./fetch { Content, Reply, Server, Validators }
 import ./field { Field, Step }
 import ./screen { Screen }
 import ./visit { Visit }
@@ -36,7 +36,7 @@ pub fn reply_of(body: Str) -> Reply {
     wire_bytes: body.size,
     digest: sha256.sha256(body),
     document: fetch.parse_json(body),
-    conditions: [("if-none-match", body)],
+    validators: Validators { etag: body },
   }
 
   Reply { head_bytes: 10, body_bytes: body.size, outcome: :downloaded(Frozen.of(content)) }
@@ -75,7 +75,7 @@ pub fn visits_to(screen: Screen, serve: fn(Str, Bool) -> Resource) -> (Visit, Vi
 }
 
 fn ask(screen: Screen, path: Str, cached: Frozen<Content>?, resource: Resource) -> Reply {
-  tag = cached?.conditions.first()?.1
+  tag = cached?.validators.etag
   with web.Http = web.FakeHttp { replies: [resource.answer(tag)] } {
     server = server_at("https://api.example")
     fetch.get_again(server, path, cached, screen.repeat_after_s)
