@@ -40,6 +40,8 @@ There are none.
 - `for_each` skips nulls, and items that lack a member which others in that response have. An empty
   list makes no requests. A response that lacks the field altogether fails the read, and so does one
   in which any item has another shape, such as an object in place of a list.
+- A link is asked for as it's written, without any `#` part, and with spaces and characters that aren't
+  ASCII percent-encoded. The report, the cache and `once_per_path` go by the path that it leads to.
 - In a link, as in a browser, `//host/a` names a host, a backslash before the query is a slash, and `.`
   and `..` are resolved, even in `/a/%2E%2E/b`, which leads to `/b`. `"`, `<` and `>` are
   percent-encoded, and so are a backslash in the query and a space at the end. The query of `--server`
@@ -48,8 +50,10 @@ There are none.
 - A link to the server can't be followed if it has a user name, or if its path, once it's resolved,
   begins with `//` or still hides a `..` or a zero byte in escapes, as `/a%2F..%2Fb`, `/%252e%252e/a`
   and `/a%00` do.
-- With a `--server` that ends in `/v1`, the link `/v1/a.png` is the path `/a.png`. Links whose
+- A link goes by the path that would describe the same request, so with a `--server` that ends in
+  `/v1`, `/v1/a.png` is `/a.png`. If no path would, it goes by its whole address. Links whose
   percent-escapes differ are different paths.
+- A link to another server counts on each visit as a request to that address, so `once_per_path` applies.
 - Two links to another server are one address if they only differ in the case of the scheme and host, a
   default port, a user name, `.` and `..`, or the `#` part. A read's line gives their reason once for
   each response that held them.
@@ -97,9 +101,9 @@ There are none.
 - A trimmed response keeps the server's own spacing and escapes. With gzip its size is an estimate:
   the measured size, scaled by how much that text shrinks when the tool compresses it.
 - Trimmed bodies are compared to the byte, so other spacing or another order of members is a change.
-- A trim is timed on its own read. If `/accounts/1` and `/accounts/2` each show 200 ms for a field,
-  removing it from both saves 400 ms, which only "trim every unused field" shows.
-- A batch's parts aren't compressed together, so with gzip its saving is too low where they're alike.
+- A saving that drops fields counts a repeat's response as not modified, with its measured head and no
+  body, if it was asked for with the first visit's ETag and came whole with another, and the two
+  unpacked bodies differ only in those fields.
 - Savings are timed with the requests that count as 16 MiB, so they can be far too large beside one. A
   batch of a read takes in its links to another server.
 - A batched or embedded response is sent whole on a repeat if it has other parts or another order. If a
@@ -107,8 +111,10 @@ There are none.
 - A batched or embedded response is only fresh if each copy that was in it on the first visit still is.
   If it's asked for, its fresh parts count as unchanged, at their first visit's sizes, heads included.
   Trimming a fresh response saves nothing on the repeat.
-- `let … be cached` is held back by a `no-store`, `no-cache` or `Vary: *` on the copy that was kept or
-  on the repeat's response, even a 304, and by a change even within one visit.
+- `let … be cached` takes as fresh each of that read's repeat responses whose path the first visit got.
+  It isn't offered if one of those failed, or if there's a `no-store`, `no-cache` or `Vary: *` on the
+  copy that was kept or on the repeat's response, even a 304. A change within one visit holds it back
+  too. Another query is another path.
 - `ask once for each path of …` replays both visits from what was measured, with `once_per_path` set.
   If a path changed during the first visit, the phone then keeps the earlier copy, and may ask for
   something that the repeat didn't. That counts as unchanged, with its first visit's head. If neither
