@@ -43,21 +43,33 @@ spec fn is_trace_of(first: Visit, repeat: Visit, position: Size, trace: Trace) -
   })
     and trace.is_whole
       == (trace.endpoints.size > 0
-        and not is_unmade(first, position)
-        and not is_unmade(repeat, position)
-        and every request in first.requests + repeat.requests {
-          request.read != position or request.destination is :server
-        })
+        and not lacked_a_link(first, position)
+        and not lacked_a_link(repeat, position))
+}
+
+spec fn lacked_a_link(visit: Visit, position: Size) -> Bool {
+  is_unmade(visit, position) or any request in visit.requests {
+    request.read == position and request.destination is :elsewhere(_)
+  }
 }
 
 fn trace_of(first: Visit, repeat: Visit, position: Size) -> Trace {
   claim is_trace_of(first, repeat, position, result)
 
-  requests = (first.requests + repeat.requests).filter(request => request.read == position)
-  endpoints = requests
-    .filter(request => request.destination is :server)
+  endpoints = (first.requests + repeat.requests)
+    .filter(request => request.read == position and request.destination is :server)
     .map(request => endpoint.of_link(first.site, request.path))
-  has_gaps = (first.unmade + repeat.unmade).any(one => one.read == position)
-    or requests.any(request => request.destination is :elsewhere(_))
-  Trace { is_whole: not endpoints.is_empty() and not has_gaps, endpoints: Set.of(endpoints).keys() }
+  Trace {
+    is_whole: not (endpoints.is_empty() or has_gaps(first, position) or has_gaps(repeat, position)),
+    endpoints: Set.of(endpoints).keys(),
+  }
+}
+
+fn has_gaps(visit: Visit, position: Size) -> Bool {
+  claim result == lacked_a_link(visit, position)
+
+  visit.unmade.any(one => one.read == position)
+    or visit.requests.any(
+      request => request.read == position and request.destination is :elsewhere(_)
+    )
 }
