@@ -218,7 +218,8 @@ Savings:
 - A trim, a batch or an embedding only counts a response as not modified if it got a 304, was fresh, or
   differs from the phone's copy only in the fields that are dropped.
 
-These rules aren't proved, but are checked on every run:
+## What's checked on every run
+
 - The tool reads only the description, and connects only to the host and port of `--server`.
 - A read only takes values from reads above it, and a required one only from required ones. One with
   `for_each` has an `{item}` in its path.
