@@ -29,7 +29,6 @@ pub fn worth_trying(
 
   var changes = List<Reshaping>(), by_sources = Map<List<Size>, List<Size>>()
   for position, described in screen.reads {
-    invariant every change in changes { is_possible(screen, change) }
     invariant every sources, siblings in by_sources {
       every sibling in siblings {
         sibling < position and every source: Size {

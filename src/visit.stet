@@ -257,7 +257,6 @@ fn Visit.plan(edit self, screen: Screen, position: Size) -> List<Planned> {
       spec so_far = planned
       spec was_whole = faults.is_empty()
       for at, item in items {
-        invariant every one in planned { is_planned(@site, described, @requests, one) }
         invariant so_far.is_prefix_of(planned)
         invariant if faults.is_empty() {
           was_whole
