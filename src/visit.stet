@@ -266,7 +266,7 @@ fn Visit.plan(edit self, screen: Screen, position: Size) -> List<Planned> {
 
         turn = planned.size + faults.size
         one = @fill_path(screen, described, (index, item), turn) catch e {
-          faults.push(Fault { turn, reason: e.reason })
+          if is_new(e.reason, faults) { faults.push(Fault { turn, reason: e.reason }) }
           continue
         }
 
@@ -307,7 +307,13 @@ fn first_for_each_path(planned: [Planned]) -> List<Planned> {
   }
 
   var firsts = List<Planned>(), places = Map<Text, Size>()
-  for one in planned {
+  for at, one in planned {
+    // Adding links to a request leaves it the same request.
+    invariant every kept in firsts {
+      planned[..at].first_where(other => other.path == kept.path) is some(first)
+        and is_same_request(first, kept)
+    }
+
     if places.get(one.path) is some(place) {
       firsts[place].destination.add_links(one.destination)
     } else {
@@ -320,8 +326,17 @@ fn first_for_each_path(planned: [Planned]) -> List<Planned> {
 }
 
 fn Destination.add_links(edit self, other: Destination) {
-  if edit self is :elsewhere(links) and other is :elsewhere(more) { links.extend(more) }
+  claim (self is :server) == (old self is :server)
+
+  if edit self is :elsewhere(links) and other is :elsewhere(more) {
+    for link in more {
+      if is_new(link.reason, links) { links.push(link) }
+    }
+  }
 }
+
+// A long list's items often fail alike, and a reason is only reported once.
+fn is_new(reason: Str, faults: [Fault]) -> Bool { faults.last()?.reason != reason }
 
 fn source_failed(screen: Screen, input: Input) -> NoValue {
   NoValue { reason: "it needs {screen.reads[input.source].name}, which failed" }
